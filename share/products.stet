@@ -1,5 +1,6 @@
 // What the studio sells. The page and the server both use these types, and a form shows the message
 // that follows each `where`.
+import fields { Fields }
 import json { Json }
 
 pub type Money = Decimal(2)
@@ -22,7 +23,7 @@ pub data AlbumSize {
   copy_page_price: Price,
 } where copy_page_price < page_price, "A copy's page has to cost less than a main album's."
 
-pub AlbumSize is Json
+pub AlbumSize is Json, Fields
 
 pub fn AlbumSize.shape(self) -> Shape {
   if @width == @height { :square } else if @width > @height { :landscape } else { :portrait }
@@ -30,7 +31,26 @@ pub fn AlbumSize.shape(self) -> Shape {
 
 pub fn AlbumSize.dimensions(self) -> Text { "{@width} × {@height} in" }
 
+pub table CoverColor | label: Str | css: Literal | is_dark: Bool {
+  ivory              | "Ivory"    | "#efe7d6"    | false
+  oat                | "Oat"      | "#d3c2a3"    | false
+  blush              | "Blush"    | "#e5bfb8"    | false
+  sage               | "Sage"     | "#a9b79c"    | false
+  mist               | "Mist"     | "#b4c2cc"    | false
+  cognac             | "Cognac"   | "#8c5230"    | true
+  wine               | "Wine"     | "#6b2437"    | true
+  forest             | "Forest"   | "#2f4a3c"    | true
+  navy               | "Navy"     | "#26344f"    | true
+  charcoal           | "Charcoal" | "#37353a"    | true
+}
+
+pub data Cover { name: ProductName, color: CoverColor, price: Price }
+
+pub Cover is Json
+
 // A size or a cover, with its id in the price list.
 pub data Listed<T> { key id: Text, item: T }
 
-pub data PriceList { sizes: List<Listed<AlbumSize>> }
+pub Listed<T: Fields> is Fields
+
+pub data PriceList { sizes: List<Listed<AlbumSize>>, covers: List<Listed<Cover>> }

@@ -22,3 +22,18 @@ h2, .brand { font-size: 1.35rem }
 .sign-in-again > .row { order: -1 }
 .sign-in-again::backdrop { background: var(--background) }
 fieldset[name=code] { display: contents }
+
+.form-dialog { width: 28rem; white-space: normal; text-align: start }
+.form-dialog > h2 { margin-block-end: 1rem }
+.pair { display: grid; grid-template-columns: 1fr 1fr; gap: 1rem; align-items: start }
+.row-buttons { display: inline-flex }
+
+/* A sample of a cover's material. Its color comes from the price list. */
+.cloth {
+  height: 5.5rem;
+  border-radius: var(--radius);
+  background-image:
+    repeating-linear-gradient(0deg, #0000000a 0 1px, transparent 1px 3px),
+    repeating-linear-gradient(90deg, #ffffff12 0 1px, transparent 1px 3px);
+  box-shadow: inset 0 0 0 1px #00000018;
+}

@@ -3,7 +3,7 @@
 import server/members
 import server/saved_state
 import server/store
-import ../share/products { AlbumSize }
+import ../share/products { AlbumSize, Cover }
 import ./roles { Role }
 
 // A form shows the message that follows each `where`.
@@ -14,6 +14,7 @@ pub type State {
   // By user id. Show these to others, and not email addresses.
   pub names: store.Table<Text, UserName> = store.Table(),
   pub sizes: store.Table<Text, AlbumSize> = store.Table(),  // by id
+  pub covers: store.Table<Text, Cover> = store.Table(),     // by id
 }
 
 pub State is store.Tables
@@ -40,7 +41,7 @@ pub State is saved_state.Stored {
   // nothing is saved. To add a rule, copy one of these, and test it in state.tests.
   fn rules(before: State, after: State, edit tx: saved_state.Tx) {
     // A new table won't compile until it's listed here. Give it a rule, or write `name: _`.
-    State { names, sizes } = after
+    State { names, sizes, covers } = after
 
     only_own_name = names.all_changes(before.names, (member_id, _, _) => member_id == tx.user_id)
     tx.guard_rule(
@@ -50,6 +51,7 @@ pub State is saved_state.Stored {
 
     is_staff = tx.role >= Role.staff.rank()
     same_prices = sizes.all_changes(before.sizes, (_, _, _) => false)
+      and covers.all_changes(before.covers, (_, _, _) => false)
     kept_prices = tx.keeps_rule("only the studio changes its price list", is_staff or same_prices)
     proved require kept_prices
   }

@@ -20,4 +20,7 @@ test "only the studio changes its price list" {
   size = AlbumSize { name: "Mini", width: 6, height: 6, page_price: 8, copy_page_price: 3 }
   expect is_allowed("pat", Role.staff.rank(), current => current.sizes.put("mini", size))
   expect not is_allowed("ann", current => current.sizes.put("mini", size))
+
+  cover = Cover { name: "Linen", color: :oat, price: 40 }
+  expect not is_allowed("ann", current => current.covers.put("linen", cover))
 }

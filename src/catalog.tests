@@ -1,0 +1,72 @@
+import test_tabs { css }
+import server/scenarios
+import ./account { joined, signed_in }
+import ./main { play }
+
+with scenarios
+
+// Runs a scene in a studio that has the typical price list.
+pub fn play_with_prices(scene: fn()) {
+  play(() => {
+    signed_in("admin").send(Server.catalog.add_typical())
+    scene()
+  })
+}
+
+test "a photographer adds, edits and removes a size" with test_tabs {
+  play(() => {
+    tab = signed_in("admin").open_tab("/prices")
+    tab.click("Add a size")
+    tab.type("Name", "Folio")
+    tab.type("Width (in)", "8")
+    tab.type("Height (in)", "11")
+    tab.type("Main album page ($)", "15")
+    tab.type("Copy page ($)", "15")
+    tab.click("Add")
+    expect tab.is_visible("A copy's page has to cost less than a main album's.")
+    tab.type("Copy page ($)", "6.25")
+    tab.click("Add")
+    expect tab.texts(css("tbody td"))[..4] == ["Folio", "8 × 11 in, portrait", "$15.00", "$6.25"]
+
+    tab.click("Edit Folio")
+    tab.type("Height (in)", "8")
+    tab.click("Save")
+    expect tab.is_visible("8 × 8 in, square")
+    tab.click("Remove Folio")
+    tab.click("Remove")
+    expect tab.is_visible("There are no sizes yet.")
+  })
+}
+
+test "a photographer adds, edits and removes a cover" with test_tabs {
+  play(() => {
+    tab = signed_in("admin").open_tab("/prices")
+    tab.click("Add a cover")
+    tab.type("Name", "Suede")
+    tab.type("Price ($)", "-1")
+    tab.click("Add")
+    expect tab.is_visible("Enter a price from 0 to 10,000.")
+    tab.type("Price ($)", "80")
+    tab.click("Add")
+    tab.click("Edit Suede")
+    tab.type("Price ($)", "85.50")
+    tab.click("Save")
+    expect tab.texts(css(".cover-samples small")) == ["$85.50"]
+    tab.click("Remove Suede")
+    tab.click("Remove")
+    expect tab.is_visible("There are no covers yet.")
+  })
+}
+
+test "the typical list is added once, and a customer can only read it" with test_tabs {
+  play(() => {
+    (pat, ann) = (signed_in("admin"), joined("ann"))
+    expect ann.send(Server.catalog.add_typical()) fails e and e.kind is :forbidden
+    pat.open_tab("/prices").click("Add a typical price list")
+    expect pat.send(Server.catalog.add_typical()) fails e and e.message.contains("isn't empty")
+
+    tab = ann.open_tab("/prices")
+    expect tab.texts(css("td strong")) == ["Heirloom", "Gallery", "Classic", "Keepsake", "Postcard"]
+    expect not tab.is_visible("Add a size") and not tab.is_visible("Edit Classic")
+  })
+}
