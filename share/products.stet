@@ -26,6 +26,9 @@ pub data AlbumSize {
 pub AlbumSize is Json, Fields
 
 pub fn AlbumSize.shape(self) -> Shape {
+  claim (result is :landscape) == (@width > @height)
+  claim (result is :portrait) == (@width < @height)
+
   if @width == @height { :square } else if @width > @height { :landscape } else { :portrait }
 }
 
@@ -52,5 +55,6 @@ pub Cover is Json
 pub data Listed<T> { key id: Text, item: T }
 
 pub Listed<T: Fields> is Fields
+pub Listed<T: Json> is Json
 
 pub data PriceList { sizes: List<Listed<AlbumSize>>, covers: List<Listed<Cover>> }

@@ -1,0 +1,103 @@
+// What an album and a copy cost, and when a copy may be printed. The page uses these to show prices
+// as people choose, and the server uses them to decide.
+import json { Json }
+import ./products { AlbumSize, Cover, Listed, Money }
+
+pub const min_pages = 10
+pub const max_pages = 200
+
+// Each leaf has two sides.
+pub type Pages = Int
+  where min_pages <= it <= max_pages and it % 2 == 0, "Choose an even number from 10 to 200."
+
+pub type Quantity = Int where 1 <= it <= 10, "Choose from 1 to 10 copies."
+pub type Limit = Money where it >= 0, "Enter the most that you'd pay."
+
+pub type CoverTitle = Text
+  where not it.is_blank() and it.char_count() <= 60, "Enter a title of up to 60 characters."
+
+// A size and a cover, at the prices that they had when they were chosen.
+pub data Binding { size: Listed<AlbumSize>, cover: Listed<Cover> }
+
+// The couple's main album.
+pub data Album { binding: Binding, pages: Pages, title: CoverTitle }
+
+// A relative's order. It has no pages or title of its own, since it follows the main album.
+pub data CopyOrder { binding: Binding, quantity: Quantity }
+
+pub Binding is Json
+pub Album is Json
+pub CopyOrder is Json
+
+pub fn Binding.summary(self) -> Text {
+  "{@size.item.name}, {@size.item.dimensions()}, {@cover.item.name}"
+}
+
+pub fn Binding.main_price(self, pages: Pages) -> Money {
+  claim result.units == @cover.item.price.units + @size.item.page_price.units * pages
+
+  @cover.item.price + @size.item.page_price * pages
+}
+
+pub fn Binding.copy_price(self, pages: Pages) -> Money {
+  claim result.units == @cover.item.price.units + @size.item.copy_page_price.units * pages
+  claim 0 <= result < @main_price(pages)
+
+  @cover.item.price + @size.item.copy_page_price * pages
+}
+
+pub fn Album.price(self) -> Money { @binding.main_price(@pages) }
+
+// What the buyer pays in all.
+pub fn CopyOrder.price(self, pages: Pages) -> Money {
+  claim result.units == @binding.copy_price(pages).units * @quantity
+
+  @binding.copy_price(pages) * @quantity
+}
+
+pub fn CopyOrder.fits(self, album: Album) -> Bool {
+  @binding.size.item.shape() == album.binding.size.item.shape()
+}
+
+// This is never saved, so it can't fall behind the album.
+pub type Standing = cleared | over_limit | wrong_shape | no_album
+
+// Whether the copy is on hold until its buyer agrees to something new.
+pub fn Standing.needs_answer(self) -> Bool { self is :over_limit | :wrong_shape }
+
+pub fn CopyOrder.standing(self, album: Album?, limit: Limit) -> Standing {
+  claim (result is :cleared)
+    == (album is some(main) and @fits(main) and @price(main.pages) <= limit)
+  claim (result is :no_album) == (album is none)
+
+  main = album else return :no_album
+  if not @fits(main) { return :wrong_shape }
+  if @price(main.pages) > limit { :over_limit } else { :cleared }
+}
+
+// The longest album that a limit covers, or none if it doesn't cover the shortest.
+pub fn CopyOrder.most_pages(self, limit: Limit) -> Pages? {
+  claim every pages: Pages {
+    (@price(pages) <= limit) == (result is some(most) and pages <= most)
+  }
+
+  if @price(min_pages) > limit { return none }
+  if @price(max_pages) <= limit { return max_pages }
+
+  per_leaf = @binding.size.item.copy_page_price.units * 2 * @quantity
+  leaves = (limit.units - @binding.cover.item.price.units * @quantity) / per_leaf
+  leaves * 2
+}
+
+// Nobody is asked again for nothing. The couple may change their cover, their title or their size,
+// or take pages out, and a cleared copy stays cleared for as long as the shape is the same.
+pub proof fn harmless_changes_ask_nobody(order: CopyOrder, limit: Limit, was: Album, now: Album) {
+  require was.binding.size.item.shape() == now.binding.size.item.shape() and now.pages <= was.pages
+  claim if order.standing(was, limit) is :cleared { order.standing(now, limit) is :cleared }
+}
+
+// Nobody loses their copy by offering more.
+pub proof fn a_higher_limit_never_holds(order: CopyOrder, album: Album, low: Limit, high: Limit) {
+  require low <= high
+  claim if order.standing(album, low) is :cleared { order.standing(album, high) is :cleared }
+}
