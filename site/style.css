@@ -37,3 +37,7 @@ fieldset[name=code] { display: contents }
     repeating-linear-gradient(90deg, #ffffff12 0 1px, transparent 1px 3px);
   box-shadow: inset 0 0 0 1px #00000018;
 }
+
+main.flow section { border-block-start: 1px solid var(--border) }
+
+@media print { .screen-only { display: none } }

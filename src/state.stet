@@ -1,5 +1,6 @@
 // What the server saves, and the rules that it follows. Rows are held in memory, and each change is
 // synced to a log on disk before the reply is sent.
+import time
 import server/members
 import server/saved_state
 import server/store
@@ -10,11 +11,27 @@ import ./roles { Role }
 pub type UserName = Text
   where not it.is_blank() and it.char_count() <= 100, "Enter a name of up to 100 characters."
 
+pub type CoupleNames = Text
+  where not it.is_blank() and it.char_count() <= 60, "Enter names of up to 60 characters."
+
+// Each code is the secret in a link, which lets whoever has it into the wedding.
+pub data Wedding { names: CoupleNames, date: time.Date, couple_code: Text, family_code: Text }
+
+pub data WeddingIndexes { code: store.Index<Text> }
+
+pub WeddingIndexes is store.Indexes<Text, Wedding> {
+  fn add_keys(edit self, _id: Text, wedding: Wedding) {
+    @code.add_unique(wedding.couple_code)
+    @code.add_unique(wedding.family_code)
+  }
+}
+
 pub type State {
   // By user id. Show these to others, and not email addresses.
   pub names: store.Table<Text, UserName> = store.Table(),
   pub sizes: store.Table<Text, AlbumSize> = store.Table(),  // by id
   pub covers: store.Table<Text, Cover> = store.Table(),     // by id
+  pub weddings: store.Table<Text, Wedding, store.InMemory, WeddingIndexes> = store.Table(),
 }
 
 pub State is store.Tables
@@ -41,7 +58,7 @@ pub State is saved_state.Stored {
   // nothing is saved. To add a rule, copy one of these, and test it in state.tests.
   fn rules(before: State, after: State, edit tx: saved_state.Tx) {
     // A new table won't compile until it's listed here. Give it a rule, or write `name: _`.
-    State { names, sizes, covers } = after
+    State { names, sizes, covers, weddings } = after
 
     only_own_name = names.all_changes(before.names, (member_id, _, _) => member_id == tx.user_id)
     tx.guard_rule(
@@ -54,5 +71,9 @@ pub State is saved_state.Stored {
       and covers.all_changes(before.covers, (_, _, _) => false)
     kept_prices = tx.keeps_rule("only the studio changes its price list", is_staff or same_prices)
     proved require kept_prices
+
+    same_weddings = weddings.all_changes(before.weddings, (_, _, _) => false)
+    kept_weddings = tx.keeps_rule("only the studio changes a wedding", is_staff or same_weddings)
+    proved require kept_weddings
   }
 }

@@ -24,3 +24,16 @@ test "only the studio changes its price list" {
   cover = Cover { name: "Linen", color: :oat, price: 40 }
   expect not is_allowed("ann", current => current.covers.put("linen", cover))
 }
+
+fn sample_wedding() -> Wedding {
+  Wedding { names: "Ann & Bo", date: time.date(Moment.epoch()), couple_code: "c", family_code: "f" }
+}
+
+test "only the studio changes a wedding" {
+  expect is_allowed(
+    "pat",
+    Role.staff.rank(),
+    current => current.weddings.put("w", sample_wedding()),
+  )
+  expect not is_allowed("ann", current => current.weddings.put("w", sample_wedding()))
+}

@@ -1,0 +1,41 @@
+// A photographer's table of weddings.
+import icons { Icon }
+import extra/data_table
+import ../../src/weddings
+import ./wedding_forms { NewWedding }
+
+pub view WeddingList() {
+  var is_adding = false
+  live rows = Server.weddings.list()
+  live columns = [data_table.column("names", "Couple"), data_table.column("date", "Wedding day")]
+  live table = data_table.table(@rows, row => row.id, @columns, default_sort: "-date")
+
+  <header>
+    <h1>"Weddings"</h1>
+    <button class="primary" on.click={@is_adding = true}>
+      <Icon name={icons.plus}/>
+      "Add a wedding"
+    </button>
+  </header>
+  if @rows.failure is some(error) {
+    <p class="alert danger">{error.message}</p>
+  } else {
+    <div class="stack">
+      <data_table.Search table={@table}/>
+      <data_table.Table
+        table={@table}
+        label="Weddings"
+        empty="Add a wedding, and you'll get a link to send to its couple."
+      >
+        view cell(row, field) {
+          match field {
+            "names" => <a class="row-link" href="/weddings/{row.id}">{row.names}</a>
+            else => "{@table.cell_text(row, field)}"
+          }
+        }
+      </data_table.Table>
+      if @table.page_count > 1 { <data_table.Footer table={@table}/> }
+    </div>
+  }
+  if @is_adding { <NewWedding on.close={@is_adding = false}/> }
+}
