@@ -3,7 +3,8 @@
 import calls
 import server/backend { Staff, User }
 import ../share/products { Listed, PriceList }
-import ./state { State, Wedding }
+import ./roles { Role }
+import ./state { Part, State, Wedding }
 
 // Everyone who is signed in may see the price list. The largest size and the cheapest cover come
 // first.
@@ -23,11 +24,73 @@ const no_such_wedding = "That wedding isn't here, or you aren't part of it."
 // A wedding that a photographer is working on. Only this module can make one.
 pub check Job { pub readonly id: Text, pub readonly wedding: Wedding }
 
-pub fn job(db: State, _staff: Staff, id: Str) -> Job {
+// A photographer who is getting married mustn't see which of their relatives are on hold.
+fn may_work_on(db: State, staff: Staff, id: Str) -> Bool {
+  db.guests.get((id, staff.id)) != :couple
+}
+
+pub fn job(db: State, staff: Staff, id: Str) -> Job {
   wedding = db.weddings.get(id) else fail calls.not_found(no_such_wedding)
+  if not may_work_on(db, staff, id) {
+    fail calls.forbidden("This is your own wedding, so another photographer has to handle it.")
+  }
+
   Job { id, wedding }
 }
 
 pub fn jobs(db: State, staff: Staff) -> List<Job> {
-  db.weddings.all().keys().map(id => job(db, staff, id))
+  ids = db.weddings.all().keys().filter(id => may_work_on(db, staff, id))
+  ids.map(id => job(db, staff, id))
+}
+
+// Each person's id and part.
+pub fn Job.guests(self, db: State) -> List<(Text, Part)> {
+  db.guests.all().under(@id).map(row => (row.key().1, row.value()))
+}
+
+// ## Couples and relatives
+
+// Someone's place in a wedding that they've joined.
+pub check Place { pub readonly id: Text, pub readonly wedding: Wedding, pub readonly part: Part }
+
+pub fn place(db: State, user: User, id: Str) -> Place {
+  part = db.guests.get((id, user.id)) else fail calls.not_found(no_such_wedding)
+  wedding = db.weddings.get(id) else fail calls.not_found(no_such_wedding)
+  Place { id, wedding, part }
+}
+
+pub fn places(db: State, user: User) -> List<Place> {
+  db.guests.all_with_key(it => it.person, user.id).keys().map(key => place(db, user, key.0))
+}
+
+// ## Links
+
+// What a link is to. Whoever has the link may see this much, even before they sign in.
+pub data Invitation { wedding_id: Text, names: Text, part: Part }
+
+pub fn invitation(db: State, code: Str) -> Invitation {
+  (wedding_id, wedding) = db.weddings.find(it => it.code, code)
+    else fail calls.not_found("That link doesn't work any more. Ask whoever sent it for a new one.")
+  part = if code == wedding.couple_code { Part.couple } else { Part.relative }
+  Invitation { wedding_id, names: wedding.names, part }
+}
+
+// Returns the part that the user has once they've accepted.
+pub fn part_on_joining(db: State, user: User, invited: Invitation) -> Part {
+  current = db.guests.get((invited.wedding_id, user.id))
+
+  // A couple will often try the family's link before they send it round.
+  if current is some(part) and (part is :couple or part == invited.part) { return part }
+
+  if user.role >= Role.staff.rank() {
+    fail calls.forbidden("You work at this studio. This link is for you to send on.")
+  }
+
+  if invited.part is :couple and db.couple_size(invited.wedding_id) >= 2 {
+    fail calls.forbidden(
+      "This link is for the couple, who have both joined. Ask them for the family link."
+    )
+  }
+
+  invited.part
 }

@@ -6,6 +6,8 @@ import ./main { play }
 import ./people { invited }
 import ./weddings { add_wedding }
 import ./catalog { play_with_prices }
+import ./guest_list
+import ./invitations
 
 // This fails if a user can see or change what's another's, or use what's only for staff. It finds
 // each export by itself. Whatever the app is meant to share is listed here.
@@ -15,6 +17,8 @@ test "each route keeps users apart" with scenarios {
     :shared("/_calls/account/join"),
     :shared("/_calls/reset/*"),
     :shared("/_calls/prices/list"),
+    :shared_input("/_calls/invitations/*", "code"),
+    :grants_access("/_calls/invitations/accept"),
   ])
 }
 
@@ -47,11 +51,16 @@ fn set_up_users(name: Str) -> Customer {
   expect signed_out.post("/_calls/sign_out", "").status() == 204
   ((clerk, _), (leaver, leaver_id)) =
     (invited("clerk-{name}", :staff), invited("left-{name}", :staff))
-  _ = add_wedding(admin, "{name} & co")
+  id = add_wedding(admin, "{name} & co")
+  (relative, guests) = (joined("aunt-{name}"), admin.send(Server.guest_list.show(id)))
+  _ = user.send(Server.invitations.accept(guests.couple_code))
+  _ = relative.send(Server.invitations.accept(guests.family_code))
   Customer {
-    people: [user],
+    people: [user, relative],
     staff: [copy admin, copy clerk],  // They may see every user's data.
-    staff_only: ["/_calls/people/*", "/_calls/catalog/*", "/_calls/weddings/*"],
+    staff_only: [
+      "/_calls/people/*", "/_calls/catalog/*", "/_calls/weddings/*", "/_calls/guest_list/*",
+    ],
     refused: [(signed_out, "/_calls/account/my_name"), (clerk, only_for_admins)],
     leavers: [(leaver, admin.new_call(Server.people.set_disabled(leaver_id, true)))],
   }

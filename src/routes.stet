@@ -4,6 +4,8 @@ import server/http
 import ./account
 import ./account_mail
 import ./catalog
+import ./guest_list
+import ./invitations
 import ./people
 import ./prices
 import ./reset
@@ -21,6 +23,8 @@ pub fn config() -> http.Config {
 pub fn add(edit router: backend.Router) {
   account.add_routes(edit router)
   catalog.add_routes(edit router)
+  guest_list.add_routes(edit router)
+  invitations.add_routes(edit router)
   people.add_routes(edit router)
   prices.add_routes(edit router)
   reset.add_routes(edit router)

@@ -26,15 +26,35 @@ pub WeddingIndexes is store.Indexes<Text, Wedding> {
   }
 }
 
+// A wedding's id and then a person's, so that one wedding's rows are next to each other.
+pub type GuestKey = (Text, Text)
+
+// Someone's part in one wedding.
+pub type Part = couple | relative
+
+pub data GuestIndexes { person: store.Index<Text>, couple: store.Index<Text> }
+
+pub GuestIndexes is store.Indexes<GuestKey, Part> {
+  fn add_keys(edit self, key: GuestKey, part: Part) {
+    @person.add(key.1)
+    if part is :couple { @couple.add(key.0) }
+  }
+}
+
 pub type State {
   // By user id. Show these to others, and not email addresses.
   pub names: store.Table<Text, UserName> = store.Table(),
   pub sizes: store.Table<Text, AlbumSize> = store.Table(),  // by id
   pub covers: store.Table<Text, Cover> = store.Table(),     // by id
   pub weddings: store.Table<Text, Wedding, store.InMemory, WeddingIndexes> = store.Table(),
+  pub guests: store.Table<GuestKey, Part, store.InMemory, GuestIndexes> = store.Table(),
 }
 
 pub State is store.Tables
+
+pub fn State.couple_size(self, wedding_id: Str) -> Int {
+  @guests.count_by(it => it.couple, wedding_id)
+}
 
 pub const database = saved_state.Database<State>.new()
 
@@ -58,7 +78,7 @@ pub State is saved_state.Stored {
   // nothing is saved. To add a rule, copy one of these, and test it in state.tests.
   fn rules(before: State, after: State, edit tx: saved_state.Tx) {
     // A new table won't compile until it's listed here. Give it a rule, or write `name: _`.
-    State { names, sizes, covers, weddings } = after
+    State { names, sizes, covers, weddings, guests } = after
 
     only_own_name = names.all_changes(before.names, (member_id, _, _) => member_id == tx.user_id)
     tx.guard_rule(
@@ -75,5 +95,19 @@ pub State is saved_state.Stored {
     same_weddings = weddings.all_changes(before.weddings, (_, _, _) => false)
     kept_weddings = tx.keeps_rule("only the studio changes a wedding", is_staff or same_weddings)
     proved require kept_weddings
+
+    own_places = guests.all_changes(before.guests, (key, _, part) => {
+      if part is none { is_staff } else { key.1 == tx.user_id }
+    })
+
+    kept_places =
+      tx.keeps_rule("people join by themselves, and the studio removes them", own_places)
+    proved require kept_places
+
+    at_most_two = guests.all_changes(before.guests, (key, _, part) => {
+      part != :couple or after.couple_size(key.0) <= 2
+    })
+
+    tx.guard_rule("a couple is two people at most", at_most_two)
   }
 }

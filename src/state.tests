@@ -3,7 +3,10 @@
 
 // Returns whether the rules let `user_id` make this edit.
 fn is_allowed(user_id: Str, role: Int = 0, make_edit: fn(edit State)) -> Bool {
-  before = State {}
+  is_allowed_from(State {}, user_id, role, make_edit)
+}
+
+fn is_allowed_from(before: State, user_id: Str, role: Int = 0, make_edit: fn(edit State)) -> Bool {
   var after = copy before, tx = saved_state.fake_tx(user_id, Moment.epoch(), role)
   make_edit(edit after)
   saved_state.run_rules(before, after, edit tx)
@@ -36,4 +39,14 @@ test "only the studio changes a wedding" {
     current => current.weddings.put("w", sample_wedding()),
   )
   expect not is_allowed("ann", current => current.weddings.put("w", sample_wedding()))
+}
+
+test "people join by themselves, and a couple is two people at most" {
+  expect is_allowed("ann", current => current.guests.put(("w", "ann"), :couple))
+  expect not is_allowed("bo", current => current.guests.put(("w", "ann"), :couple))
+
+  var before = State {}
+  for name in ["ann", "bo"] { before.guests.put(("w", name), :couple) }
+  expect not is_allowed_from(before, "cy", current => current.guests.put(("w", "cy"), :couple))
+  expect not is_allowed_from(before, "bo", current => current.guests.remove(("w", "ann")))
 }

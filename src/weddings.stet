@@ -49,5 +49,6 @@ export mutation change(staff: Staff, edit db: State, id: Text, details: Edit<Det
 export mutation delete(staff: Staff, edit db: State, seen: Seen<Heading>) {
   job = access.job(db, staff, seen.value.id)
   seen.check_unchanged(Heading(job.id, job.wedding))
+  for (person_id, _) in job.guests(db) { db.guests.remove((job.id, person_id)) }
   db.weddings.remove(job.id)
 }

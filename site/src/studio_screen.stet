@@ -3,14 +3,18 @@ import calls
 import router
 import widgets/dialog
 import ../../src/weddings { Heading }
+import ../../src/guest_list
+import ./guest_panel { GuestPanel }
 import ./layout { Shell }
 import ./wedding_forms { WeddingEditor }
 import ./wedding_header { WeddingHeader }
 
 view StudioScreen(id: Text) at "/weddings/{id}" in Shell {
   live heading = await Server.weddings.heading(id)
+  live guests = await Server.guest_list.show(id)
 
   <WeddingHeader heading={@heading}><WeddingButtons heading={@heading}/></WeddingHeader>
+  <GuestPanel wedding_id={id} guests={@guests}/>
 }
 
 view WeddingButtons(heading: Heading) {

@@ -1,0 +1,41 @@
+// How a photographer lets people into a wedding, and takes out anyone who shouldn't be there.
+import calls { Seen }
+import server/backend { Staff, Tx }
+import ./access
+import ./access { Job }
+import ./account
+import ./state { Part, State }
+
+pub data Guest { key id: Text, name: Text, part: Part }
+pub data GuestList { couple_code: Text, family_code: Text, people: List<Guest> }
+
+fn guests_of(db: State, job: Job) -> List<Guest> {
+  job.guests(db).map(((id, part)) => Guest { id, name: account.name_of(db, id), part })
+}
+
+export query show(staff: Staff, db: State, id: Text) -> GuestList {
+  job = access.job(db, staff, id)
+  GuestList {
+    couple_code: job.wedding.couple_code,
+    family_code: job.wedding.family_code,
+    people: guests_of(db, job).sorted_by(guest => guest.name.lower_ascii()),
+  }
+}
+
+// For a link that has reached the wrong people. Those who have already joined stay.
+export mutation replace_link(staff: Staff, edit db: State, edit tx: Tx, id: Text, part: Part) {
+  var wedding = copy access.job(db, staff, id).wedding
+  match part {
+    :couple => wedding.couple_code = tx.new_id()
+    :relative => wedding.family_code = tx.new_id()
+  }
+
+  db.weddings.put(id, wedding)
+}
+
+export mutation remove(staff: Staff, edit db: State, id: Text, seen: Seen<Guest>) {
+  job = access.job(db, staff, id)
+  guest = guests_of(db, job).first_where(guest => guest.id == seen.value.id) else return
+  seen.check_unchanged(guest)
+  db.guests.remove((id, guest.id))
+}

@@ -1,0 +1,88 @@
+import test_tabs { css, open_tab }
+import server/scenarios { TestClient, anonymous }
+import ./account { join_by_form, joined, signed_in }
+import ./catalog { play_with_prices }
+import ./guest_list
+import ./people { invited }
+import ./weddings { add_wedding }
+
+with scenarios
+
+// Ann and Bo's wedding, with Pat as its photographer. Of the couple, only Ann has joined.
+pub data Party { id: Text, pat: TestClient, ann: TestClient, couple_code: Text, family_code: Text }
+
+pub fn play_wedding(scene: fn(Party)) {
+  play_with_prices(() => {
+    (pat, ann) = (signed_in("admin"), joined("ann"))
+    id = add_wedding(pat, "Ann & Bo")
+    links = pat.send(Server.guest_list.show(id))
+    _ = ann.send(Server.invitations.accept(links.couple_code))
+    scene(Party { id, pat, ann, couple_code: links.couple_code, family_code: links.family_code })
+  })
+}
+
+pub fn Party.relative(self, name: Str) -> TestClient {
+  relative = joined(name)
+  _ = relative.send(Server.invitations.accept(@family_code))
+  relative
+}
+
+test "a newcomer follows the link that the photographer copied" with test_tabs {
+  play_wedding(party => {
+    studio = party.pat.open_tab("/weddings/{party.id}")
+    studio.click("Copy family link")
+    expect (studio.copied() else "").ends_with("/join/{party.family_code}")
+
+    tab = open_tab("/join/{party.family_code}", browser: "phone")
+    expect tab.is_visible("Ann & Bo")
+    join_by_form(tab, "cy")
+    tab.click("See the album")
+    expect tab.is_visible("September 12, 2026")
+    studio.reload()
+    expect studio.texts(css(".couple .name")) == ["ann"]
+    expect studio.texts(css(".relative .name")) == ["cy"]
+  })
+}
+
+test "the couple's link takes two people, even one who came by the family's first" {
+  play_wedding(party => {
+    as_couple = Server.invitations.accept(party.couple_code)
+    expect party.relative("bo").send(as_couple).part is :couple
+    expect joined("cy").send(as_couple) fails e and e.message.contains("have both joined")
+    expect party.ann.send(as_couple).part is :couple
+    expect party.ann.send(Server.invitations.accept(party.family_code)).part is :couple
+  })
+}
+
+test "a photographer who tries the couple's link doesn't take their place" {
+  play_wedding(party => {
+    expect party.pat.send(Server.invitations.accept(party.couple_code)) fails e
+      and e.message.contains("for you to send on")
+  })
+}
+
+test "someone who is removed can't come back once the link is replaced" with test_tabs {
+  play_wedding(party => {
+    mal = party.relative("mal")
+    studio = party.pat.open_tab("/weddings/{party.id}")
+    studio.click("Remove mal")
+    studio.click("Remove")
+    studio.click("Replace family link")
+    studio.click("Replace link")
+    expect mal.send(Server.invitations.mine()).is_empty()
+    expect mal.send(Server.invitations.accept(party.family_code)) fails e
+      and e.message.contains("doesn't work any more")
+    expect anonymous().send(Server.invitations.preview(party.couple_code)).part is :couple
+  })
+}
+
+test "one of the couple who joins the staff can't work on their own wedding" {
+  play_wedding(party => {
+    (bo, bo_id) = invited("bo")
+    _ = bo.send(Server.invitations.accept(party.couple_code))
+    party.pat.send(Server.people.set_role(bo_id, :staff))
+    expect signed_in("bo").send(Server.weddings.list()).is_empty()
+    expect signed_in("bo").send(Server.guest_list.show(party.id)) fails e
+      and e.message.contains("your own wedding")
+  })
+}
