@@ -1,7 +1,7 @@
 // What an album and a copy cost, and when a copy may be printed. The page uses these to show prices
 // as people choose, and the server uses them to decide.
 import json { Json }
-import ./products { AlbumSize, Cover, Listed, Money }
+import ./products { AlbumSize, Cover, Listed, Money, PriceList }
 
 pub const min_pages = 10
 pub const max_pages = 200
@@ -31,6 +31,32 @@ pub CopyOrder is Json
 
 pub fn Binding.summary(self) -> Text {
   "{@size.item.name}, {@size.item.dimensions()}, {@cover.item.name}"
+}
+
+// Returns none if either has gone from the list.
+pub fn Binding.from(prices: PriceList, size_id: Str, cover_id: Str) -> Binding? {
+  Binding {
+    size: try prices.sizes.first_where(size => size.id == size_id),
+    cover: try prices.covers.first_where(cover => cover.id == cover_id),
+  }
+}
+
+// The price list as it is for someone who has already ordered `kept`.
+pub fn honoring(prices: PriceList, kept: Binding?) -> PriceList {
+  binding = kept else return prices
+  PriceList {
+    sizes: with_entry(prices.sizes, binding.size),
+    covers: with_entry(prices.covers, binding.cover),
+  }
+}
+
+fn with_entry<T: Copy + Owned>(take entries: List<Listed<T>>, entry: Listed<T>) -> List<Listed<T>> {
+  match entries.find_where(other => other.id == entry.id) {
+    some(at) => entries[at] = entry
+    none => entries.push(entry)
+  }
+
+  entries
 }
 
 pub fn Binding.main_price(self, pages: Pages) -> Money {

@@ -63,6 +63,12 @@ pub fn places(db: State, user: User) -> List<Place> {
   db.guests.all_with_key(it => it.person, user.id).keys().map(key => place(db, user, key.0))
 }
 
+pub fn couples_place(db: State, user: User, id: Str) -> Place {
+  found = place(db, user, id)
+  if found.part is not :couple { fail calls.forbidden("Only the couple can do that.") }
+  found
+}
+
 // ## Links
 
 // What a link is to. Whoever has the link may see this much, even before they sign in.

@@ -5,6 +5,7 @@ import ./account { joined, signed_in }
 import ./main { play }
 import ./people { invited }
 import ./weddings { add_wedding }
+import ./albums { order_album }
 import ./catalog { play_with_prices }
 import ./guest_list
 import ./invitations
@@ -55,6 +56,7 @@ fn set_up_users(name: Str) -> Customer {
   (relative, guests) = (joined("aunt-{name}"), admin.send(Server.guest_list.show(id)))
   _ = user.send(Server.invitations.accept(guests.couple_code))
   _ = relative.send(Server.invitations.accept(guests.family_code))
+  order_album(user, id, 40)
   Customer {
     people: [user, relative],
     staff: [copy admin, copy clerk],  // They may see every user's data.

@@ -3,6 +3,7 @@ import server/backend
 import server/http
 import ./account
 import ./account_mail
+import ./albums
 import ./catalog
 import ./guest_list
 import ./invitations
@@ -22,6 +23,7 @@ pub fn config() -> http.Config {
 // A file's add_routes serves its queries and mutations.
 pub fn add(edit router: backend.Router) {
   account.add_routes(edit router)
+  albums.add_routes(edit router)
   catalog.add_routes(edit router)
   guest_list.add_routes(edit router)
   invitations.add_routes(edit router)

@@ -4,8 +4,10 @@ import time
 import server/members
 import server/saved_state
 import server/store
+import ../share/orders { Album }
 import ../share/products { AlbumSize, Cover }
 import ./roles { Role }
+import ./state_rules
 
 // A form shows the message that follows each `where`.
 pub type UserName = Text
@@ -41,6 +43,10 @@ pub GuestIndexes is store.Indexes<GuestKey, Part> {
   }
 }
 
+// The couple's side of a wedding. `revision` counts the changes to `album`, so it also tells when
+// one has been changed and changed back.
+pub data Design { album: Album? = none, revision: Int = 0, is_finished: Bool = false }
+
 pub type State {
   // By user id. Show these to others, and not email addresses.
   pub names: store.Table<Text, UserName> = store.Table(),
@@ -48,6 +54,7 @@ pub type State {
   pub covers: store.Table<Text, Cover> = store.Table(),     // by id
   pub weddings: store.Table<Text, Wedding, store.InMemory, WeddingIndexes> = store.Table(),
   pub guests: store.Table<GuestKey, Part, store.InMemory, GuestIndexes> = store.Table(),
+  pub designs: store.Table<Text, Design> = store.Table(),  // by wedding id
 }
 
 pub State is store.Tables
@@ -55,6 +62,8 @@ pub State is store.Tables
 pub fn State.couple_size(self, wedding_id: Str) -> Int {
   @guests.count_by(it => it.couple, wedding_id)
 }
+
+pub fn State.design(self, wedding_id: Str) -> Design { @designs.get(wedding_id) else Design {} }
 
 pub const database = saved_state.Database<State>.new()
 
@@ -75,39 +84,43 @@ pub State is saved_state.Stored {
   staff_role = Role.staff.rank()  // The lowest rank for an export that takes `Staff`.
 
   // This runs after every change, whichever mutation, job or sign-up made it. If a rule is broken,
-  // nothing is saved. To add a rule, copy one of these, and test it in state.tests.
+  // nothing is saved. Where `proved require` follows a rule, `stet prove` also shows that no
+  // mutation or job could break it.
   fn rules(before: State, after: State, edit tx: saved_state.Tx) {
-    // A new table won't compile until it's listed here. Give it a rule, or write `name: _`.
-    State { names, sizes, covers, weddings, guests } = after
+    // A new table won't compile until it's listed here, as a reminder to give it a rule.
+    State { names: _, sizes: _, covers: _, weddings: _, guests: _, designs: _ } = after
 
-    only_own_name = names.all_changes(before.names, (member_id, _, _) => member_id == tx.user_id)
     tx.guard_rule(
       "only staff can set someone else's name",
-      only_own_name or tx.role >= Role.staff.rank(),
+      state_rules.people_name_themselves(before, after, tx),
+    )
+    tx.guard_rule(
+      "a couple is two people at most",
+      state_rules.couples_are_two_at_most(before, after),
     )
 
-    is_staff = tx.role >= Role.staff.rank()
-    same_prices = sizes.all_changes(before.sizes, (_, _, _) => false)
-      and covers.all_changes(before.covers, (_, _, _) => false)
-    kept_prices = tx.keeps_rule("only the studio changes its price list", is_staff or same_prices)
-    proved require kept_prices
+    kept_studio = tx.keeps_rule(
+      "only the studio changes its price list and its weddings",
+      state_rules.studio_keeps_its_own(before, after, tx),
+    )
+    proved require kept_studio
 
-    same_weddings = weddings.all_changes(before.weddings, (_, _, _) => false)
-    kept_weddings = tx.keeps_rule("only the studio changes a wedding", is_staff or same_weddings)
-    proved require kept_weddings
-
-    own_places = guests.all_changes(before.guests, (key, _, part) => {
-      if part is none { is_staff } else { key.1 == tx.user_id }
-    })
-
-    kept_places =
-      tx.keeps_rule("people join by themselves, and the studio removes them", own_places)
+    kept_places = tx.keeps_rule(
+      "people join a wedding by themselves, and only the studio removes them",
+      state_rules.people_join_by_themselves(before, after, tx),
+    )
     proved require kept_places
 
-    at_most_two = guests.all_changes(before.guests, (key, _, part) => {
-      part != :couple or after.couple_size(key.0) <= 2
-    })
+    kept_album = tx.keeps_rule(
+      "only the couple changes their album",
+      state_rules.couple_changes_the_album(before, after, tx),
+    )
+    proved require kept_album
 
-    tx.guard_rule("a couple is two people at most", at_most_two)
+    kept_revisions = tx.keeps_rule(
+      "each change to an album is a new revision",
+      state_rules.changes_are_counted(before, after),
+    )
+    proved require kept_revisions
   }
 }

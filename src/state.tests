@@ -1,5 +1,6 @@
 // These tests break each rule in `State.rules` on purpose. The mutations never do, so nothing else
 // would notice if a rule were weakened or removed.
+import ../share/orders { sample_album }
 
 // Returns whether the rules let `user_id` make this edit.
 fn is_allowed(user_id: Str, role: Int = 0, make_edit: fn(edit State)) -> Bool {
@@ -49,4 +50,27 @@ test "people join by themselves, and a couple is two people at most" {
   for name in ["ann", "bo"] { before.guests.put(("w", name), :couple) }
   expect not is_allowed_from(before, "cy", current => current.guests.put(("w", "cy"), :couple))
   expect not is_allowed_from(before, "bo", current => current.guests.remove(("w", "ann")))
+}
+
+// Ann is one of the couple, and her album has 40 pages. Cy is a relative.
+fn with_album() -> State {
+  var current = State {}
+  current.weddings.put("w", sample_wedding())
+  current.guests.put(("w", "ann"), :couple)
+  current.guests.put(("w", "cy"), :relative)
+  current.designs.put("w", Design { album: sample_album(40), revision: 1 })
+  current
+}
+
+test "only the couple changes their album, and each change is a new revision" {
+  longer = Design { album: sample_album(42), revision: 2 }
+  expect is_allowed_from(with_album(), "ann", current => current.designs.put("w", longer))
+  expect not is_allowed_from(with_album(), "cy", current => current.designs.put("w", longer))
+  expect not is_allowed_from(with_album(), "pat", Role.admin.rank(), current => {
+    current.weddings.remove("w")
+    current.designs.remove("w")
+  })
+
+  uncounted = Design { ..longer, revision: each(0, 1) }
+  expect not is_allowed_from(with_album(), "ann", current => current.designs.put("w", uncounted))
 }

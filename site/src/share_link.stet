@@ -4,7 +4,11 @@ import icons { Icon }
 import widgets/toasts
 
 pub view ShareLink(label: Str, code: Str, children: view()) {
-  live link = "{window.origin}/join/{code}"
+  var origin = ""
+  live link = "{@origin}/join/{code}"
+
+  // Only a browser knows the address that it reached this site by.
+  task find_origin { @origin = window.origin }
 
   <div class="share-link">
     <input readonly aria-label={label} value={@link}/>

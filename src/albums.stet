@@ -1,0 +1,103 @@
+// The couple's main album.
+import calls { Edit, Seen }
+import server/backend { User }
+import ../share/money { dollars }
+import ../share/orders
+import ../share/orders { Album, Binding, CoverTitle, Pages }
+import ../share/products { Money, PriceList }
+import ./access
+import ./access { Place }
+import ./state { Design, State }
+import ./weddings { Heading }
+
+// What the couple's form holds. The prices come from the server.
+pub data AlbumChoice { size_id: Text, cover_id: Text, pages: Pages, title: CoverTitle }
+
+pub fn AlbumChoice.new(album: Album) -> AlbumChoice {
+  Album { binding, pages, title } = album
+  AlbumChoice { size_id: binding.size.id, cover_id: binding.cover.id, pages, title }
+}
+
+pub data OurAlbum {
+  heading: Heading,
+  album: Album?,
+  choice: AlbumChoice?,
+  revision: Int,
+  is_finished: Bool,
+  prices: PriceList,
+  family_code: Text,
+}
+
+fn prices_for(db: State, user: User, design: Design) -> PriceList {
+  orders.honoring(access.price_list(db, user), design.album?.binding)
+}
+
+export query show(user: User, db: State, id: Text) -> OurAlbum {
+  place = access.couples_place(db, user, id)
+  design = db.design(id)
+  OurAlbum {
+    heading: Heading(id, place.wedding),
+    album: design.album,
+    choice: design.album.map(album => AlbumChoice(album)),
+    revision: design.revision,
+    is_finished: design.is_finished,
+    prices: prices_for(db, user, design),
+    family_code: place.wedding.family_code,
+  }
+}
+
+// Orders the album, or changes it. `quoted` is the price that the page showed, which a change to
+// the price list may have made wrong.
+export mutation save(
+  user: User,
+  edit db: State,
+  id: Text,
+  quoted: Money,
+  choice: Edit<AlbumChoice?>,
+) -> AlbumChoice? {
+  place = access.couples_place(db, user, id)
+  design = db.design(id)
+  chosen = choice.over(design.album.map(album => AlbumChoice(album)))
+    else fail calls.invalid("Choose a size and a cover.")
+  binding = Binding.from(prices_for(db, user, design), chosen.size_id, chosen.cover_id)
+    else fail calls.invalid("That size or cover is no longer offered. Choose another.")
+
+  album = Album { binding, pages: chosen.pages, title: chosen.title }
+  if album.price() != quoted {
+    fail calls.invalid(
+      "The prices have changed, and this album now costs {dollars(album.price())}."
+    )
+  }
+
+  set_album(edit db, place, album)
+  chosen
+}
+
+export mutation withdraw(user: User, edit db: State, id: Text, revision: Seen<Int>) {
+  place = access.couples_place(db, user, id)
+  revision.check_unchanged(db.design(id).revision)
+  set_album(edit db, place, none)
+}
+
+// Tells the photographer whether the couple has any more changes to make.
+export mutation set_finished(
+  user: User,
+  edit db: State,
+  id: Text,
+  revision: Seen<Int>,
+  is_finished: Bool,
+) {
+  _ = access.couples_place(db, user, id)
+  design = db.design(id)
+  revision.check_unchanged(design.revision)
+  if design.album is none { fail calls.invalid("Order your album first.") }
+  db.designs.put(id, Design { ..design, is_finished })
+}
+
+fn set_album(edit db: State, place: Place, album: Album?) {
+  design = db.design(place.id)
+
+  // Saving the form as it was isn't a change, so nobody should be told of one.
+  if album == design.album { return }
+  db.designs.put(place.id, Design { album, revision: design.revision + 1 })
+}
