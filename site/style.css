@@ -41,3 +41,21 @@ fieldset[name=code] { display: contents }
 main.flow section { border-block-start: 1px solid var(--border) }
 
 @media print { .screen-only { display: none } }
+
+/* Says where an order stands, with the buttons that move it on. */
+.banner { display: flex; flex-wrap: wrap; align-items: center; gap: .5rem }
+.banner > p { flex: 1 1 20rem }
+.banner strong { display: block }
+
+/* A drawing and its price, beside the choices that make them. */
+.order { display: grid; grid-template-columns: 5fr 6fr; gap: 2.5rem; align-items: start; max-width: none }
+.order > * { min-width: 0 }
+.order > :not(.preview, .fields) { grid-column: 1 / -1 }
+.preview { display: grid; gap: 1rem }
+.fields { --gap: 1.25rem }
+.fields footer { display: flex; flex-wrap: wrap; gap: .5rem }
+
+.stepper { display: flex; flex-wrap: wrap; gap: .4rem; margin-block-start: .4rem }
+.stepper input { flex: 1; width: 3rem; text-align: center }
+
+@media (max-width: 52rem) { .order { grid-template-columns: 1fr; gap: 1.5rem } }

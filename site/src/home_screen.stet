@@ -23,7 +23,7 @@ view HomeScreen() at "/" in Shell {
 
 view WeddingCard(wedding: MyWedding) {
   <li class="card">
-    <h2>{wedding.heading.details.names}</h2>
+    <h2><a href="/weddings/{wedding.heading.id}/album">{wedding.heading.details.names}</a></h2>
     <p class="muted">{locale.date(wedding.heading.details.date, style: :long)}</p>
   </li>
 }

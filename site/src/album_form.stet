@@ -1,0 +1,123 @@
+// The form in which the couple orders and changes their album, beside a drawing of it.
+import editing { Draft }
+import icons { Icon }
+import widgets/toasts
+import ../../share/money { dollars }
+import ../../share/orders { Album, Binding, CoverTitle, Pages, max_pages, min_pages }
+import ../../src/albums { AlbumChoice, OurAlbum }
+import ./book { DrawnBook, Shelf }
+import ./layout { Field }
+import ./order_fields { Bill, CoverPicker, SizePicker }
+
+fn suggestion(ours: OurAlbum) -> AlbumChoice? {
+  AlbumChoice {
+    size_id: (try ours.prices.sizes.first()).id,
+    cover_id: (try ours.prices.covers.first()).id,
+    pages: 30,
+    title: ours.heading.details.names,
+  }
+}
+
+pub view AlbumForm(ours: OurAlbum) {
+  var draft = Draft.of(ours.choice).preset((edit new) => {
+    if ours.choice is none { new.set(suggestion(ours)) }
+  })
+
+  live binding = Binding.from(ours.prices, @draft.size_id.text(), @draft.cover_id.text())
+  live pages = @draft.pages.value()
+  live price = if @pages is some(count) { @binding?.main_price(count) } else { none }
+
+  <form
+    class="order"
+    edits={edit @draft}
+    key={ours.heading.id}
+    on.submit={
+      await Server.albums.save(ours.heading.id, @price else 0, form)
+      toasts.show("Your album has been saved.", kind: :success)
+    }
+  >
+    <div class="preview">
+      <Shelf
+        books={if @binding is some(binding) { [DrawnBook { binding }] } else { [] }}
+        title={@draft.title.text()}
+        pages={@pages else min_pages}
+      />
+      if @binding is some(binding) and @pages is some(pages) {
+        <Bill
+          cover={binding.cover.item}
+          pages={pages}
+          page_price={binding.size.item.page_price}
+          total={binding.main_price(pages)}
+        />
+      }
+    </div>
+    <div class="stack fields">
+      <div class="pair">
+        <PageCount pages={edit @draft.pages}/>
+        <Field label="Words on the cover" value={edit @draft.title} required/>
+      </div>
+      <SizePicker sizes={ours.prices.sizes} is_copy={false} chosen={edit @draft.size_id}/>
+      <CoverPicker covers={ours.prices.covers} chosen={edit @draft.cover_id}/>
+      if ours.album is some(saved) and @binding is some(binding) and @pages is some(pages) {
+        <Consequences saved={saved} binding={binding} pages={pages}/>
+      }
+      <footer>
+        <button class="primary">
+          if ours.album is none { "Order this album" } else { "Save changes" }
+        </button>
+      </footer>
+    </div>
+  </form>
+}
+
+view PageCount(edit pages: Draft<Pages>) {
+  fn step(by: Int) {
+    if Pages.of((@pages.value() else min_pages) + by) is some(count) { @pages.set(count) }
+  }
+
+  <div>
+    <label for="pages">"Pages"</label>
+    <div class="stepper">
+      <button
+        type="button"
+        class="icon"
+        aria-label="Two fewer pages"
+        disabled={@pages.value() == some(min_pages)}
+        on.click={step(-2)}
+      >
+        <Icon name={icons.minus}/>
+      </button>
+      <input id="pages" inputmode="numeric" value={edit @pages} required/>
+      <button
+        type="button"
+        class="icon"
+        aria-label="Two more pages"
+        disabled={@pages.value() == some(max_pages)}
+        on.click={step(2)}
+      >
+        <Icon name={icons.plus}/>
+      </button>
+    </div>
+  </div>
+}
+
+// What saving would do. It can't say whose copy would be held, since that would give limits away.
+view Consequences(saved: Album, binding: Binding, pages: Pages) {
+  live difference = binding.main_price(pages) - saved.price()
+  live shape = binding.size.item.shape()
+
+  if binding != saved.binding or pages != saved.pages {
+    <p class="alert consequences" role="status">
+      "Not saved yet. "
+      if @difference > 0 { "This adds {dollars(@difference)} to your album. " }
+      if @difference < 0 { "This takes {dollars(-@difference)} off your album. " }
+      if @shape != saved.binding.size.item.shape() {
+        "Relatives whose copy isn't {@shape.name} will be asked to choose a size again."
+      } else if pages > saved.pages {
+        "Copies will cost more too, and anyone whose limit that passes will be asked again."
+      } else {
+        "No relative will need to be asked again."
+      }
+    </p>
+  }
+}

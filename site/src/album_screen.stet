@@ -1,0 +1,64 @@
+// One wedding, as its couple sees it.
+import calls
+import widgets/dialog
+import ../../src/albums { OurAlbum }
+import ./album_form { AlbumForm }
+import ./layout { Shell }
+import ./share_link { ShareLink }
+import ./wedding_header { WeddingHeader }
+
+view AlbumScreen(id: Text) at "/weddings/{id}/album" in Shell {
+  live ours = await Server.albums.show(id)
+
+  <WeddingHeader heading={@ours.heading}></WeddingHeader>
+  if @ours.prices.sizes.is_empty() or @ours.prices.covers.is_empty() {
+    <p class="empty">"Your photographer hasn't listed their sizes and covers yet."</p>
+  } else {
+    if @ours.album is not none { <Progress ours={@ours}/> }
+    <AlbumForm ours={@ours} key={@ours.album is none}/>
+  }
+  <section class="stack">
+    <h2>"Copies for your family"</h2>
+    <p class="muted">
+      "Relatives pay less for each page, since your design is already made. Send them this link."
+    </p>
+    <ShareLink label="Family link" code={@ours.family_code}></ShareLink>
+  </section>
+}
+
+view Progress(ours: OurAlbum) {
+  live id = ours.heading.id
+  live decision = calls.deciding_on(ours.revision)
+
+  <div class="alert banner" class.success={ours.is_finished}>
+    if ours.is_finished {
+      <p>
+        <strong>"Your photographer can see that you've finished."</strong> "They'll review it next."
+      </p>
+      <button on.click={await Server.albums.set_finished(@id, @decision.seen, false)}>
+        "We need more time"
+      </button>
+    } else {
+      <p><strong>"Your album is ordered."</strong> "You can change it until it goes to print."</p>
+      <button
+        class="ghost"
+        on.click={
+          detail = "No copy can be printed until you order one again, at the prices of that day."
+          if await dialog.confirm(
+            "Withdraw your album?",
+            detail,
+            accept: "Withdraw",
+            is_destructive: true,
+          ) {
+            await Server.albums.withdraw(@id, @decision.seen)
+          }
+        }
+      >
+        "Withdraw order"
+      </button>
+      <button on.click={await Server.albums.set_finished(@id, @decision.seen, true)}>
+        "We've finished"
+      </button>
+    }
+  </div>
+}

@@ -1,0 +1,64 @@
+// The couple's screen, in a browser.
+import test_tabs { css }
+import server/scenarios
+import ./albums { order_album }
+import ./invitations { play_wedding }
+
+with scenarios, test_tabs
+
+test "the couple sees the price and the drawing follow their choices, and orders" {
+  play_wedding(party => {
+    tab = party.ann.open_tab("/weddings/{party.id}/album")
+    expect tab.texts(css(".bill dd")) == ["$660.00", "$40.00", "$700.00"]
+    tab.click("Gallery")
+    tab.click("Navy velvet")
+    tab.click("Two more pages")
+    expect tab.texts(css(".bill dt")) == ["32 pages at $21.00", "Navy velvet cover", "Total"]
+    expect tab.texts(css(".bill dd")) == ["$672.00", "$90.00", "$762.00"]
+    expect tab.name_of(css(".book")) == "Gallery, 14 × 10 in, Navy velvet, 32 pages"
+
+    tab.click("Order this album")
+    expect tab.is_visible("Your album is ordered.")
+    expect party.ann.send(Server.albums.show(party.id)).album?.price() == some(762)
+  })
+}
+
+test "the couple is told what a change will do before they save it" {
+  play_wedding(party => {
+    order_album(party.ann, party.id, 40)
+    tab = party.ann.open_tab("/weddings/{party.id}/album")
+    notice = css(".consequences")
+    expect tab.count(notice) == 0
+    tab.type("Pages", "44")
+    expect tab.has_text(notice, "adds $72.00") and tab.has_text(notice, "Copies will cost more")
+    tab.type("Pages", "38")
+    expect tab.has_text(notice, "takes $36.00 off") and tab.has_text(notice, "No relative")
+    tab.click("Postcard")
+    expect tab.has_text(notice, "whose copy isn't landscape")
+    tab.click("Save changes")
+    expect tab.count(notice) == 0
+  })
+}
+
+test "an odd page count is explained" {
+  play_wedding(party => {
+    tab = party.ann.open_tab("/weddings/{party.id}/album")
+    tab.type("Pages", each("41", "8", "202"))
+    tab.click("Order this album")
+    expect tab.is_visible("Choose an even number from 10 to 200.")
+  })
+}
+
+test "the couple finishes, thinks again, withdraws and orders anew" {
+  play_wedding(party => {
+    order_album(party.ann, party.id, 40)
+    tab = party.ann.open_tab("/weddings/{party.id}/album")
+    tab.click("We've finished")
+    tab.click("We need more time")
+    tab.click("Withdraw order")
+    tab.click("Withdraw")
+    expect party.ann.send(Server.albums.show(party.id)).album is none
+    tab.click("Order this album")
+    expect party.ann.send(Server.albums.show(party.id)).album?.pages == some(30)
+  })
+}
