@@ -2,6 +2,8 @@
 // test the user themselves.
 import calls
 import server/backend { Staff, User }
+import server/private_rows
+import ../share/orders { CopyOrder, Limit }
 import ../share/products { Listed, PriceList }
 import ./roles { Role }
 import ./state { Part, State, Wedding }
@@ -69,6 +71,31 @@ pub fn couples_place(db: State, user: User, id: Str) -> Place {
   found
 }
 
+pub fn relatives_place(db: State, user: User, id: Str) -> Place {
+  found = place(db, user, id)
+  if found.part is not :relative {
+    fail calls.forbidden("Copies are for your relatives to order.")
+  }
+
+  found
+}
+
+// Who has asked for a copy is all that a couple may learn about the copies. They set the page
+// count, so if they could see a hold, they could find its limit by trying one count after another.
+pub fn Place.buyer_ids(self, db: State) -> List<Text> {
+  if @part is :couple { db.copies.all().under(@id).keys().map(key => copy key.1) } else { [] }
+}
+
+pub data OwnCopy { order: CopyOrder, limit: Limit }
+
+pub fn own_copy(db: State, user: User, id: Str) -> OwnCopy? {
+  claim if result is not none { db.limits.row((id, user.id))?.owner == user.id }
+
+  order = try db.copies.get((id, user.id))
+  stored = try db.limits.get((id, user.id))
+  OwnCopy { order, limit: try stored.read(private_rows.read_as(user.id)) }
+}
+
 // ## Links
 
 // What a link is to. Whoever has the link may see this much, even before they sign in.
@@ -96,6 +123,10 @@ pub fn part_on_joining(db: State, user: User, invited: Invitation) -> Part {
     fail calls.forbidden(
       "This link is for the couple, who have both joined. Ask them for the family link."
     )
+  }
+
+  if db.copies.has((invited.wedding_id, user.id)) {
+    fail calls.forbidden("This link is for the couple. If that's you, cancel your copy first.")
   }
 
   invited.part

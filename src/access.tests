@@ -1,7 +1,9 @@
+import calls { Seen }
 import server/access_test { Customer }
 import server/scenarios { anonymous }
 import server/two_worlds
 import ./account { joined, signed_in }
+import ./copies { order_copy, placed_copy }
 import ./main { play }
 import ./people { invited }
 import ./weddings { add_wedding }
@@ -57,6 +59,13 @@ fn set_up_users(name: Str) -> Customer {
   _ = user.send(Server.invitations.accept(guests.couple_code))
   _ = relative.send(Server.invitations.accept(guests.family_code))
   order_album(user, id, 40)
+  order_copy(relative, id, 300)
+  relative.send(Server.copies.cancel(id, Seen.of(placed_copy(relative, id).choice)))
+  order_copy(relative, id, 220)
+  for is_finished in [true, false] {
+    user.send(Server.albums.set_finished(id, Seen.of(1), is_finished))
+  }
+
   Customer {
     people: [user, relative],
     staff: [copy admin, copy clerk],  // They may see every user's data.

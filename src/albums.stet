@@ -7,6 +7,7 @@ import ../share/orders { Album, Binding, CoverTitle, Pages }
 import ../share/products { Money, PriceList }
 import ./access
 import ./access { Place }
+import ./account
 import ./state { Design, State }
 import ./weddings { Heading }
 
@@ -26,6 +27,7 @@ pub data OurAlbum {
   is_finished: Bool,
   prices: PriceList,
   family_code: Text,
+  buyers: List<Text>,
 }
 
 fn prices_for(db: State, user: User, design: Design) -> PriceList {
@@ -43,6 +45,7 @@ export query show(user: User, db: State, id: Text) -> OurAlbum {
     is_finished: design.is_finished,
     prices: prices_for(db, user, design),
     family_code: place.wedding.family_code,
+    buyers: place.buyer_ids(db).map(buyer_id => account.name_of(db, buyer_id)),
   }
 }
 

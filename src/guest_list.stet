@@ -6,11 +6,16 @@ import ./access { Job }
 import ./account
 import ./state { Part, State }
 
-pub data Guest { key id: Text, name: Text, part: Part }
+pub data Guest { key id: Text, name: Text, part: Part, has_copy: Bool }
 pub data GuestList { couple_code: Text, family_code: Text, people: List<Guest> }
 
 fn guests_of(db: State, job: Job) -> List<Guest> {
-  job.guests(db).map(((id, part)) => Guest { id, name: account.name_of(db, id), part })
+  job.guests(db).map(((id, part)) => Guest {
+    id,
+    name: account.name_of(db, id),
+    part,
+    has_copy: db.copies.has((job.id, id)),
+  })
 }
 
 export query show(staff: Staff, db: State, id: Text) -> GuestList {
@@ -37,5 +42,6 @@ export mutation remove(staff: Staff, edit db: State, id: Text, seen: Seen<Guest>
   job = access.job(db, staff, id)
   guest = guests_of(db, job).first_where(guest => guest.id == seen.value.id) else return
   seen.check_unchanged(guest)
+  db.remove_copy((id, guest.id))
   db.guests.remove((id, guest.id))
 }

@@ -5,6 +5,7 @@ import ./account
 import ./account_mail
 import ./albums
 import ./catalog
+import ./copies
 import ./guest_list
 import ./invitations
 import ./people
@@ -25,6 +26,7 @@ pub fn add(edit router: backend.Router) {
   account.add_routes(edit router)
   albums.add_routes(edit router)
   catalog.add_routes(edit router)
+  copies.add_routes(edit router)
   guest_list.add_routes(edit router)
   invitations.add_routes(edit router)
   people.add_routes(edit router)

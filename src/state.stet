@@ -2,9 +2,10 @@
 // synced to a log on disk before the reply is sent.
 import time
 import server/members
+import server/private_rows { Private }
 import server/saved_state
 import server/store
-import ../share/orders { Album }
+import ../share/orders { Album, CopyOrder, Limit }
 import ../share/products { AlbumSize, Cover }
 import ./roles { Role }
 import ./state_rules
@@ -55,6 +56,9 @@ pub type State {
   pub weddings: store.Table<Text, Wedding, store.InMemory, WeddingIndexes> = store.Table(),
   pub guests: store.Table<GuestKey, Part, store.InMemory, GuestIndexes> = store.Table(),
   pub designs: store.Table<Text, Design> = store.Table(),  // by wedding id
+  pub copies: store.Table<GuestKey, CopyOrder> = store.Table(),
+  // Each belongs to its buyer. main.stet lists the few functions that can look inside one.
+  pub limits: store.Table<GuestKey, Private<Limit>> = store.Table(),
 }
 
 pub State is store.Tables
@@ -64,6 +68,11 @@ pub fn State.couple_size(self, wedding_id: Str) -> Int {
 }
 
 pub fn State.design(self, wedding_id: Str) -> Design { @designs.get(wedding_id) else Design {} }
+
+pub fn State.remove_copy(edit self, key: GuestKey) {
+  @copies.remove(key)
+  @limits.remove(key)
+}
 
 pub const database = saved_state.Database<State>.new()
 
@@ -88,7 +97,16 @@ pub State is saved_state.Stored {
   // mutation or job could break it.
   fn rules(before: State, after: State, edit tx: saved_state.Tx) {
     // A new table won't compile until it's listed here, as a reminder to give it a rule.
-    State { names: _, sizes: _, covers: _, weddings: _, guests: _, designs: _ } = after
+    State {
+      names: _,
+      sizes: _,
+      covers: _,
+      weddings: _,
+      guests: _,
+      designs: _,
+      copies: _,
+      limits: _,
+    } = after
 
     tx.guard_rule(
       "only staff can set someone else's name",
@@ -122,5 +140,19 @@ pub State is saved_state.Stored {
       state_rules.changes_are_counted(before, after),
     )
     proved require kept_revisions
+
+    kept_copies = tx.keeps_rule(
+      "only its buyer orders a copy or sets its limit",
+      state_rules.buyers_decide(before, after, tx),
+    )
+    proved require kept_copies
+  }
+
+  // A release also tests these on the rows that it starts with.
+  fn invariants(before: State, after: State, edit checks: saved_state.Checks) {
+    checks.guard_rule(
+      "each copy has a limit, and a buyer who is a relative",
+      state_rules.copies_are_complete(before, after),
+    )
   }
 }

@@ -1,6 +1,6 @@
 // These tests break each rule in `State.rules` on purpose. The mutations never do, so nothing else
 // would notice if a rule were weakened or removed.
-import ../share/orders { sample_album }
+import ../share/orders { sample_album, sample_order }
 
 // Returns whether the rules let `user_id` make this edit.
 fn is_allowed(user_id: Str, role: Int = 0, make_edit: fn(edit State)) -> Bool {
@@ -73,4 +73,25 @@ test "only the couple changes their album, and each change is a new revision" {
 
   uncounted = Design { ..longer, revision: each(0, 1) }
   expect not is_allowed_from(with_album(), "ann", current => current.designs.put("w", uncounted))
+}
+
+// Cy's copy costs 740.
+fn with_copy(limit: Limit) -> State {
+  var current = with_album()
+  current.copies.put(("w", "cy"), sample_order())
+  current.limits.put(("w", "cy"), Private("cy", limit))
+  current
+}
+
+test "only its buyer changes a copy or its limit" {
+  key: GuestKey = ("w", "cy")
+  (before, other) = (with_copy(800), each("ann", "pat"))
+  role = if other == "pat" { Role.admin.rank() } else { 0 }
+  higher = Private<Limit>("cy", 900)
+  expect is_allowed_from(before, "cy", current => current.limits.put(key, higher))
+  expect not is_allowed_from(before, other, role, current => current.limits.put(key, higher))
+
+  more = CopyOrder { ..sample_order(), quantity: 3 }
+  expect not is_allowed_from(before, other, role, current => current.copies.put(key, more))
+  expect not is_allowed_from(before, "ann", current => current.remove_copy(key))
 }

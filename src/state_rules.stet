@@ -2,7 +2,7 @@
 // change, and returns whether that change follows the rule.
 import server/saved_state { Tx }
 import ./roles { Role }
-import ./state { Design, State }
+import ./state { Design, GuestKey, State }
 
 fn is_by_staff(tx: Tx) -> Bool { tx.role >= Role.staff.rank() }
 
@@ -50,4 +50,31 @@ pub fn changes_are_counted(before: State, after: State) -> Bool {
     now = new_design else return true
     now.revision > was.revision or (now.revision == was.revision and now.album == was.album)
   })
+}
+
+// ## Copies
+
+// The studio can cancel a copy too, which it does by removing its buyer from the wedding.
+pub fn buyers_decide(before: State, after: State, tx: Tx) -> Bool {
+  own_copies = after.copies.all_changes(before.copies, (key, _, order) => {
+    key.1 == tx.user_id or (order is none and is_by_staff(tx))
+  })
+
+  own_limits = after.limits.all_changes(before.limits, (key, _, limit) => match limit {
+    some(stored) => key.1 == tx.user_id and stored.owner == tx.user_id
+    none => key.1 == tx.user_id or is_by_staff(tx)
+  })
+
+  own_copies and own_limits
+}
+
+pub fn copies_are_complete(before: State, after: State) -> Bool {
+  after.copies.all_changes(before.copies, (key, _, _) => is_complete(after, key))
+    and after.limits.all_changes(before.limits, (key, _, _) => is_complete(after, key))
+    and after.guests.all_changes(before.guests, (key, _, _) => is_complete(after, key))
+}
+
+fn is_complete(db: State, key: GuestKey) -> Bool {
+  if not db.copies.has(key) { return not db.limits.has(key) }
+  db.limits.has(key) and db.guests.get(key) == :relative
 }

@@ -49,7 +49,7 @@ export mutation change(staff: Staff, edit db: State, id: Text, details: Edit<Det
 export mutation delete(staff: Staff, edit db: State, seen: Seen<Heading>) {
   job = access.job(db, staff, seen.value.id)
   seen.check_unchanged(Heading(job.id, job.wedding))
-  if db.design(job.id).album is not none {
+  if db.design(job.id).album is not none or db.copies.count_under(job.id) > 0 {
     fail calls.invalid("This wedding has an order, so it can't be deleted.")
   }
 

@@ -61,7 +61,8 @@ view GuestRow(wedding_id: Text, guest: Guest) {
       class="ghost small"
       aria-label="Remove {guest.name}"
       on.click={
-        detail = "They can join again by the link, unless you replace it."
+        loss = if guest.has_copy { "This cancels their copy. " } else { "" }
+        detail = "{loss}They can join again by the link, unless you replace it."
         question = "Remove {guest.name}?"
         if await dialog.confirm(question, detail, accept: "Remove", is_destructive: true) {
           await Server.guest_list.remove(wedding_id, @decision.seen)

@@ -1,0 +1,105 @@
+// A relative's copy of the couple's album.
+import calls { Edit, Seen }
+import server/backend { User }
+import server/private_rows { Private }
+import ../share/money { dollars }
+import ../share/orders
+import ../share/orders { Album, Binding, CopyOrder, Limit, Quantity, Standing }
+import ../share/products { PriceList }
+import ./access
+import ./access { OwnCopy }
+import ./state { State }
+import ./weddings { Heading }
+
+// What a relative agrees to. The prices come from the server.
+pub data CopyChoice { size_id: Text, cover_id: Text, quantity: Quantity = 1, limit: Limit }
+
+pub fn CopyChoice.new(own: OwnCopy) -> CopyChoice {
+  CopyOrder { binding, quantity } = own.order
+  CopyChoice { size_id: binding.size.id, cover_id: binding.cover.id, quantity, limit: own.limit }
+}
+
+pub data PlacedCopy { order: CopyOrder, choice: CopyChoice, standing: Standing }
+
+pub fn PlacedCopy.new(own: OwnCopy, album: Album?) -> PlacedCopy {
+  PlacedCopy {
+    order: own.order,
+    choice: CopyChoice(own),
+    standing: own.order.standing(album, own.limit),
+  }
+}
+
+pub data MyCopy { heading: Heading, album: Album?, placed: PlacedCopy?, prices: PriceList }
+
+// The sizes that the design fits, and every cover. The couple's own choices are always among them,
+// at the prices on the couple's list, so that a copy just like their album costs less than it does.
+fn offered(list: PriceList, album: Album, order: CopyOrder?) -> PriceList {
+  kept = order.map(placed => {
+    size = if placed.fits(album) { placed.binding.size } else { album.binding.size }
+    Binding { size, cover: placed.binding.cover }
+  })
+
+  var prices = orders.honoring(orders.honoring(list, album.binding), kept)
+  prices.sizes.retain(size => size.item.shape() == album.binding.size.item.shape())
+  prices
+}
+
+export query show(user: User, db: State, id: Text) -> MyCopy {
+  place = access.relatives_place(db, user, id)
+  (album, own) = (db.design(id).album, access.own_copy(db, user, id))
+  list = access.price_list(db, user)
+  MyCopy {
+    heading: Heading(id, place.wedding),
+    album,
+    placed: own.map(it => PlacedCopy(it, album)),
+    prices: if album is some(main) { offered(list, main, own?.order) } else { list },
+  }
+}
+
+// Orders a copy, or changes one. It needs no check of the page count that the relative saw, since
+// their limit is what they agree to.
+export mutation save(
+  user: User,
+  edit db: State,
+  id: Text,
+  choice: Edit<CopyChoice?>,
+) -> CopyChoice? {
+  _ = access.relatives_place(db, user, id)
+  album = db.design(id).album
+    else fail calls.invalid("The couple has no album on order, so there's nothing to copy yet.")
+  own = access.own_copy(db, user, id)
+  chosen =
+    choice.over(own.map(it => CopyChoice(it))) else fail calls.invalid("Choose a size and a cover.")
+
+  prices = offered(access.price_list(db, user), album, own?.order)
+  order = order_from(prices, album, chosen)
+  db.copies.put((id, user.id), order)
+  db.limits.put((id, user.id), Private(user.id, chosen.limit))
+  chosen
+}
+
+fn order_from(prices: PriceList, album: Album, chosen: CopyChoice) -> CopyOrder {
+  if not prices.sizes.any(size => size.id == chosen.size_id) {
+    shape = album.binding.size.item.shape()
+    fail calls.invalid("The album is {shape.name}. Choose one of the sizes that are shown.")
+  }
+
+  binding = Binding.from(prices, chosen.size_id, chosen.cover_id)
+    else fail calls.invalid("That cover is no longer offered. Choose another.")
+  order = CopyOrder { binding, quantity: chosen.quantity }
+  price = order.price(album.pages)
+  if price > chosen.limit {
+    fail calls.invalid(
+      "At {album.pages} pages this costs {dollars(price)}, which is over that limit."
+    )
+  }
+
+  order
+}
+
+export mutation cancel(user: User, edit db: State, id: Text, seen: Seen<CopyChoice>) {
+  _ = access.relatives_place(db, user, id)
+  own = access.own_copy(db, user, id) else return
+  seen.check_unchanged(CopyChoice(own))
+  db.remove_copy((id, user.id))
+}

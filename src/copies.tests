@@ -1,0 +1,127 @@
+import server/scenarios { TestClient }
+import ./account { joined }
+import ./albums { binding_named, order_album, set_page_prices, withdraw_album }
+import ./invitations { play_wedding }
+import ./guest_list
+
+with scenarios
+
+// The call that a relative's page would send, if it were opened now. Unless the size or the cover
+// is given, the copy costs 40 and then 4.50 a page, which is 220 at 40 pages.
+pub fn saving_copy(
+  relative: TestClient,
+  id: Str,
+  limit: Limit,
+  size: Str = "Keepsake",
+  cover: Str = "Oat linen",
+  quantity: Quantity = 1,
+) -> calls.ExportCall<CopyChoice?> {
+  mine = relative.send(Server.copies.show(id))
+  order = CopyOrder { binding: binding_named(mine.prices, size, cover), quantity }
+  Server.copies.save(id, Edit.of(mine.placed?.choice, some(CopyChoice(OwnCopy { order, limit }))))
+}
+
+pub fn order_copy(
+  relative: TestClient,
+  id: Str,
+  limit: Limit,
+  size: Str = "Keepsake",
+  cover: Str = "Oat linen",
+  quantity: Quantity = 1,
+) {
+  _ = relative.send(saving_copy(relative, id, limit, size: size, cover: cover, quantity: quantity))
+}
+
+pub fn placed_copy(relative: TestClient, id: Str) -> PlacedCopy {
+  relative.send(Server.copies.show(id)).placed else panic("they have no copy")
+}
+
+test "more pages hold just the copies that pass their limit, and fewer clear them again" {
+  play_wedding(party => {
+    (id, cy, di) = (party.id, party.relative("cy"), party.relative("di"))
+    order_album(party.ann, id, 40)
+    order_copy(cy, id, 237.99)
+    order_copy(di, id, 238)
+    order_album(party.ann, id, 44)
+    expect placed_copy(cy, id).standing is :over_limit and placed_copy(di, id).standing is :cleared
+    order_album(party.ann, id, 42)
+    expect placed_copy(cy, id).standing is :cleared
+  })
+}
+
+test "a new cover, size or price list asks nobody, but a new shape does" {
+  play_wedding(party => {
+    (id, cy) = (party.id, party.relative("cy"))
+    order_album(party.ann, id, 40)
+    order_copy(cy, id, 220)
+    order_album(party.ann, id, 40, size: "Heirloom", cover: "Cognac leather")
+    set_page_prices(party.pat, "Keepsake", 50, 40)
+    expect placed_copy(cy, id).standing is :cleared
+
+    stale = saving_copy(cy, id, 500)
+    order_album(party.ann, id, 40, size: "Gallery")
+    expect placed_copy(cy, id).standing is :wrong_shape
+    expect cy.send(stale) fails e and e.message.contains("The album is landscape")
+    order_copy(cy, id, 200, size: "Postcard")
+    expect placed_copy(cy, id).standing is :cleared
+  })
+}
+
+test "a copy just like the album stays cheaper after the price list has gone up" {
+  play_wedding(party => {
+    (id, cy) = (party.id, party.relative("cy"))
+    order_album(party.ann, id, 40)
+    set_page_prices(party.pat, "Classic", 50, 40)
+    order_copy(cy, id, 5_000, size: "Classic")
+    expect placed_copy(cy, id).order.price(40) == 360
+  })
+}
+
+test "a limit that the couple has just outgrown is refused, with the new price" {
+  play_wedding(party => {
+    (id, cy) = (party.id, party.relative("cy"))
+    order_album(party.ann, id, 40)
+    saving = saving_copy(cy, id, 450, quantity: 2)
+    order_album(party.ann, id, 42)
+    expect cy.send(saving) fails e and e.message.contains("At 42 pages this costs $458.00")
+  })
+}
+
+test "copies wait while there's no album, and none can be ordered" {
+  play_wedding(party => {
+    (id, cy, di) = (party.id, party.relative("cy"), party.relative("di"))
+    order_album(party.ann, id, 40)
+    order_copy(cy, id, 300)
+    withdraw_album(party.ann, id)
+    expect placed_copy(cy, id).standing is :no_album
+    expect order_copy(di, id, 300) fails e and e.message.contains("nothing to copy")
+    deleting = Server.weddings.delete(Seen.of(party.pat.send(Server.weddings.heading(id))))
+    expect party.pat.send(deleting) fails e and e.message.contains("has an order")
+    order_album(party.ann, id, 20)
+    expect placed_copy(cy, id).standing is :cleared
+  })
+}
+
+test "only a relative orders a copy, and they can't become the couple while they have one" {
+  play_wedding(party => {
+    cy = party.relative("cy")
+    order_album(party.ann, party.id, 40)
+    saving = saving_copy(cy, party.id, 300)
+    expect party.ann.send(saving) fails e and e.kind is :forbidden
+    expect joined("mal").send(saving) fails e and e.kind is :not_found
+    _ = cy.send(saving)
+    expect cy.send(Server.invitations.accept(party.couple_code)) fails e
+      and e.message.contains("cancel your copy first")
+  })
+}
+
+test "removing a relative cancels their copy" {
+  play_wedding(party => {
+    order_album(party.ann, party.id, 40)
+    for name in ["cy", "di"] { order_copy(party.relative(name), party.id, 300) }
+    expect party.ann.send(Server.albums.show(party.id)).buyers == ["cy", "di"]
+    people = party.pat.send(Server.guest_list.show(party.id)).people
+    party.pat.send(Server.guest_list.remove(party.id, Seen.of(people[1])))
+    expect party.ann.send(Server.albums.show(party.id)).buyers == ["di"]
+  })
+}
