@@ -44,7 +44,7 @@ main.flow section { border-block-start: 1px solid var(--border) }
 
 /* Says where an order stands, with the buttons that move it on. */
 .banner { display: flex; flex-wrap: wrap; align-items: center; gap: .5rem }
-.banner > p { flex: 1 1 20rem }
+.banner > p { flex: 1 1 20rem; max-width: none }
 .banner strong { display: block }
 
 /* A drawing and its price, beside the choices that make them. */

@@ -66,6 +66,8 @@ fn set_up_users(name: Str) -> Customer {
     user.send(Server.albums.set_finished(id, Seen.of(1), is_finished))
   }
 
+  order_album(user, id, 42)
+  relative.send(Server.copies.accept_price(id, Seen.of(229)))
   Customer {
     people: [user, relative],
     staff: [copy admin, copy clerk],  // They may see every user's data.

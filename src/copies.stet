@@ -5,7 +5,7 @@ import server/private_rows { Private }
 import ../share/money { dollars }
 import ../share/orders
 import ../share/orders { Album, Binding, CopyOrder, Limit, Quantity, Standing }
-import ../share/products { PriceList }
+import ../share/products { Money, PriceList }
 import ./access
 import ./access { OwnCopy }
 import ./state { State }
@@ -95,6 +95,16 @@ fn order_from(prices: PriceList, album: Album, chosen: CopyChoice) -> CopyOrder 
   }
 
   order
+}
+
+// Raises the limit of a copy that's over it to the price that its buyer was shown, and no further.
+export mutation accept_price(user: User, edit db: State, id: Text, price: Seen<Money>) {
+  _ = access.relatives_place(db, user, id)
+  own = access.own_copy(db, user, id) else fail calls.invalid("That copy has been canceled.")
+  album = db.design(id).album else fail calls.invalid("The couple has withdrawn their album.")
+  current = own.order.price(album.pages)
+  price.check_unchanged(current, message: "The price has changed again. Have another look.")
+  db.limits.put((id, user.id), Private(user.id, max(own.limit, current)))
 }
 
 export mutation cancel(user: User, edit db: State, id: Text, seen: Seen<CopyChoice>) {

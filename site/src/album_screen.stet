@@ -1,4 +1,5 @@
 // One wedding, as its couple sees it.
+import avatar { Avatar }
 import calls
 import widgets/dialog
 import ../../src/albums { OurAlbum }
@@ -17,12 +18,24 @@ view AlbumScreen(id: Text) at "/weddings/{id}/album" in Shell {
     if @ours.album is not none { <Progress ours={@ours}/> }
     <AlbumForm ours={@ours} key={@ours.album is none}/>
   }
+  <div class="columns"><FamilyCopies ours={@ours}/></div>
+}
+
+view FamilyCopies(ours: OurAlbum) {
   <section class="stack">
     <h2>"Copies for your family"</h2>
     <p class="muted">
       "Relatives pay less for each page, since your design is already made. Send them this link."
     </p>
-    <ShareLink label="Family link" code={@ours.family_code}></ShareLink>
+    <ShareLink label="Family link" code={ours.family_code}></ShareLink>
+    if not ours.buyers.is_empty() {
+      <ul class="list" aria-label="Who has asked for a copy">
+        for i, name in ours.buyers key i {
+          <li><Avatar name={name}/> <div class="buyer">"{name} asked for a copy"</div></li>
+        }
+      </ul>
+      <p class="muted">"What they'd pay, and whether their copy goes ahead, stays private."</p>
+    }
   </section>
 }
 

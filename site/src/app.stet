@@ -5,6 +5,7 @@ import site
 import ./layout { Layout }
 import ./account_screen
 import ./album_screen
+import ./copy_screen
 import ./home_screen
 import ./invitation_screen
 import ./people_screen

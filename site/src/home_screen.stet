@@ -3,6 +3,7 @@ import locale
 import ../../src/account
 import ../../src/invitations { MyWedding }
 import ./layout { Shell }
+import ./wedding_header { address_for }
 import ./wedding_list { WeddingList }
 
 view HomeScreen() at "/" in Shell {
@@ -23,7 +24,9 @@ view HomeScreen() at "/" in Shell {
 
 view WeddingCard(wedding: MyWedding) {
   <li class="card">
-    <h2><a href="/weddings/{wedding.heading.id}/album">{wedding.heading.details.names}</a></h2>
+    <h2>
+      <a href={address_for(wedding.part, wedding.heading.id)}>{wedding.heading.details.names}</a>
+    </h2>
     <p class="muted">{locale.date(wedding.heading.details.date, style: :long)}</p>
   </li>
 }

@@ -3,6 +3,7 @@ import router
 import ../../src/invitations
 import ./layout { Layout }
 import ./sign_in { SignInForm }
+import ./wedding_header { address_for }
 
 view InvitationScreen(code: Text) at "/join/{code}" in Layout {
   live invited = await Server.invitations.preview(code)
@@ -14,8 +15,8 @@ view InvitationScreen(code: Text) at "/join/{code}" in Layout {
       <button
         class="primary"
         on.click={
-          _ = await Server.invitations.accept(code)
-          router.replace("/")
+          joined = await Server.invitations.accept(code)
+          router.replace(address_for(joined.part, joined.wedding_id))
         }
       >
         if @invited.part is :couple { "Open our album" } else { "See the album" }

@@ -1,0 +1,87 @@
+// One wedding, as a relative sees it.
+import calls
+import widgets/dialog
+import ../../share/money { dollars }
+import ../../share/orders { Album }
+import ../../share/products { Money }
+import ../../src/copies { PlacedCopy }
+import ./copy_form { CopyForm }
+import ./layout { Shell }
+import ./wedding_header { WeddingHeader }
+
+view CopyScreen(id: Text) at "/weddings/{id}/copy" in Shell {
+  live mine = await Server.copies.show(id)
+
+  <WeddingHeader heading={@mine.heading}></WeddingHeader>
+  if @mine.placed is some(placed) {
+    <CopyStatus id={id} placed={placed} album={@mine.album}/>
+  }
+  if @mine.album is some(album) {
+    <CopyForm mine={@mine} album={album} key={@mine.placed is none}/>
+  } else if @mine.placed is none {
+    <p class="empty">
+      "The couple hasn't chosen their album yet. Once they have, you can order a copy here."
+    </p>
+  }
+}
+
+view CopyStatus(id: Text, placed: PlacedCopy, album: Album?) {
+  live decision = calls.deciding_on(placed.choice)
+
+  <div
+    class="alert banner"
+    class.success={placed.standing is :cleared}
+    class.warning={placed.standing.needs_answer()}
+  >
+    <p role="status"><Explanation placed={placed} album={album}/></p>
+    <button
+      class="ghost"
+      on.click={
+        detail = "You can order again until the album goes to print."
+        if await dialog.confirm(
+          "Cancel your copy?",
+          detail,
+          accept: "Yes, cancel it",
+          decline: "Keep it",
+          is_destructive: true,
+        ) {
+          await Server.copies.cancel(id, @decision.seen)
+        }
+      }
+    >
+      "Cancel my copy"
+    </button>
+    if placed.standing is :over_limit and album is some(main) {
+      <AcceptButton id={id} price={placed.order.price(main.pages)}/>
+    }
+  </div>
+}
+
+view Explanation(placed: PlacedCopy, album: Album?) {
+  if album is some(main) {
+    (price, limit) = (placed.order.price(main.pages), placed.choice.limit)
+    if placed.standing is :cleared {
+      <strong>"Your copy is cleared to print, at {dollars(price)}."</strong>
+      "We'll only ask you again if it passes {dollars(limit)}, or the album changes shape."
+    } else if placed.standing is :over_limit {
+      <strong>"Your copy is on hold."</strong>
+      "At {main.pages} pages it costs {dollars(price)}, which is {dollars(price - limit)} over your limit. "
+      "It won't be printed unless you accept that, or choose something cheaper."
+    } else {
+      <strong>"Your copy is on hold."</strong>
+      "The album is now {main.binding.size.item.shape().name}, so it no longer fits your "
+      "{placed.order.binding.size.item.name}. Choose another size below."
+    }
+  } else {
+    <strong>"The couple has withdrawn their album for now."</strong>
+    "Your order and your limit of {dollars(placed.choice.limit)} will stand if they order it again."
+  }
+}
+
+view AcceptButton(id: Text, price: Money) {
+  live decision = calls.deciding_on(price)
+
+  <button class="primary" on.click={await Server.copies.accept_price(id, @decision.seen)}>
+    "Accept {dollars(price)}"
+  </button>
+}

@@ -1,0 +1,86 @@
+// A relative's screen, in a browser.
+import test_tabs { css }
+import server/scenarios
+import server/scenarios { becomes_true }
+import ./albums { order_album }
+import ./copies { order_copy, placed_copy }
+import ./invitations { play_wedding }
+
+with scenarios, test_tabs
+
+test "a relative chooses among the sizes that fit, and sees what their limit covers" {
+  play_wedding(party => {
+    tab = party.relative("cy").open_tab("/weddings/{party.id}/copy")
+    expect tab.has_text(css(".empty"), "hasn't chosen their album yet")
+    order_album(party.ann, party.id, 40, size: "Heirloom", cover: "Navy velvet")
+    expect becomes_true(15s, () => tab.is_visible("Order my copy"))
+    expect tab.texts(css(".choice:has(.outline) strong")) == ["Heirloom", "Classic", "Keepsake"]
+
+    tab.click("Classic")
+    tab.click("Sage linen")
+    tab.type("How many copies", "2")
+    expect tab.texts(css(".bill dd")) == ["$320.00", "$45.00", "× 2", "$730.00"]
+    expect tab.is_visible("Reusing their design saves you $800.00.")
+    expect tab.name_of(css("figure:last-child .book"))
+      == "Classic, 10 × 10 in, Sage linen, 40 pages"
+
+    tab.type("The most I'd pay in all ($)", "700")
+    expect tab.has_text(css(".covers"), "less than the $730.00")
+    tab.type("The most I'd pay in all ($)", "800")
+    expect tab.has_text(css(".covers"), "up to 44 pages, so the couple can add 4")
+    tab.click("10 more: $890.00")
+    tab.click("Order my copy")
+    expect tab.is_visible("Your copy is cleared to print, at $730.00.")
+    expect tab.has_text(css(".banner"), "if it passes $890.00")
+  })
+}
+
+test "an open screen shows a hold as it happens, and one press accepts the new price" {
+  play_wedding(party => {
+    (id, cy) = (party.id, party.relative("cy"))
+    order_album(party.ann, id, 40)
+    order_copy(cy, id, 230)
+    tab = cy.open_tab("/weddings/{id}/copy")
+    order_album(party.ann, id, 44)
+    expect becomes_true(15s, () => tab.is_visible("Your copy is on hold."))
+    expect tab.has_text(css(".banner"), "At 44 pages it costs $238.00, which is $8.00 over")
+    tab.click("Accept $238.00")
+    expect tab.is_visible("Your copy is cleared to print, at $238.00.")
+    expect placed_copy(cy, id).choice.limit == 238
+  })
+}
+
+test "accepting a price doesn't accept a higher one that came meanwhile" {
+  play_wedding(party => {
+    (id, cy) = (party.id, party.relative("cy"))
+    order_album(party.ann, id, 40)
+    order_copy(cy, id, 230)
+    order_album(party.ann, id, 44)
+    tab = cy.open_tab("/weddings/{id}/copy")
+    tab.set_network(:late_request(2s))
+    tab.click("Accept $238.00")
+    order_album(party.ann, id, 60)
+    expect becomes_true(15s, () => tab.has_text(css("body"), "The price has changed again"))
+    expect placed_copy(cy, id).choice.limit == 230
+  })
+}
+
+test "after a change of shape a relative chooses again, and later cancels" {
+  play_wedding(party => {
+    (id, cy) = (party.id, party.relative("cy"))
+    order_album(party.ann, id, 40)
+    order_copy(cy, id, 230)
+    order_album(party.ann, id, 40, size: "Gallery")
+    tab = cy.open_tab("/weddings/{id}/copy")
+    expect tab.has_text(css(".banner"), "now landscape, so it no longer fits your Keepsake")
+    tab.click("Postcard")
+    tab.click("Save changes")
+    expect tab.is_visible("Your copy is cleared to print, at $200.00.")
+    expect party.ann.open_tab("/weddings/{id}/album").texts(css(".buyer"))
+      == ["cy asked for a copy"]
+
+    tab.click("Cancel my copy")
+    tab.click("Yes, cancel it")
+    expect tab.is_visible("Order my copy") and tab.value("The most I'd pay in all ($)") == ""
+  })
+}
