@@ -115,6 +115,19 @@ pub fn CopyOrder.most_pages(self, limit: Limit) -> Pages? {
   leaves * 2
 }
 
+pub data PrintLine { buyer_id: Text, order: CopyOrder, price: Money }
+
+// What goes to print together: one revision of the main album, and the copies that are cleared.
+pub data Batch { revision: Int, album: Album, copies: List<PrintLine> }
+
+pub PrintLine is Json
+pub Batch is Json
+
+pub fn Batch.total(self) -> Money { @album.price() + @copies.sum(line => line.price) }
+
+// The number of books, counting the main album.
+pub fn Batch.book_count(self) -> Int { 1 + @copies.sum(line => line.order.quantity) }
+
 // Nobody is asked again for nothing. The couple may change their cover, their title or their size,
 // or take pages out, and a cleared copy stays cleared for as long as the shape is the same.
 pub proof fn harmless_changes_ask_nobody(order: CopyOrder, limit: Limit, was: Album, now: Album) {

@@ -3,10 +3,11 @@
 import calls
 import server/backend { Staff, User }
 import server/private_rows
-import ../share/orders { CopyOrder, Limit }
+import ../share/orders { Batch, CopyOrder, Limit, PrintLine, Standing }
 import ../share/products { Listed, PriceList }
 import ./roles { Role }
 import ./state { Part, State, Wedding }
+import ./state_rules { is_agreed }
 
 // Everyone who is signed in may see the price list. The largest size and the cheapest cover come
 // first.
@@ -20,6 +21,13 @@ pub fn price_list(db: State, _user: User) -> PriceList {
 }
 
 const no_such_wedding = "That wedding isn't here, or you aren't part of it."
+
+// Nobody may change a wedding's orders once they've gone to print.
+pub fn check_open(db: State, id: Str) {
+  if db.print_orders.has(id) {
+    fail calls.invalid("This album has gone to print, so its orders can't be changed.")
+  }
+}
 
 // ## Photographers
 
@@ -48,6 +56,45 @@ pub fn jobs(db: State, staff: Staff) -> List<Job> {
 // Each person's id and part.
 pub fn Job.guests(self, db: State) -> List<(Text, Part)> {
   db.guests.all().under(@id).map(row => (row.key().1, row.value()))
+}
+
+// A photographer learns whether a copy is cleared, but not its limit.
+pub fn Job.standing(self, db: State, buyer_id: Str, order: CopyOrder) -> Standing {
+  stored = db.limits.get((@id, buyer_id)) else panic("each copy has a limit")
+  limit = stored.read(private_rows.read_as(buyer_id)) else panic("a limit is its buyer's")
+  order.standing(db.design(@id).album, limit)
+}
+
+pub data JobCopy { buyer_id: Text, order: CopyOrder, standing: Standing }
+
+pub fn Job.copies(self, db: State) -> List<JobCopy> {
+  db.copies.all().under(@id).to_list().map(((key, order)) => JobCopy {
+    buyer_id: key.1,
+    order,
+    standing: @standing(db, key.1, order),
+  })
+}
+
+// What would go to print if it were sent now. With no main album, that's nothing at all.
+pub fn Job.batch(self, db: State) -> Batch? {
+  claim if result is some(batch) { batch.copies.all(line => is_agreed(db, @id, batch.album, line)) }
+  claim (result is none) == (db.design(@id).album is none)
+  claim if result is some(batch) {
+    batch.revision == db.design(@id).revision and db.design(@id).album == batch.album
+  }
+
+  design = db.design(@id)
+  album = try design.album
+  var copies = List<PrintLine>()
+  for key in db.copies.keys_in(:under(@id)) {
+    invariant copies.all(line => is_agreed(db, @id, album, line))
+    order = db.copies.get((@id, key.1)) else continue
+    if @standing(db, key.1, order) is :cleared {
+      copies.push(PrintLine { buyer_id: key.1, order, price: order.price(album.pages) })
+    }
+  }
+
+  Batch { revision: design.revision, album, copies }
 }
 
 // ## Couples and relatives
@@ -85,6 +132,9 @@ pub fn relatives_place(db: State, user: User, id: Str) -> Place {
 pub fn Place.buyer_ids(self, db: State) -> List<Text> {
   if @part is :couple { db.copies.all().under(@id).keys().map(key => copy key.1) } else { [] }
 }
+
+// The rest of a print order would show whose copies were held.
+pub fn Place.sent_at(self, db: State) -> Moment? { db.print_orders.get(@id)?.sent_at }
 
 pub data OwnCopy { order: CopyOrder, limit: Limit }
 

@@ -25,6 +25,7 @@ pub data OurAlbum {
   choice: AlbumChoice?,
   revision: Int,
   is_finished: Bool,
+  sent_at: Moment?,
   prices: PriceList,
   family_code: Text,
   buyers: List<Text>,
@@ -43,6 +44,7 @@ export query show(user: User, db: State, id: Text) -> OurAlbum {
     choice: design.album.map(album => AlbumChoice(album)),
     revision: design.revision,
     is_finished: design.is_finished,
+    sent_at: place.sent_at(db),
     prices: prices_for(db, user, design),
     family_code: place.wedding.family_code,
     buyers: place.buyer_ids(db).map(buyer_id => account.name_of(db, buyer_id)),
@@ -59,6 +61,7 @@ export mutation save(
   choice: Edit<AlbumChoice?>,
 ) -> AlbumChoice? {
   place = access.couples_place(db, user, id)
+  access.check_open(db, id)
   design = db.design(id)
   chosen = choice.over(design.album.map(album => AlbumChoice(album)))
     else fail calls.invalid("Choose a size and a cover.")
@@ -78,6 +81,7 @@ export mutation save(
 
 export mutation withdraw(user: User, edit db: State, id: Text, revision: Seen<Int>) {
   place = access.couples_place(db, user, id)
+  access.check_open(db, id)
   revision.check_unchanged(db.design(id).revision)
   set_album(edit db, place, none)
 }
@@ -91,6 +95,7 @@ export mutation set_finished(
   is_finished: Bool,
 ) {
   _ = access.couples_place(db, user, id)
+  access.check_open(db, id)
   design = db.design(id)
   revision.check_unchanged(design.revision)
   if design.album is none { fail calls.invalid("Order your album first.") }

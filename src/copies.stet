@@ -29,7 +29,13 @@ pub fn PlacedCopy.new(own: OwnCopy, album: Album?) -> PlacedCopy {
   }
 }
 
-pub data MyCopy { heading: Heading, album: Album?, placed: PlacedCopy?, prices: PriceList }
+pub data MyCopy {
+  heading: Heading,
+  album: Album?,
+  placed: PlacedCopy?,
+  prices: PriceList,
+  sent_at: Moment?,
+}
 
 // The sizes that the design fits, and every cover. The couple's own choices are always among them,
 // at the prices on the couple's list, so that a copy just like their album costs less than it does.
@@ -53,6 +59,7 @@ export query show(user: User, db: State, id: Text) -> MyCopy {
     album,
     placed: own.map(it => PlacedCopy(it, album)),
     prices: if album is some(main) { offered(list, main, own?.order) } else { list },
+    sent_at: place.sent_at(db),
   }
 }
 
@@ -65,6 +72,7 @@ export mutation save(
   choice: Edit<CopyChoice?>,
 ) -> CopyChoice? {
   _ = access.relatives_place(db, user, id)
+  access.check_open(db, id)
   album = db.design(id).album
     else fail calls.invalid("The couple has no album on order, so there's nothing to copy yet.")
   own = access.own_copy(db, user, id)
@@ -100,6 +108,7 @@ fn order_from(prices: PriceList, album: Album, chosen: CopyChoice) -> CopyOrder 
 // Raises the limit of a copy that's over it to the price that its buyer was shown, and no further.
 export mutation accept_price(user: User, edit db: State, id: Text, price: Seen<Money>) {
   _ = access.relatives_place(db, user, id)
+  access.check_open(db, id)
   own = access.own_copy(db, user, id) else fail calls.invalid("That copy has been canceled.")
   album = db.design(id).album else fail calls.invalid("The couple has withdrawn their album.")
   current = own.order.price(album.pages)
@@ -109,6 +118,7 @@ export mutation accept_price(user: User, edit db: State, id: Text, price: Seen<M
 
 export mutation cancel(user: User, edit db: State, id: Text, seen: Seen<CopyChoice>) {
   _ = access.relatives_place(db, user, id)
+  access.check_open(db, id)
   own = access.own_copy(db, user, id) else return
   seen.check_unchanged(CopyChoice(own))
   db.remove_copy((id, user.id))

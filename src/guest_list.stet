@@ -42,6 +42,10 @@ export mutation remove(staff: Staff, edit db: State, id: Text, seen: Seen<Guest>
   job = access.job(db, staff, id)
   guest = guests_of(db, job).first_where(guest => guest.id == seen.value.id) else return
   seen.check_unchanged(guest)
-  db.remove_copy((id, guest.id))
+  if db.copies.has((id, guest.id)) {
+    access.check_open(db, id)
+    db.remove_copy((id, guest.id))
+  }
+
   db.guests.remove((id, guest.id))
 }

@@ -10,6 +10,7 @@ import ./guest_list
 import ./invitations
 import ./people
 import ./prices
+import ./printing
 import ./reset
 import ./state { database }
 import ./weddings
@@ -31,6 +32,7 @@ pub fn add(edit router: backend.Router) {
   invitations.add_routes(edit router)
   people.add_routes(edit router)
   prices.add_routes(edit router)
+  printing.add_routes(edit router)
   reset.add_routes(edit router)
   weddings.add_routes(edit router)
   backend.add_sign_out(edit router, database)

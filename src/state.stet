@@ -5,7 +5,7 @@ import server/members
 import server/private_rows { Private }
 import server/saved_state
 import server/store
-import ../share/orders { Album, CopyOrder, Limit }
+import ../share/orders { Album, Batch, CopyOrder, Limit }
 import ../share/products { AlbumSize, Cover }
 import ./roles { Role }
 import ./state_rules
@@ -48,6 +48,8 @@ pub GuestIndexes is store.Indexes<GuestKey, Part> {
 // one has been changed and changed back.
 pub data Design { album: Album? = none, revision: Int = 0, is_finished: Bool = false }
 
+pub data PrintOrder { batch: Batch, sent_at: Moment }
+
 pub type State {
   // By user id. Show these to others, and not email addresses.
   pub names: store.Table<Text, UserName> = store.Table(),
@@ -59,6 +61,8 @@ pub type State {
   pub copies: store.Table<GuestKey, CopyOrder> = store.Table(),
   // Each belongs to its buyer. main.stet lists the few functions that can look inside one.
   pub limits: store.Table<GuestKey, Private<Limit>> = store.Table(),
+  pub reviews: store.Table<Text, Batch> = store.Table(),            // each wedding's latest
+  pub print_orders: store.Table<Text, PrintOrder> = store.Table(),  // by wedding id
 }
 
 pub State is store.Tables
@@ -106,6 +110,8 @@ pub State is saved_state.Stored {
       designs: _,
       copies: _,
       limits: _,
+      reviews: _,
+      print_orders: _,
     } = after
 
     tx.guard_rule(
@@ -146,6 +152,36 @@ pub State is saved_state.Stored {
       state_rules.buyers_decide(before, after, tx),
     )
     proved require kept_copies
+
+    kept_reviews = tx.keeps_rule(
+      "a review is a photographer's, and is of the album as it stands",
+      state_rules.reviews_are_of_the_album(before, after, tx),
+    )
+    proved require kept_reviews
+
+    kept_together = tx.keeps_rule(
+      "a copy never goes to print without its main album",
+      state_rules.copies_go_with_their_album(before, after),
+    )
+    proved require kept_together
+
+    kept_limits = tx.keeps_rule(
+      "a copy never goes to print above its buyer's limit",
+      state_rules.copies_go_as_agreed(before, after),
+    )
+    proved require kept_limits
+
+    kept_as_reviewed = tx.keeps_rule(
+      "a photographer sends only what was reviewed, and only if the album hasn't changed since",
+      state_rules.sent_as_reviewed(before, after, tx),
+    )
+    proved require kept_as_reviewed
+
+    kept_final = tx.keeps_rule(
+      "no order changes after it has gone to print",
+      state_rules.printing_is_final(before, after),
+    )
+    proved require kept_final
   }
 
   // A release also tests these on the rows that it starts with.

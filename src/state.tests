@@ -1,6 +1,6 @@
 // These tests break each rule in `State.rules` on purpose. The mutations never do, so nothing else
 // would notice if a rule were weakened or removed.
-import ../share/orders { sample_album, sample_order }
+import ../share/orders { Pages, PrintLine, sample_album, sample_binding, sample_order }
 
 // Returns whether the rules let `user_id` make this edit.
 fn is_allowed(user_id: Str, role: Int = 0, make_edit: fn(edit State)) -> Bool {
@@ -94,4 +94,64 @@ test "only its buyer changes a copy or its limit" {
   more = CopyOrder { ..sample_order(), quantity: 3 }
   expect not is_allowed_from(before, other, role, current => current.copies.put(key, more))
   expect not is_allowed_from(before, "ann", current => current.remove_copy(key))
+}
+
+fn sample_batch(pages: Pages = 40, price: products.Money = 740) -> Batch {
+  line = PrintLine { buyer_id: "cy", order: sample_order(), price }
+  Batch { revision: 1, album: sample_album(pages), copies: [line] }
+}
+
+// Returns the rule that Pat breaks by sending `batch`, or "" if none. Pat has reviewed it.
+fn broken_by_sending(take before: State, batch: Batch, is_reviewed: Bool = true) -> Text {
+  if is_reviewed { before.reviews.put("w", batch) }
+  var after = copy before, tx = saved_state.fake_tx("pat", Moment.epoch(), Role.staff.rank())
+  after.print_orders.put("w", PrintOrder { batch, sent_at: Moment.epoch() })
+  saved_state.run_rules(before, after, edit tx)
+  tx.broken_rule.map(rule => "{rule.text()}") else ""
+}
+
+test "a copy never goes to print above its limit, or by understating its price" {
+  expect broken_by_sending(with_copy(740), sample_batch()) == ""
+  expect broken_by_sending(with_copy(739.99), sample_batch()).contains("above its buyer's limit")
+  expect broken_by_sending(with_copy(700), sample_batch(price: 700)).contains("limit")
+  expect broken_by_sending(with_album(), sample_batch()).contains("limit")
+}
+
+test "a copy never goes to print in the wrong shape" {
+  var before = with_copy(740)
+  album = Album { ..sample_album(40), binding: sample_binding(width: 14) }
+  before.designs.put("w", Design { album, revision: 1 })
+  expect broken_by_sending(before, Batch { ..sample_batch(), album }) != ""
+}
+
+test "a copy never goes to print without the album that the couple ordered" {
+  var before = with_copy(740)
+  before.designs.put("w", Design { album: each(none, some(sample_album(42))), revision: 1 })
+  expect broken_by_sending(before, sample_batch()).contains("without its main album")
+}
+
+test "nothing is sent unreviewed, or after the album has been changed and changed back" {
+  expect broken_by_sending(with_copy(740), sample_batch(), is_reviewed: false).contains("reviewed")
+  var before = with_copy(740)
+  before.designs.put("w", Design { album: sample_album(40), revision: 3 })
+  expect broken_by_sending(before, sample_batch()).contains("reviewed")
+}
+
+test "a review is a photographer's, and is of the album as it stands" {
+  (before, staff) = (with_copy(740), Role.staff.rank())
+  expect is_allowed_from(before, "pat", staff, current => current.reviews.put("w", sample_batch()))
+  expect not is_allowed_from(before, "ann", current => current.reviews.put("w", sample_batch()))
+  other = each(sample_batch(pages: 42), Batch { ..sample_batch(), revision: 2 })
+  expect not is_allowed_from(before, "pat", staff, current => current.reviews.put("w", other))
+}
+
+test "no order changes after it has gone to print" {
+  var before = with_copy(740)
+  before.print_orders.put("w", PrintOrder { batch: sample_batch(), sent_at: Moment.epoch() })
+  longer = Design { album: sample_album(42), revision: 2 }
+  expect not is_allowed_from(before, "ann", current => current.designs.put("w", longer))
+  expect not is_allowed_from(before, "cy", current => current.copies.remove(("w", "cy")))
+  expect not is_allowed_from(before, "cy", current => current.limits.remove(("w", "cy")))
+  expect broken_by_sending(before, Batch { ..sample_batch(), copies: [] })
+    .contains("no order changes")
 }

@@ -1,6 +1,8 @@
 // What each rule in `State.rules` means. Each function compares the saved data before and after one
 // change, and returns whether that change follows the rule.
+import server/private_rows
 import server/saved_state { Tx }
+import ../share/orders { Album, PrintLine }
 import ./roles { Role }
 import ./state { Design, GuestKey, State }
 
@@ -77,4 +79,54 @@ pub fn copies_are_complete(before: State, after: State) -> Bool {
 fn is_complete(db: State, key: GuestKey) -> Bool {
   if not db.copies.has(key) { return not db.limits.has(key) }
   db.limits.has(key) and db.guests.get(key) == :relative
+}
+
+// ## Printing
+
+pub fn reviews_are_of_the_album(before: State, after: State, tx: Tx) -> Bool {
+  after.reviews.all_changes(before.reviews, (id, _, review) => {
+    batch = review else return is_by_staff(tx)
+    design = after.design(id)
+    is_by_staff(tx) and batch.revision == design.revision and design.album == batch.album
+  })
+}
+
+pub fn copies_go_with_their_album(before: State, after: State) -> Bool {
+  after.print_orders.all_changes(before.print_orders, (id, _, sent) => {
+    sent is some(order) and after.design(id).album == order.batch.album
+  })
+}
+
+pub fn copies_go_as_agreed(before: State, after: State) -> Bool {
+  after.print_orders.all_changes(before.print_orders, (id, _, sent) => {
+    sent is some(order)
+      and order.batch.copies.all(line => is_agreed(after, id, order.batch.album, line))
+  })
+}
+
+// This doesn't use a copy's `standing`, so that a mistake there can't hide itself.
+pub fn is_agreed(db: State, id: Str, album: Album, line: PrintLine) -> Bool {
+  stored = db.limits.get((id, line.buyer_id)) else return false
+  limit = stored.read(private_rows.read_as(line.buyer_id)) else return false
+  db.copies.get((id, line.buyer_id)) == line.order
+    and line.order.binding.size.item.shape() == album.binding.size.item.shape()
+    and line.price == line.order.price(album.pages)
+    and line.price <= limit
+}
+
+pub fn sent_as_reviewed(before: State, after: State, tx: Tx) -> Bool {
+  after.print_orders.all_changes(before.print_orders, (id, _, sent) => {
+    order = sent else return false
+    is_by_staff(tx)
+      and before.reviews.get(id) == order.batch
+      and order.batch.revision == after.design(id).revision
+  })
+}
+
+pub fn printing_is_final(before: State, after: State) -> Bool {
+  printed = before.print_orders
+  after.print_orders.all_old_rows(printed, _ => false)
+    and after.designs.all_changes(before.designs, (id, _, _) => not printed.has(id))
+    and after.copies.all_changes(before.copies, (key, _, _) => not printed.has(key.0))
+    and after.limits.all_changes(before.limits, (key, _, _) => not printed.has(key.0))
 }

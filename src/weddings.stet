@@ -49,11 +49,13 @@ export mutation change(staff: Staff, edit db: State, id: Text, details: Edit<Det
 export mutation delete(staff: Staff, edit db: State, seen: Seen<Heading>) {
   job = access.job(db, staff, seen.value.id)
   seen.check_unchanged(Heading(job.id, job.wedding))
+  access.check_open(db, job.id)
   if db.design(job.id).album is not none or db.copies.count_under(job.id) > 0 {
     fail calls.invalid("This wedding has an order, so it can't be deleted.")
   }
 
   _ = db.guests.remove_range(:under(job.id))
+  db.reviews.remove(job.id)
   db.designs.remove(job.id)
   db.weddings.remove(job.id)
 }

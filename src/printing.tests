@@ -1,0 +1,112 @@
+import server/scenarios { TestClient }
+import ./albums { order_album, withdraw_album }
+import ./copies { order_copy, placed_copy }
+import ./guest_list
+import ./invitations { Party, play_wedding }
+import ./people { invited }
+
+with scenarios
+
+pub fn sheet_of(party: Party) -> Sheet {
+  party.pat.send(Server.printing.sheet(party.id)) else panic("there's no album")
+}
+
+// Reviews the order as it stands, and returns the call that would then send it.
+pub fn reviewed(party: Party) -> calls.ExportCall<()> {
+  seen = Seen.of(sheet_of(party).batch)
+  party.pat.send(Server.printing.review(party.id, seen))
+  Server.printing.send(party.id, seen)
+}
+
+// The album has 44 pages. Cy's copy is cleared at 238, and Di's is held, since its limit is 230.
+pub fn with_a_hold(party: Party) -> (TestClient, TestClient) {
+  (cy, di) = (party.relative("cy"), party.relative("di"))
+  order_album(party.ann, party.id, 40)
+  order_copy(cy, party.id, 238)
+  order_copy(di, party.id, 230)
+  order_album(party.ann, party.id, 44)
+  (cy, di)
+}
+
+test "the album and its cleared copies are sent together, once, and a held one is left out" {
+  play_wedding(party => {
+    _ = with_a_hold(party)
+    sending = reviewed(party)
+    party.pat.send(sending)
+    sent = sheet_of(party)
+    expect sent.sent_at is not none and sent.batch.copies.map(line => line.price) == [238]
+    expect sent.batch.total() == 1_070
+    expect party.pat.send(sending) fails e and e.message.contains("already gone to print")
+  })
+}
+
+test "a print order is refused if the page count changed after the review, even back again" {
+  play_wedding(party => {
+    order_album(party.ann, party.id, 40)
+    unreviewed = Server.printing.send(party.id, Seen.of(sheet_of(party).batch))
+    expect party.pat.send(unreviewed) fails e and e.message.contains("Review this order")
+
+    sending = reviewed(party)
+    order_album(party.ann, party.id, 44)
+    expect party.pat.send(sending) fails e and e.message.contains("changed from 40 to 44")
+    order_album(party.ann, party.id, 40)
+    fresh = Server.printing.send(party.id, Seen.of(sheet_of(party).batch))
+    expect party.pat.send(fresh) fails e and e.message.contains("changed the album")
+    party.pat.send(reviewed(party))
+  })
+}
+
+test "a review is spoiled by a change to the cleared copies, but not by one to a limit alone" {
+  play_wedding(party => {
+    (cy, di) = with_a_hold(party)
+    sending = reviewed(party)
+    order_copy(cy, party.id, 900)
+    expect sheet_of(party).review is :current
+    order_copy(di, party.id, 238)
+    expect party.pat.send(sending) fails e and e.message.contains("cleared copies changed")
+  })
+}
+
+test "a colleague's newer review doesn't let an old screen review or send" {
+  play_wedding(party => {
+    (sam, _) = invited("sam", :staff)
+    order_album(party.ann, party.id, 40)
+    old_screen = Seen.of(sheet_of(party).batch)
+    order_album(party.ann, party.id, 60)
+    _ = reviewed(party)
+    expect sam.send(Server.printing.send(party.id, old_screen)) fails e
+      and e.code == "changed_elsewhere"
+    expect sam.send(Server.printing.review(party.id, old_screen)) fails e
+      and e.code == "changed_elsewhere"
+  })
+}
+
+test "copies can't be sent once the album is withdrawn, and customers can't send anything" {
+  play_wedding(party => {
+    (cy, _) = with_a_hold(party)
+    sending = reviewed(party)
+    expect party.ann.send(sending) fails e and e.kind is :forbidden
+    expect cy.send(sending) fails e and e.kind is :forbidden
+    withdraw_album(party.ann, party.id)
+    expect party.pat.send(sending) fails e and e.message.contains("nothing can be printed")
+  })
+}
+
+fn is_too_late(attempt: fn() fails calls.CallError) -> Bool {
+  attempt() catch e { return e.message.contains("has gone to print") }
+  false
+}
+
+test "nobody can change an order after it has gone to print" {
+  play_wedding(party => {
+    ((cy, di), id) = (with_a_hold(party), party.id)
+    party.pat.send(reviewed(party))
+    cy_as_guest = Seen.of(party.pat.send(Server.guest_list.show(id)).people[1])
+    expect is_too_late(() => order_album(party.ann, id, 46))
+    expect is_too_late(() => withdraw_album(party.ann, id))
+    expect is_too_late(() => cy.send(Server.copies.cancel(id, Seen.of(placed_copy(cy, id).choice))))
+    expect is_too_late(() => di.send(Server.copies.accept_price(id, Seen.of(238))))
+    expect is_too_late(() => order_copy(party.relative("ed"), id, 500))
+    expect is_too_late(() => party.pat.send(Server.guest_list.remove(id, cy_as_guest)))
+  })
+}
