@@ -3,7 +3,7 @@
 import calls
 import server/backend { Staff, User }
 import server/private_rows
-import ../share/orders { Batch, CopyOrder, Limit, PrintLine, Standing }
+import ../share/orders { Album, Batch, CopyOrder, Limit, PrintLine, Standing }
 import ../share/products { Listed, PriceList }
 import ./roles { Role }
 import ./state { Part, State, Wedding }
@@ -77,7 +77,14 @@ pub fn Job.copies(self, db: State) -> List<JobCopy> {
 
 // What would go to print if it were sent now. With no main album, that's nothing at all.
 pub fn Job.batch(self, db: State) -> Batch? {
-  claim if result is some(batch) { batch.copies.all(line => is_agreed(db, @id, batch.album, line)) }
+  claim if result is some(batch) {
+    batch.copies.all(line => is_agreed(db, @id, batch.album, line))
+  }
+
+  claim if result is some(batch) {
+    every buyer_id: Text { has_if_agreed(db, @id, batch.album, batch.copies, buyer_id) }
+  }
+
   claim (result is none) == (db.design(@id).album is none)
   claim if result is some(batch) {
     batch.revision == db.design(@id).revision and db.design(@id).album == batch.album
@@ -86,8 +93,11 @@ pub fn Job.batch(self, db: State) -> Batch? {
   design = db.design(@id)
   album = try design.album
   var copies = List<PrintLine>()
-  for key in db.copies.keys_in(:under(@id)) {
+  keys = db.copies.keys_in(:under(@id))
+  for done, key in keys {
     invariant copies.all(line => is_agreed(db, @id, album, line))
+    invariant every i in 0..done { has_if_agreed(db, @id, album, copies, keys[i].1) }
+
     order = db.copies.get((@id, key.1)) else continue
     if @standing(db, key.1, order) is :cleared {
       copies.push(PrintLine { buyer_id: key.1, order, price: order.price(album.pages) })
@@ -95,6 +105,19 @@ pub fn Job.batch(self, db: State) -> Batch? {
   }
 
   Batch { revision: design.revision, album, copies }
+}
+
+// Whether `lines` has this buyer's copy, if they have one that they agree to at today's price.
+spec fn has_if_agreed(
+  db: State,
+  id: Str,
+  album: Album,
+  lines: [PrintLine],
+  buyer_id: Text,
+) -> Bool {
+  order = db.copies.row((id, buyer_id)) else return true
+  line = PrintLine { buyer_id, order, price: order.price(album.pages) }
+  lines.has(line) or not is_agreed(db, id, album, line)
 }
 
 // ## Couples and relatives
