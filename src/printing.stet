@@ -1,9 +1,12 @@
 // A photographer reviews a wedding's orders, and then sends them to print together.
 import calls { Seen }
+import fields { Fields }
 import server/backend { Staff, Tx }
-import ../share/orders { Batch }
+import ../share/orders { Batch, Binding, Pages, PrintLine }
+import ../share/products { Money }
 import ./access
-import ./access { Job }
+import ./access { Job, JobCopy }
+import ./account { name_of }
 import ./state { PrintOrder, State }
 
 pub type Review = missing | current | outdated(reason: Text)
@@ -28,17 +31,69 @@ pub fn review_of(reviewed: Batch?, batch: Batch) -> Review {
   :current
 }
 
-pub data Sheet { batch: Batch, review: Review, sent_at: Moment? }
+// One row of an order, in words. `hold` says why it isn't going to print, or is empty if it is.
+pub data SheetLine {
+  key id: Text,
+  buyer: Text,
+  size: Text,
+  cover: Text,
+  quantity: Int,
+  price: Money,
+  hold: Text = "",
+}
 
-// None until the couple has ordered.
-export query sheet(staff: Staff, db: State, id: Text) -> Sheet? {
-  job = access.job(db, staff, id)
-  if db.print_orders.get(id) is some(sent) {
-    return Sheet { batch: sent.batch, review: :current, sent_at: sent.sent_at }
+pub SheetLine is Fields
+
+fn line_for(id: Str, buyer: Str, binding: Binding, quantity: Int, price: Money) -> SheetLine {
+  size = "{binding.size.item.name}, {binding.size.item.dimensions()}"
+  SheetLine { id, buyer, size, cover: binding.cover.item.name, quantity, price }
+}
+
+fn printed_lines(db: State, batch: Batch) -> List<SheetLine> {
+  var lines: List<SheetLine> = [
+    line_for("main", "Main album", batch.album.binding, 1, batch.album.price()),
+  ]
+  for PrintLine { buyer_id, order, price } in batch.copies {
+    lines.push(line_for(buyer_id, name_of(db, buyer_id), order.binding, order.quantity, price))
   }
 
-  batch = try job.batch(db)
-  Sheet { batch, review: review_of(db.reviews.get(id), batch), sent_at: none }
+  lines
+}
+
+fn held_lines(db: State, job: Job, pages: Pages) -> List<SheetLine> {
+  job.copies(db).filter(it => it.standing.needs_answer()).map(held => {
+    JobCopy { buyer_id, order, standing } = held
+    line =
+      line_for(buyer_id, name_of(db, buyer_id), order.binding, order.quantity, order.price(pages))
+    SheetLine { ..line, hold: if standing is :over_limit { "Over limit" } else { "Wrong shape" } }
+  })
+}
+
+pub data Sheet {
+  batch: Batch,
+  lines: List<SheetLine>,
+  held: List<SheetLine>,
+  is_finished: Bool,
+  review: Review,
+  sent_at: Moment?,
+}
+
+// None until the couple has ordered.
+pub fn sheet_for(db: State, job: Job) -> Sheet? {
+  sent = db.print_orders.get(job.id)
+  batch = sent?.batch else (try job.batch(db))
+  Sheet {
+    batch,
+    lines: printed_lines(db, batch),
+    held: held_lines(db, job, batch.album.pages),
+    is_finished: db.design(job.id).is_finished,
+    review: review_of(db.reviews.get(job.id), batch),
+    sent_at: sent?.sent_at,
+  }
+}
+
+export query sheet(staff: Staff, db: State, id: Text) -> Sheet? {
+  sheet_for(db, access.job(db, staff, id))
 }
 
 fn unsent_batch(db: State, job: Job) -> Batch {

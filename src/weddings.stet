@@ -3,7 +3,10 @@ import calls { Edit, Seen }
 import fields { Fields }
 import time
 import server/backend { Staff, Tx }
+import ../share/products { Money }
 import ./access
+import ./printing
+import ./printing { Sheet }
 import ./state { CoupleNames, State, Wedding }
 
 pub data Details { names: CoupleNames, date: time.Date }
@@ -13,13 +16,44 @@ pub fn Heading.new(id: Str, wedding: Wedding) -> Heading {
   Heading { id, details: Details { names: wedding.names, date: wedding.date } }
 }
 
-pub data WeddingRow { key id: Text, names: Text, date: time.Date }
+// These are in the order that they need a photographer's attention.
+pub type Stage = reviewed | finished | designing | no_album | printed
+
+fn stage_of(sheet: Sheet?) -> Stage {
+  found = sheet else return :no_album
+  if found.sent_at is not none { return :printed }
+  if found.review is :current { return :reviewed }
+  if found.is_finished { :finished } else { :designing }
+}
+
+// `cleared` and `held` count relatives' orders.
+pub data WeddingRow {
+  key id: Text,
+  names: Text,
+  date: time.Date,
+  stage: Stage,
+  pages: Int?,
+  cleared: Int?,
+  held: Int?,
+  total: Money?,
+}
 
 pub WeddingRow is Fields
 
 export query list(staff: Staff, db: State) -> List<WeddingRow> {
-  access.jobs(db, staff)
-    .map(job => WeddingRow { id: job.id, names: job.wedding.names, date: job.wedding.date })
+  access.jobs(db, staff).map(job => {
+    sheet = printing.sheet_for(db, job)
+    WeddingRow {
+      id: job.id,
+      names: job.wedding.names,
+      date: job.wedding.date,
+      stage: stage_of(sheet),
+      pages: sheet.map(it => Int(it.batch.album.pages)),
+      cleared: sheet.map(it => Int(it.batch.copies.size)),
+      held: sheet.map(it => Int(it.held.size)),
+      total: sheet?.batch.total(),
+    }
+  })
 }
 
 export query heading(staff: Staff, db: State, id: Text) -> Heading {

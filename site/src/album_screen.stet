@@ -1,10 +1,14 @@
 // One wedding, as its couple sees it.
 import avatar { Avatar }
 import calls
+import locale
 import widgets/dialog
+import ../../share/orders { Album }
 import ../../src/albums { OurAlbum }
 import ./album_form { AlbumForm }
+import ./book { DrawnBook, Shelf }
 import ./layout { Shell }
+import ./order_fields { Bill }
 import ./share_link { ShareLink }
 import ./wedding_header { WeddingHeader }
 
@@ -12,7 +16,9 @@ view AlbumScreen(id: Text) at "/weddings/{id}/album" in Shell {
   live ours = await Server.albums.show(id)
 
   <WeddingHeader heading={@ours.heading}></WeddingHeader>
-  if @ours.prices.sizes.is_empty() or @ours.prices.covers.is_empty() {
+  if @ours.sent_at is some(sent_at) and @ours.album is some(album) {
+    <PrintedAlbum album={album} sent_at={sent_at}/>
+  } else if @ours.prices.sizes.is_empty() or @ours.prices.covers.is_empty() {
     <p class="empty">"Your photographer hasn't listed their sizes and covers yet."</p>
   } else {
     if @ours.album is not none { <Progress ours={@ours}/> }
@@ -21,13 +27,43 @@ view AlbumScreen(id: Text) at "/weddings/{id}/album" in Shell {
   <div class="columns"><FamilyCopies ours={@ours}/></div>
 }
 
+view PrintedAlbum(album: Album, sent_at: Moment) {
+  <div class="alert banner success">
+    <p>
+      <strong>"Your album has gone to print."</strong> "It was sent on {locale.date_time(sent_at)}."
+    </p>
+  </div>
+  <div class="order">
+    <div class="preview">
+      <Shelf
+        books={[DrawnBook { binding: album.binding }]}
+        title={album.title}
+        pages={album.pages}
+      />
+    </div>
+    <div class="stack fields">
+      <h2>{album.binding.summary()}</h2>
+      <Bill
+        cover={album.binding.cover.item}
+        pages={album.pages}
+        page_price={album.binding.size.item.page_price}
+        total={album.price()}
+      />
+    </div>
+  </div>
+}
+
 view FamilyCopies(ours: OurAlbum) {
   <section class="stack">
     <h2>"Copies for your family"</h2>
-    <p class="muted">
-      "Relatives pay less for each page, since your design is already made. Send them this link."
-    </p>
-    <ShareLink label="Family link" code={ours.family_code}></ShareLink>
+    if ours.sent_at is none {
+      <p class="muted">
+        "Relatives pay less for each page, since your design is already made. Send them this link."
+      </p>
+      <ShareLink label="Family link" code={ours.family_code}></ShareLink>
+    } else {
+      <p class="muted">"A copy is only printed with your album, so no more can be ordered."</p>
+    }
     if not ours.buyers.is_empty() {
       <ul class="list" aria-label="Who has asked for a copy">
         for i, name in ours.buyers key i {

@@ -1,11 +1,12 @@
 // One wedding, as a relative sees it.
 import calls
+import locale
 import widgets/dialog
 import ../../share/money { dollars }
 import ../../share/orders { Album }
 import ../../share/products { Money }
-import ../../src/copies { PlacedCopy }
-import ./copy_form { CopyForm }
+import ../../src/copies { MyCopy, PlacedCopy }
+import ./copy_form { CopyForm, CopyPreview }
 import ./layout { Shell }
 import ./wedding_header { WeddingHeader }
 
@@ -13,12 +14,38 @@ view CopyScreen(id: Text) at "/weddings/{id}/copy" in Shell {
   live mine = await Server.copies.show(id)
 
   <WeddingHeader heading={@mine.heading}></WeddingHeader>
-  if @mine.placed is some(placed) {
-    <CopyStatus id={id} placed={placed} album={@mine.album}/>
+  if @mine.sent_at is some(sent_at) and @mine.album is some(album) {
+    <Outcome album={album} placed={@mine.placed} sent_at={sent_at}/>
+  } else {
+    <OpenOrder mine={@mine}/>
   }
-  if @mine.album is some(album) {
-    <CopyForm mine={@mine} album={album} key={@mine.placed is none}/>
-  } else if @mine.placed is none {
+}
+
+view Outcome(album: Album, placed: PlacedCopy?, sent_at: Moment) {
+  live printed = if placed?.standing == :cleared { placed?.order } else { none }
+
+  <div class="alert banner" class.success={@printed is not none}>
+    <p>
+      if @printed is some(order) {
+        <strong>"Your copy has gone to print, at {dollars(order.price(album.pages))}."</strong>
+      } else if placed is not none {
+        <strong>"Your copy was still on hold, so it wasn't printed and you owe nothing."</strong>
+      } else {
+        <strong>"It's too late to order a copy."</strong>
+      }
+      "The album was sent to print on {locale.date_time(sent_at)}."
+    </p>
+  </div>
+  <div class="short-form"><CopyPreview album={album} order={@printed}/></div>
+}
+
+view OpenOrder(mine: MyCopy) {
+  if mine.placed is some(placed) {
+    <CopyStatus id={mine.heading.id} placed={placed} album={mine.album}/>
+  }
+  if mine.album is some(album) {
+    <CopyForm mine={mine} album={album} key={mine.placed is none}/>
+  } else if mine.placed is none {
     <p class="empty">
       "The couple hasn't chosen their album yet. Once they have, you can order a copy here."
     </p>

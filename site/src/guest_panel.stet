@@ -56,7 +56,10 @@ view GuestRow(wedding_id: Text, guest: Guest) {
 
   <li>
     <Avatar name={guest.name}/>
-    <div class="name">{guest.name}</div>
+    <div>
+      <span class="name">{guest.name}</span>
+      if guest.has_copy { <small>"Asked for a copy"</small> }
+    </div>
     <button
       class="ghost small"
       aria-label="Remove {guest.name}"

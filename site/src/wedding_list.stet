@@ -1,14 +1,39 @@
 // A photographer's table of weddings.
 import icons { Icon }
+import locale
 import extra/data_table
-import ../../src/weddings
+import ../../share/money { dollars }
+import ../../src/weddings { Stage }
 import ./wedding_forms { NewWedding }
+
+table label(stage: Stage) -> Str {
+  :reviewed  => "Ready to send"
+  :finished  => "Ready to review"
+  :designing => "Couple is choosing"
+  :no_album  => "No album yet"
+  :printed   => "Sent to print"
+}
+
+table tone(stage: Stage) -> Literal {
+  :reviewed => "primary"
+  :finished => "warning"
+  :printed  => "success"
+  else      => "neutral"
+}
 
 pub view WeddingList() {
   var is_adding = false
   live rows = Server.weddings.list()
-  live columns = [data_table.column("names", "Couple"), data_table.column("date", "Wedding day")]
-  live table = data_table.table(@rows, row => row.id, @columns, default_sort: "-date")
+  live columns = [
+    data_table.column("names", "Couple"),
+    data_table.column("date", "Wedding day"),
+    data_table.column("stage", "Stage", searchable: false),
+    data_table.column("pages", "Pages"),
+    data_table.column("cleared", "Copies cleared"),
+    data_table.column("held", "On hold"),
+    data_table.column("total", "Total"),
+  ]
+  live table = data_table.table(@rows, row => row.id, @columns, default_sort: "stage,-date")
 
   <header>
     <h1>"Weddings"</h1>
@@ -30,6 +55,9 @@ pub view WeddingList() {
         view cell(row, field) {
           match field {
             "names" => <a class="row-link" href="/weddings/{row.id}">{row.names}</a>
+            "date" => "{locale.date(row.date)}"
+            "stage" => <span class="badge {tone(row.stage)}">{label(row.stage)}</span>
+            "total" => "{row.total.map(total => dollars(total)) else ""}"
             else => "{@table.cell_text(row, field)}"
           }
         }
