@@ -4,6 +4,7 @@ import ./catalog
 import ./invitations { play_wedding }
 import ./prices
 import ./weddings
+import ./home
 
 with scenarios
 
@@ -115,6 +116,6 @@ test "a wedding can't be deleted while it has an album" {
     expect party.pat.send(deleting) fails e and e.message.contains("has an order")
     withdraw_album(party.ann, party.id)
     party.pat.send(deleting)
-    expect party.ann.send(Server.invitations.mine()).is_empty()
+    expect party.ann.send(Server.home.my_weddings()).is_empty()
   })
 }

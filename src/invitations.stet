@@ -1,8 +1,7 @@
-// Joining a wedding by one of its links, and finding the weddings that one has joined.
+// Joining a wedding by one of its links.
 import server/backend { User }
 import ./access
 import ./state { Part, State }
-import ./weddings { Heading }
 
 pub data Preview { names: Text, part: Part, is_signed_in: Bool }
 
@@ -18,12 +17,4 @@ export mutation accept(user: User, edit db: State, code: Text) -> Joined {
   part = access.part_on_joining(db, user, invited)
   db.guests.put((invited.wedding_id, user.id), part)
   Joined { wedding_id: invited.wedding_id, part }
-}
-
-pub data MyWedding { heading: Heading, part: Part }
-
-export query mine(user: User, db: State) -> List<MyWedding> {
-  access.places(db, user)
-    .reversed()
-    .map(place => MyWedding { heading: Heading(place.id, place.wedding), part: place.part })
 }

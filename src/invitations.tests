@@ -5,6 +5,7 @@ import ./catalog { play_with_prices }
 import ./guest_list
 import ./people { invited }
 import ./weddings { add_wedding }
+import ./home
 
 with scenarios
 
@@ -69,7 +70,7 @@ test "someone who is removed can't come back once the link is replaced" with tes
     studio.click("Remove")
     studio.click("Replace family link")
     studio.click("Replace link")
-    expect mal.send(Server.invitations.mine()).is_empty()
+    expect mal.send(Server.home.my_weddings()).is_empty()
     expect mal.send(Server.invitations.accept(party.family_code)) fails e
       and e.message.contains("doesn't work any more")
     expect anonymous().send(Server.invitations.preview(party.couple_code)).part is :couple

@@ -13,6 +13,7 @@ import ./prices_screen
 import ./reset_screens
 import ./sign_in { SignInForm }
 import ./studio_screen
+import ./welcome { Welcome }
 
 // The page's settings, which an ordinary app leaves as they are.
 const config = site.Config {}
@@ -22,7 +23,13 @@ const config = site.Config {}
 view ErrorPage(error: CallError) at else in Layout {
   // If a session has just ended, the layout is already offering a sign-in.
   if error.kind is :signed_out and not Server.session_ended {
-    <main class="flow narrow"><SignInForm/></main>
+    <Welcome
+      title="One design, an album for everyone"
+      lead="The couple shapes their album. Relatives order copies of it for less, and name the most they'd pay. Nobody is asked twice unless something they agreed to changes."
+      cover_title="Our wedding"
+    >
+      <SignInForm/>
+    </Welcome>
   } else {
     <main class="flow narrow">
       <h1>{error.message}</h1>

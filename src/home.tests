@@ -1,0 +1,30 @@
+import test_tabs { css }
+import server/scenarios
+import server/scenarios { TestClient }
+import ./account { joined }
+import ./invitations { play_wedding }
+import ./printing { reviewed, with_a_hold }
+
+with scenarios, test_tabs
+
+fn badges(person: TestClient) -> List<Text> { person.open_tab("/").texts(css(".badge")) }
+
+test "the first screen tells each person where their order stands" {
+  play_wedding(party => {
+    ed = party.relative("ed")
+    expect badges(joined("mal")).is_empty()
+    expect badges(party.ann) == ["Choose your album"] and badges(ed) == ["Waiting for the couple"]
+
+    (cy, di) = with_a_hold(party)
+    expect badges(party.ann) == ["Your album: 44 pages, $832.00"]
+    expect badges(cy) == ["Your copy is cleared at $238.00"]
+    expect badges(di) == ["On hold: needs your answer"]
+    expect badges(ed) == ["Order a copy"]
+
+    party.pat.send(reviewed(party))
+    expect badges(party.ann) == ["Your album has gone to print"]
+    expect badges(cy) == ["Your copy has gone to print"]
+    expect badges(di) == ["Your copy wasn't printed"]
+    expect badges(ed) == ["Orders have closed"]
+  })
+}
