@@ -1,6 +1,6 @@
 // The couple's main album.
 import calls { Edit, Seen }
-import server/backend { User }
+import server/backend { Now, User }
 import ../share/money { dollars }
 import ../share/orders
 import ../share/orders { Album, Binding, CoverTitle, Pages }
@@ -8,6 +8,7 @@ import ../share/products { Money, PriceList }
 import ./access
 import ./access { Place }
 import ./account
+import ./notices
 import ./state { Design, State }
 import ./weddings { Heading }
 
@@ -55,6 +56,7 @@ export query show(user: User, db: State, id: Text) -> OurAlbum {
 // the price list may have made wrong.
 export mutation save(
   user: User,
+  now: Now,
   edit db: State,
   id: Text,
   quoted: Money,
@@ -75,15 +77,15 @@ export mutation save(
     )
   }
 
-  set_album(edit db, place, album)
+  set_album(edit db, now, place, album)
   chosen
 }
 
-export mutation withdraw(user: User, edit db: State, id: Text, revision: Seen<Int>) {
+export mutation withdraw(user: User, now: Now, edit db: State, id: Text, revision: Seen<Int>) {
   place = access.couples_place(db, user, id)
   access.check_open(db, id)
   revision.check_unchanged(db.design(id).revision)
-  set_album(edit db, place, none)
+  set_album(edit db, now, place, none)
 }
 
 // Tells the photographer whether the couple has any more changes to make.
@@ -102,10 +104,11 @@ export mutation set_finished(
   db.designs.put(id, Design { ..design, is_finished })
 }
 
-fn set_album(edit db: State, place: Place, album: Album?) {
+fn set_album(edit db: State, now: Moment, place: Place, album: Album?) {
   design = db.design(place.id)
 
   // Saving the form as it was isn't a change, so nobody should be told of one.
   if album == design.album { return }
   db.designs.put(place.id, Design { album, revision: design.revision + 1 })
+  db.notices_due.put(place.id, now + notices.quiet_time)
 }

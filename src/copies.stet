@@ -1,7 +1,6 @@
 // A relative's copy of the couple's album.
 import calls { Edit, Seen }
 import server/backend { User }
-import server/private_rows { Private }
 import ../share/money { dollars }
 import ../share/orders
 import ../share/orders { Album, Binding, CopyOrder, Limit, Quantity, Standing }
@@ -82,7 +81,7 @@ export mutation save(
   prices = offered(access.price_list(db, user), album, own?.order)
   order = order_from(prices, album, chosen)
   db.copies.put((id, user.id), order)
-  db.limits.put((id, user.id), Private(user.id, chosen.limit))
+  db.set_limit((id, user.id), chosen.limit)
   chosen
 }
 
@@ -113,7 +112,7 @@ export mutation accept_price(user: User, edit db: State, id: Text, price: Seen<M
   album = db.design(id).album else fail calls.invalid("The couple has withdrawn their album.")
   current = own.order.price(album.pages)
   price.check_unchanged(current, message: "The price has changed again. Have another look.")
-  db.limits.put((id, user.id), Private(user.id, max(own.limit, current)))
+  db.set_limit((id, user.id), max(own.limit, current))
 }
 
 export mutation cancel(user: User, edit db: State, id: Text, seen: Seen<CopyChoice>) {

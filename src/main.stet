@@ -13,6 +13,7 @@ import server/http
 import server/private_rows
 import server/saved_state
 import ./access
+import ./notices
 import ./people
 import ./routes
 import ./state { database }
@@ -21,6 +22,7 @@ import ./state { database }
 claim never uses private_rows.read_as except [
   access.own_copy,
   access.Job.standing,
+  notices.standing_of,
   state.State.rules,
 ]
 

@@ -124,4 +124,5 @@ export mutation send(staff: Staff, edit db: State, edit tx: Tx, id: Text, seen: 
   // A colleague may have reviewed a newer order than the one on this photographer's screen.
   seen.check_unchanged(batch, message: "Nothing was sent. This order has changed since you saw it.")
   db.print_orders.insert(id, PrintOrder { batch, sent_at: tx.now })
+  db.notices_due.put(id, tx.now)
 }

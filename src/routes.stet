@@ -9,6 +9,7 @@ import ./copies
 import ./guest_list
 import ./home
 import ./invitations
+import ./notices
 import ./people
 import ./prices
 import ./printing
@@ -40,6 +41,7 @@ pub fn add(edit router: backend.Router) {
   backend.add_sign_out(edit router, database)
   router.background(() => account_mail.send_codes(database))
   router.background(() => account_mail.send_links(database))
+  notices.add_jobs(edit router)
 }
 
 // Says who sent each request.

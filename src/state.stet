@@ -50,6 +50,12 @@ pub data Design { album: Album? = none, revision: Int = 0, is_finished: Bool = f
 
 pub data PrintOrder { batch: Batch, sent_at: Moment }
 
+pub data NoticeIndexes { due: store.Due }
+
+pub NoticeIndexes is store.Indexes<Text, Moment> {
+  fn add_keys(edit self, _wedding_id: Text, time: Moment) { @due.add(time) }
+}
+
 pub type State {
   // By user id. Show these to others, and not email addresses.
   pub names: store.Table<Text, UserName> = store.Table(),
@@ -63,6 +69,10 @@ pub type State {
   pub limits: store.Table<GuestKey, Private<Limit>> = store.Table(),
   pub reviews: store.Table<Text, Batch> = store.Table(),            // each wedding's latest
   pub print_orders: store.Table<Text, PrintOrder> = store.Table(),  // by wedding id
+  // When to see whether a wedding's relatives need an email.
+  pub notices_due: store.Table<Text, Moment, store.InMemory, NoticeIndexes> = store.Table(),
+  // When each buyer was told of a hold that they haven't answered.
+  pub asked: store.Table<GuestKey, Moment> = store.Table(),
 }
 
 pub State is store.Tables
@@ -73,9 +83,16 @@ pub fn State.couple_size(self, wedding_id: Str) -> Int {
 
 pub fn State.design(self, wedding_id: Str) -> Design { @designs.get(wedding_id) else Design {} }
 
+// Naming a limit answers any hold, so the buyer will be told of the next one.
+pub fn State.set_limit(edit self, key: GuestKey, limit: Limit) {
+  @limits.put(key, Private(key.1, limit))
+  @asked.remove(key)
+}
+
 pub fn State.remove_copy(edit self, key: GuestKey) {
   @copies.remove(key)
   @limits.remove(key)
+  @asked.remove(key)
 }
 
 pub const database = saved_state.Database<State>.new()
@@ -112,6 +129,8 @@ pub State is saved_state.Stored {
       limits: _,
       reviews: _,
       print_orders: _,
+      notices_due: _,
+      asked: _,
     } = after
 
     tx.guard_rule(

@@ -1,0 +1,130 @@
+// The emails that tell a relative that their copy is on hold, or what became of it.
+//
+// A change to an album only makes a note to look at its copies later. So the couple can try a few
+// page counts without mailing anyone, and nothing that they do ever reads a limit.
+import error
+import json { Json }
+import logging
+import smtp
+import server/backend
+import server/jobs
+import server/mail
+import server/private_rows
+import server/saved_state { Tx }
+import ../share/money { dollars }
+import ../share/orders { Album, CopyOrder, Standing }
+import ./mail_settings
+import ./mail_settings { Mailer }
+import ./state { database, GuestKey, State }
+
+// How long an album has to be left alone before anyone is asked about it.
+pub const quiet_time = 10m
+
+type Topic = hold | printing
+
+// The wording is left until it's sent, so that it's never out of date.
+data Notice { wedding_id: Text, buyer_id: Text, topic: Topic }
+
+Topic is Json
+Notice is Json { is_saved = true }
+
+data Notices {}
+
+Notices is jobs.Queue {
+  name = "notices"
+  Value = Notice
+}
+
+pub fn add_jobs(edit router: backend.Router) {
+  router.background(
+    () => jobs.when_due(database, db => db.notices_due.times(it => it.due), queue_notices)
+  )
+  router.background(() => send_notices())
+}
+
+// What this reads goes only to the buyer's own address.
+fn standing_of(db: State, key: GuestKey) -> Standing? {
+  order = try db.copies.get(key)
+  stored = try db.limits.get(key)
+  order.standing(db.design(key.0).album, try stored.read(private_rows.read_as(key.1)))
+}
+
+fn queue_notices(edit db: State, edit tx: Tx, wedding_id: Str) {
+  db.notices_due.remove(wedding_id)
+  for key in db.copies.keys_in(:under(wedding_id)) {
+    topic = topic_for(edit db, tx.now, key) else continue
+    Notices {}.add(edit tx, key.1, Notice { wedding_id, buyer_id: key.1, topic })
+  }
+}
+
+// What a buyer has yet to be told. Nobody is asked twice about one hold.
+fn topic_for(edit db: State, now: Moment, key: GuestKey) -> Topic? {
+  if db.print_orders.has(key.0) { return :printing }
+  standing = try standing_of(db, key)
+  if standing is :cleared { db.asked.remove(key) }
+  if not standing.needs_answer() or db.asked.has(key) { return none }
+  db.asked.put(key, now)
+  :hold
+}
+
+fn send_notices() {
+  (mailer, site_url) = (mail_settings.mailer(), mail_settings.site_url()) catch e {
+    logging.warn("relatives won't be told of holds, since mail can't be sent: {e}")
+    return
+  }
+
+  Notices {}.run_calls(database, :one_peer, job => send(mailer, site_url, job.value))
+}
+
+// If this fails, it's called again later.
+fn send(mailer: Mailer, site_url: Href, notice: Notice) {
+  (subject, body) = wording(database.state(), notice) else return
+  member = database.members().get(notice.buyer_id) else return
+  address =
+    smtp.Address.parse_international(member.name) else fail jobs.give_up(error.other("bad address"))
+  link: Href = "{site_url}/weddings/{notice.wedding_id}/copy"
+  message = smtp.Mail {
+    sender: smtp.Mailbox { name: "", address: mailer.sender },
+    to: [smtp.Mailbox { name: "", address }],
+    subject,
+    text: "{body}\n\n{link}\n",
+  }
+
+  jobs.require_sent(mail.try_send_smtp(mailer.relay, "", message))
+}
+
+// Returns a subject and a body, or none if there's no longer anything to say.
+fn wording(db: State, notice: Notice) -> (Text, Text)? {
+  key: GuestKey = (notice.wedding_id, notice.buyer_id)
+  (order, standing) = (try db.copies.get(key), try standing_of(db, key))
+  album = try db.design(notice.wedding_id).album
+  your_copy = "Your copy of {(try db.weddings.get(notice.wedding_id)).names}'s album"
+
+  if notice.topic is :hold {
+    if not standing.needs_answer() or db.print_orders.has(notice.wedding_id) { return none }
+    return (
+      "Your album copy is on hold",
+      "{your_copy} is on hold. {question(album, order, standing)}",
+    )
+  }
+
+  if standing is :cleared {
+    price = dollars(order.price(album.pages))
+    return ("Your album copy has gone to print", "{your_copy} has gone to print, at {price}.")
+  }
+
+  (
+    "Your album copy wasn't printed",
+    "{your_copy} was still on hold when the album went to print. You owe nothing.",
+  )
+}
+
+fn question(album: Album, order: CopyOrder, standing: Standing) -> Text {
+  if standing is :wrong_shape {
+    shape = album.binding.size.item.shape()
+    return "The album is now {shape.name}. To keep your copy, choose another size."
+  }
+
+  price = dollars(order.price(album.pages))
+  "At {album.pages} pages it costs {price}, which is over your limit. To keep it, accept that or choose something cheaper."
+}

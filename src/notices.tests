@@ -1,0 +1,80 @@
+import calls { Seen }
+import server/scenarios { Checkpoint, checkpoint, kill, last_as_reply, start, wait }
+import ./albums { order_album, withdraw_album }
+import ./copies
+import ./invitations { play_wedding }
+import ./printing { reviewed, with_a_hold }
+
+with scenarios
+
+fn mail_count(since: Checkpoint, name: Str) -> Int {
+  since.outgoing_calls("MAIL {name}@example.com").size
+}
+
+fn last_mail(since: Checkpoint, name: Str) -> Text {
+  copy last_as_reply(since.outgoing_calls("MAIL {name}@example.com")).body
+}
+
+test "only a relative whose copy is held is asked, once, even across a restart" {
+  play_wedding(party => {
+    _ = with_a_hold(party)
+    since = checkpoint()
+    wait(9m)
+    expect mail_count(since, "di") == 0
+    kill()
+    start([])
+    wait(2m)
+    expect last_mail(since, "di").contains("At 44 pages it costs $238.00")
+    expect last_mail(since, "di").contains("https://app.example/weddings/{party.id}/copy")
+
+    order_album(party.ann, party.id, 44, cover: "Navy velvet")
+    wait(11m)
+    expect ["ann", "cy", "di"].map(name => mail_count(since, name)) == [0, 0, 1]
+  })
+}
+
+test "nobody is asked about a change that's soon undone, or about a withdrawn album" {
+  play_wedding(party => {
+    _ = with_a_hold(party)
+    since = checkpoint()
+    wait(5m)
+    if each(true, false) {
+      order_album(party.ann, party.id, 40)
+    } else {
+      withdraw_album(party.ann, party.id)
+    }
+
+    wait(20m)
+    expect mail_count(since, "di") == 0
+  })
+}
+
+test "a relative is asked about a new hold, whether they or the couple ended the last one" {
+  play_wedding(party => {
+    (_, di) = with_a_hold(party)
+    since = checkpoint()
+    wait(11m)
+    if each(true, false) {
+      di.send(Server.copies.accept_price(party.id, Seen.of(238)))
+    } else {
+      order_album(party.ann, party.id, 40)
+      wait(11m)
+    }
+
+    order_album(party.ann, party.id, 44, size: "Gallery")
+    wait(11m)
+    expect mail_count(since, "di") == 2 and last_mail(since, "di").contains("is now landscape")
+  })
+}
+
+test "each buyer is told once what became of their copy" {
+  play_wedding(party => {
+    _ = with_a_hold(party)
+    since = checkpoint()
+    party.pat.send(reviewed(party))
+    wait(20m)
+    expect mail_count(since, "cy") == 1 and mail_count(since, "di") == 1
+    expect last_mail(since, "cy").contains("Ann & Bo's album has gone to print, at $238.00.")
+    expect last_mail(since, "di").contains("You owe nothing.")
+  })
+}
