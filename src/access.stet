@@ -22,6 +22,12 @@ pub fn price_list(db: State, _user: User) -> PriceList {
 
 const no_such_wedding = "That wedding isn't here, or you aren't part of it."
 
+// The album's design is no secret from anyone in the wedding, or from the studio.
+pub fn check_involved(db: State, user: User, id: Str) {
+  is_involved = user.role >= Role.staff.rank() or db.guests.has((id, user.id))
+  if not is_involved or not db.weddings.has(id) { fail calls.not_found(no_such_wedding) }
+}
+
 // Nobody may change a wedding's orders once they've gone to print.
 pub fn check_open(db: State, id: Str) {
   if db.print_orders.has(id) {

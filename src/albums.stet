@@ -9,7 +9,7 @@ import ./access
 import ./access { Place }
 import ./account
 import ./notices
-import ./state { Design, State }
+import ./state { Design, State, Version }
 import ./weddings { Heading }
 
 // What the couple's form holds. The prices come from the server.
@@ -109,6 +109,8 @@ fn set_album(edit db: State, now: Moment, place: Place, album: Album?) {
 
   // Saving the form as it was isn't a change, so nobody should be told of one.
   if album == design.album { return }
-  db.designs.put(place.id, Design { album, revision: design.revision + 1 })
+  revision = design.revision + 1
+  db.designs.put(place.id, Design { album, revision })
+  db.versions.insert((place.id, revision), Version { at: now, album })
   db.notices_due.put(place.id, now + notices.quiet_time)
 }

@@ -7,6 +7,7 @@ import ./albums
 import ./catalog
 import ./copies
 import ./guest_list
+import ./history
 import ./home
 import ./invitations
 import ./notices
@@ -31,6 +32,7 @@ pub fn add(edit router: backend.Router) {
   catalog.add_routes(edit router)
   copies.add_routes(edit router)
   guest_list.add_routes(edit router)
+  history.add_routes(edit router)
   home.add_routes(edit router)
   invitations.add_routes(edit router)
   people.add_routes(edit router)

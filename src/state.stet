@@ -48,6 +48,7 @@ pub GuestIndexes is store.Indexes<GuestKey, Part> {
 // one has been changed and changed back.
 pub data Design { album: Album? = none, revision: Int = 0, is_finished: Bool = false }
 
+pub data Version { at: Moment, album: Album? }
 pub data PrintOrder { batch: Batch, sent_at: Moment }
 
 pub data NoticeIndexes { due: store.Due }
@@ -63,7 +64,8 @@ pub type State {
   pub covers: store.Table<Text, Cover> = store.Table(),     // by id
   pub weddings: store.Table<Text, Wedding, store.InMemory, WeddingIndexes> = store.Table(),
   pub guests: store.Table<GuestKey, Part, store.InMemory, GuestIndexes> = store.Table(),
-  pub designs: store.Table<Text, Design> = store.Table(),  // by wedding id
+  pub designs: store.Table<Text, Design> = store.Table(),           // by wedding id
+  pub versions: store.Table<(Text, Int), Version> = store.Table(),  // by wedding id and revision
   pub copies: store.Table<GuestKey, CopyOrder> = store.Table(),
   // Each belongs to its buyer. main.stet lists the few functions that can look inside one.
   pub limits: store.Table<GuestKey, Private<Limit>> = store.Table(),
@@ -125,6 +127,7 @@ pub State is saved_state.Stored {
       weddings: _,
       guests: _,
       designs: _,
+      versions: _,
       copies: _,
       limits: _,
       reviews: _,

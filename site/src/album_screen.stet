@@ -5,6 +5,8 @@ import locale
 import widgets/dialog
 import ../../share/orders { Album }
 import ../../src/albums { OurAlbum }
+import ../../src/history
+import ./album_history { AlbumHistory }
 import ./album_form { AlbumForm }
 import ./book { DrawnBook, Shelf }
 import ./layout { Shell }
@@ -14,6 +16,7 @@ import ./wedding_header { WeddingHeader }
 
 view AlbumScreen(id: Text) at "/weddings/{id}/album" in Shell {
   live ours = await Server.albums.show(id)
+  live changes = await Server.history.recent(id)
 
   <WeddingHeader heading={@ours.heading}></WeddingHeader>
   if @ours.sent_at is some(sent_at) and @ours.album is some(album) {
@@ -24,7 +27,7 @@ view AlbumScreen(id: Text) at "/weddings/{id}/album" in Shell {
     if @ours.album is not none { <Progress ours={@ours}/> }
     <AlbumForm ours={@ours} key={@ours.album is none}/>
   }
-  <div class="columns"><FamilyCopies ours={@ours}/></div>
+  <div class="columns"><FamilyCopies ours={@ours}/><AlbumHistory entries={@changes}/></div>
 }
 
 view PrintedAlbum(album: Album, sent_at: Moment) {

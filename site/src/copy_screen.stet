@@ -6,12 +6,15 @@ import ../../share/money { dollars }
 import ../../share/orders { Album }
 import ../../share/products { Money }
 import ../../src/copies { MyCopy, PlacedCopy }
+import ../../src/history
+import ./album_history { AlbumHistory }
 import ./copy_form { CopyForm, CopyPreview }
 import ./layout { Shell }
 import ./wedding_header { WeddingHeader }
 
 view CopyScreen(id: Text) at "/weddings/{id}/copy" in Shell {
   live mine = await Server.copies.show(id)
+  live changes = await Server.history.recent(id)
 
   <WeddingHeader heading={@mine.heading}></WeddingHeader>
   if @mine.sent_at is some(sent_at) and @mine.album is some(album) {
@@ -19,6 +22,7 @@ view CopyScreen(id: Text) at "/weddings/{id}/copy" in Shell {
   } else {
     <OpenOrder mine={@mine}/>
   }
+  <AlbumHistory entries={@changes}/>
 }
 
 view Outcome(album: Album, placed: PlacedCopy?, sent_at: Moment) {

@@ -5,6 +5,8 @@ import widgets/dialog
 import ../../src/printing
 import ../../src/weddings { Heading }
 import ../../src/guest_list
+import ../../src/history
+import ./album_history { AlbumHistory }
 import ./guest_panel { GuestPanel }
 import ./layout { Shell }
 import ./order_sheet { OrderSheet }
@@ -15,6 +17,7 @@ view StudioScreen(id: Text) at "/weddings/{id}" in Shell {
   live heading = await Server.weddings.heading(id)
   live guests = await Server.guest_list.show(id)
   live sheet = await Server.printing.sheet(id)
+  live changes = await Server.history.recent(id)
 
   <WeddingHeader heading={@heading}>
     <WeddingButtons heading={@heading} may_delete={@sheet is none}/>
@@ -27,6 +30,7 @@ view StudioScreen(id: Text) at "/weddings/{id}" in Shell {
     </p>
   }
   <GuestPanel wedding_id={id} guests={@guests}/>
+  <AlbumHistory entries={@changes}/>
 }
 
 view WeddingButtons(heading: Heading, may_delete: Bool) {

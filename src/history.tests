@@ -1,0 +1,30 @@
+import test_tabs { css }
+import server/scenarios
+import ./account { joined }
+import ./albums { order_album, withdraw_album }
+import ./invitations { play_wedding }
+
+test "everyone in a wedding can read how its album changed, and nobody else can"
+    with scenarios, test_tabs {
+  play_wedding(party => {
+    id = party.id
+    order_album(party.ann, id, 40)
+    order_album(party.ann, id, 46)
+    order_album(party.ann, id, 44, size: "Gallery", cover: "Blush silk")
+    withdraw_album(party.ann, id)
+    for tab in [
+      party.ann.open_tab("/weddings/{id}/album"),
+      party.relative("cy").open_tab("/weddings/{id}/copy"),
+      party.pat.open_tab("/weddings/{id}"),
+    ] {
+      expect tab.texts(css(".timeline span")) == [
+        "Withdrew the album.",
+        "Took out 2 pages, leaving 44. Changed the size to Gallery, 14 × 10 in. Changed the cover to Blush silk.",
+        "Added 6 pages, making 46.",
+        "Ordered 40 pages: Classic, 10 × 10 in, Oat linen.",
+      ]
+    }
+
+    expect joined("mal").send(Server.history.recent(id)) fails e and e.kind is :not_found
+  })
+}
