@@ -4,13 +4,13 @@ import server/scenarios { anonymous }
 import server/two_worlds
 import ./account { joined, signed_in }
 import ./copies { order_copy, placed_copy }
+import ./invitations { guest_named }
 import ./main { play }
 import ./people { invited }
 import ./weddings { add_wedding }
 import ./albums { order_album }
 import ./catalog { play_with_prices }
 import ./guest_list
-import ./invitations
 
 // This fails if a user can see or change what's another's, or use what's only for staff. It finds
 // each export by itself. Whatever the app is meant to share is listed here.
@@ -25,9 +25,8 @@ test "each route keeps users apart" with scenarios {
   ])
 }
 
-// The test above lets a `:shared` route send anything. This one plays a scene twice, changing only
-// a secret, and fails if any route then sends an outsider something different. Copy it for each
-// thing that your app hides, such as a private title or a bid.
+// This plays a scene twice, changing only a secret, and fails if any route then sends an outsider
+// something different. secrecy.tests does the same for limits.
 test "only staff can tell what a member's email address is" with scenarios {
   set_time_limit(5m)
   two_worlds.run(play, worlds => {
@@ -68,6 +67,9 @@ fn set_up_users(name: Str) -> Customer {
 
   order_album(user, id, 42)
   relative.send(Server.copies.accept_price(id, Seen.of(229)))
+  gatecrasher = joined("crasher-{name}")
+  _ = gatecrasher.send(Server.invitations.accept(guests.family_code))
+  admin.send(Server.guest_list.remove(id, Seen.of(guest_named(admin, id, "crasher-{name}"))))
   Customer {
     people: [user, relative],
     staff: [copy admin, copy clerk],  // They may see every user's data.

@@ -12,20 +12,25 @@ with scenarios
 // Ann and Bo's wedding, with Pat as its photographer. Of the couple, only Ann has joined.
 pub data Party { id: Text, pat: TestClient, ann: TestClient, couple_code: Text, family_code: Text }
 
-pub fn play_wedding(scene: fn(Party)) {
-  play_with_prices(() => {
-    (pat, ann) = (signed_in("admin"), joined("ann"))
-    id = add_wedding(pat, "Ann & Bo")
-    links = pat.send(Server.guest_list.show(id))
-    _ = ann.send(Server.invitations.accept(links.couple_code))
-    scene(Party { id, pat, ann, couple_code: links.couple_code, family_code: links.family_code })
-  })
+pub fn new_party() -> Party {
+  (pat, ann) = (signed_in("admin"), joined("ann"))
+  id = add_wedding(pat, "Ann & Bo")
+  links = pat.send(Server.guest_list.show(id))
+  _ = ann.send(Server.invitations.accept(links.couple_code))
+  Party { id, pat, ann, couple_code: links.couple_code, family_code: links.family_code }
 }
+
+pub fn play_wedding(scene: fn(Party)) { play_with_prices(() => scene(new_party())) }
 
 pub fn Party.relative(self, name: Str) -> TestClient {
   relative = joined(name)
   _ = relative.send(Server.invitations.accept(@family_code))
   relative
+}
+
+pub fn guest_named(photographer: TestClient, id: Str, name: Str) -> guest_list.Guest {
+  people = photographer.send(Server.guest_list.show(id)).people
+  people.first_where(guest => guest.name == name) else panic("they haven't joined")
 }
 
 test "a newcomer follows the link that the photographer copied" with test_tabs {
