@@ -38,7 +38,10 @@ fieldset[name=code] { display: contents }
   box-shadow: inset 0 0 0 1px #00000018;
 }
 
+.stats dd { font-weight: 500 }
 main.flow section { border-block-start: 1px solid var(--border) }
+
+.list > li { align-items: center }
 
 @media print { .screen-only { display: none } }
 
@@ -53,9 +56,16 @@ main.flow section { border-block-start: 1px solid var(--border) }
 .order > :not(.preview, .fields) { grid-column: 1 / -1 }
 .preview { display: grid; gap: 1rem }
 .fields { --gap: 1.25rem }
-.fields footer { display: flex; flex-wrap: wrap; gap: .5rem }
+.fields footer { display: flex; flex-wrap: wrap; gap: .5rem 1rem }
 
-.stepper { display: flex; flex-wrap: wrap; gap: .4rem; margin-block-start: .4rem }
+.stepper { display: flex; flex-wrap: wrap; gap: .4rem; margin-block-start: .35rem }
 .stepper input { flex: 1; width: 3rem; text-align: center }
 
-@media (max-width: 52rem) { .order { grid-template-columns: 1fr; gap: 1.5rem } }
+/* Once there's nothing left to choose, the price goes beside the drawing. */
+.outcome .preview { grid-template: auto 1fr / 5fr 6fr; column-gap: 2.5rem }
+.outcome .shelf { grid-row: span 2 }
+
+@media (max-width: 52rem) {
+  .order { grid-template-columns: 1fr; gap: 1.5rem }
+  .outcome .preview { grid-template: none / 1fr }
+}

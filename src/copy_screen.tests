@@ -24,9 +24,9 @@ test "a relative chooses among the sizes that fit, and sees what their limit cov
     expect tab.name_of(css("figure:last-child .book"))
       == "Classic, 10 × 10 in, Sage linen, 40 pages"
 
-    tab.type("The most I'd pay in all ($)", "700")
+    tab.type("The most I'd pay ($)", "700")
     expect tab.has_text(css(".covers"), "less than the $730.00")
-    tab.type("The most I'd pay in all ($)", "800")
+    tab.type("The most I'd pay ($)", "800")
     expect tab.has_text(css(".covers"), "up to 44 pages, so the couple can add 4")
     tab.click("10 more: $890.00")
     tab.click("Order my copy")
@@ -81,6 +81,6 @@ test "after a change of shape a relative chooses again, and later cancels" {
 
     tab.click("Cancel my copy")
     tab.click("Yes, cancel it")
-    expect tab.is_visible("Order my copy") and tab.value("The most I'd pay in all ($)") == ""
+    expect tab.is_visible("Order my copy") and tab.value("The most I'd pay ($)") == ""
   })
 }

@@ -40,8 +40,9 @@ pub data WeddingRow {
 
 pub WeddingRow is Fields
 
+// The newest comes first.
 export query list(staff: Staff, db: State) -> List<WeddingRow> {
-  access.jobs(db, staff).map(job => {
+  access.jobs(db, staff).reversed().map(job => {
     sheet = printing.sheet_for(db, job)
     WeddingRow {
       id: job.id,

@@ -16,6 +16,7 @@ test "a photographer adds, edits and deletes a wedding" with test_tabs {
     pat = signed_in("admin")
     _ = add_wedding(pat, "Cy & Di")
     tab = pat.open_tab("/")
+    expect tab.is_visible("Set your prices")
     tab.click("Add a wedding")
     tab.type("The couple", "Ann & Bob")
     tab.type("Wedding day", "2027-06-05")

@@ -2,10 +2,7 @@
   container-type: inline-size;
   overflow: hidden;
   border-radius: calc(var(--radius) * 1.5);
-  background: linear-gradient(
-    light-dark(#f3ebe4, #4a423f) 0 84%,
-    light-dark(#e2d4c7, #37302d) 84% 100%
-  );
+  background: light-dark(#f3ebe4, #4a423f);
 }
 
 .books {
@@ -13,8 +10,9 @@
   justify-content: center;
   align-items: end;
   gap: 5cqw;
-  height: 75cqw;
+  height: var(--shelf-height, 75cqw);
   padding-block-end: 10.5cqw;
+  background: linear-gradient(to top, light-dark(#e2d4c7, #37302d) 12cqw, #0000 0);
 }
 
 figure { position: relative; margin: 0 }

@@ -37,12 +37,7 @@ pub view CopyForm(mine: MyCopy, album: Album) {
       <SizePicker sizes={mine.prices.sizes} is_copy={true} chosen={edit @draft.size_id}/>
       <CoverPicker covers={mine.prices.covers} chosen={edit @draft.cover_id}/>
       <div class="pair">
-        <Field
-          label="The most I'd pay in all ($)"
-          inputmode="decimal"
-          value={edit @draft.limit}
-          required
-        />
+        <Field label="The most I'd pay ($)" inputmode="decimal" value={edit @draft.limit} required/>
         <Field
           label="How many copies"
           type="number"
@@ -59,7 +54,9 @@ pub view CopyForm(mine: MyCopy, album: Album) {
         <button class="primary">
           if mine.placed is none { "Order my copy" } else { "Save changes" }
         </button>
-        <small class="private"><Icon name={icons.lock}/>"Only you can see your limit."</small>
+        <small class="private">
+          <Icon name={icons.lock}/>"The couple sees that you've asked, but nobody sees your limit."
+        </small>
       </footer>
     </div>
   </form>

@@ -40,7 +40,7 @@ view Outcome(album: Album, placed: PlacedCopy?, sent_at: Moment) {
       "The album was sent to print on {locale.date_time(sent_at)}."
     </p>
   </div>
-  <div class="short-form"><CopyPreview album={album} order={@printed}/></div>
+  <div class="outcome"><CopyPreview album={album} order={@printed}/></div>
 }
 
 view OpenOrder(mine: MyCopy) {

@@ -50,11 +50,11 @@ pub view OrderSheet(id: Text, sheet: Sheet) {
 
 view Lines(label: Str, lines: List<SheetLine>) {
   live columns = [
-    data_table.column("buyer", "For", sortable: false, cell_class: "wrap"),
-    data_table.column("size", "Size", sortable: false, cell_class: "wrap"),
-    data_table.column("cover", "Cover", sortable: false, cell_class: "wrap"),
-    data_table.column("quantity", "Books", sortable: false),
-    data_table.column("price", "Price", sortable: false),
+    data_table.column("buyer", "For", sortable: false, width: 210, cell_class: "wrap"),
+    data_table.column("size", "Size", sortable: false, width: 200, cell_class: "wrap"),
+    data_table.column("cover", "Cover", sortable: false, width: 150, cell_class: "wrap"),
+    data_table.column("quantity", "Books", sortable: false, width: 80),
+    data_table.column("price", "Price", sortable: false, width: 110),
   ]
   live table = data_table.table(lines, line => line.id, @columns, is_paged: false)
 

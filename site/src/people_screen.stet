@@ -1,7 +1,7 @@
 // The studio's list of accounts. For anyone else the query is refused, and they get the error page.
 import icons { Icon }
-import widgets/menus
 import extra/data_table
+import widgets/menus
 import ../../src/account
 import ../../src/people { Person }
 import ../../src/roles { Role }
@@ -9,8 +9,8 @@ import ./layout { Field, FormButtons, FormDialog, Shell }
 
 table role_name(role: Role) -> Str {
   :member => "Customer"
-  :staff => "Photographer"
-  :admin => "Owner"
+  :staff  => "Photographer"
+  :admin  => "Owner"
 }
 
 view PeopleScreen() at "/people" in Shell {
@@ -29,7 +29,9 @@ view PeopleScreen() at "/people" in Shell {
   <header>
     <hgroup>
       <h1>"People"</h1>
-      <p>"Couples and relatives need no invitation from here, since they join by a wedding's link."</p>
+      <p>
+        "Couples and relatives need no invitation from here, since they join by a wedding's link."
+      </p>
     </hgroup>
     <button class="primary" on.click={@is_inviting = true}>"Invite someone"</button>
   </header>
@@ -51,7 +53,9 @@ view PeopleScreen() at "/people" in Shell {
     </data_table.Table>
     if @table.page_count > 1 { <data_table.Footer table={@table}/> }
   </div>
-  if @is_inviting { <InviteForm is_admin={@is_admin} on.close={@is_inviting = false}/> }
+  if @is_inviting {
+    <InviteForm is_admin={@is_admin} on.close={@is_inviting = false}/>
+  }
 }
 
 view PersonMenu(person: Person, is_admin: Bool) {
@@ -66,14 +70,21 @@ view PersonMenu(person: Person, is_admin: Bool) {
       if person.is_disabled { "Enable" } else { "Disable" }
     </menus.MenuItem>
     if person.is_invited {
-      <menus.MenuItem on.click={await Server.people.withdraw(person.id)}>"Withdraw invitation"</menus.MenuItem>
+      <menus.MenuItem on.click={await Server.people.withdraw(person.id)}>
+        "Withdraw invitation"
+      </menus.MenuItem>
     }
   </menus.Menu>
 }
 
 view InviteForm(is_admin: Bool, on.close) {
   <FormDialog title="Invite someone" on.close={on.close()}>
-    <form on.submit={await Server.people.invite(form); on.close()}>
+    <form
+      on.submit={
+        await Server.people.invite(form)
+        on.close()
+      }
+    >
       <Field label="Their name" name="name" required autocomplete="off" autofocus/>
       <Field label="Their email" name="email" type="email" required autocomplete="off"/>
       <label>
@@ -84,7 +95,9 @@ view InviteForm(is_admin: Bool, on.close) {
           }
         </select>
       </label>
-      if is_admin { <p class="muted">"An owner can demote or disable any other owner, including you."</p> }
+      if is_admin {
+        <p class="muted">"An owner can demote or disable any other owner, including you."</p>
+      }
       <FormButtons accept="Invite" on.cancel={on.close()}/>
     </form>
   </FormDialog>

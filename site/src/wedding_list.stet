@@ -3,6 +3,7 @@ import icons { Icon }
 import locale
 import extra/data_table
 import ../../share/money { dollars }
+import ../../src/prices
 import ../../src/weddings { Stage }
 import ./wedding_forms { NewWedding }
 
@@ -24,6 +25,7 @@ table tone(stage: Stage) -> Literal {
 pub view WeddingList() {
   var is_adding = false
   live rows = Server.weddings.list()
+  live prices = Server.prices.list()
   live columns = [
     data_table.column("names", "Couple"),
     data_table.column("date", "Wedding day"),
@@ -33,7 +35,7 @@ pub view WeddingList() {
     data_table.column("held", "On hold"),
     data_table.column("total", "Total"),
   ]
-  live table = data_table.table(@rows, row => row.id, @columns, default_sort: "stage,-date")
+  live table = data_table.table(@rows, row => row.id, @columns, default_sort: "stage")
 
   <header>
     <h1>"Weddings"</h1>
@@ -42,11 +44,17 @@ pub view WeddingList() {
       "Add a wedding"
     </button>
   </header>
+  if @prices is some(list) and (list.sizes.is_empty() or list.covers.is_empty()) {
+    <div class="alert banner warning">
+      <p>"Couples can't order until you've listed a size and a cover."</p>
+      <a class="button" href="/prices">"Set your prices"</a>
+    </div>
+  }
   if @rows.failure is some(error) {
     <p class="alert danger">{error.message}</p>
   } else {
     <div class="stack">
-      <data_table.Search table={@table}/>
+      <div class="short-form"><data_table.Search table={@table}/></div>
       <data_table.Table
         table={@table}
         label="Weddings"
@@ -54,7 +62,9 @@ pub view WeddingList() {
       >
         view cell(row, field) {
           match field {
-            "names" => <a class="row-link" href="/weddings/{row.id}">{row.names}</a>
+            "names" => <a class="row-link" href="/weddings/{row.id}">
+              <strong>{row.names}</strong>
+            </a>
             "date" => "{locale.date(row.date)}"
             "stage" => <span class="badge {tone(row.stage)}">{label(row.stage)}</span>
             "total" => "{row.total.map(total => dollars(total)) else ""}"

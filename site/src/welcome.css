@@ -1,4 +1,5 @@
 .welcome {
+  --shelf-height: 56cqw;
   display: grid;
   grid-template-columns: minmax(0, 3fr) minmax(0, 2fr);
   gap: 4rem;
