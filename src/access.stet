@@ -65,7 +65,7 @@ pub fn Job.guests(self, db: State) -> List<(Text, Part)> {
 }
 
 // A photographer learns whether a copy is cleared, but not its limit.
-pub fn Job.standing(self, db: State, buyer_id: Str, order: CopyOrder) -> Standing {
+fn Job.standing(self, db: State, buyer_id: Str, order: CopyOrder) -> Standing {
   stored = db.limits.get((@id, buyer_id)) else panic("each copy has a limit")
   limit = stored.read(private_rows.read_as(buyer_id)) else panic("a limit is its buyer's")
   order.standing(db.design(@id).album, limit)
@@ -83,6 +83,7 @@ pub fn Job.copies(self, db: State) -> List<JobCopy> {
 
 // What would go to print if it were sent now. With no main album, that's nothing at all.
 pub fn Job.batch(self, db: State) -> Batch? {
+  // It has only copies that their buyers agree to, and it leaves none of those out.
   claim if result is some(batch) {
     batch.copies.all(line => is_agreed(db, @id, batch.album, line))
   }

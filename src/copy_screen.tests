@@ -35,6 +35,17 @@ test "a relative chooses among the sizes that fit, and sees what their limit cov
   })
 }
 
+test "a copy is drawn to scale beside the album" {
+  play_wedding(party => {
+    order_album(party.ann, party.id, 40, size: "Gallery")
+    tab = party.relative("cy").open_tab("/weddings/{party.id}/copy")
+    [album, postcard] = tab.bounding_boxes(css(".book .front")) else panic("there are two books")
+    expect (album.width / album.height * 10.0).round() == 14.0
+    expect (album.height / postcard.height * 10.0).round() == 20.0
+    expect not album.overlaps(postcard)
+  })
+}
+
 test "an open screen shows a hold as it happens, and one press accepts the new price" {
   play_wedding(party => {
     (id, cy) = (party.id, party.relative("cy"))
