@@ -5,6 +5,7 @@
 - **May the couple see that a copy is on hold?** Here they can't. They set the page count, so they could find a limit by trying counts until the hold appeared.
 - **How much cheaper is a copy?** Each size has a lower price per page for copies, and a cover costs the same for both. A relative who picks a larger size or a dearer cover than the couple's can still pay more than they do.
 - **Can a copy be ordered after printing?** Here it can't, since it would go without its main album.
+- **Who takes payment, and who tells the lab?** The app does neither. Sending to print closes the order, and gives the photographer a sheet for their lab.
 
 ## Rules that always hold
 ### Printing
@@ -23,7 +24,7 @@
 ### Who may see and do what
 | Who | Sees | Does |
 |-|-|-|
-| The studio's owner (admin) | What a photographer sees | What a photographer does, and gives out roles |
+| An owner (admin) | What a photographer sees | What a photographer does, and gives out roles |
 | A photographer (staff) | Every wedding, with each copy's price and whether it's cleared, but no limit | Keeps the price list, adds weddings, removes people from them, reviews and sends to print |
 | The couple (two accounts at most) | Their album and its price, and the names of those who have asked for a copy | Order, change or withdraw the main album, and share the family link |
 | A relative | The album's design, and their own copy and limit | Orders, changes or cancels their own copy |
@@ -32,12 +33,14 @@
 A photographer who is one of a wedding's couple is only the couple there.
 
 ## Other rules
-- An order keeps the prices of its size and cover from when they were chosen, even if the price list changes or drops them. Relatives are offered the couple's size and cover at the couple's price list.
+- An order keeps the prices of its size and cover from when they were chosen, even if the price list changes or drops them. Relatives are offered the couple's size and cover at the prices that were listed when the couple chose them.
 - An album has an even number of pages, from 10 to 200. Prices are in US dollars, and sizes in inches.
 - A relative may order up to 10 of one copy. Their limit covers the whole order, and a price that equals it is cleared.
-- A limit below today's price is refused.
+- A limit below today's price is refused. Accepting a new price raises the limit to just that price.
 - If the couple withdraws the album, the copies wait for a new one, and nobody is asked anything.
 - The couple can say that they've finished. That tells the photographer, who doesn't have to wait for it. Any change to the album takes it back.
 - A relative is emailed once when their copy goes on hold, after the album has been left alone for ten minutes, and once when the wedding goes to print.
 - People join a wedding by its couple's link or its family link. Photographers can't, and they can replace either link.
+- Everyone in a wedding can read the album's last ten changes.
+- Disabling an account leaves its orders as they are.
 - Removing a relative from a wedding cancels their copy. A wedding can be deleted only while it has no orders.
