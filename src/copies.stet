@@ -1,13 +1,14 @@
 // A relative's copy of the couple's album.
 import calls { Edit, Seen }
 import server/backend { User }
+import server/private_rows
 import ../share/money { dollars }
 import ../share/orders
 import ../share/orders { Album, Binding, CopyOrder, Limit, Quantity, Standing }
 import ../share/products { Money, PriceList }
 import ./access
 import ./access { OwnCopy }
-import ./state { State }
+import ./state { GuestKey, State }
 import ./weddings { Heading }
 
 // What a relative agrees to. The prices come from the server.
@@ -70,6 +71,19 @@ export mutation save(
   id: Text,
   choice: Edit<CopyChoice?>,
 ) -> CopyChoice? {
+  // What's saved is what they chose, in place of what was on their screen, and it's cleared.
+  claim if succeeds {
+    result is not none
+      and result == choice_in(db, (id, user.id))
+      and (choice.over(old choice_in(db, (id, user.id))) catch _ { none }) == result
+  }
+
+  claim if succeeds {
+    db.copies.row((id, user.id)) is some(order)
+      and limit_in(db, (id, user.id)) is some(limit)
+      and order.standing(db.design(id).album, limit) is :cleared
+  }
+
   _ = access.relatives_place(db, user, id)
   access.check_open(db, id)
   album = db.design(id).album
@@ -106,6 +120,12 @@ fn order_from(prices: PriceList, album: Album, chosen: CopyChoice) -> CopyOrder 
 
 // Raises the limit of a copy that's over it to the price that its buyer was shown, and no further.
 export mutation accept_price(user: User, edit db: State, id: Text, price: Seen<Money>) {
+  spec was = limit_in(old db, (id, user.id))
+  claim if was is some(limit) { limit_in(db, (id, user.id)) is some(now) and now >= limit }
+  claim if succeeds {
+    was is some(limit) and limit_in(db, (id, user.id)) == max(limit, price.value)
+  }
+
   _ = access.relatives_place(db, user, id)
   access.check_open(db, id)
   own = access.own_copy(db, user, id) else fail calls.invalid("That copy has been canceled.")
@@ -116,9 +136,33 @@ export mutation accept_price(user: User, edit db: State, id: Text, price: Seen<M
 }
 
 export mutation cancel(user: User, edit db: State, id: Text, seen: Seen<CopyChoice>) {
+  // It cancels only the copy that was on its buyer's screen.
+  claim if succeeds and old choice_in(db, (id, user.id)) is some(choice) {
+    choice == seen.value and not db.copies.has((id, user.id))
+  }
+
+  claim if fails { identical(db, old db) }
+
   _ = access.relatives_place(db, user, id)
   access.check_open(db, id)
   own = access.own_copy(db, user, id) else return
   seen.check_unchanged(CopyChoice(own))
   db.remove_copy((id, user.id))
+}
+
+// ## What the claims above read
+
+spec fn limit_in(db: State, key: GuestKey) -> Limit? {
+  stored = try db.limits.row(key)
+  try stored.read(private_rows.read_as(key.1))
+}
+
+spec fn choice_in(db: State, key: GuestKey) -> CopyChoice? {
+  order = try db.copies.row(key)
+  CopyChoice {
+    size_id: order.binding.size.id,
+    cover_id: order.binding.cover.id,
+    quantity: order.quantity,
+    limit: try limit_in(db, key),
+  }
 }

@@ -125,3 +125,42 @@ test "removing a relative cancels their copy" {
     expect party.ann.send(Server.albums.show(party.id)).buyers == ["di"]
   })
 }
+
+test "accepting a price never lowers a limit" {
+  play_wedding(party => {
+    (id, cy) = (party.id, party.relative("cy"))
+    order_album(party.ann, id, 40)
+    order_copy(cy, id, 230)
+    order_album(party.ann, id, 44)
+    accepting = Server.copies.accept_price(id, Seen.of(238))
+
+    // One screen still offers to accept $238 after Cy has named a higher limit on another.
+    order_copy(cy, id, 500)
+    cy.send(accepting)
+    expect placed_copy(cy, id).choice.limit == 500
+  })
+}
+
+test "a screen that's out of date can't cancel or change a copy" {
+  play_wedding(party => {
+    (id, cy) = (party.id, party.relative("cy"))
+    order_album(party.ann, id, 40)
+    order_copy(cy, id, 900)
+    canceling = Server.copies.cancel(id, Seen.of(placed_copy(cy, id).choice))
+    saving = saving_copy(cy, id, 300)
+    match each("limit", "size", "cover", "quantity") {
+      "limit" => order_copy(cy, id, 901)
+      "size" => order_copy(cy, id, 900, size: "Classic")
+      "cover" => order_copy(cy, id, 900, cover: "Navy velvet")
+      else => order_copy(cy, id, 900, quantity: 2)
+    }
+
+    newer = placed_copy(cy, id)
+    expect cy.send(canceling) fails e and e.code == "changed_elsewhere"
+    expect cy.send(saving) fails e and e.code == "changed_elsewhere"
+    expect placed_copy(cy, id) == newer
+
+    cy.send(Server.copies.cancel(id, Seen.of(newer.choice)))
+    expect cy.send(Server.copies.show(id)).placed is none
+  })
+}
