@@ -172,8 +172,9 @@ pub fn own_copy(db: State, user: User, id: Str) -> OwnCopy? {
   claim if result is not none { db.limits.row((id, user.id))?.owner == user.id }
 
   order = try db.copies.get((id, user.id))
-  stored = try db.limits.get((id, user.id))
-  OwnCopy { order, limit: try stored.read(private_rows.read_as(user.id)) }
+  stored = db.limits.get((id, user.id)) else panic("each copy has a limit")
+  limit = stored.read(private_rows.read_as(user.id)) else panic("a limit is its buyer's")
+  OwnCopy { order, limit }
 }
 
 // ## Links

@@ -1,6 +1,6 @@
 import server/scenarios { TestClient }
 import ./account { joined }
-import ./catalog
+import ./catalog { ListChange, change_list }
 import ./invitations { play_wedding }
 import ./prices
 import ./weddings
@@ -65,6 +65,16 @@ test "an album keeps its prices when the list changes, or drops its size" {
     party.pat.send(Server.catalog.remove_size(Seen.of(size)))
     order_album(party.ann, party.id, 44)
     expect party.ann.send(Server.albums.show(party.id)).album?.price() == some(832)
+  })
+}
+
+test "an album that's saved again keeps its cover's price too" {
+  play_wedding(party => {
+    order_album(party.ann, party.id, 40)
+    binding = binding_named(party.pat.send(Server.prices.list()), "Classic", "Oat linen")
+    change_list(party.pat, binding, each(ListChange.raise, :lower, :drop))
+    order_album(party.ann, party.id, 40, size: "Heirloom")
+    expect party.ann.send(Server.albums.show(party.id)).album?.price() == some(920)
   })
 }
 

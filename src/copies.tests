@@ -1,6 +1,7 @@
 import server/scenarios { TestClient }
 import ./account { joined }
 import ./albums { binding_named, order_album, set_page_prices, withdraw_album }
+import ./catalog { ListChange, change_list }
 import ./invitations { play_wedding }
 import ./guest_list
 
@@ -64,6 +65,40 @@ test "a new cover, size or price list asks nobody, but a new shape does" {
     expect cy.send(stale) fails e and e.message.contains("The album is landscape")
     order_copy(cy, id, 200, size: "Postcard")
     expect placed_copy(cy, id).standing is :cleared
+  })
+}
+
+// Neither the size nor the cover is the couple's, which would be offered anyway.
+test "a copy that's saved again keeps its prices, whatever has become of the price list" {
+  play_wedding(party => {
+    (id, cy) = (party.id, party.relative("cy"))
+    order_album(party.ann, id, 40)
+    order_copy(cy, id, 300, cover: "Navy velvet")
+    binding = placed_copy(cy, id).order.binding
+    change_list(party.pat, binding, each(ListChange.raise, :lower, :drop))
+    order_copy(cy, id, 9_000, cover: "Navy velvet", quantity: 2)
+    expect placed_copy(cy, id).order.price(40) == 540
+
+    // A copy that has to change its size still keeps its cover.
+    order_album(party.ann, id, 40, size: "Gallery")
+    order_copy(cy, id, 9_000, size: "Postcard", cover: "Navy velvet")
+    expect placed_copy(cy, id).order.price(40) == 250
+  })
+}
+
+test "a size that has been given another shape is a new one, at its new price" {
+  play_wedding(party => {
+    (id, cy) = (party.id, party.relative("cy"))
+    order_album(party.ann, id, 40)
+    order_copy(cy, id, 300)
+    size = placed_copy(cy, id).order.binding.size
+    wider = products.AlbumSize { ..size.item, width: 9, copy_page_price: 6 }
+    _ = party.pat.send(Server.catalog.change_size(size.id, Edit.of(size.item, wider)))
+    expect placed_copy(cy, id).standing is :cleared
+
+    order_album(party.ann, id, 40, size: "Gallery")
+    order_copy(cy, id, 300)
+    expect placed_copy(cy, id).order.price(40) == 280
   })
 }
 

@@ -175,6 +175,12 @@ pub State is saved_state.Stored {
     )
     proved require kept_copies
 
+    kept_prices = tx.keeps_rule(
+      "an order keeps the prices of its size and cover",
+      state_rules.orders_keep_their_prices(before, after),
+    )
+    proved require kept_prices
+
     kept_reviews = tx.keeps_rule(
       "a review is a photographer's, and is of the album as it stands",
       state_rules.reviews_are_of_the_album(before, after, tx),

@@ -96,6 +96,24 @@ test "only its buyer changes a copy or its limit" {
   expect not is_allowed_from(before, "ann", current => current.remove_copy(key))
 }
 
+test "an order keeps the prices of its size and cover, unless another is chosen" {
+  var binding = sample_binding()
+  is_another = each(false, true)
+  if each("size", "cover") == "size" {
+    binding.size.item = AlbumSize { ..binding.size.item, copy_page_price: 9 }
+    if is_another { binding.size.id = "another" }
+  } else {
+    binding.cover.item.price = 41
+    if is_another { binding.cover.id = "another" }
+  }
+
+  (before, order) = (with_copy(800), CopyOrder { ..sample_order(), binding })
+  design = Design { album: Album { ..sample_album(40), binding }, revision: 2 }
+  expect is_allowed_from(before, "ann", current => current.designs.put("w", design)) == is_another
+  expect is_allowed_from(before, "cy", current => current.copies.put(("w", "cy"), order))
+    == is_another
+}
+
 fn sample_batch(pages: Pages = 40, price: products.Money = 740) -> Batch {
   line = PrintLine { buyer_id: "cy", order: sample_order(), price }
   Batch { revision: 1, album: sample_album(pages), copies: [line] }

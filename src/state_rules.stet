@@ -3,6 +3,7 @@
 import server/private_rows
 import server/saved_state { Tx }
 import ../share/orders { Album, PrintLine }
+import ../share/products { Listed }
 import ./roles { Role }
 import ./state { Design, GuestKey, State }
 
@@ -79,6 +80,31 @@ pub fn copies_are_complete(before: State, after: State) -> Bool {
 fn is_complete(db: State, key: GuestKey) -> Bool {
   if not db.copies.has(key) { return not db.limits.has(key) }
   db.limits.has(key) and db.guests.get(key) == :relative
+}
+
+// ## Prices
+
+// Whoever keeps a size or a cover keeps its prices. If the studio has given a size another shape,
+// it's a new one to a relative whose copy no longer fits.
+pub fn orders_keep_their_prices(before: State, after: State) -> Bool {
+  albums = after.designs.all_changes(before.designs, (_, old_design, new_design) => {
+    was = old_design?.album?.binding else return true
+    now = new_design?.album?.binding else return true
+    is_kept(was.size, now.size) and is_kept(was.cover, now.cover)
+  })
+
+  copies = after.copies.all_changes(before.copies, (_, old_order, new_order) => {
+    was = old_order?.binding else return true
+    now = new_order?.binding else return true
+    is_reshaped = was.size.item.shape() != now.size.item.shape()
+    (is_kept(was.size, now.size) or is_reshaped) and is_kept(was.cover, now.cover)
+  })
+
+  albums and copies
+}
+
+fn is_kept<T: Equal>(was: Listed<T>, now: Listed<T>) -> Bool {
+  was.id != now.id or was.item == now.item
 }
 
 // ## Printing
