@@ -7,7 +7,7 @@ import ../share/orders { Album, Batch, CopyOrder, Limit, PrintLine, Standing }
 import ../share/products { Listed, PriceList }
 import ./roles { Role }
 import ./state { Part, State, Wedding }
-import ./state_rules { is_agreed }
+import ./state_rules { is_agreed, is_whole }
 
 // Everyone who is signed in may see the price list. The largest size and the cheapest cover come
 // first.
@@ -92,6 +92,7 @@ pub fn Job.batch(self, db: State) -> Batch? {
     every buyer_id: Text { has_if_agreed(db, @id, batch.album, batch.copies, buyer_id) }
   }
 
+  claim if result is some(batch) { is_whole(db, @id, batch) }
   claim (result is none) == (db.design(@id).album is none)
   claim if result is some(batch) {
     batch.revision == db.design(@id).revision and db.design(@id).album == batch.album
@@ -104,6 +105,8 @@ pub fn Job.batch(self, db: State) -> Batch? {
   for done, key in keys {
     invariant copies.all(line => is_agreed(db, @id, album, line))
     invariant every i in 0..done { has_if_agreed(db, @id, album, copies, keys[i].1) }
+    invariant copies.all(line => any i in 0..done { keys[i].1 == line.buyer_id })
+    invariant copies.all_distinct(line => line.buyer_id)
 
     order = db.copies.get((@id, key.1)) else continue
     if @standing(db, key.1, order) is :cleared {
@@ -111,6 +114,7 @@ pub fn Job.batch(self, db: State) -> Batch? {
     }
   }
 
+  prove copies.map(line => copy line.buyer_id).all_distinct(id => id)
   Batch { revision: design.revision, album, copies }
 }
 

@@ -210,6 +210,12 @@ pub State is saved_state.Stored {
       state_rules.printing_is_final(before, after),
     )
     proved require kept_final
+
+    kept_whole = tx.keeps_rule(
+      "a review and a print order list every cleared copy once, and no other",
+      state_rules.batches_are_whole(before, after),
+    )
+    proved require kept_whole
   }
 
   // A release also tests these on the rows that it starts with.

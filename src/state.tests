@@ -8,10 +8,16 @@ fn is_allowed(user_id: Str, role: Int = 0, make_edit: fn(edit State)) -> Bool {
 }
 
 fn is_allowed_from(before: State, user_id: Str, role: Int = 0, make_edit: fn(edit State)) -> Bool {
+  rule_broken(before, user_id, role, make_edit) == ""
+}
+
+// Returns the name of the first rule that the edit breaks, or "" if none. A test asks for this
+// where another rule would refuse the edit too, and so hide the loss of the one that it's about.
+fn rule_broken(before: State, user_id: Str, role: Int = 0, make_edit: fn(edit State)) -> Text {
   var after = copy before, tx = saved_state.fake_tx(user_id, Moment.epoch(), role)
   make_edit(edit after)
   saved_state.run_rules(before, after, edit tx)
-  tx.broken_rule is none  // It's an Error, whose text() is the rule's message, or else its name.
+  tx.broken_rule.map(rule => "{rule.text()}") else ""
 }
 
 test "only staff can set someone else's name" {
@@ -120,12 +126,15 @@ fn sample_batch(pages: Pages = 40, price: products.Money = 740) -> Batch {
 }
 
 // Returns the rule that Pat breaks by sending `batch`, or "" if none. Pat has reviewed it.
-fn broken_by_sending(take before: State, batch: Batch, is_reviewed: Bool = true) -> Text {
+fn broken_by_sending(saved: State, batch: Batch, is_reviewed: Bool = true) -> Text {
+  var before = copy saved
   if is_reviewed { before.reviews.put("w", batch) }
-  var after = copy before, tx = saved_state.fake_tx("pat", Moment.epoch(), Role.staff.rank())
-  after.print_orders.put("w", PrintOrder { batch, sent_at: Moment.epoch() })
-  saved_state.run_rules(before, after, edit tx)
-  tx.broken_rule.map(rule => "{rule.text()}") else ""
+  sent = PrintOrder { batch, sent_at: Moment.epoch() }
+  rule_broken(before, "pat", Role.staff.rank(), current => current.print_orders.put("w", sent))
+}
+
+fn broken_by_reviewing(before: State, batch: Batch) -> Text {
+  rule_broken(before, "pat", Role.staff.rank(), current => current.reviews.put("w", batch))
 }
 
 test "a copy never goes to print above its limit, or by understating its price" {
@@ -139,7 +148,7 @@ test "a copy never goes to print in the wrong shape" {
   var before = with_copy(740)
   album = Album { ..sample_album(40), binding: sample_binding(width: 14) }
   before.designs.put("w", Design { album, revision: 1 })
-  expect broken_by_sending(before, Batch { ..sample_batch(), album }) != ""
+  expect broken_by_sending(before, Batch { ..sample_batch(), album }).contains("never goes")
 }
 
 test "a copy never goes to print without the album that the couple ordered" {
@@ -160,7 +169,37 @@ test "a review is a photographer's, and is of the album as it stands" {
   expect is_allowed_from(before, "pat", staff, current => current.reviews.put("w", sample_batch()))
   expect not is_allowed_from(before, "ann", current => current.reviews.put("w", sample_batch()))
   other = each(sample_batch(pages: 42), Batch { ..sample_batch(), revision: 2 })
-  expect not is_allowed_from(before, "pat", staff, current => current.reviews.put("w", other))
+  expect broken_by_reviewing(before, other).contains("as it stands")
+}
+
+// Cy's copy is cleared, and Di orders the same one.
+fn with_two_copies(dis_limit: Limit) -> State {
+  var current = with_copy(740)
+  current.guests.put(("w", "di"), :relative)
+  current.copies.put(("w", "di"), sample_order())
+  current.set_limit(("w", "di"), dis_limit)
+  current
+}
+
+fn batch_for(buyer_ids: [Text]) -> Batch {
+  copies = buyer_ids.map(buyer_id => PrintLine { buyer_id, order: sample_order(), price: 740 })
+  Batch { ..sample_batch(), copies }
+}
+
+test "a review or a print order can't leave a cleared copy out, or list one twice" {
+  before = with_two_copies(740)
+  whole = batch_for(each<List<Text>>(["cy", "di"], ["di", "cy"]))
+  expect broken_by_reviewing(before, whole) == "" and broken_by_sending(before, whole) == ""
+
+  wrong = batch_for(each<List<Text>>([], ["cy"], ["di"], ["cy", "cy"], ["cy", "di", "cy"]))
+  expect broken_by_reviewing(before, wrong).contains("every cleared copy once")
+  expect broken_by_sending(before, wrong).contains("every cleared copy once")
+}
+
+test "a held copy is left out of a review and a print order" {
+  (before, batch) = (with_two_copies(739.99), batch_for(["cy"]))
+  expect broken_by_reviewing(before, batch) == "" and broken_by_sending(before, batch) == ""
+  expect broken_by_reviewing(before, batch_for(["cy", "di"])).contains("and no other")
 }
 
 test "no order changes after it has gone to print" {

@@ -2,7 +2,7 @@
 // change, and returns whether that change follows the rule.
 import server/private_rows
 import server/saved_state { Tx }
-import ../share/orders { Album, PrintLine }
+import ../share/orders { Album, Batch, PrintLine }
 import ../share/products { Listed }
 import ./roles { Role }
 import ./state { Design, GuestKey, State }
@@ -128,6 +128,35 @@ pub fn copies_go_as_agreed(before: State, after: State) -> Bool {
     sent is some(order)
       and order.batch.copies.all(line => is_agreed(after, id, order.batch.album, line))
   })
+}
+
+pub fn batches_are_whole(before: State, after: State) -> Bool {
+  reviews = after.reviews.all_changes(before.reviews, (id, _, review) => {
+    batch = review else return true
+    is_whole(after, id, batch)
+  })
+
+  print_orders = after.print_orders.all_changes(before.print_orders, (id, _, sent) => {
+    sent is some(order) and is_whole(after, id, order.batch)
+  })
+
+  reviews and print_orders
+}
+
+// Whether the batch has one line for each copy that its buyer agrees to, and no other lines.
+pub fn is_whole(db: State, id: Str, batch: Batch) -> Bool {
+  buyers = Set.of(batch.copies.map(line => copy line.buyer_id))
+  buyers.size == batch.copies.size
+    and batch.copies.all(line => is_agreed(db, id, batch.album, line))
+    and db.copies.keys_in(:under(id)).all(key => {
+      buyers.has(key.1) or not has_agreed(db, id, batch.album, key.1)
+    })
+}
+
+// Whether this buyer has a copy that they agree to at the album's price.
+fn has_agreed(db: State, id: Str, album: Album, buyer_id: Str) -> Bool {
+  order = db.copies.get((id, buyer_id)) else return false
+  is_agreed(db, id, album, PrintLine { buyer_id, order, price: order.price(album.pages) })
 }
 
 // This doesn't use a copy's `standing`, so that a mistake there can't hide itself.
