@@ -6,7 +6,7 @@ import server/private_rows
 import ../share/orders { Album, Batch, CopyOrder, Limit, PrintLine, Standing }
 import ../share/products { Listed, PriceList }
 import ./roles { Role }
-import ./state { Part, State, Wedding }
+import ./state { GuestKey, Part, State, Wedding }
 import ./state_rules { is_agreed, is_whole }
 
 // Everyone who is signed in may see the price list. The largest size and the cheapest cover come
@@ -74,11 +74,39 @@ fn Job.standing(self, db: State, buyer_id: Str, order: CopyOrder) -> Standing {
 pub data JobCopy { buyer_id: Text, order: CopyOrder, standing: Standing }
 
 pub fn Job.copies(self, db: State) -> List<JobCopy> {
+  claim result == copies_in(db, @id)
+
+  // Each of the wedding's copies is here once, and stands as its own limit says.
+  claim result.all_distinct(it => it.buyer_id)
+  claim every buyer_id: Text {
+    if db.copies.has((@id, buyer_id)) { result.any(it => it.buyer_id == buyer_id) }
+  }
+
+  claim every it in result {
+    db.copies.row((@id, it.buyer_id)) == it.order
+      and db.limit((@id, it.buyer_id)) is some(limit)
+      and it.standing == it.order.standing(db.design(@id).album, limit)
+  }
+
   db.copies.all().under(@id).to_list().map(((key, order)) => JobCopy {
     buyer_id: key.1,
     order,
     standing: @standing(db, key.1, order),
   })
+}
+
+// What `Job.copies` returns, for the proofs in secrecy.stet that compare it under two limits.
+pub spec fn copies_in(db: State, id: Text) -> [JobCopy] {
+  db.copies.all().under(id).to_list().map(((key, order)) => JobCopy {
+    buyer_id: key.1,
+    order,
+    standing: standing_in(db, (id, key.1)) else :no_album,
+  })
+}
+
+pub spec fn standing_in(db: State, key: GuestKey) -> Standing? {
+  (order, limit) = (try db.copies.row(key), try db.limit(key))
+  order.standing(db.design(key.0).album, limit)
 }
 
 // What would go to print if it were sent now. With no main album, that's nothing at all.
@@ -100,21 +128,12 @@ pub fn Job.batch(self, db: State) -> Batch? {
 
   design = db.design(@id)
   album = try design.album
-  var copies = List<PrintLine>()
-  keys = db.copies.keys_in(:under(@id))
-  for done, key in keys {
-    invariant copies.all(line => is_agreed(db, @id, album, line))
-    invariant every i in 0..done { has_if_agreed(db, @id, album, copies, keys[i].1) }
-    invariant copies.all(line => any i in 0..done { keys[i].1 == line.buyer_id })
-    invariant copies.all_distinct(line => line.buyer_id)
+  copies = @copies(db).filter(it => it.standing is :cleared).map(it => PrintLine {
+    buyer_id: it.buyer_id,
+    order: it.order,
+    price: it.order.price(album.pages),
+  })
 
-    order = db.copies.get((@id, key.1)) else continue
-    if @standing(db, key.1, order) is :cleared {
-      copies.push(PrintLine { buyer_id: key.1, order, price: order.price(album.pages) })
-    }
-  }
-
-  prove copies.map(line => copy line.buyer_id).all_distinct(id => id)
   Batch { revision: design.revision, album, copies }
 }
 

@@ -1,7 +1,6 @@
 // A relative's copy of the couple's album.
 import calls { Edit, Seen }
 import server/backend { User }
-import server/private_rows
 import ../share/money { dollars }
 import ../share/orders
 import ../share/orders { Album, Binding, CopyOrder, Limit, Quantity, Standing }
@@ -91,7 +90,7 @@ export mutation save(
 
   claim if succeeds {
     db.copies.row((id, user.id)) is some(order)
-      and limit_in(db, (id, user.id)) is some(limit)
+      and db.limit((id, user.id)) is some(limit)
       and order.standing(db.design(id).album, limit) is :cleared
   }
 
@@ -131,10 +130,10 @@ fn order_from(prices: PriceList, album: Album, chosen: CopyChoice) -> CopyOrder 
 
 // Raises the limit of a copy that's over it to the price that its buyer was shown, and no further.
 export mutation accept_price(user: User, edit db: State, id: Text, price: Seen<Money>) {
-  spec was = limit_in(old db, (id, user.id))
-  claim if was is some(limit) { limit_in(db, (id, user.id)) is some(now) and now >= limit }
+  spec was = (old db).limit((id, user.id))
+  claim if was is some(limit) { db.limit((id, user.id)) is some(now) and now >= limit }
   claim if succeeds {
-    was is some(limit) and limit_in(db, (id, user.id)) == max(limit, price.value)
+    was is some(limit) and db.limit((id, user.id)) == max(limit, price.value)
   }
 
   _ = access.relatives_place(db, user, id)
@@ -161,19 +160,13 @@ export mutation cancel(user: User, edit db: State, id: Text, seen: Seen<CopyChoi
   db.remove_copy((id, user.id))
 }
 
-// ## What the claims above read
-
-spec fn limit_in(db: State, key: GuestKey) -> Limit? {
-  stored = try db.limits.row(key)
-  try stored.read(private_rows.read_as(key.1))
-}
-
+// What a buyer has agreed to, as it's saved.
 spec fn choice_in(db: State, key: GuestKey) -> CopyChoice? {
   order = try db.copies.row(key)
   CopyChoice {
     size_id: order.binding.size.id,
     cover_id: order.binding.cover.id,
     quantity: order.quantity,
-    limit: try limit_in(db, key),
+    limit: try db.limit(key),
   }
 }

@@ -12,8 +12,9 @@ with scenarios
 // Ann and Bo's wedding, with Pat as its photographer. Of the couple, only Ann has joined.
 pub data Party { id: Text, pat: TestClient, ann: TestClient, couple_code: Text, family_code: Text }
 
-pub fn new_party() -> Party {
-  (pat, ann) = (signed_in("admin"), joined("ann"))
+pub fn new_party() -> Party { party_of(signed_in("admin"), joined("ann")) }
+
+pub fn party_of(pat: TestClient, ann: TestClient) -> Party {
   id = add_wedding(pat, "Ann & Bo")
   links = pat.send(Server.guest_list.show(id))
   _ = ann.send(Server.invitations.accept(links.couple_code))

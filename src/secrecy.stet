@@ -1,15 +1,20 @@
 // Proofs that a limit is its buyer's secret. Nothing calls these functions. Each makes a call as
 // someone else, changes the limit, and makes the call again, and the two must end the same way.
-import calls { Edit }
-import server/backend { Now, User }
-import ../share/orders { Limit }
+import calls { Edit, Seen }
+import server/backend { Now, Staff, Tx, User }
+import server/private_rows
+import ../share/orders { Batch, Limit }
 import ../share/products { Money }
+import ./access
 import ./albums
 import ./albums { AlbumChoice }
 import ./copies
+import ./guest_list
 import ./history
 import ./home
+import ./printing
 import ./state { GuestKey, State }
+import ./weddings
 
 // A refusal could give a limit away as well as a reply could.
 type Outcome<T, E> = replied(T) | refused(E)
@@ -91,4 +96,128 @@ pub fn changing_the_album_hides_limits(
     () => (albums.save(user, now, edit other, id, quoted, choice), albums.show(user, other, id))
   )
   proof_only(identical(first, second))
+}
+
+// ## Photographers
+//
+// They're told whether a copy is cleared, and may learn no more than that. So these change a limit
+// to any other that's on the same side of the copy's price.
+
+fn is_on_same_side(db: State, key: GuestKey, limit: Limit) -> Bool {
+  stored = db.limits.get(key) else return false
+  own = stored.read(private_rows.read_as(key.1)) else return false
+  order = db.copies.get(key) else return true
+  album = db.design(key.0).album else return true
+  (order.price(album.pages) <= own) == (order.price(album.pages) <= limit)
+}
+
+fn with_limit(db: State, key: GuestKey, limit: Limit) -> State {
+  var other = copy db
+  other.set_limit(key, limit)
+  other
+}
+
+proof fn copies_stand_alike(db: State, other: State, key: GuestKey, limit: Limit) {
+  require is_on_same_side(db, key, limit) and identical(other, with_limit(db, key, limit))
+  claim every id: Text {
+    identical(access.copies_in(db, id), access.copies_in(other, id))
+  }
+
+  prove every k: GuestKey { access.standing_in(db, k) == access.standing_in(other, k) }
+}
+
+pub fn order_sheet_hides_limits(
+  db: State,
+  staff: Staff,
+  id: Text,
+  key: GuestKey,
+  limit: Limit,
+) -> ProofOnly<Bool> fails nothing {
+  claim result
+
+  if not is_on_same_side(db, key, limit) { return proof_only(true) }
+  other = with_limit(db, key, limit)
+  proof copies_stand_alike(db, other, key, limit)
+  prove identical(access.copies_in(db, id), access.copies_in(other, id))
+  first = outcome(() => printing.sheet(staff, db, id))
+  second = outcome(() => printing.sheet(staff, other, id))
+  proof_only(identical(first, second))
+}
+
+// This doesn't even depend on whether a copy is cleared.
+pub fn guest_list_hides_limits(
+  db: State,
+  staff: Staff,
+  id: Text,
+  key: GuestKey,
+  limit: Limit,
+) -> ProofOnly<Bool> fails nothing {
+  claim result
+
+  other = with_limit(db, key, limit)
+  first = outcome(() => (weddings.heading(staff, db, id), guest_list.show(staff, db, id)))
+  second = outcome(() => (weddings.heading(staff, other, id), guest_list.show(staff, other, id)))
+  proof_only(identical(first, second))
+}
+
+pub fn wedding_list_hides_limits(
+  db: State,
+  staff: Staff,
+  key: GuestKey,
+  limit: Limit,
+) -> ProofOnly<Bool> fails nothing {
+  claim result
+
+  if not is_on_same_side(db, key, limit) { return proof_only(true) }
+  other = with_limit(db, key, limit)
+  proof copies_stand_alike(db, other, key, limit)
+  first = outcome(() => weddings.list(staff, db))
+  second = outcome(() => weddings.list(staff, other))
+  proof_only(identical(first, second))
+}
+
+// This compares the review that's saved as well as the answer.
+pub fn reviewing_hides_limits(
+  db: State,
+  staff: Staff,
+  id: Text,
+  seen: Seen<Batch>,
+  key: GuestKey,
+  limit: Limit,
+) -> ProofOnly<Bool> fails nothing {
+  claim result
+
+  if not is_on_same_side(db, key, limit) { return proof_only(true) }
+  var one = copy db, other = with_limit(db, key, limit)
+  proof copies_stand_alike(one, other, key, limit)
+
+  // allow(lost-edit): this state is only for comparing.
+  first = outcome(() => printing.review(staff, edit one, id, seen))
+
+  // allow(lost-edit): so is this one.
+  second = outcome(() => printing.review(staff, edit other, id, seen))
+  proof_only(identical((first, one.reviews.get(id)), (second, other.reviews.get(id))))
+}
+
+pub fn sending_hides_limits(
+  db: State,
+  staff: Staff,
+  edit tx: Tx,
+  id: Text,
+  seen: Seen<Batch>,
+  key: GuestKey,
+  limit: Limit,
+) -> ProofOnly<Bool> fails nothing {
+  claim result
+
+  if not is_on_same_side(db, key, limit) { return proof_only(true) }
+  var one = copy db, other = with_limit(db, key, limit)
+  proof copies_stand_alike(one, other, key, limit)
+
+  // allow(lost-edit): this state is only for comparing.
+  first = outcome(() => printing.send(staff, edit one, edit tx, id, seen))
+
+  // allow(lost-edit): so is this one.
+  second = outcome(() => printing.send(staff, edit other, edit tx, id, seen))
+  proof_only(identical((first, one.print_orders.get(id)), (second, other.print_orders.get(id))))
 }

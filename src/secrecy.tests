@@ -1,12 +1,14 @@
 import calls { Seen }
 import server/scenarios
-import server/scenarios { anonymous, wait }
+import server/scenarios { Reply, TestClient, anonymous, wait }
 import server/two_worlds
+import ./account { joined }
 import ./albums { order_album, withdraw_album }
 import ./catalog { play_with_prices }
 import ./copies { saving_copy }
-import ./invitations { new_party }
-import ./printing { reviewed }
+import ./invitations { Party, new_party, party_of }
+import ./printing { reviewed, sheet_of }
+import ./reset { follow_a_reset_link }
 
 // In one world Cy's copy is held, Cy is emailed, and the copy is left out. In the other it's
 // printed. At the end the outsiders try every call, and no reply may differ between the worlds.
@@ -31,4 +33,50 @@ test "neither the couple nor another relative can tell what a limit is" with sce
     wait(11m)
     if is_printed { party.pat.send(reviewed(party)) }
   })
+}
+
+// A photographer is told which copies are cleared, so that's the same in both worlds. At 60 pages a
+// copy costs 310, which clears Cy's and holds Di's. One wedding is printed, and one is only
+// reviewed.
+test "a photographer can't tell a limit from another that clears or holds the same copy"
+    with scenarios {
+  set_time_limit(5m)
+  two_worlds.run(play_with_prices, worlds => {
+    printed = new_party()
+    parties = [copy printed, party_of(printed.pat, printed.ann)]
+    (cy, di) = (joined("cy"), joined("di"))
+    for party in parties {
+      for buyer in [copy cy, copy di] {
+        _ = buyer.send(Server.invitations.accept(party.family_code))
+      }
+
+      order_album(party.ann, party.id, 40)
+    }
+
+    _ = worlds.secretly_either(
+      owner: cy,
+      outsiders: [copy printed.pat],
+      () => name_limits(parties, [(copy cy, 310), (copy di, 220)]),
+      () => name_limits(parties, [(copy cy, 9_000), (copy di, 309.99)]),
+    )
+
+    for party in parties { order_album(party.ann, party.id, 60) }
+    wait(11m)
+    _ = reviewed(parties[1])
+    printed.pat.send(reviewed(printed))
+    expect sheet_of(printed).batch.copies.size == 1 and sheet_of(printed).held.size == 1
+    follow_a_reset_link(printed.pat, "ed")
+  })
+}
+
+// Each buyer orders a copy in each wedding. This returns the last reply.
+fn name_limits(parties: [Party], limits: [(TestClient, Limit)]) -> Reply {
+  var replies = List<Reply>()
+  for party in parties {
+    for (buyer, limit) in limits {
+      replies.push(buyer.post_call(saving_copy(buyer, party.id, limit)))
+    }
+  }
+
+  replies.pop() else panic("there's a buyer")
 }

@@ -85,6 +85,12 @@ pub fn State.couple_size(self, wedding_id: Str) -> Int {
 
 pub fn State.design(self, wedding_id: Str) -> Design { @designs.get(wedding_id) else Design {} }
 
+// Only a claim can call this, so it gives nothing away.
+pub spec fn State.limit(self, key: GuestKey) -> Limit? {
+  stored = try @limits.row(key)
+  try stored.read(private_rows.read_as(key.1))
+}
+
 // Naming a limit answers any hold, so the buyer will be told of the next one.
 pub fn State.set_limit(edit self, key: GuestKey, limit: Limit) {
   @limits.put(key, Private(key.1, limit))
