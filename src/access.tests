@@ -1,16 +1,19 @@
-import calls { Seen }
+import calls { Edit, Seen }
 import server/access_test { Customer }
-import server/scenarios { anonymous }
+import server/scenarios { Reply, TestClient, anonymous, checkpoint }
 import server/two_worlds
-import ./account { joined, signed_in }
+import ../share/products { AlbumSize }
+import ./account { joined, mailed_code, signed_in }
 import ./copies { order_copy, placed_copy }
-import ./invitations { guest_named }
-import ./main { play }
+import ./invitations { Party, guest_named, new_party }
+import ./printing { sheet_of }
+import ./reset { follow_a_reset_link }
 import ./people { invited }
 import ./weddings { add_wedding }
-import ./albums { order_album }
+import ./albums { binding_named, order_album, saving_album }
 import ./catalog { play_with_prices }
 import ./guest_list
+import ./prices
 
 // This fails if a user can see or change what's another's, or use what's only for staff. It finds
 // each export by itself. Whatever the app is meant to share is listed here.
@@ -29,15 +32,48 @@ test "each route keeps users apart" with scenarios {
 // something different. secrecy.tests does the same for limits.
 test "only staff can tell what a member's email address is" with scenarios {
   set_time_limit(5m)
-  two_worlds.run(play, worlds => {
-    (admin, (bo, _)) = (signed_in("admin"), invited("bo"))
+  two_worlds.run(play_with_prices, worlds => {
+    party = new_party()
+    (admin, id, outsiders) = (party.pat, party.id, [copy party.ann, anonymous()])
+    order_album(party.ann, id, 40)
     _ = worlds.secretly_either(
       owner: admin,
-      outsiders: [bo, anonymous()],
-      () => admin.post_call(Server.people.invite("Ann", "ann@example.com", :member)),
-      () => admin.post_call(Server.people.invite("Ann", "amy@example.com", :member)),
+      outsiders: outsiders,
+      () => add_buyer_called_cy(party, "cy"),
+      () => add_buyer_called_cy(party, "cj"),
     )
+
+    // The test can't make up arguments for these writes.
+    size = AlbumSize { name: "Mini", width: 6, height: 6, page_price: 8, copy_page_price: 3 }
+    try_first(outsiders, admin, Server.catalog.add_size(size))
+    listed = binding_named(admin.send(Server.prices.list()), "Mini", "Oat linen").size
+    try_first(outsiders, admin, Server.catalog.change_size(listed.id, Edit.of(size, size)))
+    try_first(outsiders, admin, Server.catalog.remove_size(Seen.of(listed)))
+    try_first([anonymous()], party.ann, saving_album(party.ann, id, 42))
+    seen = Seen.of(sheet_of(party).batch)
+    try_first(outsiders, admin, Server.printing.review(id, seen))
+    try_first(outsiders, admin, Server.printing.send(id, seen))
+    for i, outsider in outsiders { follow_a_reset_link(outsider, "ed{i}") }
   })
+}
+
+// Cy is invited at this mailbox, joins the wedding, and orders a copy.
+fn add_buyer_called_cy(party: Party, mailbox: Str) -> Reply {
+  since = checkpoint()
+  party.pat.send(Server.people.invite("Cy", "{mailbox}@example.com", :member))
+  anonymous().send(Server.reset.set_password(mailed_code(mailbox, since), "a-password"))
+  cy = signed_in(mailbox)
+  _ = cy.send(Server.invitations.accept(party.family_code))
+  order_copy(cy, party.id, 500)
+
+  // Every other account has the first password, so an outsider would sign in with it.
+  cy.post_call(Server.account.change_password("a-password", "only-cy-knows-this"))
+}
+
+// Each of `refused` tries the call while its arguments are still good, and then `allowed` makes it.
+fn try_first<T: Owned>(refused: [TestClient], allowed: TestClient, call: calls.ExportCall<T>) {
+  for client in refused { expect client.post_call(call).status() is 401 | 403 }
+  _ = allowed.send(call)
 }
 
 // List what a lower role may use after `except`, so that a route that's added later is refused too.

@@ -19,9 +19,10 @@ test "neither the couple nor another relative can tell what a limit is" with sce
     party = new_party()
     (id, cy, di) = (party.id, party.relative("cy"), party.relative("di"))
     order_album(party.ann, id, 40)
+    outsiders = [copy party.ann, copy di, anonymous()]
     _ = worlds.secretly_either(
       owner: cy,
-      outsiders: [copy party.ann, copy di, anonymous()],
+      outsiders: outsiders,
       () => cy.post_call(saving_copy(cy, id, 230)),
       () => cy.post_call(saving_copy(cy, id, 900)),
     )
@@ -32,6 +33,7 @@ test "neither the couple nor another relative can tell what a limit is" with sce
     party.ann.send(Server.albums.set_finished(id, Seen.of(3), true))
     wait(11m)
     if is_printed { party.pat.send(reviewed(party)) }
+    for i, outsider in outsiders { follow_a_reset_link(outsider, "ed{i}") }
   })
 }
 
