@@ -55,6 +55,10 @@ pub fn job(db: State, staff: Staff, id: Str) -> Job {
 }
 
 pub fn jobs(db: State, staff: Staff) -> List<Job> {
+  claim if succeeds {
+    result.all(it => db.guests.row((it.id, staff.id)) != :couple)
+  }
+
   ids = db.weddings.all().keys().filter(id => may_work_on(db, staff, id))
   ids.map(id => job(db, staff, id))
 }
@@ -134,6 +138,9 @@ pub fn Job.batch(self, db: State) -> Batch? {
     price: it.order.price(album.pages),
   })
 
+  prove copies.all(line => is_agreed(db, @id, album, line))
+  prove every buyer_id: Text { has_if_agreed(db, @id, album, copies, buyer_id) }
+  prove every line in copies { copies.map(it => copy it.buyer_id).has(line.buyer_id) }
   Batch { revision: design.revision, album, copies }
 }
 

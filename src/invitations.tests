@@ -6,6 +6,7 @@ import ./guest_list
 import ./people { invited }
 import ./weddings { add_wedding }
 import ./home
+import ./printing
 
 with scenarios
 
@@ -90,6 +91,8 @@ test "one of the couple who joins the staff can't work on their own wedding" {
     party.pat.send(Server.people.set_role(bo_id, :staff))
     expect signed_in("bo").send(Server.weddings.list()).is_empty()
     expect signed_in("bo").send(Server.guest_list.show(party.id)) fails e
+      and e.message.contains("your own wedding")
+    expect signed_in("bo").send(Server.printing.sheet(party.id)) fails e
       and e.message.contains("your own wedding")
   })
 }

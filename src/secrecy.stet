@@ -3,7 +3,7 @@
 import calls { Edit, Seen }
 import server/backend { Now, Staff, Tx, User }
 import server/private_rows
-import ../share/orders { Batch, Limit }
+import ../share/orders { Batch, Limit, PrintLine }
 import ../share/products { Money }
 import ./access
 import ./albums
@@ -13,7 +13,7 @@ import ./guest_list
 import ./history
 import ./home
 import ./printing
-import ./state { GuestKey, State }
+import ./state { GuestKey, PrintOrder, State }
 import ./weddings
 
 // A refusal could give a limit away as well as a reply could.
@@ -23,32 +23,53 @@ fn outcome<T, E>(call: fn() -> T fails E) -> Outcome<T, E> {
   :replied(call() catch refusal { return :refused(refusal) })
 }
 
+// ## Couples and relatives
+//
+// They mustn't even learn whether someone else's copy is held. So these change all that's saved
+// about that too, to anything at all.
+
+pub data Secret {
+  key: GuestKey,
+  limit: Limit,
+  asked_at: Moment?,
+  review: Batch?,
+  printed: List<PrintLine>,
+}
+
+fn change_secret(edit db: State, secret: Secret) {
+  Secret { key, limit, asked_at, review, printed } = secret
+  db.set_limit(key, limit)
+  if asked_at is some(time) { db.asked.put(key, time) }
+  if review is some(batch) { db.reviews.put(key.0, batch) } else { db.reviews.remove(key.0) }
+  if db.print_orders.get(key.0) is some(sent) {
+    db.print_orders.put(key.0, PrintOrder {
+      ..sent,
+      batch: Batch { ..sent.batch, copies: printed },
+    })
+  }
+}
+
 pub fn couples_screen_hides_limits(
   edit db: State,
   user: User,
   id: Text,
-  key: GuestKey,
-  limit: Limit,
+  secret: Secret,
 ) -> ProofOnly<Bool> fails nothing {
   claim result
 
   before = outcome(() => (albums.show(user, db, id), history.recent(user, db, id)))
-  db.set_limit(key, limit)
+  change_secret(edit db, secret)
   after = outcome(() => (albums.show(user, db, id), history.recent(user, db, id)))
   proof_only(identical(before, after))
 }
 
-pub fn first_screen_hides_limits(
-  edit db: State,
-  user: User,
-  key: GuestKey,
-  limit: Limit,
-) -> ProofOnly<Bool> fails nothing {
+pub fn first_screen_hides_limits(edit db: State, user: User, secret: Secret) -> ProofOnly<Bool>
+    fails nothing {
   claim result
 
-  if key.1 == user.id { return proof_only(true) }
+  if secret.key.1 == user.id { return proof_only(true) }
   before = outcome(() => home.my_weddings(user, db))
-  db.set_limit(key, limit)
+  change_secret(edit db, secret)
   after = outcome(() => home.my_weddings(user, db))
   proof_only(identical(before, after))
 }
@@ -57,14 +78,13 @@ pub fn relatives_screen_hides_limits(
   edit db: State,
   user: User,
   id: Text,
-  key: GuestKey,
-  limit: Limit,
+  secret: Secret,
 ) -> ProofOnly<Bool> fails nothing {
   claim result
 
-  if key.1 == user.id { return proof_only(true) }
+  if secret.key.1 == user.id { return proof_only(true) }
   before = outcome(() => copies.show(user, db, id))
-  db.set_limit(key, limit)
+  change_secret(edit db, secret)
   after = outcome(() => copies.show(user, db, id))
   proof_only(identical(before, after))
 }
@@ -78,24 +98,41 @@ pub fn changing_the_album_hides_limits(
   id: Text,
   quoted: Money,
   choice: Edit<AlbumChoice?>,
-  key: GuestKey,
-  limit: Limit,
+  secret: Secret,
 ) -> ProofOnly<Bool> fails nothing {
   claim result
 
   var one = copy db, other = copy db
 
   // allow(lost-edit): this state is only for comparing.
-  other.set_limit(key, limit)
+  change_secret(edit other, secret)
+  prove other.print_orders.has(id) == db.print_orders.has(id)
+  prove other.print_orders.row(id)?.sent_at == db.print_orders.row(id)?.sent_at
 
   // allow(lost-edit): so is this one.
-  first = outcome(
-    () => (albums.save(user, now, edit one, id, quoted, choice), albums.show(user, one, id))
-  )
-  second = outcome(
-    () => (albums.save(user, now, edit other, id, quoted, choice), albums.show(user, other, id))
-  )
-  proof_only(identical(first, second))
+  first = outcome(() => albums.save(user, now, edit one, id, quoted, choice))
+  second = outcome(() => albums.save(user, now, edit other, id, quoted, choice))
+  prove identical(first, second)
+  prove identical(one.design(id), other.design(id))
+  first_screen = outcome(() => albums.show(user, one, id))
+  second_screen = outcome(() => albums.show(user, other, id))
+  proof_only(identical((first, first_screen), (second, second_screen)))
+}
+
+// One of the couple who works at the studio is only the couple at their own wedding.
+pub fn studio_hides_own_weddings_limits(
+  edit db: State,
+  staff: Staff,
+  secret: Secret,
+) -> ProofOnly<Bool> fails nothing {
+  claim result
+
+  id = secret.key.0
+  if db.guests.get((id, staff.id)) != :couple { return proof_only(true) }
+  before = outcome(() => printing.sheet(staff, db, id))
+  change_secret(edit db, secret)
+  after = outcome(() => printing.sheet(staff, db, id))
+  proof_only(identical(before, after))
 }
 
 // ## Photographers
@@ -138,7 +175,11 @@ pub fn order_sheet_hides_limits(
   if not is_on_same_side(db, key, limit) { return proof_only(true) }
   other = with_limit(db, key, limit)
   proof copies_stand_alike(db, other, key, limit)
-  prove identical(access.copies_in(db, id), access.copies_in(other, id))
+  if outcome(() => access.job(db, staff, id)) is :replied(job) {
+    (one_batch, other_batch) = (job.batch(db), job.batch(other))
+    prove identical(one_batch, other_batch)
+  }
+
   first = outcome(() => printing.sheet(staff, db, id))
   second = outcome(() => printing.sheet(staff, other, id))
   proof_only(identical(first, second))

@@ -1,12 +1,12 @@
 import calls { Seen }
 import server/scenarios
-import server/scenarios { Reply, TestClient, anonymous, wait }
+import server/scenarios { Reply, TestClient, anonymous, checkpoint, wait }
 import server/two_worlds
 import ./account { joined }
 import ./albums { order_album, withdraw_album }
 import ./catalog { play_with_prices }
-import ./copies { saving_copy }
-import ./invitations { Party, new_party, party_of }
+import ./copies { order_copy, saving_copy }
+import ./invitations { Party, new_party, party_of, play_wedding }
 import ./printing { reviewed, sheet_of }
 import ./reset { follow_a_reset_link }
 
@@ -81,4 +81,21 @@ fn name_limits(parties: [Party], limits: [(TestClient, Limit)]) -> Reply {
   }
 
   replies.pop() else panic("there's a buyer")
+}
+
+test "a limit is in no email, and not in the log" with scenarios {
+  play_wedding(party => {
+    (id, cy, since) = (party.id, party.relative("cy"), checkpoint())
+    order_album(party.ann, id, 40)
+    expect order_copy(cy, id, 211.37) fails e and e.message.contains("over that limit")
+    order_copy(cy, id, 231.79)
+    order_album(party.ann, id, 44)
+    wait(11m)
+    party.pat.send(reviewed(party))
+    wait(1m)
+    expect since.places_reached("211.37") == [] and since.places_reached("231.79") == []
+
+    // The price that tells of a hold goes to its buyer alone.
+    expect since.places_reached("238.00") == [:mail("cy@example.com")]
+  })
 }
