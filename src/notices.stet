@@ -59,6 +59,9 @@ fn queue_notices(edit db: State, edit tx: Tx, wedding_id: Str) {
 
 // What a buyer has yet to be told. Nobody is asked twice about one hold.
 fn topic_for(edit db: State, now: Moment, key: GuestKey) -> Topic? {
+  claim (result == :hold) == (is_held(old db, key) and not (old db).asked.has(key))
+  claim if result == :hold { db.asked.has(key) }
+
   if db.print_orders.has(key.0) { return :printing }
   standing = try standing_of(db, key)
   if standing is :cleared { db.asked.remove(key) }
@@ -67,19 +70,33 @@ fn topic_for(edit db: State, now: Moment, key: GuestKey) -> Topic? {
   :hold
 }
 
+// Whether an order that's still open has passed its limit, or no longer has the album's shape.
+spec fn is_held(db: State, key: GuestKey) -> Bool {
+  order = db.copies.row(key) else return false
+  limit = db.limit(key) else return false
+  album = db.design(key.0).album else return false
+  not db.print_orders.has(key.0) and (order.price(album.pages) > limit or not order.fits(album))
+}
+
 fn send_notices() {
   (mailer, site_url) = (mail_settings.mailer(), mail_settings.site_url()) catch e {
     logging.warn("relatives won't be told of holds, since mail can't be sent: {e}")
     return
   }
 
-  Notices {}.run_calls(database, :one_peer, job => send(mailer, site_url, job.value))
+  Notices {}.run(database, :one_peer, job => send(mailer, site_url, job.value), forget_if_unsent)
 }
 
-// If this fails, it's called again later.
-fn send(mailer: Mailer, site_url: Href, notice: Notice) {
-  (subject, body) = wording(database.state(), notice) else return
-  member = database.members().get(notice.buyer_id) else return
+// A hold may have gone by the time that the relay can take its email. Its buyer then hasn't been
+// asked, and has to be if it comes back.
+fn forget_if_unsent(edit db: State, edit _tx: Tx, notice: Notice, is_sent: Bool) {
+  if not is_sent { db.asked.remove((notice.wedding_id, notice.buyer_id)) }
+}
+
+// Returns whether there was an email to send. If this fails, it's called again later.
+fn send(mailer: Mailer, site_url: Href, notice: Notice) -> Bool {
+  (subject, body) = wording(database.state(), notice) else return false
+  member = database.members().get(notice.buyer_id) else return false
   address =
     smtp.Address.parse_international(member.name) else fail jobs.give_up(error.other("bad address"))
   link: Href = "{site_url}/weddings/{notice.wedding_id}/copy"
@@ -91,10 +108,15 @@ fn send(mailer: Mailer, site_url: Href, notice: Notice) {
   }
 
   jobs.require_sent(mail.try_send_smtp(mailer.relay, "", message))
+  true
 }
 
 // Returns a subject and a body, or none if there's no longer anything to say.
 fn wording(db: State, notice: Notice) -> (Text, Text)? {
+  claim if notice.topic is :hold and result is not none {
+    is_held(db, (notice.wedding_id, notice.buyer_id))
+  }
+
   key: GuestKey = (notice.wedding_id, notice.buyer_id)
   (order, standing) = (try db.copies.get(key), try standing_of(db, key))
   album = try db.design(notice.wedding_id).album

@@ -1,5 +1,5 @@
 import calls { Seen }
-import server/scenarios { Checkpoint, checkpoint, kill, last_as_reply, start, wait }
+import server/scenarios { Checkpoint, checkpoint, kill, last_as_reply, set_peer, start, wait }
 import ./albums { order_album, withdraw_album }
 import ./copies
 import ./invitations { play_wedding }
@@ -76,5 +76,38 @@ test "each buyer is told once what became of their copy" {
     expect mail_count(since, "cy") == 1 and mail_count(since, "di") == 1
     expect last_mail(since, "cy").contains("Ann & Bo's album has gone to print, at $238.00.")
     expect last_mail(since, "di").contains("You owe nothing.")
+  })
+}
+
+test "a hold that was gone when its email could be sent is told once it's back" {
+  play_wedding(party => {
+    _ = with_a_hold(party)
+    set_peer("smtp", :down)
+    wait(10m + 1s)
+    if each(true, false) {
+      order_album(party.ann, party.id, 40)
+    } else {
+      withdraw_album(party.ann, party.id)
+    }
+
+    set_peer("smtp", :ok)
+    since = checkpoint()
+    wait(5m)
+    expect mail_count(since, "di") == 0
+    order_album(party.ann, party.id, 46)
+    wait(30m)
+    expect mail_count(since, "di") == 1 and last_mail(since, "di").contains("At 46 pages")
+  })
+}
+
+test "an email that the relay couldn't take is sent when it's back" {
+  play_wedding(party => {
+    _ = with_a_hold(party)
+    set_peer("smtp", :down)
+    wait(30m)
+    set_peer("smtp", :ok)
+    since = checkpoint()
+    wait(30m)
+    expect mail_count(since, "di") == 1 and mail_count(since, "cy") == 0
   })
 }
