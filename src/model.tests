@@ -1,119 +1,170 @@
-// Plays generated stories against the server, and against a plain model that shares none of its
-// code. The model counts in cents, and knows only the Keepsake and Postcard sizes, in oat linen.
-import calls { Seen }
-import server/scenarios
-import server/scenarios { TestClient }
-import ./albums { order_album, withdraw_album }
-import ./copies { order_copy }
-import ./invitations { Party, play_wedding }
-import ./printing { sheet_of }
-import ../share/products
+// A plain model of one wedding, written from NOTES.md. It shares no code with the server, and
+// counts in cents. stories.tests plays the same steps against both.
 
-type Buyer = Int where 0 <= it <= 1
+// These are four of the typical sizes and two of the covers, at their first prices.
+pub table Format | title: Str | is_square: Bool | main_cents: Int | copy_cents: Int {
+  keepsake       | "Keepsake" | true            | 1_200           | 450
+  classic        | "Classic"  | true            | 1_800           | 800
+  postcard       | "Postcard" | false           | 1_100           | 400
+  gallery        | "Gallery"  | false           | 2_100           | 1_000
+}
+
+pub table Cloth | title: Str    | cents: Int {
+  oat           | "Oat linen"   | 4_000
+  navy          | "Navy velvet" | 9_000
+}
+
+pub type Buyer = Int where 0 <= it <= 1
+pub type Books = Int where 1 <= it <= 3
 
 // Page counts and limits go in small steps, so that a price often lands exactly on a limit.
-type Leaves = Int where 20 <= it <= 23
+pub type Leaves = Int where 20 <= it <= 23
 
-type Step =
-  | set_album(leaves: Leaves, is_square: Bool)
+// A price is set to this many halves of what it was at first. With 0, it's dropped from the list.
+pub type Halves = Int where 0 <= it <= 3
+
+pub type Step =
+  | set_pages(leaves: Leaves)
+  | set_album(format: Format, cloth: Cloth)
   | withdraw
-  | order(buyer: Buyer, covered: Leaves)
+  | order(buyer: Buyer, format: Format, cloth: Cloth, books: Books, covered: Leaves)
+  | reorder(buyer: Buyer, books: Books, covered: Leaves)  // in the size and cover that they have
+  // These are pressed on a phone, whose screen is only brought up to date if `is_fresh`.
+  | accept(buyer: Buyer, is_fresh: Bool)
+  | cancel(buyer: Buyer, is_fresh: Bool)
+  | remove(buyer: Buyer, comes_back: Bool)
+  | price_size(format: Format, halves: Halves)
+  | price_cover(cloth: Cloth, halves: Halves)
+  | rest  // for long enough that any emails are sent
   | review
   | send
 
-data ModelAlbum { pages: Int, is_square: Bool }
-data ModelCopy { is_square: Bool, limit: Int }
+// A size and a cover, with the level that each one's prices had when it was chosen.
+pub data Choice { format: Format, format_halves: Int, cloth: Cloth, cloth_halves: Int }
 
-data Model {
+pub data ModelAlbum { choice: Choice, pages: Int }
+pub data ModelOrder { choice: Choice, books: Int }
+pub data ModelCopy { order: ModelOrder, limit: Int }
+
+pub fn ModelAlbum.cents(self) -> Int {
+  Choice { format, format_halves, cloth, cloth_halves } = @choice
+  (cloth.cents * cloth_halves + format.main_cents * format_halves * @pages) / 2
+}
+
+pub fn ModelOrder.cents(self, pages: Int) -> Int {
+  Choice { format, format_halves, cloth, cloth_halves } = @choice
+  (cloth.cents * cloth_halves + format.copy_cents * format_halves * pages) / 2 * @books
+}
+
+pub data Relative {
+  is_guest: Bool = true,
+  placed: ModelCopy? = none,
+  was_asked: Bool = false,
+  mails: Int = 0,
+}
+
+pub data Model {
+  formats: List<Int> = [2, 2, 2, 2],
+  cloths: List<Int> = [2, 2],
   album: ModelAlbum? = none,
-  copies: List<ModelCopy?> = [none, none],
-  // The cleared prices at the last review. Any change to the album forgets them.
-  reviewed: List<Int?>? = none,
+  relatives: List<Relative> = [Relative {}, Relative {}],
+  // The cleared orders at the last review. Any change to the album forgets them.
+  reviewed: List<ModelOrder?>? = none,
+  is_mail_due: Bool = false,
   is_sent: Bool = false,
 }
 
-fn cents(is_square: Bool, pages: Int) -> Int {
-  4_000 + pages * (if is_square { 450 } else { 400 })
+// "cleared", or why it isn't.
+pub fn Model.standing(self, placed: ModelCopy) -> Str {
+  album = @album else return "no_album"
+  if placed.order.choice.format.is_square != album.choice.format.is_square { return "wrong_shape" }
+  if placed.order.cents(album.pages) > placed.limit { "over_limit" } else { "cleared" }
 }
 
-fn Model.cleared(self) -> List<Int?> {
-  @copies.map(entry => {
-    (album, wanted) = (try @album, try entry)
-    price = cents(wanted.is_square, album.pages)
-    if wanted.is_square == album.is_square and price <= wanted.limit { some(price) } else { none }
+pub fn Model.cleared(self) -> List<ModelOrder?> {
+  @relatives.map(relative => {
+    placed = try relative.placed
+    if @standing(placed) == "cleared" { some(placed.order) } else { none }
   })
 }
 
-// Returns whether the step is allowed.
-fn Model.apply(edit self, step: Step) -> Bool {
-  if @is_sent { return false }
-  was = copy @album
-  match step {
-    :set_album(leaves, is_square) => @album = ModelAlbum { pages: leaves * 2, is_square }
-    :withdraw => @album = none
-    :order(buyer, covered) => {
-      album = was else return false
-      if covered * 2 < album.pages { return false }
-      @copies[buyer] = ModelCopy {
-        is_square: album.is_square,
-        limit: cents(album.is_square, covered * 2),
-      }
-    }
-    :review => {
-      if was is none { return false }
-      @reviewed = @cleared()
-    }
-    :send => {
-      if @reviewed != some(@cleared()) { return false }
-      @is_sent = true
-    }
-  }
+// Prices come from the first of `earlier` that has that size or cover, or else from the list. This
+// returns none if neither has it.
+pub fn Model.choose(self, format: Format, cloth: Cloth, earlier: [Choice?]) -> Choice? {
+  kept = earlier.filter_map(it => it)
+  format_halves = kept.first_where(it => it.format == format)?.format_halves
+    else @formats[Int(format)]
+  cloth_halves = kept.first_where(it => it.cloth == cloth)?.cloth_halves else @cloths[Int(cloth)]
+  if format_halves == 0 or cloth_halves == 0 { return none }
+  Choice { format, format_halves, cloth, cloth_halves }
+}
 
-  if @album != was { @reviewed = none }
+// Each of the following returns whether it's allowed, and changes nothing if it isn't.
+
+pub fn Model.set_album(edit self, album: ModelAlbum?) -> Bool {
+  if @is_sent { return false }
+  if album == @album { return true }
+  @album = album
+  @reviewed = none
+  @is_mail_due = true
   true
 }
 
-fn perform(party: Party, buyers: [TestClient], model: Model, step: Step) {
-  id = party.id
-  match step {
-    :set_album(leaves, is_square) =>
-      order_album(party.ann, id, leaves * 2, size: if is_square { "Classic" } else { "Gallery" })
-    :withdraw => withdraw_album(party.ann, id)
-    :order(buyer, covered) => {
-      is_square = model.album?.is_square else true
-      limit = products.Money.units(cents(is_square, covered * 2))
-      order_copy(buyers[buyer], id, limit, size: if is_square { "Keepsake" } else { "Postcard" })
-    }
-    :review | :send => {
-      sheet =
-        party.pat.send(Server.printing.sheet(id)) else fail calls.invalid("There's no button.")
-      seen = Seen.of(sheet.batch)
-      party.pat.send(
-        if step is :send {
-          Server.printing.send(id, seen)
-        } else {
-          Server.printing.review(id, seen)
-        }
-      )
-    }
-  }
+pub fn Model.order(edit self, buyer: Buyer, placed: ModelCopy) -> Bool {
+  if @is_sent or not @relatives[buyer].is_guest or @standing(placed) != "cleared" { return false }
+  @relatives[buyer].placed = placed
+  @relatives[buyer].was_asked = false
+  true
 }
 
-test "the server allows and prints just what a plain model does" (steps: [Step; 14])
-    with scenarios {
-  set_time_limit(5m)
-  play_wedding(party => {
-    buyers = ["cy", "di"].map(name => party.relative(name))
-    var model = Model {}
-    for step in steps {
-      is_refused = perform(party, buyers, model, step) fails _
-      expect model.apply(step) != is_refused
-      if model.album is none { continue }
+pub fn Model.accept(edit self, buyer: Buyer, seen_cents: Int) -> Bool {
+  album = @album else return false
+  placed = @relatives[buyer].placed else return false
+  if @is_sent or placed.order.cents(album.pages) != seen_cents { return false }
+  @relatives[buyer].placed = ModelCopy { ..placed, limit: max(placed.limit, seen_cents) }
+  @relatives[buyer].was_asked = false
+  true
+}
 
-      sheet = sheet_of(party)
-      expect sheet.batch.copies.map(line => line.price.units)
-        == model.cleared().filter_map(it => it)
-      expect (sheet.sent_at is not none) == model.is_sent
-    }
-  })
+pub fn Model.cancel(edit self, buyer: Buyer, seen: ModelCopy) -> Bool {
+  if @is_sent or not @relatives[buyer].is_guest { return false }
+  if @relatives[buyer].placed is some(placed) and terms(placed) != terms(seen) { return false }
+  @relatives[buyer].placed = none
+  true
+}
+
+fn terms(placed: ModelCopy) -> (Format, Cloth, Int, Int) {
+  (placed.order.choice.format, placed.order.choice.cloth, placed.order.books, placed.limit)
+}
+
+pub fn Model.remove(edit self, buyer: Buyer) -> Bool {
+  if @is_sent and @relatives[buyer].placed is not none { return false }
+  @relatives[buyer].placed = none
+  @relatives[buyer].is_guest = false
+  true
+}
+
+pub fn Model.review(edit self) -> Bool {
+  if @is_sent or @album is none { return false }
+  @reviewed = @cleared()
+  true
+}
+
+pub fn Model.send(edit self) -> Bool {
+  if @is_sent or @reviewed != some(@cleared()) { return false }
+  @is_sent = true
+  @is_mail_due = true
+  true
+}
+
+pub fn Model.send_mail(edit self) {
+  if not @is_mail_due { return }
+  @is_mail_due = false
+  for buyer in 0..@relatives.size {
+    standing = Text(@standing(@relatives[buyer].placed else continue))
+    is_held = standing == "over_limit" or standing == "wrong_shape"
+    edit relative = @relatives[buyer]
+    if @is_sent or (is_held and not relative.was_asked) { relative.mails += 1 }
+    if standing != "no_album" { relative.was_asked = is_held }
+  }
 }

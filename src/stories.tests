@@ -1,0 +1,257 @@
+// Plays generated stories against the server, and against the plain model in model.tests.
+import calls { Edit, Seen }
+import server/scenarios
+import server/scenarios { Checkpoint, TestClient, checkpoint, wait }
+import ../share/orders { Pages, Quantity }
+import ../share/products { AlbumSize, Cover, Money, Price, PriceList }
+import ./albums { AlbumChoice, withdraw_album }
+import ./catalog
+import ./copies { CopyChoice }
+import ./guest_list
+import ./invitations { Party, play_wedding }
+import ./model {
+  Books, Buyer, Choice, Cloth, Format, Halves, Leaves, Model, ModelAlbum, ModelCopy, ModelOrder,
+  Step,
+}
+import ./prices
+import ./printing
+
+const names: List<Text> = ["cy", "di"]
+
+// What a relative's phone showed when it was last brought up to date.
+data Phone { placed: ModelCopy? = none, cents: Int? = none }
+
+type Story {
+  party: Party,
+  buyers: List<TestClient>,
+  first_list: PriceList,
+  began: Checkpoint,
+  phones: List<Phone> = [Phone {}, Phone {}],
+  model: Model = Model {},
+}
+
+// The album has 40 pages, and each relative has a copy. Cy's limit leaves no room for more.
+const opening: List<Step> = [
+  :set_album(:classic, :oat),
+  :order(0, :keepsake, :navy, 1, 20),
+  :order(1, :classic, :oat, 2, 21),
+  :accept(0, true),
+  :accept(1, true),
+]
+
+test "the server allows, charges, emails and prints just what a plain model does" (
+  steps: [Step; 24],
+) with scenarios {
+  set_time_limit(5m)
+  play_wedding(party => {
+    buyers = names.map(name => party.relative(name))
+    first_list = party.pat.send(Server.prices.list())
+    var story = Story { party, buyers, first_list, began: checkpoint() }
+    ending: List<Step> = [:rest, :review, :send, :rest]
+    for step in opening + steps[..].map(step => copy step) + ending {
+      story.perform(step)
+      story.compare_screens()
+    }
+  })
+}
+
+// Takes the step in both, and expects the server to refuse it just when the model does.
+fn Story.perform(edit self, step: Step) {
+  Party { id, pat, ann, .. } = copy @party
+  match step {
+    :set_pages(leaves) => {
+      choice = @model.album?.choice
+      @set_album(choice?.format else :classic, choice?.cloth else :oat, leaves * 2)
+    }
+    :set_album(format, cloth) => @set_album(format, cloth, @model.album?.pages else 40)
+    :withdraw => expect is_accepted(() => withdraw_album(ann, id)) == @model.set_album(none)
+    :order(buyer, format, cloth, books, covered) => @order(buyer, format, cloth, books, covered)
+    :reorder(buyer, books, covered) => {
+      choice = @model.relatives[buyer].placed?.order.choice
+      @order(buyer, choice?.format else :keepsake, choice?.cloth else :oat, books, covered)
+    }
+    :accept(buyer, is_fresh) => {
+      cents = @phone(buyer, is_fresh).cents else return
+      accepting = Server.copies.accept_price(id, Seen.of(Money.units(cents)))
+      expect is_accepted(() => @buyers[buyer].send(accepting)) == @model.accept(buyer, cents)
+    }
+    :cancel(buyer, is_fresh) => {
+      placed = @phone(buyer, is_fresh).placed else return
+      canceling = Server.copies.cancel(id, Seen.of(@choice_of(placed)))
+      expect is_accepted(() => @buyers[buyer].send(canceling)) == @model.cancel(buyer, placed)
+    }
+    :remove(buyer, comes_back) => @remove(buyer, comes_back)
+    :price_size(format, halves) => @price_size(format, halves)
+    :price_cover(cloth, halves) => @price_cover(cloth, halves)
+    :rest => {
+      wait(11m, jumps: 11)
+      @model.send_mail()
+      expect names.map(name => Int(@began.outgoing_calls("MAIL {name}@example.com").size))
+        == @model.relatives.map(relative => relative.mails)
+    }
+    :review | :send => {
+      seen = Seen.of((pat.send(Server.printing.sheet(id)) else return).batch)
+      if step is :review {
+        expect is_accepted(() => pat.send(Server.printing.review(id, seen))) == @model.review()
+      } else {
+        expect is_accepted(() => pat.send(Server.printing.send(id, seen))) == @model.send()
+      }
+    }
+  }
+}
+
+// A refusal has to be the mutation's own, and not the 500 of a broken rule or a panic.
+fn is_accepted(attempt: fn() fails calls.CallError) -> Bool {
+  attempt() catch e {
+    expect e.kind is :invalid | :not_found or e.code == "changed_elsewhere"
+    return false
+  }
+
+  true
+}
+
+fn Story.set_album(edit self, format: Format, cloth: Cloth, pages: Int) {
+  choice = @model.choose(format, cloth, [@model.album?.choice])
+  album = ModelAlbum { choice: choice else at_first(format, cloth), pages }
+  chosen = AlbumChoice {
+    size_id: @size_id(format),
+    cover_id: @cover_id(cloth),
+    pages: Pages.of(pages) else never,
+    title: "Our day",
+  }
+
+  was = @party.ann.send(Server.albums.show(@party.id)).choice
+  saving = Server.albums.save(@party.id, Money.units(album.cents()), Edit.of(was, some(chosen)))
+  expect is_accepted(() => _ = @party.ann.send(saving))
+    == (choice is not none and @model.set_album(album))
+}
+
+fn Story.order(
+  edit self,
+  buyer: Buyer,
+  format: Format,
+  cloth: Cloth,
+  books: Books,
+  covered: Leaves,
+) {
+  own = copy @model.relatives[buyer].placed
+  choice = @model.choose(format, cloth, [own?.order.choice, @model.album?.choice])
+  order = ModelOrder { choice: choice else at_first(format, cloth), books }
+  placed = ModelCopy { order, limit: order.cents(covered * 2) }
+  change = Edit.of(own.map(it => @choice_of(it)), some(@choice_of(placed)))
+  expect is_accepted(() => _ = @buyers[buyer].send(Server.copies.save(@party.id, change)))
+    == (choice is not none and @model.order(buyer, placed))
+}
+
+// What someone would send whose screen still had a size or a cover that has been dropped.
+fn at_first(format: Format, cloth: Cloth) -> Choice {
+  Choice { format, format_halves: 2, cloth, cloth_halves: 2 }
+}
+
+fn Story.phone(edit self, buyer: Buyer, is_fresh: Bool) -> Phone {
+  if is_fresh {
+    placed = @model.relatives[buyer].placed
+    @phones[buyer] = Phone { placed, cents: @cents_today(placed) }
+  }
+
+  @phones[buyer]
+}
+
+fn Story.cents_today(self, placed: ModelCopy?) -> Int? {
+  (try placed).order.cents((try @model.album).pages)
+}
+
+fn Story.remove(edit self, buyer: Buyer, comes_back: Bool) {
+  Party { id, pat, family_code, .. } = copy @party
+  people = pat.send(Server.guest_list.show(id)).people
+  if people.first_where(guest => guest.name == names[buyer]) is some(guest) {
+    expect is_accepted(() => pat.send(Server.guest_list.remove(id, Seen.of(guest))))
+      == @model.remove(buyer)
+  }
+
+  if comes_back {
+    _ = @buyers[buyer].send(Server.invitations.accept(family_code))
+    @model.relatives[buyer].is_guest = true
+  }
+}
+
+fn Story.price_size(edit self, format: Format, halves: Halves) {
+  list = @party.pat.send(Server.prices.list())
+  size = list.sizes.first_where(it => it.item.name == format.title) else return
+  @model.formats[Int(format)] = halves
+  if halves == 0 {
+    return @party.pat.send(Server.catalog.remove_size(Seen.of(size)))
+  }
+
+  changed = AlbumSize {
+    ..size.item,
+    page_price: scaled(format.main_cents, halves),
+    copy_page_price: scaled(format.copy_cents, halves),
+  }
+
+  _ = @party.pat.send(Server.catalog.change_size(size.id, Edit.of(size.item, changed)))
+}
+
+fn Story.price_cover(edit self, cloth: Cloth, halves: Halves) {
+  list = @party.pat.send(Server.prices.list())
+  cover = list.covers.first_where(it => it.item.name == cloth.title) else return
+  @model.cloths[Int(cloth)] = halves
+  if halves == 0 {
+    return @party.pat.send(Server.catalog.remove_cover(Seen.of(cover)))
+  }
+
+  changed = Cover { ..cover.item, price: scaled(cloth.cents, halves) }
+  _ = @party.pat.send(Server.catalog.change_cover(cover.id, Edit.of(cover.item, changed)))
+}
+
+fn scaled(cents: Int, halves: Halves) -> Price {
+  Price.of(Money.units(cents * halves / 2)) else never
+}
+
+fn Story.size_id(self, format: Format) -> Text {
+  (@first_list.sizes.first_where(it => it.item.name == format.title) else never).id
+}
+
+fn Story.cover_id(self, cloth: Cloth) -> Text {
+  (@first_list.covers.first_where(it => it.item.name == cloth.title) else never).id
+}
+
+fn Story.choice_of(self, placed: ModelCopy) -> CopyChoice {
+  CopyChoice {
+    size_id: @size_id(placed.order.choice.format),
+    cover_id: @cover_id(placed.order.choice.cloth),
+    quantity: Quantity.of(placed.order.books) else never,
+    limit: Money.units(placed.limit),
+  }
+}
+
+fn Story.compare_screens(self) {
+  (id, album) = (@party.id, @model.album)
+  for buyer, relative in @model.relatives {
+    if not relative.is_guest { continue }
+    shown = @buyers[buyer].send(Server.copies.show(id)).placed
+    expect shown?.choice == relative.placed.map(it => @choice_of(it))
+    expect shown.map(it => Text(it.standing.name))
+      == relative.placed.map(it => Text(@model.standing(it)))
+    expect shown.map(it => it.order.price(40).units)
+      == relative.placed.map(it => it.order.cents(40))
+  }
+
+  found = @party.pat.send(Server.printing.sheet(id))
+  expect (found is none) == (album is none)
+  (sheet, main) = (found else return, album else return)
+
+  // This is the sheet that goes to the lab.
+  var lines: List<(Text, Int, Int)> = [("Main album", 1, main.cents())]
+  for buyer, entry in @model.cleared() {
+    if entry is some(order) {
+      lines.push((names[buyer], order.books, order.cents(main.pages)))
+    }
+  }
+
+  expect sheet.lines.map(line => (copy line.buyer, line.quantity, Int(line.price.units))) == lines
+  expect sheet.batch.total().units == lines.sum(line => line.2)
+  expect sheet.batch.book_count() == lines.sum(line => line.1)
+  expect sheet.held.size == @model.relatives.count(it => it.placed is not none) + 1 - lines.size
+  expect (sheet.sent_at is not none) == @model.is_sent
+}
