@@ -46,6 +46,9 @@ fn may_work_on(db: State, staff: Staff, id: Str) -> Bool {
 }
 
 pub fn job(db: State, staff: Staff, id: Str) -> Job {
+  claim succeeds == (db.weddings.has(id) and db.guests.row((id, staff.id)) != :couple)
+  claim if succeeds { result.id == id }
+
   wedding = db.weddings.get(id) else fail calls.not_found(no_such_wedding)
   if not may_work_on(db, staff, id) {
     fail calls.forbidden("This is your own wedding, so another photographer has to handle it.")

@@ -37,6 +37,8 @@ fn prices_for(db: State, user: User, design: Design) -> PriceList {
 }
 
 export query show(user: User, db: State, id: Text) -> OurAlbum {
+  claim if succeeds { db.guests.row((id, user.id)) == :couple }
+
   place = access.couples_place(db, user, id)
   design = db.design(id)
   OurAlbum {

@@ -61,6 +61,8 @@ fn offered(list: PriceList, album: Album, order: CopyOrder?) -> PriceList {
 }
 
 export query show(user: User, db: State, id: Text) -> MyCopy {
+  claim if succeeds { db.guests.row((id, user.id)) == :relative }
+
   place = access.relatives_place(db, user, id)
   (album, own) = (db.design(id).album, access.own_copy(db, user, id))
   list = access.price_list(db, user)

@@ -92,8 +92,8 @@ pub fn Model.cleared(self) -> List<ModelOrder?> {
 // returns none if neither has it.
 pub fn Model.choose(self, format: Format, cloth: Cloth, earlier: [Choice?]) -> Choice? {
   kept = earlier.filter_map(it => it)
-  format_halves = kept.first_where(it => it.format == format)?.format_halves
-    else @formats[Int(format)]
+  format_halves =
+    kept.first_where(it => it.format == format)?.format_halves else @formats[Int(format)]
   cloth_halves = kept.first_where(it => it.cloth == cloth)?.cloth_halves else @cloths[Int(cloth)]
   if format_halves == 0 or cloth_halves == 0 { return none }
   Choice { format, format_halves, cloth, cloth_halves }

@@ -146,10 +146,19 @@ pub State is saved_state.Stored {
       "only staff can set someone else's name",
       state_rules.people_name_themselves(before, after, tx),
     )
+
+    // A proof doesn't know that a `Staff` is the change's user, so `access.job` claims this
+    // instead.
     tx.guard_rule(
+      "nobody reviews or sends their own wedding",
+      state_rules.couples_leave_printing_to_others(before, after, tx),
+    )
+
+    kept_couples = tx.keeps_rule(
       "a couple is two people at most",
       state_rules.couples_are_two_at_most(before, after),
     )
+    proved require kept_couples
 
     kept_studio = tx.keeps_rule(
       "only the studio changes its price list and its weddings",
@@ -222,6 +231,12 @@ pub State is saved_state.Stored {
       state_rules.batches_are_whole(before, after),
     )
     proved require kept_whole
+
+    kept_orders = tx.keeps_rule(
+      "a wedding is deleted only while it has no orders",
+      state_rules.orders_keep_their_wedding(before, after),
+    )
+    proved require kept_orders
   }
 
   // A release also tests these on the rows that it starts with.

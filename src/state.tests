@@ -209,6 +209,46 @@ test "no order changes after it has gone to print" {
   expect not is_allowed_from(before, "ann", current => current.designs.put("w", longer))
   expect not is_allowed_from(before, "cy", current => current.copies.remove(("w", "cy")))
   expect not is_allowed_from(before, "cy", current => current.limits.remove(("w", "cy")))
+
+  // These leave each copy with a limit, so no other rule refuses them.
+  more = CopyOrder { ..sample_order(), quantity: 3 }
+  expect not is_allowed_from(before, "cy", current => current.copies.put(("w", "cy"), more))
+  expect not is_allowed_from(before, "cy", current => current.set_limit(("w", "cy"), 900))
   expect broken_by_sending(before, Batch { ..sample_batch(), copies: [] })
     .contains("no order changes")
+}
+
+test "nobody reviews or sends their own wedding" {
+  var before = with_copy(740)
+  before.guests.put(("w", "pat"), :couple)
+  expect broken_by_reviewing(before, sample_batch()).contains("their own wedding")
+  expect broken_by_sending(before, sample_batch()).contains("their own wedding")
+}
+
+fn may_delete_wedding(before: State) -> Bool {
+  is_allowed_from(before, "pat", Role.staff.rank(), current => current.weddings.remove("w"))
+}
+
+test "a wedding is deleted only while it has no orders" {
+  expect not may_delete_wedding(with_album())
+  var before = with_copy(740)
+  before.designs.put("w", Design { revision: 2 })
+  expect not may_delete_wedding(before)
+  before.remove_copy(("w", "cy"))
+  expect may_delete_wedding(before)
+}
+
+test "each copy has a limit, and a buyer who is a relative" {
+  key: GuestKey = ("w", "cy")
+  before = with_copy(740)
+  expect is_allowed_from(before, "cy", current => current.remove_copy(key))
+  expect not is_allowed_from(before, "cy", current => current.limits.remove(key))
+  expect not is_allowed_from(before, "cy", current => current.copies.remove(key))
+  expect not is_allowed_from(before, "cy", current => current.guests.put(key, :couple))
+  expect not is_allowed_from(
+    before,
+    "pat",
+    Role.staff.rank(),
+    current => current.guests.remove(key),
+  )
 }

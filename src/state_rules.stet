@@ -9,6 +9,10 @@ import ./state { Design, GuestKey, State }
 
 fn is_by_staff(tx: Tx) -> Bool { tx.role >= Role.staff.rank() }
 
+fn is_by_couple(db: State, wedding_id: Str, tx: Tx) -> Bool {
+  db.guests.get((wedding_id, tx.user_id)) == :couple
+}
+
 // ## The studio and its customers
 
 pub fn studio_keeps_its_own(before: State, after: State, tx: Tx) -> Bool {
@@ -34,6 +38,15 @@ pub fn couples_are_two_at_most(before: State, after: State) -> Bool {
   })
 }
 
+pub fn orders_keep_their_wedding(before: State, after: State) -> Bool {
+  after.weddings.all_changes(before.weddings, (id, _, wedding) => {
+    has_orders = before.design(id).album is not none
+      or before.copies.count_under(id) > 0
+      or before.print_orders.has(id)
+    wedding is not none or not has_orders
+  })
+}
+
 // ## Albums
 
 // A design's row goes only when its wedding is deleted, which an album prevents.
@@ -42,7 +55,7 @@ pub fn couple_changes_the_album(before: State, after: State, tx: Tx) -> Bool {
     if new_design is none {
       old_design?.album is none and not after.weddings.has(id)
     } else {
-      before.guests.get((id, tx.user_id)) == :couple
+      is_by_couple(before, id, tx)
     }
   })
 }
@@ -176,6 +189,15 @@ pub fn sent_as_reviewed(before: State, after: State, tx: Tx) -> Bool {
       and before.reviews.get(id) == order.batch
       and order.batch.revision == after.design(id).revision
   })
+}
+
+// Both show which copies are cleared, which a couple mustn't see even if they work at the studio.
+pub fn couples_leave_printing_to_others(before: State, after: State, tx: Tx) -> Bool {
+  after.reviews.all_changes(before.reviews, (id, _, _) => not is_by_couple(before, id, tx))
+    and after.print_orders.all_changes(
+      before.print_orders,
+      (id, _, _) => not is_by_couple(before, id, tx),
+    )
 }
 
 pub fn printing_is_final(before: State, after: State) -> Bool {
