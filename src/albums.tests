@@ -109,6 +109,15 @@ test "only a real change takes back the couple's word that they've finished" {
   })
 }
 
+test "the couple can't say that they've finished an album that they haven't seen" {
+  play_wedding(party => {
+    order_album(party.ann, party.id, 40)
+    finishing = Server.albums.set_finished(party.id, Seen.of(1), true)
+    order_album(party.ann, party.id, 42)
+    expect party.ann.send(finishing) fails e and e.code == "changed_elsewhere"
+  })
+}
+
 test "nobody but the couple can open or change the album" {
   play_wedding(party => {
     saving = saving_album(party.ann, party.id, 40)

@@ -28,3 +28,13 @@ test "everyone in a wedding can read how its album changed, and nobody else can"
     expect joined("mal").send(Server.history.recent(id)) fails e and e.kind is :not_found
   })
 }
+
+test "only the last ten changes are shown, and the oldest of them still says what changed"
+    with scenarios {
+  play_wedding(party => {
+    for leaves in 20..32 { order_album(party.ann, party.id, leaves * 2) }
+    entries = party.ann.send(Server.history.recent(party.id))
+    expect entries.map(entry => entry.revision) == [12, 11, 10, 9, 8, 7, 6, 5, 4, 3]
+    expect entries[9].text == "Added 2 pages, making 44."
+  })
+}

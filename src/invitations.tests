@@ -84,6 +84,15 @@ test "someone who is removed can't come back once the link is replaced" with tes
   })
 }
 
+test "replacing the couple's link ends the old one, and leaves the family's" {
+  play_wedding(party => {
+    party.pat.send(Server.guest_list.replace_link(party.id, :couple))
+    (bo, links) = (party.relative("bo"), party.pat.send(Server.guest_list.show(party.id)))
+    expect bo.send(Server.invitations.accept(party.couple_code)) fails e and e.kind is :not_found
+    expect bo.send(Server.invitations.accept(links.couple_code)).part is :couple
+  })
+}
+
 test "one of the couple who joins the staff can't work on their own wedding" {
   play_wedding(party => {
     (bo, bo_id) = invited("bo")

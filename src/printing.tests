@@ -2,7 +2,7 @@ import server/scenarios { TestClient }
 import ./albums { order_album, withdraw_album }
 import ./copies { order_copy, placed_copy }
 import ./guest_list
-import ./invitations { Party, play_wedding }
+import ./invitations { Party, party_of, play_wedding }
 import ./people { invited }
 
 with scenarios
@@ -89,6 +89,38 @@ test "copies can't be sent once the album is withdrawn, and customers can't send
     expect cy.send(sending) fails e and e.kind is :forbidden
     withdraw_album(party.ann, party.id)
     expect party.pat.send(sending) fails e and e.message.contains("nothing can be printed")
+  })
+}
+
+test "a disabled account's copy still goes to print" {
+  play_wedding(party => {
+    (cy, cy_id) = invited("cy")
+    _ = cy.send(Server.invitations.accept(party.family_code))
+    order_album(party.ann, party.id, 40)
+    order_copy(cy, party.id, 220)
+    party.pat.send(Server.people.set_disabled(cy_id, true))
+    party.pat.send(reviewed(party))
+    expect sheet_of(party).batch.copies.map(line => (copy line.buyer_id, line.price))
+      == [(cy_id, 220)]
+  })
+}
+
+// One wedding's rows are next to the other's, and the same people are in both.
+test "two weddings' copies, limits and print orders are kept apart" {
+  play_wedding(first => {
+    (cy, di) = with_a_hold(first)
+    second = party_of(first.pat, first.ann)
+    _ = di.send(Server.invitations.accept(second.family_code))
+    order_album(second.ann, second.id, 60)
+    order_copy(di, second.id, 900)
+    expect cy.send(Server.copies.show(second.id)) fails e and e.kind is :not_found
+    expect second.ann.send(Server.albums.show(second.id)).buyers == ["di"]
+
+    first.pat.send(reviewed(first))
+    order_album(second.ann, second.id, 62)
+    second.pat.send(reviewed(second))
+    expect sheet_of(first).batch.copies.map(line => line.price) == [238]
+    expect sheet_of(second).batch.copies.map(line => line.price) == [319]
   })
 }
 
