@@ -138,14 +138,15 @@ pub fn studio_hides_own_weddings_limits(
 // ## Photographers
 //
 // They're told whether a copy is cleared, and may learn no more than that. So these change a limit
-// to any other that's on the same side of the copy's price.
+// to any other that would clear the copy, or hold it, just as its own does.
 
-fn is_on_same_side(db: State, key: GuestKey, limit: Limit) -> Bool {
+fn has_same_effect(db: State, key: GuestKey, limit: Limit) -> Bool {
   stored = db.limits.get(key) else return false
   own = stored.read(private_rows.read_as(key.1)) else return false
   order = db.copies.get(key) else return true
   album = db.design(key.0).album else return true
-  (order.price(album.pages) <= own) == (order.price(album.pages) <= limit)
+  price = order.price(album.pages)
+  not order.fits(album) or (price <= own) == (price <= limit)
 }
 
 fn with_limit(db: State, key: GuestKey, limit: Limit) -> State {
@@ -155,7 +156,7 @@ fn with_limit(db: State, key: GuestKey, limit: Limit) -> State {
 }
 
 proof fn copies_stand_alike(db: State, other: State, key: GuestKey, limit: Limit) {
-  require is_on_same_side(db, key, limit) and identical(other, with_limit(db, key, limit))
+  require has_same_effect(db, key, limit) and identical(other, with_limit(db, key, limit))
   claim every id: Text {
     identical(access.copies_in(db, id), access.copies_in(other, id))
   }
@@ -172,12 +173,18 @@ pub fn order_sheet_hides_limits(
 ) -> ProofOnly<Bool> fails nothing {
   claim result
 
-  if not is_on_same_side(db, key, limit) { return proof_only(true) }
+  if not has_same_effect(db, key, limit) { return proof_only(true) }
   other = with_limit(db, key, limit)
   proof copies_stand_alike(db, other, key, limit)
+
+  // These are steps of the proof, from the copies up to the sheet.
   if outcome(() => access.job(db, staff, id)) is :replied(job) {
+    (one_copies, other_copies) = (job.copies(db), job.copies(other))
+    prove identical(one_copies, other_copies)
     (one_batch, other_batch) = (job.batch(db), job.batch(other))
     prove identical(one_batch, other_batch)
+    (one_sheet, other_sheet) = (printing.sheet_for(db, job), printing.sheet_for(other, job))
+    prove identical(one_sheet, other_sheet)
   }
 
   first = outcome(() => printing.sheet(staff, db, id))
@@ -209,7 +216,7 @@ pub fn wedding_list_hides_limits(
 ) -> ProofOnly<Bool> fails nothing {
   claim result
 
-  if not is_on_same_side(db, key, limit) { return proof_only(true) }
+  if not has_same_effect(db, key, limit) { return proof_only(true) }
   other = with_limit(db, key, limit)
   proof copies_stand_alike(db, other, key, limit)
   first = outcome(() => weddings.list(staff, db))
@@ -228,7 +235,7 @@ pub fn reviewing_hides_limits(
 ) -> ProofOnly<Bool> fails nothing {
   claim result
 
-  if not is_on_same_side(db, key, limit) { return proof_only(true) }
+  if not has_same_effect(db, key, limit) { return proof_only(true) }
   var one = copy db, other = with_limit(db, key, limit)
   proof copies_stand_alike(one, other, key, limit)
 
@@ -251,7 +258,7 @@ pub fn sending_hides_limits(
 ) -> ProofOnly<Bool> fails nothing {
   claim result
 
-  if not is_on_same_side(db, key, limit) { return proof_only(true) }
+  if not has_same_effect(db, key, limit) { return proof_only(true) }
   var one = copy db, other = with_limit(db, key, limit)
   proof copies_stand_alike(one, other, key, limit)
 
