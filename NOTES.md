@@ -1,7 +1,8 @@
 # Notes
 
 ## Open questions
-- **May the photographer see limits?** The brief only hides them from the couple. Here nobody but the buyer sees one. The photographer sees whether each copy is cleared.
+- **Should a price cut reach copies that are already ordered?** Here it doesn't, since an order keeps its prices. That can break rule 5: if the studio cuts a size's prices and the couple then chooses it, an earlier copy in that size can cost more than their album. Its buyer gets the new prices by canceling and ordering again, but isn't told so.
+- **May the photographer see limits?** The brief only hides them from the couple. Here nobody but the buyer sees one. The photographer sees whether each copy is cleared, so they learn roughly where a limit is when the page count passes it. One who joined the couple under a second account could find it by trying counts.
 - **May the couple see that a copy is on hold?** Here they can't. They set the page count, so they could find a limit by trying counts until the hold appeared.
 - **How much cheaper is a copy?** Each size has a lower price per page for copies, and a cover costs the same for both. A relative who picks a larger size or a dearer cover than the couple's can still pay more than they do.
 - **Can a copy be ordered after printing?** Here it can't, since it would go without its main album.
@@ -19,7 +20,7 @@
 6. Every copy is priced at the album's page count of the moment. One that's over its limit is on hold, and it clears by itself if the price comes back down.
 7. A relative is asked again only when the price passes their limit, or the album changes to a shape that their copy doesn't have.
 8. Only its buyer can order or change a copy, or set its limit.
-9. The couple can't see a relative's limit, or work it out from anything that the app shows them.
+9. The couple can't see a relative's limit, or work it out from anything that the app shows them. Nor can another relative. A photographer learns only whether the copy is cleared.
 
 ### Who may see and do what
 | Who | Sees | Does |
@@ -33,13 +34,14 @@
 A photographer who is one of a wedding's couple is only the couple there.
 
 ## Other rules
-- An order keeps the prices of its size and cover from when they were chosen, even if the price list changes or drops them. Relatives are offered the couple's size and cover at the prices that were listed when the couple chose them.
+- An order keeps the prices of its size and cover from when they were chosen, even if the price list changes or drops them, and also when it's saved again. A size that the studio has given another shape counts as a new one for a copy that no longer fits. Relatives are offered the couple's size and cover at the prices that were listed when the couple chose them.
 - An album has an even number of pages, from 10 to 200. Prices are in US dollars, and sizes in inches.
 - A relative may order up to 10 of one copy. Their limit covers the whole order, and a price that equals it is cleared.
-- A limit below today's price is refused. Accepting a new price raises the limit to just that price.
+- A limit below today's price is refused. Accepting a new price raises the limit to just that price, and never lowers it.
+- A change or a cancel from a screen that's out of date is refused.
 - If the couple withdraws the album, the copies wait for a new one, and nobody is asked anything.
 - The couple can say that they've finished. That tells the photographer, who doesn't have to wait for it. Any change to the album takes it back.
-- A relative is emailed once when their copy goes on hold, after the album has been left alone for ten minutes, and once when the wedding goes to print.
+- A relative is emailed once when their copy goes on hold, after the album has been left alone for ten minutes, and once when the wedding goes to print. If a hold has gone before its email could be sent, they're emailed when it comes back.
 - People join a wedding by its couple's link or its family link. Photographers can't, and they can replace either link.
 - Everyone in a wedding can read the album's last ten changes.
 - Disabling an account leaves its orders as they are.

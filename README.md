@@ -12,19 +12,36 @@ Owners give out roles on the People screen, and can demote or disable each other
 ## What's proved
 `stet prove` shows these for every mutation and job, and the server also checks them as it saves (`State.rules`):
 - A print order has the couple's main album as it stands. Each copy in it is what its buyer ordered, fits the album's shape, and costs no more than their limit.
+- A review and a print order list every cleared copy once, and no other.
 - Only a photographer sends an order, only as it was reviewed, and only if the album hasn't changed since, even if it was changed back. After that, no order for that wedding changes.
 - Only the couple changes their album, only its buyer orders a copy or sets its limit, and only the studio changes the price list. The studio can also cancel a copy.
+- An album or a copy that's saved again with the same size or cover keeps its prices. The one exception is a copy that moves to another shape, in a size that the studio has reshaped.
+- A couple is two people at most, and a wedding that has an order isn't deleted.
 
-It shows these of the functions that work them out:
-- The order that's offered for review leaves out no cleared copy.
+It shows these of today's functions, so a new mutation or query isn't covered:
+- Saving a copy stores the size, cover, number and limit that its buyer chose, and only if it's cleared. Their own cover, and their size while it fits, stay on offer whatever the price list says.
+- Accepting a price never lowers a limit, and raises it no further than the price that its buyer saw.
+- A copy isn't changed or canceled from a screen that shows another size, cover, number or limit.
 - A copy costs less than a main album would in the same size and cover, at the same prices. It's cleared exactly when it fits the album's shape and is within its limit.
 - Fewer pages, a new cover or title, or another size of the same shape never puts a copy on hold.
-- Changing someone else's limit makes no difference to the queries for the couple's screen, a relative's screen or the first screen's albums, or to the answer that the couple gets when they save their album (src/secrecy.stet).
+- When the server looks at a copy, it queues an email about a hold just if the copy is held and its buyer isn't marked as asked. That email is only written if the copy is still held.
+- Only the couple can open their album's screen, and only a relative a copy's. Nobody joins without one of the wedding's links, or becomes the couple by the family's. A photographer isn't given their own wedding to work on.
+
+It shows these about limits, by making each call twice with one buyer's secret changed (src/secrecy.stet). Refusals are compared too, but timing and panics aren't.
+- Someone else's limit, whether they've been asked, and which copies were reviewed or printed make no difference to the couple's screen, a relative's copy or the first screen's albums. Nor do they change the answer that the couple gets when they save their album.
+- A photographer's order sheet, list of weddings, review and send are the same for any two limits that clear or hold a copy alike. The guest list is the same for any two at all.
+
+The proofs trust Stet's store and sign-in, and say nothing of rows that another release saved.
+
+## What's only checked as it saves
+- Each copy has a limit, and a buyer who is a relative. This is also checked of the rows that a new release starts with.
+- Nobody reviews or sends their own wedding, and only the studio sets someone else's name.
 
 ## What's only tested
-- That no other call gives a limit away, and that the couple can't tell which copies were held or left out. A test plays a wedding with two different limits, and compares every reply. Timing isn't covered.
-- That a good order is accepted, that no copy is listed twice, and that an order keeps its prices. Generated stories are also compared with a plain model.
-- Who may read a wedding, the links, the emails, and all that the page shows. That a couple is at most two people is checked on every save.
+- That no other call gives a limit away. Scenes are played with two different limits, and every reply is compared: for the couple, another relative and a visitor, and apart from them for a photographer. Another scene looks for a limit in the log and the emails. Timing isn't covered.
+- That a good request is accepted, that a newly chosen size or cover gets the right price, and that the sheet for the lab shows what the print order holds. Generated stories are compared with a plain model (src/model.tests). They change the price list and the album, order, accept, cancel, remove relatives, print, and count the emails.
+- When emails are sent, what they say and whom they reach, also across a restart or an outage of the relay. One can arrive twice if the server stops just as the relay takes it.
+- Who may read a wedding's history and the studio's screens, replacing links, accounts, people acting at the same moment, and all that the page shows.
 
 Run the tests with `stet test`, and add `--scripts` to open the built server in Chromium too.
 
