@@ -216,3 +216,16 @@ test "a screen that's out of date can't cancel or change a copy" {
     expect cy.send(Server.copies.show(id)).placed is none
   })
 }
+
+test "a price can't be accepted once the album has changed to a shape that the copy doesn't have" {
+  play_wedding(party => {
+    (id, cy) = (party.id, party.relative("cy"))
+    order_album(party.ann, id, 40)
+    order_copy(cy, id, 230)
+    order_album(party.ann, id, 44)
+    accepting = Server.copies.accept_price(id, Seen.of(238))
+    order_album(party.ann, id, 44, size: "Gallery")
+    expect cy.send(accepting) fails e and e.message.contains("The album is now landscape")
+    expect placed_copy(cy, id).choice.limit == 230
+  })
+}
