@@ -138,6 +138,9 @@ export mutation accept_price(user: User, edit db: State, id: Text, price: Seen<M
     was is some(limit) and db.limit((id, user.id)) == max(limit, price.value)
   }
 
+  // An answer that's taken ends the hold.
+  claim if succeeds { access.standing_in(db, (id, user.id)) == :cleared }
+
   _ = access.relatives_place(db, user, id)
   access.check_open(db, id)
   own = access.own_copy(db, user, id) else fail calls.invalid("That copy has been canceled.")
