@@ -20,7 +20,7 @@ Owners give out roles on the People screen, and can demote or disable each other
 
 It shows these of today's functions, so a new mutation or query isn't covered:
 - Saving a copy stores the size, cover, number and limit that its buyer chose, and only if it's cleared. Their own cover, and their size while it fits, stay on offer whatever the price list says.
-- Accepting a price never lowers a limit, and raises it no further than the price that its buyer saw.
+- Accepting a price never lowers a limit, and raises it no further than the price that its buyer saw. It's refused unless that clears the copy.
 - A copy isn't changed or canceled from a screen that shows another size, cover, number or limit.
 - A copy costs less than a main album would in the same size and cover, at the same prices. It's cleared exactly when it fits the album's shape and is within its limit.
 - Fewer pages, a new cover or title, or another size of the same shape never puts a copy on hold.

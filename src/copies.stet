@@ -145,6 +145,11 @@ export mutation accept_price(user: User, edit db: State, id: Text, price: Seen<M
   access.check_open(db, id)
   own = access.own_copy(db, user, id) else fail calls.invalid("That copy has been canceled.")
   album = db.design(id).album else fail calls.invalid("The couple has withdrawn their album.")
+  if not own.order.fits(album) {
+    shape = album.binding.size.item.shape()
+    fail calls.invalid("The album is now {shape.name}. To keep your copy, choose another size.")
+  }
+
   current = own.order.price(album.pages)
   price.check_unchanged(current, message: "The price has changed again. Have another look.")
   db.set_limit((id, user.id), max(own.limit, current))

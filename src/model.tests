@@ -121,6 +121,7 @@ pub fn Model.accept(edit self, buyer: Buyer, seen_cents: Int) -> Bool {
   album = @album else return false
   placed = @relatives[buyer].placed else return false
   if @is_sent or placed.order.cents(album.pages) != seen_cents { return false }
+  if @standing(placed) == "wrong_shape" { return false }
   @relatives[buyer].placed = ModelCopy { ..placed, limit: max(placed.limit, seen_cents) }
   @relatives[buyer].was_asked = false
   true
