@@ -111,3 +111,16 @@ test "an email that the relay couldn't take is sent when it's back" {
     expect mail_count(since, "di") == 1 and mail_count(since, "cy") == 0
   })
 }
+
+test "a relative who was asked before the album was withdrawn is asked about the next album" {
+  play_wedding(party => {
+    _ = with_a_hold(party)
+    wait(11m)
+    withdraw_album(party.ann, party.id)
+    wait(2h)
+    since = checkpoint()
+    order_album(party.ann, party.id, 80)
+    wait(11m)
+    expect mail_count(since, "di") == 1 and last_mail(since, "di").contains("At 80 pages")
+  })
+}
