@@ -13,6 +13,7 @@ import server/private_rows
 import server/saved_state { Tx }
 import ../share/money { dollars }
 import ../share/orders { Album, CopyOrder, Standing }
+import ./access
 import ./mail_settings
 import ./mail_settings { Mailer }
 import ./state { database, GuestKey, State }
@@ -61,6 +62,11 @@ fn queue_notices(edit db: State, edit tx: Tx, wedding_id: Str) {
 fn topic_for(edit db: State, now: Moment, key: GuestKey) -> Topic? {
   claim (result == :hold) == (is_held(old db, key) and not (old db).asked.has(key))
   claim if result == :hold { db.asked.has(key) }
+
+  // Whatever has ended a hold, its buyer will be asked about the next one.
+  claim if access.standing_in(db, key) is not none and not db.print_orders.has(key.0) {
+    db.asked.has(key) == is_held(db, key)
+  }
 
   if db.print_orders.has(key.0) { return :printing }
   standing = try standing_of(db, key)
