@@ -24,7 +24,7 @@ It shows these of today's functions, so a new mutation or query isn't covered:
 - A copy isn't changed or canceled from a screen that shows another size, cover, number or limit.
 - A copy costs less than a main album would in the same size and cover, at the same prices. It's cleared exactly when it fits the album's shape and is within its limit.
 - Fewer pages, a new cover or title, or another size of the same shape never puts a copy on hold.
-- When the server looks at a copy, it queues an email about a hold just if the copy is held and its buyer isn't marked as asked. That email is only written if the copy is still held.
+- When the server looks at a copy, it queues an email about a hold just if the copy is held and its buyer isn't marked as asked, and it drops that mark if the copy isn't held. That email is only written if the copy is still held.
 - Only the couple can open their album's screen, and only a relative a copy's. Nobody joins without one of the wedding's links, or becomes the couple by the family's. A photographer isn't given their own wedding to work on.
 
 It shows these about limits, by making each call twice with one buyer's secret changed (src/secrecy.stet). Refusals are compared too, but timing and panics aren't.

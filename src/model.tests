@@ -166,6 +166,6 @@ pub fn Model.send_mail(edit self) {
     is_held = standing == "over_limit" or standing == "wrong_shape"
     edit relative = @relatives[buyer]
     if @is_sent or (is_held and not relative.was_asked) { relative.mails += 1 }
-    if standing != "no_album" { relative.was_asked = is_held }
+    relative.was_asked = is_held
   }
 }

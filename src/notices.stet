@@ -69,9 +69,12 @@ fn topic_for(edit db: State, now: Moment, key: GuestKey) -> Topic? {
   }
 
   if db.print_orders.has(key.0) { return :printing }
-  standing = try standing_of(db, key)
-  if standing is :cleared { db.asked.remove(key) }
-  if not standing.needs_answer() or db.asked.has(key) { return none }
+  if not (try standing_of(db, key)).needs_answer() {
+    db.asked.remove(key)
+    return none
+  }
+
+  if db.asked.has(key) { return none }
   db.asked.put(key, now)
   :hold
 }
