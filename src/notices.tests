@@ -124,3 +124,18 @@ test "a relative who was asked before the album was withdrawn is asked about the
     expect mail_count(since, "di") == 1 and last_mail(since, "di").contains("At 80 pages")
   })
 }
+
+test "an email about a hold that has been answered isn't sent as well as the next hold's" {
+  play_wedding(party => {
+    (_, di) = with_a_hold(party)
+    set_peer("smtp", :down)
+    wait(11m)
+    di.send(Server.copies.accept_price(party.id, Seen.of(238)))
+    order_album(party.ann, party.id, 46)
+    wait(each(0m, 11m))
+    set_peer("smtp", :ok)
+    since = checkpoint()
+    wait(30m)
+    expect mail_count(since, "di") == 1
+  })
+}
