@@ -36,6 +36,7 @@ pub type Step =
   | price_size(format: Format, halves: Halves)
   | price_cover(cloth: Cloth, halves: Halves)
   | rest  // for long enough that any emails are sent
+  | outage  // for as long, with the mail relay down until the next rest
   | review
   | send
 
@@ -71,6 +72,7 @@ pub data Model {
   // The cleared orders at the last review. Any change to the album forgets them.
   reviewed: List<ModelOrder?>? = none,
   is_mail_due: Bool = false,
+  is_relay_up: Bool = true,
   is_sent: Bool = false,
 }
 
@@ -155,17 +157,19 @@ pub fn Model.send(edit self) -> Bool {
   if @is_sent or @reviewed != some(@cleared()) { return false }
   @is_sent = true
   @is_mail_due = true
+  @send_mail()
   true
 }
 
+// While the relay is down, the mail stays due.
 pub fn Model.send_mail(edit self) {
   if not @is_mail_due { return }
-  @is_mail_due = false
+  @is_mail_due = not @is_relay_up
   for buyer in 0..@relatives.size {
     standing = Text(@standing(@relatives[buyer].placed else continue))
     is_held = standing == "over_limit" or standing == "wrong_shape"
     edit relative = @relatives[buyer]
-    if @is_sent or (is_held and not relative.was_asked) { relative.mails += 1 }
-    relative.was_asked = is_held
+    if @is_relay_up and (@is_sent or (is_held and not relative.was_asked)) { relative.mails += 1 }
+    relative.was_asked = is_held and (@is_relay_up or relative.was_asked)
   }
 }

@@ -1,7 +1,7 @@
 // Plays generated stories against the server, and against the plain model in model.tests.
 import calls { Edit, Seen }
 import server/scenarios
-import server/scenarios { Checkpoint, TestClient, checkpoint, wait }
+import server/scenarios { Checkpoint, TestClient, checkpoint, set_peer, wait }
 import ../share/orders { Pages, Quantity }
 import ../share/products { AlbumSize, Cover, Money, Price, PriceList }
 import ./albums { AlbumChoice, withdraw_album }
@@ -43,12 +43,43 @@ test "the server allows, charges, emails and prints just what a plain model does
   steps: [Step; 24],
 ) with scenarios {
   set_time_limit(5m)
+  play_story(steps)
+}
+
+// It's rare in those stories for one hold to follow another. In these, any change may begin or end
+// one.
+data Round { change: Change, pause: Pause }
+
+type Change = pages(Leaves) | shape(is_square: Bool) | withdraw | accept_and_add(Leaves)
+type Pause = brief | rest | outage
+
+test "each hold is told once, however holds and outages follow each other" (rounds: [Round; 10])
+    with scenarios {
+  set_time_limit(5m)
+  var steps = List<Step>()
+  for Round { change, pause } in rounds {
+    match change {
+      :pages(leaves) => steps.push(:set_pages(leaves))
+      :shape(is_square) => steps.push(:set_album(if is_square { :classic } else { :gallery }, :oat))
+      :withdraw => steps.push(:withdraw)
+      :accept_and_add(leaves) => steps += [:accept(0, true), :accept(1, true), :set_pages(leaves)]
+    }
+
+    if pause is not :brief {
+      steps.push(if pause is :rest { :rest } else { :outage })
+    }
+  }
+
+  play_story(steps)
+}
+
+fn play_story(steps: [Step]) {
   play_wedding(party => {
     buyers = names.map(name => party.relative(name))
     first_list = party.pat.send(Server.prices.list())
     var story = Story { party, buyers, first_list, began: checkpoint() }
     ending: List<Step> = [:rest, :review, :send, :rest]
-    for step in opening + steps[..].map(step => copy step) + ending {
+    for step in opening + steps.map(step => copy step) + ending {
       story.perform(step)
       story.compare_screens()
     }
@@ -83,7 +114,9 @@ fn Story.perform(edit self, step: Step) {
     :remove(buyer, comes_back) => @remove(buyer, comes_back)
     :price_size(format, halves) => @price_size(format, halves)
     :price_cover(cloth, halves) => @price_cover(cloth, halves)
-    :rest => {
+    :rest | :outage => {
+      set_peer("smtp", if step is :rest { :ok } else { :down }, optional: true)
+      @model.is_relay_up = step is :rest
       wait(11m, jumps: 11)
       @model.send_mail()
       expect names.map(name => Int(@began.outgoing_calls("MAIL {name}@example.com").size))
@@ -95,6 +128,7 @@ fn Story.perform(edit self, step: Step) {
         expect is_accepted(() => pat.send(Server.printing.review(id, seen))) == @model.review()
       } else {
         expect is_accepted(() => pat.send(Server.printing.send(id, seen))) == @model.send()
+        wait(1s)  // for its emails, which don't wait for a rest
       }
     }
   }
