@@ -23,8 +23,9 @@ pub const quiet_time = 10m
 
 type Topic = hold | printing
 
-// The wording is left until it's sent, so that it's never out of date.
-data Notice { wedding_id: Text, buyer_id: Text, topic: Topic }
+// The wording is left until it's sent, so that it's never out of date. `asked_at` is the buyer's
+// mark in `db.asked`, which tells one of their holds from the next.
+data Notice { wedding_id: Text, buyer_id: Text, topic: Topic, asked_at: Moment? = none }
 
 Topic is Json
 Notice is Json { is_saved = true }
@@ -54,7 +55,8 @@ fn queue_notices(edit db: State, edit tx: Tx, wedding_id: Str) {
   db.notices_due.remove(wedding_id)
   for key in db.copies.keys_in(:under(wedding_id)) {
     topic = topic_for(edit db, tx.now, key) else continue
-    Notices {}.add(edit tx, key.1, Notice { wedding_id, buyer_id: key.1, topic })
+    asked_at = if topic is :hold { some(tx.now) } else { none }
+    Notices {}.add(edit tx, key.1, Notice { wedding_id, buyer_id: key.1, topic, asked_at })
   }
 }
 
@@ -96,10 +98,17 @@ fn send_notices() {
   Notices {}.run(database, :one_peer, job => send(mailer, site_url, job.value), forget_if_unsent)
 }
 
+// Whether it's about a hold that has ended while it waited. Any later hold has a notice of its own.
+fn Notice.is_stale(self, db: State) -> Bool {
+  @asked_at is not none and db.asked.get((@wedding_id, @buyer_id)) != @asked_at
+}
+
 // A hold may have gone by the time that the relay can take its email. Its buyer then hasn't been
 // asked, and has to be if it comes back.
 fn forget_if_unsent(edit db: State, edit _tx: Tx, notice: Notice, is_sent: Bool) {
-  if not is_sent { db.asked.remove((notice.wedding_id, notice.buyer_id)) }
+  if not is_sent and not notice.is_stale(db) {
+    db.asked.remove((notice.wedding_id, notice.buyer_id))
+  }
 }
 
 // Returns whether there was an email to send. If this fails, it's called again later.
@@ -126,6 +135,7 @@ fn wording(db: State, notice: Notice) -> (Text, Text)? {
     is_held(db, (notice.wedding_id, notice.buyer_id))
   }
 
+  if notice.is_stale(db) { return none }
   key: GuestKey = (notice.wedding_id, notice.buyer_id)
   (order, standing) = (try db.copies.get(key), try standing_of(db, key))
   album = try db.design(notice.wedding_id).album

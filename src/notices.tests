@@ -139,3 +139,13 @@ test "an email about a hold that has been answered isn't sent as well as the nex
     expect mail_count(since, "di") == 1
   })
 }
+
+// A mark that lost its microseconds would make every hold's notice stale.
+test "a queued notice keeps its mark exactly, and one from before there were marks isn't stale" {
+  asked_at = Moment.checked_from_micros(1_800_000_000_123_456)
+  notice = Notice { wedding_id: "w", buyer_id: "di", topic: :hold, asked_at }
+  expect json.decode<Notice>(json.encode(notice)) == notice
+
+  earlier = json.decode<Notice>(`{"wedding_id": "w", "buyer_id": "di", "topic": "hold"}`)
+  expect notice.is_stale(State {}) and not earlier.is_stale(State {})
+}
