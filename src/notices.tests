@@ -149,3 +149,15 @@ test "a queued notice keeps its mark exactly, and one from before there were mar
   earlier = json.decode<Notice>(`{"wedding_id": "w", "buyer_id": "di", "topic": "hold"}`)
   expect notice.is_stale(State {}) and not earlier.is_stale(State {})
 }
+
+test "a relative whose mailbox was full is still told of their hold" {
+  play_wedding(party => {
+    _ = with_a_hold(party)
+    set_peer("smtp", :status(552))
+    wait(20m)
+    set_peer("smtp", :ok)
+    since = checkpoint()
+    wait(30m)
+    expect mail_count(since, "di") == 1
+  })
+}
