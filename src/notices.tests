@@ -1,5 +1,7 @@
 import calls { Seen }
-import server/scenarios { Checkpoint, checkpoint, kill, last_as_reply, set_peer, start, wait }
+import server/scenarios {
+  Checkpoint, PeerResponse, checkpoint, kill, last_as_reply, set_peer, start, wait,
+}
 import ./albums { order_album, withdraw_album }
 import ./copies
 import ./invitations { play_wedding }
@@ -159,5 +161,20 @@ test "a relative whose mailbox was full is still told of their hold" {
     since = checkpoint()
     wait(30m)
     expect mail_count(since, "di") == 1
+  })
+}
+
+test "each kind of email is sent once the relay works, however it failed and for however long" {
+  set_time_limit(2m)
+  play_wedding(party => {
+    _ = with_a_hold(party)
+    set_peer("smtp", each(PeerResponse.down, :status(450), :status(550), :status(554)))
+    is_printed = each(false, true)
+    if is_printed { party.pat.send(reviewed(party)) }
+    wait(each(20m, 100h))
+    set_peer("smtp", :ok)
+    since = checkpoint()
+    wait(1h)
+    expect ["cy", "di"].map(name => mail_count(since, name)) == [if is_printed { 1 } else { 0 }, 1]
   })
 }
