@@ -40,7 +40,7 @@ The proofs trust Stet's store and sign-in, and say nothing of rows that another 
 ## What's only tested
 - That no other call gives a limit away. Scenes are played with two different limits, and every reply is compared: for the couple, another relative and a visitor, and apart from them for a photographer. Another scene looks for a limit in the log and the emails. Timing isn't covered.
 - That a good request is accepted, that a newly chosen size or cover gets the right price, and that the sheet for the lab shows what the print order holds. Generated stories are compared with a plain model (src/model.tests). They change the price list and the album, order, accept, cancel, remove relatives, print, and count the emails.
-- When emails are sent, what they say and whom they reach, also across a restart or an outage of the relay. One can arrive twice if the server stops just as the relay takes it.
+- When emails are sent, what they say and whom they reach, also across a restart, or while the relay is down or refuses them. One can arrive twice if the server stops just as the relay takes it.
 - Who may read a wedding's history and the studio's screens, replacing links, accounts, people acting at the same moment, and all that the page shows.
 
 Run the tests with `stet test`, and add `--scripts` to open the built server in Chromium too.

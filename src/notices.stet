@@ -95,7 +95,16 @@ fn send_notices() {
     return
   }
 
-  Notices {}.run(database, :one_peer, job => send(mailer, site_url, job.value), forget_if_unsent)
+  // Nobody is asked twice, so an email that's given up is lost. A refusal may only mean that a
+  // mailbox is full.
+  options = jobs.Options { give_up: :not_ever }
+  Notices {}.run(
+    database,
+    :one_peer,
+    job => send(mailer, site_url, job.value),
+    forget_if_unsent,
+    options: options,
+  )
 }
 
 // Whether it's about a hold that has ended while it waited. Any later hold has a notice of its own.
