@@ -4,6 +4,7 @@ import ./albums { binding_named, order_album, set_page_prices, withdraw_album }
 import ./catalog { ListChange, change_list }
 import ./invitations { play_wedding }
 import ./guest_list
+import ./prices
 
 with scenarios
 
@@ -227,5 +228,19 @@ test "a price can't be accepted once the album has changed to a shape that the c
     order_album(party.ann, id, 44, size: "Gallery")
     expect cy.send(accepting) fails e and e.message.contains("The album is now landscape")
     expect placed_copy(cy, id).choice.limit == 230
+  })
+}
+
+test "a copy isn't ordered in a size that has been changed since its buyer saw it" {
+  play_wedding(party => {
+    cy = party.relative("cy")
+    order_album(party.ann, party.id, 40)
+    saving = saving_copy(cy, party.id, 900)
+    size = binding_named(party.pat.send(Server.prices.list()), "Keepsake", "Oat linen").size
+    smaller = products.AlbumSize { ..size.item, width: 3, height: 3, copy_page_price: 11 }
+    _ = party.pat.send(Server.catalog.change_size(size.id, Edit.of(size.item, smaller)))
+    expect cy.send(saving) fails e
+      and e.message.contains("3 × 3 in")
+      and e.message.contains("now costs $480.00")
   })
 }
