@@ -3,7 +3,11 @@ import server/scenarios
 import server/scenarios { TestClient }
 import ../share/orders { Binding }
 import ./account { joined, signed_in }
+import ./albums { binding_named, order_album, saving_album }
+import ./copies { placed_copy, saving_copy }
+import ./invitations { play_wedding }
 import ./main { play }
+import ./prices
 
 with scenarios
 
@@ -88,5 +92,58 @@ test "the typical list is added once, and a customer can only read it" with test
     tab = ann.open_tab("/prices")
     expect tab.texts(css("td strong")) == ["Heirloom", "Gallery", "Classic", "Keepsake", "Postcard"]
     expect not tab.is_visible("Add a size") and not tab.is_visible("Edit Classic")
+  })
+}
+
+// Each field of a size and a cover, and one edit that changes nothing.
+type Detail =
+  | size_name
+  | width
+  | height
+  | page_price
+  | copy_page_price
+  | cover_name
+  | color
+  | cover_price
+  | unchanged
+
+fn edit_detail(photographer: TestClient, binding: Binding, detail: Detail) {
+  var size = copy binding.size.item, cover = copy binding.cover.item
+  match detail {
+    :size_name => size.name = "Pocket"
+    :width => size.width = 5
+    :height => size.height = 5
+    :page_price => size.page_price = 13
+    :copy_page_price => size.copy_page_price = 5
+    :cover_name => cover.name = "Navy paper"
+    :color => cover.color = :wine
+    :cover_price => cover.price = 89
+    :unchanged => {}
+  }
+
+  _ = photographer.send(
+    Server.catalog.change_size(binding.size.id, Edit.of(binding.size.item, size))
+  )
+  _ = photographer.send(
+    Server.catalog.change_cover(binding.cover.id, Edit.of(binding.cover.item, cover))
+  )
+}
+
+test "an album or a copy is ordered just as its screen showed it, or else refused" {
+  play_wedding(party => {
+    (id, ann, cy) = (party.id, copy party.ann, party.relative("cy"))
+    order_album(ann, id, 40)
+    shown = binding_named(party.pat.send(Server.prices.list()), "Keepsake", "Navy velvet")
+    as_album = saving_album(ann, id, 40, size: "Keepsake", cover: "Navy velvet")
+    as_copy = saving_copy(cy, id, 900, cover: "Navy velvet")
+    detail = Detail.all[each(0..Detail.all.size)]
+    edit_detail(party.pat, shown, detail)
+
+    statuses = (cy.post_call(as_copy).status(), ann.post_call(as_album).status())
+    expect statuses == (if detail is :unchanged { (200, 200) } else { (400, 400) })
+    if detail is :unchanged {
+      expect placed_copy(cy, id).order.binding == shown
+      expect ann.send(Server.albums.show(id)).album?.binding == shown
+    }
   })
 }
