@@ -38,7 +38,7 @@ A photographer who is one of a wedding's couple is only the couple there.
 - An album has an even number of pages, from 10 to 200. Prices are in US dollars, and sizes in inches.
 - A relative may order up to 10 of one copy. Their limit covers the whole order, and a price that equals it is cleared.
 - A limit below today's price is refused. Accepting a new price raises the limit to just that price, and never lowers it.
-- A change or a cancel from a screen that's out of date is refused.
+- A change or a cancel from a screen that's out of date is refused. So is an order for a size or a cover that the studio has edited since the screen showed it.
 - If the couple withdraws the album, the copies wait for a new one, and nobody is asked anything.
 - The couple can say that they've finished. That tells the photographer, who doesn't have to wait for it. Any change to the album takes it back.
 - A relative is emailed once when their copy goes on hold, after the album has been left alone for ten minutes, and once when the wedding goes to print. If a hold has gone before its email could be sent, they're emailed when it comes back.

@@ -19,7 +19,8 @@ Owners give out roles on the People screen, and can demote or disable each other
 - A couple is two people at most, and a wedding that has an order isn't deleted.
 
 It shows these of today's functions, so a new mutation or query isn't covered:
-- Saving a copy stores the size, cover, number and limit that its buyer chose, and only if it's cleared. Their own cover, and their size while it fits, stay on offer whatever the price list says.
+- Saving an album stores the pages and title that the couple chose, and the size, cover and prices that their page says it showed.
+- Saving a copy does the same for its size, cover, prices, number and limit, and only if it's cleared. Their own cover, and their size while it fits, stay on offer whatever the price list says.
 - Accepting a price never lowers a limit, and raises it no further than the price that its buyer saw. It's refused unless that clears the copy.
 - A copy isn't changed or canceled from a screen that shows another size, cover, number or limit.
 - A copy costs less than a main album would in the same size and cover, at the same prices. It's cleared exactly when it fits the album's shape and is within its limit.

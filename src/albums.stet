@@ -1,14 +1,14 @@
 // The couple's main album.
 import calls { Edit, Seen }
 import server/backend { Now, User }
-import ../share/money { dollars }
 import ../share/orders
 import ../share/orders { Album, Binding, CoverTitle, Pages }
-import ../share/products { Money, PriceList }
+import ../share/products { PriceList }
 import ./access
 import ./access { Place }
 import ./account
 import ./notices
+import ./prices { check_as_shown }
 import ./state { Design, State, Version }
 import ./weddings { Heading }
 
@@ -54,16 +54,25 @@ export query show(user: User, db: State, id: Text) -> OurAlbum {
   }
 }
 
-// Orders the album, or changes it. `quoted` is the price that the page showed, which a change to
-// the price list may have made wrong.
+// Orders the album, or changes it.
+// allow(mass-assignment): what they saw is only compared.
 export mutation save(
   user: User,
   now: Now,
   edit db: State,
   id: Text,
-  quoted: Money,
+  shown: Binding?,
   choice: Edit<AlbumChoice?>,
 ) -> AlbumChoice? {
+  // What's saved is what they chose, in the size and cover that their screen showed.
+  claim if succeeds {
+    db.design(id).album is some(album)
+      and shown == album.binding
+      and result == AlbumChoice(album)
+      and (choice.over((old db).design(id).album.map(it => AlbumChoice(it))) catch _ { none })
+        == result
+  }
+
   place = access.couples_place(db, user, id)
   access.check_open(db, id)
   design = db.design(id)
@@ -73,12 +82,7 @@ export mutation save(
     else fail calls.invalid("That size or cover is no longer offered. Choose another.")
 
   album = Album { binding, pages: chosen.pages, title: chosen.title }
-  if album.price() != quoted {
-    fail calls.invalid(
-      "The prices have changed, and this album now costs {dollars(album.price())}."
-    )
-  }
-
+  check_as_shown(binding, shown, album.price())
   set_album(edit db, now, place, album)
   chosen
 }

@@ -26,7 +26,7 @@ pub fn saving_album(
 ) -> calls.ExportCall<AlbumChoice?> {
   ours = partner.send(Server.albums.show(id))
   album = Album { binding: binding_named(ours.prices, size, cover), pages, title: "Our day" }
-  Server.albums.save(id, album.price(), Edit.of(ours.choice, some(AlbumChoice(album))))
+  Server.albums.save(id, album.binding, Edit.of(ours.choice, some(AlbumChoice(album))))
 }
 
 pub fn order_album(

@@ -7,6 +7,7 @@ import ../share/orders { Album, Binding, CopyOrder, Limit, Quantity, Standing }
 import ../share/products { Money, PriceList }
 import ./access
 import ./access { OwnCopy }
+import ./prices { check_as_shown }
 import ./state { GuestKey, State }
 import ./weddings { Heading }
 
@@ -77,10 +78,12 @@ export query show(user: User, db: State, id: Text) -> MyCopy {
 
 // Orders a copy, or changes one. It needs no check of the page count that the relative saw, since
 // their limit is what they agree to.
+// allow(mass-assignment): what they saw is only compared.
 export mutation save(
   user: User,
   edit db: State,
   id: Text,
+  shown: Binding?,
   choice: Edit<CopyChoice?>,
 ) -> CopyChoice? {
   // What's saved is what they chose, in place of what was on their screen, and it's cleared.
@@ -92,6 +95,7 @@ export mutation save(
 
   claim if succeeds {
     db.copies.row((id, user.id)) is some(order)
+      and shown == order.binding
       and db.limit((id, user.id)) is some(limit)
       and order.standing(db.design(id).album, limit) is :cleared
   }
@@ -105,13 +109,13 @@ export mutation save(
     choice.over(own.map(it => CopyChoice(it))) else fail calls.invalid("Choose a size and a cover.")
 
   prices = offered(access.price_list(db, user), album, own?.order)
-  order = order_from(prices, album, chosen)
+  order = order_from(prices, album, shown, chosen)
   db.copies.put((id, user.id), order)
   db.set_limit((id, user.id), chosen.limit)
   chosen
 }
 
-fn order_from(prices: PriceList, album: Album, chosen: CopyChoice) -> CopyOrder {
+fn order_from(prices: PriceList, album: Album, shown: Binding?, chosen: CopyChoice) -> CopyOrder {
   if not prices.sizes.any(size => size.id == chosen.size_id) {
     shape = album.binding.size.item.shape()
     fail calls.invalid("The album is {shape.name}. Choose one of the sizes that are shown.")
@@ -121,6 +125,7 @@ fn order_from(prices: PriceList, album: Album, chosen: CopyChoice) -> CopyOrder 
     else fail calls.invalid("That cover is no longer offered. Choose another.")
   order = CopyOrder { binding, quantity: chosen.quantity }
   price = order.price(album.pages)
+  check_as_shown(binding, shown, price)
   if price > chosen.limit {
     fail calls.invalid(
       "At {album.pages} pages this costs {dollars(price)}, which is over that limit."

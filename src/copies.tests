@@ -20,7 +20,8 @@ pub fn saving_copy(
 ) -> calls.ExportCall<CopyChoice?> {
   mine = relative.send(Server.copies.show(id))
   order = CopyOrder { binding: binding_named(mine.prices, size, cover), quantity }
-  Server.copies.save(id, Edit.of(mine.placed?.choice, some(CopyChoice(OwnCopy { order, limit }))))
+  chosen = CopyChoice(OwnCopy { order, limit })
+  Server.copies.save(id, order.binding, Edit.of(mine.placed?.choice, some(chosen)))
 }
 
 pub fn order_copy(

@@ -2,7 +2,7 @@
 import test_tabs { css }
 import server/scenarios
 import server/scenarios { becomes_true }
-import ./albums { order_album }
+import ./albums { order_album, set_page_prices }
 import ./copies { order_copy, placed_copy }
 import ./invitations { play_wedding }
 
@@ -93,5 +93,22 @@ test "after a change of shape a relative chooses again, and later cancels" {
     tab.click("Cancel my copy")
     tab.click("Yes, cancel it")
     expect tab.is_visible("Order my copy") and tab.value("The most I'd pay ($)") == ""
+  })
+}
+
+test "a price that rises as the order is sent is shown, and a second press takes it" {
+  play_wedding(party => {
+    order_album(party.ann, party.id, 40)
+    tab = party.relative("cy").open_tab("/weddings/{party.id}/copy")
+    tab.type("The most I'd pay ($)", "900")
+    tab.set_network(:late_request(2s))
+    tab.click("Order my copy")
+    set_page_prices(party.pat, "Keepsake", 12, 6)
+    expect becomes_true(15s, () => tab.has_text(css("form"), "now costs $280.00"))
+
+    tab.set_network(:ok)
+    expect becomes_true(15s, () => tab.texts(css(".total dd")) == ["$280.00"])
+    tab.click("Order my copy")
+    expect tab.is_visible("Your copy is cleared to print, at $280.00.")
   })
 }

@@ -35,7 +35,7 @@ pub type Step =
   | remove(buyer: Buyer, comes_back: Bool)
   | price_size(format: Format, halves: Halves)
   | price_cover(cloth: Cloth, halves: Halves)
-  | rest  // for long enough that any emails are sent
+  | rest    // for long enough that any emails are sent
   | outage  // for as long, with the mail relay down until the next rest
   | review
   | send

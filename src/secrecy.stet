@@ -3,8 +3,7 @@
 import calls { Edit, Seen }
 import server/backend { Now, Staff, Tx, User }
 import server/private_rows
-import ../share/orders { Batch, Limit, PrintLine }
-import ../share/products { Money }
+import ../share/orders { Batch, Binding, Limit, PrintLine }
 import ./access
 import ./albums
 import ./albums { AlbumChoice }
@@ -96,7 +95,7 @@ pub fn changing_the_album_hides_limits(
   user: User,
   now: Now,
   id: Text,
-  quoted: Money,
+  shown: Binding?,
   choice: Edit<AlbumChoice?>,
   secret: Secret,
 ) -> ProofOnly<Bool> fails nothing {
@@ -110,8 +109,8 @@ pub fn changing_the_album_hides_limits(
   prove other.print_orders.row(id)?.sent_at == db.print_orders.row(id)?.sent_at
 
   // allow(lost-edit): so is this one.
-  first = outcome(() => albums.save(user, now, edit one, id, quoted, choice))
-  second = outcome(() => albums.save(user, now, edit other, id, quoted, choice))
+  first = outcome(() => albums.save(user, now, edit one, id, shown, choice))
+  second = outcome(() => albums.save(user, now, edit other, id, shown, choice))
   prove identical(first, second)
   prove identical(one.design(id), other.design(id))
   first_screen = outcome(() => albums.show(user, one, id))

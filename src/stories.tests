@@ -2,9 +2,9 @@
 import calls { Edit, Seen }
 import server/scenarios
 import server/scenarios { Checkpoint, TestClient, checkpoint, set_peer, wait }
-import ../share/orders { Pages, Quantity }
+import ../share/orders { Binding, Pages, Quantity }
 import ../share/products { AlbumSize, Cover, Money, Price, PriceList }
-import ./albums { AlbumChoice, withdraw_album }
+import ./albums { AlbumChoice, binding_named, withdraw_album }
 import ./catalog
 import ./copies { CopyChoice }
 import ./guest_list
@@ -155,7 +155,7 @@ fn Story.set_album(edit self, format: Format, cloth: Cloth, pages: Int) {
   }
 
   was = @party.ann.send(Server.albums.show(@party.id)).choice
-  saving = Server.albums.save(@party.id, Money.units(album.cents()), Edit.of(was, some(chosen)))
+  saving = Server.albums.save(@party.id, @binding_of(album.choice), Edit.of(was, some(chosen)))
   expect is_accepted(() => _ = @party.ann.send(saving))
     == (choice is not none and @model.set_album(album))
 }
@@ -173,8 +173,9 @@ fn Story.order(
   order = ModelOrder { choice: choice else at_first(format, cloth), books }
   placed = ModelCopy { order, limit: order.cents(covered * 2) }
   change = Edit.of(own.map(it => @choice_of(it)), some(@choice_of(placed)))
-  expect is_accepted(() => _ = @buyers[buyer].send(Server.copies.save(@party.id, change)))
-    == (choice is not none and @model.order(buyer, placed))
+  expect is_accepted(
+    () => _ = @buyers[buyer].send(Server.copies.save(@party.id, @binding_of(order.choice), change))
+  ) == (choice is not none and @model.order(buyer, placed))
 }
 
 // What someone would send whose screen still had a size or a cover that has been dropped.
@@ -217,12 +218,7 @@ fn Story.price_size(edit self, format: Format, halves: Halves) {
     return @party.pat.send(Server.catalog.remove_size(Seen.of(size)))
   }
 
-  changed = AlbumSize {
-    ..size.item,
-    page_price: scaled(format.main_cents, halves),
-    copy_page_price: scaled(format.copy_cents, halves),
-  }
-
+  changed = repriced(size.item, format, halves)
   _ = @party.pat.send(Server.catalog.change_size(size.id, Edit.of(size.item, changed)))
 }
 
@@ -238,9 +234,15 @@ fn Story.price_cover(edit self, cloth: Cloth, halves: Halves) {
   _ = @party.pat.send(Server.catalog.change_cover(cover.id, Edit.of(cover.item, changed)))
 }
 
-fn scaled(cents: Int, halves: Halves) -> Price {
-  Price.of(Money.units(cents * halves / 2)) else never
+fn repriced(size: AlbumSize, format: Format, halves: Int) -> AlbumSize {
+  AlbumSize {
+    ..size,
+    page_price: scaled(format.main_cents, halves),
+    copy_page_price: scaled(format.copy_cents, halves),
+  }
 }
+
+fn scaled(cents: Int, halves: Int) -> Price { Price.of(Money.units(cents * halves / 2)) else never }
 
 fn Story.size_id(self, format: Format) -> Text {
   (@first_list.sizes.first_where(it => it.item.name == format.title) else never).id
@@ -248,6 +250,15 @@ fn Story.size_id(self, format: Format) -> Text {
 
 fn Story.cover_id(self, cloth: Cloth) -> Text {
   (@first_list.covers.first_where(it => it.item.name == cloth.title) else never).id
+}
+
+// The size and the cover as a screen would show them, if the model is right about their prices.
+fn Story.binding_of(self, choice: Choice) -> Binding {
+  Choice { format, format_halves, cloth, cloth_halves } = choice
+  var binding = binding_named(@first_list, format.title, cloth.title)
+  binding.size.item = repriced(binding.size.item, format, format_halves)
+  binding.cover.item.price = scaled(cloth.cents, cloth_halves)
+  binding
 }
 
 fn Story.choice_of(self, placed: ModelCopy) -> CopyChoice {

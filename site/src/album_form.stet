@@ -25,14 +25,13 @@ pub view AlbumForm(ours: OurAlbum) {
 
   live binding = Binding.from(ours.prices, @draft.size_id.text(), @draft.cover_id.text())
   live pages = @draft.pages.value()
-  live price = if @pages is some(count) { @binding?.main_price(count) } else { none }
 
   <form
     class="order"
     edits={edit @draft}
     key={ours.heading.id}
     on.submit={
-      await Server.albums.save(ours.heading.id, @price else 0, form)
+      await Server.albums.save(ours.heading.id, @binding, form)
       toasts.show("Your album has been saved.", kind: :success)
     }
   >

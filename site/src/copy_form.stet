@@ -28,7 +28,7 @@ pub view CopyForm(mine: MyCopy, album: Album) {
     edits={edit @draft}
     key={mine.heading.id}
     on.submit={
-      await Server.copies.save(mine.heading.id, form)
+      await Server.copies.save(mine.heading.id, @binding, form)
       toasts.show("Your copy has been saved.", kind: :success)
     }
   >
