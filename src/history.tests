@@ -38,3 +38,12 @@ test "only the last ten changes are shown, and the oldest of them still says wha
     expect entries[9].text == "Added 2 pages, making 44."
   })
 }
+
+test "a change that's too old to be shown isn't kept" with scenarios {
+  play_wedding(party => {
+    for leaves in 20..50 { order_album(party.ann, party.id, leaves * 2) }
+
+    // The tenth change is described by comparing it with the one before.
+    expect scenarios.stored_rows("versions").size == 11
+  })
+}
