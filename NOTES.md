@@ -44,6 +44,6 @@ A photographer who is one of a wedding's couple is only the couple there.
 - A relative is emailed once when their copy goes on hold, after the album has been left alone for ten minutes, and once when the wedding goes to print. If a hold has gone before its email could be sent, they're emailed when it comes back.
 - If the relay is down or refuses one of those emails, it's tried again at least every ten minutes, for as long as it's still true.
 - People join a wedding by its couple's link or its family link. Photographers can't, and they can replace either link.
-- Everyone in a wedding can read the album's last ten changes.
+- Everyone in a wedding can read the album's last ten changes. Older ones aren't kept.
 - Disabling an account leaves its orders as they are.
 - Removing a relative from a wedding cancels their copy. A wedding can be deleted only while it has no orders.

@@ -7,6 +7,7 @@ import ../share/products { PriceList }
 import ./access
 import ./access { Place }
 import ./account
+import ./history
 import ./notices
 import ./prices { check_as_shown }
 import ./state { Design, State, Version }
@@ -117,6 +118,6 @@ fn set_album(edit db: State, now: Moment, place: Place, album: Album?) {
   if album == design.album { return }
   revision = design.revision + 1
   db.designs.put(place.id, Design { album, revision })
-  db.versions.insert((place.id, revision), Version { at: now, album })
+  history.record(edit db, place.id, revision, Version { at: now, album })
   db.notices_due.put(place.id, now + notices.quiet_time)
 }

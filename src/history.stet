@@ -2,11 +2,19 @@
 import server/backend { User }
 import ../share/orders { Album }
 import ./access
-import ./state { State }
+import ./state { State, Version }
 
 pub data Entry { key revision: Int, at: Moment, text: Text }
 
 const most_entries = 10
+
+// Keeps those that can be shown, and one more, which the oldest of them is compared with.
+pub fn record(edit db: State, id: Str, revision: Int, version: Version) {
+  db.versions.insert((id, revision), version)
+  for key in db.versions.all().under(id).before((id, revision - most_entries)).keys() {
+    db.versions.remove(key)
+  }
+}
 
 // The newest comes first.
 export query recent(user: User, db: State, id: Text) -> List<Entry> {

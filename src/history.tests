@@ -2,7 +2,7 @@ import test_tabs { css }
 import server/scenarios
 import ./account { joined }
 import ./albums { order_album, withdraw_album }
-import ./invitations { play_wedding }
+import ./invitations { party_of, play_wedding }
 
 test "everyone in a wedding can read how its album changed, and nobody else can"
     with scenarios, test_tabs {
@@ -45,5 +45,14 @@ test "a change that's too old to be shown isn't kept" with scenarios {
 
     // The tenth change is described by comparing it with the one before.
     expect scenarios.stored_rows("versions").size == 11
+  })
+}
+
+test "one wedding's changes don't push out another's" with scenarios {
+  play_wedding(first => {
+    (busy, last) = (party_of(first.pat, first.ann), party_of(first.pat, first.ann))
+    for quiet in [copy first, copy last] { order_album(quiet.ann, quiet.id, 40) }
+    for leaves in 20..35 { order_album(busy.ann, busy.id, leaves * 2) }
+    expect [first.id, last.id].all(id => first.ann.send(Server.history.recent(id)).size == 1)
   })
 }
