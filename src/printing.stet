@@ -50,6 +50,15 @@ fn line_for(id: Str, buyer: Str, binding: Binding, quantity: Int, price: Money) 
 }
 
 fn printed_lines(db: State, batch: Batch) -> List<SheetLine> {
+  // The lab prints from these lines, so they have every book in the batch, and no other.
+  claim result.size == 1 + batch.copies.size
+  claim result[0].quantity == 1 and result[0].price == batch.album.price()
+  claim every i, line in batch.copies {
+    result[i + 1].id == line.buyer_id
+      and result[i + 1].quantity == line.order.quantity
+      and result[i + 1].price == line.price
+  }
+
   var lines: List<SheetLine> = [
     line_for("main", "Main album", batch.album.binding, 1, batch.album.price()),
   ]
@@ -104,6 +113,9 @@ fn unsent_batch(db: State, job: Job) -> Batch {
 
 // allow(mass-assignment): what they saw is only compared.
 export mutation review(staff: Staff, edit db: State, id: Text, seen: Seen<Batch>) {
+  // A review is of the order on the photographer's screen, and not of a newer one.
+  claim if succeeds { db.reviews.row(id) == seen.value }
+
   batch = unsent_batch(db, access.job(db, staff, id))
   seen.check_unchanged(
     batch,
@@ -114,6 +126,9 @@ export mutation review(staff: Staff, edit db: State, id: Text, seen: Seen<Batch>
 
 // allow(mass-assignment): what they saw is only compared.
 export mutation send(staff: Staff, edit db: State, edit tx: Tx, id: Text, seen: Seen<Batch>) {
+  // What's sent is the order on the photographer's screen.
+  claim if succeeds { db.print_orders.row(id)?.batch == seen.value }
+
   batch = unsent_batch(db, access.job(db, staff, id))
   match review_of(db.reviews.get(id), batch) {
     :missing => fail calls.invalid("Review this order before you send it.")
