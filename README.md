@@ -25,10 +25,10 @@ It shows these of today's functions, so a new mutation or query isn't covered:
 - A copy isn't changed or canceled from a screen that shows another size, cover, number or limit.
 - A copy costs less than a main album would in the same size and cover, at the same prices. It's cleared exactly when it fits the album's shape and is within its limit.
 - Fewer pages, a new cover or title, or another size of the same shape never puts a copy on hold.
-- When the server looks at a copy, it queues an email about a hold just if the copy is held and its buyer isn't marked as asked, and it drops that mark if the copy isn't held. That email is only written if the copy is still held.
+- When the server looks at a copy, it queues an email about a hold just if the copy is held and its buyer isn't marked as asked, and that email is only written if the copy is still held. Until the wedding is printed, it also drops that mark if the copy isn't held.
 - A review or a send stores just the order that the photographer's page says it showed.
 - The lines that are made for the lab from an order have its main album and each of its copies once, with their numbers and prices.
-- Only the couple can open their album's screen, and only a relative a copy's. Nobody joins without one of the wedding's links, or becomes the couple by the family's. A photographer isn't given their own wedding to work on.
+- Only the couple can open their album's screen, and only a relative a copy's. Nobody joins without one of the wedding's links, or becomes the couple by the family's. A photographer isn't given a wedding to work on if their account is one of its couple.
 
 It shows these about limits, by making each call twice with one buyer's secret changed (src/secrecy.stet). Refusals are compared too, but timing and panics aren't.
 - Someone else's limit, whether they've been asked, and which copies were reviewed or printed make no difference to the couple's screen, a relative's copy or the first screen's albums. Nor do they change the answer that the couple gets when they save their album.
@@ -42,8 +42,9 @@ The proofs trust Stet's store and sign-in, and say nothing of rows that another 
 
 ## What's only tested
 - That no other call gives a limit away. Scenes are played with two different limits, and every reply is compared: for the couple, another relative and a visitor, and apart from them for a photographer. Another scene looks for a limit in the log and the emails. Timing isn't covered.
-- That a good request is accepted, that a newly chosen size or cover gets the right price, and that the sheet for the lab is made from the print order, and names the right sizes and covers. Generated stories are compared with a plain model (src/model.tests). They change the price list and the album, order, accept, cancel, remove relatives, print, and count the emails.
+- That a good request is accepted, that a newly chosen size or cover gets the right price, and that the sheet for the lab is made from the print order, and names the right sizes and covers. Generated stories are compared with a plain model (src/model.tests). They change the price list and the album, order, accept, cancel, remove relatives, print, take the mail relay down, and count the emails.
 - When emails are sent, what they say and whom they reach, also across a restart, or while the relay is down or refuses them. One can arrive twice if the server stops just as the relay takes it.
+- That customers can't make the app's tables grow by repeating their changes.
 - Who may read a wedding's history and the studio's screens, replacing links, accounts, people acting at the same moment, and all that the page shows.
 
 Run the tests with `stet test`, and add `--scripts` to open the built server in Chromium too.
