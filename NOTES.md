@@ -1,44 +1,40 @@
 # Notes
 
 ## Open questions
-The first four can each hurt a customer, so they need the owner's answer before a release.
 - **Should a price cut reach copies?** Here an order keeps its prices, so a copy can cost more than the album. If a relative orders one for $220, the studio cuts that size's prices and the couple then chooses it, their album can be $200. The relative isn't told, and is still shown a saving. A new copy in the couple's size also costs what it did when they chose it, even if the price list now shows less. The alternative is to charge the lower of the two prices, which would never put a copy on hold.
-- **Is a photographer trusted not to hunt for limits?** The brief only hides them from the couple, and here nobody but the buyer is shown one. But a photographer sees holds, and has the couple's link. One who follows it under a second account can change the album, and find a limit to within two pages' price in seven tries. So can a couple, if one of them works at the studio and hasn't joined under that account. The alternative is to show holds only once the couple has finished, and to name who made each change.
 - **Should a send wait until everyone on hold has been asked?** Here it doesn't. The photographer is told how many are left out, but not whether they know. If the couple adds pages and the order is sent within ten minutes, a relative's first email says that their copy wasn't printed. The alternative is to refuse the send, or warn, until they've had time to answer.
 - **Should someone who is already on hold be emailed again?** Here they aren't, if the price rises further, if the reason changes between price and shape, or if the hold goes and comes back before the album has been left alone for ten minutes. So someone who looked in between, and saw that they were cleared, can be left out with no further warning. The alternative is an email for each new reason or return.
-- **How should the studio tell two buyers apart?** The order sheet and the guest list show only the names that people chose, and two can be the same. The alternative is to show photographers their email addresses there.
-- **May the couple see that a copy is on hold?** Here they can't. They set the page count, so they could find a limit by trying counts until the hold appeared.
-- **How much cheaper is a copy?** Each size has a lower price per page for copies, and a cover costs the same for both. A relative who picks a larger size or a dearer cover than the couple's can still pay more than they do.
-- **Can a copy be ordered after printing?** Here it can't, since it would go without its main album.
-- **Who takes payment, and who tells the lab?** The app does neither. Sending to print closes the order, and gives the photographer a sheet for their lab.
 
 ## Rules that always hold
 ### Printing
 1. A copy never goes to print without its main album.
 2. A copy never goes to print above its buyer's limit, or in a shape that the design doesn't fit.
 3. A print order is refused if the page count changed after the photographer reviewed it, even if it was changed back. So is one whose album or cleared copies changed in any other way.
-4. A wedding goes to print once, with every copy that's cleared. After that, nobody can change its orders.
+4. A wedding goes to print once, with every copy that's cleared. After that, nobody can change its orders, or order another copy.
 
 ### Copies
 5. A copy costs less than a main album of the same size, cover and page count would at the copy's own prices.
 6. Every copy is priced at the album's page count of the moment. One that's over its limit is on hold, and it clears by itself if the price comes back down.
 7. A relative is asked again only when the price passes their limit, or the album changes to a shape that their copy doesn't have.
 8. Only its buyer can order or change a copy, or set its limit.
-9. The couple can't see a relative's limit, or work it out from anything that the app shows them. Nor can another relative. A photographer is shown only whether the copy is cleared.
+9. The couple can't see a relative's limit, or work it out from anything that the app shows them. Nor can another relative. A photographer is shown only whether the copy is cleared, and is trusted not to hunt for its limit.
+10. The couple sees no hold, since they could find a limit by trying page counts until one appeared.
 
 ### Who may see and do what
 | Who | Sees | Does |
 |-|-|-|
 | An owner (admin) | What a photographer sees | What a photographer does, and gives out roles |
-| A photographer (staff) | Every wedding, with each copy's price and whether it's cleared, but no limit | Keeps the price list, adds weddings, removes people from them, reviews and sends to print |
+| A photographer (staff) | Every wedding, with each person's email address, and each copy's price and whether it's cleared, but no limit | Keeps the price list, adds weddings, removes people from them, reviews and sends to print |
 | The couple (two accounts at most) | Their album and its price, and the names of those who have asked for a copy | Order, change or withdraw the main album, and share the family link |
 | A relative | The album's design, and their own copy and limit | Orders, changes or cancels their own copy |
 | Anyone else who is signed in | The price list | Follows a link that they've been sent |
 
-A photographer whose account is one of a wedding's couple is only the couple there.
+A photographer whose account is one of a wedding's couple is only the couple there. The couple and relatives see nobody's email address.
 
 ## Other rules
 - An order keeps the prices of its size and cover from when they were chosen, even if the price list changes or drops them, and also when it's saved again. A size that the studio has given another shape counts as a new one for a copy that no longer fits. Relatives are offered the couple's size and cover at the prices that were listed when the couple chose them.
+- Each size has a lower price per page for copies, and a cover is listed at one price for both. A copy in a larger size or a dearer cover may cost more than the album.
+- The app takes no payment, and doesn't contact the lab. Sending to print closes the order, and gives the photographer a sheet for their lab.
 - An album has an even number of pages, from 10 to 200. Prices are in US dollars, and sizes in inches.
 - A relative may order up to 10 of one copy. Their limit covers the whole order, and a price that equals it is cleared.
 - A limit below today's price is refused. Accepting a new price raises the limit to just that price, and never lowers it. It's refused if the copy no longer fits the album's shape.

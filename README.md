@@ -9,6 +9,8 @@ Open http://127.0.0.1:8081 and sign in with those. Set your prices, add a weddin
 
 Owners give out roles on the People screen, and can demote or disable each other. Photographers can invite and disable customers.
 
+Photographers are trusted not to hunt for limits. They're never shown one, but they see holds and have the couple's link. So one who followed it under a second account could narrow a limit down by trying page counts.
+
 ## What's proved
 `stet prove` shows these for every mutation and job, and the server also checks them as it saves (`State.rules`):
 - A print order has the couple's main album as it stands. Each copy in it is what its buyer ordered, fits the album's shape, and costs no more than their limit.
