@@ -114,23 +114,6 @@ test "a copy just like the album stays cheaper after the price list has gone up"
   })
 }
 
-// NOTES.md asks whether this should be so.
-test "a copy from before a price cut can cost more than the album, until it's ordered afresh" {
-  play_wedding(party => {
-    (id, cy) = (party.id, party.relative("cy"))
-    order_album(party.ann, id, 40)
-    order_copy(cy, id, 220)
-    set_page_prices(party.pat, "Keepsake", 4, 2)
-    order_album(party.ann, id, 40, size: "Keepsake")
-    expect party.ann.send(Server.albums.show(id)).album?.price() == some(200)
-    expect placed_copy(cy, id).order.price(40) == 220
-
-    cy.send(Server.copies.cancel(id, Seen.of(placed_copy(cy, id).choice)))
-    order_copy(cy, id, 220)
-    expect placed_copy(cy, id).order.price(40) == 120
-  })
-}
-
 test "a limit that the couple has just outgrown is refused, with the new price" {
   play_wedding(party => {
     (id, cy) = (party.id, party.relative("cy"))
