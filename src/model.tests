@@ -90,15 +90,21 @@ pub fn Model.cleared(self) -> List<ModelOrder?> {
   })
 }
 
-// Prices come from the first of `earlier` that has that size or cover, or else from the list. This
-// returns none if neither has it.
-pub fn Model.choose(self, format: Format, cloth: Cloth, earlier: [Choice?]) -> Choice? {
-  kept = earlier.filter_map(it => it)
-  format_halves =
-    kept.first_where(it => it.format == format)?.format_halves else @formats[Int(format)]
-  cloth_halves = kept.first_where(it => it.cloth == cloth)?.cloth_halves else @cloths[Int(cloth)]
-  if format_halves == 0 or cloth_halves == 0 { return none }
-  Choice { format, format_halves, cloth, cloth_halves }
+// Whoever keeps a size or a cover from `own` keeps its price. Otherwise it's the lower of the list's
+// and, if they have it, the couple's. This returns none if it isn't to be had.
+pub fn Model.choose(self, format: Format, cloth: Cloth, own: Choice?) -> Choice? {
+  couples = @album?.choice
+  var sizes: List<Int> = [@formats[Int(format)]], covers: List<Int> = [@cloths[Int(cloth)]]
+  if couples is some(it) and it.format == format { sizes.push(it.format_halves) }
+  if couples is some(it) and it.cloth == cloth { covers.push(it.cloth_halves) }
+  if own is some(it) and it.format == format { sizes = [it.format_halves] }
+  if own is some(it) and it.cloth == cloth { covers = [it.cloth_halves] }
+  Choice {
+    format,
+    format_halves: try sizes.filter(halves => halves > 0).min(),
+    cloth,
+    cloth_halves: try covers.filter(halves => halves > 0).min(),
+  }
 }
 
 // Each of the following returns whether it's allowed, and changes nothing if it isn't.
@@ -109,6 +115,18 @@ pub fn Model.set_album(edit self, album: ModelAlbum?) -> Bool {
   @album = album
   @reviewed = none
   @is_mail_due = true
+  couples = album?.choice else return true
+  for edit relative in @relatives {
+    if edit relative.placed is some(placed) {
+      edit own = placed.order.choice
+      if own.format == couples.format {
+        own.format_halves = min(own.format_halves, couples.format_halves)
+      }
+
+      if own.cloth == couples.cloth { own.cloth_halves = min(own.cloth_halves, couples.cloth_halves) }
+    }
+  }
+
   true
 }
 

@@ -196,6 +196,12 @@ pub State is saved_state.Stored {
     )
     proved require kept_prices
 
+    kept_cheaper = tx.keeps_rule(
+      "a copy pays no more for the album's size or cover, and with both it costs less",
+      state_rules.copies_cost_less(before, after),
+    )
+    proved require kept_cheaper
+
     kept_reviews = tx.keeps_rule(
       "a review is a photographer's, and is of the album as it stands",
       state_rules.reviews_are_of_the_album(before, after, tx),

@@ -107,10 +107,14 @@ test "an order keeps the prices of its size and cover, unless another is chosen"
   is_another = each(false, true)
   if each("size", "cover") == "size" {
     binding.size.item = AlbumSize { ..binding.size.item, copy_page_price: 9 }
-    if is_another { binding.size.id = "another" }
+    if is_another {
+      (binding.size.id, binding.size.item.name) = ("another", "Another")
+    }
   } else {
     binding.cover.item.price = 41
-    if is_another { binding.cover.id = "another" }
+    if is_another {
+      (binding.cover.id, binding.cover.item.name) = ("another", "Another")
+    }
   }
 
   (before, order) = (with_copy(800), CopyOrder { ..sample_order(), binding })
@@ -118,6 +122,32 @@ test "an order keeps the prices of its size and cover, unless another is chosen"
   expect is_allowed_from(before, "ann", current => current.designs.put("w", design)) == is_another
   expect is_allowed_from(before, "cy", current => current.copies.put(("w", "cy"), order))
     == is_another
+}
+
+test "a copy can't come to pay more for the album's size or cover, by a change to either" {
+  var cheaper = sample_binding()
+  (cheaper.size.id, cheaper.cover.id) = ("another", "another")
+  is_same = each(true, false)
+  if each("size", "cover") == "size" {
+    width: products.Inches = if is_same { 10 } else { 12 }
+    cheaper.size.item = AlbumSize { ..cheaper.size.item, width, copy_page_price: 8.24 }
+  } else {
+    cheaper.cover.item.price = 39.99
+    if not is_same { cheaper.cover.item.color = :sage }
+  }
+
+  design = Design { album: Album { ..sample_album(40), binding: cheaper }, revision: 2 }
+  by_couple = rule_broken(with_copy(800), "ann", current => current.designs.put("w", design))
+  expect if is_same { by_couple.contains("pays no more") } else { by_couple == "" }
+
+  var before = with_album()
+  before.designs.put("w", design)
+  by_buyer = rule_broken(before, "cy", current => {
+    current.copies.put(("w", "cy"), sample_order())
+    current.set_limit(("w", "cy"), 800)
+  })
+
+  expect by_buyer == by_couple
 }
 
 fn sample_batch(pages: Pages = 40, price: products.Money = 740) -> Batch {

@@ -2,7 +2,7 @@
 // change, and returns whether that change follows the rule.
 import server/private_rows
 import server/saved_state { Tx }
-import ../share/orders { Album, Batch, PrintLine }
+import ../share/orders { Album, Batch, Binding, PrintLine }
 import ../share/products { Listed }
 import ./roles { Role }
 import ./state { Design, GuestKey, State }
@@ -118,6 +118,33 @@ pub fn orders_keep_their_prices(before: State, after: State) -> Bool {
 
 fn is_kept<T: Equal>(was: Listed<T>, now: Listed<T>) -> Bool {
   was.id != now.id or was.item == now.item
+}
+
+// It's tested from both sides, since a copy can come to match the album by a change to either.
+pub fn copies_cost_less(before: State, after: State) -> Bool {
+  albums = after.designs.all_changes(before.designs, (id, old_design, new_design) => {
+    old_design?.album == new_design?.album
+      or after.copies.keys_in(:under(id)).all(key => costs_less(after, key))
+  })
+
+  albums and after.copies.all_changes(before.copies, (key, _, _) => costs_less(after, key))
+}
+
+fn costs_less(db: State, key: GuestKey) -> Bool {
+  order = db.copies.get(key) else return true
+  album = db.design(key.0).album else return true
+  is_fairly_priced(order.binding, album)
+}
+
+// This doesn't use the code that lowers a price, so that a mistake there can't hide itself.
+pub fn is_fairly_priced(own: Binding, album: Album) -> Bool {
+  (size, theirs) = (own.size.item, album.binding.size.item)
+  (cover, their_cover) = (own.cover.item, album.binding.cover.item)
+  has_size = size.name == theirs.name and size.width == theirs.width and size.height == theirs.height
+  has_cover = cover.name == their_cover.name and cover.color == their_cover.color
+  if has_size and size.copy_page_price > theirs.copy_page_price { return false }
+  if has_cover and cover.price > their_cover.price { return false }
+  not (has_size and has_cover) or own.copy_price(album.pages) < album.price()
 }
 
 // ## Printing

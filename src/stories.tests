@@ -73,6 +73,25 @@ test "each hold is told once, however holds and outages follow each other" (roun
   play_story(steps)
 }
 
+// It's also rare there for someone to choose a size or a cover just after its price has changed.
+// Here they always do. With no buyer, it's the couple who chooses.
+data Sale { is_small: Bool, cloth: Cloth, size_halves: Halves, cover_halves: Halves, buyer: Buyer? }
+
+test "each price cut reaches just the copies that it should" (sales: [Sale; 6]) with scenarios {
+  set_time_limit(5m)
+  var steps = List<Step>()
+  for Sale { is_small, cloth, size_halves, cover_halves, buyer } in sales {
+    format = if is_small { Format.keepsake } else { Format.classic }
+    steps += [:price_size(format, size_halves), :price_cover(cloth, cover_halves)]
+    steps.push(match buyer {
+      some(relative) => :order(relative, format, cloth, 1, 21)
+      none => :set_album(format, cloth)
+    })
+  }
+
+  play_story(steps)
+}
+
 fn play_story(steps: [Step]) {
   play_wedding(party => {
     buyers = names.map(name => party.relative(name))
@@ -145,7 +164,7 @@ fn is_accepted(attempt: fn() fails calls.CallError) -> Bool {
 }
 
 fn Story.set_album(edit self, format: Format, cloth: Cloth, pages: Int) {
-  choice = @model.choose(format, cloth, [@model.album?.choice])
+  choice = @model.choose(format, cloth, @model.album?.choice)
   album = ModelAlbum { choice: choice else at_first(format, cloth), pages }
   chosen = AlbumChoice {
     size_id: @size_id(format),
@@ -169,7 +188,7 @@ fn Story.order(
   covered: Leaves,
 ) {
   own = copy @model.relatives[buyer].placed
-  choice = @model.choose(format, cloth, [own?.order.choice, @model.album?.choice])
+  choice = @model.choose(format, cloth, own?.order.choice)
   order = ModelOrder { choice: choice else at_first(format, cloth), books }
   placed = ModelCopy { order, limit: order.cents(covered * 2) }
   change = Edit.of(own.map(it => @choice_of(it)), some(@choice_of(placed)))
