@@ -1,7 +1,6 @@
 # Notes
 
 ## Open questions
-- **Should a price cut reach copies?** Here an order keeps its prices, so a copy can cost more than the album. If a relative orders one for $220, the studio cuts that size's prices and the couple then chooses it, their album can be $200. The relative isn't told, and is still shown a saving. A new copy in the couple's size also costs what it did when they chose it, even if the price list now shows less. The alternative is to charge the lower of the two prices, which would never put a copy on hold.
 - **Should a send wait until everyone on hold has been asked?** Here it doesn't. The photographer is told how many are left out, but not whether they know. If the couple adds pages and the order is sent within ten minutes, a relative's first email says that their copy wasn't printed. The alternative is to refuse the send, or warn, until they've had time to answer.
 - **Should someone who is already on hold be emailed again?** Here they aren't, if the price rises further, if the reason changes between price and shape, or if the hold goes and comes back before the album has been left alone for ten minutes. So someone who looked in between, and saw that they were cleared, can be left out with no further warning. The alternative is an email for each new reason or return.
 
@@ -13,10 +12,10 @@
 4. A wedding goes to print once, with every copy that's cleared. After that, nobody can change its orders, or order another copy.
 
 ### Copies
-5. A copy costs less than a main album of the same size, cover and page count would at the copy's own prices.
+5. A copy in the album's size and cover costs less, book for book, than the couple pays for the album. While it has the album's size, it pays no more a page than copies were listed at when the couple chose that size. While it has the album's cover, it pays no more for that than they do.
 6. Every copy is priced at the album's page count of the moment. One that's over its limit is on hold, and it clears by itself if the price comes back down.
 7. A relative is asked again only when the price passes their limit, or the album changes to a shape that their copy doesn't have.
-8. Only its buyer can order or change a copy, or set its limit.
+8. Only its buyer can order or change a copy, or set its limit. Rule 5 may lower its prices, and changes nothing else.
 9. The couple can't see a relative's limit, or work it out from anything that the app shows them. Nor can another relative. A photographer is shown only whether the copy is cleared, and is trusted not to hunt for its limit.
 10. The couple sees no hold, since they could find a limit by trying page counts until one appeared.
 
@@ -32,7 +31,10 @@
 A photographer whose account is one of a wedding's couple is only the couple there. The couple and relatives see nobody's email address.
 
 ## Other rules
-- An order keeps the prices of its size and cover from when they were chosen, even if the price list changes or drops them, and also when it's saved again. A size that the studio has given another shape counts as a new one for a copy that no longer fits. Relatives are offered the couple's size and cover at the prices that were listed when the couple chose them.
+- An order keeps the prices of its size and cover from when they were chosen, even if the price list changes or drops them, and also when it's saved again. A size that the studio has given another shape counts as a new one for a copy that no longer fits.
+- The exception is a copy's price that rule 5 lowers. It stays lowered, whatever the couple does next, and nobody is emailed about it. Editing the price list changes no order by itself.
+- A relative who newly picks the couple's size or cover pays the lower of today's price and the one that it had when the couple chose it. If it's listed twice, today's is the lower of those.
+- Two sizes are the same if their names and inches are, and two covers if their names and colors are. Names have to match letter for letter.
 - Each size has a lower price per page for copies, and a cover is listed at one price for both. A copy in a larger size or a dearer cover may cost more than the album.
 - The app takes no payment, and doesn't contact the lab. Sending to print closes the order, and gives the photographer a sheet for their lab.
 - An album has an even number of pages, from 10 to 200. Prices are in US dollars, and sizes in inches.

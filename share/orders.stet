@@ -50,13 +50,31 @@ pub fn honoring(prices: PriceList, kept: Binding?) -> PriceList {
   }
 }
 
-fn with_entry<T: Copy + Owned>(take entries: List<Listed<T>>, entry: Listed<T>) -> List<Listed<T>> {
+// Puts `entry` in place of the one with its id, or else at the end.
+pub fn with_entry<T: Copy + Owned>(
+  take entries: List<Listed<T>>,
+  entry: Listed<T>,
+) -> List<Listed<T>> {
   match entries.find_where(other => other.id == entry.id) {
     some(at) => entries[at] = entry
     none => entries.push(entry)
   }
 
   entries
+}
+
+// The price list as it is for a relative. The couple's size and cover are always on it, each at the
+// lower of today's price and the one that it had when they chose it.
+pub fn for_copies(list: PriceList, couples: Binding) -> PriceList {
+  var size = copy couples.size.item, cover = copy couples.cover.item
+  for listed in list.sizes { size = size.lowered_to(listed.item) }
+  for listed in list.covers { cover = cover.lowered_to(listed.item) }
+
+  prices = honoring(list, couples)
+  PriceList {
+    sizes: prices.sizes.map(it => Listed { id: it.id, item: it.item.lowered_to(size) }),
+    covers: prices.covers.map(it => Listed { id: it.id, item: it.item.lowered_to(cover) }),
+  }
 }
 
 pub fn Binding.main_price(self, pages: Pages) -> Money {
@@ -79,6 +97,23 @@ pub fn CopyOrder.price(self, pages: Pages) -> Money {
   claim result.units == @binding.copy_price(pages).units * @quantity
 
   @binding.copy_price(pages) * @quantity
+}
+
+// The same order, paying no more than the album's prices for a size or a cover that they share.
+pub fn CopyOrder.lowered_to(self, album: Album) -> CopyOrder {
+  // This is done without asking the buyer, so it's the same books, and never costs more.
+  claim result.quantity == @quantity
+    and result.binding.size.item.is_same_as(@binding.size.item)
+    and result.binding.cover.item.is_same_as(@binding.cover.item)
+  claim every pages: Pages { result.price(pages) <= @price(pages) }
+
+  Binding { size, cover } = @binding
+  binding = Binding {
+    size: Listed { id: size.id, item: size.item.lowered_to(album.binding.size.item) },
+    cover: Listed { id: cover.id, item: cover.item.lowered_to(album.binding.cover.item) },
+  }
+
+  CopyOrder { binding, quantity: @quantity }
 }
 
 pub fn CopyOrder.fits(self, album: Album) -> Bool {

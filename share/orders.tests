@@ -36,3 +36,37 @@ test "a limit covers whole leaves" {
   expect sample_order().most_pages(244.99) is none
   expect sample_order().most_pages(1_000_000) == some(200)
 }
+
+test "a copy takes the album's lower prices only for the same name and inches, or name and color" {
+  var album = sample_album(40)
+  album.binding.size.item = AlbumSize {
+    ..album.binding.size.item,
+    page_price: 7,
+    copy_page_price: 3,
+  }
+
+  album.binding.cover.item.price = 10
+  expect sample_order().lowered_to(album).binding == album.binding
+
+  match each(0..3) {
+    0 => album.binding.size.item.name = "Classic II"
+    1 => album.binding.size.item.width = 11
+    else => album.binding.size.item.height = 11
+  }
+
+  expect sample_order().lowered_to(album).price(40) == 680
+  if each(true, false) {
+    album.binding.cover.item.name = "Silk"
+  } else {
+    album.binding.cover.item.color = :sage
+  }
+
+  expect sample_order().lowered_to(album) == sample_order()
+}
+
+test "the couple's cover has one price for relatives, even if it has been listed again" {
+  (today, paid) = each<(products.Price, products.Price)>((25, 25), (55, 40))
+  relisted = Listed { id: "new", item: Cover { ..sample_binding().cover.item, price: today } }
+  prices = for_copies(PriceList { sizes: [], covers: [relisted] }, sample_binding())
+  expect prices.covers.map(cover => cover.item.price) == [paid, paid]
+}

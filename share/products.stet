@@ -34,6 +34,23 @@ pub fn AlbumSize.shape(self) -> Shape {
 
 pub fn AlbumSize.dimensions(self) -> Text { "{@width} × {@height} in" }
 
+// This goes by what a customer would see, and not by id, since the studio can edit an entry into
+// something else, or remove one and add it again.
+pub fn AlbumSize.is_same_as(self, other: AlbumSize) -> Bool {
+  @name == other.name and @width == other.width and @height == other.height
+}
+
+// Takes each of `other`'s prices that's lower, if it's the same size. A copy needs the main album's
+// price too, or its buyer would be shown more of a saving than there is.
+pub fn AlbumSize.lowered_to(self, other: AlbumSize) -> AlbumSize {
+  if not @is_same_as(other) { return self }
+  AlbumSize {
+    ..self,
+    page_price: min(@page_price, other.page_price),
+    copy_page_price: min(@copy_page_price, other.copy_page_price),
+  }
+}
+
 pub table CoverColor | label: Str | css: Literal | is_dark: Bool {
   ivory              | "Ivory"    | "#efe7d6"    | false
   oat                | "Oat"      | "#d3c2a3"    | false
@@ -50,6 +67,12 @@ pub table CoverColor | label: Str | css: Literal | is_dark: Bool {
 pub data Cover { name: ProductName, color: CoverColor, price: Price }
 
 pub Cover is Json
+
+pub fn Cover.is_same_as(self, other: Cover) -> Bool { @name == other.name and @color == other.color }
+
+pub fn Cover.lowered_to(self, other: Cover) -> Cover {
+  if @is_same_as(other) { Cover { ..self, price: min(@price, other.price) } } else { self }
+}
 
 // A size or a cover, with its id in the price list.
 pub data Listed<T> { key id: Text, item: T }

@@ -37,26 +37,28 @@ pub data MyCopy {
   sent_at: Moment?,
 }
 
-// The sizes that the design fits, and every cover. The couple's own choices are always among them,
-// at the prices on the couple's list, so that a copy just like their album costs less than it does.
+// The sizes that the design fits, and every cover.
 fn offered(list: PriceList, album: Album, order: CopyOrder?) -> PriceList {
   // A buyer can keep their cover, and their size while it fits, whatever the list says now.
-  claim if order?.binding.cover is some(own) {
+  claim if order?.lowered_to(album).binding.cover is some(own) {
     result.covers.first_where(cover => cover.id == own.id) == own
   }
 
-  claim if order is some(own) and own.fits(album) {
+  claim if order?.lowered_to(album) is some(own) and own.fits(album) {
     result.sizes.first_where(size => size.id == own.binding.size.id) == own.binding.size
   }
 
   claim result.sizes.all(size => size.item.shape() == album.binding.size.item.shape())
 
-  kept = order.map(placed => {
-    size = if placed.fits(album) { placed.binding.size } else { album.binding.size }
-    Binding { size, cover: placed.binding.cover }
-  })
+  var prices = orders.for_copies(list, album.binding)
+  if order?.lowered_to(album) is some(own) {
+    if own.fits(album) {
+      prices.sizes = orders.with_entry(prices.sizes, own.binding.size)
+    }
 
-  var prices = orders.honoring(orders.honoring(list, album.binding), kept)
+    prices.covers = orders.with_entry(prices.covers, own.binding.cover)
+  }
+
   prices.sizes.retain(size => size.item.shape() == album.binding.size.item.shape())
   prices
 }

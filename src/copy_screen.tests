@@ -112,3 +112,18 @@ test "a price that rises as the order is sent is shown, and a second press takes
     expect tab.is_visible("Your copy is cleared to print, at $280.00.")
   })
 }
+
+test "an open screen shows a price cut, and what the copy then saves" {
+  play_wedding(party => {
+    (id, cy) = (party.id, party.relative("cy"))
+    order_album(party.ann, id, 40, size: "Heirloom")
+    order_copy(cy, id, 360, size: "Classic")
+    tab = cy.open_tab("/weddings/{id}/copy")
+    set_page_prices(party.pat, "Classic", 7, 3)
+    order_album(party.ann, id, 40)
+    expect becomes_true(15s, () => tab.is_visible("Your copy is cleared to print, at $160.00."))
+    expect tab.texts(css(".bill dd")) == ["$120.00", "$40.00", "$160.00"]
+    expect tab.is_visible("Reusing their design saves you $160.00.")
+    expect tab.has_text(css(".banner"), "if it passes $360.00")
+  })
+}

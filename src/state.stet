@@ -103,6 +103,17 @@ pub fn State.remove_copy(edit self, key: GuestKey) {
   @asked.remove(key)
 }
 
+// Passes the album's prices on to the copies that share its size or its cover. They're saved, so
+// that they stay lowered whatever the couple chooses next.
+pub fn State.lower_copy_prices(edit self, wedding_id: Str) {
+  album = @design(wedding_id).album else return
+  for key in @copies.keys_in(:under(wedding_id)) {
+    order = @copies.get(key) else continue
+    lowered = order.lowered_to(album)
+    if lowered != order { @copies.put(key, lowered) }
+  }
+}
+
 pub const database = saved_state.Database<State>.new()
 
 // Users sign in with an email address that they've shown is theirs. Their session is in a cookie.
@@ -191,7 +202,7 @@ pub State is saved_state.Stored {
     proved require kept_copies
 
     kept_prices = tx.keeps_rule(
-      "an order keeps the prices of its size and cover",
+      "an order keeps the prices of its size and cover, or a copy takes the album's lower ones",
       state_rules.orders_keep_their_prices(before, after),
     )
     proved require kept_prices

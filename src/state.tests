@@ -150,6 +150,22 @@ test "a copy can't come to pay more for the album's size or cover, by a change t
   expect by_buyer == by_couple
 }
 
+test "the couple's change lowers a copy to the album's price, and does nothing else to it" {
+  var album = sample_album(40), order = sample_order()
+  (album.binding.cover.id, album.binding.cover.item.price) = ("another", 30)
+  order.binding.cover.item.price = 30
+  slip = each("none", "too low", "quantity", "color")
+  if slip == "too low" { order.binding.cover.item.price = 29 }
+  if slip == "quantity" { order.quantity = 1 }
+  if slip == "color" { order.binding.cover.item.color = :sage }
+  is_saved = is_allowed_from(with_copy(800), "ann", current => {
+    current.designs.put("w", Design { album, revision: 2 })
+    current.copies.put(("w", "cy"), order)
+  })
+
+  expect is_saved == (slip == "none")
+}
+
 fn sample_batch(pages: Pages = 40, price: products.Money = 740) -> Batch {
   line = PrintLine { buyer_id: "cy", order: sample_order(), price }
   Batch { revision: 1, album: sample_album(pages), copies: [line] }

@@ -2,7 +2,7 @@
 // change, and returns whether that change follows the rule.
 import server/private_rows
 import server/saved_state { Tx }
-import ../share/orders { Album, Batch, Binding, PrintLine }
+import ../share/orders { Album, Batch, Binding, CopyOrder, PrintLine }
 import ../share/products { Listed }
 import ./roles { Role }
 import ./state { Design, GuestKey, State }
@@ -72,8 +72,8 @@ pub fn changes_are_counted(before: State, after: State) -> Bool {
 
 // The studio can cancel a copy too, which it does by removing its buyer from the wedding.
 pub fn buyers_decide(before: State, after: State, tx: Tx) -> Bool {
-  own_copies = after.copies.all_changes(before.copies, (key, _, order) => {
-    key.1 == tx.user_id or (order is none and is_by_staff(tx))
+  own_copies = after.copies.all_changes(before.copies, (key, was, order) => {
+    key.1 == tx.user_id or if order is none { is_by_staff(tx) } else { order == lowered(after, key, was) }
   })
 
   own_limits = after.limits.all_changes(before.limits, (key, _, limit) => match limit {
@@ -97,8 +97,14 @@ fn is_complete(db: State, key: GuestKey) -> Bool {
 
 // ## Prices
 
-// Whoever keeps a size or a cover keeps its prices. If the studio has given a size another shape,
-// it's a new one to a relative whose copy no longer fits.
+// The one change to a copy that needs no word from its buyer.
+fn lowered(db: State, key: GuestKey, order: CopyOrder?) -> CopyOrder? {
+  album = db.design(key.0).album else return order
+  order?.lowered_to(album)
+}
+
+// Whoever keeps a size or a cover keeps its prices, unless the album lowers a copy's. If the studio
+// has given a size another shape, it's a new one to a relative whose copy no longer fits.
 pub fn orders_keep_their_prices(before: State, after: State) -> Bool {
   albums = after.designs.all_changes(before.designs, (_, old_design, new_design) => {
     was = old_design?.album?.binding else return true
@@ -106,8 +112,8 @@ pub fn orders_keep_their_prices(before: State, after: State) -> Bool {
     is_kept(was.size, now.size) and is_kept(was.cover, now.cover)
   })
 
-  copies = after.copies.all_changes(before.copies, (_, old_order, new_order) => {
-    was = old_order?.binding else return true
+  copies = after.copies.all_changes(before.copies, (key, old_order, new_order) => {
+    was = lowered(after, key, old_order)?.binding else return true
     now = new_order?.binding else return true
     is_reshaped = was.size.item.shape() != now.size.item.shape()
     (is_kept(was.size, now.size) or is_reshaped) and is_kept(was.cover, now.cover)
