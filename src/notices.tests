@@ -178,3 +178,32 @@ test "each kind of email is sent once the relay works, however it failed and for
     expect ["cy", "di"].map(name => mail_count(since, name)) == [if is_printed { 1 } else { 0 }, 1]
   })
 }
+
+test "a relative who was told to accept a price is told when they need another size instead" {
+  play_wedding(party => {
+    _ = with_a_hold(party)
+    since = checkpoint()
+    wait(11m)
+    order_album(party.ann, party.id, 44, size: "Gallery")
+    wait(11m)
+    expect mail_count(since, "di") == 2 and last_mail(since, "di").contains("choose another size")
+  })
+}
+
+test "a relative whose hold goes for two minutes is told that it's back" {
+  play_wedding(party => {
+    _ = with_a_hold(party)
+    since = checkpoint()
+    wait(11m)
+    if each(true, false) {
+      order_album(party.ann, party.id, 40)
+    } else {
+      withdraw_album(party.ann, party.id)
+    }
+
+    wait(2m)
+    order_album(party.ann, party.id, 44)
+    wait(11m)
+    expect mail_count(since, "di") == 2 and last_mail(since, "di").contains("it costs $238.00")
+  })
+}
