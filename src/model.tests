@@ -112,6 +112,10 @@ pub fn Model.choose(self, format: Format, cloth: Cloth, own: Choice?) -> Choice?
 pub fn Model.set_album(edit self, album: ModelAlbum?) -> Bool {
   if @is_sent { return false }
   if album == @album { return true }
+  if album?.pages != @album?.pages or album?.choice.format.is_square != @album?.choice.format.is_square {
+    for edit relative in @relatives { relative.was_asked = false }
+  }
+
   @album = album
   @reviewed = none
   @is_mail_due = true

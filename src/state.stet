@@ -213,6 +213,12 @@ pub State is saved_state.Stored {
     )
     proved require kept_cheaper
 
+    kept_afresh = tx.keeps_rule(
+      "nobody counts as asked once the page count or shape changes, or the album is withdrawn",
+      state_rules.changes_ask_afresh(before, after),
+    )
+    proved require kept_afresh
+
     kept_reviews = tx.keeps_rule(
       "a review is a photographer's, and is of the album as it stands",
       state_rules.reviews_are_of_the_album(before, after, tx),

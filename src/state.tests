@@ -166,6 +166,19 @@ test "the couple's change lowers a copy to the album's price, and does nothing e
   expect is_saved == (slip == "none")
 }
 
+test "a new page count or shape, or a withdrawal, can't leave anyone marked as asked" {
+  var before = with_copy(700)
+  before.asked.put(("w", "cy"), Moment.epoch())
+  retitled = Design { album: Album { ..sample_album(40), title: "Us" }, revision: 2 }
+  expect is_allowed_from(before, "ann", current => current.designs.put("w", retitled))
+
+  var wider = Album { ..sample_album(40), binding: sample_binding(width: 14) }
+  wider.binding.size.id = "wider"
+  design = Design { album: each(none, some(sample_album(42)), some(wider)), revision: 2 }
+  expect rule_broken(before, "ann", current => current.designs.put("w", design))
+    .contains("nobody counts as asked")
+}
+
 fn sample_batch(pages: Pages = 40, price: products.Money = 740) -> Batch {
   line = PrintLine { buyer_id: "cy", order: sample_order(), price }
   Batch { revision: 1, album: sample_album(pages), copies: [line] }

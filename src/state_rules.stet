@@ -153,6 +153,18 @@ pub fn is_fairly_priced(own: Binding, album: Album) -> Bool {
   not (has_size and has_cover) or own.copy_price(album.pages) < album.price()
 }
 
+// ## Asking
+
+// An email about a hold gives a page count or a shape, so it only counts for as long as those last.
+pub fn changes_ask_afresh(before: State, after: State) -> Bool {
+  after.designs.all_changes(before.designs, (id, old_design, new_design) => {
+    (was, now) = (old_design?.album, new_design?.album)
+    is_still_true = was?.pages == now?.pages
+      and was?.binding.size.item.shape() == now?.binding.size.item.shape()
+    is_still_true or after.asked.keys_in(:under(id)).is_empty()
+  })
+}
+
 // ## Printing
 
 pub fn reviews_are_of_the_album(before: State, after: State, tx: Tx) -> Bool {

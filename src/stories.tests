@@ -53,8 +53,9 @@ data Round { change: Change, pause: Pause }
 type Change = pages(Leaves) | shape(is_square: Bool) | withdraw | accept_and_add(Leaves)
 type Pause = brief | rest | outage
 
-test "each hold is told once, however holds and outages follow each other" (rounds: [Round; 10])
-    with scenarios {
+test "each new price or shape is told once, however holds and outages follow each other" (
+  rounds: [Round; 10],
+) with scenarios {
   set_time_limit(5m)
   var steps = List<Step>()
   for Round { change, pause } in rounds {
