@@ -2,7 +2,6 @@
 
 ## Open questions
 - **Should a send wait until everyone on hold has been asked?** Here it doesn't. The photographer is told how many are left out, but not whether they know. If the couple adds pages and the order is sent within ten minutes, a relative's first email says that their copy wasn't printed. The alternative is to refuse the send, or warn, until they've had time to answer.
-- **Should someone who is already on hold be emailed again?** Here they aren't, if the price rises further, if the reason changes between price and shape, or if the hold goes and comes back before the album has been left alone for ten minutes. So someone who looked in between, and saw that they were cleared, can be left out with no further warning. The alternative is an email for each new reason or return.
 
 ## Rules that always hold
 ### Printing
@@ -41,9 +40,11 @@ A photographer whose account is one of a wedding's couple is only the couple the
 - A relative may order up to 10 of one copy. Their limit covers the whole order, and a price that equals it is cleared.
 - A limit below today's price is refused. Accepting a new price raises the limit to just that price, and never lowers it. It's refused if the copy no longer fits the album's shape.
 - A change or a cancel from a screen that's out of date is refused. So is an order for a size or a cover that the studio has edited since the screen showed it.
-- If the couple withdraws the album, the copies wait for a new one, and nobody is asked anything. After ten minutes that ends any hold, so one under the next album is emailed afresh.
+- If the couple withdraws the album, the copies wait for a new one, and nobody is asked anything.
 - The couple can say that they've finished. That tells the photographer, who doesn't have to wait for it. Any change to the album takes it back.
-- A relative is emailed once when their copy goes on hold, after the album has been left alone for ten minutes, and once when the wedding goes to print. If a hold has gone before its email could be sent, they're emailed when it comes back.
+- When the album's page count or shape changes, or it's withdrawn, earlier emails stop counting as asking, even if the change is undone. Whoever is on hold once the album has been left alone for ten minutes gets one email, with today's price or shape.
+- A new title, cover or size of the same shape brings no new email, though it starts those ten minutes again.
+- Each buyer is also emailed once when the wedding goes to print.
 - If the relay is down or refuses one of those emails, it's tried again at least every ten minutes, for as long as it's still true.
 - People join a wedding by its couple's link or its family link. Photographers can't, and they can replace either link.
 - Everyone in a wedding can read the album's last ten changes. Older ones aren't kept.

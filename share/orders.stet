@@ -1,7 +1,7 @@
 // What an album and a copy cost, and when a copy may be printed. The page uses these to show prices
 // as people choose, and the server uses them to decide.
 import json { Json }
-import ./products { AlbumSize, Cover, Listed, Money, PriceList }
+import ./products { AlbumSize, Cover, Listed, Money, PriceList, Shape }
 
 pub const min_pages = 10
 pub const max_pages = 200
@@ -91,6 +91,9 @@ pub fn Binding.copy_price(self, pages: Pages) -> Money {
 }
 
 pub fn Album.price(self) -> Money { @binding.main_price(@pages) }
+
+// All that can put a copy on hold, and so what an email about a hold tells its buyer.
+pub fn Album.terms(self) -> (Pages, Shape) { (@pages, @binding.size.item.shape()) }
 
 // What the buyer pays in all.
 pub fn CopyOrder.price(self, pages: Pages) -> Money {

@@ -2,8 +2,8 @@ import calls { Seen }
 import server/scenarios {
   Checkpoint, PeerResponse, checkpoint, kill, last_as_reply, set_peer, start, wait,
 }
-import ./albums { order_album, withdraw_album }
-import ./copies
+import ./albums { order_album, set_page_prices, withdraw_album }
+import ./copies { placed_copy }
 import ./invitations { play_wedding }
 import ./printing { reviewed, with_a_hold }
 
@@ -205,5 +205,32 @@ test "a relative whose hold goes for two minutes is told that it's back" {
     order_album(party.ann, party.id, 44)
     wait(11m)
     expect mail_count(since, "di") == 2 and last_mail(since, "di").contains("it costs $238.00")
+  })
+}
+
+test "a new cover, or another size of the same shape, brings no new email even if it's cheaper" {
+  play_wedding(party => {
+    (_, di) = with_a_hold(party)
+    since = checkpoint()
+    wait(11m)
+    set_page_prices(party.pat, "Keepsake", 12, 4.40)
+    order_album(party.ann, party.id, 44, size: "Keepsake", cover: "Navy velvet")
+    wait(11m)
+    expect placed_copy(di, party.id).order.price(44) == 233.60 and mail_count(since, "di") == 1
+  })
+}
+
+test "an email that's waiting when the pages change gives way to one new one, ten minutes later" {
+  play_wedding(party => {
+    _ = with_a_hold(party)
+    set_peer("smtp", :down)
+    wait(10m + 1s)
+    order_album(party.ann, party.id, 46)
+    set_peer("smtp", :ok)
+    since = checkpoint()
+    wait(9m)
+    expect mail_count(since, "di") == 0
+    wait(30m)
+    expect mail_count(since, "di") == 1 and last_mail(since, "di").contains("it costs $247.00")
   })
 }

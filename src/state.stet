@@ -103,6 +103,11 @@ pub fn State.remove_copy(edit self, key: GuestKey) {
   @asked.remove(key)
 }
 
+// Earlier emails stop counting, and any that are still waiting won't be sent.
+pub fn State.ask_afresh(edit self, wedding_id: Str) {
+  _ = @asked.remove_range(:under(wedding_id))
+}
+
 // Passes the album's prices on to the copies that share its size or its cover. They're saved, so
 // that they stay lowered whatever the couple chooses next.
 pub fn State.lower_copy_prices(edit self, wedding_id: Str) {
