@@ -37,6 +37,7 @@ pub type Step =
   | price_cover(cloth: Cloth, halves: Halves)
   | rest    // for long enough that any emails are sent
   | outage  // for as long, with the mail relay down until the next rest
+  | long_outage  // for 13 hours, so it takes two to make a day
   | review
   | send
 
@@ -71,6 +72,7 @@ pub data Model {
   relatives: List<Relative> = [Relative {}, Relative {}],
   // The cleared orders at the last review. Any change to the album forgets them.
   reviewed: List<ModelOrder?>? = none,
+  minutes_waited: Int = 0,  // since the page count or shape changed
   is_mail_due: Bool = false,
   is_relay_up: Bool = true,
   is_sent: Bool = false,
@@ -114,6 +116,7 @@ pub fn Model.set_album(edit self, album: ModelAlbum?) -> Bool {
   if album == @album { return true }
   if album?.pages != @album?.pages or album?.choice.format.is_square != @album?.choice.format.is_square {
     for edit relative in @relatives { relative.was_asked = false }
+    @minutes_waited = 0
   }
 
   @album = album
@@ -177,6 +180,11 @@ pub fn Model.review(edit self) -> Bool {
 
 pub fn Model.send(edit self) -> Bool {
   if @is_sent or @reviewed != some(@cleared()) { return false }
+  leaves_out_unasked = @relatives.any(relative => {
+    relative.placed is some(placed) and @standing(placed) != "cleared" and not relative.was_asked
+  })
+
+  if leaves_out_unasked and @minutes_waited < 24 * 60 { return false }
   @is_sent = true
   @is_mail_due = true
   @send_mail()

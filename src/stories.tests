@@ -74,8 +74,31 @@ test "each new price or shape is told once, however holds and outages follow eac
   play_story(steps)
 }
 
-// It's also rare there for someone to choose a size or a cover just after its price has changed.
-// Here they always do. With no buyer, it's the couple who chooses.
+// In these, the photographer tries to send at every chance, and Cy's copy is always on hold.
+data Attempt { change: Setback, is_relay_up: Bool }
+
+type Setback = nothing | cover | pages(is_longer: Bool) | shape
+
+test "nobody is left out until they've been asked, or a day has passed" (attempts: [Attempt; 4])
+    with scenarios {
+  set_time_limit(5m)
+  var steps: List<Step> = [:set_pages(21), :long_outage]
+  for Attempt { change, is_relay_up } in attempts {
+    match change {
+      :nothing => {}
+      :cover => steps.push(:set_album(:classic, :navy))
+      :pages(is_longer) => steps.push(:set_pages(if is_longer { 22 } else { 21 }))
+      :shape => steps.push(:set_album(:gallery, :oat))
+    }
+
+    steps += [:review, :send, if is_relay_up { :rest } else { :long_outage }]
+  }
+
+  play_story(steps)
+}
+
+// It's also rare in the first stories for someone to choose a size or a cover just after its price
+// has changed. Here they always do. With no buyer, it's the couple who chooses.
 data Sale { is_small: Bool, cloth: Cloth, size_halves: Halves, cover_halves: Halves, buyer: Buyer? }
 
 test "each price cut reaches just the copies that it should" (sales: [Sale; 6]) with scenarios {
@@ -134,10 +157,12 @@ fn Story.perform(edit self, step: Step) {
     :remove(buyer, comes_back) => @remove(buyer, comes_back)
     :price_size(format, halves) => @price_size(format, halves)
     :price_cover(cloth, halves) => @price_cover(cloth, halves)
-    :rest | :outage => {
+    :rest | :outage | :long_outage => {
       set_peer("smtp", if step is :rest { :ok } else { :down }, optional: true)
       @model.is_relay_up = step is :rest
-      wait(11m, jumps: 11)
+      minutes = if step is :long_outage { 13 * 60 } else { 11 }
+      wait(1m * minutes, jumps: 11)
+      @model.minutes_waited += minutes
       @model.send_mail()
       expect names.map(name => Int(@began.outgoing_calls("MAIL {name}@example.com").size))
         == @model.relatives.map(relative => relative.mails)
