@@ -1,7 +1,7 @@
 # Notes
 
 ## Open questions
-- **Should a send wait until everyone on hold has been asked?** Here it doesn't. The photographer is told how many are left out, but not whether they know. If the couple adds pages and the order is sent within ten minutes, a relative's first email says that their copy wasn't printed. The alternative is to refuse the send, or warn, until they've had time to answer.
+There are none.
 
 ## Rules that always hold
 ### Printing
@@ -17,6 +17,10 @@
 8. Only its buyer can order or change a copy, or set its limit. Rule 5 may lower its prices, and changes nothing else.
 9. The couple can't see a relative's limit, or work it out from anything that the app shows them. Nor can another relative. A photographer is shown only whether the copy is cleared, and is trusted not to hunt for its limit.
 10. The couple sees no hold, since they could find a limit by trying page counts until one appeared.
+
+### Asking
+11. No held copy is left out of a print order unless its buyer was asked, or couldn't be reached for 24 hours. A buyer has been asked once the relay has taken the email about their hold.
+12. Neither the couple nor another relative is shown whether someone has been asked.
 
 ### Who may see and do what
 | Who | Sees | Does |
@@ -44,6 +48,7 @@ A photographer whose account is one of a wedding's couple is only the couple the
 - The couple can say that they've finished. That tells the photographer, who doesn't have to wait for it. Any change to the album takes it back.
 - When the album's page count or shape changes, or it's withdrawn, earlier emails stop counting as asking, even if the change is undone. Whoever is on hold once the album has been left alone for ten minutes gets one email, with today's price or shape.
 - A new title, cover or size of the same shape brings no new email, though it starts those ten minutes again.
+- A send is refused while any buyer on hold hasn't been asked, and names them. It stops waiting 24 hours after the page count or shape last changed, or the album was ordered again. How long to wait for an answer is up to the photographer, and an email going out doesn't outdate a review.
 - Each buyer is also emailed once when the wedding goes to print.
 - If the relay is down or refuses one of those emails, it's tried again at least every ten minutes, for as long as it's still true.
 - People join a wedding by its couple's link or its family link. Photographers can't, and they can replace either link.

@@ -116,6 +116,18 @@ pub spec fn standing_in(db: State, key: GuestKey) -> Standing? {
   order.standing(db.design(key.0).album, limit)
 }
 
+pub type Asking = not_yet | asked(at: Moment) | unreachable
+
+// How long a send waits for an email to go, so that a dead mailbox can't block a wedding.
+const longest_wait = 24h
+
+// Whether a buyer who is on hold has been asked about it. Only a photographer may know.
+pub fn Job.asking(self, db: State, buyer_id: Str, now: Moment) -> Asking {
+  if db.reached.get((@id, buyer_id)) is some(at) { return :asked(at) }
+  since = db.asking_since.get(@id) else return :not_yet
+  if now - since >= longest_wait { :unreachable } else { :not_yet }
+}
+
 // What would go to print if it were sent now. With no main album, that's nothing at all.
 pub fn Job.batch(self, db: State) -> Batch? {
   // It has only copies that their buyers agree to, and it leaves none of those out.

@@ -119,7 +119,7 @@ fn set_album(edit db: State, now: Moment, place: Place, album: Album?) {
   revision = design.revision + 1
   db.designs.put(place.id, Design { album, revision })
   db.lower_copy_prices(place.id)
-  if album?.terms() != design.album?.terms() { db.ask_afresh(place.id) }
+  if album?.terms() != design.album?.terms() { db.ask_afresh(place.id, now) }
   history.record(edit db, place.id, revision, Version { at: now, album })
   db.notices_due.put(place.id, now + notices.quiet_time)
 }

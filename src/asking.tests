@@ -1,10 +1,11 @@
 // A send waits until everyone on hold has been asked.
+import calls { Seen }
 import server/scenarios
-import server/scenarios { TestClient }
-import ./albums { order_album }
+import server/scenarios { TestClient, checkpoint, set_peer, wait }
+import ./albums { order_album, withdraw_album }
 import ./copies { order_copy }
 import ./invitations { Party, play_wedding }
-import ./printing { reviewed }
+import ./printing { reviewed, sheet_of }
 
 with scenarios
 
@@ -21,5 +22,86 @@ test "a send is refused before a buyer on hold has been asked, and names her" {
   play_wedding(party => {
     _ = hold_di(party)
     expect party.pat.send(reviewed(party)) fails e and e.message.contains("di (di@example.com)")
+  })
+}
+
+fn is_kept_waiting(party: Party) -> Bool {
+  party.pat.send(reviewed(party)) catch e {
+    expect e.message.contains("not asked yet")
+    return true
+  }
+
+  false
+}
+
+test "a refusal names each buyer who is on hold, whatever for, and nobody else" {
+  play_wedding(party => {
+    _ = hold_di(party)
+    order_copy(party.relative("ed"), party.id, 900)
+    expect party.pat.send(reviewed(party)) fails e and not e.message.contains("ed@")
+    order_album(party.ann, party.id, 42, size: "Gallery")
+    expect party.pat.send(reviewed(party)) fails e
+      and e.message.ends_with("not asked yet: di (di@example.com), ed (ed@example.com).")
+  })
+}
+
+test "once her email has gone, the send works with no new review, and leaves her out" {
+  play_wedding(party => {
+    _ = hold_di(party)
+    (sending, since) = (reviewed(party), checkpoint())
+    expect party.pat.send(sending) fails e and e.message.contains("not asked yet")
+    wait(11m)
+    expect since.outgoing_calls("MAIL di@example.com").size == 1
+    party.pat.send(sending)
+    expect sheet_of(party).sent_at is not none and sheet_of(party).batch.copies.is_empty()
+  })
+}
+
+test "a buyer who accepts before she's asked keeps nobody waiting" {
+  play_wedding(party => {
+    di = hold_di(party)
+    _ = reviewed(party)
+    di.send(Server.copies.accept_price(party.id, Seen.of(229)))
+    party.pat.send(reviewed(party))
+    expect sheet_of(party).batch.copies.map(line => line.price) == [229]
+  })
+}
+
+test "a dead mailbox holds up a send for 24 hours, which a new cover doesn't start again" {
+  play_wedding(party => {
+    _ = hold_di(party)
+    set_peer("smtp", :status(550))
+    wait(23h)
+    expect is_kept_waiting(party)
+    order_album(party.ann, party.id, 42, cover: "Navy velvet")
+    wait(59m)
+    expect is_kept_waiting(party)
+    wait(each(1m, 61m))
+    expect not is_kept_waiting(party)
+  })
+}
+
+test "the 24 hours start again when a withdrawn album is ordered again" {
+  play_wedding(party => {
+    _ = hold_di(party)
+    withdraw_album(party.ann, party.id)
+    wait(25h)
+    order_album(party.ann, party.id, 42)
+    expect is_kept_waiting(party)
+  })
+}
+
+test "an email doesn't count if the pages changed while the relay was taking it" {
+  play_wedding(party => {
+    _ = hold_di(party)
+    set_peer("smtp", :slow(8s))
+    since = checkpoint()
+    wait(10m + 3s)
+    expect since.outgoing_calls("MAIL di@example.com").size == 1 and is_kept_waiting(party)
+    order_album(party.ann, party.id, 44)
+    wait(5m)
+    expect is_kept_waiting(party)
+    wait(6m)
+    expect since.outgoing_calls("MAIL di@example.com").size == 2 and not is_kept_waiting(party)
   })
 }

@@ -24,7 +24,7 @@ pub const quiet_time = 10m
 type Topic = hold | printing
 
 // The wording is left until it's sent, so that it's never out of date. `asked_at` is the buyer's
-// mark in `db.asked`, which tells one of their holds from the next.
+// mark in `db.queued`, which tells one of their holds from the next.
 data Notice { wedding_id: Text, buyer_id: Text, topic: Topic, asked_at: Moment? = none }
 
 Topic is Json
@@ -62,22 +62,22 @@ fn queue_notices(edit db: State, edit tx: Tx, wedding_id: Str) {
 
 // What a buyer has yet to be told. Nobody is asked twice about one hold.
 fn topic_for(edit db: State, now: Moment, key: GuestKey) -> Topic? {
-  claim (result == :hold) == (is_held(old db, key) and not (old db).asked.has(key))
-  claim if result == :hold { db.asked.has(key) }
+  claim (result == :hold) == (is_held(old db, key) and not (old db).queued.has(key))
+  claim if result == :hold { db.queued.has(key) }
 
   // Whatever has ended a hold, its buyer will be asked about the next one.
   claim if access.standing_in(db, key) is not none and not db.print_orders.has(key.0) {
-    db.asked.has(key) == is_held(db, key)
+    db.queued.has(key) == is_held(db, key)
   }
 
   if db.print_orders.has(key.0) { return :printing }
   if not (try standing_of(db, key)).needs_answer() {
-    db.asked.remove(key)
+    db.forget_asking(key)
     return none
   }
 
-  if db.asked.has(key) { return none }
-  db.asked.put(key, now)
+  if db.queued.has(key) { return none }
+  db.queued.put(key, now)
   :hold
 }
 
@@ -102,21 +102,21 @@ fn send_notices() {
     database,
     :one_peer,
     job => send(mailer, site_url, job.value),
-    forget_if_unsent,
+    record_asking,
     options: options,
   )
 }
 
-// Whether it's about a hold that has ended while it waited. Any later hold has a notice of its own.
+// Whether its hold has ended or changed while it waited. Any later one has a notice of its own.
 fn Notice.is_stale(self, db: State) -> Bool {
-  @asked_at is not none and db.asked.get((@wedding_id, @buyer_id)) != @asked_at
+  @asked_at is not none and db.queued.get((@wedding_id, @buyer_id)) != @asked_at
 }
 
-// A hold may have gone by the time that the relay can take its email. Its buyer then hasn't been
-// asked, and has to be if it comes back.
-fn forget_if_unsent(edit db: State, edit _tx: Tx, notice: Notice, is_sent: Bool) {
-  if not is_sent and not notice.is_stale(db) {
-    db.asked.remove((notice.wedding_id, notice.buyer_id))
+// The album may have changed while the relay was taking the email, which then doesn't count.
+fn record_asking(edit db: State, edit tx: Tx, notice: Notice, is_sent: Bool) {
+  key: GuestKey = (notice.wedding_id, notice.buyer_id)
+  if is_sent and notice.asked_at is not none and not notice.is_stale(db) {
+    db.reached.put(key, tx.now)
   }
 }
 

@@ -5,7 +5,7 @@ import server/scenarios {
 import ./albums { order_album, set_page_prices, withdraw_album }
 import ./copies { placed_copy }
 import ./invitations { play_wedding }
-import ./printing { reviewed, with_a_hold }
+import ./printing { reviewed, with_a_hold, with_an_asked_hold }
 
 with scenarios
 
@@ -71,7 +71,7 @@ test "a relative is asked about a new hold, whether they or the couple ended the
 
 test "each buyer is told once what became of their copy" {
   play_wedding(party => {
-    _ = with_a_hold(party)
+    _ = with_an_asked_hold(party)
     since = checkpoint()
     party.pat.send(reviewed(party))
     wait(20m)
@@ -167,9 +167,9 @@ test "a relative whose mailbox was full is still told of their hold" {
 test "each kind of email is sent once the relay works, however it failed and for however long" {
   set_time_limit(2m)
   play_wedding(party => {
-    _ = with_a_hold(party)
-    set_peer("smtp", each(PeerResponse.down, :status(450), :status(550), :status(554)))
     is_printed = each(false, true)
+    _ = if is_printed { with_an_asked_hold(party) } else { with_a_hold(party) }
+    set_peer("smtp", each(PeerResponse.down, :status(450), :status(550), :status(554)))
     if is_printed { party.pat.send(reviewed(party)) }
     wait(each(20m, 100h))
     set_peer("smtp", :ok)

@@ -6,7 +6,7 @@ import ../share/orders { Batch, Binding, Pages, PrintLine }
 import ../share/products { Money }
 import ./access
 import ./access { Job, JobCopy }
-import ./account { name_of }
+import ./account { email_of, name_of }
 import ./state { PrintOrder, State }
 
 pub type Review = missing | current | outdated(reason: Text)
@@ -129,7 +129,8 @@ export mutation send(staff: Staff, edit db: State, edit tx: Tx, id: Text, seen: 
   // What's sent is the order on the photographer's screen.
   claim if succeeds { db.print_orders.row(id)?.batch == seen.value }
 
-  batch = unsent_batch(db, access.job(db, staff, id))
+  job = access.job(db, staff, id)
+  batch = unsent_batch(db, job)
   match review_of(db.reviews.get(id), batch) {
     :missing => fail calls.invalid("Review this order before you send it.")
     :outdated(reason) => fail calls.invalid("Nothing was sent. {reason} Review it again.")
@@ -138,6 +139,17 @@ export mutation send(staff: Staff, edit db: State, edit tx: Tx, id: Text, seen: 
 
   // A colleague may have reviewed a newer order than the one on this photographer's screen.
   seen.check_unchanged(batch, message: "Nothing was sent. This order has changed since you saw it.")
+  check_all_asked(db, tx, job)
   db.print_orders.insert(id, PrintOrder { batch, sent_at: tx.now })
   db.notices_due.put(id, tx.now)
+}
+
+fn check_all_asked(db: State, tx: Tx, job: Job) {
+  unasked = job.copies(db).filter(it => {
+    it.standing.needs_answer() and job.asking(db, it.buyer_id, tx.now) is :not_yet
+  })
+
+  if unasked.is_empty() { return }
+  names = unasked.map(it => "{name_of(db, it.buyer_id)} ({email_of(tx.members, it.buyer_id)})")
+  fail calls.invalid("Nothing was sent. On hold, and not asked yet: {names.join(", ")}.")
 }

@@ -1,4 +1,4 @@
-import server/scenarios { TestClient }
+import server/scenarios { TestClient, wait }
 import ./albums { order_album, withdraw_album }
 import ./copies { order_copy, placed_copy }
 import ./guest_list
@@ -28,9 +28,16 @@ pub fn with_a_hold(party: Party) -> (TestClient, TestClient) {
   (cy, di)
 }
 
+// The same, once Di has been emailed, so that the order can be sent.
+pub fn with_an_asked_hold(party: Party) -> (TestClient, TestClient) {
+  buyers = with_a_hold(party)
+  wait(11m)
+  buyers
+}
+
 test "the album and its cleared copies are sent together, once, and a held one is left out" {
   play_wedding(party => {
-    _ = with_a_hold(party)
+    _ = with_an_asked_hold(party)
     sending = reviewed(party)
     party.pat.send(sending)
     sent = sheet_of(party)
@@ -108,7 +115,7 @@ test "a disabled account's copy still goes to print" {
 // One wedding's rows are next to the other's, and the same people are in both.
 test "two weddings' copies, limits and print orders are kept apart" {
   play_wedding(first => {
-    (cy, di) = with_a_hold(first)
+    (cy, di) = with_an_asked_hold(first)
     second = party_of(first.pat, first.ann)
     _ = di.send(Server.invitations.accept(second.family_code))
     order_album(second.ann, second.id, 60)
@@ -131,7 +138,7 @@ fn is_too_late(attempt: fn() fails calls.CallError) -> Bool {
 
 test "nobody can change an order after it has gone to print" {
   play_wedding(party => {
-    ((cy, di), id) = (with_a_hold(party), party.id)
+    ((cy, di), id) = (with_an_asked_hold(party), party.id)
     party.pat.send(reviewed(party))
     cy_as_guest = Seen.of(party.pat.send(Server.guest_list.show(id)).people[1])
     expect is_too_late(() => order_album(party.ann, id, 46))

@@ -9,13 +9,13 @@ import ./albums { order_album, saving_album }
 import ./copies { placed_copy }
 import ./history
 import ./invitations { play_wedding }
-import ./printing { reviewed, sheet_of, with_a_hold }
+import ./printing { reviewed, sheet_of, with_an_asked_hold }
 
 with scenarios
 
 test "if the couple adds pages as the order is sent, exactly one of the two happens" {
   play_wedding(party => {
-    _ = with_a_hold(party)
+    _ = with_an_asked_hold(party)
     (sending, adding) = (reviewed(party), saving_album(party.ann, party.id, 60))
     sender = each(0, 1)
     replies = tasks.map_index(2, i => {
@@ -32,7 +32,7 @@ test "if the couple adds pages as the order is sent, exactly one of the two happ
 
 test "a copy that's canceled as the order is sent is either printed or canceled, never both" {
   play_wedding(party => {
-    (cy, _) = with_a_hold(party)
+    (cy, _) = with_an_asked_hold(party)
     sending = reviewed(party)
     canceling = Server.copies.cancel(party.id, Seen.of(placed_copy(cy, party.id).choice))
     sender = each(0, 1)
@@ -71,7 +71,7 @@ test "an album is changed once, whatever the network does" with test_tabs {
 
 test "a review and the holds outlast a restart, and a repeated send isn't refused" {
   play_wedding(party => {
-    (_, di) = with_a_hold(party)
+    (_, di) = with_an_asked_hold(party)
     (sending, same_call) = (reviewed(party), party.pat.with_header("idempotency-key", "k1"))
     for _ in 0..2 {
       kill()

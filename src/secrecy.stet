@@ -38,7 +38,7 @@ pub data Secret {
 fn change_secret(edit db: State, secret: Secret) {
   Secret { key, limit, asked_at, review, printed } = secret
   db.set_limit(key, limit)
-  if asked_at is some(time) { db.asked.put(key, time) }
+  if asked_at is some(time) { db.queued.put(key, time) }
   if review is some(batch) { db.reviews.put(key.0, batch) } else { db.reviews.remove(key.0) }
   if db.print_orders.get(key.0) is some(sent) {
     db.print_orders.put(key.0, PrintOrder {

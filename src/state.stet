@@ -73,11 +73,15 @@ pub type State {
   pub print_orders: store.Table<Text, PrintOrder> = store.Table(),  // by wedding id
   // When to see whether a wedding's relatives need an email.
   pub notices_due: store.Table<Text, Moment, store.InMemory, NoticeIndexes> = store.Table(),
-  // When each buyer was told of a hold that they haven't answered.
-  pub asked: store.Table<GuestKey, Moment> = store.Table(),
+  // When each album's page count or shape last changed, or it was ordered or withdrawn.
+  pub asking_since: store.Table<Text, Moment> = store.Table(),
+  // When the email about each buyer's hold was queued, and when the relay took it. Only the second
+  // counts as asking them.
+  pub queued: store.Table<GuestKey, Moment> = store.Table(),
+  pub reached: store.Table<GuestKey, Moment> = store.Table(),
 }
 
-pub State is store.Tables
+pub State is store.Tables { queued as "asked" }
 
 pub fn State.couple_size(self, wedding_id: Str) -> Int {
   @guests.count_by(it => it.couple, wedding_id)
@@ -91,21 +95,28 @@ pub spec fn State.limit(self, key: GuestKey) -> Limit? {
   try stored.read(private_rows.read_as(key.1))
 }
 
+pub fn State.forget_asking(edit self, key: GuestKey) {
+  @queued.remove(key)
+  @reached.remove(key)
+}
+
 // Naming a limit answers any hold, so the buyer will be told of the next one.
 pub fn State.set_limit(edit self, key: GuestKey, limit: Limit) {
   @limits.put(key, Private(key.1, limit))
-  @asked.remove(key)
+  @forget_asking(key)
 }
 
 pub fn State.remove_copy(edit self, key: GuestKey) {
   @copies.remove(key)
   @limits.remove(key)
-  @asked.remove(key)
+  @forget_asking(key)
 }
 
 // Earlier emails stop counting, and any that are still waiting won't be sent.
-pub fn State.ask_afresh(edit self, wedding_id: Str) {
-  _ = @asked.remove_range(:under(wedding_id))
+pub fn State.ask_afresh(edit self, wedding_id: Str, now: Moment) {
+  _ = @queued.remove_range(:under(wedding_id))
+  _ = @reached.remove_range(:under(wedding_id))
+  @asking_since.put(wedding_id, now)
 }
 
 // Passes the album's prices on to the copies that share its size or its cover. They're saved, so
@@ -155,7 +166,9 @@ pub State is saved_state.Stored {
       reviews: _,
       print_orders: _,
       notices_due: _,
-      asked: _,
+      asking_since: _,
+      queued: _,
+      reached: _,
     } = after
 
     tx.guard_rule(

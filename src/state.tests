@@ -168,7 +168,8 @@ test "the couple's change lowers a copy to the album's price, and does nothing e
 
 test "a new page count or shape, or a withdrawal, can't leave anyone marked as asked" {
   var before = with_copy(700)
-  before.asked.put(("w", "cy"), Moment.epoch())
+  edit marks = if each(true, false) { before.queued } else { before.reached }
+  marks.put(("w", "cy"), Moment.epoch())
   retitled = Design { album: Album { ..sample_album(40), title: "Us" }, revision: 2 }
   expect is_allowed_from(before, "ann", current => current.designs.put("w", retitled))
 

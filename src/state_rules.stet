@@ -161,7 +161,7 @@ pub fn changes_ask_afresh(before: State, after: State) -> Bool {
     (was, now) = (old_design?.album, new_design?.album)
     is_still_true = was?.pages == now?.pages
       and was?.binding.size.item.shape() == now?.binding.size.item.shape()
-    is_still_true or after.asked.keys_in(:under(id)).is_empty()
+    is_still_true or (after.queued.keys_in(:under(id)).is_empty() and after.reached.keys_in(:under(id)).is_empty())
   })
 }
 

@@ -6,7 +6,7 @@ import server/scenarios { becomes_true }
 import ./albums { order_album }
 import ./copies { order_copy }
 import ./invitations { play_wedding }
-import ./printing { reviewed, sheet_of, with_a_hold }
+import ./printing { reviewed, sheet_of, with_a_hold, with_an_asked_hold }
 import ./weddings { add_wedding }
 
 with scenarios, test_tabs
@@ -36,7 +36,7 @@ test "the sheet lists what will be printed and what's held, and adds up only the
 
 test "a photographer reviews, is told of a change, reviews again and sends" {
   play_wedding(party => {
-    _ = with_a_hold(party)
+    _ = with_an_asked_hold(party)
     tab = party.pat.open_tab("/weddings/{party.id}")
     tab.click("Mark as reviewed")
     expect tab.is_visible("Reviewed at 44 pages, and nothing has changed since.")
@@ -64,7 +64,7 @@ test "a photographer reviews, is told of a change, reviews again and sends" {
 
 test "the list of weddings shows each one's stage and figures" {
   play_wedding(party => {
-    _ = (with_a_hold(party), add_wedding(party.pat, "Flo & Gus"))
+    _ = (with_an_asked_hold(party), add_wedding(party.pat, "Flo & Gus"))
     order_copy(party.relative("ed"), party.id, 300)
     tab = party.pat.open_tab("/")
     expect tab.texts(css("tbody tr:first-child td"))
@@ -84,7 +84,7 @@ test "the list of weddings shows each one's stage and figures" {
 
 test "after printing, each person is told what became of their order" {
   play_wedding(party => {
-    ((cy, di), address) = (with_a_hold(party), "/weddings/{party.id}/copy")
+    ((cy, di), address) = (with_an_asked_hold(party), "/weddings/{party.id}/copy")
     party.pat.send(reviewed(party))
     expect cy.open_tab(address).is_visible("Your copy has gone to print, at $238.00.")
     expect di.open_tab(address).has_text(css(".banner"), "wasn't printed and you owe nothing")

@@ -92,6 +92,7 @@ export mutation delete(staff: Staff, edit db: State, seen: Seen<Heading>) {
   _ = db.guests.remove_range(:under(job.id))
   _ = db.versions.remove_range(:under(job.id))
   db.reviews.remove(job.id)
+  db.asking_since.remove(job.id)
   db.designs.remove(job.id)
   db.weddings.remove(job.id)
 }
