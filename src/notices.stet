@@ -114,6 +114,8 @@ fn Notice.is_stale(self, db: State) -> Bool {
 
 // The album may have changed while the relay was taking the email, which then doesn't count.
 fn record_asking(edit db: State, edit tx: Tx, notice: Notice, is_sent: Bool) {
+  claim if not is_sent or notice.is_stale(old db) { identical(db, old db) }
+
   key: GuestKey = (notice.wedding_id, notice.buyer_id)
   if is_sent and notice.asked_at is not none and not notice.is_stale(db) {
     db.reached.put(key, tx.now)
@@ -122,6 +124,8 @@ fn record_asking(edit db: State, edit tx: Tx, notice: Notice, is_sent: Bool) {
 
 // Returns whether there was an email to send. If this fails, it's called again later.
 fn send(mailer: Mailer, site_url: Href, notice: Notice) -> Bool {
+  claim if succeeds and result { mail.try_send_smtp(_, _, _) returned :done(_) }
+
   (subject, body) = wording(database.state(), notice) else return false
   member = database.members().get(notice.buyer_id) else return false
   address =

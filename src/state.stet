@@ -233,9 +233,15 @@ pub State is saved_state.Stored {
 
     kept_afresh = tx.keeps_rule(
       "nobody counts as asked once the page count or shape changes, or the album is withdrawn",
-      state_rules.changes_ask_afresh(before, after),
+      state_rules.changes_ask_afresh(before, after, tx),
     )
     proved require kept_afresh
+
+    kept_records = tx.keeps_rule(
+      "only a queued email counts as asking, and neither it nor a wait is backdated",
+      state_rules.asking_is_recorded_truly(before, after, tx),
+    )
+    proved require kept_records
 
     kept_reviews = tx.keeps_rule(
       "a review is a photographer's, and is of the album as it stands",
@@ -272,6 +278,12 @@ pub State is saved_state.Stored {
       state_rules.batches_are_whole(before, after),
     )
     proved require kept_whole
+
+    kept_asked = tx.keeps_rule(
+      "no copy is left out unless its buyer was asked, or couldn't be reached for 24 hours",
+      state_rules.nobody_is_left_out_unasked(before, after, tx),
+    )
+    proved require kept_asked
 
     kept_orders = tx.keeps_rule(
       "a wedding is deleted only while it has no orders",

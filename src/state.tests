@@ -65,6 +65,7 @@ fn with_album() -> State {
   current.guests.put(("w", "ann"), :couple)
   current.guests.put(("w", "cy"), :relative)
   current.designs.put("w", Design { album: sample_album(40), revision: 1 })
+  current.asking_since.put("w", Moment.epoch())
   current
 }
 
@@ -170,14 +171,21 @@ test "a new page count or shape, or a withdrawal, can't leave anyone marked as a
   var before = with_copy(700)
   edit marks = if each(true, false) { before.queued } else { before.reached }
   marks.put(("w", "cy"), Moment.epoch())
+  before.asking_since.put("w", Moment.epoch() - 1h)
   retitled = Design { album: Album { ..sample_album(40), title: "Us" }, revision: 2 }
   expect is_allowed_from(before, "ann", current => current.designs.put("w", retitled))
 
   var wider = Album { ..sample_album(40), binding: sample_binding(width: 14) }
   wider.binding.size.id = "wider"
   design = Design { album: each(none, some(sample_album(42)), some(wider)), revision: 2 }
-  expect rule_broken(before, "ann", current => current.designs.put("w", design))
-    .contains("nobody counts as asked")
+  slip = each("none", "marks kept", "wait kept")
+  broken = rule_broken(before, "ann", current => {
+    current.designs.put("w", design)
+    if slip != "marks kept" { current.forget_asking(("w", "cy")) }
+    if slip != "wait kept" { current.asking_since.put("w", Moment.epoch()) }
+  })
+
+  expect if slip == "none" { broken == "" } else { broken.contains("nobody counts as asked") }
 }
 
 fn sample_batch(pages: Pages = 40, price: products.Money = 740) -> Batch {
@@ -257,9 +265,33 @@ test "a review or a print order can't leave a cleared copy out, or list one twic
 }
 
 test "a held copy is left out of a review and a print order" {
-  (before, batch) = (with_two_copies(739.99), batch_for(["cy"]))
+  var before = with_two_copies(739.99)
+  before.reached.put(("w", "di"), Moment.epoch())
+  batch = batch_for(["cy"])
   expect broken_by_reviewing(before, batch) == "" and broken_by_sending(before, batch) == ""
   expect broken_by_reviewing(before, batch_for(["cy", "di"])).contains("and no other")
+}
+
+test "a held copy isn't left out while its email is only queued, until 24 hours have passed" {
+  var before = with_two_copies(739.99)
+  before.queued.put(("w", "di"), Moment.epoch())
+  expect broken_by_sending(before, batch_for(["cy"])).contains("unless its buyer was asked")
+  before.asking_since.put("w", Moment.epoch() - 24h + 1ms)
+  expect broken_by_sending(before, batch_for(["cy"])).contains("unless its buyer was asked")
+  before.asking_since.put("w", Moment.epoch() - 24h)
+  expect broken_by_sending(before, batch_for(["cy"])) == ""
+}
+
+test "only a job marks a buyer as asked, for a queued email, and nothing is backdated" {
+  key: GuestKey = ("w", "cy")
+  (now, earlier) = (Moment.epoch(), Moment.epoch() - 1s)
+  var before = with_copy(700)
+  expect not is_allowed_from(before, "", current => current.reached.put(key, now))
+  before.queued.put(key, earlier)
+  expect is_allowed_from(before, "", current => current.reached.put(key, now))
+  expect not is_allowed_from(before, "pat", current => current.reached.put(key, now))
+  expect not is_allowed_from(before, "", current => current.reached.put(key, earlier))
+  expect not is_allowed_from(before, "ann", current => current.asking_since.put("w", earlier))
 }
 
 test "no order changes after it has gone to print" {

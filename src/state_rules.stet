@@ -156,12 +156,39 @@ pub fn is_fairly_priced(own: Binding, album: Album) -> Bool {
 // ## Asking
 
 // An email about a hold gives a page count or a shape, so it only counts for as long as those last.
-pub fn changes_ask_afresh(before: State, after: State) -> Bool {
+pub fn changes_ask_afresh(before: State, after: State, tx: Tx) -> Bool {
   after.designs.all_changes(before.designs, (id, old_design, new_design) => {
     (was, now) = (old_design?.album, new_design?.album)
     is_still_true = was?.pages == now?.pages
       and was?.binding.size.item.shape() == now?.binding.size.item.shape()
-    is_still_true or (after.queued.keys_in(:under(id)).is_empty() and after.reached.keys_in(:under(id)).is_empty())
+    is_afresh = after.queued.keys_in(:under(id)).is_empty()
+      and after.reached.keys_in(:under(id)).is_empty()
+      and after.asking_since.get(id) == some(tx.now)
+    is_still_true or is_afresh
+  })
+}
+
+pub fn asking_is_recorded_truly(before: State, after: State, tx: Tx) -> Bool {
+  waits = after.asking_since.all_changes(before.asking_since, (_, _, since) => {
+    since is none or since == some(tx.now)
+  })
+
+  // A job's change has no user.
+  emails = after.reached.all_changes(before.reached, (key, _, at) => {
+    at is none or (at == some(tx.now) and tx.user_id == "" and before.queued.has(key))
+  })
+
+  waits and emails
+}
+
+// This goes by who is missing from the print order, and not by who the code thinks is on hold.
+pub fn nobody_is_left_out_unasked(before: State, after: State, tx: Tx) -> Bool {
+  after.print_orders.all_changes(before.print_orders, (id, _, sent) => {
+    order = sent else return false
+    if before.asking_since.get(id) is some(since) and tx.now - since >= 24h { return true }
+    before.copies.keys_in(:under(id)).all(key => {
+      before.reached.has(key) or order.batch.copies.any(line => line.buyer_id == key.1)
+    })
   })
 }
 
