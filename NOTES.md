@@ -15,7 +15,7 @@ There are none.
 6. Every copy is priced at the album's page count of the moment. One that's over its limit is on hold, and it clears by itself if the price comes back down.
 7. A relative is asked again only when the price passes their limit, or the album changes to a shape that their copy doesn't have.
 8. Only its buyer can order or change a copy, or set its limit. Rule 5 may lower its prices, and changes nothing else.
-9. The couple can't see a relative's limit, or work it out from anything that the app shows them. Nor can another relative. A photographer is shown only whether the copy is cleared, and is trusted not to hunt for its limit.
+9. The couple can't see a relative's limit, or work it out from anything that the app shows them. Nor can another relative. A photographer is shown only whether the copy is cleared and its buyer asked, and is trusted not to hunt for its limit.
 10. The couple sees no hold, since they could find a limit by trying page counts until one appeared.
 
 ### Asking
@@ -49,6 +49,7 @@ A photographer whose account is one of a wedding's couple is only the couple the
 - When the album's page count or shape changes, or it's withdrawn, earlier emails stop counting as asking, even if the change is undone. Whoever is on hold once the album has been left alone for ten minutes gets one email, with today's price or shape.
 - A new title, cover or size of the same shape brings no new email, though it starts those ten minutes again.
 - A send is refused while any buyer on hold hasn't been asked, and names them. It stops waiting 24 hours after the page count or shape last changed, or the album was ordered again. How long to wait for an answer is up to the photographer, and an email going out doesn't outdate a review.
+- Beside each held copy, the order sheet says when its buyer was asked, or "Not asked yet", or after those 24 hours, "Couldn't be reached".
 - Each buyer is also emailed once when the wedding goes to print.
 - If the relay is down or refuses one of those emails, it's tried again at least every ten minutes, for as long as it's still true.
 - People join a wedding by its couple's link or its family link. Photographers can't, and they can replace either link.

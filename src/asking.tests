@@ -1,8 +1,9 @@
 // A send waits until everyone on hold has been asked.
-import calls { Seen }
+import calls { Edit, Seen }
 import server/scenarios
-import server/scenarios { TestClient, checkpoint, set_peer, wait }
-import ./albums { order_album, withdraw_album }
+import server/scenarios { TestClient, checkpoint, last_as_reply, set_peer, wait }
+import ./access { Asking }
+import ./albums { AlbumChoice, order_album, withdraw_album }
 import ./copies { order_copy }
 import ./invitations { Party, play_wedding }
 import ./printing { reviewed, sheet_of }
@@ -24,6 +25,8 @@ test "a send is refused before a buyer on hold has been asked, and names her" {
     expect party.pat.send(reviewed(party)) fails e and e.message.contains("di (di@example.com)")
   })
 }
+
+fn asking_of(party: Party) -> Asking? { sheet_of(party).held.first()?.asking }
 
 fn is_kept_waiting(party: Party) -> Bool {
   party.pat.send(reviewed(party)) catch e {
@@ -77,7 +80,7 @@ test "a dead mailbox holds up a send for 24 hours, which a new cover doesn't sta
     wait(59m)
     expect is_kept_waiting(party)
     wait(each(1m, 61m))
-    expect not is_kept_waiting(party)
+    expect asking_of(party) == :unreachable and not is_kept_waiting(party)
   })
 }
 
@@ -103,5 +106,31 @@ test "an email doesn't count if the pages changed while the relay was taking it"
     expect is_kept_waiting(party)
     wait(6m)
     expect since.outgoing_calls("MAIL di@example.com").size == 2 and not is_kept_waiting(party)
+  })
+}
+
+test "a new title leaves her asked, but a change of pages or shape doesn't, even if it's undone" {
+  play_wedding(party => {
+    _ = hold_di(party)
+    since = checkpoint()
+    wait(11m)
+    (asked, ours) = (asking_of(party), party.ann.send(Server.albums.show(party.id)))
+    retitled = Edit.of(ours.choice, ours.choice.map(it => AlbumChoice { ..it, title: "Us" }))
+    _ = party.ann.send(Server.albums.save(party.id, ours.album?.binding, retitled))
+    expect asked is some(:asked(_)) and asking_of(party) == asked
+    wait(11m)
+    expect since.outgoing_calls("MAIL di@example.com").size == 1 and asking_of(party) == asked
+
+    order_album(party.ann, party.id, 40)
+    wait(2m)
+    order_album(party.ann, party.id, 42)
+    expect asking_of(party) == :not_yet and is_kept_waiting(party)
+    wait(11m)
+    expect since.outgoing_calls("MAIL di@example.com").size == 2
+
+    order_album(party.ann, party.id, 42, size: "Gallery")
+    wait(11m)
+    mails = since.outgoing_calls("MAIL di@example.com")
+    expect mails.size == 3 and last_as_reply(mails).contains("choose another size")
   })
 }

@@ -200,6 +200,6 @@ pub fn Model.send_mail(edit self) {
     is_held = standing == "over_limit" or standing == "wrong_shape"
     edit relative = @relatives[buyer]
     if @is_relay_up and (@is_sent or (is_held and not relative.was_asked)) { relative.mails += 1 }
-    relative.was_asked = is_held and (@is_relay_up or relative.was_asked)
+    if not @is_sent { relative.was_asked = is_held and (@is_relay_up or relative.was_asked) }
   }
 }

@@ -1,11 +1,11 @@
 // A photographer reviews a wedding's orders, and then sends them to print together.
 import calls { Seen }
 import fields { Fields }
-import server/backend { Staff, Tx }
+import server/backend { Now, Staff, Tx }
 import ../share/orders { Batch, Binding, Pages, PrintLine }
 import ../share/products { Money }
 import ./access
-import ./access { Job, JobCopy }
+import ./access { Asking, Job, JobCopy }
 import ./account { email_of, name_of }
 import ./state { PrintOrder, State }
 
@@ -40,6 +40,7 @@ pub data SheetLine {
   quantity: Int,
   price: Money,
   hold: Text = "",
+  asking: Asking? = none,
 }
 
 pub SheetLine is Fields
@@ -69,13 +70,34 @@ fn printed_lines(db: State, batch: Batch) -> List<SheetLine> {
   lines
 }
 
-fn held_lines(db: State, job: Job, pages: Pages) -> List<SheetLine> {
-  job.copies(db).filter(it => it.standing.needs_answer()).map(held => {
-    JobCopy { buyer_id, order, standing } = held
-    line =
-      line_for(buyer_id, name_of(db, buyer_id), order.binding, order.quantity, order.price(pages))
-    SheetLine { ..line, hold: if standing is :over_limit { "Over limit" } else { "Wrong shape" } }
-  })
+// How far a wedding's order has got.
+pub data Progress {
+  batch: Batch,
+  held: List<JobCopy>,
+  is_finished: Bool,
+  review: Review,
+  sent_at: Moment?,
+}
+
+// None until the couple has ordered.
+pub fn progress_of(db: State, job: Job) -> Progress? {
+  sent = db.print_orders.get(job.id)
+  batch = sent?.batch else (try job.batch(db))
+  Progress {
+    batch,
+    held: job.copies(db).filter(it => it.standing.needs_answer()),
+    is_finished: db.design(job.id).is_finished,
+    review: review_of(db.reviews.get(job.id), batch),
+    sent_at: sent?.sent_at,
+  }
+}
+
+fn held_line(db: State, held: JobCopy, pages: Pages, asking: Asking) -> SheetLine {
+  JobCopy { buyer_id, order, standing } = held
+  line =
+    line_for(buyer_id, name_of(db, buyer_id), order.binding, order.quantity, order.price(pages))
+  hold = if standing is :over_limit { "Over limit" } else { "Wrong shape" }
+  SheetLine { ..line, hold, asking }
 }
 
 pub data Sheet {
@@ -87,22 +109,17 @@ pub data Sheet {
   sent_at: Moment?,
 }
 
-// None until the couple has ordered.
-pub fn sheet_for(db: State, job: Job) -> Sheet? {
-  sent = db.print_orders.get(job.id)
-  batch = sent?.batch else (try job.batch(db))
+export query sheet(staff: Staff, now: Now, db: State, id: Text) -> Sheet? {
+  job = access.job(db, staff, id)
+  Progress { batch, held, is_finished, review, sent_at } = try progress_of(db, job)
   Sheet {
     batch,
     lines: printed_lines(db, batch),
-    held: held_lines(db, job, batch.album.pages),
-    is_finished: db.design(job.id).is_finished,
-    review: review_of(db.reviews.get(job.id), batch),
-    sent_at: sent?.sent_at,
+    held: held.map(it => held_line(db, it, batch.album.pages, job.asking(db, it.buyer_id, now))),
+    is_finished,
+    review,
+    sent_at,
   }
-}
-
-export query sheet(staff: Staff, db: State, id: Text) -> Sheet? {
-  sheet_for(db, access.job(db, staff, id))
 }
 
 fn unsent_batch(db: State, job: Job) -> Batch {

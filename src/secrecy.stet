@@ -2,7 +2,7 @@
 // someone else, changes the limit, and makes the call again, and the two must end the same way.
 import calls { Edit, Seen }
 import server/backend { Now, Staff, Tx, User }
-import server/private_rows
+import server/private_rows { Private }
 import ../share/orders { Batch, Binding, Limit, PrintLine }
 import ./access
 import ./albums
@@ -30,15 +30,17 @@ fn outcome<T, E>(call: fn() -> T fails E) -> Outcome<T, E> {
 pub data Secret {
   key: GuestKey,
   limit: Limit,
-  asked_at: Moment?,
+  queued_at: Moment?,
+  reached_at: Moment?,
   review: Batch?,
   printed: List<PrintLine>,
 }
 
 fn change_secret(edit db: State, secret: Secret) {
-  Secret { key, limit, asked_at, review, printed } = secret
+  Secret { key, limit, queued_at, reached_at, review, printed } = secret
   db.set_limit(key, limit)
-  if asked_at is some(time) { db.queued.put(key, time) }
+  if queued_at is some(time) { db.queued.put(key, time) }
+  if reached_at is some(time) { db.reached.put(key, time) }
   if review is some(batch) { db.reviews.put(key.0, batch) } else { db.reviews.remove(key.0) }
   if db.print_orders.get(key.0) is some(sent) {
     db.print_orders.put(key.0, PrintOrder {
@@ -122,22 +124,24 @@ pub fn changing_the_album_hides_limits(
 pub fn studio_hides_own_weddings_limits(
   edit db: State,
   staff: Staff,
+  now: Now,
   secret: Secret,
 ) -> ProofOnly<Bool> fails nothing {
   claim result
 
   id = secret.key.0
   if db.guests.get((id, staff.id)) != :couple { return proof_only(true) }
-  before = outcome(() => printing.sheet(staff, db, id))
+  before = outcome(() => printing.sheet(staff, now, db, id))
   change_secret(edit db, secret)
-  after = outcome(() => printing.sheet(staff, db, id))
+  after = outcome(() => printing.sheet(staff, now, db, id))
   proof_only(identical(before, after))
 }
 
 // ## Photographers
 //
-// They're told whether a copy is cleared, and may learn no more than that. So these change a limit
-// to any other that would clear the copy, or hold it, just as its own does.
+// They're told whether a copy is cleared and whether its buyer has been asked, and may learn no more
+// than that. So these change a limit to any other that would clear the copy, or hold it, just as its
+// own does.
 
 fn has_same_effect(db: State, key: GuestKey, limit: Limit) -> Bool {
   stored = db.limits.get(key) else return false
@@ -150,7 +154,7 @@ fn has_same_effect(db: State, key: GuestKey, limit: Limit) -> Bool {
 
 fn with_limit(db: State, key: GuestKey, limit: Limit) -> State {
   var other = copy db
-  other.set_limit(key, limit)
+  other.limits.put(key, Private(key.1, limit))
   other
 }
 
@@ -166,6 +170,7 @@ proof fn copies_stand_alike(db: State, other: State, key: GuestKey, limit: Limit
 pub fn order_sheet_hides_limits(
   db: State,
   staff: Staff,
+  now: Now,
   id: Text,
   key: GuestKey,
   limit: Limit,
@@ -182,12 +187,12 @@ pub fn order_sheet_hides_limits(
     prove identical(one_copies, other_copies)
     (one_batch, other_batch) = (job.batch(db), job.batch(other))
     prove identical(one_batch, other_batch)
-    (one_sheet, other_sheet) = (printing.sheet_for(db, job), printing.sheet_for(other, job))
-    prove identical(one_sheet, other_sheet)
+    (one_progress, other_progress) = (printing.progress_of(db, job), printing.progress_of(other, job))
+    prove identical(one_progress, other_progress)
   }
 
-  first = outcome(() => printing.sheet(staff, db, id))
-  second = outcome(() => printing.sheet(staff, other, id))
+  first = outcome(() => printing.sheet(staff, now, db, id))
+  second = outcome(() => printing.sheet(staff, now, other, id))
   proof_only(identical(first, second))
 }
 

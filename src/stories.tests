@@ -344,4 +344,11 @@ fn Story.compare_screens(self) {
   expect sheet.batch.book_count() == lines.sum(line => line.1)
   expect sheet.held.size == @model.relatives.count(it => it.placed is not none) + 1 - lines.size
   expect (sheet.sent_at is not none) == @model.is_sent
+  for line in sheet.held {
+    if @model.relatives[names.find(line.buyer) else never].was_asked {
+      expect line.asking is some(:asked(_))
+    } else {
+      expect line.asking == (if @model.minutes_waited < 24 * 60 { :not_yet } else { :unreachable })
+    }
+  }
 }

@@ -2,7 +2,7 @@
 import calls { Seen }
 import test_tabs { css }
 import server/scenarios
-import server/scenarios { becomes_true }
+import server/scenarios { becomes_true, set_peer, wait }
 import ./albums { order_album }
 import ./copies { order_copy }
 import ./invitations { play_wedding }
@@ -30,7 +30,7 @@ test "the sheet lists what will be printed and what's held, and adds up only the
       "ed | Classic, 10 × 10 in | Navy velvet | 2 | $884.00",
     ]
     expect tab.texts(css(".held td"))
-      == ["di Over limit", "Keepsake, 6 × 6 in", "Oat linen", "1", "$238.00"]
+      == ["di Over limit Not asked yet", "Keepsake, 6 × 6 in", "Oat linen", "1", "$238.00"]
   })
 }
 
@@ -59,6 +59,35 @@ test "a photographer reviews, is told of a change, reviews again and sends" {
     tab.click("Send")
     expect tab.is_visible("Print this sheet")
     expect tab.texts(css(".stats dd")) == ["42", "3", "0", "$1,254.00"]
+  })
+}
+
+test "the sheet says whether a buyer on hold has been asked, and a send waits for that" {
+  play_wedding(party => {
+    _ = with_a_hold(party)
+    tab = party.pat.open_tab("/weddings/{party.id}")
+    for button in ["Mark as reviewed", "Send to print", "Send"] { tab.click(button) }
+    expect tab.has_text(css("body"), "On hold, and not asked yet: di (di@example.com).")
+    expect tab.texts(css(".asking")) == ["Not asked yet"]
+    tab.close()
+
+    wait(11m)
+    later = party.pat.open_tab("/weddings/{party.id}")
+    expect later.texts(css(".asking")) == ["Asked on Mar 1, 2027, 9:10 AM"]
+    for button in ["Send to print", "Send"] { later.click(button) }
+    expect later.is_visible("Left out")
+    expect later.texts(css(".asking")) == ["Asked on Mar 1, 2027, 9:10 AM"]
+  })
+}
+
+test "an open sheet says that a buyer couldn't be reached, once 24 hours have passed" {
+  play_wedding(party => {
+    _ = with_a_hold(party)
+    set_peer("smtp", :status(550))
+    wait(24h - 20s)
+    tab = party.pat.open_tab("/weddings/{party.id}")
+    expect tab.texts(css(".asking")) == ["Not asked yet"]
+    expect becomes_true(30s, () => tab.texts(css(".asking")) == ["Couldn't be reached"])
   })
 }
 

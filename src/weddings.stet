@@ -6,7 +6,7 @@ import server/backend { Staff, Tx }
 import ../share/products { Money }
 import ./access
 import ./printing
-import ./printing { Sheet }
+import ./printing { Progress }
 import ./state { CoupleNames, State, Wedding }
 
 pub data Details { names: CoupleNames, date: time.Date }
@@ -19,8 +19,8 @@ pub fn Heading.new(id: Str, wedding: Wedding) -> Heading {
 // These are in the order that they need a photographer's attention.
 pub type Stage = reviewed | finished | designing | no_album | printed
 
-fn stage_of(sheet: Sheet?) -> Stage {
-  found = sheet else return :no_album
+fn stage_of(progress: Progress?) -> Stage {
+  found = progress else return :no_album
   if found.sent_at is not none { return :printed }
   if found.review is :current { return :reviewed }
   if found.is_finished { :finished } else { :designing }
@@ -43,16 +43,16 @@ pub WeddingRow is Fields
 // The newest comes first.
 export query list(staff: Staff, db: State) -> List<WeddingRow> {
   access.jobs(db, staff).reversed().map(job => {
-    sheet = printing.sheet_for(db, job)
+    progress = printing.progress_of(db, job)
     WeddingRow {
       id: job.id,
       names: job.wedding.names,
       date: job.wedding.date,
-      stage: stage_of(sheet),
-      pages: sheet.map(it => Int(it.batch.album.pages)),
-      cleared: sheet.map(it => Int(it.batch.copies.size)),
-      held: sheet.map(it => Int(it.held.size)),
-      total: sheet?.batch.total(),
+      stage: stage_of(progress),
+      pages: progress.map(it => Int(it.batch.album.pages)),
+      cleared: progress.map(it => Int(it.batch.copies.size)),
+      held: progress.map(it => Int(it.held.size)),
+      total: progress?.batch.total(),
     }
   })
 }

@@ -5,6 +5,7 @@ import locale
 import extra/data_table
 import widgets/dialog
 import ../../share/money { dollars }
+import ../../src/access { Asking }
 import ../../src/printing { Sheet, SheetLine }
 import ./book { DrawnBook, Shelf }
 
@@ -41,14 +42,14 @@ pub view OrderSheet(id: Text, sheet: Sheet) {
           <h2>
             if sheet.sent_at is none { "On hold" } else { "Left out" }
           </h2>
-          <Lines label="Copies on hold" lines={sheet.held}/>
+          <Lines label="Copies on hold" lines={sheet.held} is_sent={sheet.sent_at is not none}/>
         </div>
       }
     </div>
   </div>
 }
 
-view Lines(label: Str, lines: List<SheetLine>) {
+view Lines(label: Str, lines: List<SheetLine>, is_sent: Bool = false) {
   live columns = [
     data_table.column("buyer", "For", sortable: false, width: 210, cell_class: "wrap"),
     data_table.column("size", "Size", sortable: false, width: 200, cell_class: "wrap"),
@@ -64,12 +65,22 @@ view Lines(label: Str, lines: List<SheetLine>) {
         "buyer" => {
           <strong>{line.buyer}</strong>
           if not line.hold.is_empty() { " " <span class="badge warning">{line.hold}</span> }
+          if line.asking is some(asking) { <small class="asking">{asking_text(asking, is_sent)}</small> }
         }
         "price" => "{dollars(line.price)}"
         else => "{@table.cell_text(line, field)}"
       }
     }
   </data_table.Table>
+}
+
+// An order that was sent by an earlier release has no record of who was asked.
+fn asking_text(asking: Asking, is_sent: Bool) -> Text {
+  match asking {
+    :asked(at) => "Asked on {locale.date_time(at)}"
+    :not_yet => if is_sent { "" } else { "Not asked yet" }
+    :unreachable => "Couldn't be reached"
+  }
 }
 
 view NextStep(id: Text, sheet: Sheet) {
