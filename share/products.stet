@@ -68,7 +68,9 @@ pub data Cover { name: ProductName, color: CoverColor, price: Price }
 
 pub Cover is Json
 
-pub fn Cover.is_same_as(self, other: Cover) -> Bool { @name == other.name and @color == other.color }
+pub fn Cover.is_same_as(self, other: Cover) -> Bool {
+  @name == other.name and @color == other.color
+}
 
 pub fn Cover.lowered_to(self, other: Cover) -> Cover {
   if @is_same_as(other) { Cover { ..self, price: min(@price, other.price) } } else { self }

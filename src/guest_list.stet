@@ -1,29 +1,37 @@
 // How a photographer lets people into a wedding, and takes out anyone who shouldn't be there.
 import calls { Seen }
-import server/backend { Staff, Tx }
+import server/backend { Request, Staff, Tx }
+import server/members { Members }
 import ./access
 import ./access { Job }
 import ./account
-import ./state { Part, State }
+import ./state { database, Part, State }
 
-pub data Guest { key id: Text, name: Text, part: Part, has_copy: Bool }
+pub data Guest { key id: Text, name: Text, email: Text, part: Part, has_copy: Bool }
 pub data GuestList { couple_code: Text, family_code: Text, people: List<Guest> }
 
-fn guests_of(db: State, job: Job) -> List<Guest> {
+fn guests_of(db: State, accounts: Members, job: Job) -> List<Guest> {
   job.guests(db).map(((id, part)) => Guest {
     id,
     name: account.name_of(db, id),
+    email: account.email_of(accounts, id),
     part,
     has_copy: db.copies.has((job.id, id)),
   })
 }
 
-export query show(staff: Staff, db: State, id: Text) -> GuestList {
+// A query that takes `db` can't read the accounts, which have the email addresses.
+export query show(staff: Staff, request: Request, id: Text) -> GuestList {
+  accounts = database.members()
+  database.read(request, db => list_in(db, accounts, staff, id))
+}
+
+pub fn list_in(db: State, accounts: Members, staff: Staff, id: Str) -> GuestList {
   job = access.job(db, staff, id)
   GuestList {
     couple_code: job.wedding.couple_code,
     family_code: job.wedding.family_code,
-    people: guests_of(db, job).sorted_by(guest => guest.name.lower_ascii()),
+    people: guests_of(db, accounts, job).sorted_by(guest => guest.name.lower_ascii()),
   }
 }
 
@@ -38,9 +46,9 @@ export mutation replace_link(staff: Staff, edit db: State, edit tx: Tx, id: Text
   db.weddings.put(id, wedding)
 }
 
-export mutation remove(staff: Staff, edit db: State, id: Text, seen: Seen<Guest>) {
+export mutation remove(staff: Staff, edit db: State, edit tx: Tx, id: Text, seen: Seen<Guest>) {
   job = access.job(db, staff, id)
-  guest = guests_of(db, job).first_where(guest => guest.id == seen.value.id) else return
+  guest = guests_of(db, tx.members, job).first_where(guest => guest.id == seen.value.id) else return
   seen.check_unchanged(guest)
   if db.copies.has((id, guest.id)) {
     access.check_open(db, id)

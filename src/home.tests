@@ -3,7 +3,7 @@ import server/scenarios
 import server/scenarios { TestClient }
 import ./account { joined }
 import ./invitations { play_wedding }
-import ./printing { reviewed, with_a_hold }
+import ./printing { reviewed, with_an_asked_hold }
 
 with scenarios, test_tabs
 
@@ -15,7 +15,7 @@ test "the first screen tells each person where their order stands" {
     expect badges(joined("mal")).is_empty()
     expect badges(party.ann) == ["Choose your album"] and badges(ed) == ["Waiting for the couple"]
 
-    (cy, di) = with_a_hold(party)
+    (cy, di) = with_an_asked_hold(party)
     expect badges(party.ann) == ["Your album: 44 pages, $832.00"]
     expect badges(cy) == ["Your copy is cleared at $238.00"]
     expect badges(di) == ["On hold: needs your answer"]

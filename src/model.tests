@@ -35,8 +35,8 @@ pub type Step =
   | remove(buyer: Buyer, comes_back: Bool)
   | price_size(format: Format, halves: Halves)
   | price_cover(cloth: Cloth, halves: Halves)
-  | rest    // for long enough that any emails are sent
-  | outage  // for as long, with the mail relay down until the next rest
+  | rest         // for long enough that any emails are sent
+  | outage       // for as long, with the mail relay down until the next rest
   | long_outage  // for 13 hours, so it takes two to make a day
   | review
   | send
@@ -92,8 +92,8 @@ pub fn Model.cleared(self) -> List<ModelOrder?> {
   })
 }
 
-// Whoever keeps a size or a cover from `own` keeps its price. Otherwise it's the lower of the list's
-// and, if they have it, the couple's. This returns none if it isn't to be had.
+// Whoever keeps a size or a cover from `own` keeps its price. Otherwise it's the lower of the
+// list's and, if they have it, the couple's. This returns none if it isn't to be had.
 pub fn Model.choose(self, format: Format, cloth: Cloth, own: Choice?) -> Choice? {
   couples = @album?.choice
   var sizes: List<Int> = [@formats[Int(format)]], covers: List<Int> = [@cloths[Int(cloth)]]
@@ -114,7 +114,8 @@ pub fn Model.choose(self, format: Format, cloth: Cloth, own: Choice?) -> Choice?
 pub fn Model.set_album(edit self, album: ModelAlbum?) -> Bool {
   if @is_sent { return false }
   if album == @album { return true }
-  if album?.pages != @album?.pages or album?.choice.format.is_square != @album?.choice.format.is_square {
+  if album?.pages != @album?.pages
+      or album?.choice.format.is_square != @album?.choice.format.is_square {
     for edit relative in @relatives { relative.was_asked = false }
     @minutes_waited = 0
   }
@@ -130,7 +131,9 @@ pub fn Model.set_album(edit self, album: ModelAlbum?) -> Bool {
         own.format_halves = min(own.format_halves, couples.format_halves)
       }
 
-      if own.cloth == couples.cloth { own.cloth_halves = min(own.cloth_halves, couples.cloth_halves) }
+      if own.cloth == couples.cloth {
+        own.cloth_halves = min(own.cloth_halves, couples.cloth_halves)
+      }
     }
   }
 
@@ -200,6 +203,8 @@ pub fn Model.send_mail(edit self) {
     is_held = standing == "over_limit" or standing == "wrong_shape"
     edit relative = @relatives[buyer]
     if @is_relay_up and (@is_sent or (is_held and not relative.was_asked)) { relative.mails += 1 }
-    if not @is_sent { relative.was_asked = is_held and (@is_relay_up or relative.was_asked) }
+    if not @is_sent {
+      relative.was_asked = is_held and (@is_relay_up or relative.was_asked)
+    }
   }
 }

@@ -1,13 +1,14 @@
 // A photographer reviews a wedding's orders, and then sends them to print together.
 import calls { Seen }
 import fields { Fields }
-import server/backend { Now, Staff, Tx }
+import server/backend { Now, Request, Staff, Tx }
+import server/members { Members }
 import ../share/orders { Batch, Binding, Pages, PrintLine }
 import ../share/products { Money }
 import ./access
 import ./access { Asking, Job, JobCopy }
 import ./account { email_of, name_of }
-import ./state { PrintOrder, State }
+import ./state { database, PrintOrder, State }
 
 pub type Review = missing | current | outdated(reason: Text)
 
@@ -35,6 +36,7 @@ pub fn review_of(reviewed: Batch?, batch: Batch) -> Review {
 pub data SheetLine {
   key id: Text,
   buyer: Text,
+  email: Text? = none,
   size: Text,
   cover: Text,
   quantity: Int,
@@ -50,7 +52,15 @@ fn line_for(id: Str, buyer: Str, binding: Binding, quantity: Int, price: Money) 
   SheetLine { id, buyer, size, cover: binding.cover.item.name, quantity, price }
 }
 
-fn printed_lines(db: State, batch: Batch) -> List<SheetLine> {
+fn copy_line(db: State, accounts: Members, line: PrintLine) -> SheetLine {
+  PrintLine { buyer_id, order, price } = line
+  SheetLine {
+    ..line_for(buyer_id, name_of(db, buyer_id), order.binding, order.quantity, price),
+    email: email_of(accounts, buyer_id),
+  }
+}
+
+fn printed_lines(db: State, accounts: Members, batch: Batch) -> List<SheetLine> {
   // The lab prints from these lines, so they have every book in the batch, and no other.
   claim result.size == 1 + batch.copies.size
   claim result[0].quantity == 1 and result[0].price == batch.album.price()
@@ -63,9 +73,7 @@ fn printed_lines(db: State, batch: Batch) -> List<SheetLine> {
   var lines: List<SheetLine> = [
     line_for("main", "Main album", batch.album.binding, 1, batch.album.price()),
   ]
-  for PrintLine { buyer_id, order, price } in batch.copies {
-    lines.push(line_for(buyer_id, name_of(db, buyer_id), order.binding, order.quantity, price))
-  }
+  for line in batch.copies { lines.push(copy_line(db, accounts, line)) }
 
   lines
 }
@@ -92,10 +100,15 @@ pub fn progress_of(db: State, job: Job) -> Progress? {
   }
 }
 
-fn held_line(db: State, held: JobCopy, pages: Pages, asking: Asking) -> SheetLine {
+fn held_line(
+  db: State,
+  accounts: Members,
+  held: JobCopy,
+  pages: Pages,
+  asking: Asking,
+) -> SheetLine {
   JobCopy { buyer_id, order, standing } = held
-  line =
-    line_for(buyer_id, name_of(db, buyer_id), order.binding, order.quantity, order.price(pages))
+  line = copy_line(db, accounts, PrintLine { buyer_id, order, price: order.price(pages) })
   hold = if standing is :over_limit { "Over limit" } else { "Wrong shape" }
   SheetLine { ..line, hold, asking }
 }
@@ -109,13 +122,21 @@ pub data Sheet {
   sent_at: Moment?,
 }
 
-export query sheet(staff: Staff, now: Now, db: State, id: Text) -> Sheet? {
+// A query that takes `db` can't read the accounts, which have the email addresses.
+export query sheet(staff: Staff, now: Now, request: Request, id: Text) -> Sheet? {
+  accounts = database.members()
+  database.read(request, db => sheet_in(db, accounts, staff, now, id))
+}
+
+pub fn sheet_in(db: State, accounts: Members, staff: Staff, now: Moment, id: Str) -> Sheet? {
   job = access.job(db, staff, id)
   Progress { batch, held, is_finished, review, sent_at } = try progress_of(db, job)
   Sheet {
     batch,
-    lines: printed_lines(db, batch),
-    held: held.map(it => held_line(db, it, batch.album.pages, job.asking(db, it.buyer_id, now))),
+    lines: printed_lines(db, accounts, batch),
+    held: held.map(
+      it => held_line(db, accounts, it, batch.album.pages, job.asking(db, it.buyer_id, now))
+    ),
     is_finished,
     review,
     sent_at,

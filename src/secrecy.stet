@@ -2,6 +2,7 @@
 // someone else, changes the limit, and makes the call again, and the two must end the same way.
 import calls { Edit, Seen }
 import server/backend { Now, Staff, Tx, User }
+import server/members { Members }
 import server/private_rows { Private }
 import ../share/orders { Batch, Binding, Limit, PrintLine }
 import ./access
@@ -123,6 +124,7 @@ pub fn changing_the_album_hides_limits(
 // One of the couple who works at the studio is only the couple at their own wedding.
 pub fn studio_hides_own_weddings_limits(
   edit db: State,
+  accounts: Members,
   staff: Staff,
   now: Now,
   secret: Secret,
@@ -131,17 +133,17 @@ pub fn studio_hides_own_weddings_limits(
 
   id = secret.key.0
   if db.guests.get((id, staff.id)) != :couple { return proof_only(true) }
-  before = outcome(() => printing.sheet(staff, now, db, id))
+  before = outcome(() => printing.sheet_in(db, accounts, staff, now, id))
   change_secret(edit db, secret)
-  after = outcome(() => printing.sheet(staff, now, db, id))
+  after = outcome(() => printing.sheet_in(db, accounts, staff, now, id))
   proof_only(identical(before, after))
 }
 
 // ## Photographers
 //
-// They're told whether a copy is cleared and whether its buyer has been asked, and may learn no more
-// than that. So these change a limit to any other that would clear the copy, or hold it, just as its
-// own does.
+// They're told whether a copy is cleared and whether its buyer has been asked, and may learn no
+// more than that. So these change a limit to any other that would clear the copy, or hold it, just
+// as its own does.
 
 fn has_same_effect(db: State, key: GuestKey, limit: Limit) -> Bool {
   stored = db.limits.get(key) else return false
@@ -169,6 +171,7 @@ proof fn copies_stand_alike(db: State, other: State, key: GuestKey, limit: Limit
 
 pub fn order_sheet_hides_limits(
   db: State,
+  accounts: Members,
   staff: Staff,
   now: Now,
   id: Text,
@@ -187,18 +190,20 @@ pub fn order_sheet_hides_limits(
     prove identical(one_copies, other_copies)
     (one_batch, other_batch) = (job.batch(db), job.batch(other))
     prove identical(one_batch, other_batch)
-    (one_progress, other_progress) = (printing.progress_of(db, job), printing.progress_of(other, job))
+    (one_progress, other_progress) =
+      (printing.progress_of(db, job), printing.progress_of(other, job))
     prove identical(one_progress, other_progress)
   }
 
-  first = outcome(() => printing.sheet(staff, now, db, id))
-  second = outcome(() => printing.sheet(staff, now, other, id))
+  first = outcome(() => printing.sheet_in(db, accounts, staff, now, id))
+  second = outcome(() => printing.sheet_in(other, accounts, staff, now, id))
   proof_only(identical(first, second))
 }
 
 // This doesn't even depend on whether a copy is cleared.
 pub fn guest_list_hides_limits(
   db: State,
+  accounts: Members,
   staff: Staff,
   id: Text,
   key: GuestKey,
@@ -207,8 +212,11 @@ pub fn guest_list_hides_limits(
   claim result
 
   other = with_limit(db, key, limit)
-  first = outcome(() => (weddings.heading(staff, db, id), guest_list.show(staff, db, id)))
-  second = outcome(() => (weddings.heading(staff, other, id), guest_list.show(staff, other, id)))
+  first =
+    outcome(() => (weddings.heading(staff, db, id), guest_list.list_in(db, accounts, staff, id)))
+  second = outcome(
+    () => (weddings.heading(staff, other, id), guest_list.list_in(other, accounts, staff, id))
+  )
   proof_only(identical(first, second))
 }
 

@@ -73,7 +73,8 @@ pub fn changes_are_counted(before: State, after: State) -> Bool {
 // The studio can cancel a copy too, which it does by removing its buyer from the wedding.
 pub fn buyers_decide(before: State, after: State, tx: Tx) -> Bool {
   own_copies = after.copies.all_changes(before.copies, (key, was, order) => {
-    key.1 == tx.user_id or if order is none { is_by_staff(tx) } else { order == lowered(after, key, was) }
+    key.1 == tx.user_id
+      or if order is none { is_by_staff(tx) } else { order == lowered(after, key, was) }
   })
 
   own_limits = after.limits.all_changes(before.limits, (key, _, limit) => match limit {
@@ -146,7 +147,8 @@ fn costs_less(db: State, key: GuestKey) -> Bool {
 pub fn is_fairly_priced(own: Binding, album: Album) -> Bool {
   (size, theirs) = (own.size.item, album.binding.size.item)
   (cover, their_cover) = (own.cover.item, album.binding.cover.item)
-  has_size = size.name == theirs.name and size.width == theirs.width and size.height == theirs.height
+  has_size =
+    size.name == theirs.name and size.width == theirs.width and size.height == theirs.height
   has_cover = cover.name == their_cover.name and cover.color == their_cover.color
   if has_size and size.copy_page_price > theirs.copy_page_price { return false }
   if has_cover and cover.price > their_cover.price { return false }
@@ -159,8 +161,8 @@ pub fn is_fairly_priced(own: Binding, album: Album) -> Bool {
 pub fn changes_ask_afresh(before: State, after: State, tx: Tx) -> Bool {
   after.designs.all_changes(before.designs, (id, old_design, new_design) => {
     (was, now) = (old_design?.album, new_design?.album)
-    is_still_true = was?.pages == now?.pages
-      and was?.binding.size.item.shape() == now?.binding.size.item.shape()
+    is_still_true =
+      was?.pages == now?.pages and was?.binding.size.item.shape() == now?.binding.size.item.shape()
     is_afresh = after.queued.keys_in(:under(id)).is_empty()
       and after.reached.keys_in(:under(id)).is_empty()
       and after.asking_since.get(id) == some(tx.now)

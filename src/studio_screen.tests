@@ -2,12 +2,19 @@
 import calls { Seen }
 import test_tabs { css }
 import server/scenarios
-import server/scenarios { becomes_true, set_peer, wait }
+import server/scenarios { anonymous, becomes_true, checkpoint, set_peer, wait }
+import ../share/orders { Limit }
+import ./account { mailed_code, signed_in }
 import ./albums { order_album }
 import ./copies { order_copy }
-import ./invitations { play_wedding }
+import ./guest_list
+import ./history
+import ./home
+import ./invitations { Party, play_wedding }
+import ./people
 import ./printing { reviewed, sheet_of, with_a_hold, with_an_asked_hold }
 import ./weddings { add_wedding }
+import ./reset
 
 with scenarios, test_tabs
 
@@ -26,11 +33,16 @@ test "the sheet lists what will be printed and what's held, and adds up only the
     expect tab.texts(css(".stats dd")) == ["44", "4", "1", "$1,954.00"]
     expect tab.texts(css(".to-print td")).chunks(5).map(row => row.join(" | ")) == [
       "Main album | Classic, 10 × 10 in | Oat linen | 1 | $832.00",
-      "cy | Keepsake, 6 × 6 in | Oat linen | 1 | $238.00",
-      "ed | Classic, 10 × 10 in | Navy velvet | 2 | $884.00",
+      "cy cy@example.com | Keepsake, 6 × 6 in | Oat linen | 1 | $238.00",
+      "ed ed@example.com | Classic, 10 × 10 in | Navy velvet | 2 | $884.00",
     ]
-    expect tab.texts(css(".held td"))
-      == ["di Over limit Not asked yet", "Keepsake, 6 × 6 in", "Oat linen", "1", "$238.00"]
+    expect tab.texts(css(".held td")) == [
+      "di Over limit di@example.com Not asked yet",
+      "Keepsake, 6 × 6 in",
+      "Oat linen",
+      "1",
+      "$238.00",
+    ]
   })
 }
 
@@ -122,5 +134,56 @@ test "after printing, each person is told what became of their order" {
     tab = party.ann.open_tab("/weddings/{party.id}/album")
     expect tab.is_visible("Your album has gone to print.") and not tab.is_visible("Save changes")
     expect tab.texts(css(".total dd")) == ["$832.00"]
+  })
+}
+
+fn add_buyer_called_mom(party: Party, mailbox: Str, limit: Limit) {
+  since = checkpoint()
+  party.pat.send(Server.people.invite("Mom", "{mailbox}@example.com", :member))
+  anonymous().send(Server.reset.set_password(mailed_code(mailbox, since), "a-password"))
+  mom = signed_in(mailbox)
+  _ = mom.send(Server.invitations.accept(party.family_code))
+  order_copy(mom, party.id, limit)
+}
+
+test "a photographer tells two Moms apart by addresses that no customer is sent" {
+  play_wedding(party => {
+    (id, ann, cy) = (party.id, copy party.ann, party.relative("cy"))
+    order_album(ann, id, 40)
+    add_buyer_called_mom(party, "ruth", 900)
+    add_buyer_called_mom(party, "joan", 220)
+    order_copy(cy, id, 900)
+    order_album(ann, id, 42)
+    tab = party.pat.open_tab("/weddings/{id}")
+    expect tab.texts(css(".couple .email")) == ["ann@example.com"]
+    expect tab.texts(css(".relative .name")) == ["cy", "Mom", "Mom"]
+    expect tab.texts(css(".relative .email"))
+      == ["cy@example.com", "ruth@example.com", "joan@example.com"]
+    expect tab.texts(css(".to-print .email")) == ["cy@example.com", "ruth@example.com"]
+    expect tab.texts(css(".held .email")) == ["joan@example.com"]
+    tab.set_printing(true)
+    expect tab.screen().contains("Mom") and not tab.screen().contains("@example.com")
+    tab.close()
+
+    since = checkpoint()
+    expect party.pat.send(reviewed(party)) fails e
+      and e.message.ends_with(": Mom (joan@example.com).")
+    wait(11m)
+    party.pat.send(reviewed(party))
+    wait(1m)
+    for address in ["ruth@example.com", "joan@example.com"] {
+      expect since.places_reached(address).all(place => place == :mail(address))
+      for customer in [copy ann, copy cy] {
+        replies = [
+          customer.post_call(Server.albums.show(id)),
+          customer.post_call(Server.copies.show(id)),
+          customer.post_call(Server.history.recent(id)),
+          customer.post_call(Server.home.my_weddings()),
+          customer.post_call(Server.guest_list.show(id)),
+          customer.post_call(Server.printing.sheet(id)),
+        ]
+        expect not replies.any(reply => reply.contains(address))
+      }
+    }
   })
 }

@@ -58,6 +58,7 @@ view GuestRow(wedding_id: Text, guest: Guest) {
     <Avatar name={guest.name}/>
     <div>
       <span class="name">{guest.name}</span>
+      <small class="email">{guest.email}</small>
       if guest.has_copy { <small>"Asked for a copy"</small> }
     </div>
     <button
@@ -66,7 +67,7 @@ view GuestRow(wedding_id: Text, guest: Guest) {
       on.click={
         loss = if guest.has_copy { "This cancels their copy. " } else { "" }
         detail = "{loss}They can join again by the link, unless you replace it."
-        question = "Remove {guest.name}?"
+        question = "Remove {guest.name} ({guest.email})?"
         if await dialog.confirm(question, detail, accept: "Remove", is_destructive: true) {
           await Server.guest_list.remove(wedding_id, @decision.seen)
         }

@@ -3,5 +3,6 @@
 .held { margin-block-start: 1rem }
 .asking { display: block }
 
+@media screen { .email { display: block; overflow-wrap: anywhere } }
 @media (max-width: 52rem) { .sheet { grid-template-columns: 1fr; gap: 1.5rem } }
 @media print { .sheet { grid-template-columns: 1fr; gap: 1rem } .sheet :global(.shelf) { display: none } }

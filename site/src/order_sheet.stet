@@ -65,7 +65,11 @@ view Lines(label: Str, lines: List<SheetLine>, is_sent: Bool = false) {
         "buyer" => {
           <strong>{line.buyer}</strong>
           if not line.hold.is_empty() { " " <span class="badge warning">{line.hold}</span> }
-          if line.asking is some(asking) { <small class="asking">{asking_text(asking, is_sent)}</small> }
+          // The printed sheet goes to the lab, which has no need of addresses.
+          if line.email is some(email) { <small class="email screen-only">{email}</small> }
+          if line.asking is some(asking) {
+            <small class="asking">{asking_text(asking, is_sent)}</small>
+          }
         }
         "price" => "{dollars(line.price)}"
         else => "{@table.cell_text(line, field)}"

@@ -1,0 +1,1 @@
+.email { white-space: normal; overflow-wrap: anywhere }
