@@ -56,3 +56,4 @@ A photographer whose account is one of a wedding's couple is only the couple the
 - Everyone in a wedding can read the album's last ten changes. Older ones aren't kept.
 - Disabling an account leaves its orders as they are.
 - Removing a relative from a wedding cancels their copy. A wedding can be deleted only while it has no orders.
+- An open wedding that was saved before rules 5 and 11 is brought under them when the server starts. Its copies are lowered, whoever is on hold is emailed afresh, and the 24 hours start then. One that has gone to print is left as it is, and its sheet doesn't say who was asked.

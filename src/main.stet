@@ -14,6 +14,7 @@ import server/private_rows
 import server/saved_state
 import ./access
 import ./notices
+import ./older_weddings
 import ./people
 import ./routes
 import ./secrecy
@@ -37,6 +38,7 @@ fn main() {
     // After a deploy, a returning visitor then downloads only what has changed in the scripts.
     earlier_pages.remember(edit page, database.upload_folder().path)
     people.add_first_admin()
+    older_weddings.catch_up_all()
 
     // Up to four cores serve requests. They share what's provided above, and each has its own
     // copy of anything that's created inside this call (stet doc SERVICE.cores).
