@@ -67,8 +67,18 @@ pub fn with_entry<T: Copy + Owned>(
 // lower of today's price and the one that it had when they chose it.
 pub fn for_copies(list: PriceList, couples: Binding) -> PriceList {
   var size = copy couples.size.item, cover = copy couples.cover.item
-  for listed in list.sizes { size = size.lowered_to(listed.item) }
-  for listed in list.covers { cover = cover.lowered_to(listed.item) }
+  for listed in list.sizes {
+    invariant size.is_same_as(couples.size.item)
+    invariant size.copy_page_price <= couples.size.item.copy_page_price
+
+    size = size.lowered_to(listed.item)
+  }
+
+  for listed in list.covers {
+    invariant cover.is_same_as(couples.cover.item) and cover.price <= couples.cover.item.price
+
+    cover = cover.lowered_to(listed.item)
+  }
 
   prices = honoring(list, couples)
   PriceList {

@@ -10,7 +10,7 @@ import ./account
 import ./history
 import ./notices
 import ./prices { check_as_shown }
-import ./state { Design, State, Version }
+import ./state { Design, GuestKey, State, Version }
 import ./weddings { Heading }
 
 // What the couple's form holds. The prices come from the server.
@@ -73,6 +73,9 @@ export mutation save(
       and (choice.over((old db).design(id).album.map(it => AlbumChoice(it))) catch _ { none })
         == result
   }
+
+  // It may lower a copy's prices, but it never orders or cancels one.
+  claim every key: GuestKey { db.copies.has(key) == (old db).copies.has(key) }
 
   place = access.couples_place(db, user, id)
   access.check_open(db, id)

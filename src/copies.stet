@@ -9,6 +9,7 @@ import ./access
 import ./access { OwnCopy }
 import ./prices { check_as_shown }
 import ./state { GuestKey, State }
+import ./state_rules { is_fair_cover, is_fair_size }
 import ./weddings { Heading }
 
 // What a relative agrees to. The prices come from the server.
@@ -49,6 +50,8 @@ fn offered(list: PriceList, album: Album, order: CopyOrder?) -> PriceList {
   }
 
   claim result.sizes.all(size => size.item.shape() == album.binding.size.item.shape())
+  claim result.sizes.all(size => is_fair_size(size.item, album.binding.size.item))
+  claim result.covers.all(cover => is_fair_cover(cover.item, album.binding.cover.item))
 
   var prices = orders.for_copies(list, album.binding)
   if order?.lowered_to(album) is some(own) {

@@ -54,6 +54,8 @@ fn standing_of(db: State, key: GuestKey) -> Standing? {
 fn queue_notices(edit db: State, edit tx: Tx, wedding_id: Str) {
   db.notices_due.remove(wedding_id)
   for key in db.copies.keys_in(:under(wedding_id)) {
+    invariant queuing_is_not_asking(old db, db)
+
     topic = topic_for(edit db, tx.now, key) else continue
     asked_at = if topic is :hold { some(tx.now) } else { none }
     Notices {}.add(edit tx, key.1, Notice { wedding_id, buyer_id: key.1, topic, asked_at })
@@ -64,6 +66,7 @@ fn queue_notices(edit db: State, edit tx: Tx, wedding_id: Str) {
 fn topic_for(edit db: State, now: Moment, key: GuestKey) -> Topic? {
   claim (result == :hold) == (is_held(old db, key) and not (old db).queued.has(key))
   claim if result == :hold { db.queued.has(key) }
+  claim queuing_is_not_asking(old db, db)
 
   // Whatever has ended a hold, its buyer will be asked about the next one.
   claim if access.standing_in(db, key) is not none and not db.print_orders.has(key.0) {
@@ -79,6 +82,12 @@ fn topic_for(edit db: State, now: Moment, key: GuestKey) -> Topic? {
   if db.queued.has(key) { return none }
   db.queued.put(key, now)
   :hold
+}
+
+spec fn queuing_is_not_asking(before: State, after: State) -> Bool {
+  every key: GuestKey {
+    after.reached.row(key) is none or identical(after.reached.row(key), before.reached.row(key))
+  }
 }
 
 // Whether an order that's still open has passed its limit, or no longer has the album's shape.

@@ -183,6 +183,14 @@ export mutation send(staff: Staff, edit db: State, edit tx: Tx, id: Text, seen: 
 }
 
 fn check_all_asked(db: State, tx: Tx, job: Job) {
+  claim if succeeds {
+    every buyer_id: Text {
+      if db.copies.has((job.id, buyer_id)) and job.asking(db, buyer_id, tx.now) is :not_yet {
+        access.standing_in(db, (job.id, buyer_id)) is some(:cleared | :no_album)
+      }
+    }
+  }
+
   unasked = job.copies(db).filter(it => {
     it.standing.needs_answer() and job.asking(db, it.buyer_id, tx.now) is :not_yet
   })

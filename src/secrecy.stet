@@ -91,6 +91,17 @@ pub fn relatives_screen_hides_limits(
   proof_only(identical(before, after))
 }
 
+proof fn same_buyers(one: State, other: State, id: Text) {
+  require every key: GuestKey { one.copies.has(key) == other.copies.has(key) }
+  claim identical(one.copies.all().under(id).keys(), other.copies.all().under(id).keys())
+
+  same_members_sorted(
+    one.copies.all().under(id).keys(),
+    other.copies.all().under(id).keys(),
+    (a, b) => a < b,
+  )
+}
+
 // The couple learns nothing by trying a page count, either from the answer or from what they see
 // afterward.
 pub fn changing_the_album_hides_limits(
@@ -116,6 +127,7 @@ pub fn changing_the_album_hides_limits(
   second = outcome(() => albums.save(user, now, edit other, id, shown, choice))
   prove identical(first, second)
   prove identical(one.design(id), other.design(id))
+  proof same_buyers(one, other, id)
   first_screen = outcome(() => albums.show(user, one, id))
   second_screen = outcome(() => albums.show(user, other, id))
   proof_only(identical((first, first_screen), (second, second_screen)))

@@ -122,11 +122,35 @@ pub fn State.ask_afresh(edit self, wedding_id: Str, now: Moment) {
 // Passes the album's prices on to the copies that share its size or its cover. They're saved, so
 // that they stay lowered whatever the couple chooses next.
 pub fn State.lower_copy_prices(edit self, wedding_id: Str) {
-  album = @design(wedding_id).album else return
-  for key in @copies.keys_in(:under(wedding_id)) {
-    order = @copies.get(key) else continue
+  if @design(wedding_id).album is some(album) { lower_each(edit @copies, wedding_id, album) }
+}
+
+// It's given only the copies, so what it does can't depend on a limit.
+fn lower_each(edit copies: store.Table<GuestKey, CopyOrder>, wedding_id: Str, album: Album) {
+  claim every key: GuestKey {
+    was = (old copies).row(key)
+    identical(copies.row(key), if key.0 == wedding_id { was?.lowered_to(album) } else { was })
+  }
+
+  claim every key: GuestKey {
+    if key.0 == wedding_id and copies.row(key) is some(order) {
+      state_rules.is_fairly_priced(order, album)
+    }
+  }
+
+  keys = copies.keys_in(:under(wedding_id))
+  for done, key in keys {
+    invariant every other: GuestKey {
+      was = (old copies).row(other)
+      identical(
+        copies.row(other),
+        if keys[..done].has(other) { was?.lowered_to(album) } else { was },
+      )
+    }
+
+    order = copies.get(key) else continue
     lowered = order.lowered_to(album)
-    if lowered != order { @copies.put(key, lowered) }
+    if lowered != order { copies.put(key, lowered) }
   }
 }
 

@@ -2,8 +2,8 @@
 // change, and returns whether that change follows the rule.
 import server/private_rows
 import server/saved_state { Tx }
-import ../share/orders { Album, Batch, Binding, CopyOrder, PrintLine }
-import ../share/products { Listed }
+import ../share/orders { Album, Batch, CopyOrder, PrintLine }
+import ../share/products { AlbumSize, Cover, Listed }
 import ./roles { Role }
 import ./state { Design, GuestKey, State }
 
@@ -140,20 +140,32 @@ pub fn copies_cost_less(before: State, after: State) -> Bool {
 fn costs_less(db: State, key: GuestKey) -> Bool {
   order = db.copies.get(key) else return true
   album = db.design(key.0).album else return true
-  is_fairly_priced(order.binding, album)
+  is_fairly_priced(order, album)
 }
 
-// This doesn't use the code that lowers a price, so that a mistake there can't hide itself.
-pub fn is_fairly_priced(own: Binding, album: Album) -> Bool {
-  (size, theirs) = (own.size.item, album.binding.size.item)
-  (cover, their_cover) = (own.cover.item, album.binding.cover.item)
-  has_size =
-    size.name == theirs.name and size.width == theirs.width and size.height == theirs.height
-  has_cover = cover.name == their_cover.name and cover.color == their_cover.color
-  if has_size and size.copy_page_price > theirs.copy_page_price { return false }
-  if has_cover and cover.price > their_cover.price { return false }
-  not (has_size and has_cover) or own.copy_price(album.pages) < album.price()
+pub fn is_fairly_priced(order: CopyOrder, album: Album) -> Bool {
+  (own, theirs) = (order.binding, album.binding)
+  is_alike =
+    is_one_size(own.size.item, theirs.size.item) and is_one_cover(own.cover.item, theirs.cover.item)
+  is_fair_size(own.size.item, theirs.size.item)
+    and is_fair_cover(own.cover.item, theirs.cover.item)
+    and (not is_alike or own.copy_price(album.pages) < album.price())
 }
+
+pub fn is_fair_size(own: AlbumSize, theirs: AlbumSize) -> Bool {
+  not is_one_size(own, theirs) or own.copy_page_price <= theirs.copy_page_price
+}
+
+pub fn is_fair_cover(own: Cover, theirs: Cover) -> Bool {
+  not is_one_cover(own, theirs) or own.price <= theirs.price
+}
+
+// These don't use `is_same_as`, so that a mistake there can't hide itself.
+fn is_one_size(a: AlbumSize, b: AlbumSize) -> Bool {
+  a.name == b.name and a.width == b.width and a.height == b.height
+}
+
+fn is_one_cover(a: Cover, b: Cover) -> Bool { a.name == b.name and a.color == b.color }
 
 // ## Asking
 
