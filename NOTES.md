@@ -1,7 +1,8 @@
 # Notes
 
 ## Open questions
-There are none.
+- **Should the printed order sheet have email addresses?** Here they're only on the screen, since the printout goes to the lab. So on paper, two buyers called "Mom" still look alike.
+- **Should the 24 hours run while no email is being tried?** Here they run from the change, whatever the reason that nothing went. So if the server is off for that whole day, or the couple never leaves the album alone for ten minutes, a buyer shows as "Couldn't be reached" until their email goes, and can be left out. The alternative is to count from the first try.
 
 ## Rules that always hold
 ### Printing

@@ -1,6 +1,6 @@
 # Albums & Copies
 
-Wedding album orders for one photographer's studio. The couple orders the main album, and relatives order cheaper copies of its design, each naming the most they'd pay. As pages are added, every copy is repriced, and only someone whose limit is passed, or whose size no longer fits the design, is asked again. The photographer reviews the order, and sends the album and its cleared copies to print together. NOTES.md has the rules.
+Wedding album orders for one photographer's studio. The couple orders the main album, and relatives order cheaper copies of its design, each naming the most they'd pay. As pages are added, every copy is repriced, and only someone whose limit is passed, or whose size no longer fits the design, is asked again. The photographer reviews the order, and sends the album and its cleared copies to print together, once everyone on hold has been asked. NOTES.md has the rules.
 
 ## Starting it
     ADMIN_EMAIL=you@example.com ADMIN_PASSWORD=a-long-password stet run --watch
@@ -16,8 +16,10 @@ Photographers are trusted not to hunt for limits. They're never shown one, but t
 - A print order has the couple's main album as it stands. Each copy in it is what its buyer ordered, fits the album's shape, and costs no more than their limit.
 - A review and a print order list every cleared copy once, and no other.
 - Only a photographer sends an order, only as it was reviewed, and only if the album hasn't changed since, even if it was changed back. After that, no order for that wedding changes.
-- Only the couple changes their album, only its buyer orders a copy or sets its limit, and only the studio changes the price list. The studio can also cancel a copy.
-- An album or a copy that's saved again with the same size or cover keeps its prices. The one exception is a copy that moves to another shape, in a size that the studio has reshaped.
+- Only the couple changes their album, only its buyer orders a copy or sets its limit, and only the studio changes the price list. The studio can also cancel a copy, and the album can lower its prices, which leaves it the same books.
+- Whenever an album or a copy changes, a copy in the album's size pays no more a page than the price for copies that was saved with the album, and one in its cover pays no more for that than the couple does. With both, it costs less than the album, book for book.
+- Apart from that lowering, an album or a copy that keeps its size or cover keeps its prices, so a lowered price stays lowered. The one exception is a copy that moves to another shape, in a size that the studio has reshaped.
+- No copy is left out of a print order unless its buyer is marked as asked, or the wedding has waited 24 hours. A new page count or shape, or a withdrawal, clears those marks and starts that wait again. Only a job can set a mark, for a buyer whose email was queued, and nothing is backdated.
 - A couple is two people at most, and a wedding that has an order isn't deleted.
 
 It shows these of today's functions, so a new mutation or query isn't covered:
@@ -25,16 +27,17 @@ It shows these of today's functions, so a new mutation or query isn't covered:
 - Saving a copy does the same for its size, cover, prices, number and limit, and only if it's cleared. Their own cover, and their size while it fits, stay on offer whatever the price list says.
 - Accepting a price never lowers a limit, and raises it no further than the price that its buyer saw. It's refused unless that clears the copy.
 - A copy isn't changed or canceled from a screen that shows another size, cover, number or limit.
-- A copy costs less than a main album would in the same size and cover, at the same prices. It's cleared exactly when it fits the album's shape and is within its limit.
+- A copy is cleared exactly when it fits the album's shape and is within its limit.
 - Fewer pages, a new cover or title, or another size of the same shape never puts a copy on hold.
-- When the server looks at a copy, it queues an email about a hold just if the copy is held and its buyer isn't marked as asked, and that email is only written if the copy is still held. Until the wedding is printed, it also drops that mark if the copy isn't held.
+- When the server looks at a copy, it queues an email about a hold just if the copy is held and isn't marked as having had one queued, and that email is only written if the copy is still held.
+- An email is only reported as sent if the relay took it. Nobody is marked as asked for one that wasn't sent, or whose mark was cleared while it was on its way.
 - A review or a send stores just the order that the photographer's page says it showed.
 - The lines that are made for the lab from an order have its main album and each of its copies once, with their numbers and prices.
 - Only the couple can open their album's screen, and only a relative a copy's. Nobody joins without one of the wedding's links, or becomes the couple by the family's. A photographer isn't given a wedding to work on if their account is one of its couple.
 
 It shows these about limits, by making each call twice with one buyer's secret changed (src/secrecy.stet). Refusals are compared too, but timing and panics aren't.
 - Someone else's limit, whether they've been asked, and which copies were reviewed or printed make no difference to the couple's screen, a relative's copy or the first screen's albums. Nor do they change the answer that the couple gets when they save their album.
-- A photographer's order sheet, list of weddings, review and send are the same for any two limits that clear or hold a copy alike. The guest list is the same for any two at all.
+- A photographer's order sheet, list of weddings, review and send are the same for any two limits that clear or hold a copy alike, given the same record of who has been asked. The guest list is the same for any two at all.
 
 The proofs trust Stet's store and sign-in, and say nothing of rows that another release saved.
 
@@ -44,8 +47,10 @@ The proofs trust Stet's store and sign-in, and say nothing of rows that another 
 
 ## What's only tested
 - That no other call gives a limit away. Scenes are played with two different limits, and every reply is compared: for the couple, another relative and a visitor, and apart from them for a photographer. Another scene looks for a limit in the log and the emails. Timing isn't covered.
-- That a good request is accepted, that a newly chosen size or cover gets the right price, and that the sheet for the lab is made from the print order, and names the right sizes and covers. Generated stories are compared with a plain model (src/model.tests). They change the price list and the album, order, accept, cancel, remove relatives, print, take the mail relay down, and count the emails.
+- That a good request is accepted, that a newly chosen size or cover gets the right price, including today's if that's lower than the couple's, and that the sheet for the lab is made from the print order, and names the right sizes and covers. Generated stories are compared with a plain model (src/model.tests). They change the price list and the album, order, accept, cancel, remove relatives, print, take the mail relay down for minutes or days, count the emails, and read who the sheet says was asked.
 - When emails are sent, what they say and whom they reach, also across a restart, or while the relay is down or refuses them. One can arrive twice if the server stops just as the relay takes it.
+- That a refused send names the right people, and that only the studio is sent anyone's email address.
+- That an open wedding from an earlier release gets its price cuts and is asked afresh (src/older_weddings.stet). Starting on such a release's data was tried by hand.
 - That customers can't make the app's tables grow by repeating their changes.
 - Who may read a wedding's history and the studio's screens, replacing links, accounts, people acting at the same moment, and all that the page shows.
 

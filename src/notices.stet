@@ -62,7 +62,8 @@ fn queue_notices(edit db: State, edit tx: Tx, wedding_id: Str) {
   }
 }
 
-// What a buyer has yet to be told. Nobody is asked twice about one hold.
+// What a buyer has yet to be told. Nobody is asked twice unless the page count or shape has
+// changed.
 fn topic_for(edit db: State, now: Moment, key: GuestKey) -> Topic? {
   claim (result == :hold) == (is_held(old db, key) and not (old db).queued.has(key))
   claim if result == :hold { db.queued.has(key) }
@@ -104,7 +105,7 @@ fn send_notices() {
     return
   }
 
-  // Nobody is asked twice, so an email that's given up is lost. A refusal may only mean that a
+  // No email is queued twice, so one that's given up is lost. A refusal may only mean that a
   // mailbox is full.
   options = jobs.Options { give_up: :not_ever }
   Notices {}.run(
