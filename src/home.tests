@@ -7,7 +7,13 @@ import ./printing { reviewed, with_an_asked_hold }
 
 with scenarios, test_tabs
 
-fn badges(person: TestClient) -> List<Text> { person.open_tab("/").texts(css(".badge")) }
+// A tab that was left open would make the wait for Di's email slow.
+fn badges(person: TestClient) -> List<Text> {
+  tab = person.open_tab("/")
+  texts = tab.texts(css(".badge"))
+  tab.close()
+  texts
+}
 
 test "the first screen tells each person where their order stands" {
   play_wedding(party => {
