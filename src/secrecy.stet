@@ -285,6 +285,10 @@ pub fn sending_hides_limits(
   if not has_same_effect(db, key, limit) { return proof_only(true) }
   var one = copy db, other = with_limit(db, key, limit)
   proof copies_stand_alike(one, other, key, limit)
+  if outcome(() => access.job(db, staff, id)) is :replied(job) {
+    (one_batch, other_batch) = (job.batch(one), job.batch(other))
+    prove identical(one_batch, other_batch)
+  }
 
   // allow(lost-edit): this state is only for comparing.
   first = outcome(() => printing.send(staff, edit one, edit tx, id, seen))
