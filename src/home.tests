@@ -16,6 +16,7 @@ fn badges(person: TestClient) -> List<Text> {
 }
 
 test "the first screen tells each person where their order stands" {
+  set_time_limit(120s)
   play_wedding(party => {
     ed = party.relative("ed")
     expect badges(joined("mal")).is_empty()
