@@ -1,8 +1,8 @@
 # Notes
 
 ## Open questions
-- **Should the printed order sheet have email addresses?** Here they're only on the screen, since the printout goes to the lab. So on paper, two buyers called "Mom" still look alike.
-- **Should the 24 hours run while no email is being tried?** Here they run from the change, whatever the reason that nothing went. So if the server is off for that whole day, or the couple never leaves the album alone for ten minutes, a buyer shows as "Couldn't be reached" until their email goes, and can be left out. The alternative is to count from the first try.
+- **Should a relative who canceled their copy, and has money to be refunded, be emailed at printing?** Here only buyers and the couple are. That relative's screen and the photographer's show the refund.
+- **Should the bill of someone who has been removed still take entries?** Here it does, so that a mistaken refund can be corrected. It then shows money to refund, which they can't see unless they join again.
 
 ## Rules that always hold
 ### Printing
@@ -23,13 +23,19 @@
 11. No held copy is left out of a print order unless its buyer was asked, or couldn't be reached for 24 hours. A buyer has been asked once the relay has taken the email about their hold.
 12. Neither the couple nor another relative is shown whether someone has been asked.
 
+### Bills
+13. No books are handed over while anything is due on their bill, or if they weren't printed. A handover is for good, and so is the delivery choice that it found.
+14. No entry is ever lost or changed, and no bill is refunded more than it has paid.
+15. The couple and relatives learn nothing about anyone else's bill or delivery, and are never sent an entry's note.
+16. While a relative has money paid, they can't be removed, or become one of the couple. A wedding with any entry can't be deleted.
+
 ### Who may see and do what
 | Who | Sees | Does |
 |-|-|-|
 | An owner (admin) | What a photographer sees | What a photographer does, and gives out roles |
-| A photographer (staff) | Every wedding, with each person's email address, and each copy's price and whether it's cleared, but no limit | Keeps the price list, adds weddings, removes people from them, reviews and sends to print |
-| The couple (two accounts at most) | Their album and its price, and the names of those who have asked for a copy | Order, change or withdraw the main album, and share the family link |
-| A relative | The album's design, and their own copy and limit | Orders, changes or cancels their own copy |
+| A photographer (staff) | Every wedding, with each person's email address, and each copy's price and whether it's cleared, but no limit. Every bill, with its entries and delivery | Keeps the price list and "How to pay", adds weddings, removes people from them, reviews and sends to print, records payments and refunds, and hands books over |
+| The couple (two accounts at most) | Their album and its price, and the names of those who have asked for a copy. The bill that they share, and "How to pay" | Order, change or withdraw the main album, choose its delivery, and share the family link |
+| A relative | The album's design, and their own copy, limit and bill, and "How to pay" | Orders, changes or cancels their own copy, and chooses its delivery |
 | Anyone else who is signed in | The price list | Follows a link that they've been sent |
 
 A photographer whose account is one of a wedding's couple is only the couple there. The couple and relatives see nobody's email address.
@@ -40,7 +46,7 @@ A photographer whose account is one of a wedding's couple is only the couple the
 - A relative who newly picks the couple's size or cover pays the lower of today's price and the one that it had when the couple chose it. If it's listed twice, today's is the lower of those.
 - Two sizes are the same if their names and inches are, and two covers if their names and colors are. Names have to match letter for letter.
 - Each size has a lower price per page for copies, and a cover is listed at one price for both. A copy in a larger size or a dearer cover may cost more than the album.
-- The app takes no payment, and doesn't contact the lab. Sending to print closes the order, and gives the photographer a sheet for their lab.
+- The app moves no money, and doesn't contact the lab. Sending to print closes the order, and gives the photographer a sheet for their lab. That printout has no email addresses, bills or deliveries.
 - An album has an even number of pages, from 10 to 200. Prices are in US dollars, and sizes in inches.
 - A relative may order up to 10 of one copy. Their limit covers the whole order, and a price that equals it is cleared.
 - A limit below today's price is refused. Accepting a new price raises the limit to just that price, and never lowers it. It's refused if the copy no longer fits the album's shape.
@@ -49,12 +55,26 @@ A photographer whose account is one of a wedding's couple is only the couple the
 - The couple can say that they've finished. That tells the photographer, who doesn't have to wait for it. Any change to the album takes it back.
 - When the album's page count or shape changes, or it's withdrawn, earlier emails stop counting as asking, even if the change is undone. Whoever is on hold once the album has been left alone for ten minutes gets one email, with today's price or shape.
 - A new title, cover or size of the same shape brings no new email, though it starts those ten minutes again.
-- A send is refused while any buyer on hold hasn't been asked, and names them. It stops waiting 24 hours after the page count or shape last changed, or the album was ordered again. How long to wait for an answer is up to the photographer, and an email going out doesn't outdate a review.
+- A send is refused while any buyer on hold hasn't been asked, and names them. It stops waiting 24 hours after the page count or shape last changed, or the album was ordered again, even if no email was tried in that time. How long to wait for an answer is up to the photographer, and an email going out doesn't outdate a review.
 - Beside each held copy, the order sheet says when its buyer was asked, or "Not asked yet", or after those 24 hours, "Couldn't be reached".
-- Each buyer is also emailed once when the wedding goes to print.
-- If the relay is down or refuses one of those emails, it's tried again at least every ten minutes, for as long as it's still true.
+- Each buyer, and each of the couple, is also emailed once when the wedding goes to print. That email has their balance as it is when the email goes, and "How to pay" if money is due. If their books were printed and are still to be handed over, it asks for any missing delivery choice.
+- Mailing a bill's books sends each of its people one email, with any tracking number. Collecting sends none.
+- If the relay is down or refuses one of those emails, it's tried again at least every ten minutes, for as long as it's still true. One about the couple's bill isn't sent to someone who has been removed from the couple meanwhile.
 - People join a wedding by its couple's link or its family link. Photographers can't, and they can replace either link.
 - Everyone in a wedding can read the album's last ten changes. Older ones aren't kept.
 - Disabling an account leaves its orders as they are.
-- Removing a relative from a wedding cancels their copy. A wedding can be deleted only while it has no orders.
+- Removing a relative from a wedding cancels their copy. A wedding can be deleted only while it has no orders and no entries, and its delivery choices go with it.
 - An open wedding that was saved before rules 5 and 11 is brought under them when the server starts. Its copies are lowered, whoever is on hold is emailed afresh, and the 24 hours start then. One that has gone to print is left as it is, and its sheet doesn't say who was asked.
+
+### Bills and delivery
+- In a wedding, each relative has a bill, and the couple shares one. What's paid is payments less refunds.
+- Before printing, what's paid is a deposit, or "$X to refund" while they have no order. A copy that's on hold, or waiting for a withdrawn album, is still an order.
+- Printing charges their price in the print order, or nothing if they aren't in it. The bill then shows "$X due", "Nothing due" or "$X to refund". Postage is included.
+- An entry is a payment or a refund of $0.01 to $100,000, with its time, who made it, and a note of up to 100 characters. It can be made before or after printing or handover, so a refund can make money due again. It's refused from a screen that has missed another entry on that bill.
+- Paying and choosing a delivery change no limit, hold or review, and unpaid orders can be printed.
+- A delivery is to collect, or a postal address of up to 300 characters. It can be changed until handover, and is kept if the order is canceled.
+- Books are handed over as collected, whatever was chosen, or as mailed, with a tracking number of up to 60 characters if there is one. Mailing is refused unless they have an address, and it's the one on the photographer's screen.
+- "How to pay" is one text for the studio, of up to 500 characters. A photographer writes it on the Prices screen, and customers see it beside their bill.
+- Someone who is removed, or joins the couple, stays on the photographer's list of bills if theirs has an entry or a delivery. It's theirs again if they come back as a relative.
+- The list of weddings adds up what's due and what's to refund separately, counting refunds from before printing too. A bill awaits handover from printing until it's handed over, paid or not.
+- A wedding that was printed before there were bills starts with nothing paid and nothing handed over, and gets no new email about printing.
