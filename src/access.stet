@@ -5,8 +5,10 @@ import server/backend { Staff, User }
 import server/private_rows
 import ../share/orders { Album, Batch, CopyOrder, Limit, PrintLine, Standing }
 import ../share/products { Listed, PriceList }
+import ./statements
+import ./statements { Statement }
 import ./roles { Role }
-import ./state { GuestKey, Part, State, Wedding }
+import ./state { couples_bill, GuestKey, Part, State, Wedding }
 import ./state_rules { is_agreed, is_whole }
 
 // Everyone who is signed in may see the price list. The largest size and the cheapest cover come
@@ -170,6 +172,29 @@ spec fn has_if_agreed(
   order = db.copies.row((id, buyer_id)) else return true
   line = PrintLine { buyer_id, order, price: order.price(album.pages) }
   lines.has(line) or not is_agreed(db, id, album, line)
+}
+
+// Each bill's id and statement. Someone who is no longer a relative keeps a bill that has a record.
+pub fn Job.statements(self, db: State) -> List<(Text, Statement)> {
+  relatives = @guests(db).filter(guest => guest.1 is :relative).map(guest => copy guest.0)
+  others = db.bills.keys_in(:under(@id))
+    .map(key => copy key.1)
+    .filter(id => { id != couples_bill and db.guests.get((@id, id)) != :relative })
+
+  printed = db.print_orders.get(@id)?.batch
+  ids: List<Text> = [couples_bill]
+  (ids + relatives + others).map(
+    id => (copy id, statements.statement_under(db, (@id, id), printed))
+  )
+}
+
+pub fn Job.statement(self, db: State, bill_id: Str) -> Statement {
+  key: GuestKey = (@id, bill_id)
+  if bill_id != couples_bill and db.guests.get(key) != :relative and not db.bills.has(key) {
+    fail calls.not_found("That person has no bill in this wedding.")
+  }
+
+  statements.statement(db, key)
 }
 
 // ## Couples and relatives

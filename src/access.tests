@@ -4,6 +4,7 @@ import server/scenarios { Reply, TestClient, anonymous, checkpoint }
 import server/two_worlds
 import ../share/products { AlbumSize }
 import ./account { joined, mailed_code, signed_in }
+import ./billing { pay }
 import ./copies { order_copy, placed_copy }
 import ./invitations { Party, guest_named, new_party }
 import ./printing { sheet_of }
@@ -106,12 +107,15 @@ fn set_up_users(name: Str) -> Customer {
   gatecrasher = joined("crasher-{name}")
   _ = gatecrasher.send(Server.invitations.accept(guests.family_code))
   admin.send(Server.guest_list.remove(id, Seen.of(guest_named(admin, id, "crasher-{name}"))))
+  cover = admin.send(Server.prices.list()).covers[0]
+  _ = admin.send(Server.catalog.change_cover(cover.id, Edit.of(cover.item, cover.item)))
+  pay(admin, id, "aunt-{name}", 50)
   Customer {
     people: [user, relative],
     staff: [copy admin, copy clerk],  // They may see every user's data.
     staff_only: [
       "/_calls/people/*", "/_calls/catalog/*", "/_calls/weddings/*", "/_calls/guest_list/*",
-      "/_calls/printing/*",
+      "/_calls/printing/*", "/_calls/billing/*",
     ],
     refused: [(signed_out, "/_calls/account/my_name"), (clerk, only_for_admins)],
     leavers: [(leaver, admin.new_call(Server.people.set_disabled(leaver_id, true)))],

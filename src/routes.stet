@@ -4,6 +4,7 @@ import server/http
 import ./account
 import ./account_mail
 import ./albums
+import ./billing
 import ./catalog
 import ./copies
 import ./guest_list
@@ -29,6 +30,7 @@ pub fn config() -> http.Config {
 pub fn add(edit router: backend.Router) {
   account.add_routes(edit router)
   albums.add_routes(edit router)
+  billing.add_routes(edit router)
   catalog.add_routes(edit router)
   copies.add_routes(edit router)
   guest_list.add_routes(edit router)

@@ -5,8 +5,9 @@ import server/members
 import server/private_rows { Private }
 import server/saved_state
 import server/store
+import ../share/bills { Amount, EntryKind, Note }
 import ../share/orders { Album, Batch, CopyOrder, Limit }
-import ../share/products { AlbumSize, Cover }
+import ../share/products { AlbumSize, Cover, Money }
 import ./roles { Role }
 import ./state_rules
 
@@ -51,6 +52,21 @@ pub data Design { album: Album? = none, revision: Int = 0, is_finished: Bool = f
 pub data Version { at: Moment, album: Album? }
 pub data PrintOrder { batch: Batch, sent_at: Moment }
 
+// A wedding's id and then a bill's, which is a relative's user id or else `couples_bill`.
+pub type BillKey = (Text, Text)
+
+pub const couples_bill = "couple"
+
+// `by` is the photographer's user id.
+pub data Entry { kind: EntryKind, amount: Amount, note: Note, at: Moment, by: Text }
+
+// The oldest entry comes first.
+pub data Bill { entries: List<Entry> = [] }
+
+pub fn Bill.paid(self) -> Money {
+  @entries.sum(entry => if entry.kind is :payment { entry.amount } else { -entry.amount })
+}
+
 pub data NoticeIndexes { due: store.Due }
 
 pub NoticeIndexes is store.Indexes<Text, Moment> {
@@ -79,6 +95,8 @@ pub type State {
   // counts as asking them.
   pub queued: store.Table<GuestKey, Moment> = store.Table(),
   pub reached: store.Table<GuestKey, Moment> = store.Table(),
+  // A bill has no row until something is recorded on it.
+  pub bills: store.Table<BillKey, Bill> = store.Table(),
 }
 
 pub State is store.Tables { queued as "asked" }
@@ -88,6 +106,8 @@ pub fn State.couple_size(self, wedding_id: Str) -> Int {
 }
 
 pub fn State.design(self, wedding_id: Str) -> Design { @designs.get(wedding_id) else Design {} }
+
+pub fn State.bill(self, key: BillKey) -> Bill { @bills.get(key) else Bill {} }
 
 // Only a claim can call this, so it gives nothing away.
 pub spec fn State.limit(self, key: GuestKey) -> Limit? {
@@ -193,6 +213,7 @@ pub State is saved_state.Stored {
       asking_since: _,
       queued: _,
       reached: _,
+      bills: _,
     } = after
 
     tx.guard_rule(
@@ -205,6 +226,11 @@ pub State is saved_state.Stored {
     tx.guard_rule(
       "nobody reviews or sends their own wedding",
       state_rules.couples_leave_printing_to_others(before, after, tx),
+    )
+
+    tx.guard_rule(
+      "nobody keeps the bills of their own wedding",
+      state_rules.couples_leave_bills_to_others(before, after, tx),
     )
 
     kept_couples = tx.keeps_rule(
@@ -314,6 +340,22 @@ pub State is saved_state.Stored {
       state_rules.orders_keep_their_wedding(before, after),
     )
     proved require kept_orders
+
+    kept_entries =
+      tx.keeps_rule("no entry is ever lost or changed", state_rules.entries_are_kept(before, after))
+    proved require kept_entries
+
+    kept_signed = tx.keeps_rule(
+      "a photographer makes one entry at a time, which has its time and who made it",
+      state_rules.entries_are_signed(before, after, tx),
+    )
+    proved require kept_signed
+
+    kept_refunds = tx.keeps_rule(
+      "no bill is refunded more than it has paid",
+      state_rules.refunds_are_covered(before, after),
+    )
+    proved require kept_refunds
   }
 
   // A release also tests these on the rows that it starts with.

@@ -344,3 +344,52 @@ test "each copy has a limit, and a buyer who is a relative" {
     current => current.guests.remove(key),
   )
 }
+
+const cys_bill: BillKey = ("w", "cy")
+
+fn entry_of(kind: EntryKind, amount: Amount) -> Entry {
+  Entry { kind, amount, note: "", at: Moment.epoch(), by: "pat" }
+}
+
+// Cy has paid 100 toward his copy.
+fn with_deposit() -> State {
+  var current = with_copy(740)
+  current.bills.put(cys_bill, Bill { entries: [entry_of(:payment, 100)] })
+  current
+}
+
+// Returns the rule that Pat breaks by saving this as Cy's bill, or "" if none.
+fn broken_by_billing(before: State, bill: Bill) -> Text {
+  rule_broken(before, "pat", Role.staff.rank(), current => current.bills.put(cys_bill, bill))
+}
+
+test "no entry is ever lost or changed" {
+  (paid, other) = (entry_of(:payment, 100), entry_of(:payment, 5))
+  expect broken_by_billing(with_deposit(), Bill { entries: [paid, other] }) == ""
+
+  entries = each<List<Entry>>([], [other], [other, paid], [Entry { ..paid, note: "Cash" }])
+  expect broken_by_billing(with_deposit(), Bill { entries }).contains("ever lost")
+  expect rule_broken(with_deposit(), "pat", Role.admin.rank(), it => it.bills.remove(cys_bill))
+    .contains("ever lost")
+}
+
+test "only a photographer makes an entry, in their own name and at that time" {
+  entry = entry_of(:payment, 100)
+  forged = each(Entry { ..entry, by: "sam" }, Entry { ..entry, at: Moment.epoch() - 1s })
+  expect broken_by_billing(with_copy(740), Bill { entries: [forged] }).contains("who made it")
+  expect broken_by_billing(with_copy(740), Bill { entries: [entry, forged] }).contains("at a time")
+
+  own = Bill { entries: [Entry { ..entry, by: "cy" }] }
+  expect not is_allowed_from(with_copy(740), "cy", current => current.bills.put(cys_bill, own))
+
+  var own_wedding = with_copy(740)
+  own_wedding.guests.put(("w", "pat"), :couple)
+  expect broken_by_billing(own_wedding, Bill { entries: [entry] }).contains("their own wedding")
+}
+
+test "no bill is refunded more than it has paid" {
+  paid = entry_of(:payment, 100)
+  expect broken_by_billing(with_deposit(), Bill { entries: [paid, entry_of(:refund, 100)] }) == ""
+  expect broken_by_billing(with_deposit(), Bill { entries: [paid, entry_of(:refund, 100.01)] })
+    .contains("refunded more")
+}

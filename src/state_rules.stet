@@ -5,7 +5,7 @@ import server/saved_state { Tx }
 import ../share/orders { Album, Batch, CopyOrder, PrintLine }
 import ../share/products { AlbumSize, Cover, Listed }
 import ./roles { Role }
-import ./state { Design, GuestKey, State }
+import ./state { Bill, Design, GuestKey, State }
 
 fn is_by_staff(tx: Tx) -> Bool { tx.role >= Role.staff.rank() }
 
@@ -292,4 +292,47 @@ pub fn printing_is_final(before: State, after: State) -> Bool {
     and after.designs.all_changes(before.designs, (id, _, _) => not printed.has(id))
     and after.copies.all_changes(before.copies, (key, _, _) => not printed.has(key.0))
     and after.limits.all_changes(before.limits, (key, _, _) => not printed.has(key.0))
+}
+
+// ## Bills
+
+pub fn entries_are_kept(before: State, after: State) -> Bool {
+  after.bills.all_changes(before.bills, (_, old_bill, new_bill) => {
+    (was, now) = ((old_bill else Bill {}).entries, (new_bill else Bill {}).entries)
+    was.size <= now.size and now[..was.size] == was[..]
+  })
+}
+
+pub fn entries_are_signed(before: State, after: State, tx: Tx) -> Bool {
+  after.bills.all_changes(before.bills, (_, old_bill, new_bill) => {
+    (was, now) = ((old_bill else Bill {}).entries, (new_bill else Bill {}).entries)
+    if now.size <= was.size { return true }
+    entry = now[was.size]
+    is_by_staff(tx) and now.size == was.size + 1 and entry.at == tx.now and entry.by == tx.user_id
+  })
+}
+
+// These don't use `Bill.paid`, so that a mistake there can't hide itself.
+fn payments(bill: Bill) -> Int {
+  bill.entries.sum(entry => if entry.kind is :payment { entry.amount.units } else { 0 })
+}
+
+fn refunds(bill: Bill) -> Int {
+  bill.entries.sum(entry => if entry.kind is :refund { entry.amount.units } else { 0 })
+}
+
+// A proof starts from any rows at all, so this says that no change takes a bill over. None starts so.
+pub fn refunds_are_covered(before: State, after: State) -> Bool {
+  after.bills.all_changes(before.bills, (_, old_bill, new_bill) => {
+    (was, now) = (old_bill else Bill {}, new_bill else Bill {})
+    refunds(now) <= payments(now) or refunds(was) > payments(was)
+  })
+}
+
+// A couple mustn't see or touch their relatives' bills, even if they work at the studio.
+pub fn couples_leave_bills_to_others(before: State, after: State, tx: Tx) -> Bool {
+  after.bills.all_changes(before.bills, (key, old_bill, new_bill) => {
+    (was, now) = (old_bill else Bill {}, new_bill else Bill {})
+    was.entries.size == now.entries.size or not is_by_couple(before, key.0, tx)
+  })
 }

@@ -1,0 +1,100 @@
+// A photographer's record of who has paid. No money moves here.
+import calls { Seen }
+import fields { Fields }
+import server/backend { Request, Staff, Tx }
+import server/members { Members }
+import ../share/bills { Amount, Balance, EntryKind, Note }
+import ../share/money { dollars }
+import ../share/products { Money }
+import ./access
+import ./access { Job }
+import ./account { email_of, name_of }
+import ./statements { Statement }
+import ./state { couples_bill, database, Entry, State }
+
+// `has_left` is for someone who has been removed from the wedding, or has joined its couple.
+pub data BillRow {
+  key id: Text,
+  name: Text,
+  email: Text?,
+  has_left: Bool,
+  charge: Money?,
+  paid: Money,
+  balance: Balance,
+}
+
+pub BillRow is Fields
+
+fn row_for(db: State, accounts: Members, job: Job, id: Str, statement: Statement) -> BillRow {
+  is_couples = id == couples_bill
+  BillRow {
+    id,
+    name: if is_couples { "The couple" } else { name_of(db, id) },
+    email: if is_couples { none } else { email_of(accounts, id) },
+    has_left: not is_couples and db.guests.get((job.id, id)) != :relative,
+    charge: statement.charge,
+    paid: statement.bill.paid(),
+    balance: statement.balance,
+  }
+}
+
+// A query that takes `db` can't read the accounts, which have the email addresses.
+export query list(staff: Staff, request: Request, id: Text) -> List<BillRow> {
+  accounts = database.members()
+  database.read(request, db => list_in(db, accounts, staff, id))
+}
+
+// The couple's comes first.
+pub fn list_in(db: State, accounts: Members, staff: Staff, id: Str) -> List<BillRow> {
+  job = access.job(db, staff, id)
+  rows = job.statements(db).map(((bill_id, it)) => row_for(db, accounts, job, bill_id, it))
+  rows.sorted_by(row => (row.id != couples_bill, row.name.lower_ascii()))
+}
+
+// An entry as it's shown, with the name of the photographer who made it.
+pub data EntryLine { kind: EntryKind, amount: Money, at: Moment, by: Text, note: Text }
+
+pub data OpenBill { row: BillRow, entries: List<EntryLine> }
+
+export query show(staff: Staff, request: Request, id: Text, bill_id: Text) -> OpenBill {
+  accounts = database.members()
+  database.read(request, db => show_in(db, accounts, staff, id, bill_id))
+}
+
+pub fn show_in(db: State, accounts: Members, staff: Staff, id: Str, bill_id: Str) -> OpenBill {
+  job = access.job(db, staff, id)
+  statement = job.statement(db, bill_id)
+  OpenBill {
+    row: row_for(db, accounts, job, bill_id, statement),
+    entries: statement.bill.entries.map(entry => {
+      Entry { kind, amount, at, by, note } = entry
+      EntryLine { kind, amount, at, by: name_of(db, by), note }
+    }),
+  }
+}
+
+// Entries are only ever added, so their count tells whether a screen has missed one.
+export mutation record(
+  staff: Staff,
+  edit db: State,
+  edit tx: Tx,
+  id: Text,
+  bill_id: Text,
+  entry_count: Seen<Int>,
+  kind: EntryKind,
+  amount: Amount,
+  note: Note,
+) {
+  var bill = copy access.job(db, staff, id).statement(db, bill_id).bill
+  entry_count.check_unchanged(
+    bill.entries.size,
+    message: "Nothing was recorded. This bill has an entry that you hadn't seen.",
+  )
+
+  if kind is :refund and amount > bill.paid() {
+    fail calls.invalid("That's more than the {dollars(bill.paid())} that's paid.", field: "amount")
+  }
+
+  bill.entries.push(Entry { kind, amount, note, at: tx.now, by: tx.user_id })
+  db.bills.put((id, bill_id), bill)
+}

@@ -1,0 +1,200 @@
+import tasks
+import server/scenarios { TestClient, kill, start, wait }
+import ./account { signed_in }
+import ./albums { order_album, withdraw_album }
+import ./copies { order_copy, placed_copy }
+import ./invitations { Party, party_of, play_wedding }
+import ./people { invited }
+import ./printing { reviewed, sheet_of }
+
+with scenarios
+
+pub const the_couple = "The couple"
+
+// Ann and Bo's album costs 760. Cy's copy and Di's cost 220, with limits of 300 and 220.
+pub data Family { party: Party, bo: TestClient, cy: TestClient, di: TestClient }
+
+pub fn play_family(scene: fn(Family)) {
+  play_wedding(party => {
+    (bo, cy, di) = (party.relative("bo"), party.relative("cy"), party.relative("di"))
+    _ = bo.send(Server.invitations.accept(party.couple_code))
+    order_album(party.ann, party.id, 40)
+    order_copy(cy, party.id, 300)
+    order_copy(di, party.id, 220)
+    scene(Family { party, bo, cy, di })
+  })
+}
+
+pub fn bill_named(photographer: TestClient, id: Str, name: Str) -> OpenBill {
+  rows = photographer.send(Server.billing.list(id))
+  row = rows.first_where(row => row.name == name) else panic("they have no bill")
+  photographer.send(Server.billing.show(id, row.id))
+}
+
+// The call that a photographer's page would send, if it were opened now.
+pub fn recording(
+  photographer: TestClient,
+  id: Str,
+  name: Str,
+  kind: EntryKind,
+  amount: Amount,
+  note: Note = "",
+) -> calls.ExportCall<()> {
+  bill = bill_named(photographer, id, name)
+  Server.billing.record(id, bill.row.id, Seen.of(Int(bill.entries.size)), kind, amount, note)
+}
+
+pub fn pay(photographer: TestClient, id: Str, name: Str, amount: Amount, note: Note = "") {
+  photographer.send(recording(photographer, id, name, :payment, amount, note: note))
+}
+
+pub fn refund(photographer: TestClient, id: Str, name: Str, amount: Amount) {
+  photographer.send(recording(photographer, id, name, :refund, amount))
+}
+
+pub fn balances(party: Party) -> List<Text> {
+  party.pat.send(Server.billing.list(party.id)).map(row => row.balance.summary())
+}
+
+// The couple pays 200 and Cy 100. The album then grows to 44 pages, and Di is asked about her hold.
+pub fn pay_deposits_and_grow(party: Party) {
+  pay(party.pat, party.id, the_couple, 200)
+  pay(party.pat, party.id, "cy", 100)
+  order_album(party.ann, party.id, 44)
+  wait(11m)
+}
+
+// The couple then has 632 due and Cy has 138, and Di is left out.
+pub fn print_with_deposits(party: Party) {
+  pay_deposits_and_grow(party)
+  party.pat.send(reviewed(party))
+}
+
+test "what's paid is a deposit until printing, which charges those who are in the print order" {
+  play_family(family => {
+    party = family.party
+    pay_deposits_and_grow(party)
+    expect balances(party) == ["$200.00 deposit", "$100.00 deposit", "Nothing paid yet"]
+    party.pat.send(reviewed(party))
+    expect balances(party) == ["$632.00 due", "$138.00 due", "Nothing due"]
+  })
+}
+
+test "paying ends no hold and outdates no review, and what's left out can be refunded in full" {
+  play_family(family => {
+    (party, id, pat) = (family.party, family.party.id, family.party.pat)
+    pay(pat, id, "di", 220)
+    pay_deposits_and_grow(party)
+    sending = reviewed(party)
+    pay(pat, id, "di", 18)
+    expect placed_copy(family.di, id).standing is :over_limit
+    expect balances(party)[2] == "$238.00 deposit"
+
+    pat.send(sending)
+    expect sheet_of(party).held.map(line => copy line.buyer) == ["di"]
+    expect balances(party) == ["$632.00 due", "$138.00 due", "$238.00 to refund"]
+    expect refund(pat, id, "di", 238.01) fails e and e.message.contains("more than the $238.00")
+    refund(pat, id, "di", 238)
+    expect balances(party)[2] == "Nothing due"
+    expect refund(pat, id, "di", 0.01) fails e and e.kind is :invalid
+  })
+}
+
+test "a withdrawn album leaves the couple's money to refund, and a waiting copy's a deposit" {
+  play_family(family => {
+    party = family.party
+    pay_deposits_and_grow(party)
+    withdraw_album(party.ann, party.id)
+    expect balances(party) == ["$200.00 to refund", "$100.00 deposit", "Nothing paid yet"]
+  })
+}
+
+test "of two photographers who record from the same screen, one is refused" {
+  play_family(family => {
+    (id, staff) = (family.party.id, [copy family.party.pat, invited("sam", :staff).0])
+    paying = recording(staff[0], id, "cy", :payment, 100)
+    replies = tasks.map_index(2, i => staff[i].post_call(paying))
+    expect replies.map(reply => reply.status()).sorted() == [200, 400]
+    expect replies.any(reply => reply.contains("changed_elsewhere"))
+    expect bill_named(staff[0], id, "cy").row.paid == 100
+  })
+}
+
+test "a screen has missed an entry even if another has undone it" {
+  play_family(family => {
+    Party { id, pat, .. } = family.party
+    paying = recording(pat, id, "cy", :payment, 100)
+    pay(pat, id, "di", 5)
+    pay(pat, id, "cy", 5)
+    refund(pat, id, "cy", 5)
+    expect pat.send(paying) fails e and e.code == "changed_elsewhere"
+  })
+}
+
+test "an entry is refused out of range, from a customer, or for someone with no bill" {
+  play_family(family => {
+    Party { id, pat, ann, .. } = family.party
+    paying = recording(pat, id, "cy", :payment, 77.77, note: "NOTE")
+    for customer in [copy ann, copy family.cy] {
+      expect customer.send(paying) fails e and e.kind is :forbidden
+    }
+
+    expect pat.send(Server.billing.record(id, "nobody", Seen.of(0), :payment, 5, "")) fails e
+      and e.kind is :not_found
+
+    // The page's own types can't hold these, so they're written into its request.
+    for (good, bad) in [
+      ("77.77", "0"), ("77.77", "0.005"), ("77.77", "100000.01"), ("77.77", "-5"),
+    ] {
+      expect status_with(pat, paying, good, bad) == 400
+    }
+
+    expect status_with(pat, paying, "NOTE", "é".repeat(101)) == 400
+    expect status_with(pat, paying, "NOTE", "é".repeat(100)) == 200
+    pay(pat, id, "cy", 100_000)
+    pay(pat, id, "cy", 0.01)
+    expect bill_named(pat, id, "cy").row.paid == 100_077.78
+  })
+}
+
+pub fn status_with<T: Owned>(
+  client: TestClient,
+  call: calls.ExportCall<T>,
+  good: Str,
+  bad: Str,
+) -> Int {
+  var request = client.new_call(call)
+  expect request.body.contains(good)
+  request.body = request.body.replace(good, bad)
+  request.send().status()
+}
+
+test "entries keep their time and who made them, across a restart, and stay in their wedding" {
+  play_family(family => {
+    Party { id, pat, ann, .. } = family.party
+    other = party_of(pat, ann)
+    pay(pat, id, the_couple, 200, note: "Check 1041")
+    wait(1h)
+    refund(invited("sam", :staff).0, id, the_couple, 20)
+    kill()
+    start([])
+    entries = bill_named(pat, id, the_couple).entries
+    expect entries.map(it => "{it.kind.label} {it.amount} {it.by} {it.note}")
+      == ["Payment 200.00 Admin Check 1041", "Refund 20.00 sam "]
+    expect 1h <= entries[1].at - entries[0].at < 61m
+    expect balances(other) == ["Nothing paid yet"]
+  })
+}
+
+test "one of the couple who joins the staff can't see or keep their wedding's bills" {
+  play_wedding(party => {
+    (bo, bo_id) = invited("bo")
+    _ = bo.send(Server.invitations.accept(party.couple_code))
+    party.pat.send(Server.people.set_role(bo_id, :staff))
+    staff = signed_in("bo")
+    expect staff.send(Server.billing.list(party.id)) fails e and e.kind is :forbidden
+    expect staff.send(Server.billing.show(party.id, couples_bill)) fails e and e.kind is :forbidden
+    expect staff.send(recording(party.pat, party.id, the_couple, :payment, 760)) fails e
+      and e.kind is :forbidden
+  })
+}
