@@ -280,5 +280,11 @@ pub fn part_on_joining(db: State, user: User, invited: Invitation) -> Part {
     fail calls.forbidden("This link is for the couple. If that's you, cancel your copy first.")
   }
 
+  if invited.part is :couple and db.bill((invited.wedding_id, user.id)).paid() > 0 {
+    fail calls.forbidden(
+      "This link is for the couple. If that's you, have your photographer refund your copy first."
+    )
+  }
+
   invited.part
 }

@@ -3,9 +3,11 @@ import server/scenarios { TestClient, kill, start, wait }
 import ./account { signed_in }
 import ./albums { order_album, withdraw_album }
 import ./copies { order_copy, placed_copy }
-import ./invitations { Party, party_of, play_wedding }
+import ./guest_list
+import ./invitations { Party, guest_named, party_of, play_wedding }
 import ./people { invited }
 import ./printing { reviewed, sheet_of }
+import ./weddings
 
 with scenarios
 
@@ -196,5 +198,80 @@ test "one of the couple who joins the staff can't see or keep their wedding's bi
     expect staff.send(Server.billing.show(party.id, couples_bill)) fails e and e.kind is :forbidden
     expect staff.send(recording(party.pat, party.id, the_couple, :payment, 760)) fails e
       and e.kind is :forbidden
+  })
+}
+
+pub fn cancel_copy(relative: TestClient, id: Str) {
+  relative.send(Server.copies.cancel(id, Seen.of(placed_copy(relative, id).choice)))
+}
+
+pub fn remove_guest(party: Party, name: Str) {
+  seen = Seen.of(guest_named(party.pat, party.id, name))
+  party.pat.send(Server.guest_list.remove(party.id, seen))
+}
+
+pub fn delete_wedding(party: Party) {
+  heading = party.pat.send(Server.weddings.heading(party.id))
+  party.pat.send(Server.weddings.delete(Seen.of(heading)))
+}
+
+test "a relative is removed only once refunded, and their entries outlast that and keep the wedding" {
+  play_family(family => {
+    (party, id, pat, cy) = (family.party, family.party.id, family.party.pat, family.cy)
+    pay(pat, id, "cy", 220)
+    expect remove_guest(party, "cy") fails e and e.message.contains("has paid $220.00")
+    cancel_copy(cy, id)
+    expect balances(party)[1] == "$220.00 to refund"
+    expect remove_guest(party, "cy") fails e and e.message.contains("has paid $220.00")
+    order_copy(cy, id, 300)
+    expect balances(party)[1] == "$220.00 deposit"
+
+    cancel_copy(cy, id)
+    refund(pat, id, "cy", 220)
+    remove_guest(party, "cy")
+    kill()
+    start([])
+    bill = bill_named(pat, id, "cy")
+    expect bill.row.has_left and bill.entries.map(it => it.kind) == [:payment, :refund]
+
+    cancel_copy(family.di, id)
+    withdraw_album(party.ann, id)
+    expect delete_wedding(party) fails e and e.message.contains("payments on record")
+  })
+}
+
+test "someone with money paid can't join the couple, even after they've been removed" {
+  play_wedding(party => {
+    (id, pat, cy) = (party.id, party.pat, party.relative("cy"))
+    joining = Server.invitations.accept(party.couple_code)
+    pay(pat, id, "cy", 50)
+    expect cy.send(joining) fails e and e.message.contains("refund your copy first")
+
+    // The photographer corrects a refund that was never made.
+    refund(pat, id, "cy", 50)
+    remove_guest(party, "cy")
+    pay(pat, id, "cy", 50)
+    expect cy.send(joining) fails e and e.message.contains("refund your copy first")
+    refund(pat, id, "cy", 50)
+    expect cy.send(joining).part is :couple and bill_named(pat, id, "cy").row.has_left
+  })
+}
+
+test "one of the couple can be removed, and the bill that they shared stays" {
+  play_family(family => {
+    pay(family.party.pat, family.party.id, the_couple, 200)
+    remove_guest(family.party, "bo")
+    expect balances(family.party)[0] == "$200.00 deposit"
+  })
+}
+
+test "a relative who pays as they're removed is either paid up or removed, never both" {
+  play_family(family => {
+    Party { id, pat, .. } = family.party
+    paying = recording(pat, id, "cy", :payment, 100)
+    removing = Server.guest_list.remove(id, Seen.of(guest_named(pat, id, "cy")))
+    payer = each(0, 1)
+    replies = tasks.map_index(2, i => pat.post_call(if i == payer { paying } else { removing }))
+    expect replies.count(reply => reply.status() == 200) == 1
   })
 }

@@ -2,6 +2,7 @@
 import calls { Seen }
 import server/backend { Request, Staff, Tx }
 import server/members { Members }
+import ../share/money { dollars }
 import ./access
 import ./access { Job }
 import ./account
@@ -53,6 +54,11 @@ export mutation remove(staff: Staff, edit db: State, edit tx: Tx, id: Text, seen
   if db.copies.has((id, guest.id)) {
     access.check_open(db, id)
     db.remove_copy((id, guest.id))
+  }
+
+  paid = db.bill((id, guest.id)).paid()
+  if guest.part is :relative and paid > 0 {
+    fail calls.invalid("{guest.name} has paid {dollars(paid)}, so they can't be removed.")
   }
 
   db.guests.remove((id, guest.id))

@@ -356,6 +356,18 @@ pub State is saved_state.Stored {
       state_rules.refunds_are_covered(before, after),
     )
     proved require kept_refunds
+
+    kept_payers = tx.keeps_rule(
+      "a relative who has money paid isn't removed, and doesn't join the couple",
+      state_rules.payers_stay_relatives(before, after),
+    )
+    proved require kept_payers
+
+    kept_books = tx.keeps_rule(
+      "a wedding that has an entry isn't deleted",
+      state_rules.entries_keep_their_wedding(before, after),
+    )
+    proved require kept_books
   }
 
   // A release also tests these on the rows that it starts with.

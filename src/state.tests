@@ -393,3 +393,18 @@ test "no bill is refunded more than it has paid" {
   expect broken_by_billing(with_deposit(), Bill { entries: [paid, entry_of(:refund, 100.01)] })
     .contains("refunded more")
 }
+
+test "money that's paid keeps a relative in their place, and any entry keeps the wedding" {
+  var before = with_deposit()
+  before.remove_copy(cys_bill)
+  before.designs.put("w", Design { revision: 2 })
+  is_refunded = each(false, true)
+  if is_refunded {
+    before.bills.put(cys_bill, Bill { entries: [entry_of(:payment, 100), entry_of(:refund, 100)] })
+  }
+
+  expect is_allowed_from(before, "pat", Role.staff.rank(), it => it.guests.remove(cys_bill))
+    == is_refunded
+  expect is_allowed_from(before, "cy", it => it.guests.put(cys_bill, :couple)) == is_refunded
+  expect not may_delete_wedding(before)
+}

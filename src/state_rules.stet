@@ -329,6 +329,20 @@ pub fn refunds_are_covered(before: State, after: State) -> Bool {
   })
 }
 
+pub fn payers_stay_relatives(before: State, after: State) -> Bool {
+  after.guests.all_changes(before.guests, (key, was, now) => {
+    is_moved = was != now and (was == :relative or now == :couple)
+    not is_moved or payments(after.bill(key)) <= refunds(after.bill(key))
+  })
+}
+
+pub fn entries_keep_their_wedding(before: State, after: State) -> Bool {
+  after.weddings.all_changes(before.weddings, (id, _, wedding) => {
+    wedding is not none
+      or before.bills.keys_in(:under(id)).all(key => before.bill(key).entries.is_empty())
+  })
+}
+
 // A couple mustn't see or touch their relatives' bills, even if they work at the studio.
 pub fn couples_leave_bills_to_others(before: State, after: State, tx: Tx) -> Bool {
   after.bills.all_changes(before.bills, (key, old_bill, new_bill) => {

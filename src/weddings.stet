@@ -89,6 +89,10 @@ export mutation delete(staff: Staff, edit db: State, seen: Seen<Heading>) {
     fail calls.invalid("This wedding has an order, so it can't be deleted.")
   }
 
+  if db.bills.keys_in(:under(job.id)).any(key => not db.bill(key).entries.is_empty()) {
+    fail calls.invalid("This wedding has payments on record, so it can't be deleted.")
+  }
+
   _ = db.guests.remove_range(:under(job.id))
   _ = db.versions.remove_range(:under(job.id))
   db.reviews.remove(job.id)
