@@ -5,6 +5,7 @@ import site
 import ./layout { Layout }
 import ./account_screen
 import ./album_screen
+import ./bill_screen
 import ./copy_screen
 import ./home_screen
 import ./invitation_screen

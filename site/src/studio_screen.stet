@@ -2,11 +2,13 @@
 import calls
 import router
 import widgets/dialog
+import ../../src/billing
 import ../../src/printing
 import ../../src/weddings { Heading }
 import ../../src/guest_list
 import ../../src/history
 import ./album_history { AlbumHistory }
+import ./bill_list { BillList }
 import ./guest_panel { GuestPanel }
 import ./layout { Shell }
 import ./order_sheet { OrderSheet }
@@ -17,6 +19,7 @@ view StudioScreen(id: Text) at "/weddings/{id}" in Shell {
   live heading = await Server.weddings.heading(id)
   live guests = await Server.guest_list.show(id)
   live sheet = await Server.printing.sheet(id)
+  live bills = await Server.billing.list(id)
   live changes = await Server.history.recent(id)
 
   <WeddingHeader heading={@heading}>
@@ -29,6 +32,7 @@ view StudioScreen(id: Text) at "/weddings/{id}" in Shell {
       "The couple has no album on order. They can order one once they've followed their link."
     </p>
   }
+  <BillList wedding_id={id} rows={@bills}/>
   <GuestPanel wedding_id={id} guests={@guests}/>
   <AlbumHistory entries={@changes}/>
 }

@@ -1,0 +1,1 @@
+.email { display: block; overflow-wrap: anywhere }

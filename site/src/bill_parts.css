@@ -1,0 +1,1 @@
+.entries small { white-space: normal; overflow-wrap: anywhere }

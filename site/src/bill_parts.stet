@@ -1,0 +1,41 @@
+// The parts of a bill that a photographer and a customer both see.
+import locale
+import ../../share/bills { Balance }
+import ../../share/money { dollars }
+import ../../share/products { Money }
+import ../../src/billing { EntryLine }
+
+table tone(balance: Balance) -> Literal {
+  :due(_)       => "warning"
+  :to_refund(_) => "primary"
+  :nothing_due  => "success"
+  else          => "neutral"
+}
+
+pub view BalanceBadge(balance: Balance) {
+  <span class="badge balance {tone(balance)}">{balance.summary()}</span>
+}
+
+pub view BillFigures(charge: Money?, paid: Money, balance: Balance) {
+  <dl class="stats figures">
+    if charge is some(amount) { <div><dt>"Charged"</dt><dd>{dollars(amount)}</dd></div> }
+    <div><dt>"Paid"</dt><dd>{dollars(paid)}</dd></div>
+    <div><dt>"Balance"</dt><dd>{balance.summary()}</dd></div>
+  </dl>
+}
+
+pub view Entries(entries: List<EntryLine>) {
+  if not entries.is_empty() {
+    <ul class="list entries" aria-label="Payments and refunds">
+      for i, entry in entries key i {
+        <li>
+          <div>
+            <strong>"{entry.kind.label} of {dollars(entry.amount)}"</strong>
+            if not entry.note.is_blank() { <small class="note">{entry.note}</small> }
+            <small>"Recorded by {entry.by} on {locale.date_time(entry.at)}"</small>
+          </div>
+        </li>
+      }
+    </ul>
+  }
+}

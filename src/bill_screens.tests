@@ -1,0 +1,86 @@
+// Bills and deliveries, in a browser.
+import test_tabs { BrowserTab, css }
+import server/scenarios
+import server/scenarios { TestClient, becomes_true, wait }
+import ./billing { bill_named, pay, play_family, print_with_deposits }
+import ./invitations { Party }
+import ./people { invited }
+
+with scenarios, test_tabs
+
+fn open_bill(photographer: TestClient, id: Str, name: Str) -> BrowserTab {
+  photographer.open_tab("/weddings/{id}/bills/{bill_named(photographer, id, name).row.id}")
+}
+
+fn record(tab: BrowserTab, amount: Str) {
+  tab.type("Amount ($)", amount)
+  tab.click("Record")
+}
+
+test "a photographer opens a bill from its wedding, and records a payment and a refund" {
+  play_family(family => {
+    party = family.party
+    print_with_deposits(party)
+    tab = party.pat.open_tab("/weddings/{party.id}")
+    expect tab.texts(css(".bills td")).chunks(4).map(row => row.join(" | ")) == [
+      "The couple | $832.00 | $200.00 | $632.00 due",
+      "cy cy@example.com | $238.00 | $100.00 | $138.00 due",
+      "di di@example.com |  | $0.00 | Nothing due",
+    ]
+
+    tab.click("Bill for cy")
+    tab.type("Note", "Check 1041")
+    record(tab, "150")
+    expect tab.texts(css(".figures dd")) == ["$238.00", "$250.00", "$12.00 to refund"]
+    tab.type("Kind", "Refund")
+    record(tab, "250.01")
+    expect tab.is_visible("That's more than the $250.00 that's paid.")
+    record(tab, "12")
+    expect tab.texts(css(".figures dd")) == ["$238.00", "$238.00", "Nothing due"]
+    expect tab.texts(css(".entries li")) == [
+      "Payment of $100.00 Recorded by Admin on Mar 1, 2027, 9:00 AM",
+      "Payment of $150.00 Check 1041 Recorded by Admin on Mar 1, 2027, 9:11 AM",
+      "Refund of $12.00 Recorded by Admin on Mar 1, 2027, 9:11 AM",
+    ]
+  })
+}
+
+test "of two photographers who open a bill and record the same payment, the second is stopped" {
+  play_family(family => {
+    Party { id, pat, .. } = family.party
+    (first, second) = (open_bill(pat, id, "cy"), open_bill(invited("sam", :staff).0, id, "cy"))
+    record(first, "100")
+
+    // By then the second screen may have been brought up to date, without its being noticed.
+    wait(each(0s, 5s))
+    record(second, "100")
+    expect second.count(css(".form-error")) == 1
+    expect bill_named(pat, id, "cy").row.paid == 100
+  })
+}
+
+test "the form refuses an amount that's out of range, or a part of a cent" {
+  play_family(family => {
+    Party { id, pat, .. } = family.party
+    tab = open_bill(pat, id, "cy")
+    for amount in ["0", "0.005", "100000.01"] {
+      record(tab, amount)
+      expect tab.count(css(".field-error")) == 1
+    }
+
+    expect bill_named(pat, id, "cy").entries.is_empty()
+  })
+}
+
+test "a payment is recorded once, whatever the network does" {
+  play_family(family => {
+    Party { id, pat, .. } = family.party
+    tab = open_bill(pat, id, "cy")
+    tab.type("Amount ($)", "100")
+    tab.set_network(each(:lost_request(1), :lost_reply(1), :repeat(5s)))
+    tab.click("Record")
+    wait(45s)
+    expect tab.texts(css(".figures dd")) == ["$100.00", "$100.00 deposit"]
+    expect tab.value("Amount ($)") == ""
+  })
+}
