@@ -4,6 +4,7 @@ import ./products { Money }
 
 pub type Amount = Money where 0.01 <= it <= 100_000, "Enter an amount from 0.01 to 100,000."
 pub type Note = Text where it.char_count() <= 100, "Enter a note of up to 100 characters."
+pub type HowToPay = Text where it.char_count() <= 500, "Enter up to 500 characters."
 
 pub table EntryKind | label: Str {
   payment           | "Payment"

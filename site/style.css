@@ -13,6 +13,7 @@ h1 { font-size: 2.1rem }
 h2, .brand { font-size: 1.35rem }
 
 .account-link { color: inherit; text-decoration: none; --gap: .5rem }
+.as-typed { white-space: pre-line; overflow-wrap: anywhere }
 .short-form { max-width: 28rem }
 
 .sign-in { width: 100%; max-width: 24rem; margin-inline: auto }

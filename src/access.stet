@@ -8,7 +8,7 @@ import ../share/products { Listed, PriceList }
 import ./statements
 import ./statements { Statement }
 import ./roles { Role }
-import ./state { couples_bill, GuestKey, Part, State, Wedding }
+import ./state { Bill, couples_bill, Entry, GuestKey, Part, State, Wedding }
 import ./state_rules { is_agreed, is_whole }
 
 // Everyone who is signed in may see the price list. The largest size and the cheapest cover come
@@ -200,12 +200,17 @@ pub fn Job.statement(self, db: State, bill_id: Str) -> Statement {
 // ## Couples and relatives
 
 // Someone's place in a wedding that they've joined.
-pub check Place { pub readonly id: Text, pub readonly wedding: Wedding, pub readonly part: Part }
+pub check Place {
+  pub readonly id: Text,
+  pub readonly wedding: Wedding,
+  pub readonly part: Part,
+  pub readonly bill_id: Text,
+}
 
 pub fn place(db: State, user: User, id: Str) -> Place {
   part = db.guests.get((id, user.id)) else fail calls.not_found(no_such_wedding)
   wedding = db.weddings.get(id) else fail calls.not_found(no_such_wedding)
-  Place { id, wedding, part }
+  Place { id, wedding, part, bill_id: part.bill_id(user.id) }
 }
 
 pub fn places(db: State, user: User) -> List<Place> {
@@ -235,6 +240,13 @@ pub fn Place.buyer_ids(self, db: State) -> List<Text> {
 
 // The rest of a print order would show whose copies were held.
 pub fn Place.sent_at(self, db: State) -> Moment? { db.print_orders.get(@id)?.sent_at }
+
+// Their own bill, without the photographer's notes.
+pub fn Place.statement(self, db: State) -> Statement {
+  whole = statements.statement(db, (@id, @bill_id))
+  entries = whole.bill.entries.map(entry => Entry { ..entry, note: "" })
+  Statement { ..whole, bill: Bill { ..whole.bill, entries } }
+}
 
 pub data OwnCopy { order: CopyOrder, limit: Limit }
 

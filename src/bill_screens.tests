@@ -84,3 +84,28 @@ test "a payment is recorded once, whatever the network does" {
     expect tab.value("Amount ($)") == ""
   })
 }
+
+test "customers see how to pay, their balance, and their entries without the notes" {
+  play_family(family => {
+    (party, id) = (family.party, family.party.id)
+    prices = party.pat.open_tab("/prices")
+    expect prices.value("Instructions") == "Checks to Pat Lee Studio"
+    prices.type("Instructions", "Cash, or checks")
+    prices.click("Save instructions")
+    prices.close()
+
+    pay(party.pat, id, "di", 220, note: "Check 1041")
+    deposit = family.di.open_tab("/weddings/{id}/copy")
+    expect deposit.texts(css(".figures dd")) == ["$220.00", "$220.00 deposit"]
+    expect deposit.texts(css(".how-to-pay")) == ["Cash, or checks"]
+    expect deposit.texts(css(".entries li"))
+      == ["Payment of $220.00 Recorded by Admin on Mar 1, 2027, 9:00 AM"]
+    deposit.close()
+
+    print_with_deposits(party)
+    expect family.di.open_tab("/weddings/{id}/copy").texts(css(".figures dd"))
+      == ["$220.00", "$220.00 to refund"]
+    expect family.bo.open_tab("/weddings/{id}/album").texts(css(".figures dd"))
+      == ["$832.00", "$200.00", "$632.00 due"]
+  })
+}

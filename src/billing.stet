@@ -1,16 +1,16 @@
 // A photographer's record of who has paid. No money moves here.
-import calls { Seen }
+import calls { Edit, Seen }
 import fields { Fields }
 import server/backend { Request, Staff, Tx }
 import server/members { Members }
-import ../share/bills { Amount, Balance, EntryKind, Note }
+import ../share/bills { Amount, Balance, EntryKind, HowToPay, Note }
 import ../share/money { dollars }
 import ../share/products { Money }
 import ./access
 import ./access { Job }
 import ./account { email_of, name_of }
 import ./statements { Statement }
-import ./state { couples_bill, database, Entry, State }
+import ./state { Bill, couples_bill, database, Entry, State }
 
 // `has_left` is for someone who has been removed from the wedding, or has joined its couple.
 pub data BillRow {
@@ -54,6 +54,13 @@ pub fn list_in(db: State, accounts: Members, staff: Staff, id: Str) -> List<Bill
 // An entry as it's shown, with the name of the photographer who made it.
 pub data EntryLine { kind: EntryKind, amount: Money, at: Moment, by: Text, note: Text }
 
+pub fn entry_lines(db: State, bill: Bill) -> List<EntryLine> {
+  bill.entries.map(entry => {
+    Entry { kind, amount, at, by, note } = entry
+    EntryLine { kind, amount, at, by: name_of(db, by), note }
+  })
+}
+
 pub data OpenBill { row: BillRow, entries: List<EntryLine> }
 
 export query show(staff: Staff, request: Request, id: Text, bill_id: Text) -> OpenBill {
@@ -66,10 +73,7 @@ pub fn show_in(db: State, accounts: Members, staff: Staff, id: Str, bill_id: Str
   statement = job.statement(db, bill_id)
   OpenBill {
     row: row_for(db, accounts, job, bill_id, statement),
-    entries: statement.bill.entries.map(entry => {
-      Entry { kind, amount, at, by, note } = entry
-      EntryLine { kind, amount, at, by: name_of(db, by), note }
-    }),
+    entries: entry_lines(db, statement.bill),
   }
 }
 
@@ -97,4 +101,11 @@ export mutation record(
 
   bill.entries.push(Entry { kind, amount, note, at: tx.now, by: tx.user_id })
   db.bills.put((id, bill_id), bill)
+}
+
+export query how_to_pay(_: Staff, db: State) -> HowToPay { db.how_to_pay }
+
+export mutation set_how_to_pay(_: Staff, edit db: State, text: Edit<HowToPay>) -> HowToPay {
+  db.how_to_pay = text.over(db.how_to_pay)
+  db.how_to_pay
 }

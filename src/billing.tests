@@ -20,6 +20,7 @@ pub fn play_family(scene: fn(Family)) {
   play_wedding(party => {
     (bo, cy, di) = (party.relative("bo"), party.relative("cy"), party.relative("di"))
     _ = bo.send(Server.invitations.accept(party.couple_code))
+    _ = party.pat.send(Server.billing.set_how_to_pay(Edit.of("", "Checks to Pat Lee Studio")))
     order_album(party.ann, party.id, 40)
     order_copy(cy, party.id, 300)
     order_copy(di, party.id, 220)

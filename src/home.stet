@@ -1,6 +1,7 @@
 // The weddings that someone has joined, for their first screen.
 import server/backend { User }
 import ../share/orders { Album }
+import ../share/products { Money }
 import ./access
 import ./copies { PlacedCopy }
 import ./state { Part, State }
@@ -12,6 +13,7 @@ pub data MyWedding {
   album: Album?,
   placed: PlacedCopy?,
   is_printed: Bool,
+  due: Money,
 }
 
 // The newest comes first.
@@ -24,6 +26,7 @@ export query my_weddings(user: User, db: State) -> List<MyWedding> {
       album,
       placed: access.own_copy(db, user, place.id).map(own => PlacedCopy(own, album)),
       is_printed: place.sent_at(db) is not none,
+      due: place.statement(db).balance.amount_due(),
     }
   })
 }

@@ -29,8 +29,8 @@ test "the first screen tells each person where their order stands" {
     expect badges(ed) == ["Order a copy"]
 
     party.pat.send(reviewed(party))
-    expect badges(party.ann) == ["Your album has gone to print"]
-    expect badges(cy) == ["Your copy has gone to print"]
+    expect badges(party.ann) == ["Your album has gone to print", "$832.00 due"]
+    expect badges(cy) == ["Your copy has gone to print", "$238.00 due"]
     expect badges(di) == ["Your copy wasn't printed"]
     expect badges(ed) == ["Orders have closed"]
   })

@@ -12,6 +12,7 @@ import ./history
 import ./home
 import ./invitations
 import ./notices
+import ./own_bill
 import ./people
 import ./prices
 import ./printing
@@ -37,6 +38,7 @@ pub fn add(edit router: backend.Router) {
   history.add_routes(edit router)
   home.add_routes(edit router)
   invitations.add_routes(edit router)
+  own_bill.add_routes(edit router)
   people.add_routes(edit router)
   prices.add_routes(edit router)
   printing.add_routes(edit router)

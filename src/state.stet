@@ -5,7 +5,7 @@ import server/members
 import server/private_rows { Private }
 import server/saved_state
 import server/store
-import ../share/bills { Amount, EntryKind, Note }
+import ../share/bills { Amount, EntryKind, HowToPay, Note }
 import ../share/orders { Album, Batch, CopyOrder, Limit }
 import ../share/products { AlbumSize, Cover, Money }
 import ./roles { Role }
@@ -57,6 +57,10 @@ pub type BillKey = (Text, Text)
 
 pub const couples_bill = "couple"
 
+pub fn Part.bill_id(self, user_id: Str) -> Text {
+  if self is :couple { couples_bill } else { user_id }
+}
+
 // `by` is the photographer's user id.
 pub data Entry { kind: EntryKind, amount: Amount, note: Note, at: Moment, by: Text }
 
@@ -97,6 +101,7 @@ pub type State {
   pub reached: store.Table<GuestKey, Moment> = store.Table(),
   // A bill has no row until something is recorded on it.
   pub bills: store.Table<BillKey, Bill> = store.Table(),
+  pub how_to_pay: HowToPay = "",
 }
 
 pub State is store.Tables { queued as "asked" }
@@ -214,6 +219,7 @@ pub State is saved_state.Stored {
       queued: _,
       reached: _,
       bills: _,
+      how_to_pay: _,
     } = after
 
     tx.guard_rule(
@@ -240,7 +246,7 @@ pub State is saved_state.Stored {
     proved require kept_couples
 
     kept_studio = tx.keeps_rule(
-      "only the studio changes its price list and its weddings",
+      "only the studio changes its price list, its weddings and how to pay",
       state_rules.studio_keeps_its_own(before, after, tx),
     )
     proved require kept_studio

@@ -35,6 +35,11 @@ test "only the studio changes its price list" {
   expect not is_allowed("ann", current => current.covers.put("linen", cover))
 }
 
+test "only the studio says how to pay" {
+  expect is_allowed("pat", Role.staff.rank(), current => { current.how_to_pay = "Cash" })
+  expect not is_allowed("ann", current => { current.how_to_pay = "Cash" })
+}
+
 fn sample_wedding() -> Wedding {
   Wedding { names: "Ann & Bo", date: time.date(Moment.epoch()), couple_code: "c", family_code: "f" }
 }

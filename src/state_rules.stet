@@ -19,6 +19,7 @@ pub fn studio_keeps_its_own(before: State, after: State, tx: Tx) -> Bool {
   is_untouched = after.sizes.all_changes(before.sizes, (_, _, _) => false)
     and after.covers.all_changes(before.covers, (_, _, _) => false)
     and after.weddings.all_changes(before.weddings, (_, _, _) => false)
+    and after.how_to_pay == before.how_to_pay
   is_by_staff(tx) or is_untouched
 }
 

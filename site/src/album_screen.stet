@@ -6,16 +6,19 @@ import widgets/dialog
 import ../../share/orders { Album }
 import ../../src/albums { OurAlbum }
 import ../../src/history
+import ../../src/own_bill
 import ./album_history { AlbumHistory }
 import ./album_form { AlbumForm }
 import ./book { DrawnBook, Shelf }
 import ./layout { Shell }
 import ./order_fields { Bill }
+import ./own_bill_panel { OwnBillPanel }
 import ./share_link { ShareLink }
 import ./wedding_header { WeddingHeader }
 
 view AlbumScreen(id: Text) at "/weddings/{id}/album" in Shell {
   live ours = await Server.albums.show(id)
+  live bill = await Server.own_bill.show(id)
   live changes = await Server.history.recent(id)
 
   <WeddingHeader heading={@ours.heading}></WeddingHeader>
@@ -27,6 +30,7 @@ view AlbumScreen(id: Text) at "/weddings/{id}/album" in Shell {
     if @ours.album is not none { <Progress ours={@ours}/> }
     <AlbumForm ours={@ours} key={@ours.album is none}/>
   }
+  <OwnBillPanel bill={@bill}/>
   <div class="columns"><FamilyCopies ours={@ours}/><AlbumHistory entries={@changes}/></div>
 }
 

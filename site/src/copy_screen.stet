@@ -7,13 +7,16 @@ import ../../share/orders { Album }
 import ../../share/products { Money }
 import ../../src/copies { MyCopy, PlacedCopy }
 import ../../src/history
+import ../../src/own_bill
 import ./album_history { AlbumHistory }
 import ./copy_form { CopyForm, CopyPreview }
 import ./layout { Shell }
+import ./own_bill_panel { OwnBillPanel }
 import ./wedding_header { WeddingHeader }
 
 view CopyScreen(id: Text) at "/weddings/{id}/copy" in Shell {
   live mine = await Server.copies.show(id)
+  live bill = await Server.own_bill.show(id)
   live changes = await Server.history.recent(id)
 
   <WeddingHeader heading={@mine.heading}></WeddingHeader>
@@ -22,6 +25,7 @@ view CopyScreen(id: Text) at "/weddings/{id}/copy" in Shell {
   } else {
     <OpenOrder mine={@mine}/>
   }
+  <OwnBillPanel bill={@bill}/>
   <AlbumHistory entries={@changes}/>
 }
 

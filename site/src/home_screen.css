@@ -9,4 +9,4 @@
 .wedding-cards a { display: grid; gap: .25rem; color: inherit; text-decoration: none }
 .wedding-cards a:hover h2 { color: var(--primary-text) }
 .wedding-cards h2 { margin-block-start: .6rem; overflow-wrap: anywhere }
-.wedding-cards .badge { justify-self: start; margin-block-start: .25rem }
+.wedding-cards :global(.badge) { justify-self: start; margin-block-start: .25rem }

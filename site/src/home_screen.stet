@@ -5,6 +5,7 @@ import ../../share/orders { Pages }
 import ../../src/account
 import ../../src/copies { PlacedCopy }
 import ../../src/home { MyWedding }
+import ./bill_parts { BalanceBadge }
 import ./book { DrawnBook, Shelf }
 import ./layout { Shell }
 import ./wedding_header { address_for }
@@ -44,6 +45,7 @@ view WeddingCard(wedding: MyWedding) {
       <h2>{@details.names}</h2>
       <p class="muted">{locale.date(@details.date, style: :long)}</p>
       <Status wedding={wedding}/>
+      if wedding.due > 0 { <BalanceBadge balance={:due(wedding.due)}/> }
     </a>
   </li>
 }

@@ -8,6 +8,7 @@ import ../../share/products { AlbumSize, Cover, Listed }
 import ../../src/account
 import ../../src/catalog
 import ../../src/prices
+import ./how_to_pay_form { HowToPaySection }
 import ./layout { Shell }
 import ./price_forms { CoverEditor, NewCover, NewSize, SizeEditor }
 
@@ -34,6 +35,7 @@ view PricesScreen() at "/prices" in Shell {
   }
   <Sizes sizes={@list.sizes} may_edit={@is_staff}/>
   <Covers covers={@list.covers} may_edit={@is_staff}/>
+  if @is_staff { <HowToPaySection/> }
 }
 
 view Sizes(sizes: List<Listed<AlbumSize>>, may_edit: Bool) {
