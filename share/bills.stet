@@ -1,10 +1,15 @@
-// What a bill comes to. The page, a refusal and an email all word it from here.
+// What a bill comes to, and where its books go. The page and the emails word a balance from here.
 import ./money { dollars }
 import ./products { Money }
 
 pub type Amount = Money where 0.01 <= it <= 100_000, "Enter an amount from 0.01 to 100,000."
 pub type Note = Text where it.char_count() <= 100, "Enter a note of up to 100 characters."
 pub type HowToPay = Text where it.char_count() <= 500, "Enter up to 500 characters."
+
+pub type Address = Text
+  where not it.is_blank() and it.char_count() <= 300, "Enter an address of up to 300 characters."
+
+pub type Delivery = collect | mail(address: Address)
 
 pub table EntryKind | label: Str {
   payment           | "Payment"

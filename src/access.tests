@@ -6,6 +6,7 @@ import ../share/products { AlbumSize }
 import ./account { joined, mailed_code, signed_in }
 import ./billing { pay }
 import ./copies { order_copy, placed_copy }
+import ./delivery { choose }
 import ./invitations { Party, guest_named, new_party }
 import ./printing { sheet_of }
 import ./reset { follow_a_reset_link }
@@ -109,6 +110,8 @@ fn set_up_users(name: Str) -> Customer {
   admin.send(Server.guest_list.remove(id, Seen.of(guest_named(admin, id, "crasher-{name}"))))
   cover = admin.send(Server.prices.list()).covers[0]
   _ = admin.send(Server.catalog.change_cover(cover.id, Edit.of(cover.item, cover.item)))
+  choose(user, id, :collect)
+  choose(relative, id, :mail("12 {name} St"))
   pay(admin, id, "aunt-{name}", 50)
   Customer {
     people: [user, relative],

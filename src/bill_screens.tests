@@ -4,6 +4,7 @@ import server/scenarios
 import server/scenarios { TestClient, becomes_true, wait }
 import ./billing { bill_named, pay, play_family, print_with_deposits }
 import ./invitations { Party }
+import ./own_bill { own_bill_of }
 import ./people { invited }
 
 with scenarios, test_tabs
@@ -22,10 +23,10 @@ test "a photographer opens a bill from its wedding, and records a payment and a 
     party = family.party
     print_with_deposits(party)
     tab = party.pat.open_tab("/weddings/{party.id}")
-    expect tab.texts(css(".bills td")).chunks(4).map(row => row.join(" | ")) == [
-      "The couple | $832.00 | $200.00 | $632.00 due",
-      "cy cy@example.com | $238.00 | $100.00 | $138.00 due",
-      "di di@example.com |  | $0.00 | Nothing due",
+    expect tab.texts(css(".bills td")).chunks(5).map(row => row.join(" | ")) == [
+      "The couple | $832.00 | $200.00 | $632.00 due | Not chosen",
+      "cy cy@example.com | $238.00 | $100.00 | $138.00 due | Not chosen",
+      "di di@example.com |  | $0.00 | Nothing due | Not chosen",
     ]
 
     tab.click("Bill for cy")
@@ -107,5 +108,28 @@ test "customers see how to pay, their balance, and their entries without the not
       == ["$220.00", "$220.00 to refund"]
     expect family.bo.open_tab("/weddings/{id}/album").texts(css(".figures dd"))
       == ["$832.00", "$200.00", "$632.00 due"]
+  })
+}
+
+test "a buyer gives an address and then chooses to collect, and the photographer sees each" {
+  play_family(family => {
+    (id, cy) = (family.party.id, family.cy)
+    (tab, studio) = (cy.open_tab("/weddings/{id}/copy"), open_bill(family.party.pat, id, "cy"))
+    expect studio.texts(css(".delivery strong")) == ["Not chosen"]
+    tab.click("Save delivery")
+    expect tab.is_visible("Choose to collect, or give an address.")
+
+    tab.click("By mail, postage included")
+    tab.type("Postal address", "12 Elm St\nSalem, OR")
+    tab.click("Save delivery")
+    expect own_bill_of(cy, id).delivery == some(:mail("12 Elm St\nSalem, OR"))
+    expect becomes_true(5s, () => studio.texts(css(".address")) == ["12 Elm St Salem, OR"])
+
+    tab.reload()
+    expect tab.value("Postal address") == "12 Elm St\nSalem, OR"
+    tab.click("Collect from the studio")
+    tab.click("Save delivery")
+    expect becomes_true(5s, () => studio.texts(css(".delivery strong")) == ["To collect"])
+    expect studio.count(css(".address")) == 0
   })
 }

@@ -3,7 +3,7 @@ import calls { Edit, Seen }
 import fields { Fields }
 import server/backend { Request, Staff, Tx }
 import server/members { Members }
-import ../share/bills { Amount, Balance, EntryKind, HowToPay, Note }
+import ../share/bills { Amount, Balance, Delivery, EntryKind, HowToPay, Note }
 import ../share/money { dollars }
 import ../share/products { Money }
 import ./access
@@ -21,6 +21,7 @@ pub data BillRow {
   charge: Money?,
   paid: Money,
   balance: Balance,
+  delivery: Delivery?,
 }
 
 pub BillRow is Fields
@@ -35,6 +36,7 @@ fn row_for(db: State, accounts: Members, job: Job, id: Str, statement: Statement
     charge: statement.charge,
     paid: statement.bill.paid(),
     balance: statement.balance,
+    delivery: statement.bill.delivery,
   }
 }
 

@@ -4,6 +4,7 @@ import server/scenarios
 import server/scenarios { TestClient, stored_rows, wait }
 import ./albums { order_album, withdraw_album }
 import ./copies { order_copy, placed_copy }
+import ./delivery { choose }
 import ./invitations { Party, play_wedding }
 
 test "customers who keep changing their minds don't make the store grow" with scenarios {
@@ -27,6 +28,11 @@ fn go_round(party: Party, cy: TestClient) {
   order_album(ann, id, 40)
   order_copy(cy, id, 220)
   order_album(ann, id, 44)
+  for customer in [copy ann, copy cy] {
+    choose(customer, id, :mail("12 Elm St"))
+    choose(customer, id, :collect)
+  }
+
   ann.send(Server.albums.set_finished(id, Seen.of(ann.send(Server.albums.show(id)).revision), true))
   wait(11m)
   cy.send(Server.copies.accept_price(id, Seen.of(238)))

@@ -1,10 +1,11 @@
 // A bill, as the couple or the relative whose it is sees it.
+import calls { Edit }
 import server/backend { User }
-import ../share/bills { Balance }
+import ../share/bills { Balance, Delivery }
 import ../share/products { Money }
 import ./access
 import ./billing { EntryLine, entry_lines }
-import ./state { State }
+import ./state { Bill, BillKey, State }
 import ./statements { Statement }
 
 pub data MyBill {
@@ -13,15 +14,32 @@ pub data MyBill {
   balance: Balance,
   entries: List<EntryLine>,
   how_to_pay: Text,
+  has_books: Bool,
+  delivery: Delivery?,
 }
 
 export query show(user: User, db: State, id: Text) -> MyBill {
-  Statement { bill, charge, balance } = access.place(db, user, id).statement(db)
+  Statement { bill, charge, balance, has_books } = access.place(db, user, id).statement(db)
   MyBill {
     charge,
     paid: bill.paid(),
     balance,
     entries: entry_lines(db, bill),
     how_to_pay: db.how_to_pay,
+    has_books,
+    delivery: bill.delivery,
   }
+}
+
+export mutation choose_delivery(
+  user: User,
+  edit db: State,
+  id: Text,
+  choice: Edit<Delivery?>,
+) -> Delivery? {
+  key: BillKey = (id, access.place(db, user, id).bill_id)
+  bill = db.bill(key)
+  delivery = choice.over(bill.delivery) else fail calls.invalid("Choose to collect, or give an address.")
+  db.bills.put(key, Bill { ..bill, delivery })
+  delivery
 }

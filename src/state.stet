@@ -5,7 +5,7 @@ import server/members
 import server/private_rows { Private }
 import server/saved_state
 import server/store
-import ../share/bills { Amount, EntryKind, HowToPay, Note }
+import ../share/bills { Amount, Delivery, EntryKind, HowToPay, Note }
 import ../share/orders { Album, Batch, CopyOrder, Limit }
 import ../share/products { AlbumSize, Cover, Money }
 import ./roles { Role }
@@ -65,7 +65,7 @@ pub fn Part.bill_id(self, user_id: Str) -> Text {
 pub data Entry { kind: EntryKind, amount: Amount, note: Note, at: Moment, by: Text }
 
 // The oldest entry comes first.
-pub data Bill { entries: List<Entry> = [] }
+pub data Bill { entries: List<Entry> = [], delivery: Delivery? = none }
 
 pub fn Bill.paid(self) -> Money {
   @entries.sum(entry => if entry.kind is :payment { entry.amount } else { -entry.amount })
@@ -374,6 +374,12 @@ pub State is saved_state.Stored {
       state_rules.entries_keep_their_wedding(before, after),
     )
     proved require kept_books
+
+    kept_deliveries = tx.keeps_rule(
+      "only a bill's own people choose its delivery",
+      state_rules.people_choose_their_delivery(before, after, tx),
+    )
+    proved require kept_deliveries
   }
 
   // A release also tests these on the rows that it starts with.

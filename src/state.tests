@@ -413,3 +413,16 @@ test "money that's paid keeps a relative in their place, and any entry keeps the
   expect is_allowed_from(before, "cy", it => it.guests.put(cys_bill, :couple)) == is_refunded
   expect not may_delete_wedding(before)
 }
+
+test "only a bill's own people choose its delivery" {
+  (bill_id, user_id) = (each("cy", couples_bill), each("ann", "cy", "pat"))
+  key: BillKey = ("w", bill_id)
+  role = if user_id == "pat" { Role.admin.rank() } else { 0 }
+  var before = with_copy(740)
+  is_theirs = user_id == (if bill_id == "cy" { "cy" } else { "ann" })
+  chosen = Bill { delivery: :collect }
+  expect is_allowed_from(before, user_id, role, it => it.bills.put(key, chosen)) == is_theirs
+
+  before.bills.put(key, chosen)
+  expect not is_allowed_from(before, user_id, role, it => it.bills.remove(key))
+}

@@ -5,7 +5,7 @@ import server/saved_state { Tx }
 import ../share/orders { Album, Batch, CopyOrder, PrintLine }
 import ../share/products { AlbumSize, Cover, Listed }
 import ./roles { Role }
-import ./state { Bill, Design, GuestKey, State }
+import ./state { Bill, couples_bill, Design, GuestKey, State }
 
 fn is_by_staff(tx: Tx) -> Bool { tx.role >= Role.staff.rank() }
 
@@ -349,5 +349,21 @@ pub fn couples_leave_bills_to_others(before: State, after: State, tx: Tx) -> Boo
   after.bills.all_changes(before.bills, (key, old_bill, new_bill) => {
     (was, now) = (old_bill else Bill {}, new_bill else Bill {})
     was.entries.size == now.entries.size or not is_by_couple(before, key.0, tx)
+  })
+}
+
+// ## Delivery
+
+// A bill's row goes only when its wedding is deleted.
+pub fn people_choose_their_delivery(before: State, after: State, tx: Tx) -> Bool {
+  after.bills.all_changes(before.bills, (key, old_bill, new_bill) => {
+    bill = new_bill else return not after.weddings.has(key.0)
+    is_theirs = match before.guests.get((key.0, tx.user_id)) {
+      some(:couple) => key.1 == couples_bill
+      some(:relative) => key.1 == tx.user_id
+      none => false
+    }
+
+    is_theirs or bill.delivery == old_bill?.delivery
   })
 }

@@ -4,8 +4,12 @@ import ../share/orders { Batch }
 import ../share/products { Money }
 import ./state { Bill, BillKey, couples_bill, State }
 
-// `charge` is the price of their books in the print order, and none if nothing of theirs is in one.
-pub data Statement { bill: Bill, charge: Money?, balance: Balance }
+pub data Statement {
+  bill: Bill,
+  charge: Money?,  // their price in the print order, if they're in one
+  balance: Balance,
+  has_books: Bool,  // whether they have an order or, after printing, are in the print order
+}
 
 pub fn statement(db: State, key: BillKey) -> Statement {
   statement_under(db, key, db.print_orders.get(key.0)?.batch)
@@ -15,12 +19,14 @@ pub fn statement(db: State, key: BillKey) -> Statement {
 pub fn statement_under(db: State, key: BillKey, printed: Batch?) -> Statement {
   bill = db.bill(key)
   batch = printed else {
-    balance = Balance.before_printing(bill.paid(), has_order(db, key))
-    return Statement { bill, charge: none, balance }
+    has_books = has_order(db, key)
+    balance = Balance.before_printing(bill.paid(), has_books)
+    return Statement { bill, charge: none, balance, has_books }
   }
 
   charge = charge_in(batch, key.1)
-  Statement { bill, charge, balance: Balance.after_printing(bill.paid(), charge else 0) }
+  balance = Balance.after_printing(bill.paid(), charge else 0)
+  Statement { bill, charge, balance, has_books: charge is not none }
 }
 
 fn has_order(db: State, key: BillKey) -> Bool {

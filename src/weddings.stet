@@ -93,6 +93,7 @@ export mutation delete(staff: Staff, edit db: State, seen: Seen<Heading>) {
     fail calls.invalid("This wedding has payments on record, so it can't be deleted.")
   }
 
+  _ = db.bills.remove_range(:under(job.id))
   _ = db.guests.remove_range(:under(job.id))
   _ = db.versions.remove_range(:under(job.id))
   db.reviews.remove(job.id)

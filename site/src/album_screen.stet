@@ -30,7 +30,7 @@ view AlbumScreen(id: Text) at "/weddings/{id}/album" in Shell {
     if @ours.album is not none { <Progress ours={@ours}/> }
     <AlbumForm ours={@ours} key={@ours.album is none}/>
   }
-  <OwnBillPanel bill={@bill}/>
+  <OwnBillPanel wedding_id={id} bill={@bill}/>
   <div class="columns"><FamilyCopies ours={@ours}/><AlbumHistory entries={@changes}/></div>
 }
 

@@ -2,7 +2,7 @@
 import extra/data_table
 import ../../share/money { dollars }
 import ../../src/billing { BillRow }
-import ./bill_parts { BalanceBadge }
+import ./bill_parts { BalanceBadge, choice_label }
 
 pub view BillList(wedding_id: Text, rows: List<BillRow>) {
   live columns = [
@@ -10,6 +10,7 @@ pub view BillList(wedding_id: Text, rows: List<BillRow>) {
     data_table.column("charge", "Charged"),
     data_table.column("paid", "Paid"),
     data_table.column("balance", "Balance", sortable: false),
+    data_table.column("delivery", "Delivery", sortable: false),
   ]
   live table = data_table.table(rows, row => row.id, @columns)
 
@@ -32,7 +33,8 @@ pub view BillList(wedding_id: Text, rows: List<BillRow>) {
           }
           "charge" => "{row.charge.map(charge => dollars(charge)) else ""}"
           "paid" => "{dollars(row.paid)}"
-          else => <BalanceBadge balance={row.balance}/>
+          "balance" => <BalanceBadge balance={row.balance}/>
+          else => "{choice_label(row.delivery)}"
         }
       }
     </data_table.Table>

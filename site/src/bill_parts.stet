@@ -1,6 +1,6 @@
 // The parts of a bill that a photographer and a customer both see.
 import locale
-import ../../share/bills { Balance }
+import ../../share/bills { Balance, Delivery }
 import ../../share/money { dollars }
 import ../../share/products { Money }
 import ../../src/billing { EntryLine }
@@ -37,5 +37,13 @@ pub view Entries(entries: List<EntryLine>) {
         </li>
       }
     </ul>
+  }
+}
+
+pub fn choice_label(delivery: Delivery?) -> Str {
+  match delivery {
+    none => "Not chosen"
+    some(:collect) => "To collect"
+    some(:mail(_)) => "To mail"
   }
 }

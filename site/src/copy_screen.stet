@@ -25,7 +25,7 @@ view CopyScreen(id: Text) at "/weddings/{id}/copy" in Shell {
   } else {
     <OpenOrder mine={@mine}/>
   }
-  <OwnBillPanel bill={@bill}/>
+  <OwnBillPanel wedding_id={id} bill={@bill}/>
   <AlbumHistory entries={@changes}/>
 }
 

@@ -1,8 +1,9 @@
 // The couple's bill, or a relative's, on the screen where they order.
 import ../../src/own_bill { MyBill }
 import ./bill_parts { BillFigures, Entries }
+import ./delivery_form { DeliveryForm }
 
-pub view OwnBillPanel(bill: MyBill) {
+pub view OwnBillPanel(wedding_id: Text, bill: MyBill) {
   <div class="columns">
     <section class="stack">
       <h2>"Your bill"</h2>
@@ -12,5 +13,11 @@ pub view OwnBillPanel(bill: MyBill) {
       }
       <Entries entries={bill.entries}/>
     </section>
+    if bill.has_books or bill.delivery is not none {
+      <section class="stack delivery">
+        <h2>"Delivery"</h2>
+        <DeliveryForm wedding_id={wedding_id} delivery={bill.delivery}/>
+      </section>
+    }
   </div>
 }
