@@ -11,6 +11,13 @@ pub type Address = Text
 
 pub type Delivery = collect | mail(address: Address)
 
+// It's blank if there's none.
+pub type Tracking = Text
+  where it.char_count() <= 60, "Enter a tracking number of up to 60 characters."
+
+pub type Way = collected | mailed(tracking: Tracking)
+pub data Handover { way: Way, at: Moment }
+
 pub table EntryKind | label: Str {
   payment           | "Payment"
   refund            | "Refund"

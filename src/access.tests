@@ -118,7 +118,7 @@ fn set_up_users(name: Str) -> Customer {
     staff: [copy admin, copy clerk],  // They may see every user's data.
     staff_only: [
       "/_calls/people/*", "/_calls/catalog/*", "/_calls/weddings/*", "/_calls/guest_list/*",
-      "/_calls/printing/*", "/_calls/billing/*",
+      "/_calls/printing/*", "/_calls/billing/*", "/_calls/handover/*",
     ],
     refused: [(signed_out, "/_calls/account/my_name"), (clerk, only_for_admins)],
     leavers: [(leaver, admin.new_call(Server.people.set_disabled(leaver_id, true)))],

@@ -2,7 +2,8 @@
 import test_tabs { BrowserTab, css }
 import server/scenarios
 import server/scenarios { TestClient, becomes_true, wait }
-import ./billing { bill_named, pay, play_family, print_with_deposits }
+import ./billing { bill_named, pay, play_family, print_with_deposits, the_couple }
+import ./delivery { choose }
 import ./invitations { Party }
 import ./own_bill { own_bill_of }
 import ./people { invited }
@@ -131,5 +132,50 @@ test "a buyer gives an address and then chooses to collect, and the photographer
     tab.click("Save delivery")
     expect becomes_true(5s, () => studio.texts(css(".delivery strong")) == ["To collect"])
     expect studio.count(css(".address")) == 0
+  })
+}
+
+test "mailing is stopped if the address changed while the bill was open, and then shows to all" {
+  play_family(family => {
+    (party, id) = (family.party, family.party.id)
+    print_with_deposits(party)
+    pay(party.pat, id, the_couple, 632)
+    choose(party.ann, id, :mail("1 Oak Rd"))
+    tab = open_bill(party.pat, id, the_couple)
+    tab.type("Tracking number", "9400 1000")
+    choose(family.bo, id, :mail("2 Pine Rd"))
+    wait(each(0s, 5s))
+    for button in ["Mark as mailed", "Yes, mailed"] { tab.click(button) }
+    expect own_bill_of(party.ann, id).handover is none and tab.count(css(".form-error")) == 1
+    expect tab.texts(css(".address")) == ["2 Pine Rd"]
+
+    for button in ["Mark as mailed", "Yes, mailed"] { tab.click(button) }
+    ours = party.ann.open_tab("/weddings/{id}/album")
+    for screen in [copy tab, copy ours] {
+      expect screen.texts(css(".delivery p"))
+        == ["Mailed on Mar 1, 2027, 9:11 AM", "2 Pine Rd", "Tracking number: 9400 1000"]
+      expect screen.count(css(".delivery button")) == 0
+    }
+  })
+}
+
+test "collected books show on the wedding's screen, and no bill or delivery on its printout" {
+  play_family(family => {
+    (party, id) = (family.party, family.party.id)
+    choose(family.cy, id, :mail("12 Elm St"))
+    print_with_deposits(party)
+    tab = open_bill(party.pat, id, "cy")
+    for button in ["Mark as collected", "Yes, collected"] { tab.click(button) }
+    expect tab.has_text(css("body"), "This bill has $138.00 due")
+    record(tab, "138")
+    for button in ["Mark as collected", "Yes, collected"] { tab.click(button) }
+
+    tab.click("Ann & Bo")
+    expect tab.texts(css(".bills td:last-child")) == ["Not chosen", "Collected", "Not chosen"]
+    tab.set_printing(true)
+    expect tab.screen().contains("Print order")
+    for words in ["Bills", "$200.00", " due", "Collected", "Not chosen", "Elm"] {
+      expect not tab.screen().contains(words)
+    }
   })
 }

@@ -3,7 +3,7 @@ import calls { Edit, Seen }
 import fields { Fields }
 import server/backend { Request, Staff, Tx }
 import server/members { Members }
-import ../share/bills { Amount, Balance, Delivery, EntryKind, HowToPay, Note }
+import ../share/bills { Amount, Balance, Delivery, EntryKind, Handover, HowToPay, Note }
 import ../share/money { dollars }
 import ../share/products { Money }
 import ./access
@@ -22,6 +22,7 @@ pub data BillRow {
   paid: Money,
   balance: Balance,
   delivery: Delivery?,
+  handover: Handover?,
 }
 
 pub BillRow is Fields
@@ -37,6 +38,7 @@ fn row_for(db: State, accounts: Members, job: Job, id: Str, statement: Statement
     paid: statement.bill.paid(),
     balance: statement.balance,
     delivery: statement.bill.delivery,
+    handover: statement.bill.handover,
   }
 }
 

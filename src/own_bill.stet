@@ -1,7 +1,7 @@
 // A bill, as the couple or the relative whose it is sees it.
 import calls { Edit }
 import server/backend { User }
-import ../share/bills { Balance, Delivery }
+import ../share/bills { Balance, Delivery, Handover }
 import ../share/products { Money }
 import ./access
 import ./billing { EntryLine, entry_lines }
@@ -16,6 +16,7 @@ pub data MyBill {
   how_to_pay: Text,
   has_books: Bool,
   delivery: Delivery?,
+  handover: Handover?,
 }
 
 export query show(user: User, db: State, id: Text) -> MyBill {
@@ -28,6 +29,7 @@ export query show(user: User, db: State, id: Text) -> MyBill {
     how_to_pay: db.how_to_pay,
     has_books,
     delivery: bill.delivery,
+    handover: bill.handover,
   }
 }
 
@@ -39,6 +41,10 @@ export mutation choose_delivery(
 ) -> Delivery? {
   key: BillKey = (id, access.place(db, user, id).bill_id)
   bill = db.bill(key)
+  if bill.handover is not none {
+    fail calls.invalid("Your books have been handed over, so their delivery can't be changed.")
+  }
+
   delivery = choice.over(bill.delivery) else fail calls.invalid("Choose to collect, or give an address.")
   db.bills.put(key, Bill { ..bill, delivery })
   delivery

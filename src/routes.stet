@@ -8,6 +8,7 @@ import ./billing
 import ./catalog
 import ./copies
 import ./guest_list
+import ./handover
 import ./history
 import ./home
 import ./invitations
@@ -35,6 +36,7 @@ pub fn add(edit router: backend.Router) {
   catalog.add_routes(edit router)
   copies.add_routes(edit router)
   guest_list.add_routes(edit router)
+  handover.add_routes(edit router)
   history.add_routes(edit router)
   home.add_routes(edit router)
   invitations.add_routes(edit router)

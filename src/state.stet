@@ -5,7 +5,7 @@ import server/members
 import server/private_rows { Private }
 import server/saved_state
 import server/store
-import ../share/bills { Amount, Delivery, EntryKind, HowToPay, Note }
+import ../share/bills { Amount, Delivery, EntryKind, Handover, HowToPay, Note }
 import ../share/orders { Album, Batch, CopyOrder, Limit }
 import ../share/products { AlbumSize, Cover, Money }
 import ./roles { Role }
@@ -65,7 +65,7 @@ pub fn Part.bill_id(self, user_id: Str) -> Text {
 pub data Entry { kind: EntryKind, amount: Amount, note: Note, at: Moment, by: Text }
 
 // The oldest entry comes first.
-pub data Bill { entries: List<Entry> = [], delivery: Delivery? = none }
+pub data Bill { entries: List<Entry> = [], delivery: Delivery? = none, handover: Handover? = none }
 
 pub fn Bill.paid(self) -> Money {
   @entries.sum(entry => if entry.kind is :payment { entry.amount } else { -entry.amount })
@@ -380,6 +380,18 @@ pub State is saved_state.Stored {
       state_rules.people_choose_their_delivery(before, after, tx),
     )
     proved require kept_deliveries
+
+    kept_paid_up = tx.keeps_rule(
+      "a photographer hands over only printed books, with nothing due, and mails only to an address",
+      state_rules.books_go_when_paid(before, after, tx),
+    )
+    proved require kept_paid_up
+
+    kept_handovers = tx.keeps_rule(
+      "a handover is for good, and so is the delivery that it found",
+      state_rules.handovers_are_final(before, after),
+    )
+    proved require kept_handovers
   }
 
   // A release also tests these on the rows that it starts with.

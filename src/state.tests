@@ -426,3 +426,56 @@ test "only a bill's own people choose its delivery" {
   before.bills.put(key, chosen)
   expect not is_allowed_from(before, user_id, role, it => it.bills.remove(key))
 }
+
+// Cy's copy has been printed at 740, and the album at 760.
+fn with_printed_bill(key: BillKey, bill: Bill) -> State {
+  var current = with_copy(740)
+  current.print_orders.put("w", PrintOrder { batch: sample_batch(), sent_at: Moment.epoch() })
+  current.bills.put(key, bill)
+  current
+}
+
+fn handed_over(bill: Bill, way: bills.Way = :collected) -> Bill {
+  Bill { ..bill, handover: Handover { way, at: Moment.epoch() } }
+}
+
+fn may_hand_over(key: BillKey, bill: Bill, way: bills.Way = :collected) -> Bool {
+  is_allowed_from(with_printed_bill(key, bill), "pat", Role.staff.rank(), current => {
+    current.bills.put(key, handed_over(bill, way: way))
+  })
+}
+
+test "no books are handed over while anything is due" {
+  (bill_id, price) = each<(Text, Amount)>(("cy", 740), (couples_bill, 760))
+  paid = entry_of(:payment, price)
+  expect may_hand_over(("w", bill_id), Bill { entries: [paid] })
+  expect not may_hand_over(("w", bill_id), Bill { entries: [paid, entry_of(:refund, 0.01)] })
+}
+
+test "only a photographer hands books over, once they're printed, and mails them to an address" {
+  paid = Bill { entries: [entry_of(:payment, 740)] }
+  expect not may_hand_over(("w", "di"), paid) and not may_hand_over(("unprinted", "cy"), paid)
+  expect not may_hand_over(cys_bill, Bill { ..paid, delivery: :collect }, way: :mailed(""))
+  expect may_hand_over(cys_bill, Bill { ..paid, delivery: :mail("12 Elm St") }, way: :mailed(""))
+
+  var before = with_printed_bill(cys_bill, paid)
+  expect not is_allowed_from(before, "cy", it => it.bills.put(cys_bill, handed_over(paid)))
+  before.guests.put(("w", "pat"), :couple)
+  expect broken_by_billing(before, handed_over(paid)).contains("their own wedding")
+}
+
+test "a handover is for good, and so is its delivery, though a refund may follow it" {
+  paid = Bill { entries: [entry_of(:payment, 740)], delivery: :mail("12 Elm St") }
+  (done, before) = (handed_over(paid), with_printed_bill(cys_bill, handed_over(paid)))
+  expect broken_by_billing(before, each(paid, handed_over(paid, way: :mailed(""))))
+    .contains("for good")
+  expect not is_allowed_from(before, "cy", it => it.bills.put(cys_bill, Bill {
+    ..done,
+    delivery: :collect,
+  }))
+
+  expect broken_by_billing(before, Bill {
+    ..done,
+    entries: done.entries + [entry_of(:refund, 740)],
+  }) == ""
+}

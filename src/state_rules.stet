@@ -348,7 +348,8 @@ pub fn entries_keep_their_wedding(before: State, after: State) -> Bool {
 pub fn couples_leave_bills_to_others(before: State, after: State, tx: Tx) -> Bool {
   after.bills.all_changes(before.bills, (key, old_bill, new_bill) => {
     (was, now) = (old_bill else Bill {}, new_bill else Bill {})
-    was.entries.size == now.entries.size or not is_by_couple(before, key.0, tx)
+    is_untouched = was.entries.size == now.entries.size and was.handover == now.handover
+    is_untouched or not is_by_couple(before, key.0, tx)
   })
 }
 
@@ -365,5 +366,31 @@ pub fn people_choose_their_delivery(before: State, after: State, tx: Tx) -> Bool
     }
 
     is_theirs or bill.delivery == old_bill?.delivery
+  })
+}
+
+// This goes by the print order and the entries, and not by the balance that the code works out.
+pub fn books_go_when_paid(before: State, after: State, tx: Tx) -> Bool {
+  after.bills.all_changes(before.bills, (key, old_bill, new_bill) => {
+    bill = new_bill else return true
+    if bill.handover is none or old_bill?.handover is not none { return true }
+    batch = after.print_orders.get(key.0)?.batch else return false
+    paid = payments(bill) - refunds(bill)
+    is_paid_up = if key.1 == couples_bill {
+      batch.album.price().units <= paid
+    } else {
+      batch.copies.any(line => line.buyer_id == key.1 and line.price.units <= paid)
+    }
+
+    is_addressed = bill.handover?.way == :collected or bill.delivery is some(:mail(_))
+    is_by_staff(tx) and is_paid_up and is_addressed
+  })
+}
+
+pub fn handovers_are_final(before: State, after: State) -> Bool {
+  after.bills.all_changes(before.bills, (_, old_bill, new_bill) => {
+    was = old_bill else return true
+    was.handover is none
+      or (new_bill is some(now) and now.handover == was.handover and now.delivery == was.delivery)
   })
 }

@@ -2,7 +2,7 @@
 import extra/data_table
 import ../../share/money { dollars }
 import ../../src/billing { BillRow }
-import ./bill_parts { BalanceBadge, choice_label }
+import ./bill_parts { BalanceBadge, choice_label, way_label }
 
 pub view BillList(wedding_id: Text, rows: List<BillRow>) {
   live columns = [
@@ -16,7 +16,7 @@ pub view BillList(wedding_id: Text, rows: List<BillRow>) {
 
   <section class="stack bills screen-only">
     <h2>"Bills"</h2>
-    <p class="muted">"Open a bill to see its entries, or to record a payment or a refund."</p>
+    <p class="muted">"Open a bill to see its entries, or to record a payment or a handover."</p>
     <data_table.Table table={@table} label="Bills">
       view cell(row, field) {
         match field {
@@ -34,7 +34,11 @@ pub view BillList(wedding_id: Text, rows: List<BillRow>) {
           "charge" => "{row.charge.map(charge => dollars(charge)) else ""}"
           "paid" => "{dollars(row.paid)}"
           "balance" => <BalanceBadge balance={row.balance}/>
-          else => "{choice_label(row.delivery)}"
+          else => if row.handover is some(done) {
+            <span class="badge success">{way_label(done.way)}</span>
+          } else {
+            "{choice_label(row.delivery)}"
+          }
         }
       }
     </data_table.Table>

@@ -1,6 +1,6 @@
 // The parts of a bill that a photographer and a customer both see.
 import locale
-import ../../share/bills { Balance, Delivery }
+import ../../share/bills { Balance, Delivery, Handover, Way }
 import ../../share/money { dollars }
 import ../../share/products { Money }
 import ../../src/billing { EntryLine }
@@ -45,5 +45,15 @@ pub fn choice_label(delivery: Delivery?) -> Str {
     none => "Not chosen"
     some(:collect) => "To collect"
     some(:mail(_)) => "To mail"
+  }
+}
+
+pub fn way_label(way: Way) -> Str { if way is :collected { "Collected" } else { "Mailed" } }
+
+pub view HandedOver(handover: Handover, delivery: Delivery?) {
+  <p><strong>"{way_label(handover.way)} on {locale.date_time(handover.at)}"</strong></p>
+  if handover.way is :mailed(tracking) {
+    if delivery is some(:mail(address)) { <p class="address as-typed">{address}</p> }
+    if not tracking.is_blank() { <p class="as-typed">"Tracking number: {tracking}"</p> }
   }
 }

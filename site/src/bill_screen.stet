@@ -2,9 +2,10 @@
 import calls
 import widgets/toasts
 import ../../share/bills { EntryKind }
-import ../../src/billing { BillRow, OpenBill }
+import ../../src/billing { OpenBill }
 import ../../src/weddings
-import ./bill_parts { BillFigures, Entries, choice_label }
+import ./bill_parts { BillFigures, Entries }
+import ./handover_panel { HandoverPanel }
 import ./layout { Field, Shell }
 
 view BillScreen(id: Text, bill_id: Text) at "/weddings/{id}/bills/{bill_id}" in Shell {
@@ -24,7 +25,7 @@ view BillScreen(id: Text, bill_id: Text) at "/weddings/{id}/bills/{bill_id}" in 
     </hgroup>
   </header>
   <BillFigures charge={@row.charge} paid={@row.paid} balance={@row.balance}/>
-  <div class="columns"><Payments wedding_id={id} bill={@bill}/><Books row={@row}/></div>
+  <div class="columns"><Payments wedding_id={id} bill={@bill}/><HandoverPanel wedding_id={id} row={@row}/></div>
 }
 
 view Payments(wedding_id: Text, bill: OpenBill) {
@@ -53,13 +54,5 @@ view Payments(wedding_id: Text, bill: OpenBill) {
       <p class="muted">"An entry can't be changed. To correct one, record its opposite."</p>
       <footer><button class="primary">"Record"</button></footer>
     </form>
-  </section>
-}
-
-view Books(row: BillRow) {
-  <section class="stack delivery">
-    <h2>"Delivery"</h2>
-    <p><strong>{choice_label(row.delivery)}</strong></p>
-    if row.delivery is some(:mail(address)) { <p class="address as-typed">{address}</p> }
   </section>
 }

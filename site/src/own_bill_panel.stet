@@ -1,6 +1,6 @@
 // The couple's bill, or a relative's, on the screen where they order.
 import ../../src/own_bill { MyBill }
-import ./bill_parts { BillFigures, Entries }
+import ./bill_parts { BillFigures, Entries, HandedOver }
 import ./delivery_form { DeliveryForm }
 
 pub view OwnBillPanel(wedding_id: Text, bill: MyBill) {
@@ -16,7 +16,11 @@ pub view OwnBillPanel(wedding_id: Text, bill: MyBill) {
     if bill.has_books or bill.delivery is not none {
       <section class="stack delivery">
         <h2>"Delivery"</h2>
-        <DeliveryForm wedding_id={wedding_id} delivery={bill.delivery}/>
+        if bill.handover is some(done) {
+          <HandedOver handover={done} delivery={bill.delivery}/>
+        } else {
+          <DeliveryForm wedding_id={wedding_id} delivery={bill.delivery}/>
+        }
       </section>
     }
   </div>
