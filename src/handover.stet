@@ -3,6 +3,7 @@ import calls { Seen }
 import server/backend { Staff, Tx }
 import ../share/bills { Delivery, Handover, Tracking }
 import ./access
+import ./notices
 import ./state { Bill, State }
 import ./statements { Statement }
 
@@ -43,4 +44,5 @@ export mutation mark_mailed(
   seen.check_unchanged(bill.delivery, message: "Their address has changed. Have another look.")
   handover = Handover { way: :mailed(tracking), at: tx.now }
   db.bills.put((id, bill_id), Bill { ..bill, handover })
+  notices.tell(db, edit tx, (id, bill_id), :mailing)
 }

@@ -1,4 +1,5 @@
-// The emails that tell a relative that their copy is on hold, or what became of it.
+// The emails that tell a relative that their copy is on hold, and every customer what became of
+// their order.
 //
 // A change to an album only makes a note to look at its copies later. So the couple can try a few
 // page counts without mailing anyone, and nothing that they do ever reads a limit.
@@ -16,18 +17,27 @@ import ../share/orders { Album, CopyOrder, Standing }
 import ./access
 import ./mail_settings
 import ./mail_settings { Mailer }
-import ./state { database, GuestKey, State }
+import ./state { BillKey, couples_bill, database, GuestKey, Part, State }
+import ./statements
+import ./statements { Statement }
 
 // How long an album has to be left alone before anyone is asked about it.
 pub const quiet_time = 10m
 
-type Topic = hold | printing
+pub type Topic = hold | printing | mailing
 
 // The wording is left until it's sent, so that it's never out of date. `asked_at` is the buyer's
-// mark in `db.queued`, which tells one of their holds from the next.
-data Notice { wedding_id: Text, buyer_id: Text, topic: Topic, asked_at: Moment? = none }
+// mark in `db.queued`, which tells one of their holds from the next. `part` says whose order it's
+// about: the couple's, or the buyer's own.
+data Notice {
+  wedding_id: Text,
+  buyer_id: Text,
+  topic: Topic,
+  asked_at: Moment? = none,
+  part: Part = :relative,
+}
 
-Topic is Json
+pub Topic is Json
 Notice is Json { is_saved = true }
 
 data Notices {}
@@ -42,6 +52,18 @@ pub fn add_jobs(edit router: backend.Router) {
     () => jobs.when_due(database, db => db.notices_due.times(it => it.due), queue_notices)
   )
   router.background(() => send_notices())
+}
+
+// Queues one email for a bill's relative, or for each of the couple.
+pub fn tell(db: State, edit tx: Tx, key: BillKey, topic: Topic) {
+  (wedding_id, bill_id) = key
+  if bill_id != couples_bill {
+    return Notices {}.add(edit tx, bill_id, Notice { wedding_id, buyer_id: bill_id, topic })
+  }
+
+  for (_, buyer_id) in db.guests.all_with_key(it => it.couple, wedding_id).keys() {
+    Notices {}.add(edit tx, buyer_id, Notice { wedding_id, buyer_id, topic, part: :couple })
+  }
 }
 
 // What this reads goes only to the buyer's own address.
@@ -140,7 +162,8 @@ fn send(mailer: Mailer, site_url: Href, notice: Notice) -> Bool {
   member = database.members().get(notice.buyer_id) else return false
   address =
     smtp.Address.parse_international(member.name) else fail jobs.give_up(error.other("bad address"))
-  link: Href = "{site_url}/weddings/{notice.wedding_id}/copy"
+  screen = if notice.part is :couple { "album" } else { "copy" }
+  link: Href = "{site_url}/weddings/{notice.wedding_id}/{screen}"
   message = smtp.Mail {
     sender: smtp.Mailbox { name: "", address: mailer.sender },
     to: [smtp.Mailbox { name: "", address }],
@@ -160,27 +183,52 @@ fn wording(db: State, notice: Notice) -> (Text, Text)? {
 
   if notice.is_stale(db) { return none }
   key: GuestKey = (notice.wedding_id, notice.buyer_id)
-  (order, standing) = (try db.copies.get(key), try standing_of(db, key))
-  album = try db.design(notice.wedding_id).album
-  your_copy = "Your copy of {(try db.weddings.get(notice.wedding_id)).names}'s album"
-
+  your_books = books_of(notice.part, (try db.weddings.get(notice.wedding_id)).names)
   if notice.topic is :hold {
+    (order, standing) = (try db.copies.get(key), try standing_of(db, key))
+    album = try db.design(notice.wedding_id).album
     if not standing.needs_answer() or db.print_orders.has(notice.wedding_id) { return none }
     return (
       "Your album copy is on hold",
-      "{your_copy} is on hold. {question(album, order, standing)}",
+      "{your_books} is on hold. {question(album, order, standing)}",
     )
   }
 
-  if standing is :cleared {
-    price = dollars(order.price(album.pages))
-    return ("Your album copy has gone to print", "{your_copy} has gone to print, at {price}.")
+  // Someone who has been removed from the couple may no longer read its bill.
+  if db.guests.get(key) != notice.part { return none }
+  statement = statements.statement(db, (notice.wedding_id, notice.part.bill_id(notice.buyer_id)))
+  subject = if notice.part is :couple { "Your album" } else { "Your album copy" }
+  if notice.topic is :mailing {
+    :mailed(tracking) = (try statement.bill.handover).way else return none
+    number = if tracking.is_blank() { "" } else { "\n\nTracking number: {tracking}" }
+    return ("{subject} has been mailed", "{your_books} has been mailed.{number}")
   }
 
-  (
-    "Your album copy wasn't printed",
-    "{your_copy} was still on hold when the album went to print. You owe nothing.",
-  )
+  rest = next_steps(statement, db.how_to_pay)
+  price = statement.charge
+    else return (
+      "{subject} wasn't printed",
+      "{your_books} was still on hold when the album went to print. You owe nothing.\n\n{rest}",
+    )
+
+  ("{subject} has gone to print", "{your_books} has gone to print, at {dollars(price)}.\n\n{rest}")
+}
+
+fn books_of(part: Part, couple_names: Str) -> Text {
+  if part is :couple { "Your wedding album" } else { "Your copy of {couple_names}'s album" }
+}
+
+fn next_steps(statement: Statement, how_to_pay: Str) -> Text {
+  Statement { bill, balance, has_books, .. } = statement
+  var text: Text = "Your balance: {balance.summary()}."
+  if balance is :due(_) and not how_to_pay.is_blank() { text.add("\n\nHow to pay:\n{how_to_pay}") }
+  if has_books and bill.delivery is none and bill.handover is none {
+    text.add(
+      "\n\nPlease choose a delivery: collect your books, or give an address to mail them to."
+    )
+  }
+
+  text
 }
 
 fn question(album: Album, order: CopyOrder, standing: Standing) -> Text {

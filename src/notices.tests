@@ -9,11 +9,11 @@ import ./printing { reviewed, with_a_hold, with_an_asked_hold }
 
 with scenarios
 
-fn mail_count(since: Checkpoint, name: Str) -> Int {
+pub fn mail_count(since: Checkpoint, name: Str) -> Int {
   since.outgoing_calls("MAIL {name}@example.com").size
 }
 
-fn last_mail(since: Checkpoint, name: Str) -> Text {
+pub fn last_mail(since: Checkpoint, name: Str) -> Text {
   copy last_as_reply(since.outgoing_calls("MAIL {name}@example.com")).body
 }
 
@@ -150,6 +150,7 @@ test "a queued notice keeps its mark exactly, and one from before there were mar
 
   earlier = json.decode<Notice>(`{"wedding_id": "w", "buyer_id": "di", "topic": "hold"}`)
   expect notice.is_stale(State {}) and not earlier.is_stale(State {})
+  expect earlier.part is :relative
 }
 
 test "a relative whose mailbox was full is still told of their hold" {

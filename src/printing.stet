@@ -8,7 +8,8 @@ import ../share/products { Money }
 import ./access
 import ./access { Asking, Job, JobCopy }
 import ./account { email_of, name_of }
-import ./state { database, PrintOrder, State }
+import ./notices
+import ./state { couples_bill, database, PrintOrder, State }
 
 pub type Review = missing | current | outdated(reason: Text)
 
@@ -180,6 +181,9 @@ export mutation send(staff: Staff, edit db: State, edit tx: Tx, id: Text, seen: 
   check_all_asked(db, tx, job)
   db.print_orders.insert(id, PrintOrder { batch, sent_at: tx.now })
   db.notices_due.put(id, tx.now)
+
+  // This isn't left to `notices_due`, which may also list an order that an earlier release sent.
+  notices.tell(db, edit tx, (id, couples_bill), :printing)
 }
 
 fn check_all_asked(db: State, tx: Tx, job: Job) {

@@ -1,5 +1,6 @@
 // What the server saves, and the rules that it follows. Rows are held in memory, and each change is
 // synced to a log on disk before the reply is sent.
+import json { Json }
 import time
 import server/members
 import server/private_rows { Private }
@@ -35,6 +36,8 @@ pub type GuestKey = (Text, Text)
 
 // Someone's part in one wedding.
 pub type Part = couple | relative
+
+pub Part is Json
 
 pub data GuestIndexes { person: store.Index<Text>, couple: store.Index<Text> }
 
