@@ -179,3 +179,14 @@ test "collected books show on the wedding's screen, and no bill or delivery on i
     }
   })
 }
+
+test "the list of weddings keeps what's due apart from what's to refund" {
+  play_family(family => {
+    party = family.party
+    pay(party.pat, party.id, "di", 238)
+    print_with_deposits(party)
+    tab = party.pat.open_tab("/")
+    expect tab.texts(css("th"))[7..] == ["Due", "To refund", "Awaiting handover"]
+    expect tab.texts(css("td"))[7..] == ["$770.00", "$238.00", "2"]
+  })
+}

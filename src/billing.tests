@@ -59,6 +59,12 @@ pub fn balances(party: Party) -> List<Text> {
   party.pat.send(Server.billing.list(party.id)).map(row => row.balance.summary())
 }
 
+// What the list of weddings says is due, is to refund, and awaits handover.
+pub fn totals(party: Party) -> (Money, Money, Int) {
+  row = party.pat.send(Server.weddings.list()).first_where(row => row.id == party.id) else never
+  (row.due, row.to_refund, row.awaiting)
+}
+
 // The couple pays 200 and Cy 100. The album then grows to 44 pages, and Di is asked about her hold.
 pub fn pay_deposits_and_grow(party: Party) {
   pay(party.pat, party.id, the_couple, 200)
@@ -80,6 +86,7 @@ test "what's paid is a deposit until printing, which charges those who are in th
     expect balances(party) == ["$200.00 deposit", "$100.00 deposit", "Nothing paid yet"]
     party.pat.send(reviewed(party))
     expect balances(party) == ["$632.00 due", "$138.00 due", "Nothing due"]
+    expect totals(party) == (770, 0, 2)
   })
 }
 
@@ -96,6 +103,7 @@ test "paying ends no hold and outdates no review, and what's left out can be ref
     pat.send(sending)
     expect sheet_of(party).held.map(line => copy line.buyer) == ["di"]
     expect balances(party) == ["$632.00 due", "$138.00 due", "$238.00 to refund"]
+    expect totals(party) == (770, 238, 2)
     expect refund(pat, id, "di", 238.01) fails e and e.message.contains("more than the $238.00")
     refund(pat, id, "di", 238)
     expect balances(party)[2] == "Nothing due"
@@ -109,6 +117,7 @@ test "a withdrawn album leaves the couple's money to refund, and a waiting copy'
     pay_deposits_and_grow(party)
     withdraw_album(party.ann, party.id)
     expect balances(party) == ["$200.00 to refund", "$100.00 deposit", "Nothing paid yet"]
+    expect totals(party) == (0, 200, 0)
   })
 }
 

@@ -4,7 +4,7 @@ import server/scenarios { wait }
 import ./albums { order_album }
 import ./billing {
   balances, bill_named, pay, play_family, print_with_deposits, recording, refund, status_with,
-  the_couple,
+  the_couple, totals,
 }
 import ./delivery { choose, choosing }
 import ./invitations { Party }
@@ -45,6 +45,7 @@ test "books go once the last cent is paid, just once, and stay gone if a check b
     own = own_bill_of(cy, id)
     expect own.balance == :due(138) and own.handover?.way == some(:mailed("9400 1000"))
     expect own.delivery == some(:mail("12 Elm St"))
+    expect totals(party) == (770, 0, 1)
   })
 }
 
@@ -85,6 +86,7 @@ test "books are collected only once printed, whatever was chosen, even with mone
     expect family.cy.send(collecting(party, "cy")) fails e and e.kind is :forbidden
     pat.send(collecting(party, "cy"))
     expect own_bill_of(family.cy, id).handover?.way == :collected
+    expect totals(party) == (890, 18, 2)
   })
 }
 

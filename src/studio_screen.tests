@@ -108,8 +108,10 @@ test "the list of weddings shows each one's stage and figures" {
     _ = (with_an_asked_hold(party), add_wedding(party.pat, "Flo & Gus"))
     order_copy(party.relative("ed"), party.id, 300)
     tab = party.pat.open_tab("/")
-    expect tab.texts(css("tbody tr:first-child td"))
-      == ["Ann & Bo", "Sep 12, 2026", "Couple is choosing", "44", "2", "1", "$1,308.00"]
+    expect tab.texts(css("tbody tr:first-child td")) == [
+      "Ann & Bo", "Sep 12, 2026", "Couple is choosing", "44", "2", "1", "$1,308.00", "$0.00",
+      "$0.00", "0",
+    ]
 
     party.ann.send(Server.albums.set_finished(party.id, Seen.of(2), true))
     expect becomes_true(

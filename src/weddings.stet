@@ -26,7 +26,7 @@ fn stage_of(progress: Progress?) -> Stage {
   if found.is_finished { :finished } else { :designing }
 }
 
-// `cleared` and `held` count relatives' orders.
+// `cleared` and `held` count relatives' orders, and `awaiting` the bills that await handover.
 pub data WeddingRow {
   key id: Text,
   names: Text,
@@ -36,6 +36,9 @@ pub data WeddingRow {
   cleared: Int?,
   held: Int?,
   total: Money?,
+  due: Money,
+  to_refund: Money,
+  awaiting: Int,
 }
 
 pub WeddingRow is Fields
@@ -44,6 +47,7 @@ pub WeddingRow is Fields
 export query list(staff: Staff, db: State) -> List<WeddingRow> {
   access.jobs(db, staff).reversed().map(job => {
     progress = printing.progress_of(db, job)
+    bills = job.statements(db).map(it => copy it.1)
     WeddingRow {
       id: job.id,
       names: job.wedding.names,
@@ -53,6 +57,9 @@ export query list(staff: Staff, db: State) -> List<WeddingRow> {
       cleared: progress.map(it => Int(it.batch.copies.size)),
       held: progress.map(it => Int(it.held.size)),
       total: progress?.batch.total(),
+      due: bills.sum(it => it.balance.amount_due()),
+      to_refund: bills.sum(it => it.balance.amount_to_refund()),
+      awaiting: bills.count(it => it.charge is not none and it.bill.handover is none),
     }
   })
 }

@@ -34,6 +34,9 @@ pub view WeddingList() {
     data_table.column("cleared", "Copies cleared"),
     data_table.column("held", "On hold"),
     data_table.column("total", "Total"),
+    data_table.column("due", "Due"),
+    data_table.column("to_refund", "To refund"),
+    data_table.column("awaiting", "Awaiting handover"),
   ]
   live table = data_table.table(@rows, row => row.id, @columns, default_sort: "stage")
 
@@ -68,6 +71,8 @@ pub view WeddingList() {
             "date" => "{locale.date(row.date)}"
             "stage" => <span class="badge {tone(row.stage)}">{label(row.stage)}</span>
             "total" => "{row.total.map(total => dollars(total)) else ""}"
+            "due" => "{dollars(row.due)}"
+            "to_refund" => "{dollars(row.to_refund)}"
             else => "{@table.cell_text(row, field)}"
           }
         }
