@@ -23,6 +23,14 @@ pub type Leaves = Int where 20 <= it <= 23
 // A price is set to this many halves of what it was at first. With 0, it's dropped from the list.
 pub type Halves = Int where 0 <= it <= 3
 
+// The two relatives' bills, and then the couple's.
+pub type Payer = Int where 0 <= it <= 2
+
+// A payment's exact amount is what's due, and a refund's is what's paid.
+pub type Sum = deposit | exact | cent_short | cent_over
+
+pub type Destination = studio | home | office
+
 pub type Step =
   | set_pages(leaves: Leaves)
   | set_album(format: Format, cloth: Cloth)
@@ -40,6 +48,9 @@ pub type Step =
   | long_outage  // for 13 hours, so it takes two to make a day
   | review
   | send
+  | record(payer: Payer, is_refund: Bool, sum: Sum, is_fresh: Bool)
+  | choose_delivery(payer: Payer, destination: Destination)
+  | hand_over(payer: Payer, is_mailed: Bool, is_fresh: Bool)
 
 // A size and a cover, with the level that each one's prices had when it was chosen.
 pub data Choice { format: Format, format_halves: Int, cloth: Cloth, cloth_halves: Int }
@@ -65,11 +76,22 @@ pub data Relative {
   mails: Int = 0,
 }
 
+pub data ModelBill {
+  paid: Int = 0,
+  entries: Int = 0,
+  destination: Destination? = none,
+  is_handed_over: Bool = false,
+  // These count the emails about mailing, and the couple's about printing.
+  unsent_mails: Int = 0,
+  mails: Int = 0,
+}
+
 pub data Model {
   formats: List<Int> = [2, 2, 2, 2],
   cloths: List<Int> = [2, 2],
   album: ModelAlbum? = none,
   relatives: List<Relative> = [Relative {}, Relative {}],
+  bills: List<ModelBill> = [ModelBill {}, ModelBill {}, ModelBill {}],
   // The cleared orders at the last review. Any change to the album forgets them.
   reviewed: List<ModelOrder?>? = none,
   minutes_waited: Int = 0,  // since the page count or shape changed
@@ -107,6 +129,27 @@ pub fn Model.choose(self, format: Format, cloth: Cloth, own: Choice?) -> Choice?
     cloth,
     cloth_halves: try covers.filter(halves => halves > 0).min(),
   }
+}
+
+// None unless their books have been printed.
+pub fn Model.charge(self, payer: Payer) -> Int? {
+  if not @is_sent { return none }
+  album = try @album
+  if payer == 2 { album.cents() } else { (try @cleared()[payer]).cents(album.pages) }
+}
+
+pub fn Model.due(self, payer: Payer) -> Int { max(0, (@charge(payer) else 0) - @bills[payer].paid) }
+
+pub fn Model.to_refund(self, payer: Payer) -> Int {
+  has_order = if payer == 2 { @album is not none } else { @relatives[payer].placed is not none }
+  if has_order and not @is_sent { return 0 }
+  max(0, @bills[payer].paid - (@charge(payer) else 0))
+}
+
+pub fn Model.is_guest(self, payer: Payer) -> Bool { payer == 2 or @relatives[payer].is_guest }
+
+pub fn Model.has_bill(self, payer: Payer) -> Bool {
+  @is_guest(payer) or @bills[payer].entries > 0 or @bills[payer].destination is not none
 }
 
 // Each of the following returns whether it's allowed, and changes nothing if it isn't.
@@ -170,6 +213,7 @@ fn terms(placed: ModelCopy) -> (Format, Cloth, Int, Int) {
 
 pub fn Model.remove(edit self, buyer: Buyer) -> Bool {
   if @is_sent and @relatives[buyer].placed is not none { return false }
+  if @bills[buyer].paid > 0 { return false }
   @relatives[buyer].placed = none
   @relatives[buyer].is_guest = false
   true
@@ -189,13 +233,47 @@ pub fn Model.send(edit self) -> Bool {
 
   if leaves_out_unasked and @minutes_waited < 24 * 60 { return false }
   @is_sent = true
+  @bills[2].unsent_mails += 1
   @is_mail_due = true
   @send_mail()
   true
 }
 
+// A refund's `cents` are below zero.
+pub fn Model.record(edit self, payer: Payer, cents: Int, seen_entries: Int) -> Bool {
+  if not @has_bill(payer) { return false }
+  edit bill = @bills[payer]
+  if seen_entries != bill.entries or bill.paid + cents < 0 { return false }
+  bill.paid += cents
+  bill.entries += 1
+  true
+}
+
+pub fn Model.choose_delivery(edit self, payer: Payer, destination: Destination) -> Bool {
+  if not @is_guest(payer) or @bills[payer].is_handed_over { return false }
+  @bills[payer].destination = destination
+  true
+}
+
+pub fn Model.hand_over(edit self, payer: Payer, is_mailed: Bool, seen: Destination?) -> Bool {
+  if @charge(payer) is none or @due(payer) > 0 or @bills[payer].is_handed_over { return false }
+  if is_mailed {
+    if seen is not some(:home | :office) or seen != @bills[payer].destination { return false }
+    @bills[payer].unsent_mails += 1
+  }
+
+  @bills[payer].is_handed_over = true
+  if @is_relay_up { @send_bill_mail() }
+  true
+}
+
+fn Model.send_bill_mail(edit self) {
+  for edit bill in @bills { bill.mails += replace(edit bill.unsent_mails, 0) }
+}
+
 // While the relay is down, the mail stays due.
 pub fn Model.send_mail(edit self) {
+  if @is_relay_up { @send_bill_mail() }
   if not @is_mail_due { return }
   @is_mail_due = not @is_relay_up
   for buyer in 0..@relatives.size {

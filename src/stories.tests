@@ -2,19 +2,24 @@
 import calls { Edit, Seen }
 import server/scenarios
 import server/scenarios { Checkpoint, TestClient, checkpoint, set_peer, wait }
+import ../share/bills { Amount, Delivery }
 import ../share/orders { Binding, Pages, Quantity }
 import ../share/products { AlbumSize, Cover, Money, Price, PriceList }
 import ./albums { AlbumChoice, binding_named, withdraw_album }
+import ./billing { totals }
 import ./catalog
 import ./copies { CopyChoice }
 import ./guest_list
+import ./handover
 import ./invitations { Party, play_wedding }
 import ./model {
-  Books, Buyer, Choice, Cloth, Format, Halves, Leaves, Model, ModelAlbum, ModelCopy, ModelOrder,
-  Step,
+  Books, Buyer, Choice, Cloth, Destination, Format, Halves, Leaves, Model, ModelAlbum, ModelBill,
+  ModelCopy, ModelOrder, Payer, Step, Sum,
 }
+import ./own_bill { own_bill_of }
 import ./prices
 import ./printing
+import ./state { couples_bill }
 
 const names: List<Text> = ["cy", "di"]
 
@@ -25,8 +30,11 @@ type Story {
   party: Party,
   buyers: List<TestClient>,
   first_list: PriceList,
+  bill_ids: List<Text>,
   began: Checkpoint,
   phones: List<Phone> = [Phone {}, Phone {}],
+  // Each bill as the photographer last brought it up to date.
+  open_bills: List<ModelBill> = [ModelBill {}, ModelBill {}, ModelBill {}],
   model: Model = Model {},
 }
 
@@ -116,15 +124,59 @@ test "each price cut reaches just the copies that it should" (sales: [Sale; 6]) 
   play_story(steps)
 }
 
+// In the first stories, few bills are paid up after printing. In these, most visits come after
+// it, and each ends by trying a handover.
+data Visit { payer: Payer, deed: Deed, is_mailed: Bool, is_fresh: Bool }
+
+type Deed =
+  | pay(Sum)
+  | refund(Sum)
+  | deliver_to(Destination)
+  | pay_and_deliver_to(Destination)
+  | leave
+
+test "bills add up, and books go just when they may" (
+  before: [Visit; 4],
+  leaves: Leaves,
+  after: [Visit; 8],
+) with scenarios {
+  set_time_limit(5m)
+  printing_steps: List<Step> = [:set_pages(leaves), :rest, :review, :send]
+  play_story(before.flat_map(steps_of) + printing_steps + after.flat_map(steps_of))
+}
+
+fn steps_of(visit: Visit) -> List<Step> {
+  Visit { payer, deed, is_mailed, is_fresh } = visit
+  steps: List<Step> = match deed {
+    :pay(sum) => [:record(payer, false, sum, is_fresh)]
+    :refund(sum) => [:record(payer, true, sum, is_fresh)]
+    :deliver_to(place) => [:choose_delivery(payer, place)]
+    :pay_and_deliver_to(place) => [
+      :record(payer, false, :exact, true),
+      :choose_delivery(payer, place),
+    ]
+    :leave => if Buyer.of(payer) is some(buyer) {
+      [:cancel(buyer, true), :remove(buyer, false)]
+    } else {
+      []
+    }
+  }
+
+  steps + [:hand_over(payer, is_mailed, is_fresh)]
+}
+
 fn play_story(steps: [Step]) {
   play_wedding(party => {
     buyers = names.map(name => party.relative(name))
     first_list = party.pat.send(Server.prices.list())
-    var story = Story { party, buyers, first_list, began: checkpoint() }
+    relatives_bills = party.pat.send(Server.billing.list(party.id))[1..].map(row => copy row.id)
+    bill_ids = relatives_bills + [couples_bill]
+    var story = Story { party, buyers, first_list, bill_ids, began: checkpoint() }
     ending: List<Step> = [:rest, :review, :send, :rest]
     for step in opening + steps.map(step => copy step) + ending {
       story.perform(step)
       story.compare_screens()
+      story.compare_bills()
     }
   })
 }
@@ -165,7 +217,8 @@ fn Story.perform(edit self, step: Step) {
       @model.minutes_waited += minutes
       @model.send_mail()
       expect names.map(name => Int(@began.outgoing_calls("MAIL {name}@example.com").size))
-        == @model.relatives.map(relative => relative.mails)
+        == [0, 1].map(buyer => @model.relatives[buyer].mails + @model.bills[buyer].mails)
+      expect @began.outgoing_calls("MAIL ann@example.com").size == @model.bills[2].mails
     }
     :review | :send => {
       seen = Seen.of((pat.send(Server.printing.sheet(id)) else return).batch)
@@ -175,6 +228,24 @@ fn Story.perform(edit self, step: Step) {
         expect is_accepted(() => pat.send(Server.printing.send(id, seen))) == @model.send()
         wait(1s)  // for its emails, which don't wait for a rest
       }
+    }
+    :record(payer, is_refund, sum, is_fresh) => @record(payer, is_refund, sum, is_fresh)
+    :choose_delivery(payer, destination) => {
+      change = Edit.of(delivery_to(@model.bills[payer].destination), delivery_to(destination))
+      expect is_accepted(
+        () => _ = @customer(payer).send(Server.own_bill.choose_delivery(id, change))
+      ) == @model.choose_delivery(payer, destination)
+    }
+    :hand_over(payer, is_mailed, is_fresh) => {
+      seen = @open_bill(payer, is_fresh).destination
+      handing = if is_mailed {
+        Server.handover.mark_mailed(id, @bill_ids[payer], Seen.of(delivery_to(seen)), "")
+      } else {
+        Server.handover.mark_collected(id, @bill_ids[payer])
+      }
+
+      expect is_accepted(() => pat.send(handing)) == @model.hand_over(payer, is_mailed, seen)
+      wait(1s)
     }
   }
 }
@@ -253,6 +324,66 @@ fn Story.remove(edit self, buyer: Buyer, comes_back: Bool) {
     _ = @buyers[buyer].send(Server.invitations.accept(family_code))
     @model.relatives[buyer].is_guest = true
   }
+}
+
+fn Story.customer(self, payer: Payer) -> TestClient {
+  if payer == 2 { @party.ann } else { @buyers[payer] }
+}
+
+fn Story.open_bill(edit self, payer: Payer, is_fresh: Bool) -> ModelBill {
+  if is_fresh { @open_bills[payer] = @model.bills[payer] }
+  @open_bills[payer]
+}
+
+fn delivery_to(destination: Destination?) -> Delivery? {
+  match try destination {
+    :studio => Delivery.collect
+    :home => Delivery.mail("12 Elm St")
+    :office => Delivery.mail("1 Main St")
+  }
+}
+
+fn Story.record(edit self, payer: Payer, is_refund: Bool, sum: Sum, is_fresh: Bool) {
+  exact = if is_refund { @model.bills[payer].paid } else { @model.due(payer) }
+  cents = match sum {
+    :deposit => 30_000
+    :exact => exact
+    :cent_short => exact - 1
+    :cent_over => exact + 1
+  }
+
+  amount = Amount.of(Money.units(cents)) else return
+  seen = @open_bill(payer, is_fresh).entries
+  kind = if is_refund { bills.EntryKind.refund } else { bills.EntryKind.payment }
+  recording = Server.billing.record(@party.id, @bill_ids[payer], Seen.of(seen), kind, amount, "")
+  expect is_accepted(() => @party.pat.send(recording))
+    == @model.record(payer, if is_refund { -cents } else { cents }, seen)
+}
+
+fn Story.compare_bills(self) {
+  rows = @party.pat.send(Server.billing.list(@party.id))
+  payers: List<Payer> = [0, 1, 2]
+  for payer in payers {
+    (bill, found) = (@model.bills[payer], rows.first_where(row => row.id == @bill_ids[payer]))
+    expect (found is not none) == @model.has_bill(payer)
+    row = found else continue
+    expect row.paid.units == bill.paid
+      and row.charge.map(it => Int(it.units)) == @model.charge(payer)
+    expect row.balance.amount_due().units == @model.due(payer)
+    expect row.balance.amount_to_refund().units == @model.to_refund(payer)
+    expect row.delivery == delivery_to(bill.destination)
+    expect (row.handover is not none) == bill.is_handed_over
+    if not @model.is_guest(payer) { continue }
+    own = own_bill_of(@customer(payer), @party.id)
+    expect own.balance == row.balance and own.entries.size == bill.entries
+  }
+
+  (due, to_refund, awaiting) = totals(@party)
+  expect due.units == payers.sum(payer => @model.due(payer))
+  expect to_refund.units == payers.sum(payer => @model.to_refund(payer))
+  expect awaiting == payers.count(
+    payer => @model.charge(payer) is not none and not @model.bills[payer].is_handed_over
+  )
 }
 
 fn Story.price_size(edit self, format: Format, halves: Halves) {
