@@ -4,11 +4,12 @@ import server/scenarios { Reply, TestClient, anonymous, checkpoint }
 import server/two_worlds
 import ../share/products { AlbumSize }
 import ./account { joined, mailed_code, signed_in }
-import ./billing { pay }
+import ./billing { bill_named, pay, refund, the_couple }
 import ./copies { order_copy, placed_copy }
 import ./delivery { choose }
-import ./invitations { Party, guest_named, new_party }
-import ./printing { sheet_of }
+import ./handover { mailing }
+import ./invitations { Party, guest_named, new_party, party_of }
+import ./printing { reviewed, sheet_of }
 import ./reset { follow_a_reset_link }
 import ./people { invited }
 import ./weddings { add_wedding }
@@ -33,7 +34,7 @@ test "each route keeps users apart" with scenarios {
 // This plays a scene twice, changing only a secret, and fails if any route then sends an outsider
 // something different. secrecy.tests does the same for limits.
 test "only staff can tell what a member's email address is" with scenarios {
-  set_time_limit(5m)
+  set_time_limit(20m)
   two_worlds.run(play_with_prices, worlds => {
     party = new_party()
     (admin, id, outsiders) = (party.pat, party.id, [copy party.ann, anonymous()])
@@ -55,6 +56,7 @@ test "only staff can tell what a member's email address is" with scenarios {
     seen = Seen.of(sheet_of(party).batch)
     try_first(outsiders, admin, Server.printing.review(id, seen))
     try_first(outsiders, admin, Server.printing.send(id, seen))
+    try_first(outsiders, admin, Server.billing.show(id, bill_named(admin, id, "Cy").row.id))
     for i, outsider in outsiders { follow_a_reset_link(outsider, "ed{i}") }
   })
 }
@@ -113,6 +115,8 @@ fn set_up_users(name: Str) -> Customer {
   choose(user, id, :collect)
   choose(relative, id, :mail("12 {name} St"))
   pay(admin, id, "aunt-{name}", 50)
+  refund(admin, id, "aunt-{name}", 5)
+  finish_a_wedding(admin, user, name)
   Customer {
     people: [user, relative],
     staff: [copy admin, copy clerk],  // They may see every user's data.
@@ -123,4 +127,14 @@ fn set_up_users(name: Str) -> Customer {
     refused: [(signed_out, "/_calls/account/my_name"), (clerk, only_for_admins)],
     leavers: [(leaver, admin.new_call(Server.people.set_disabled(leaver_id, true)))],
   }
+}
+
+// The test can't find its own way to a print order, or to books that may be mailed.
+fn finish_a_wedding(admin: TestClient, user: TestClient, name: Str) {
+  party = party_of(admin, user)
+  order_album(user, party.id, 40)
+  choose(user, party.id, :mail("1 {name} Rd"))
+  pay(admin, party.id, the_couple, 760)
+  admin.send(reviewed(party))
+  admin.send(mailing(party, the_couple))
 }

@@ -140,3 +140,34 @@ test "these emails outlast an outage and a restart, but don't follow someone out
     expect counts(since) == [2, 0, 1, 1]
   })
 }
+
+test "a relative's payment and address make no difference to anyone else's email" {
+  play_family(family => {
+    (party, id, since) = (family.party, family.party.id, checkpoint())
+    sending = reviewed(party)
+    if each(false, true) {
+      pay(party.pat, id, "cy", 50, note: "Check 1041")
+      choose(family.cy, id, :mail("12 Elm St"))
+    }
+
+    party.pat.send(sending)
+    wait(20m)
+    expect counts(since) == [1, 1, 1, 1] and since.places_reached("12 Elm St") == []
+    for name in ["ann", "bo", "di"] {
+      (books, price, screen) = if name == "di" {
+        ("Your copy of Ann & Bo's album", "$220.00", "copy")
+      } else {
+        ("Your wedding album", "$760.00", "album")
+      }
+
+      expect lines_to(since, name) == [
+        "{books} has gone to print, at {price}.",
+        "Your balance: {price} due.",
+        "How to pay:",
+        "Checks to Pat Lee Studio",
+        asks_for_delivery,
+        "https://app.example/weddings/{id}/{screen}",
+      ]
+    }
+  })
+}

@@ -45,7 +45,8 @@ export mutation choose_delivery(
     fail calls.invalid("Your books have been handed over, so their delivery can't be changed.")
   }
 
-  delivery = choice.over(bill.delivery) else fail calls.invalid("Choose to collect, or give an address.")
+  delivery =
+    choice.over(bill.delivery) else fail calls.invalid("Choose to collect, or give an address.")
   db.bills.put(key, Bill { ..bill, delivery })
   delivery
 }

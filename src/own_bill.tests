@@ -2,7 +2,6 @@ import calls { Edit }
 import server/scenarios
 import server/scenarios { TestClient, checkpoint, wait }
 import ./account { joined }
-import ./albums { order_album }
 import ./billing { pay, pay_deposits_and_grow, play_family, remove_guest, status_with }
 import ./home
 import ./invitations { Party }

@@ -1,11 +1,14 @@
-import calls { Seen }
+import calls { Edit, Seen }
 import server/scenarios
 import server/scenarios { Reply, TestClient, anonymous, checkpoint, wait }
 import server/two_worlds
 import ./account { joined }
 import ./albums { order_album, withdraw_album }
+import ./billing { bill_named, pay }
 import ./catalog { play_with_prices }
 import ./copies { order_copy, saving_copy }
+import ./delivery { choose, choosing }
+import ./handover { mailing }
 import ./invitations { Party, new_party, party_of, play_wedding }
 import ./printing { reviewed, sheet_of }
 import ./reset { follow_a_reset_link }
@@ -13,7 +16,7 @@ import ./reset { follow_a_reset_link }
 // In one world Cy's copy is held, Cy is emailed, and the copy is left out. In the other it's
 // printed. At the end the outsiders try every call, and no reply may differ between the worlds.
 test "neither the couple nor another relative can tell what a limit is" with scenarios {
-  set_time_limit(5m)
+  set_time_limit(20m)
   is_printed = each(false, true)
   two_worlds.run(play_with_prices, worlds => {
     party = new_party()
@@ -33,6 +36,7 @@ test "neither the couple nor another relative can tell what a limit is" with sce
     party.ann.send(Server.albums.set_finished(id, Seen.of(3), true))
     wait(11m)
     if is_printed { party.pat.send(reviewed(party)) }
+    ask_for_cys_bill(party, outsiders)
     for i, outsider in outsiders { follow_a_reset_link(outsider, "ed{i}") }
   })
 }
@@ -42,7 +46,7 @@ test "neither the couple nor another relative can tell what a limit is" with sce
 // reviewed.
 test "a photographer can't tell a limit from another that clears or holds the same copy"
     with scenarios {
-  set_time_limit(5m)
+  set_time_limit(20m)
   two_worlds.run(play_with_prices, worlds => {
     printed = new_party()
     parties = [copy printed, party_of(printed.pat, printed.ann)]
@@ -67,8 +71,16 @@ test "a photographer can't tell a limit from another that clears or holds the sa
     _ = reviewed(parties[1])
     printed.pat.send(reviewed(printed))
     expect sheet_of(printed).batch.copies.size == 1 and sheet_of(printed).held.size == 1
+    for party in parties { ask_for_cys_bill(party, [copy party.pat]) }
+    _ = printed.pat.send(Server.billing.set_how_to_pay(Edit.of("", "Cash")))
     follow_a_reset_link(printed.pat, "ed")
   })
+}
+
+// The test can't guess a bill's id by itself.
+fn ask_for_cys_bill(party: Party, outsiders: [TestClient]) {
+  asking = Server.billing.show(party.id, bill_named(party.pat, party.id, "cy").row.id)
+  for outsider in outsiders { _ = outsider.post_call(asking) }
 }
 
 // Each buyer orders a copy in each wedding. This returns the last reply.
@@ -97,5 +109,34 @@ test "a limit is in no email, and not in the log" with scenarios {
 
     // The price that tells of a hold goes to its buyer alone.
     expect since.places_reached("238.00") == [:mail("cy@example.com")]
+  })
+}
+
+// In one world Cy pays, gives an address, and is mailed his book. In the other he does nothing.
+test "neither the couple nor another relative can tell anything about a bill or a delivery"
+    with scenarios {
+  set_time_limit(20m)
+  is_printed = each(false, true)
+  two_worlds.run(play_with_prices, worlds => {
+    party = new_party()
+    (id, cy, di) = (party.id, party.relative("cy"), party.relative("di"))
+    order_album(party.ann, id, 40)
+    for buyer in [copy cy, copy di] { order_copy(buyer, id, 300) }
+    sending = reviewed(party)
+    if is_printed { party.pat.send(sending) }
+    outsiders = [copy party.ann, copy di, anonymous()]
+    _ = worlds.secretly(owner: cy, outsiders: outsiders, () => {
+      pay(party.pat, id, "cy", 220, note: "Check 1041")
+      reply = cy.post_call(choosing(cy, id, :mail("12 Elm St")))
+      if is_printed { party.pat.send(mailing(party, "cy", tracking: "9400 1000")) }
+      reply
+    })
+
+    pay(party.pat, id, "di", 50)
+    for customer in [copy party.ann, copy di] { choose(customer, id, :collect) }
+    ask_for_cys_bill(party, outsiders)
+    _ = party.ann.post_call(Server.albums.set_finished(id, Seen.of(1), true))
+    _ = party.ann.post_call(Server.albums.withdraw(id, Seen.of(1)))
+    for i, outsider in outsiders { follow_a_reset_link(outsider, "ed{i}") }
   })
 }

@@ -322,7 +322,8 @@ fn refunds(bill: Bill) -> Int {
   bill.entries.sum(entry => if entry.kind is :refund { entry.amount.units } else { 0 })
 }
 
-// A proof starts from any rows at all, so this says that no change takes a bill over. None starts so.
+// A proof starts from any rows at all, so this says that no change takes a bill over. None starts
+// so.
 pub fn refunds_are_covered(before: State, after: State) -> Bool {
   after.bills.all_changes(before.bills, (_, old_bill, new_bill) => {
     (was, now) = (old_bill else Bill {}, new_bill else Bill {})

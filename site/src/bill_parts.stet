@@ -48,7 +48,9 @@ pub fn choice_label(delivery: Delivery?) -> Str {
   }
 }
 
-pub fn way_label(way: Way) -> Str { if way is :collected { "Collected" } else { "Mailed" } }
+pub fn way_label(way: Way) -> Str {
+  if way is :collected { "Collected" } else { "Mailed" }
+}
 
 pub view HandedOver(handover: Handover, delivery: Delivery?) {
   <p><strong>"{way_label(handover.way)} on {locale.date_time(handover.at)}"</strong></p>

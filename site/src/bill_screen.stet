@@ -25,7 +25,9 @@ view BillScreen(id: Text, bill_id: Text) at "/weddings/{id}/bills/{bill_id}" in 
     </hgroup>
   </header>
   <BillFigures charge={@row.charge} paid={@row.paid} balance={@row.balance}/>
-  <div class="columns"><Payments wedding_id={id} bill={@bill}/><HandoverPanel wedding_id={id} row={@row}/></div>
+  <div class="columns">
+    <Payments wedding_id={id} bill={@bill}/><HandoverPanel wedding_id={id} row={@row}/>
+  </div>
 }
 
 view Payments(wedding_id: Text, bill: OpenBill) {

@@ -17,8 +17,12 @@ pub view DeliveryForm(wedding_id: Text, delivery: Delivery?) {
   >
     <fieldset>
       <legend>"How would you like to get your books?"</legend>
-      <label><input type="radio" value="collect" checked={edit @draft}/> "Collect from the studio"</label>
-      <label><input type="radio" value="mail" checked={edit @draft}/> "By mail, postage included"</label>
+      <label>
+        <input type="radio" value="collect" checked={edit @draft}/> "Collect from the studio"
+      </label>
+      <label>
+        <input type="radio" value="mail" checked={edit @draft}/> "By mail, postage included"
+      </label>
     </fieldset>
     if @draft.mail.is_on() {
       <div>
