@@ -27,10 +27,17 @@ pub table EntryKind | label: Str {
 pub type Balance = nothing_paid | deposit(Money) | due(Money) | nothing_due | to_refund(Money)
 
 pub fn Balance.before_printing(paid: Money, has_order: Bool) -> Balance {
+  claim result.amount_due() == 0
+  claim result.amount_to_refund() == (if has_order { 0 } else { paid })
+
   if paid == 0 { :nothing_paid } else if has_order { :deposit(paid) } else { :to_refund(paid) }
 }
 
 pub fn Balance.after_printing(paid: Money, charge: Money) -> Balance {
+  claim result.amount_due().units == max(0, charge.units - paid.units)
+  claim result.amount_to_refund().units == max(0, paid.units - charge.units)
+  claim (result is :nothing_due) == (paid == charge)
+
   if charge > paid { return :due(charge - paid) }
   if charge < paid { :to_refund(paid - charge) } else { :nothing_due }
 }

@@ -93,6 +93,18 @@ export mutation record(
   amount: Amount,
   note: Note,
 ) {
+  // It adds what was typed, to the bill as it was on the screen.
+  claim if succeeds {
+    was = (old db).bill((id, bill_id)).entries
+    was.size == entry_count.value
+      and db.bill((id, bill_id)).entries
+        == was + [Entry { kind, amount, note, at: tx.now, by: tx.user_id }]
+  }
+
+  // So paying changes no limit, hold or review.
+  claim identical(db, State { ..old db, bills: db.bills })
+  claim db.bills.differs_only_at(old db.bills, (id, bill_id))
+
   var bill = copy access.job(db, staff, id).statement(db, bill_id).bill
   entry_count.check_unchanged(
     bill.entries.size,

@@ -57,7 +57,7 @@ export mutation remove(staff: Staff, edit db: State, edit tx: Tx, id: Text, seen
   }
 
   paid = db.bill((id, guest.id)).paid()
-  if guest.part is :relative and paid > 0 {
+  if db.guests.get((id, guest.id)) == :relative and paid > 0 {
     fail calls.invalid("{guest.name} has paid {dollars(paid)}, so they can't be removed.")
   }
 

@@ -36,6 +36,11 @@ export mutation mark_mailed(
   seen: Seen<Delivery?>,
   tracking: Tracking,
 ) {
+  // The books go to the address on the photographer's screen.
+  claim if succeeds {
+    seen.value is some(:mail(_)) and db.bill((id, bill_id)).delivery == seen.value
+  }
+
   bill = ready_bill(access.job(db, staff, id).statement(db, bill_id))
   if bill.delivery is not some(:mail(_)) {
     fail calls.invalid("They haven't given an address to mail their books to.")

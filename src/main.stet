@@ -13,6 +13,7 @@ import server/http
 import server/private_rows
 import server/saved_state
 import ./access
+import ./bill_secrecy
 import ./notices
 import ./older_weddings
 import ./people

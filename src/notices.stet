@@ -29,7 +29,7 @@ pub type Topic = hold | printing | mailing
 // The wording is left until it's sent, so that it's never out of date. `asked_at` is the buyer's
 // mark in `db.queued`, which tells one of their holds from the next. `part` says whose order it's
 // about: the couple's, or the buyer's own.
-data Notice {
+pub data Notice {
   wedding_id: Text,
   buyer_id: Text,
   topic: Topic,
@@ -38,7 +38,7 @@ data Notice {
 }
 
 pub Topic is Json
-Notice is Json { is_saved = true }
+pub Notice is Json { is_saved = true }
 
 data Notices {}
 
@@ -176,7 +176,7 @@ fn send(mailer: Mailer, site_url: Href, notice: Notice) -> Bool {
 }
 
 // Returns a subject and a body, or none if there's no longer anything to say.
-fn wording(db: State, notice: Notice) -> (Text, Text)? {
+pub fn wording(db: State, notice: Notice) -> (Text, Text)? {
   claim if notice.topic is :hold and result is not none {
     is_held(db, (notice.wedding_id, notice.buyer_id))
   }

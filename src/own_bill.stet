@@ -20,6 +20,8 @@ pub data MyBill {
 }
 
 export query show(user: User, db: State, id: Text) -> MyBill {
+  claim if succeeds { result.entries.all(entry => entry.note == "") }
+
   Statement { bill, charge, balance, has_books } = access.place(db, user, id).statement(db)
   MyBill {
     charge,
@@ -39,6 +41,9 @@ export mutation choose_delivery(
   id: Text,
   choice: Edit<Delivery?>,
 ) -> Delivery? {
+  // So it outdates no review.
+  claim identical(db, State { ..old db, bills: db.bills })
+
   key: BillKey = (id, access.place(db, user, id).bill_id)
   bill = db.bill(key)
   if bill.handover is not none {

@@ -8,18 +8,20 @@ import ../share/orders { Batch, Binding, Limit, PrintLine }
 import ./access
 import ./albums
 import ./albums { AlbumChoice }
+import ./billing
 import ./copies
 import ./guest_list
 import ./history
 import ./home
+import ./own_bill
 import ./printing
 import ./state { GuestKey, PrintOrder, State }
 import ./weddings
 
 // A refusal could give a limit away as well as a reply could.
-type Outcome<T, E> = replied(T) | refused(E)
+pub type Outcome<T, E> = replied(T) | refused(E)
 
-fn outcome<T, E>(call: fn() -> T fails E) -> Outcome<T, E> {
+pub fn outcome<T, E>(call: fn() -> T fails E) -> Outcome<T, E> {
   :replied(call() catch refusal { return :refused(refusal) })
 }
 
@@ -65,11 +67,33 @@ pub fn couples_screen_hides_limits(
   proof_only(identical(before, after))
 }
 
+// Someone's bill shows their own price in the print order, and nobody else's.
+fn keeps_own_price(db: State, user: User, secret: Secret) -> Bool {
+  sent = db.print_orders.get(secret.key.0) else return true
+  sent.batch.copies.first_where(line => line.buyer_id == user.id)?.price
+    == secret.printed.first_where(line => line.buyer_id == user.id)?.price
+}
+
+pub fn own_bill_hides_limits(
+  edit db: State,
+  user: User,
+  id: Text,
+  secret: Secret,
+) -> ProofOnly<Bool> fails nothing {
+  claim result
+
+  if not keeps_own_price(db, user, secret) { return proof_only(true) }
+  before = outcome(() => own_bill.show(user, db, id))
+  change_secret(edit db, secret)
+  after = outcome(() => own_bill.show(user, db, id))
+  proof_only(identical(before, after))
+}
+
 pub fn first_screen_hides_limits(edit db: State, user: User, secret: Secret) -> ProofOnly<Bool>
     fails nothing {
   claim result
 
-  if secret.key.1 == user.id { return proof_only(true) }
+  if secret.key.1 == user.id or not keeps_own_price(db, user, secret) { return proof_only(true) }
   before = outcome(() => home.my_weddings(user, db))
   change_secret(edit db, secret)
   after = outcome(() => home.my_weddings(user, db))
@@ -228,6 +252,32 @@ pub fn guest_list_hides_limits(
     outcome(() => (weddings.heading(staff, db, id), guest_list.list_in(db, accounts, staff, id)))
   second = outcome(
     () => (weddings.heading(staff, other, id), guest_list.list_in(other, accounts, staff, id))
+  )
+  proof_only(identical(first, second))
+}
+
+// Nor do these.
+pub fn bills_hide_limits(
+  db: State,
+  accounts: Members,
+  staff: Staff,
+  id: Text,
+  bill_id: Text,
+  key: GuestKey,
+  limit: Limit,
+) -> ProofOnly<Bool> fails nothing {
+  claim result
+
+  other = with_limit(db, key, limit)
+  first = (
+    outcome(() => billing.list_in(db, accounts, staff, id)),
+    outcome(() => billing.show_in(db, accounts, staff, id, bill_id)),
+    outcome(() => billing.how_to_pay(staff, db)),
+  )
+  second = (
+    outcome(() => billing.list_in(other, accounts, staff, id)),
+    outcome(() => billing.show_in(other, accounts, staff, id, bill_id)),
+    outcome(() => billing.how_to_pay(staff, other)),
   )
   proof_only(identical(first, second))
 }

@@ -71,8 +71,13 @@ pub data Entry { kind: EntryKind, amount: Amount, note: Note, at: Moment, by: Te
 pub data Bill { entries: List<Entry> = [], delivery: Delivery? = none, handover: Handover? = none }
 
 pub fn Bill.paid(self) -> Money {
+  claim result.units == state_rules.payments(self) - state_rules.refunds(self)
+
   @entries.sum(entry => if entry.kind is :payment { entry.amount } else { -entry.amount })
 }
+
+// Whether it has anything that must never be lost.
+pub fn Bill.has_records(self) -> Bool { not @entries.is_empty() or @handover is not none }
 
 pub data NoticeIndexes { due: store.Due }
 

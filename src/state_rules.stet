@@ -314,11 +314,11 @@ pub fn entries_are_signed(before: State, after: State, tx: Tx) -> Bool {
 }
 
 // These don't use `Bill.paid`, so that a mistake there can't hide itself.
-fn payments(bill: Bill) -> Int {
+pub fn payments(bill: Bill) -> Int {
   bill.entries.sum(entry => if entry.kind is :payment { entry.amount.units } else { 0 })
 }
 
-fn refunds(bill: Bill) -> Int {
+pub fn refunds(bill: Bill) -> Int {
   bill.entries.sum(entry => if entry.kind is :refund { entry.amount.units } else { 0 })
 }
 

@@ -96,7 +96,7 @@ export mutation delete(staff: Staff, edit db: State, seen: Seen<Heading>) {
     fail calls.invalid("This wedding has an order, so it can't be deleted.")
   }
 
-  if db.bills.keys_in(:under(job.id)).any(key => not db.bill(key).entries.is_empty()) {
+  if db.bills.keys_in(:under(job.id)).any(key => db.bill(key).has_records()) {
     fail calls.invalid("This wedding has payments on record, so it can't be deleted.")
   }
 

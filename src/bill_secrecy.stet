@@ -1,0 +1,105 @@
+// Proofs that a bill and its delivery are their own people's secret. As in secrecy.stet, each makes
+// a call as someone else, changes the bill to anything at all, and makes the call again.
+import calls { Edit }
+import server/backend { User }
+import ../share/bills { Delivery }
+import ./albums
+import ./copies
+import ./history
+import ./home
+import ./notices
+import ./notices { Notice }
+import ./own_bill
+import ./secrecy { outcome }
+import ./state { Bill, BillKey, couples_bill, State }
+
+fn is_theirs(db: State, user_id: Str, key: BillKey) -> Bool {
+  key.1 == user_id or (key.1 == couples_bill and db.guests.get((key.0, user_id)) == :couple)
+}
+
+fn with_bill(db: State, key: BillKey, bill: Bill) -> State {
+  var other = copy db
+  other.bills.put(key, bill)
+  other
+}
+
+pub fn own_bill_hides_others(
+  db: State,
+  user: User,
+  id: Text,
+  key: BillKey,
+  bill: Bill,
+) -> ProofOnly<Bool> fails nothing {
+  claim result
+
+  if is_theirs(db, user.id, key) { return proof_only(true) }
+  other = with_bill(db, key, bill)
+  first = outcome(() => own_bill.show(user, db, id))
+  second = outcome(() => own_bill.show(user, other, id))
+  proof_only(identical(first, second))
+}
+
+pub fn first_screen_hides_bills(db: State, user: User, key: BillKey, bill: Bill) -> ProofOnly<Bool>
+    fails nothing {
+  claim result
+
+  if is_theirs(db, user.id, key) { return proof_only(true) }
+  other = with_bill(db, key, bill)
+  first = outcome(() => home.my_weddings(user, db))
+  second = outcome(() => home.my_weddings(user, other))
+  proof_only(identical(first, second))
+}
+
+pub fn order_screens_hide_bills(
+  db: State,
+  user: User,
+  id: Text,
+  key: BillKey,
+  bill: Bill,
+) -> ProofOnly<Bool> fails nothing {
+  claim result
+
+  other = with_bill(db, key, bill)
+  first = (
+    outcome(() => albums.show(user, db, id)),
+    outcome(() => copies.show(user, db, id)),
+    outcome(() => history.recent(user, db, id)),
+  )
+  second = (
+    outcome(() => albums.show(user, other, id)),
+    outcome(() => copies.show(user, other, id)),
+    outcome(() => history.recent(user, other, id)),
+  )
+  proof_only(identical(first, second))
+}
+
+pub fn choosing_hides_bills(
+  db: State,
+  user: User,
+  id: Text,
+  choice: Edit<Delivery?>,
+  key: BillKey,
+  bill: Bill,
+) -> ProofOnly<Bool> fails nothing {
+  claim result
+
+  if is_theirs(db, user.id, key) { return proof_only(true) }
+  var one = copy db, other = with_bill(db, key, bill)
+
+  // allow(lost-edit): this state is only for comparing.
+  first = outcome(() => own_bill.choose_delivery(user, edit one, id, choice))
+
+  // allow(lost-edit): so is this one.
+  second = outcome(() => own_bill.choose_delivery(user, edit other, id, choice))
+  proof_only(identical(first, second))
+}
+
+pub fn emails_hide_bills(db: State, notice: Notice, key: BillKey, bill: Bill) -> ProofOnly<Bool>
+    fails nothing {
+  claim result
+
+  if is_theirs(db, notice.buyer_id, key) { return proof_only(true) }
+  other = with_bill(db, key, bill)
+  (first, second) = (notices.wording(db, notice), notices.wording(other, notice))
+  proof_only(identical(first, second))
+}
