@@ -27,7 +27,7 @@ pub view WeddingList() {
   live rows = Server.weddings.list()
   live prices = Server.prices.list()
   live columns = [
-    data_table.column("names", "Couple"),
+    data_table.column("names", "Couple", cell_class: "wrap"),
     data_table.column("date", "Wedding day"),
     data_table.column("stage", "Stage", searchable: false),
     data_table.column("pages", "Pages"),
