@@ -38,7 +38,7 @@
 | A relative | The album's design, and their own copy, limit and bill, and "How to pay" | Orders, changes or cancels their own copy, and chooses its delivery |
 | Anyone else who is signed in | The price list | Follows a link that they've been sent |
 
-A photographer whose account is one of a wedding's couple is only the couple there. The couple and relatives see nobody's email address.
+A photographer whose account is one of a wedding's couple is only the couple there. One who is a relative is still a photographer there, and sees every bill. The couple and relatives see nobody's email address.
 
 ## Other rules
 - An order keeps the prices of its size and cover from when they were chosen, even if the price list changes or drops them, and also when it's saved again. A size that the studio has given another shape counts as a new one for a copy that no longer fits.
@@ -71,8 +71,9 @@ A photographer whose account is one of a wedding's couple is only the couple the
 - Before printing, what's paid is a deposit, or "$X to refund" while they have no order. A copy that's on hold, or waiting for a withdrawn album, is still an order.
 - Printing charges their price in the print order, or nothing if they aren't in it. The bill then shows "$X due", "Nothing due" or "$X to refund". Postage is included.
 - An entry is a payment or a refund of $0.01 to $100,000, with its time, who made it, and a note of up to 100 characters. It can be made before or after printing or handover, so a refund can make money due again. It's refused from a screen that has missed another entry on that bill.
+- Customers see when each of their entries was made, and by whom.
 - Paying and choosing a delivery change no limit, hold or review, and unpaid orders can be printed.
-- A delivery is to collect, or a postal address of up to 300 characters. It can be changed until handover, and is kept if the order is canceled.
+- A delivery is to collect, or a postal address of up to 300 characters. The form for it appears once they have an order. It can be changed until handover, and is kept if the order is canceled.
 - Books are handed over as collected, whatever was chosen, or as mailed, with a tracking number of up to 60 characters if there is one. Mailing is refused unless they have an address, and it's the one on the photographer's screen.
 - "How to pay" is one text for the studio, of up to 500 characters. A photographer writes it on the Prices screen, and customers see it beside their bill.
 - Someone who is removed, or joins the couple, stays on the photographer's list of bills if theirs has an entry or a delivery. It's theirs again if they come back as a relative.

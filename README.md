@@ -1,11 +1,13 @@
 # Albums & Copies
 
-Wedding album orders for one photographer's studio. The couple orders the main album, and relatives order cheaper copies of its design, each naming the most they'd pay. As pages are added, every copy is repriced, and only someone whose limit is passed, or whose size no longer fits the design, is asked again. The photographer reviews the order, and sends the album and its cleared copies to print together, once everyone on hold has been asked. NOTES.md has the rules.
+Wedding album orders for one photographer's studio. The couple orders the main album, and relatives order cheaper copies of its design, each naming the most they'd pay. As pages are added, every copy is repriced, and only someone whose limit is passed, or whose size no longer fits the design, is asked again. The photographer reviews the order, and sends the album and its cleared copies to print together, once everyone on hold has been asked. The app also records who has paid, and where each book goes, but moves no money. NOTES.md has the rules.
 
 ## Starting it
     ADMIN_EMAIL=you@example.com ADMIN_PASSWORD=a-long-password stet run --watch
 
-Open http://127.0.0.1:8081 and sign in with those. Set your prices, add a wedding, and send its couple their link. They pass the family link on. `stet run` prints each email in place of sending it, including the code that a newcomer needs. It needs Node 22.15 or later.
+Open http://127.0.0.1:8081 and sign in with those. Set your prices and "How to pay" on the Prices screen, add a wedding, and send its couple their link. They pass the family link on. `stet run` prints each email in place of sending it, including the code that a newcomer needs. It needs Node 22.15 or later.
+
+Each wedding's screen lists its bills. Open one to record a payment or a refund, or to mark its books as collected or mailed.
 
 Owners give out roles on the People screen, and can demote or disable each other. Photographers can invite and disable customers.
 
@@ -16,11 +18,14 @@ Photographers are trusted not to hunt for limits. They're never shown one, but t
 - A print order has the couple's main album as it stands. Each copy in it is what its buyer ordered, fits the album's shape, and costs no more than their limit.
 - A review and a print order list every cleared copy once, and no other.
 - Only a photographer sends an order, only as it was reviewed, and only if the album hasn't changed since, even if it was changed back. After that, no order for that wedding changes.
-- Only the couple changes their album, only its buyer orders a copy or sets its limit, and only the studio changes the price list. The studio can also cancel a copy, and the album can lower its prices, which leaves it the same books.
+- Only the couple changes their album, only its buyer orders a copy or sets its limit, and only the studio changes the price list or "How to pay". The studio can also cancel a copy, and the album can lower its prices, which leaves it the same books.
 - Whenever an album or a copy changes, a copy in the album's size pays no more a page than the price for copies that was saved with the album, and one in its cover pays no more for that than the couple does. With both, it costs less than the album, book for book.
 - Apart from that lowering, an album or a copy that keeps its size or cover keeps its prices, so a lowered price stays lowered. The one exception is a copy that moves to another shape, in a size that the studio has reshaped.
 - No copy is left out of a print order unless its buyer is marked as asked, or the wedding has waited 24 hours. A new page count or shape, or a withdrawal, clears those marks and starts that wait again. Only a job can set a mark, for a buyer whose email was queued, and nothing is backdated.
-- A couple is two people at most, and a wedding that has an order isn't deleted.
+- A couple is two people at most, and a wedding that has an order or an entry isn't deleted.
+- No entry is ever lost or changed. Only a photographer adds one, with the time and their own account on it, and no change takes a bill's refunds over its payments.
+- Books are handed over only by a photographer, only if they're in the print order, and only while payments less refunds cover their price there. They're mailed only if the bill has an address. After that, neither the handover nor the delivery changes.
+- Only a bill's own people choose its delivery. A relative who has money paid isn't removed, and doesn't join the couple.
 
 It shows these of today's functions, so a new mutation or query isn't covered:
 - Saving an album stores the pages and title that the couple chose, and the size, cover and prices that their page says it showed.
@@ -33,33 +38,40 @@ It shows these of today's functions, so a new mutation or query isn't covered:
 - An email is only reported as sent if the relay took it. Nobody is marked as asked for one that wasn't sent, or whose mark was cleared while it was on its way.
 - A review or a send stores just the order that the photographer's page says it showed.
 - The lines that are made for the lab from an order have its main album and each of its copies once, with their numbers and prices.
+- What's paid is payments less refunds. Given a bill's charge, what's due or to refund is the difference, and before printing nothing is due. Finding the charge that's shown is only tested.
+- Recording adds just the entry that was typed, and only if the screen had as many entries as the bill. Neither that nor choosing a delivery changes anything but bills.
+- Books are mailed only to the address that the photographer's page says it showed.
+- The entries on a customer's bill have no notes.
 - Only the couple can open their album's screen, and only a relative a copy's. Nobody joins without one of the wedding's links, or becomes the couple by the family's. A photographer isn't given a wedding to work on if their account is one of its couple.
 
 It shows these about limits, by making each call twice with one buyer's secret changed (src/secrecy.stet). Refusals are compared too, but timing and panics aren't.
-- Someone else's limit, whether they've been asked, and which copies were reviewed or printed make no difference to the couple's screen, a relative's copy or the first screen's albums. Nor do they change the answer that the couple gets when they save their album.
-- A photographer's order sheet, list of weddings, review and send are the same for any two limits that clear or hold a copy alike, given the same record of who has been asked. The guest list is the same for any two at all.
+- Someone else's limit, whether they've been asked, and which copies were reviewed or printed make no difference to the couple's screen, a relative's copy, a customer's bill or the first screen's albums, except that the last two go by their own price in the print order. Nor do they change the answer that the couple gets when they save their album.
+- A photographer's order sheet, list of weddings, review and send are the same for any two limits that clear or hold a copy alike, given the same record of who has been asked. The guest list and the bills are the same for any two at all.
+
+In the same way, it shows that someone else's bill, with its entries, delivery and handover, makes no difference to a customer's order screen, bill, album history or first screen, to the answer when they choose a delivery, or to the wording of an email about their order (src/bill_secrecy.stet).
 
 The proofs trust Stet's store and sign-in, and say nothing of rows that another release saved.
 
 ## What's only checked as it saves
 - Each copy has a limit, and a buyer who is a relative. This is also checked of the rows that a new release starts with.
-- Nobody reviews or sends their own wedding, and only the studio sets someone else's name.
+- Nobody reviews or sends their own wedding, or makes its entries or handovers, and only the studio sets someone else's name.
 
 ## What's only tested
 - That no other call gives a limit away. Scenes are played with two different limits, and every reply is compared: for the couple, another relative and a visitor, and apart from them for a photographer. Another scene looks for a limit in the log and the emails. Timing isn't covered.
-- That a good request is accepted, that a newly chosen size or cover gets the right price, including today's if that's lower than the couple's, and that the sheet for the lab is made from the print order, and names the right sizes and covers. Generated stories are compared with a plain model (src/model.tests). They change the price list and the album, order, accept, cancel, remove relatives, print, take the mail relay down for minutes or days, count the emails, and read who the sheet says was asked.
+- That no other call gives away someone else's bill or delivery. A scene is played with and without one relative's payment, address and mailing, and everyone else's replies are compared. Other scenes look for a note in the log and the emails.
+- That a good request is accepted, that a newly chosen size or cover gets the right price, including today's if that's lower than the couple's, and that the sheet for the lab is made from the print order, and names the right sizes and covers. Generated stories are compared with a plain model (src/model.tests). They change the price list and the album, order, accept, cancel, remove relatives, print, pay, refund, choose deliveries, hand books over, take the mail relay down for minutes or days, count the emails, and read who the sheet says was asked, each bill's charge and balance, and the totals in the list of weddings.
 - When emails are sent, what they say and whom they reach, also across a restart, or while the relay is down or refuses them. One can arrive twice if the server stops just as the relay takes it.
 - That a refused send names the right people, and that only the studio is sent anyone's email address.
-- That an open wedding from an earlier release gets its price cuts and is asked afresh (src/older_weddings.stet). Starting on such a release's data was tried by hand.
+- That an open wedding from an earlier release gets its price cuts and is asked afresh (src/older_weddings.stet). Starting on such a release's data was tried by hand, as was starting on weddings that were printed before there were bills.
 - That customers can't make the app's tables grow by repeating their changes.
-- Who may read a wedding's history and the studio's screens, replacing links, accounts, people acting at the same moment, and all that the page shows.
+- Who may read a wedding's history and the studio's screens, replacing links, accounts, people acting at the same moment, and all that the page shows or leaves off the lab's printout.
 
 Run the tests with `stet test`, and add `--scripts` to open the built server in Chromium too.
 
 ## Reading the code
-Start at share/orders.stet, which has the prices and says when a copy is cleared. Then read src/state.stet for the saved data and its rules, and src/access.stet for who may see what. The other files in src/ export what the screens in site/src/ call.
+Start at share/orders.stet, which has the prices and says when a copy is cleared, and share/bills.stet, which says what a bill comes to. Then read src/state.stet for the saved data and its rules, and src/access.stet for who may see what. The other files in src/ export what the screens in site/src/ call.
 
-The page uses Stet's look, data table, dialogs, menus, toasts, icons and avatars. Sizes and covers are picked with radio buttons, since there are few and each needs its picture. After changing a saved type, run `stet accept`.
+The page uses Stet's look, data table, dialogs, menus, toasts, icons and avatars. Sizes and covers are picked with radio buttons, since there are few and each needs its picture. A bill's entries are a plain list, like an album's history. After changing a saved type, run `stet accept`.
 
 ## Putting it online
 Stet's pages are experimental, and `stet doc KNOWN.pages` lists their known bugs.
