@@ -1,8 +1,7 @@
 # Notes
 
 ## Open questions
-- **Should a relative who canceled their copy, and has money to be refunded, be emailed at printing?** Here only buyers and the couple are. That relative's screen and the photographer's show the refund.
-- **Should the bill of someone who has been removed still take entries?** Here it does, so that a mistaken refund can be corrected. It then shows money to refund, which they can't see unless they join again.
+- **Should customers' histories have the notes on their own entries, or lines about other people's bills?** Here they have neither, because of rule 15. Only a photographer's history has every line, with its note.
 
 ## Rules that always hold
 ### Printing
@@ -29,6 +28,10 @@
 15. The couple and relatives learn nothing about anyone else's bill or delivery, and are never sent an entry's note.
 16. While a relative has money paid, they can't be removed, or become one of the couple. A wedding with any entry can't be deleted.
 
+### History
+17. Each line in the history is something that really happened in that wedding, and appears once.
+18. A line that drops off the history takes nothing from a bill.
+
 ### Who may see and do what
 | Who | Sees | Does |
 |-|-|-|
@@ -46,7 +49,7 @@ A photographer whose account is one of a wedding's couple is only the couple the
 - A relative who newly picks the couple's size or cover pays the lower of today's price and the one that it had when the couple chose it. If it's listed twice, today's is the lower of those.
 - Two sizes are the same if their names and inches are, and two covers if their names and colors are. Names have to match letter for letter.
 - Each size has a lower price per page for copies, and a cover is listed at one price for both. A copy in a larger size or a dearer cover may cost more than the album.
-- The app moves no money, and doesn't contact the lab. Sending to print closes the order, and gives the photographer a sheet for their lab. That printout has no email addresses, bills or deliveries.
+- The app moves no money, and doesn't contact the lab. Sending to print closes the order, and gives the photographer a sheet for their lab. That printout has no email addresses, bills, deliveries or history.
 - An album has an even number of pages, from 10 to 200. Prices are in US dollars, and sizes in inches.
 - A relative may order up to 10 of one copy. Their limit covers the whole order, and a price that equals it is cleared.
 - A limit below today's price is refused. Accepting a new price raises the limit to just that price, and never lowers it. It's refused if the copy no longer fits the album's shape.
@@ -57,11 +60,10 @@ A photographer whose account is one of a wedding's couple is only the couple the
 - A new title, cover or size of the same shape brings no new email, though it starts those ten minutes again.
 - A send is refused while any buyer on hold hasn't been asked, and names them. It stops waiting 24 hours after the page count or shape last changed, or the album was ordered again, even if no email was tried in that time. How long to wait for an answer is up to the photographer, and an email going out doesn't outdate a review.
 - Beside each held copy, the order sheet says when its buyer was asked, or "Not asked yet", or after those 24 hours, "Couldn't be reached".
-- Each buyer, and each of the couple, is also emailed once when the wedding goes to print. That email has their balance as it is when the email goes, and "How to pay" if money is due. If their books were printed and are still to be handed over, it asks for any missing delivery choice.
+- Each buyer, and each of the couple, is also emailed once when the wedding goes to print. That email has their balance as it is when the email goes, and "How to pay" if money is due. If their books were printed and are still to be handed over, it asks for any missing delivery choice. A relative who canceled gets none, even if they have money to be refunded.
 - Mailing a bill's books sends each of its people one email, with any tracking number. Collecting sends none.
 - If the relay is down or refuses one of those emails, it's tried again at least every ten minutes, for as long as it's still true. One about the couple's bill isn't sent to someone who has been removed from the couple meanwhile.
 - People join a wedding by its couple's link or its family link. Photographers can't, and they can replace either link.
-- Everyone in a wedding can read the album's last ten changes. Older ones aren't kept.
 - Disabling an account leaves its orders as they are.
 - Removing a relative from a wedding cancels their copy. A wedding can be deleted only while it has no orders and no entries, and its delivery choices go with it.
 - An open wedding that was saved before rules 5 and 11 is brought under them when the server starts. Its copies are lowered, whoever is on hold is emailed afresh, and the 24 hours start then. One that has gone to print is left as it is, and its sheet doesn't say who was asked.
@@ -70,12 +72,22 @@ A photographer whose account is one of a wedding's couple is only the couple the
 - In a wedding, each relative has a bill, and the couple shares one. What's paid is payments less refunds.
 - Before printing, what's paid is a deposit, or "$X to refund" while they have no order. A copy that's on hold, or waiting for a withdrawn album, is still an order.
 - Printing charges their price in the print order, or nothing if they aren't in it. The bill then shows "$X due", "Nothing due" or "$X to refund". Postage is included.
+- After printing, the banner on a customer's order gives that balance too, even if they had nothing printed.
+- A photographer's screen for a bill says what to pack: the number, size and cover of its books in the print order. After handover, it says that they were packed.
 - An entry is a payment or a refund of $0.01 to $100,000, with its time, who made it, and a note of up to 100 characters. It can be made before or after printing or handover, so a refund can make money due again. It's refused from a screen that has missed another entry on that bill.
 - Customers see when each of their entries was made, and by whom.
 - Paying and choosing a delivery change no limit, hold or review, and unpaid orders can be printed.
 - A delivery is to collect, or a postal address of up to 300 characters. The form for it appears once they have an order. It can be changed until handover, and is kept if the order is canceled.
 - Books are handed over as collected, whatever was chosen, or as mailed, with a tracking number of up to 60 characters if there is one. Mailing is refused unless they have an address, and it's the one on the photographer's screen.
 - "How to pay" is one text for the studio, of up to 500 characters. A photographer writes it on the Prices screen, and customers see it beside their bill.
-- Someone who is removed, or joins the couple, stays on the photographer's list of bills if theirs has an entry or a delivery. It's theirs again if they come back as a relative.
+- Someone who is removed, or joins the couple, stays on the photographer's list of bills if theirs has an entry or a delivery. It still takes entries, so that a mistaken refund can be corrected, and it's theirs again if they come back as a relative.
 - The list of weddings adds up what's due and what's to refund separately, counting refunds from before printing too. A bill awaits handover from printing until it's handed over, paid or not.
 - A wedding that was printed before there were bills starts with nothing paid and nothing handed over, and gets no new email about printing.
+
+### What has happened
+- The history at the foot of a wedding's screens is called "What has happened". It has a line, with its time, for each change to the album, for printing, for each entry and for each handover. Reviews, holds and delivery choices get none, and it sends no email.
+- The lines read "Sent to print.", "Payment of $100.00 on Cy's bill.", "Refund of $18.00 on the couple's bill.", "The couple's books were collected." and "Cy's books were mailed." A note or a tracking number that isn't blank goes in parentheses, before the period.
+- A photographer's history covers every bill, including those of people who have been removed. A customer's covers only the bill that's theirs now, with its tracking number and without its notes.
+- Each person is shown the ten newest of the lines that they may see, newest first. Album changes before the last ten aren't kept.
+- Where times are equal, handovers come first, then entries, printing and the album's changes. One bill's entries keep their order, with the latest on top, and so do the album's changes, even if the server's clock was set back between them.
+- Entries, handovers and print orders from before the history listed them have their lines too.
