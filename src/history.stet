@@ -1,31 +1,78 @@
-// How an album has changed, so that anyone in the wedding can see why their price has.
+// What has happened in a wedding. Only the album's versions are saved for this. The other lines are
+// read from the records that they tell of, so they can't differ from those.
 import server/backend { User }
 import ../share/orders { Album }
 import ./access
 import ./state { State, Version }
 
-pub data Entry { key revision: Int, at: Moment, text: Text }
+pub data Line { at: Moment, text: Text }
 
-const most_entries = 10
+type Deed = change(revision: Int) | printing
+
+data Event { at: Moment, deed: Deed }
+
+const most_lines = 10
 
 // Keeps those that can be shown, and one more, which the oldest of them is compared with.
 pub fn record(edit db: State, id: Str, revision: Int, version: Version) {
   db.versions.insert((id, revision), version)
-  for key in db.versions.all().under(id).before((id, revision - most_entries)).keys() {
+  for key in db.versions.all().under(id).before((id, revision - most_lines)).keys() {
     db.versions.remove(key)
   }
 }
 
 // The newest comes first.
-export query recent(user: User, db: State, id: Text) -> List<Entry> {
+export query recent(user: User, db: State, id: Text) -> List<Line> {
   access.check_involved(db, user, id)
-  db.versions.all().under(id).reversed().limit(most_entries).to_list().map(((key, version)) => {
-    previous = db.versions.get((id, key.1 - 1))?.album
-    Entry { revision: key.1, at: version.at, text: describe(previous, version.album) }
-  })
+  latest(db, id).map(event => Line { at: event.at, text: describe(db, id, event.deed) })
 }
 
-fn describe(previous: Album?, next: Album?) -> Text {
+fn latest(db: State, id: Str) -> List<Event> { newest_of(printing(db, id), album_changes(db, id)) }
+
+// Merges two lists that each have their newest first, and `first` wins a tie. A sort would reorder
+// a list if the clock had been set back partway through it.
+fn newest_of(first: [Event], second: [Event]) -> List<Event> {
+  var merged = List<Event>(), i = 0, j = 0
+  while merged.size < most_lines and (i < first.size or j < second.size) {
+    if j == second.size or (i < first.size and first[i].at >= second[j].at) {
+      merged.push(first[i])
+      i += 1
+    } else {
+      merged.push(second[j])
+      j += 1
+    }
+  }
+
+  merged
+}
+
+fn printing(db: State, id: Str) -> List<Event> {
+  at = db.print_orders.get(id)?.sent_at else return []
+  [Event { at, deed: :printing }]
+}
+
+fn album_changes(db: State, id: Str) -> List<Event> {
+  db.versions.all()
+    .under(id)
+    .reversed()
+    .limit(most_lines)
+    .to_list()
+    .map(((key, version)) => { Event { at: version.at, deed: :change(key.1) } })
+}
+
+// ## Wording
+
+fn describe(db: State, id: Str, deed: Deed) -> Text {
+  match deed {
+    :change(revision) => describe_change(
+      db.versions.get((id, revision - 1))?.album,
+      db.versions.get((id, revision))?.album,
+    )
+    :printing => "Sent to print."
+  }
+}
+
+fn describe_change(previous: Album?, next: Album?) -> Text {
   now = next else return "Withdrew the album."
   was = previous else return "Ordered {now.pages} pages: {now.binding.summary()}."
 

@@ -7,7 +7,6 @@ import ../../share/orders { Album }
 import ../../src/albums { OurAlbum }
 import ../../src/history
 import ../../src/own_bill
-import ./album_history { AlbumHistory }
 import ./album_form { AlbumForm }
 import ./book { DrawnBook, Shelf }
 import ./layout { Shell }
@@ -15,11 +14,12 @@ import ./order_fields { Bill }
 import ./own_bill_panel { OwnBillPanel }
 import ./share_link { ShareLink }
 import ./wedding_header { WeddingHeader }
+import ./wedding_history { WeddingHistory }
 
 view AlbumScreen(id: Text) at "/weddings/{id}/album" in Shell {
   live ours = await Server.albums.show(id)
   live bill = await Server.own_bill.show(id)
-  live changes = await Server.history.recent(id)
+  live happened = await Server.history.recent(id)
 
   <WeddingHeader heading={@ours.heading}></WeddingHeader>
   if @ours.sent_at is some(sent_at) and @ours.album is some(album) {
@@ -31,7 +31,7 @@ view AlbumScreen(id: Text) at "/weddings/{id}/album" in Shell {
     <AlbumForm ours={@ours} key={@ours.album is none}/>
   }
   <OwnBillPanel wedding_id={id} bill={@bill}/>
-  <div class="columns"><FamilyCopies ours={@ours}/><AlbumHistory entries={@changes}/></div>
+  <div class="columns"><FamilyCopies ours={@ours}/><WeddingHistory lines={@happened}/></div>
 }
 
 view PrintedAlbum(album: Album, sent_at: Moment) {

@@ -8,16 +8,16 @@ import ../../share/products { Money }
 import ../../src/copies { MyCopy, PlacedCopy }
 import ../../src/history
 import ../../src/own_bill
-import ./album_history { AlbumHistory }
 import ./copy_form { CopyForm, CopyPreview }
 import ./layout { Shell }
 import ./own_bill_panel { OwnBillPanel }
 import ./wedding_header { WeddingHeader }
+import ./wedding_history { WeddingHistory }
 
 view CopyScreen(id: Text) at "/weddings/{id}/copy" in Shell {
   live mine = await Server.copies.show(id)
   live bill = await Server.own_bill.show(id)
-  live changes = await Server.history.recent(id)
+  live happened = await Server.history.recent(id)
 
   <WeddingHeader heading={@mine.heading}></WeddingHeader>
   if @mine.sent_at is some(sent_at) and @mine.album is some(album) {
@@ -26,7 +26,7 @@ view CopyScreen(id: Text) at "/weddings/{id}/copy" in Shell {
     <OpenOrder mine={@mine}/>
   }
   <OwnBillPanel wedding_id={id} bill={@bill}/>
-  <AlbumHistory entries={@changes}/>
+  <WeddingHistory lines={@happened}/>
 }
 
 view Outcome(album: Album, placed: PlacedCopy?, sent_at: Moment) {

@@ -7,20 +7,20 @@ import ../../src/printing
 import ../../src/weddings { Heading }
 import ../../src/guest_list
 import ../../src/history
-import ./album_history { AlbumHistory }
 import ./bill_list { BillList }
 import ./guest_panel { GuestPanel }
 import ./layout { Shell }
 import ./order_sheet { OrderSheet }
 import ./wedding_forms { WeddingEditor }
 import ./wedding_header { WeddingHeader }
+import ./wedding_history { WeddingHistory }
 
 view StudioScreen(id: Text) at "/weddings/{id}" in Shell {
   live heading = await Server.weddings.heading(id)
   live guests = await Server.guest_list.show(id)
   live sheet = await Server.printing.sheet(id)
   live bills = await Server.billing.list(id)
-  live changes = await Server.history.recent(id)
+  live happened = await Server.history.recent(id)
 
   <WeddingHeader heading={@heading}>
     <WeddingButtons heading={@heading} may_delete={@sheet is none}/>
@@ -34,7 +34,7 @@ view StudioScreen(id: Text) at "/weddings/{id}" in Shell {
   }
   <BillList wedding_id={id} rows={@bills}/>
   <GuestPanel wedding_id={id} guests={@guests}/>
-  <AlbumHistory entries={@changes}/>
+  <WeddingHistory lines={@happened}/>
 }
 
 view WeddingButtons(heading: Heading, may_delete: Bool) {
