@@ -30,6 +30,16 @@ pub fn check_involved(db: State, user: User, id: Str) {
   if not is_involved or not db.weddings.has(id) { fail calls.not_found(no_such_wedding) }
 }
 
+// Each bill's id and record. A photographer may see them all, and a customer just their own.
+pub fn visible_bills(db: State, user: User, id: Str) -> List<(Text, Bill)> {
+  if user.role >= Role.staff.rank() and may_work_on(db, user.id, id) {
+    return db.bills.all().under(id).to_list().map(((key, bill)) => (copy key.1, copy bill))
+  }
+
+  own = place(db, user, id)
+  [(own.bill_id, own.statement(db).bill)]
+}
+
 // Nobody may change a wedding's orders once they've gone to print.
 pub fn check_open(db: State, id: Str) {
   if db.print_orders.has(id) {
@@ -43,8 +53,8 @@ pub fn check_open(db: State, id: Str) {
 pub check Job { pub readonly id: Text, pub readonly wedding: Wedding }
 
 // A photographer who is getting married mustn't see which of their relatives are on hold.
-fn may_work_on(db: State, staff: Staff, id: Str) -> Bool {
-  db.guests.get((id, staff.id)) != :couple
+fn may_work_on(db: State, staff_id: Str, id: Str) -> Bool {
+  db.guests.get((id, staff_id)) != :couple
 }
 
 pub fn job(db: State, staff: Staff, id: Str) -> Job {
@@ -52,7 +62,7 @@ pub fn job(db: State, staff: Staff, id: Str) -> Job {
   claim if succeeds { result.id == id }
 
   wedding = db.weddings.get(id) else fail calls.not_found(no_such_wedding)
-  if not may_work_on(db, staff, id) {
+  if not may_work_on(db, staff.id, id) {
     fail calls.forbidden("This is your own wedding, so another photographer has to handle it.")
   }
 
@@ -64,7 +74,7 @@ pub fn jobs(db: State, staff: Staff) -> List<Job> {
     result.all(it => db.guests.row((it.id, staff.id)) != :couple)
   }
 
-  ids = db.weddings.all().keys().filter(id => may_work_on(db, staff, id))
+  ids = db.weddings.all().keys().filter(id => may_work_on(db, staff.id, id))
   ids.map(id => job(db, staff, id))
 }
 

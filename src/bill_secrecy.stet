@@ -10,6 +10,7 @@ import ./home
 import ./notices
 import ./notices { Notice }
 import ./own_bill
+import ./roles { Role }
 import ./secrecy { outcome }
 import ./state { Bill, BillKey, couples_bill, State }
 
@@ -63,13 +64,29 @@ pub fn order_screens_hide_bills(
   first = (
     outcome(() => albums.show(user, db, id)),
     outcome(() => copies.show(user, db, id)),
-    outcome(() => history.recent(user, db, id)),
   )
   second = (
     outcome(() => albums.show(user, other, id)),
     outcome(() => copies.show(user, other, id)),
-    outcome(() => history.recent(user, other, id)),
   )
+  proof_only(identical(first, second))
+}
+
+// A photographer's history has every bill in it, unless it's their own wedding.
+pub fn history_hides_bills(
+  db: State,
+  user: User,
+  id: Text,
+  key: BillKey,
+  bill: Bill,
+) -> ProofOnly<Bool> fails nothing {
+  claim result
+
+  is_photographer = user.role >= Role.staff.rank() and db.guests.get((id, user.id)) != :couple
+  if key.0 == id and (is_photographer or is_theirs(db, user.id, key)) { return proof_only(true) }
+  other = with_bill(db, key, bill)
+  first = outcome(() => history.recent(user, db, id))
+  second = outcome(() => history.recent(user, other, id))
   proof_only(identical(first, second))
 }
 
