@@ -86,6 +86,9 @@ pub data ModelBill {
   mails: Int = 0,
 }
 
+// A line of the history, as far as its first few words. Only a bill's lines have a payer.
+pub data ModelLine { opening: Text, payer: Payer? = none }
+
 pub data Model {
   formats: List<Int> = [2, 2, 2, 2],
   cloths: List<Int> = [2, 2],
@@ -98,6 +101,7 @@ pub data Model {
   is_mail_due: Bool = false,
   is_relay_up: Bool = true,
   is_sent: Bool = false,
+  lines: List<ModelLine> = [],  // all of them, in the order that they happened
 }
 
 // "cleared", or why it isn't.
@@ -152,6 +156,19 @@ pub fn Model.has_bill(self, payer: Payer) -> Bool {
   @is_guest(payer) or @bills[payer].entries > 0 or @bills[payer].destination is not none
 }
 
+// With no reader, it's the photographer's.
+pub fn Model.history(self, reader: Payer?) -> List<Text> {
+  seen = @lines.reversed().filter(line => reader is none or line.payer is none or line.payer == reader)
+  seen[..min(seen.size, 10)].map(line => copy line.opening)
+}
+
+fn opening_for(was: ModelAlbum?, now: ModelAlbum?) -> Text {
+  pages = now?.pages else return "Withdrew the album."
+  earlier = was?.pages else return "Ordered {pages} pages: "
+  if pages > earlier { return "Added {pages - earlier} pages, making {pages}." }
+  if pages < earlier { "Took out {earlier - pages} pages, leaving {pages}." } else { "Changed the " }
+}
+
 // Each of the following returns whether it's allowed, and changes nothing if it isn't.
 
 pub fn Model.set_album(edit self, album: ModelAlbum?) -> Bool {
@@ -163,6 +180,7 @@ pub fn Model.set_album(edit self, album: ModelAlbum?) -> Bool {
     @minutes_waited = 0
   }
 
+  @lines.push(ModelLine { opening: opening_for(@album, album) })
   @album = album
   @reviewed = none
   @is_mail_due = true
@@ -233,6 +251,7 @@ pub fn Model.send(edit self) -> Bool {
 
   if leaves_out_unasked and @minutes_waited < 24 * 60 { return false }
   @is_sent = true
+  @lines.push(ModelLine { opening: "Sent to print." })
   @bills[2].unsent_mails += 1
   @is_mail_due = true
   @send_mail()
@@ -246,6 +265,10 @@ pub fn Model.record(edit self, payer: Payer, cents: Int, seen_entries: Int) -> B
   if seen_entries != bill.entries or bill.paid + cents < 0 { return false }
   bill.paid += cents
   bill.entries += 1
+  kind = if cents < 0 { "Refund" } else { "Payment" }
+  amount = "{(cents.abs() / 100).with_commas()}.{(cents.abs() % 100).zero_pad(2)}"
+  whose = ["cy's", "di's", "the couple's"][payer]
+  @lines.push(ModelLine { opening: "{kind} of ${amount} on {whose} bill.", payer })
   true
 }
 
@@ -263,6 +286,9 @@ pub fn Model.hand_over(edit self, payer: Payer, is_mailed: Bool, seen: Destinati
   }
 
   @bills[payer].is_handed_over = true
+  whose = ["cy's", "di's", "The couple's"][payer]
+  way = if is_mailed { "mailed" } else { "collected" }
+  @lines.push(ModelLine { opening: "{whose} books were {way}.", payer })
   if @is_relay_up { @send_bill_mail() }
   true
 }

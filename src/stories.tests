@@ -11,6 +11,7 @@ import ./catalog
 import ./copies { CopyChoice }
 import ./guest_list
 import ./handover
+import ./history { history_of }
 import ./invitations { Party, play_wedding }
 import ./model {
   Books, Buyer, Choice, Cloth, Destination, Format, Halves, Leaves, Model, ModelAlbum, ModelBill,
@@ -177,6 +178,8 @@ fn play_story(steps: [Step]) {
       story.perform(step)
       story.compare_screens()
       story.compare_bills()
+      story.compare_histories()
+      wait(1ms)  // The model has no ties.
     }
   })
 }
@@ -384,6 +387,17 @@ fn Story.compare_bills(self) {
   expect awaiting == payers.count(
     payer => @model.charge(payer) is not none and not @model.bills[payer].is_handed_over
   )
+}
+
+fn Story.compare_histories(self) {
+  readers: List<Payer?> = [none, 0, 1, 2]
+  for reader in readers {
+    if reader is some(payer) and not @model.is_guest(payer) { continue }
+    lines = history_of(reader.map(it => @customer(it)) else @party.pat, @party.id)
+    openings = @model.history(reader)
+    expect lines.size == openings.size
+    for i, line in lines { expect line.first_bytes(openings[i].size) == openings[i] }
+  }
 }
 
 fn Story.price_size(edit self, format: Format, halves: Halves) {
