@@ -3,10 +3,12 @@ import test_tabs { BrowserTab, css }
 import server/scenarios
 import server/scenarios { TestClient, becomes_true, wait }
 import ./billing { bill_named, pay, play_family, print_with_deposits, the_couple }
+import ./copies { order_copy }
 import ./delivery { choose }
 import ./invitations { Party }
 import ./own_bill { own_bill_of }
 import ./people { invited }
+import ./printing { reviewed }
 
 with scenarios, test_tabs
 
@@ -188,5 +190,50 @@ test "the list of weddings keeps what's due apart from what's to refund" {
     tab = party.pat.open_tab("/")
     expect tab.texts(css("th"))[7..] == ["Due", "To refund", "Awaiting handover"]
     expect tab.texts(css("td"))[7..] == ["$770.00", "$238.00", "2"]
+  })
+}
+
+test "after printing, each customer's banner gives their balance, and follows a payment" {
+  play_family(family => {
+    (party, id) = (family.party, family.party.id)
+    pay(party.pat, id, "di", 220)
+    cys = family.cy.open_tab("/weddings/{id}/copy")
+    expect cys.count(css(".own-balance")) == 0
+    cys.close()
+
+    print_with_deposits(party)
+    for (customer, balance) in [
+      (copy family.di, "$220.00 to refund"),
+      (party.relative("ed"), "Nothing due"),
+      (copy family.cy, "$138.00 due"),
+    ] {
+      expect customer.open_tab("/weddings/{id}/copy").texts(css(".banner .own-balance"))
+        == ["Your balance: {balance}"]
+    }
+
+    ours = party.ann.open_tab("/weddings/{id}/album")
+    expect ours.has_text(css(".banner"), "$632.00 due")
+    pay(party.pat, id, the_couple, 632)
+    expect becomes_true(5s, () => ours.has_text(css(".banner"), "Nothing due"))
+  })
+}
+
+test "on a small phone, what's due shows with no scrolling" {
+  play_family(family => {
+    (party, id) = (family.party, family.party.id)
+    order_copy(family.cy, id, 660, quantity: 3)
+    party.pat.send(reviewed(party))
+    for (tab, due) in [
+      (party.ann.open_tab("/weddings/{id}/album"), "$760.00 due"),
+      (family.cy.open_tab("/weddings/{id}/copy"), "$660.00 due"),
+    ] {
+      tab.resize(320, 568)
+      expect tab.texts(css(".banner .own-balance")) == ["Your balance: {due}"]
+
+      // A phone has the nav along its bottom.
+      line = tab.bounding_boxes(css(".own-balance"))[0]
+      nav = tab.bounding_boxes(css("nav"))[0]
+      expect 0.0 <= line.y and line.y + line.height <= nav.y < 568.0
+    }
   })
 }

@@ -205,7 +205,8 @@ test "a customer's history has only their own bill's lines, without notes" with 
   })
 }
 
-test "a relative reads that their books were collected" with scenarios, test_tabs {
+test "a relative reads that their books were collected, and that they have money to come"
+    with scenarios, test_tabs {
   play_family(family => {
     (party, id, pat) = (family.party, family.party.id, family.party.pat)
     pay(pat, id, "cy", 220)
@@ -216,6 +217,7 @@ test "a relative reads that their books were collected" with scenarios, test_tab
     wait(1m)
     pat.send(collecting(party, "cy"))
     tab = family.cy.open_tab("/weddings/{id}/copy")
+    expect tab.has_text(css(".banner"), "$18.00 to refund")
     expect tab.texts(css(".timeline span")) == [
       "cy's books were collected.",
       "Sent to print.",

@@ -3,11 +3,13 @@ import avatar { Avatar }
 import calls
 import locale
 import widgets/dialog
+import ../../share/bills { Balance }
 import ../../share/orders { Album }
 import ../../src/albums { OurAlbum }
 import ../../src/history
 import ../../src/own_bill
 import ./album_form { AlbumForm }
+import ./bill_parts { BalanceLine }
 import ./book { DrawnBook, Shelf }
 import ./layout { Shell }
 import ./order_fields { Bill }
@@ -23,7 +25,7 @@ view AlbumScreen(id: Text) at "/weddings/{id}/album" in Shell {
 
   <WeddingHeader heading={@ours.heading}></WeddingHeader>
   if @ours.sent_at is some(sent_at) and @ours.album is some(album) {
-    <PrintedAlbum album={album} sent_at={sent_at}/>
+    <PrintedAlbum album={album} sent_at={sent_at} balance={@bill.balance}/>
   } else if @ours.prices.sizes.is_empty() or @ours.prices.covers.is_empty() {
     <p class="empty">"Your photographer hasn't listed their sizes and covers yet."</p>
   } else {
@@ -34,10 +36,12 @@ view AlbumScreen(id: Text) at "/weddings/{id}/album" in Shell {
   <div class="columns"><FamilyCopies ours={@ours}/><WeddingHistory lines={@happened}/></div>
 }
 
-view PrintedAlbum(album: Album, sent_at: Moment) {
+view PrintedAlbum(album: Album, sent_at: Moment, balance: Balance) {
   <div class="alert banner success">
     <p>
-      <strong>"Your album has gone to print."</strong> "It was sent on {locale.date_time(sent_at)}."
+      <strong>"Your album has gone to print."</strong>
+      <BalanceLine balance={balance}/>
+      "It was sent on {locale.date_time(sent_at)}."
     </p>
   </div>
   <div class="order">

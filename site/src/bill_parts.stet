@@ -16,6 +16,11 @@ pub view BalanceBadge(balance: Balance) {
   <span class="badge balance {tone(balance)}">{balance.summary()}</span>
 }
 
+// For the banner on a customer's order, since on a phone their bill is far below it.
+pub view BalanceLine(balance: Balance) {
+  <strong class="own-balance">"Your balance: {balance.summary()}"</strong>
+}
+
 pub view BillFigures(charge: Money?, paid: Money, balance: Balance) {
   <dl class="stats figures">
     if charge is some(amount) { <div><dt>"Charged"</dt><dd>{dollars(amount)}</dd></div> }

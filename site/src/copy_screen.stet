@@ -2,12 +2,14 @@
 import calls
 import locale
 import widgets/dialog
+import ../../share/bills { Balance }
 import ../../share/money { dollars }
 import ../../share/orders { Album }
 import ../../share/products { Money }
 import ../../src/copies { MyCopy, PlacedCopy }
 import ../../src/history
 import ../../src/own_bill
+import ./bill_parts { BalanceLine }
 import ./copy_form { CopyForm, CopyPreview }
 import ./layout { Shell }
 import ./own_bill_panel { OwnBillPanel }
@@ -21,7 +23,7 @@ view CopyScreen(id: Text) at "/weddings/{id}/copy" in Shell {
 
   <WeddingHeader heading={@mine.heading}></WeddingHeader>
   if @mine.sent_at is some(sent_at) and @mine.album is some(album) {
-    <Outcome album={album} placed={@mine.placed} sent_at={sent_at}/>
+    <Outcome album={album} placed={@mine.placed} sent_at={sent_at} balance={@bill.balance}/>
   } else {
     <OpenOrder mine={@mine}/>
   }
@@ -29,7 +31,7 @@ view CopyScreen(id: Text) at "/weddings/{id}/copy" in Shell {
   <WeddingHistory lines={@happened}/>
 }
 
-view Outcome(album: Album, placed: PlacedCopy?, sent_at: Moment) {
+view Outcome(album: Album, placed: PlacedCopy?, sent_at: Moment, balance: Balance) {
   live printed = if placed?.standing == :cleared { placed?.order } else { none }
 
   <div class="alert banner" class.success={@printed is not none}>
@@ -41,6 +43,7 @@ view Outcome(album: Album, placed: PlacedCopy?, sent_at: Moment) {
       } else {
         <strong>"It's too late to order a copy."</strong>
       }
+      <BalanceLine balance={balance}/>
       "The album was sent to print on {locale.date_time(sent_at)}."
     </p>
   </div>
