@@ -5,6 +5,7 @@ import server/scenarios { TestClient, becomes_true, wait }
 import ./billing { bill_named, pay, play_family, print_with_deposits, the_couple }
 import ./copies { order_copy }
 import ./delivery { choose }
+import ./handover { collecting }
 import ./invitations { Party }
 import ./own_bill { own_bill_of }
 import ./people { invited }
@@ -235,5 +236,35 @@ test "on a small phone, what's due shows with no scrolling" {
       nav = tab.bounding_boxes(css("nav"))[0]
       expect 0.0 <= line.y and line.y + line.height <= nav.y < 568.0
     }
+  })
+}
+
+test "a bill says what to pack once it's printed, and what was packed once it's handed over" {
+  play_family(family => {
+    (party, id, pat) = (family.party, family.party.id, family.party.pat)
+    order_copy(family.cy, id, 660, quantity: 3)
+    (cys, couples) = (open_bill(pat, id, "cy"), open_bill(pat, id, the_couple))
+    expect cys.count(css(".packing")) == 0 and couples.count(css(".packing")) == 0
+
+    pat.send(reviewed(party))
+    wait(5s)
+    expect cys.texts(css(".packing")) == ["Pack 3 of Keepsake, 6 × 6 in, Oat linen."]
+    expect couples.texts(css(".packing")) == ["Pack 1 of Classic, 10 × 10 in, Oat linen."]
+
+    pay(pat, id, "cy", 660)
+    pat.send(collecting(party, "cy"))
+    wait(5s)
+    expect cys.texts(css(".packing")) == ["Packed 3 of Keepsake, 6 × 6 in, Oat linen."]
+  })
+}
+
+test "a copy is packed in its own cover, and one that was left out isn't packed" {
+  play_family(family => {
+    (party, id, pat) = (family.party, family.party.id, family.party.pat)
+    order_copy(family.cy, id, 2_000, size: "Heirloom", cover: "Navy velvet", quantity: 2)
+    print_with_deposits(party)
+    expect open_bill(pat, id, "cy").texts(css(".packing"))
+      == ["Pack 2 of Heirloom, 12 × 12 in, Navy velvet."]
+    expect open_bill(pat, id, "di").count(css(".packing")) == 0
   })
 }

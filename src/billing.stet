@@ -5,6 +5,7 @@ import server/backend { Request, Staff, Tx }
 import server/members { Members }
 import ../share/bills { Amount, Balance, Delivery, EntryKind, Handover, HowToPay, Note }
 import ../share/money { dollars }
+import ../share/orders { Binding }
 import ../share/products { Money }
 import ./access
 import ./access { Job }
@@ -65,7 +66,17 @@ pub fn entry_lines(db: State, bill: Bill) -> List<EntryLine> {
   })
 }
 
-pub data OpenBill { row: BillRow, entries: List<EntryLine> }
+pub data Books { quantity: Int, binding: Binding }
+
+// This goes by the print order, so a copy that was left out has no books.
+fn printed_books(db: State, job: Job, bill_id: Str) -> Books? {
+  batch = try db.print_orders.get(job.id)?.batch
+  if bill_id == couples_bill { return Books { quantity: 1, binding: batch.album.binding } }
+  line = try batch.copies.first_where(line => line.buyer_id == bill_id)
+  Books { quantity: line.order.quantity, binding: line.order.binding }
+}
+
+pub data OpenBill { row: BillRow, entries: List<EntryLine>, books: Books? }
 
 export query show(staff: Staff, request: Request, id: Text, bill_id: Text) -> OpenBill {
   accounts = database.members()
@@ -78,6 +89,7 @@ pub fn show_in(db: State, accounts: Members, staff: Staff, id: Str, bill_id: Str
   OpenBill {
     row: row_for(db, accounts, job, bill_id, statement),
     entries: entry_lines(db, statement.bill),
+    books: printed_books(db, job, bill_id),
   }
 }
 

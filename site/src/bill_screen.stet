@@ -26,7 +26,7 @@ view BillScreen(id: Text, bill_id: Text) at "/weddings/{id}/bills/{bill_id}" in 
   </header>
   <BillFigures charge={@row.charge} paid={@row.paid} balance={@row.balance}/>
   <div class="columns">
-    <Payments wedding_id={id} bill={@bill}/><HandoverPanel wedding_id={id} row={@row}/>
+    <Payments wedding_id={id} bill={@bill}/><HandoverPanel wedding_id={id} row={@row} books={@bill.books}/>
   </div>
 }
 
