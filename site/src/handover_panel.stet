@@ -2,12 +2,12 @@
 import calls
 import widgets/dialog
 import ../../share/bills { Tracking }
-import ../../src/billing { BillRow, Books }
+import ../../src/billing { BillRow }
 import ../../src/handover
 import ./bill_parts { choice_label, HandedOver }
 import ./layout { Field }
 
-pub view HandoverPanel(wedding_id: Text, row: BillRow, books: Books?) {
+pub view HandoverPanel(wedding_id: Text, row: BillRow) {
   live decision = calls.deciding_on(row.delivery)
   live detail = "This can't be undone."
 
@@ -25,10 +25,6 @@ pub view HandoverPanel(wedding_id: Text, row: BillRow, books: Books?) {
 
   <section class="stack delivery">
     <h2>"Delivery"</h2>
-    if books is some(printed) {
-      verb = if row.handover is none { "Pack" } else { "Packed" }
-      <div class="alert packing">"{verb} {printed.quantity} of {printed.binding.summary()}."</div>
-    }
     if row.handover is some(done) {
       <HandedOver handover={done} delivery={row.delivery}/>
     } else {
