@@ -274,6 +274,17 @@ test "a photographer who is a relative reads every line, and one of the couple o
   })
 }
 
+test "the longest note fits on a phone" with scenarios, test_tabs {
+  play_family(family => {
+    Party { id, pat, .. } = family.party
+    pay(pat, id, "cy", 100_000, note: "W".repeat(100))
+    tab = pat.open_tab("/weddings/{id}")
+    tab.resize(390, 700)
+    line = tab.bounding_boxes(css(".timeline span"))[0]
+    expect line.x + line.width <= 390.0
+  })
+}
+
 const noon = Moment.epoch() + 12h
 
 // No scene can make all of these happen at once.

@@ -1,4 +1,4 @@
-.timeline { margin: 0; padding: 0; list-style: none }
+.timeline { margin: 0; padding: 0; list-style: none; overflow-wrap: anywhere }
 
 li { position: relative; margin: 0; padding-block-end: .9rem; padding-inline-start: 1.5rem }
 small { display: block; color: var(--muted-foreground) }
