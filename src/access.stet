@@ -32,12 +32,24 @@ pub fn check_involved(db: State, user: User, id: Str) {
 
 // Each bill's id and record. A photographer may see them all, and a customer just their own.
 pub fn visible_bills(db: State, user: User, id: Str) -> List<(Text, Bill)> {
+  claim if succeeds { result.all_distinct(it => it.0) }
+  claim if succeeds { result.all(it => is_copy_of(db.bill((id, it.0)), it.1)) }
+
   if user.role >= Role.staff.rank() and may_work_on(db, user.id, id) {
-    return db.bills.all().under(id).to_list().map(((key, bill)) => (copy key.1, copy bill))
+    return db.bills.all().under(id).keys().map(key => (copy key.1, db.bill(key)))
   }
 
   own = place(db, user, id)
   [(own.bill_id, own.statement(db).bill)]
+}
+
+// Whether `shown` is the saved bill, with or without its notes.
+pub spec fn is_copy_of(saved: Bill, shown: Bill) -> Bool {
+  shown.handover == saved.handover
+    and shown.entries.size == saved.entries.size
+    and every i, entry in saved.entries {
+      shown.entries[i] == entry or shown.entries[i] == Entry { ..entry, note: "" }
+    }
 }
 
 // Nobody may change a wedding's orders once they've gone to print.

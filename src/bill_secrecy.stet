@@ -3,6 +3,7 @@
 import calls { Edit }
 import server/backend { User }
 import ../share/bills { Delivery }
+import ./access
 import ./albums
 import ./copies
 import ./history
@@ -12,10 +13,18 @@ import ./notices { Notice }
 import ./own_bill
 import ./roles { Role }
 import ./secrecy { outcome }
-import ./state { Bill, BillKey, couples_bill, State }
+import ./state { Bill, BillKey, couples_bill, Entry, State }
 
 fn is_theirs(db: State, user_id: Str, key: BillKey) -> Bool {
   key.1 == user_id or (key.1 == couples_bill and db.guests.get((key.0, user_id)) == :couple)
+}
+
+fn is_photographer(db: State, user: User, id: Str) -> Bool {
+  user.role >= Role.staff.rank() and db.guests.get((id, user.id)) != :couple
+}
+
+fn without_notes(bill: Bill) -> Bill {
+  Bill { ..bill, entries: bill.entries.map(entry => Entry { ..entry, note: "" }) }
 }
 
 fn with_bill(db: State, key: BillKey, bill: Bill) -> State {
@@ -61,15 +70,25 @@ pub fn order_screens_hide_bills(
   claim result
 
   other = with_bill(db, key, bill)
-  first = (
-    outcome(() => albums.show(user, db, id)),
-    outcome(() => copies.show(user, db, id)),
-  )
-  second = (
-    outcome(() => albums.show(user, other, id)),
-    outcome(() => copies.show(user, other, id)),
-  )
+  first = (outcome(() => albums.show(user, db, id)), outcome(() => copies.show(user, db, id)))
+  second =
+    (outcome(() => albums.show(user, other, id)), outcome(() => copies.show(user, other, id)))
   proof_only(identical(first, second))
+}
+
+proof fn same_bill_ids(one: State, other: State, id: Text) {
+  require every key: BillKey { key.0 != id or one.bills.has(key) == other.bills.has(key) }
+
+  claim identical(one.bills.all().under(id).keys(), other.bills.all().under(id).keys())
+
+  prove every key in one.bills.all().under(id).keys() { key.0 == id and other.bills.has(key) }
+  prove every key in other.bills.all().under(id).keys() { key.0 == id and one.bills.has(key) }
+
+  same_members_sorted(
+    one.bills.all().under(id).keys(),
+    other.bills.all().under(id).keys(),
+    (a, b) => a < b,
+  )
 }
 
 // A photographer's history has every bill in it, unless it's their own wedding.
@@ -82,8 +101,38 @@ pub fn history_hides_bills(
 ) -> ProofOnly<Bool> fails nothing {
   claim result
 
-  is_photographer = user.role >= Role.staff.rank() and db.guests.get((id, user.id)) != :couple
-  if key.0 == id and (is_photographer or is_theirs(db, user.id, key)) { return proof_only(true) }
+  if key.0 == id and (is_photographer(db, user, id) or is_theirs(db, user.id, key)) {
+    return proof_only(true)
+  }
+
+  other = with_bill(db, key, bill)
+  if key.0 != id {
+    proof same_bill_ids(db, other, id)
+  }
+
+  seen = outcome(() => access.visible_bills(db, user, id))
+  other_seen = outcome(() => access.visible_bills(other, user, id))
+  prove if not is_photographer(db, user, id) { identical(seen, other_seen) }
+  prove if is_photographer(db, user, id) { identical(seen, other_seen) }
+  first = outcome(() => history.recent(user, db, id))
+  second = outcome(() => history.recent(user, other, id))
+  proof_only(identical(first, second))
+}
+
+// Nor does a customer's history have the notes on their own bill.
+pub fn history_hides_notes(
+  db: State,
+  user: User,
+  id: Text,
+  key: BillKey,
+  bill: Bill,
+) -> ProofOnly<Bool> fails nothing {
+  claim result
+
+  if is_photographer(db, user, id) or without_notes(bill) != without_notes(db.bill(key)) {
+    return proof_only(true)
+  }
+
   other = with_bill(db, key, bill)
   first = outcome(() => history.recent(user, db, id))
   second = outcome(() => history.recent(user, other, id))

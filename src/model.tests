@@ -158,7 +158,8 @@ pub fn Model.has_bill(self, payer: Payer) -> Bool {
 
 // With no reader, it's the photographer's.
 pub fn Model.history(self, reader: Payer?) -> List<Text> {
-  seen = @lines.reversed().filter(line => reader is none or line.payer is none or line.payer == reader)
+  seen =
+    @lines.reversed().filter(line => reader is none or line.payer is none or line.payer == reader)
   seen[..min(seen.size, 10)].map(line => copy line.opening)
 }
 
@@ -166,7 +167,11 @@ fn opening_for(was: ModelAlbum?, now: ModelAlbum?) -> Text {
   pages = now?.pages else return "Withdrew the album."
   earlier = was?.pages else return "Ordered {pages} pages: "
   if pages > earlier { return "Added {pages - earlier} pages, making {pages}." }
-  if pages < earlier { "Took out {earlier - pages} pages, leaving {pages}." } else { "Changed the " }
+  if pages < earlier {
+    "Took out {earlier - pages} pages, leaving {pages}."
+  } else {
+    "Changed the "
+  }
 }
 
 // Each of the following returns whether it's allowed, and changes nothing if it isn't.

@@ -61,9 +61,23 @@ pub fn couples_screen_hides_limits(
 ) -> ProofOnly<Bool> fails nothing {
   claim result
 
-  before = outcome(() => (albums.show(user, db, id), history.recent(user, db, id)))
+  before = outcome(() => albums.show(user, db, id))
   change_secret(edit db, secret)
-  after = outcome(() => (albums.show(user, db, id), history.recent(user, db, id)))
+  after = outcome(() => albums.show(user, db, id))
+  proof_only(identical(before, after))
+}
+
+// This holds for every reader, even a photographer.
+pub fn history_hides_limits(edit db: State, user: User, id: Text, secret: Secret) -> ProofOnly<Bool>
+    fails nothing {
+  claim result
+
+  bills_before = outcome(() => access.visible_bills(db, user, id))
+  before = outcome(() => history.recent(user, db, id))
+  change_secret(edit db, secret)
+  bills_after = outcome(() => access.visible_bills(db, user, id))
+  prove identical(bills_before, bills_after)
+  after = outcome(() => history.recent(user, db, id))
   proof_only(identical(before, after))
 }
 

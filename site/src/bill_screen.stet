@@ -27,7 +27,9 @@ view BillScreen(id: Text, bill_id: Text) at "/weddings/{id}/bills/{bill_id}" in 
   <BillFigures charge={@row.charge} paid={@row.paid} balance={@row.balance}/>
   if @bill.books is some(books) {
     verb = if @row.handover is none { "Pack" } else { "Packed" }
-    <div class="alert packing as-typed">"{verb} {books.quantity} of {books.binding.summary()}."</div>
+    <div class="alert packing as-typed">
+      "{verb} {books.quantity} of {books.binding.summary()}."
+    </div>
   }
   <div class="columns">
     <Payments wedding_id={id} bill={@bill}/><HandoverPanel wedding_id={id} row={@row}/>
