@@ -7,7 +7,7 @@ Wedding album orders for one photographer's studio. The couple orders the main a
 
 Open http://127.0.0.1:8081 and sign in with those. Set your prices and "How to pay" on the Prices screen, add a wedding, and send its couple their link. They pass the family link on. `stet run` prints each email in place of sending it, including the code that a newcomer needs. It needs Node 22.15 or later.
 
-Each wedding's screen lists its bills. Open one to record a payment or a refund, or to mark its books as collected or mailed.
+Each wedding's screen lists its bills. Open one to record a payment or a refund, to see what to pack, or to mark its books as collected or mailed. "What has happened", at the foot of a wedding's screens, has the ten newest of its album changes, printing, entries and handovers. A customer's has only their own bill's, without your notes.
 
 Owners give out roles on the People screen, and can demote or disable each other. Photographers can invite and disable customers.
 
@@ -41,14 +41,15 @@ It shows these of today's functions, so a new mutation or query isn't covered:
 - What's paid is payments less refunds. Given a bill's charge, what's due or to refund is the difference, and before printing nothing is due. Finding the charge that's shown is only tested.
 - Recording adds just the entry that was typed, and only if the screen had as many entries as the bill. Neither that nor choosing a delivery changes anything but bills.
 - Books are mailed only to the address that the photographer's page says it showed.
-- The entries on a customer's bill have no notes.
+- The entries on a customer's bill have no notes, and no note makes a difference to their history.
+- Each event that's picked for a history is in that wedding's saved records, with the same time, and none is picked twice. Picking the ten newest, their order and their wording are only tested. The history only reads bills, so a line that drops off takes nothing from one.
 - Only the couple can open their album's screen, and only a relative a copy's. Nobody joins without one of the wedding's links, or becomes the couple by the family's. A photographer isn't given a wedding to work on if their account is one of its couple.
 
 It shows these about limits, by making each call twice with one buyer's secret changed (src/secrecy.stet). Refusals are compared too, but timing and panics aren't.
-- Someone else's limit, whether they've been asked, and which copies were reviewed or printed make no difference to the couple's screen, a relative's copy, a customer's bill or the first screen's albums, except that the last two go by their own price in the print order. Nor do they change the answer that the couple gets when they save their album.
+- Someone else's limit, whether they've been asked, and which copies were reviewed or printed make no difference to the couple's screen, a relative's copy, anyone's history, a customer's bill or the first screen's albums, except that the last two go by their own price in the print order. Nor do they change the answer that the couple gets when they save their album.
 - A photographer's order sheet, list of weddings, review and send are the same for any two limits that clear or hold a copy alike, given the same record of who has been asked. The guest list and the bills are the same for any two at all.
 
-In the same way, it shows that someone else's bill, with its entries, delivery and handover, makes no difference to a customer's order screen, bill, album history or first screen, to the answer when they choose a delivery, or to the wording of an email about their order (src/bill_secrecy.stet).
+In the same way, it shows that someone else's bill, with its entries, delivery and handover, makes no difference to a customer's order screen, bill, history or first screen, to the answer when they choose a delivery, or to the wording of an email about their order (src/bill_secrecy.stet).
 
 The proofs trust Stet's store and sign-in, and say nothing of rows that another release saved.
 
@@ -59,11 +60,12 @@ The proofs trust Stet's store and sign-in, and say nothing of rows that another 
 ## What's only tested
 - That no other call gives a limit away. Scenes are played with two different limits, and every reply is compared: for the couple, another relative and a visitor, and apart from them for a photographer. Another scene looks for a limit in the log and the emails. Timing isn't covered.
 - That no other call gives away someone else's bill or delivery. A scene is played with and without one relative's payment, address and mailing, and everyone else's replies are compared. Other scenes look for a note in the log and the emails.
-- That a good request is accepted, that a newly chosen size or cover gets the right price, including today's if that's lower than the couple's, and that the sheet for the lab is made from the print order, and names the right sizes and covers. Generated stories are compared with a plain model (src/model.tests). They change the price list and the album, order, accept, cancel, remove relatives, print, pay, refund, choose deliveries, hand books over, take the mail relay down for minutes or days, count the emails, and read who the sheet says was asked, each bill's charge and balance, and the totals in the list of weddings.
+- That a good request is accepted, that a newly chosen size or cover gets the right price, including today's if that's lower than the couple's, and that the sheet for the lab is made from the print order, and names the right sizes and covers. Generated stories are compared with a plain model (src/model.tests). They change the price list and the album, order, accept, cancel, remove relatives, print, pay, refund, choose deliveries, hand books over, take the mail relay down for minutes or days, count the emails, and read who the sheet says was asked, each bill's charge and balance, each person's history, and the totals in the list of weddings.
 - When emails are sent, what they say and whom they reach, also across a restart, or while the relay is down or refuses them. One can arrive twice if the server stops just as the relay takes it.
 - That a refused send names the right people, and that only the studio is sent anyone's email address.
 - That an open wedding from an earlier release gets its price cuts and is asked afresh (src/older_weddings.stet). Starting on such a release's data was tried by hand, as was starting on weddings that were printed before there were bills.
 - That customers can't make the app's tables grow by repeating their changes.
+- That the history is right when times are equal or the clock was set back, and that a bill names the right books to pack.
 - Who may read a wedding's history and the studio's screens, replacing links, accounts, people acting at the same moment, and all that the page shows or leaves off the lab's printout.
 
 Run the tests with `stet test`, and add `--scripts` to open the built server in Chromium too.
@@ -71,7 +73,7 @@ Run the tests with `stet test`, and add `--scripts` to open the built server in 
 ## Reading the code
 Start at share/orders.stet, which has the prices and says when a copy is cleared, and share/bills.stet, which says what a bill comes to. Then read src/state.stet for the saved data and its rules, and src/access.stet for who may see what. The other files in src/ export what the screens in site/src/ call.
 
-The page uses Stet's look, data table, dialogs, menus, toasts, icons and avatars. Sizes and covers are picked with radio buttons, since there are few and each needs its picture. A bill's entries are a plain list, like an album's history. After changing a saved type, run `stet accept`.
+The page uses Stet's look, data table, dialogs, menus, toasts, icons and avatars. Sizes and covers are picked with radio buttons, since there are few and each needs its picture. A bill's entries are a plain list, like a wedding's history. After changing a saved type, run `stet accept`.
 
 ## Putting it online
 Stet's pages are experimental, and `stet doc KNOWN.pages` lists their known bugs.
