@@ -1,6 +1,6 @@
 # Albums & Copies
 
-Wedding album orders for one photographer's studio. The couple orders the main album, and relatives order cheaper copies of its design, each naming the most they'd pay. As pages are added, every copy is repriced, and only someone whose limit is passed, or whose size no longer fits the design, is asked again. The photographer reviews the order, and sends the album and its cleared copies to print together, once everyone on hold has been asked. The app also records who has paid, and where each book goes, but moves no money. NOTES.md has the rules.
+Wedding album orders for one photographer's studio. The couple orders the main album, and relatives order cheaper copies of its design, each naming the most they'd pay. As pages are added, every copy is repriced, and only someone whose limit is passed, or whose size no longer fits the design, is asked again. The photographer reviews the order, and sends the album and its cleared copies to print together, once everyone on hold has been asked, or 24 hours have passed. The app also records who has paid, and where each book goes, but moves no money. NOTES.md has the rules.
 
 ## Starting it
     ADMIN_EMAIL=you@example.com ADMIN_PASSWORD=a-long-password stet run --watch
@@ -14,14 +14,16 @@ Owners give out roles on the People screen, and can demote or disable each other
 Photographers are trusted not to hunt for limits. They're never shown one, but they see holds and have the couple's link. So one who followed it under a second account could narrow a limit down by trying page counts.
 
 ## What's proved
+The proofs are about what the server saves and answers. What a screen or the lab's printout shows is only tested, and so is that a good request is accepted. The proofs also trust Stet's store and sign-in, and say nothing of rows that another release saved.
+
 `stet prove` shows these for every mutation and job, and the server also checks them as it saves (`State.rules`):
 - A print order has the couple's main album as it stands. Each copy in it is what its buyer ordered, fits the album's shape, and costs no more than their limit.
 - A review and a print order list every cleared copy once, and no other.
 - Only a photographer sends an order, only as it was reviewed, and only if the album hasn't changed since, even if it was changed back. After that, no order for that wedding changes.
-- Only the couple changes their album, only its buyer orders a copy or sets its limit, and only the studio changes the price list or "How to pay". The studio can also cancel a copy, and the album can lower its prices, which leaves it the same books.
-- Whenever an album or a copy changes, a copy in the album's size pays no more a page than the price for copies that was saved with the album, and one in its cover pays no more for that than the couple does. With both, it costs less than the album, book for book.
-- Apart from that lowering, an album or a copy that keeps its size or cover keeps its prices, so a lowered price stays lowered. The one exception is a copy that moves to another shape, in a size that the studio has reshaped.
-- No copy is left out of a print order unless its buyer is marked as asked, or the wedding has waited 24 hours. A new page count or shape, or a withdrawal, clears those marks and starts that wait again. Only a job can set a mark, for a buyer whose email was queued, and nothing is backdated.
+- Only the couple changes their album, only its buyer orders a copy or sets its limit, and only the studio changes the price list or "How to pay". The studio can also cancel a copy. A change to the album can lower a copy's prices, but leaves it the same books.
+- A copy in the album's size pays no more a page than the price for copies that was saved with the album. One in the album's cover pays no more for that cover than the couple does. With both, it costs less than the album, book for book. A copy's prices are lowered to keep this so, but that they're lowered no further is only tested.
+- Otherwise an album or a copy that keeps its size or cover keeps its prices, so a lowered price stays lowered. The one exception is a copy that moves to another shape, in a size that the studio has reshaped.
+- No copy is left out of a print order unless its buyer is marked as asked, or 24 hours have passed, whether or not an email went. A new page count or shape, or a withdrawal, clears those marks and starts the 24 hours again. No person can set a mark, and nothing is backdated.
 - A couple is two people at most, and a wedding that has an order or an entry isn't deleted.
 - No entry is ever lost or changed. Only a photographer adds one, with the time and their own account on it, and no change takes a bill's refunds over its payments.
 - Books are handed over only by a photographer, only if they're in the print order, and only while payments less refunds cover their price there. They're mailed only if the bill has an address. After that, neither the handover nor the delivery changes.
@@ -34,24 +36,22 @@ It shows these of today's functions, so a new mutation or query isn't covered:
 - A copy isn't changed or canceled from a screen that shows another size, cover, number or limit.
 - A copy is cleared exactly when it fits the album's shape and is within its limit.
 - Fewer pages, a new cover or title, or another size of the same shape never puts a copy on hold.
-- When the server looks at a copy, it queues an email about a hold just if the copy is held and isn't marked as having had one queued, and that email is only written if the copy is still held.
-- An email is only reported as sent if the relay took it. Nobody is marked as asked for one that wasn't sent, or whose mark was cleared while it was on its way.
+- When the server checks a copy, it finds that a hold email is needed exactly if the copy is held and none is on record for that hold. The email is only written if the copy is still held. Queuing it and sending it to that buyer are only tested.
+- An email only counts as sent if the relay took it, and one that wasn't sent marks nobody as asked. That an email about an earlier hold doesn't count for a later one is only tested.
 - A review or a send stores just the order that the photographer's page says it showed.
-- The lines that are made for the lab from an order have its main album and each of its copies once, with their numbers and prices.
-- What's paid is payments less refunds. Given a bill's charge, what's due or to refund is the difference, and before printing nothing is due. Finding the charge that's shown is only tested.
+- The lines that are made for the lab from an order have its main album and each of its copies once, with their numbers and prices. Their sizes and covers are only tested, and a cover is given by its name alone, without its color.
+- What's paid is payments less refunds. After printing, what's due or to refund is the difference between that and the charge, and before printing nothing is due. Only that arithmetic is proved. Giving it each bill's own charge and payments, and whether it has been printed, is only tested.
 - Recording adds just the entry that was typed, and only if the screen had as many entries as the bill. Neither that nor choosing a delivery changes anything but bills.
 - Books are mailed only to the address that the photographer's page says it showed.
 - The entries on a customer's bill have no notes, and no note makes a difference to their history.
-- Each event that's picked for a history is in that wedding's saved records, with the same time, and none is picked twice. Picking the ten newest, their order and their wording are only tested. The history only reads bills, so a line that drops off takes nothing from one.
+- Each line in a history comes from that wedding's saved records, with the same time, and none appears twice. Picking the ten newest, their order and their wording are only tested. The history only reads bills, so a line that drops off takes nothing from one.
 - Only the couple can open their album's screen, and only a relative a copy's. Nobody joins without one of the wedding's links, or becomes the couple by the family's. A photographer isn't given a wedding to work on if their account is one of its couple.
 
 It shows these about limits, by making each call twice with one buyer's secret changed (src/secrecy.stet). Refusals are compared too, but timing and panics aren't.
-- Someone else's limit, whether they've been asked, and which copies were reviewed or printed make no difference to the couple's screen, a relative's copy, anyone's history, a customer's bill or the first screen's albums, except that the last two go by their own price in the print order. Nor do they change the answer that the couple gets when they save their album.
+- Someone else's limit, whether they've been asked, and which copies were reviewed or printed make no difference to the couple's screen, to the answer when they save their album, to a relative's copy or to anyone's history. The same goes for a customer's bill and first screen, apart from their own price in the print order.
 - A photographer's order sheet, list of weddings, review and send are the same for any two limits that clear or hold a copy alike, given the same record of who has been asked. The guest list and the bills are the same for any two at all.
 
 In the same way, it shows that someone else's bill, with its entries, delivery and handover, makes no difference to a customer's order screen, bill, history or first screen, to the answer when they choose a delivery, or to the wording of an email about their order (src/bill_secrecy.stet).
-
-The proofs trust Stet's store and sign-in, and say nothing of rows that another release saved.
 
 ## What's only checked as it saves
 - Each copy has a limit, and a buyer who is a relative. This is also checked of the rows that a new release starts with.
