@@ -2,12 +2,14 @@
 import test_tabs { BrowserTab, css, role }
 import server/scenarios
 import server/scenarios { wait }
+import ../share/orders { Binding }
 import ./albums { order_album }
-import ./billing { bill_named, play_family }
-import ./copies { placed_copy }
+import ./billing { Family, bill_named, play_family }
+import ./copies { order_copy, placed_copy }
 import ./delivery { choose }
 import ./history { history_of }
 import ./invitations { play_wedding }
+import ./own_bill { own_bill_of }
 import ./printing { reviewed }
 
 with scenarios, test_tabs
@@ -93,4 +95,108 @@ test "an unsaved limit and address are both marked after a reload, and are undon
     expect not says_unsaved(tab, delivery_form) and placed_copy(cy, id).choice.limit == 300
     expect bill_named(pat, id, "cy").row.delivery == some(:mail("9 Oak Ave"))
   })
+}
+
+// ## Any field, after anything that a customer might do
+
+// Each has a usual value, another one, and one that can't be saved if there is such a thing.
+type Variation = usual | other | unfit
+
+type Deed =
+  | size(Variation)
+  | cover(Variation)
+  | number(Variation)  // of pages, or of copies
+  | words_or_limit(Variation)
+  | collect
+  | address(Variation)
+  | save(is_delivery: Bool)
+  | undo(is_delivery: Bool)
+  | reload
+  | save_elsewhere  // as a partner or another device would
+
+type Customer { family: Family, is_couple: Bool, tab: BrowserTab }
+
+test "a form says that it's unsaved exactly while one of its fields differs from what's saved" (
+  is_couple: Bool,
+  deeds: [Deed; 10],
+) {
+  set_time_limit(5m)
+  play_family(family => {
+    tab = if is_couple {
+      family.party.ann.open_tab("/weddings/{family.party.id}/album")
+    } else {
+      family.cy.open_tab("/weddings/{family.party.id}/copy")
+    }
+
+    customer = Customer { family, is_couple, tab }
+    for deed in deeds {
+      customer.perform(deed)
+      wait(1s)
+      expect says_unsaved(tab, order_form) == not customer.shows_saved_order()
+      expect says_unsaved(tab, delivery_form) == not customer.shows_saved_delivery()
+    }
+  })
+}
+
+fn Customer.perform(self, deed: Deed) {
+  (tab, id) = (@tab, @family.party.id)
+  match (deed, @is_couple) {
+    (:size(it), _) => tab.click(["Classic", "Keepsake", "Heirloom"][Int(it)])
+    (:cover(it), _) => tab.click(["Oat linen", "Sage linen", "Navy velvet"][Int(it)])
+    (:number(it), true) => tab.type("Pages", ["40", "44", "41"][Int(it)])
+    (:number(it), false) => tab.type("How many copies", ["1", "2", "11"][Int(it)])
+    (:words_or_limit(it), true) => tab.type("Words on the cover", ["Our day", "Us", ""][Int(it)])
+    (:words_or_limit(it), false) =>
+      tab.type("The most I'd pay ($)", ["300.00", "2000.00", "lots"][Int(it)])
+    (:collect, _) => tab.click("Collect from the studio")
+    (:address(it), _) => {
+      tab.click("By mail, postage included")
+      tab.type("Postal address", ["12 Elm St", "9 Oak Ave", ""][Int(it)])
+    }
+    (:save(is_delivery), _) => tab.click(if is_delivery { "Save delivery" } else { "Save changes" })
+    (:undo(is_delivery), _) => {
+      button = undo_button(if is_delivery { delivery_form } else { order_form })
+      if tab.is_visible(button) { tab.click(button) }
+      expect if is_delivery { @shows_saved_delivery() } else { @shows_saved_order() }
+    }
+    (:reload, _) => tab.reload()
+    (:save_elsewhere, true) => {
+      order_album(@family.bo, id, 44, cover: "Sage linen")
+      choose(@family.bo, id, :mail("12 Elm St"))
+    }
+    (:save_elsewhere, false) => {
+      order_copy(@family.cy, id, 2_000, cover: "Sage linen")
+      choose(@family.cy, id, :collect)
+    }
+  }
+}
+
+fn Customer.shows_saved_order(self) -> Bool {
+  (tab, id) = (@tab, @family.party.id)
+  if @is_couple {
+    album = @family.party.ann.send(Server.albums.show(id)).album else never
+    return shows_binding(tab, album.binding)
+      and tab.value("Pages") == "{album.pages}"
+      and tab.value("Words on the cover") == album.title
+  }
+
+  placed = placed_copy(@family.cy, id)
+  shows_binding(tab, placed.order.binding)
+    and tab.value("How many copies") == "{placed.order.quantity}"
+    and tab.value("The most I'd pay ($)") == "{placed.choice.limit}"
+}
+
+fn shows_binding(tab: BrowserTab, binding: Binding) -> Bool {
+  tab.is_checked(binding.size.item.name) and tab.is_checked(binding.cover.item.name)
+}
+
+fn Customer.shows_saved_delivery(self) -> Bool {
+  client = if @is_couple { @family.party.ann } else { @family.cy }
+  collects = @tab.is_checked("Collect from the studio")
+  mails = @tab.is_checked("By mail, postage included")
+  match own_bill_of(client, @family.party.id).delivery {
+    none => not collects and not mails
+    some(:collect) => collects
+    some(:mail(address)) => mails and @tab.value("Postal address") == address
+  }
 }
