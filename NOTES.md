@@ -32,6 +32,9 @@
 17. Each line in the history is something that really happened in that wedding, and appears once.
 18. A line that drops off the history takes nothing from a bill.
 
+### Forms
+19. No customer's form shows a change to what they've saved without saying that it's unsaved.
+
 ### Who may see and do what
 | Who | Sees | Does |
 |-|-|-|
@@ -55,7 +58,8 @@ A photographer whose account is one of a wedding's couple is only the couple the
 - A limit below today's price is refused. Accepting a new price raises the limit to just that price, and never lowers it. It's refused if the copy no longer fits the album's shape.
 - A change or a cancel from a screen that's out of date is refused. So is an order for a size or a cover that the studio has edited since the screen showed it.
 - If the couple withdraws the album, the copies wait for a new one, and nobody is asked anything.
-- The couple can say that they've finished. That tells the photographer, who doesn't have to wait for it. Any change to the album takes it back.
+- The couple can say that they've finished. That tells the photographer, who doesn't have to wait for it. Any change to the album takes it back. While the album's form has unsaved changes, it's refused with "Save or undo your changes first."
+- While any field of an album, copy or delivery form differs from what's saved, that form says "Not saved yet." and offers "Undo changes". The form for a first order does neither, but one for a first delivery does both.
 - When the album's page count or shape changes, or it's withdrawn, earlier emails stop counting as asking, even if the change is undone. Whoever is on hold once the album has been left alone for ten minutes gets one email, with today's price or shape.
 - A new title, cover or size of the same shape brings no new email, though it starts those ten minutes again.
 - A send is refused while any buyer on hold hasn't been asked, and names them. It stops waiting 24 hours after the page count or shape last changed, or the album was ordered again, even if no email was tried in that time. How long to wait for an answer is up to the photographer, and an email going out doesn't outdate a review.

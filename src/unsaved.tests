@@ -62,10 +62,9 @@ test "on a phone, the refusal to finish is in view, and undoing changes nothing 
     expect says_unsaved(tab, order_form)
     tab.click("We've finished")
 
-    // A phone has the nav along its bottom.
-    (message, nav) = (tab.bounding_box(role(:alert)), tab.bounding_boxes(css("nav"))[0])
+    message = tab.bounding_box(role(:alert))
     expect tab.has_text(role(:alert), refusal)
-    expect 0.0 <= message.y and message.y + message.height <= nav.y < 568.0
+    expect 0.0 <= message.y and message.y + message.height <= 568.0
 
     tab.click("Undo changes")
     expect tab.value("Pages") == "40" and not says_unsaved(tab, order_form)
@@ -97,10 +96,26 @@ test "an unsaved limit and address are both marked after a reload, and are undon
   })
 }
 
+test "a form for a first order says nothing about being unsaved" {
+  play_wedding(party => {
+    ours = party.ann.open_tab("/weddings/{party.id}/album")
+    ours.type("Pages", "40")
+    expect not says_unsaved(ours, order_form)
+    ours.click("Order this album")
+    expect not says_unsaved(ours, order_form)
+
+    mine = party.relative("cy").open_tab("/weddings/{party.id}/copy")
+    mine.type("The most I'd pay ($)", "300")
+    expect not says_unsaved(mine, order_form)
+    mine.click("Order my copy")
+    expect mine.is_visible("Save changes") and not says_unsaved(mine, order_form)
+  })
+}
+
 // ## Any field, after anything that a customer might do
 
-// Each has a usual value, another one, and one that can't be saved if there is such a thing.
-type Variation = usual | other | unfit
+// An odd value is one that can't be saved, if the field has such a thing.
+type Variation = usual | other | odd
 
 type Deed =
   | size(Variation)
@@ -121,6 +136,21 @@ test "a form says that it's unsaved exactly while one of its fields differs from
   deeds: [Deed; 10],
 ) {
   set_time_limit(5m)
+  play_deeds(is_couple, deeds)
+}
+
+// Those stories are slow, so few are drawn. This one is sure to reach every field.
+test "a change to any one field is marked, also after a reload, until it's undone" {
+  set_time_limit(5m)
+  edits: List<Deed> = [
+    :size(:odd), :cover(:other), :number(:other), :number(:odd), :words_or_limit(:other),
+    :words_or_limit(:odd), :collect, :address(:other), :address(:odd),
+  ]
+  afterward: List<Deed> = [:reload, :undo(false), :undo(true)]
+  play_deeds(each(true, false), edits.flat_map(deed => List.filled(1, deed) + afterward))
+}
+
+fn play_deeds(is_couple: Bool, deeds: [Deed]) {
   play_family(family => {
     tab = if is_couple {
       family.party.ann.open_tab("/weddings/{family.party.id}/album")

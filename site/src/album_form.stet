@@ -8,6 +8,7 @@ import ../../src/albums { AlbumChoice, OurAlbum }
 import ./book { DrawnBook, Shelf }
 import ./layout { Field }
 import ./order_fields { Bill, CoverPicker, SizePicker }
+import ./unsaved_notice { UnsavedNotice }
 
 fn suggestion(ours: OurAlbum) -> AlbumChoice? {
   AlbumChoice {
@@ -18,14 +19,17 @@ fn suggestion(ours: OurAlbum) -> AlbumChoice? {
   }
 }
 
-pub view AlbumForm(ours: OurAlbum) {
+// `above` is drawn over the form, and is told whether that has changes which aren't saved.
+pub view AlbumForm(ours: OurAlbum, above: view(Bool)) {
   var draft = Draft.of(ours.choice).preset((edit new) => {
     if ours.choice is none { new.set(suggestion(ours)) }
   })
 
   live binding = Binding.from(ours.prices, @draft.size_id.text(), @draft.cover_id.text())
   live pages = @draft.pages.value()
+  live is_unsaved = ours.choice is some(saved) and @draft.value() != saved
 
+  above(@is_unsaved)
   <form
     class="order"
     edits={edit @draft}
@@ -57,8 +61,12 @@ pub view AlbumForm(ours: OurAlbum) {
       </div>
       <SizePicker sizes={ours.prices.sizes} is_copy={false} chosen={edit @draft.size_id}/>
       <CoverPicker covers={ours.prices.covers} chosen={edit @draft.cover_id}/>
-      if ours.album is some(saved) and @binding is some(binding) and @pages is some(pages) {
-        <Consequences saved={saved} binding={binding} pages={pages}/>
+      if @is_unsaved {
+        <UnsavedNotice>
+          if ours.album is some(saved) and @binding is some(binding) and @pages is some(pages) {
+            <Consequences saved={saved} binding={binding} pages={pages}/>
+          }
+        </UnsavedNotice>
       }
       <footer>
         <button class="primary">
@@ -106,17 +114,15 @@ view Consequences(saved: Album, binding: Binding, pages: Pages) {
   live shape = binding.size.item.shape()
 
   if binding != saved.binding or pages != saved.pages {
-    <p class="alert consequences" role="status">
-      "Not saved yet. "
-      if @difference > 0 { "This adds {dollars(@difference)} to your album. " }
-      if @difference < 0 { "This takes {dollars(-@difference)} off your album. " }
-      if @shape != saved.binding.size.item.shape() {
-        "Relatives whose copy isn't {@shape.name} will be asked to choose a size again."
-      } else if pages > saved.pages {
-        "Copies will cost more too, and anyone whose limit that passes will be asked again."
-      } else {
-        "No relative will need to be asked again."
-      }
-    </p>
+    " "
+    if @difference > 0 { "This adds {dollars(@difference)} to your album. " } if @difference < 0 {
+      "This takes {dollars(-@difference)} off your album. "
+    } if @shape != saved.binding.size.item.shape() {
+      "Relatives whose copy isn't {@shape.name} will be asked to choose a size again."
+    } else if pages > saved.pages {
+      "Copies will cost more too, and anyone whose limit that passes will be asked again."
+    } else {
+      "No relative will need to be asked again."
+    }
   }
 }

@@ -29,8 +29,11 @@ view AlbumScreen(id: Text) at "/weddings/{id}/album" in Shell {
   } else if @ours.prices.sizes.is_empty() or @ours.prices.covers.is_empty() {
     <p class="empty">"Your photographer hasn't listed their sizes and covers yet."</p>
   } else {
-    if @ours.album is not none { <Progress ours={@ours}/> }
-    <AlbumForm ours={@ours} key={@ours.album is none}/>
+    <AlbumForm ours={@ours} key={@ours.album is none}>
+      view above(is_unsaved) {
+        if @ours.album is not none { <Progress ours={@ours} is_unsaved={is_unsaved}/> }
+      }
+    </AlbumForm>
   }
   <OwnBillPanel wedding_id={id} bill={@bill}/>
   <div class="columns"><FamilyCopies ours={@ours}/><WeddingHistory lines={@happened}/></div>
@@ -86,9 +89,14 @@ view FamilyCopies(ours: OurAlbum) {
   </section>
 }
 
-view Progress(ours: OurAlbum) {
+view Progress(ours: OurAlbum, is_unsaved: Bool) {
   live id = ours.heading.id
   live decision = calls.deciding_on(ours.revision)
+
+  fn finish() {
+    if is_unsaved { fail calls.invalid("Save or undo your changes first.") }
+    await Server.albums.set_finished(@id, @decision.seen, true)
+  }
 
   <div class="alert banner" class.success={ours.is_finished}>
     if ours.is_finished {
@@ -116,9 +124,7 @@ view Progress(ours: OurAlbum) {
       >
         "Withdraw order"
       </button>
-      <button on.click={await Server.albums.set_finished(@id, @decision.seen, true)}>
-        "We've finished"
-      </button>
+      <button on.click={await finish()}>"We've finished"</button>
     }
   </div>
 }

@@ -8,6 +8,7 @@ import ../../src/copies { MyCopy }
 import ./book { DrawnBook, Shelf }
 import ./layout { Field }
 import ./order_fields { Bill, CoverPicker, SizePicker }
+import ./unsaved_notice { UnsavedNotice }
 
 pub view CopyForm(mine: MyCopy, album: Album) {
   // The limit starts blank, since it has to be the relative's own.
@@ -22,6 +23,10 @@ pub view CopyForm(mine: MyCopy, album: Album) {
   live binding = Binding.from(mine.prices, @draft.size_id.text(), @draft.cover_id.text())
   live order =
     @binding.map(binding => CopyOrder { binding, quantity: @draft.quantity.value() else 1 })
+
+  // The ids can match while the size doesn't, if the studio has given it the album's new shape.
+  live is_unsaved = mine.placed is some(saved)
+    and (@draft.value() != saved.choice or (@order is some(shown) and shown != saved.order))
 
   <form
     class="order"
@@ -50,6 +55,7 @@ pub view CopyForm(mine: MyCopy, album: Album) {
       if @order is some(order) {
         <Headroom order={order} pages={album.pages} limit={edit @draft.limit}/>
       }
+      if @is_unsaved { <UnsavedNotice></UnsavedNotice> }
       <footer>
         <button class="primary">
           if mine.placed is none { "Order my copy" } else { "Save changes" }

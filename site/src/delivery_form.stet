@@ -3,9 +3,13 @@ import editing { Draft }
 import widgets/toasts
 import ../../share/bills { Delivery }
 import ../../src/own_bill
+import ./unsaved_notice { UnsavedNotice }
 
 pub view DeliveryForm(wedding_id: Text, delivery: Delivery?) {
   var draft = Draft.of(delivery)
+
+  // A choice of mail has no value until it has an address.
+  live is_unsaved = if delivery is some(saved) { @draft.value() != saved } else { @draft.is_on() }
 
   <form
     edits={edit @draft}
@@ -32,6 +36,7 @@ pub view DeliveryForm(wedding_id: Text, delivery: Delivery?) {
         </label>
       </div>
     }
+    if @is_unsaved { <UnsavedNotice></UnsavedNotice> }
     <footer><button>"Save delivery"</button></footer>
   </form>
 }
