@@ -37,6 +37,12 @@ pub fn change_list(photographer: TestClient, binding: Binding, change: ListChang
   _ = photographer.send(Server.catalog.change_cover(cover.id, Edit.of(cover.item, new_cover)))
 }
 
+pub fn edit_cover(photographer: TestClient, name: Str, changed: Cover) {
+  covers = photographer.send(Server.prices.list()).covers
+  cover = covers.first_where(it => it.item.name == name) else panic("no such cover")
+  _ = photographer.send(Server.catalog.change_cover(cover.id, Edit.of(cover.item, changed)))
+}
+
 test "a photographer adds, edits and removes a size" with test_tabs {
   play(() => {
     tab = signed_in("admin").open_tab("/prices")
