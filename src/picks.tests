@@ -1,18 +1,21 @@
 // What a press orders after the studio has edited the price list under an open form, in a browser.
-import test_tabs { css }
+import calls { Edit }
+import test_tabs { BrowserTab, css }
 import server/scenarios
-import server/scenarios { wait }
-import ../share/products { Cover }
-import ./albums { order_album, set_page_prices }
+import server/scenarios { TestClient, wait }
+import ../share/orders { Binding }
+import ../share/products { AlbumSize, Cover, CoverColor, Inches, Money, Price, PriceList }
+import ./albums { binding_named, order_album, set_page_prices }
 import ./catalog { edit_cover }
 import ./copies { order_copy, placed_copy }
 import ./invitations { Party, play_wedding }
+import ./prices
 
 with scenarios, test_tabs
 
 const limit_field = "The most I'd pay ($)"
 
-fn album_price(party: Party) -> products.Money? {
+fn album_price(party: Party) -> Money? {
   party.ann.send(Server.albums.show(party.id)).album?.price()
 }
 
@@ -82,4 +85,144 @@ test "a preselected cover stays selected when an edit moves it down the list" {
     tab.click("Order this album")
     expect album_price(party) == some(700)
   })
+}
+
+// ## Any edit, among any picks and presses
+
+// The first is the one that's preselected.
+type Entry = Int where 0 <= it <= 1
+type Detail = name | looks | dearer | cheaper
+
+type Deed =
+  | pick_size(Entry)
+  | pick_cover(Entry)
+  | edit_size(Entry, Detail)
+  | edit_cover(Entry, Detail)
+  | press
+
+type Visit {
+  party: Party,
+  relative: TestClient?,  // With none, it's the couple's form.
+  tab: BrowserTab,
+  size_ids: List<Text>,
+  cover_ids: List<Text>,
+  size: Entry = 0,
+  cover: Entry = 0,
+  // Whether what's selected has been edited since it was picked, or since they were told.
+  is_size_edited: Bool = false,
+  is_cover_edited: Bool = false,
+  edits: Int = 0,
+}
+
+test "a press is stopped exactly if what's selected was edited, and otherwise orders just that" (
+  is_couple: Bool,
+  deeds: [Deed; 16],
+) {
+  set_time_limit(5m)
+  play_wedding(party => {
+    var visit = Visit(party, is_couple)
+    ending: List<Deed> = [:press, :press]
+    for deed in deeds.map(deed => copy deed) + ending {
+      visit.perform(deed)
+      wait(3s)
+    }
+  })
+}
+
+fn Visit.new(party: Party, is_couple: Bool) -> Visit {
+  list = party.pat.send(Server.prices.list())
+  size_ids = [if is_couple { "Heirloom" } else { "Keepsake" }, "Classic"].map(
+    name => binding_named(list, name, "Oat linen").size.id
+  )
+  cover_ids = list.covers[..2].map(cover => copy cover.id)
+  if is_couple {
+    tab = party.ann.open_tab("/weddings/{party.id}/album")
+    return Visit { party, relative: none, tab, size_ids, cover_ids }
+  }
+
+  order_album(party.ann, party.id, 40, size: "Heirloom")
+  cy = party.relative("cy")
+  tab = cy.open_tab("/weddings/{party.id}/copy")
+  tab.type(limit_field, "9000")
+  Visit { party, relative: cy, tab, size_ids, cover_ids }
+}
+
+// What's on offer to this customer, and what they've ordered.
+fn Visit.on_server(self) -> (PriceList, Binding?) {
+  if @relative is some(cy) {
+    mine = cy.send(Server.copies.show(@party.id))
+    return (mine.prices, mine.placed?.order.binding)
+  }
+
+  ours = @party.ann.send(Server.albums.show(@party.id))
+  (ours.prices, ours.album?.binding)
+}
+
+fn Visit.selected(self) -> Binding {
+  Binding.from(@on_server().0, @size_ids[@size], @cover_ids[@cover]) else never
+}
+
+fn Visit.perform(edit self, deed: Deed) {
+  (before, saved) = (@selected(), @on_server().1)
+  match deed {
+    :pick_size(entry) => {
+      @tab.click(css("input[value='{@size_ids[entry]}']"))
+      if entry != @size { (@size, @is_size_edited) = (entry, false) }
+    }
+    :pick_cover(entry) => {
+      @tab.click(css("input[value='{@cover_ids[entry]}']"))
+      if entry != @cover { (@cover, @is_cover_edited) = (entry, false) }
+    }
+    :edit_size(entry, detail) => {
+      @edit_size(entry, detail)
+      if @selected().size != before.size { @is_size_edited = true }
+    }
+    :edit_cover(entry, detail) => {
+      @edit_cover(entry, detail)
+      if @selected().cover != before.cover { @is_cover_edited = true }
+    }
+    :press => {
+      @tab.click(css(".order button.primary"))
+      is_stopped = @is_size_edited or @is_cover_edited
+      warning = "The price list has changed. This is {before.summary()}, and now costs"
+      expect @tab.has_text(css(".order"), warning) == is_stopped
+      expect @on_server().1 == (if is_stopped { saved } else { some(before) })
+      (@is_size_edited, @is_cover_edited) = (false, false)
+    }
+  }
+}
+
+// No edit puts back an earlier value, and a size stays square.
+fn Visit.edit_size(edit self, entry: Entry, detail: Detail) {
+  @edits += 1
+  list = @party.pat.send(Server.prices.list())
+  was = (Binding.from(list, @size_ids[entry], @cover_ids[0]) else never).size.item
+  inches = Inches.of(12 + @edits) else never
+  copy_page_price = price_after(@edits, detail)
+  page_price = Price.of(copy_page_price * 2) else never
+  changed = match detail {
+    :name => AlbumSize { ..was, name: "Size {@edits}" }
+    :looks => AlbumSize { ..was, width: inches, height: inches }
+    :dearer | :cheaper => AlbumSize { ..was, page_price, copy_page_price }
+  }
+
+  _ = @party.pat.send(Server.catalog.change_size(@size_ids[entry], Edit.of(was, changed)))
+}
+
+fn Visit.edit_cover(edit self, entry: Entry, detail: Detail) {
+  @edits += 1
+  list = @party.pat.send(Server.prices.list())
+  was = (Binding.from(list, @size_ids[0], @cover_ids[entry]) else never).cover.item
+  next_color = CoverColor.all[(Int(was.color) + 1) % CoverColor.all.size]
+  changed = match detail {
+    :name => Cover { ..was, name: "Cover {@edits}" }
+    :looks => Cover { ..was, color: next_color }
+    :dearer | :cheaper => Cover { ..was, price: price_after(@edits, detail) }
+  }
+
+  _ = @party.pat.send(Server.catalog.change_cover(@cover_ids[entry], Edit.of(was, changed)))
+}
+
+fn price_after(edits: Int, detail: Detail) -> Price {
+  Price.of(Money.units((if detail is :dearer { 10_000 } else { 100 }) + edits)) else never
 }
