@@ -34,6 +34,7 @@
 
 ### Forms
 19. No customer's form shows a change to what they've saved without saying that it's unsaved.
+20. Nobody orders a size or a cover that the studio edited after they picked it, without being told first.
 
 ### Who may see and do what
 | Who | Sees | Does |
@@ -47,7 +48,7 @@
 A photographer whose account is one of a wedding's couple is only the couple there. One who is a relative is still a photographer there, and sees every bill. The couple and relatives see nobody's email address.
 
 ## Other rules
-- An order keeps the prices of its size and cover from when they were chosen, even if the price list changes or drops them, and also when it's saved again. A size that the studio has given another shape counts as a new one for a copy that no longer fits.
+- An order keeps the prices of its size and cover from when they were chosen, even if the price list changes or drops them, and also when it's saved again. A size that the studio has given another shape counts as a new one for a copy that no longer fits. Its form then shows that as unsaved, and its first press is stopped.
 - The exception is a copy's price that rule 5 lowers. It stays lowered, whatever the couple does next, and nobody is emailed about it. Editing the price list changes no order by itself.
 - A relative who newly picks the couple's size or cover pays the lower of today's price and the one that it had when the couple chose it. If it's listed twice, today's is the lower of those.
 - Two sizes are the same if their names and inches are, and two covers if their names and colors are. Names have to match letter for letter.
@@ -56,7 +57,10 @@ A photographer whose account is one of a wedding's couple is only the couple the
 - An album has an even number of pages, from 10 to 200. Prices are in US dollars, and sizes in inches.
 - A relative may order up to 10 of one copy. Their limit covers the whole order, and a price that equals it is cleared.
 - A limit below today's price is refused. Accepting a new price raises the limit to just that price, and never lowers it. It's refused if the copy no longer fits the album's shape.
-- A change or a cancel from a screen that's out of date is refused. So is an order for a size or a cover that the studio has edited since the screen showed it.
+- A change or a cancel from a screen that's out of date is refused.
+- If the size or the cover that's selected in a form has changed since it was picked or preselected, the next press saves nothing and says "The price list has changed.", with what it is now and its price. A second press saves. That holds after a reload that puts their entries back, and for either of a size's two prices.
+- Nobody is stopped by an edit to another entry, by one from before they picked it, by one that has been undone, or for a size or a cover that their order keeps.
+- No edit moves a form's selection. If what's selected is removed, or no longer fits the album's shape, they have to choose another.
 - If the couple withdraws the album, the copies wait for a new one, and nobody is asked anything.
 - The couple can say that they've finished. That tells the photographer, who doesn't have to wait for it. Any change to the album takes it back. While the album's form has unsaved changes, it's refused with "Save or undo your changes first."
 - While any field of an album, copy or delivery form differs from what's saved, that form says "Not saved yet." and offers "Undo changes". The form for a first order does neither, but one for a first delivery does both.

@@ -1,6 +1,7 @@
 // What an album and a copy cost, and when a copy may be printed. The page uses these to show prices
 // as people choose, and the server uses them to decide.
 import json { Json }
+import ./money { dollars }
 import ./products { AlbumSize, Cover, Listed, Money, PriceList, Shape }
 
 pub const min_pages = 10
@@ -31,6 +32,11 @@ pub CopyOrder is Json
 
 pub fn Binding.summary(self) -> Text {
   "{@size.item.name}, {@size.item.dimensions()}, {@cover.item.name}"
+}
+
+// What someone is told whose size or cover has been edited since they picked it.
+pub fn Binding.change_notice(self, price: Money) -> Text {
+  "The price list has changed. This is {@summary()}, and now costs {dollars(price)}."
 }
 
 // Returns none if either has gone from the list.

@@ -19,14 +19,33 @@ fn album_price(party: Party) -> Money? {
   party.ann.send(Server.albums.show(party.id)).album?.price()
 }
 
+// A page puts back what was entered after each of these.
+type Absence = stays | reload | reload_twice | go_back | new_tab
+
 test "a raised price stops the couple's next press, also after a reload, and a second one orders" {
+  set_time_limit(2m)
   play_wedding(party => {
-    tab = party.ann.open_tab("/weddings/{party.id}/album")
+    var tab = party.ann.open_tab("/weddings/{party.id}/album")
     tab.click("Sage linen")
+    tab.type("Words on the cover", "Us")
     expect tab.texts(css(".total dd")) == ["$705.00"]
     set_page_prices(party.pat, "Heirloom", 30, 11)
     wait(5s)
-    if each(false, true) { tab.reload() }
+    match Absence.all[each(0..Absence.all.size)] {
+      :stays => {}
+      :reload => tab.reload()
+      :reload_twice => for _ in 0..2 { tab.reload() }
+      :go_back => {
+        tab.click("Prices")
+        tab.back()
+      }
+      :new_tab => {
+        tab.close()
+        tab = party.ann.open_tab("/weddings/{party.id}/album")
+      }
+    }
+
+    wait(1s)
     tab.click("Order this album")
     expect album_price(party) is none
     expect tab.is_visible(
@@ -50,6 +69,7 @@ test "an edit to another size stops nobody" {
 }
 
 test "a cover that's edited into another stops whoever picked it, but not someone who keeps it" {
+  set_time_limit(2m)
   play_wedding(party => {
     (id, cy, di) = (party.id, party.relative("cy"), party.relative("di"))
     order_album(party.ann, id, 40)
@@ -84,6 +104,83 @@ test "a preselected cover stays selected when an edit moves it down the list" {
     wait(5s)
     tab.click("Order this album")
     expect album_price(party) == some(700)
+  })
+}
+
+test "an edit from before they picked it stops nobody, whatever they picked on an earlier visit" {
+  play_wedding(party => {
+    earlier = party.ann.open_tab("/weddings/{party.id}/album")
+    earlier.click("Classic")
+    set_page_prices(party.pat, "Classic", 20, 8)
+    tab = party.ann.open_tab("/weddings/{party.id}/album")
+    set_page_prices(party.pat, "Classic", 21, 8)
+    wait(5s)
+    tab.click("Classic")
+    tab.click("Order this album")
+    expect album_price(party) == some(670)
+  })
+}
+
+test "picking another cover doesn't excuse an edited size, and nor does being told of an earlier edit" {
+  play_wedding(party => {
+    tab = party.ann.open_tab("/weddings/{party.id}/album")
+    for (page_price, cover, total) in [
+      (30, "Sage linen", "$945.00"), (31, "Blush silk", "$1,000.00"),
+    ] {
+      set_page_prices(party.pat, "Heirloom", Price.of(Money.units(page_price * 100)) else never, 11)
+      wait(5s)
+      tab.click(cover)
+      tab.click("Order this album")
+      expect tab.has_text(css(".form-error"), "now costs {total}.") and album_price(party) is none
+    }
+
+    tab.click("Order this album")
+    expect album_price(party) == some(1_000)
+  })
+}
+
+test "someone who has been told, and then reloads, keeps their entries and isn't stopped again" {
+  play_wedding(party => {
+    tab = party.ann.open_tab("/weddings/{party.id}/album")
+    tab.click("Sage linen")
+    set_page_prices(party.pat, "Heirloom", 30, 11)
+    wait(5s)
+    tab.click("Order this album")
+    expect album_price(party) is none
+    tab.reload()
+    tab.click("Order this album")
+    expect album_price(party) == some(945)
+  })
+}
+
+test "a relative who hasn't begun is offered the couple's new shape and cover, and isn't stopped" {
+  play_wedding(party => {
+    (id, cy) = (party.id, party.relative("cy"))
+    order_album(party.ann, id, 40)
+    tab = cy.open_tab("/weddings/{id}/copy")
+    order_album(party.ann, id, 40, size: "Gallery", cover: "Navy velvet")
+    wait(5s)
+    tab.type(limit_field, "400")
+    tab.click("Order my copy")
+    expect placed_copy(cy, id).order.binding.summary() == "Postcard, 7 × 5 in, Navy velvet"
+  })
+}
+
+test "a copy's own size, once the studio gives it the album's new shape, is unsaved and told of" {
+  play_wedding(party => {
+    (id, cy) = (party.id, party.relative("cy"))
+    order_album(party.ann, id, 40)
+    order_copy(cy, id, 400)
+    order_album(party.ann, id, 40, size: "Gallery")
+    size = placed_copy(cy, id).order.binding.size
+    wider = Edit.of(size.item, AlbumSize { ..size.item, width: 8 })
+    _ = party.pat.send(Server.catalog.change_size(size.id, wider))
+    tab = cy.open_tab("/weddings/{id}/copy")
+    expect tab.is_visible("Not saved yet.")
+    tab.click("Save changes")
+    expect tab.has_text(css(".form-error"), "This is Keepsake, 8 × 6 in, Oat linen")
+    tab.click("Save changes")
+    expect placed_copy(cy, id).standing is :cleared and not tab.is_visible("Not saved yet.")
   })
 }
 

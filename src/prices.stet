@@ -1,7 +1,6 @@
 // The studio's price list.
 import calls
 import server/backend { User }
-import ../share/money { dollars }
 import ../share/orders { Binding }
 import ../share/products { Money, PriceList }
 import ./access
@@ -9,12 +8,8 @@ import ./state { State }
 
 export query list(user: User, db: State) -> PriceList { access.price_list(db, user) }
 
-// A form names a size and a cover by their ids, and the studio may have edited either since the
-// page showed it. `price` is what the order would cost now.
+// A form names a size and a cover by their ids, and the studio may have edited either since it
+// was picked. `price` is what the order would cost now.
 pub fn check_as_shown(binding: Binding, shown: Binding?, price: Money) {
-  if shown != binding {
-    fail calls.invalid(
-      "The price list has changed. This is {binding.summary()}, and now costs {dollars(price)}."
-    )
-  }
+  if shown != binding { fail calls.invalid(binding.change_notice(price)) }
 }

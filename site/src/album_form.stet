@@ -4,29 +4,43 @@ import icons { Icon }
 import widgets/toasts
 import ../../share/money { dollars }
 import ../../share/orders { Album, Binding, CoverTitle, Pages, max_pages, min_pages }
+import ../../share/products { PriceList }
 import ../../src/albums { AlbumChoice, OurAlbum }
 import ./book { DrawnBook, Shelf }
 import ./layout { Field }
 import ./order_fields { Bill, CoverPicker, SizePicker }
+import ./picks { picks }
 import ./unsaved_notice { UnsavedNotice }
 
-fn suggestion(ours: OurAlbum) -> AlbumChoice? {
+fn suggestion(prices: PriceList, title: CoverTitle) -> AlbumChoice? {
   AlbumChoice {
-    size_id: (try ours.prices.sizes.first()).id,
-    cover_id: (try ours.prices.covers.first()).id,
+    size_id: (try prices.sizes.first()).id,
+    cover_id: (try prices.covers.first()).id,
     pages: 30,
-    title: ours.heading.details.names,
+    title,
   }
 }
 
 // `above` is drawn over the form, and is told whether that has changes which aren't saved.
 pub view AlbumForm(ours: OurAlbum, above: view(Bool)) {
+  // An edit can reorder the list, which mustn't move what's preselected.
+  var first_prices = ours.prices
   var draft = Draft.of(ours.choice).preset((edit new) => {
-    if ours.choice is none { new.set(suggestion(ours)) }
+    if ours.choice is none {
+      new.set(suggestion(@first_prices, ours.heading.details.names))
+    }
   })
 
-  live binding = Binding.from(ours.prices, @draft.size_id.text(), @draft.cover_id.text())
   live pages = @draft.pages.value()
+  live picked = picks(
+    ours.heading.id,
+    ours.prices,
+    @draft.size_id.text(),
+    @draft.cover_id.text(),
+    ours.album?.binding,
+    binding => binding.main_price(try @pages),
+  )
+  live binding = @picked.current
   live is_unsaved = ours.choice is some(saved) and @draft.value() != saved
 
   above(@is_unsaved)
@@ -34,8 +48,9 @@ pub view AlbumForm(ours: OurAlbum, above: view(Bool)) {
     class="order"
     edits={edit @draft}
     key={ours.heading.id}
+    on.input={@picked.note_entry(event)}
     on.submit={
-      await Server.albums.save(ours.heading.id, @binding, form)
+      await Server.albums.save(ours.heading.id, @picked.shown, form)
       toasts.show("Your album has been saved.", kind: :success)
     }
   >

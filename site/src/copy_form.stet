@@ -8,21 +8,41 @@ import ../../src/copies { MyCopy }
 import ./book { DrawnBook, Shelf }
 import ./layout { Field }
 import ./order_fields { Bill, CoverPicker, SizePicker }
+import ./picks { picks }
 import ./unsaved_notice { UnsavedNotice }
 
+fn smallest_size_id(mine: MyCopy, album: Album) -> Text {
+  mine.prices.sizes.last()?.id else album.binding.size.id
+}
+
 pub view CopyForm(mine: MyCopy, album: Album) {
+  // An edit can reorder the sizes, which mustn't move what's preselected. A new shape has to.
+  var suggested_size_id = smallest_size_id(mine, album)
+  task follow_shape {
+    restart on album.binding.size.item.shape()
+
+    @suggested_size_id = smallest_size_id(mine, album)
+  }
+
   // The limit starts blank, since it has to be the relative's own.
   var draft = Draft.of(mine.placed?.choice).preset((edit new) => {
     if mine.placed is none {
-      new.size_id.set(mine.prices.sizes.last()?.id else album.binding.size.id)
+      new.size_id.set(@suggested_size_id)
       new.cover_id.set(album.binding.cover.id)
       new.quantity.set(1)
     }
   })
 
-  live binding = Binding.from(mine.prices, @draft.size_id.text(), @draft.cover_id.text())
-  live order =
-    @binding.map(binding => CopyOrder { binding, quantity: @draft.quantity.value() else 1 })
+  live quantity = @draft.quantity.value() else 1
+  live picked = picks(
+    mine.heading.id,
+    mine.prices,
+    @draft.size_id.text(),
+    @draft.cover_id.text(),
+    mine.placed?.order.binding,
+    binding => CopyOrder { binding, quantity: @quantity }.price(album.pages),
+  )
+  live order = @picked.current.map(binding => CopyOrder { binding, quantity: @quantity })
 
   // The ids can match while the size doesn't, if the studio has given it the album's new shape.
   live is_unsaved = mine.placed is some(saved)
@@ -32,8 +52,9 @@ pub view CopyForm(mine: MyCopy, album: Album) {
     class="order"
     edits={edit @draft}
     key={mine.heading.id}
+    on.input={@picked.note_entry(event)}
     on.submit={
-      await Server.copies.save(mine.heading.id, @binding, form)
+      await Server.copies.save(mine.heading.id, @picked.shown, form)
       toasts.show("Your copy has been saved.", kind: :success)
     }
   >
