@@ -1,0 +1,46 @@
+// A cover is named with its color, wherever anyone sees it.
+import test_tabs { BrowserTab, css }
+import server/scenarios
+import ../share/products { Cover, CoverColor }
+import ./billing { bill_named }
+import ./catalog
+import ./history { history_of }
+import ./invitations { Party, play_wedding }
+import ./printing { reviewed }
+
+with scenarios, test_tabs
+
+fn open_bill(party: Party, name: Str) -> BrowserTab {
+  party.pat.open_tab("/weddings/{party.id}/bills/{bill_named(party.pat, party.id, name).row.id}")
+}
+
+test "two covers of one name are told apart when they're offered, printed and packed" {
+  set_time_limit(2m)
+  play_wedding(party => {
+    (id, pat) = (party.id, party.pat)
+    pat.send(Server.catalog.add_cover(Cover { name: "Linen", color: :ivory, price: 40 }))
+    pat.send(Server.catalog.add_cover(Cover { name: "Linen", color: :navy, price: 40 }))
+    pat.send(Server.catalog.add_cover(Cover { name: "Navy silk", color: :charcoal, price: 40 }))
+    ours = party.ann.open_tab("/weddings/{id}/album")
+    expect ours.texts(css(".choice:has(.swatch) strong")) == [
+      "Oat linen", "Linen (Ivory)", "Linen (Navy)", "Navy silk (Charcoal)", "Sage linen",
+      "Blush silk", "Navy velvet", "Cognac leather",
+    ]
+
+    ours.type("Pages", "40")
+    for button in ["Classic", "Linen (Ivory)", "Order this album"] { ours.click(button) }
+    ours.close()
+    for (name, cover) in [("cy", "Linen (Ivory)"), ("di", "Linen (Navy)")] {
+      mine = party.relative(name).open_tab("/weddings/{id}/copy")
+      for button in [cover, "No more pages: $220.00", "Order my copy"] { mine.click(button) }
+      mine.close()
+    }
+
+    pat.send(reviewed(party))
+    expect pat.open_tab("/weddings/{id}").texts(css(".to-print td:nth-child(3)"))
+      == ["Linen (Ivory)", "Linen (Ivory)", "Linen (Navy)"]
+    expect open_bill(party, "di").texts(css(".packing"))
+      == ["Pack 1 of Keepsake, 6 × 6 in, Linen (Navy)."]
+    expect history_of(pat, id)[1] == "Ordered 40 pages: Classic, 10 × 10 in, Linen (Ivory)."
+  })
+}
