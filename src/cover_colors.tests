@@ -1,9 +1,12 @@
 // A cover is named with its color, wherever anyone sees it.
 import test_tabs { BrowserTab, css }
 import server/scenarios
-import ../share/products { Cover, CoverColor }
-import ./billing { bill_named }
+import server/scenarios { wait }
+import ../share/products { Cover }
+import ./albums { order_album }
+import ./billing { bill_named, the_couple }
 import ./catalog
+import ./copies { order_copy }
 import ./history { history_of }
 import ./invitations { Party, play_wedding }
 import ./printing { reviewed }
@@ -43,4 +46,40 @@ test "two covers of one name are told apart when they're offered, printed and pa
       == ["Pack 1 of Keepsake, 6 × 6 in, Linen (Navy)."]
     expect history_of(pat, id)[1] == "Ordered 40 pages: Classic, 10 × 10 in, Linen (Ivory)."
   })
+}
+
+// This reads all that each screen shows, with its labels, so it also covers a place that's added.
+test "no screen names a cover without its color, before or after printing" {
+  set_time_limit(5m)
+  play_wedding(party => {
+    (id, ann, cy, di) = (party.id, party.ann, party.relative("cy"), party.relative("di"))
+    party.pat.send(Server.catalog.add_cover(Cover { name: "Suede", color: :wine, price: 40 }))
+    order_album(ann, id, 40, cover: "Suede")
+    order_copy(cy, id, 900, cover: "Suede")
+    order_copy(di, id, 220, cover: "Suede")
+    order_album(ann, id, 40)
+    order_album(ann, id, 44, cover: "Suede")
+    wait(11m)
+    for is_printed in [false, true] {
+      if is_printed { party.pat.send(reviewed(party)) }
+      for (reader, address) in [
+        (copy party.pat, "/prices"),
+        (copy party.pat, "/weddings/{id}"),
+        (copy ann, "/"),
+        (copy ann, "/weddings/{id}/album"),
+        (copy cy, "/weddings/{id}/copy"),
+      ] {
+        expect_colors(reader.open_tab(address))
+      }
+    }
+
+    for name in [the_couple, "cy"] { expect_colors(open_bill(party, name)) }
+  })
+}
+
+fn expect_colors(tab: BrowserTab) {
+  screen = tab.screen()
+  expect screen.contains("Suede")
+  expect not screen.replace("Suede (Wine)", "").contains("Suede")
+  tab.close()
 }
