@@ -36,6 +36,9 @@
 19. No customer's form shows a change to what they've saved without saying that it's unsaved.
 20. Nobody orders a size or a cover that the studio edited after they picked it, without being told first.
 
+### The lab's printout
+21. The lab's printout gives every book's size, cover, color and number.
+
 ### Who may see and do what
 | Who | Sees | Does |
 |-|-|-|
@@ -52,6 +55,7 @@ A photographer whose account is one of a wedding's couple is only the couple the
 - The exception is a copy's price that rule 5 lowers. It stays lowered, whatever the couple does next, and nobody is emailed about it. Editing the price list changes no order by itself.
 - A relative who newly picks the couple's size or cover pays the lower of today's price and the one that it had when the couple chose it. If it's listed twice, today's is the lower of those.
 - Two sizes are the same if their names and inches are, and two covers if their names and colors are. Names have to match letter for letter.
+- Wherever a cover is offered or named, its color follows in parentheses, as in "Linen (Navy)", unless its name's first word is that color, whatever its capitals. Only a space ends a word, so "Navy-blue silk" is given its color.
 - Each size has a lower price per page for copies, and a cover is listed at one price for both. A copy in a larger size or a dearer cover may cost more than the album.
 - The app moves no money, and doesn't contact the lab. Sending to print closes the order, and gives the photographer a sheet for their lab. That printout has no email addresses, bills, deliveries or history.
 - An album has an even number of pages, from 10 to 200. Prices are in US dollars, and sizes in inches.

@@ -31,7 +31,7 @@ pub Album is Json
 pub CopyOrder is Json
 
 pub fn Binding.summary(self) -> Text {
-  "{@size.item.name}, {@size.item.dimensions()}, {@cover.item.name}"
+  "{@size.item.name}, {@size.item.dimensions()}, {@cover.item.label()}"
 }
 
 // What someone is told whose size or cover has been edited since they picked it.

@@ -2,6 +2,7 @@
 // that follows each `where`.
 import fields { Fields }
 import json { Json }
+import unicode
 
 pub type Money = Decimal(2)
 
@@ -67,6 +68,12 @@ pub table CoverColor | label: Str | css: Literal | is_dark: Bool {
 pub data Cover { name: ProductName, color: CoverColor, price: Price }
 
 pub Cover is Json
+
+// What a cover is called wherever it's shown, since its name alone may not say which color to make.
+pub fn Cover.label(self) -> Text {
+  starts_with_color = unicode.words(@name).first()?.equals_no_case_ascii(@color.label) else false
+  if starts_with_color { @name } else { "{@name} ({@color.label})" }
+}
 
 pub fn Cover.is_same_as(self, other: Cover) -> Bool {
   @name == other.name and @color == other.color

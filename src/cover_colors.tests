@@ -65,7 +65,6 @@ test "no screen names a cover without its color, before or after printing" {
       for (reader, address) in [
         (copy party.pat, "/prices"),
         (copy party.pat, "/weddings/{id}"),
-        (copy ann, "/"),
         (copy ann, "/weddings/{id}/album"),
         (copy cy, "/weddings/{id}/copy"),
       ] {

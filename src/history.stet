@@ -218,7 +218,7 @@ fn describe_change(previous: Album?, next: Album?) -> Text {
     changes.push("Changed the size to {size.item.name}, {size.item.dimensions()}.")
   }
 
-  if cover != was.binding.cover { changes.push("Changed the cover to {cover.item.name}.") }
+  if cover != was.binding.cover { changes.push("Changed the cover to {cover.item.label()}.") }
   if now.title != was.title { changes.push("Changed the title to “{now.title}”.") }
   changes.join(" ")
 }

@@ -2,11 +2,11 @@
 // counts in cents. stories.tests plays the same steps against both.
 
 // These are four of the typical sizes and two of the covers, at their first prices.
-pub table Format | title: Str | is_square: Bool | main_cents: Int | copy_cents: Int {
-  keepsake       | "Keepsake" | true            | 1_200           | 450
-  classic        | "Classic"  | true            | 1_800           | 800
-  postcard       | "Postcard" | false           | 1_100           | 400
-  gallery        | "Gallery"  | false           | 2_100           | 1_000
+pub table Format | title: Str | inches: Str | is_square: Bool | main_cents: Int | copy_cents: Int {
+  keepsake       | "Keepsake" | "6 × 6"     | true            | 1_200           | 450
+  classic        | "Classic"  | "10 × 10"   | true            | 1_800           | 800
+  postcard       | "Postcard" | "7 × 5"     | false           | 1_100           | 400
+  gallery        | "Gallery"  | "14 × 10"   | false           | 2_100           | 1_000
 }
 
 pub table Cloth | title: Str    | cents: Int {

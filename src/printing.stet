@@ -50,7 +50,7 @@ pub SheetLine is Fields
 
 fn line_for(id: Str, buyer: Str, binding: Binding, quantity: Int, price: Money) -> SheetLine {
   size = "{binding.size.item.name}, {binding.size.item.dimensions()}"
-  SheetLine { id, buyer, size, cover: binding.cover.item.name, quantity, price }
+  SheetLine { id, buyer, size, cover: binding.cover.item.label(), quantity, price }
 }
 
 fn copy_line(db: State, accounts: Members, line: PrintLine) -> SheetLine {

@@ -485,6 +485,10 @@ fn Story.compare_screens(self) {
   }
 
   expect sheet.lines.map(line => (copy line.buyer, line.quantity, Int(line.price.units))) == lines
+  var choices: List<Choice> = [main.choice]
+  choices += @model.cleared().filter_map(order => order?.choice)
+  expect sheet.lines.map(line => (copy line.size, copy line.cover))
+    == choices.map(it => ("{it.format.title}, {it.format.inches} in", Text(it.cloth.title)))
   expect sheet.batch.total().units == lines.sum(line => line.2)
   expect sheet.batch.book_count() == lines.sum(line => line.1)
   expect sheet.held.size == @model.relatives.count(it => it.placed is not none) + 1 - lines.size

@@ -34,9 +34,16 @@ pub view CoverPicker(covers: List<Listed<Cover>>, edit chosen: Draft<Text>) {
     <div class="choices">
       for cover in covers {
         <label class="choice">
-          <input type="radio" aria-label={cover.item.name} value={cover.id} checked={edit @chosen}/>
+          <input
+            type="radio"
+            aria-label={cover.item.label()}
+            value={cover.id}
+            checked={edit @chosen}
+          />
           <span class="swatch cloth" style.background-color={cover.item.color.css}></span>
-          <span><strong>{cover.item.name}</strong> <small>{dollars(cover.item.price)}</small></span>
+          <span>
+            <strong>{cover.item.label()}</strong> <small>{dollars(cover.item.price)}</small>
+          </span>
         </label>
       }
     </div>
@@ -49,7 +56,7 @@ pub view Bill(cover: Cover, pages: Int, page_price: Money, quantity: Int = 1, to
     <div>
       <dt>"{pages} pages at {dollars(page_price)}"</dt><dd>{dollars(page_price * pages)}</dd>
     </div>
-    <div><dt>"{cover.name} cover"</dt><dd>{dollars(cover.price)}</dd></div>
+    <div><dt>"{cover.label()} cover"</dt><dd>{dollars(cover.price)}</dd></div>
     if quantity > 1 { <div><dt>"Copies"</dt><dd>"× {quantity}"</dd></div> }
     <div class="total"><dt>"Total"</dt><dd>{dollars(total)}</dd></div>
   </dl>

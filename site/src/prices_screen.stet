@@ -108,10 +108,10 @@ view CoverSample(cover: Listed<Cover>, may_edit: Bool) {
   <li>
     <div class="cloth" style.background-color={cover.item.color.css}></div>
     <div class="row">
-      <p><strong>{cover.item.name}</strong> <small>{dollars(cover.item.price)}</small></p>
+      <p><strong>{cover.item.label()}</strong> <small>{dollars(cover.item.price)}</small></p>
       if may_edit {
         <ProductButtons
-          name={cover.item.name}
+          name={cover.item.label()}
           on.edit={@is_editing = true}
           on.remove={await Server.catalog.remove_cover(@decision.seen)}
         />
