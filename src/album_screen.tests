@@ -2,6 +2,7 @@
 import test_tabs { css }
 import server/scenarios
 import ./albums { order_album }
+import ./copies { order_copy }
 import ./invitations { play_wedding }
 
 with scenarios, test_tabs
@@ -37,6 +38,24 @@ test "the couple is told what a change will do before they save it" {
     expect tab.has_text(notice, "whose copy isn't landscape")
     tab.click("Save changes")
     expect tab.count(notice) == 0
+  })
+}
+
+test "the couple isn't promised that nobody will be asked, and is told the same whoever is on hold" {
+  play_wedding(party => {
+    order_album(party.ann, party.id, 40)
+    order_copy(party.relative("di"), party.id, each(220, 500))
+    order_album(party.ann, party.id, 48)
+    tab = party.ann.open_tab("/weddings/{party.id}/album")
+    tab.type("Pages", "44")
+    expect tab.texts(css(".consequences")) == [
+      "Not saved yet. This takes $72.00 off your album. Saving puts no copy on hold. Anyone already on hold may be asked again.",
+    ]
+
+    tab.type("Pages", "48")
+    tab.click("Sage linen")
+    expect tab.texts(css(".consequences"))
+      == ["Not saved yet. This adds $5.00 to your album. Saving puts no copy on hold."]
   })
 }
 
