@@ -1,8 +1,9 @@
 // The couple's screen, in a browser.
 import test_tabs { css }
 import server/scenarios
+import server/scenarios { checkpoint, wait }
 import ./albums { order_album }
-import ./copies { order_copy }
+import ./copies { order_copy, placed_copy }
 import ./invitations { play_wedding }
 
 with scenarios, test_tabs
@@ -56,6 +57,32 @@ test "the couple isn't promised that nobody will be asked, and is told the same 
     tab.click("Sage linen")
     expect tab.texts(css(".consequences"))
       == ["Not saved yet. This adds $5.00 to your album. Saving puts no copy on hold."]
+  })
+}
+
+// Cy's limit has no room to spare, and Di is on hold and has been asked, so whatever can happen to
+// a relative happens to one of them.
+test "what the form says about holds and asking is just what saving does" {
+  set_time_limit(5m)
+  play_wedding(party => {
+    (id, cy) = (party.id, party.relative("cy"))
+    order_album(party.ann, id, 40)
+    order_copy(party.relative("di"), id, 220)
+    order_album(party.ann, id, 48)
+    order_copy(cy, id, 256)
+    wait(11m)
+
+    (tab, since) = (party.ann.open_tab("/weddings/{id}/album"), checkpoint())
+    tab.type("Pages", each("44", "48", "50"))
+    tab.click(each("Sage linen", "Heirloom", "Gallery"))
+    said = tab.texts(css(".consequences")).join(" ")
+    tab.click("Save changes")
+    tab.close()
+    wait(11m)
+
+    is_asked = not since.outgoing_calls("MAIL di@example.com").is_empty()
+    expect is_asked == (said.contains("will be asked") or said.contains("may be asked"))
+    expect (placed_copy(cy, id).standing is :cleared) == said.contains("puts no copy on hold")
   })
 }
 
