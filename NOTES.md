@@ -70,6 +70,7 @@ A photographer whose account is one of a wedding's couple is only the couple the
 - While any field of an album, copy or delivery form differs from what's saved, that form says "Not saved yet." and offers "Undo changes". The form for a first order does neither, but one for a first delivery does both.
 - When the album's page count or shape changes, or it's withdrawn, earlier emails stop counting as asking, even if the change is undone. Whoever is on hold once the album has been left alone for ten minutes gets one email, with today's price or shape.
 - A new title, cover or size of the same shape brings no new email, though it starts those ten minutes again.
+- Before the couple saves a new cover, a size of the same shape or fewer pages, their form says "Saving puts no copy on hold." With fewer pages it adds "Anyone already on hold may be asked again.", whether or not anyone is.
 - A send is refused while any buyer on hold hasn't been asked, and names them. It stops waiting 24 hours after the page count or shape last changed, or the album was ordered again, even if no email was tried in that time. How long to wait for an answer is up to the photographer, and an email going out doesn't outdate a review.
 - Beside each held copy, the order sheet says when its buyer was asked, or "Not asked yet", or after those 24 hours, "Couldn't be reached".
 - Each buyer, and each of the couple, is also emailed once when the wedding goes to print. That email has their balance as it is when the email goes, and "How to pay" if money is due. If their books were printed and are still to be handed over, it asks for any missing delivery choice. A relative who canceled gets none, even if they have money to be refunded.

@@ -182,7 +182,7 @@ pub fn Batch.total(self) -> Money { @album.price() + @copies.sum(line => line.pr
 // The number of books, counting the main album.
 pub fn Batch.book_count(self) -> Int { 1 + @copies.sum(line => line.order.quantity) }
 
-// Nobody is asked again for nothing. The couple may change their cover, their title or their size,
+// Nobody is put on hold for nothing. The couple may change their cover, their title or their size,
 // or take pages out, and a cleared copy stays cleared for as long as the shape is the same.
 pub proof fn harmless_changes_ask_nobody(order: CopyOrder, limit: Limit, was: Album, now: Album) {
   require was.binding.size.item.shape() == now.binding.size.item.shape() and now.pages <= was.pages

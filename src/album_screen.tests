@@ -34,7 +34,7 @@ test "the couple is told what a change will do before they save it" {
     tab.type("Pages", "44")
     expect tab.has_text(notice, "adds $72.00") and tab.has_text(notice, "Copies will cost more")
     tab.type("Pages", "38")
-    expect tab.has_text(notice, "takes $36.00 off") and tab.has_text(notice, "No relative")
+    expect tab.has_text(notice, "takes $36.00 off") and tab.has_text(notice, "puts no copy on hold")
     tab.click("Postcard")
     expect tab.has_text(notice, "whose copy isn't landscape")
     tab.click("Save changes")

@@ -137,7 +137,8 @@ view Consequences(saved: Album, binding: Binding, pages: Pages) {
     } else if pages > saved.pages {
       "Copies will cost more too, and anyone whose limit that passes will be asked again."
     } else {
-      "No relative will need to be asked again."
+      "Saving puts no copy on hold."
+      if pages < saved.pages { " Anyone already on hold may be asked again." }
     }
   }
 }
