@@ -1,15 +1,21 @@
 // The sheet that's printed for the lab, in a browser.
+import calls { Edit }
 import test_tabs { BrowserTab, css }
 import server/scenarios
 import server/scenarios { TestClient, anonymous, checkpoint }
+import ../share/orders { Album }
+import ../share/products { AlbumSize, Cover, ProductName }
 import ./account { mailed_code, signed_in }
-import ./albums { order_album }
+import ./albums { AlbumChoice, binding_named, order_album }
+import ./catalog
 import ./copies { order_copy }
 import ./invitations { Party, play_wedding }
 import ./people
+import ./prices
 import ./printing { reviewed }
 import ./reset
-import ./state { UserName }
+import ./state { CoupleNames, UserName }
+import ./weddings { Details }
 
 with scenarios, test_tabs
 
@@ -57,5 +63,41 @@ test "a relative's long name cuts nothing off the printout" {
       "{name} | Keepsake, 6 × 6 in | Oat linen | 2 | $440.00",
       "di | Keepsake, 6 × 6 in | Navy velvet | 3 | $810.00",
     ]
+  })
+}
+
+// The widest letter, the widest character of all, and text that breaks in other ways or not at all.
+const fillers: List<Text> = ["W", "\u{fdfd}", "W\u{a0}W", "W W", "漢", "\u{1f492}"]
+
+fn filled_with(filler: Str, length: Int) -> Text {
+  var text = Text(filler.repeat(length / filler.char_count()))
+  text.add("W".repeat(length - text.char_count()))
+  text
+}
+
+test "the printout fits when every name is as long, and every figure as large, as is allowed" {
+  set_time_limit(5m)
+  play_wedding(party => {
+    (id, pat, filler) = (party.id, party.pat, fillers[each(0..fillers.size)])
+    name = ProductName.of(filled_with(filler, 40)) else never
+    size = AlbumSize { name, width: 30, height: 30, page_price: 10_000, copy_page_price: 9_999.99 }
+    pat.send(Server.catalog.add_size(size))
+    pat.send(Server.catalog.add_cover(Cover { name, color: :charcoal, price: 10_000 }))
+
+    details = pat.send(Server.weddings.heading(id)).details
+    names = CoupleNames.of(filled_with(filler, 60)) else never
+    _ = pat.send(Server.weddings.change(id, Edit.of(details, Details { ..details, names })))
+    binding = binding_named(pat.send(Server.prices.list()), name, name)
+    choice = AlbumChoice(Album { binding, pages: 200, title: names })
+    _ = party.ann.send(Server.albums.save(id, binding, Edit.of(none, some(choice))))
+
+    buyer = UserName.of(filled_with(filler, 100)) else never
+    order_copy(relative_called(party, buyer), id, 30_000_000, size: name, cover: name, quantity: 10)
+    books = "{name}, 30 × 30 in | {name} (Charcoal)"
+    expect printed_lines(party)
+      == [
+        "Main album | {books} | 1 | $2,010,000.00",
+        "{buyer} | {books} | 10 | $20,099,980.00",
+      ].map(line => line.replace("\u{a0}", " "))
   })
 }
