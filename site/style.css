@@ -9,7 +9,7 @@
 }
 
 h1, h2, .brand { font-family: var(--font-heading); font-weight: 500; letter-spacing: 0 }
-h1 { font-size: 2.1rem }
+h1 { font-size: 2.1rem; overflow-wrap: anywhere }
 h2, .brand { font-size: 1.35rem }
 
 .account-link { color: inherit; text-decoration: none; --gap: .5rem }
