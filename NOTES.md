@@ -1,7 +1,7 @@
 # Notes
 
 ## Open questions
-- **Should customers' histories have the notes on their own entries, or lines about other people's bills?** Here they have neither, because of rule 15. Only a photographer's history has every line, with its note.
+None.
 
 ## Rules that always hold
 ### Printing
@@ -37,7 +37,7 @@
 20. Nobody orders a size or a cover that the studio edited after they picked it, without being told first.
 
 ### The lab's printout
-21. The lab's printout gives every book's size, cover, color and number.
+21. The lab's printout gives every book's size, cover, color and number. Every column fits on Letter and A4, and no name is shortened or refused for that.
 
 ### Who may see and do what
 | Who | Sees | Does |

@@ -11,6 +11,13 @@ Each wedding's screen lists its bills. Open one to record a payment or a refund,
 
 Owners give out roles on the People screen, and can demote or disable each other. Photographers can invite and disable customers.
 
+## Limits
+- The studio's own mail outage counts toward the 24 hours, and "asked" only means emailed.
+- Two people of one name read alike in the history, and a direction character in a name can reverse its line.
+- Relatives are offered the couple's cover as it was ordered, in place of an edited one.
+- Someone who is removed isn't emailed, and an address that they gave for the couple stays.
+- A reload can't always put unsaved entries back, as after one cover is picked and then another. The form then shows what's saved, and a notice quotes any text that was typed.
+
 Photographers are trusted not to hunt for limits. They're never shown one, but they see holds and have the couple's link. So one who followed it under a second account could narrow a limit down by trying page counts.
 
 ## What's proved
@@ -39,7 +46,7 @@ It shows these of today's functions, so a new mutation or query isn't covered:
 - When the server checks a copy, it finds that a hold email is needed exactly if the copy is held and none is on record for that hold. The email is only written if the copy is still held. Queuing it and sending it to that buyer are only tested.
 - An email only counts as sent if the relay took it, and one that wasn't sent marks nobody as asked. That an email about an earlier hold doesn't count for a later one is only tested.
 - A review or a send stores just the order that the photographer's page says it showed.
-- The lines that are made for the lab from an order have its main album and each of its copies once, with their numbers and prices. Their sizes and covers are only tested, and a cover is given by its name alone, without its color.
+- The lines that are made for the lab from an order have its main album and each of its copies once, with their numbers and prices. Their sizes, covers and colors are only tested.
 - What's paid is payments less refunds. After printing, what's due or to refund is the difference between that and the charge, and before printing nothing is due. Only that arithmetic is proved. Giving it each bill's own charge and payments, and whether it has been printed, is only tested.
 - Recording adds just the entry that was typed, and only if the screen had as many entries as the bill. Neither that nor choosing a delivery changes anything but bills.
 - Books are mailed only to the address that the photographer's page says it showed.
@@ -65,6 +72,9 @@ In the same way, it shows that someone else's bill, with its entries, delivery a
 - That a refused send names the right people, and that only the studio is sent anyone's email address.
 - That an open wedding from an earlier release gets its price cuts and is asked afresh (src/older_weddings.stet). Starting on such a release's data was tried by hand, as was starting on weddings that were printed before there were bills.
 - That customers can't make the app's tables grow by repeating their changes.
+- That a form says "Not saved yet." exactly while it differs from what's saved, and that the couple can't finish over that. The page alone refuses it, since the server doesn't know what has been typed (src/unsaved.tests).
+- That a press is stopped exactly if its size or cover was edited after it was picked. The server's comparison is proved, but not that the page sends it what was picked (src/picks.tests).
+- That the couple's form is right about who will be held or asked, that no screen names a cover without its color, and that the printout fits Letter and A4 with the longest names. The fit is measured in Chromium, at each paper's width.
 - That the history is right when times are equal or the clock was set back, and that a bill names the right books to pack.
 - Who may read a wedding's history and the studio's screens, replacing links, accounts, people acting at the same moment, and all that the page shows or leaves off the lab's printout.
 
