@@ -5,7 +5,7 @@
 
 /* Paper can't scroll, so a long name breaks in place of pushing the other columns off it. */
 .sheet, .sheet :global(.wrap) { overflow-wrap: anywhere }
-@media print { .sheet :global(.wrap) { min-width: 7rem } }
+@media print { .sheet :global(.wrap) { min-width: 7rem } .sheet :global(tr) { break-inside: avoid } }
 
 @media screen { .email { display: block; overflow-wrap: anywhere } }
 @media (max-width: 52rem) { .sheet { grid-template-columns: 1fr; gap: 1.5rem } }
