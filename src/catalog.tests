@@ -78,11 +78,11 @@ test "a photographer adds, edits and removes a cover" with test_tabs {
     expect tab.is_visible("Enter a price from 0 to 10,000.")
     tab.type("Price ($)", "80")
     tab.click("Add")
-    tab.click("Edit Suede")
+    tab.click("Edit Suede (Ivory)")
     tab.type("Price ($)", "85.50")
     tab.click("Save")
     expect tab.texts(css(".cover-samples small")) == ["$85.50"]
-    tab.click("Remove Suede")
+    tab.click("Remove Suede (Ivory)")
     tab.click("Remove")
     expect tab.is_visible("There are no covers yet.")
   })

@@ -315,7 +315,7 @@ test "where times are equal, handovers come first, then entries, printing and ch
     "Payment of $2.00 on Cy's bill.",
     "Payment of $1.00 on Cy's bill.",
     "Sent to print.",
-    "Ordered 40 pages: Classic, 10 × 10 in, Linen.",
+    "Ordered 40 pages: Classic, 10 × 10 in, Linen (Oat).",
   ]
 }
 
