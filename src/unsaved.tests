@@ -112,6 +112,17 @@ test "a form for a first order says nothing about being unsaved" {
   })
 }
 
+test "a change made just after a save can be undone while that save's toast is showing" {
+  play_wedding(party => {
+    order_album(party.ann, party.id, 40)
+    tab = party.ann.open_tab("/weddings/{party.id}/album")
+    for button in ["Save changes", "Keepsake"] { tab.click(button) }
+    expect tab.is_visible("Your album has been saved.")
+    tab.click("Undo changes")
+    expect tab.is_checked("Classic") and not says_unsaved(tab, order_form)
+  })
+}
+
 // ## Any field, after anything that a customer might do
 
 // An odd value is one that can't be saved, if the field has such a thing.
@@ -186,7 +197,9 @@ fn Customer.perform(self, deed: Deed) {
     (:save(is_delivery), _) => tab.click(if is_delivery { "Save delivery" } else { "Save changes" })
     (:undo(is_delivery), _) => {
       button = undo_button(if is_delivery { delivery_form } else { order_form })
-      if tab.is_visible(button) { tab.click(button) }
+
+      // A key reaches it even under a notice, which a person would scroll it away from.
+      if tab.is_visible(button) { tab.press_in(button, "enter") }
       expect if is_delivery { @shows_saved_delivery() } else { @shows_saved_order() }
     }
     (:reload, _) => tab.reload()

@@ -1,2 +1,2 @@
-.unsaved { display: flex; flex-wrap: wrap; align-items: center; gap: .5rem 1rem }
-.unsaved > p { flex: 1 1 8rem }
+/* The button is at the start, since a toast about the last save may be over the other corner. */
+.unsaved { display: grid; justify-items: start; gap: .5rem }
