@@ -4,19 +4,22 @@ import server/scenarios { Reply, TestClient, anonymous, checkpoint }
 import server/two_worlds
 import ../share/products { AlbumSize }
 import ./account { joined, mailed_code, signed_in }
+import ./albums
 import ./billing { bill_named, pay, refund, the_couple }
-import ./copies { order_copy, placed_copy }
+import ./catalog
+import ./copies
 import ./delivery { choose }
-import ./handover { mailing }
-import ./invitations { Party, guest_named, new_party, party_of }
-import ./printing { reviewed, sheet_of }
-import ./reset { follow_a_reset_link }
-import ./people { invited }
-import ./weddings { add_wedding }
-import ./albums { binding_named, order_album, saving_album }
-import ./catalog { play_with_prices }
 import ./guest_list
+import ./handover { mailing }
+import ./helpers {
+  Party, add_wedding, binding_named, guest_named, new_party, order_album, order_copy, party_of,
+  placed_copy, play_with_prices, reviewed, saving_album, sheet_of,
+}
+import ./invitations
+import ./people { invited }
 import ./prices
+import ./printing
+import ./reset { follow_a_reset_link }
 
 // This fails if a user can see or change what's another's, or use what's only for staff. It finds
 // each export by itself. Whatever the app is meant to share is listed here.

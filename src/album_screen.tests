@@ -2,9 +2,8 @@
 import test_tabs { css }
 import server/scenarios
 import server/scenarios { checkpoint, wait }
-import ./albums { order_album }
-import ./copies { order_copy, placed_copy }
-import ./invitations { play_wedding }
+import ./albums
+import ./helpers { order_album, order_copy, placed_copy, play_wedding }
 
 with scenarios, test_tabs
 

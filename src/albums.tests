@@ -1,58 +1,16 @@
 import server/scenarios { TestClient }
 import ./account { joined }
-import ./catalog { ListChange, change_list }
-import ./invitations { play_wedding }
+import ./catalog
+import ./helpers {
+  ListChange, binding_named, change_list, order_album, play_wedding, saving_album, set_page_prices,
+  withdraw_album,
+}
+import ./home
+import ./invitations
 import ./prices
 import ./weddings
-import ./home
 
 with scenarios
-
-// Finds a size and a cover by their names.
-pub fn binding_named(prices: PriceList, size: Str, cover: Str) -> Binding {
-  Binding {
-    size: prices.sizes.first_where(it => it.item.name == size) else panic("no such size"),
-    cover: prices.covers.first_where(it => it.item.name == cover) else panic("no such cover"),
-  }
-}
-
-// The call that the couple's page would send, if it were opened now.
-pub fn saving_album(
-  partner: TestClient,
-  id: Str,
-  pages: Pages,
-  size: Str = "Classic",
-  cover: Str = "Oat linen",
-) -> calls.ExportCall<AlbumChoice?> {
-  ours = partner.send(Server.albums.show(id))
-  album = Album { binding: binding_named(ours.prices, size, cover), pages, title: "Our day" }
-  Server.albums.save(id, album.binding, Edit.of(ours.choice, some(AlbumChoice(album))))
-}
-
-pub fn order_album(
-  partner: TestClient,
-  id: Str,
-  pages: Pages,
-  size: Str = "Classic",
-  cover: Str = "Oat linen",
-) {
-  _ = partner.send(saving_album(partner, id, pages, size: size, cover: cover))
-}
-
-pub fn withdraw_album(partner: TestClient, id: Str) {
-  partner.send(Server.albums.withdraw(id, Seen.of(partner.send(Server.albums.show(id)).revision)))
-}
-
-pub fn set_page_prices(
-  photographer: TestClient,
-  size_name: Str,
-  main: products.Price,
-  copies: products.Price,
-) {
-  size = binding_named(photographer.send(Server.prices.list()), size_name, "Oat linen").size
-  changed = products.AlbumSize { ..size.item, page_price: main, copy_page_price: copies }
-  _ = photographer.send(Server.catalog.change_size(size.id, Edit.of(size.item, changed)))
-}
 
 test "an album keeps its prices when the list changes, or drops its size" {
   play_wedding(party => {

@@ -3,10 +3,11 @@ import calls { Edit, Seen }
 import server/scenarios
 import server/scenarios { TestClient, checkpoint, last_as_reply, set_peer, wait }
 import ./access { Asking }
-import ./albums { AlbumChoice, order_album, withdraw_album }
-import ./copies { order_copy }
-import ./invitations { Party, play_wedding }
-import ./printing { reviewed, sheet_of }
+import ./albums { AlbumChoice }
+import ./copies
+import ./helpers {
+  Party, order_album, order_copy, play_wedding, reviewed, sheet_of, withdraw_album,
+}
 
 with scenarios
 

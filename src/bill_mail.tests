@@ -1,13 +1,10 @@
 // The emails at printing and at mailing.
 import server/scenarios
 import server/scenarios { Checkpoint, PeerResponse, checkpoint, kill, set_peer, start, wait }
-import ./billing {
-  pay, pay_deposits_and_grow, play_family, print_with_deposits, remove_guest, the_couple,
-}
+import ./billing { pay, pay_deposits_and_grow, play_family, print_with_deposits, the_couple }
 import ./delivery { choose }
 import ./handover { collecting, mailing }
-import ./notices { last_mail, mail_count }
-import ./printing { reviewed }
+import ./helpers { last_mail, mail_count, remove_guest, reviewed }
 import ./invitations
 
 with scenarios

@@ -3,13 +3,11 @@ import test_tabs { BrowserTab, css }
 import server/scenarios
 import server/scenarios { TestClient, becomes_true, wait }
 import ./billing { bill_named, pay, play_family, print_with_deposits, the_couple }
-import ./copies { order_copy }
 import ./delivery { choose }
 import ./handover { collecting }
-import ./invitations { Party }
+import ./helpers { Party, order_copy, reviewed }
 import ./own_bill { own_bill_of }
 import ./people { invited }
-import ./printing { reviewed }
 
 with scenarios, test_tabs
 

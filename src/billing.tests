@@ -1,12 +1,13 @@
 import tasks
 import server/scenarios { TestClient, kill, start, wait }
 import ./account { signed_in }
-import ./albums { order_album, withdraw_album }
-import ./copies { order_copy, placed_copy }
 import ./guest_list
-import ./invitations { Party, guest_named, party_of, play_wedding }
+import ./helpers {
+  Party, cancel_copy, delete_wedding, guest_named, order_album, order_copy, party_of, placed_copy,
+  play_wedding, remove_guest, reviewed, sheet_of, withdraw_album,
+}
+import ./invitations
 import ./people { invited }
-import ./printing { reviewed, sheet_of }
 import ./weddings
 
 with scenarios
@@ -209,20 +210,6 @@ test "one of the couple who joins the staff can't see or keep their wedding's bi
     expect staff.send(recording(party.pat, party.id, the_couple, :payment, 760)) fails e
       and e.kind is :forbidden
   })
-}
-
-pub fn cancel_copy(relative: TestClient, id: Str) {
-  relative.send(Server.copies.cancel(id, Seen.of(placed_copy(relative, id).choice)))
-}
-
-pub fn remove_guest(party: Party, name: Str) {
-  seen = Seen.of(guest_named(party.pat, party.id, name))
-  party.pat.send(Server.guest_list.remove(party.id, seen))
-}
-
-pub fn delete_wedding(party: Party) {
-  heading = party.pat.send(Server.weddings.heading(party.id))
-  party.pat.send(Server.weddings.delete(Seen.of(heading)))
 }
 
 test "a relative is removed only once refunded, and their entries outlast that and keep the wedding" {

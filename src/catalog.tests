@@ -3,45 +3,14 @@ import server/scenarios
 import server/scenarios { TestClient }
 import ../share/orders { Binding }
 import ./account { joined, signed_in }
-import ./albums { binding_named, order_album, saving_album }
-import ./copies { placed_copy, saving_copy }
-import ./invitations { play_wedding }
+import ./albums
+import ./helpers {
+  binding_named, order_album, placed_copy, play_wedding, saving_album, saving_copy,
+}
 import ./main { play }
 import ./prices
 
 with scenarios
-
-// Runs a scene in a studio that has the typical price list.
-pub fn play_with_prices(scene: fn()) {
-  play(() => {
-    signed_in("admin").send(Server.catalog.add_typical())
-    scene()
-  })
-}
-
-// What a studio might do to a size and a cover that someone has already ordered.
-pub type ListChange = raise | lower | drop
-
-pub fn change_list(photographer: TestClient, binding: Binding, change: ListChange) {
-  Binding { size, cover } = binding
-  if change is :drop {
-    photographer.send(Server.catalog.remove_size(Seen.of(size)))
-    photographer.send(Server.catalog.remove_cover(Seen.of(cover)))
-    return
-  }
-
-  price: products.Price = if change is :raise { 99 } else { 1 }
-  new_size = AlbumSize { ..size.item, page_price: price + 1, copy_page_price: price }
-  _ = photographer.send(Server.catalog.change_size(size.id, Edit.of(size.item, new_size)))
-  new_cover = Cover { ..cover.item, price }
-  _ = photographer.send(Server.catalog.change_cover(cover.id, Edit.of(cover.item, new_cover)))
-}
-
-pub fn edit_cover(photographer: TestClient, name: Str, changed: Cover) {
-  covers = photographer.send(Server.prices.list()).covers
-  cover = covers.first_where(it => it.item.name == name) else panic("no such cover")
-  _ = photographer.send(Server.catalog.change_cover(cover.id, Edit.of(cover.item, changed)))
-}
 
 test "a photographer adds, edits and removes a size" with test_tabs {
   play(() => {

@@ -1,43 +1,16 @@
 import server/scenarios { TestClient }
 import ./account { joined }
-import ./albums { binding_named, order_album, set_page_prices, withdraw_album }
-import ./catalog { ListChange, change_list }
-import ./invitations { play_wedding }
+import ./albums
+import ./catalog
 import ./guest_list
+import ./helpers {
+  ListChange, binding_named, change_list, order_album, order_copy, placed_copy, play_wedding,
+  saving_copy, set_page_prices, withdraw_album,
+}
+import ./invitations
 import ./prices
 
 with scenarios
-
-// The call that a relative's page would send, if it were opened now. Unless the size or the cover
-// is given, the copy costs 40 and then 4.50 a page, which is 220 at 40 pages.
-pub fn saving_copy(
-  relative: TestClient,
-  id: Str,
-  limit: Limit,
-  size: Str = "Keepsake",
-  cover: Str = "Oat linen",
-  quantity: Quantity = 1,
-) -> calls.ExportCall<CopyChoice?> {
-  mine = relative.send(Server.copies.show(id))
-  order = CopyOrder { binding: binding_named(mine.prices, size, cover), quantity }
-  chosen = CopyChoice(OwnCopy { order, limit })
-  Server.copies.save(id, order.binding, Edit.of(mine.placed?.choice, some(chosen)))
-}
-
-pub fn order_copy(
-  relative: TestClient,
-  id: Str,
-  limit: Limit,
-  size: Str = "Keepsake",
-  cover: Str = "Oat linen",
-  quantity: Quantity = 1,
-) {
-  _ = relative.send(saving_copy(relative, id, limit, size: size, cover: cover, quantity: quantity))
-}
-
-pub fn placed_copy(relative: TestClient, id: Str) -> PlacedCopy {
-  relative.send(Server.copies.show(id)).placed else panic("they have no copy")
-}
 
 test "more pages hold just the copies that pass their limit, and fewer clear them again" {
   play_wedding(party => {

@@ -2,9 +2,7 @@
 import test_tabs { css }
 import server/scenarios
 import server/scenarios { becomes_true }
-import ./albums { order_album, set_page_prices }
-import ./copies { order_copy, placed_copy }
-import ./invitations { play_wedding }
+import ./helpers { order_album, order_copy, placed_copy, play_wedding, set_page_prices }
 
 with scenarios, test_tabs
 

@@ -3,13 +3,9 @@ import test_tabs { BrowserTab, css }
 import server/scenarios
 import server/scenarios { wait }
 import ../share/products { Cover }
-import ./albums { order_album }
 import ./billing { bill_named, the_couple }
 import ./catalog
-import ./copies { order_copy }
-import ./history { history_of }
-import ./invitations { Party, play_wedding }
-import ./printing { reviewed }
+import ./helpers { Party, history_of, order_album, order_copy, play_wedding, reviewed }
 
 with scenarios, test_tabs
 

@@ -3,12 +3,9 @@ import server/scenarios
 import server/scenarios { TestClient, stored_rows }
 import ../share/bills { Address, Delivery }
 import ./account { joined }
-import ./billing {
-  bill_named, delete_wedding, pay, play_family, remove_guest, status_with, the_couple,
-}
-import ./invitations { play_wedding }
+import ./billing { bill_named, pay, play_family, status_with, the_couple }
+import ./helpers { delete_wedding, play_wedding, remove_guest, reviewed }
 import ./own_bill { own_bill_of }
-import ./printing { reviewed }
 
 with scenarios
 

@@ -2,10 +2,11 @@
 import calls { Seen }
 import server/scenarios
 import server/scenarios { TestClient, stored_rows, wait }
-import ./albums { order_album, withdraw_album }
-import ./copies { order_copy, placed_copy }
+import ./albums
+import ./copies
 import ./delivery { choose }
-import ./invitations { Party, play_wedding }
+import ./helpers { Party, order_album, order_copy, placed_copy, play_wedding, withdraw_album }
+import ./invitations
 
 test "customers who keep changing their minds don't make the store grow" with scenarios {
   play_wedding(party => {

@@ -1,15 +1,13 @@
 import tasks
 import server/scenarios
 import server/scenarios { wait }
-import ./albums { order_album }
 import ./billing {
   balances, bill_named, pay, play_family, print_with_deposits, recording, refund, status_with,
   the_couple, totals,
 }
 import ./delivery { choose, choosing }
-import ./invitations { Party }
+import ./helpers { Party, order_album, reviewed }
 import ./own_bill { own_bill_of }
-import ./printing { reviewed }
 
 with scenarios
 

@@ -4,23 +4,18 @@ import server/scenarios { TestClient, checkpoint, kill, start, wait }
 import ../share/bills { Handover }
 import ../share/orders { Batch, sample_album }
 import ./account { joined, signed_in }
-import ./albums { order_album, withdraw_album }
-import ./billing {
-  bill_named, cancel_copy, Family, pay, play_family, refund, remove_guest, the_couple,
-}
-import ./copies { order_copy }
+import ./billing { bill_named, Family, pay, play_family, refund, the_couple }
 import ./delivery { choose }
 import ./handover { collecting, mailing }
-import ./invitations { guest_named, Party, party_of, play_wedding }
-import ./printing { reviewed, sheet_of }
-import ./state { PrintOrder }
+import ./helpers {
+  Party, cancel_copy, guest_named, history_of, order_album, order_copy, party_of, play_wedding,
+  remove_guest, reviewed, sheet_of, withdraw_album,
+}
+import ./invitations
 import ./people
+import ./state { PrintOrder }
 
 const ordered = "Ordered 40 pages: Classic, 10 × 10 in, Oat linen."
-
-pub fn history_of(reader: TestClient, id: Str) -> List<Text> {
-  reader.send(Server.history.recent(id)).map(line => copy line.text)
-}
 
 test "everyone in a wedding can read how its album changed, and nobody else can"
     with scenarios, test_tabs {

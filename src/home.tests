@@ -2,8 +2,7 @@ import test_tabs { css }
 import server/scenarios
 import server/scenarios { TestClient }
 import ./account { joined }
-import ./invitations { play_wedding }
-import ./printing { reviewed, with_an_asked_hold }
+import ./helpers { play_wedding, reviewed, with_an_asked_hold }
 
 with scenarios, test_tabs
 

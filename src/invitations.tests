@@ -1,39 +1,14 @@
 import test_tabs { css, open_tab }
 import server/scenarios { TestClient, anonymous }
 import ./account { join_by_form, joined, signed_in }
-import ./catalog { play_with_prices }
 import ./guest_list
-import ./people { invited }
-import ./weddings { add_wedding }
+import ./helpers { play_wedding }
 import ./home
+import ./people { invited }
 import ./printing
+import ./weddings
 
 with scenarios
-
-// Ann and Bo's wedding, with Pat as its photographer. Of the couple, only Ann has joined.
-pub data Party { id: Text, pat: TestClient, ann: TestClient, couple_code: Text, family_code: Text }
-
-pub fn new_party() -> Party { party_of(signed_in("admin"), joined("ann")) }
-
-pub fn party_of(pat: TestClient, ann: TestClient) -> Party {
-  id = add_wedding(pat, "Ann & Bo")
-  links = pat.send(Server.guest_list.show(id))
-  _ = ann.send(Server.invitations.accept(links.couple_code))
-  Party { id, pat, ann, couple_code: links.couple_code, family_code: links.family_code }
-}
-
-pub fn play_wedding(scene: fn(Party)) { play_with_prices(() => scene(new_party())) }
-
-pub fn Party.relative(self, name: Str) -> TestClient {
-  relative = joined(name)
-  _ = relative.send(Server.invitations.accept(@family_code))
-  relative
-}
-
-pub fn guest_named(photographer: TestClient, id: Str, name: Str) -> guest_list.Guest {
-  people = photographer.send(Server.guest_list.show(id)).people
-  people.first_where(guest => guest.name == name) else panic("they haven't joined")
-}
 
 test "a newcomer follows the link that the photographer copied" with test_tabs {
   play_wedding(party => {

@@ -2,20 +2,13 @@ import calls { Seen }
 import server/scenarios {
   Checkpoint, PeerResponse, checkpoint, kill, last_as_reply, set_peer, start, wait,
 }
-import ./albums { order_album, set_page_prices, withdraw_album }
-import ./copies { placed_copy }
-import ./invitations { play_wedding }
-import ./printing { reviewed, with_a_hold, with_an_asked_hold }
+import ./copies
+import ./helpers {
+  last_mail, mail_count, order_album, placed_copy, play_wedding, reviewed, set_page_prices,
+  with_a_hold, with_an_asked_hold, withdraw_album,
+}
 
 with scenarios
-
-pub fn mail_count(since: Checkpoint, name: Str) -> Int {
-  since.outgoing_calls("MAIL {name}@example.com").size
-}
-
-pub fn last_mail(since: Checkpoint, name: Str) -> Text {
-  copy last_as_reply(since.outgoing_calls("MAIL {name}@example.com")).body
-}
 
 test "only a relative whose copy is held is asked, once, even across a restart" {
   play_wedding(party => {

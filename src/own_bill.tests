@@ -2,10 +2,10 @@ import calls { Edit }
 import server/scenarios
 import server/scenarios { TestClient, checkpoint, wait }
 import ./account { joined }
-import ./billing { pay, pay_deposits_and_grow, play_family, remove_guest, status_with }
+import ./billing { pay, pay_deposits_and_grow, play_family, status_with }
+import ./helpers { remove_guest, reviewed }
 import ./home
-import ./invitations { Party }
-import ./printing { reviewed }
+import ./invitations
 
 with scenarios
 

@@ -5,10 +5,13 @@ import server/scenarios
 import server/scenarios { TestClient, wait }
 import ../share/orders { Binding }
 import ../share/products { AlbumSize, Cover, CoverColor, Inches, Money, Price, PriceList }
-import ./albums { binding_named, order_album, set_page_prices }
-import ./catalog { edit_cover }
-import ./copies { order_copy, placed_copy }
-import ./invitations { Party, play_wedding }
+import ./albums
+import ./catalog
+import ./copies
+import ./helpers {
+  Party, binding_named, edit_cover, order_album, order_copy, placed_copy, play_wedding,
+  set_page_prices,
+}
 import ./prices
 
 with scenarios, test_tabs

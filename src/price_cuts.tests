@@ -3,10 +3,11 @@ import calls { Seen }
 import server/scenarios
 import server/scenarios { TestClient, checkpoint, wait }
 import ../share/products { Cover, Money }
-import ./albums { binding_named, order_album, set_page_prices }
+import ./albums
 import ./catalog
-import ./copies { order_copy, placed_copy }
-import ./invitations { Party, play_wedding }
+import ./helpers {
+  Party, binding_named, order_album, order_copy, placed_copy, play_wedding, set_page_prices,
+}
 import ./prices
 
 with scenarios

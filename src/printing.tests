@@ -1,39 +1,15 @@
 import server/scenarios { TestClient, wait }
-import ./albums { order_album, withdraw_album }
-import ./copies { order_copy, placed_copy }
+import ./albums
+import ./copies
 import ./guest_list
-import ./invitations { Party, party_of, play_wedding }
+import ./helpers {
+  order_album, order_copy, party_of, placed_copy, play_wedding, reviewed, sheet_of, with_a_hold,
+  with_an_asked_hold, withdraw_album,
+}
+import ./invitations
 import ./people { invited }
 
 with scenarios
-
-pub fn sheet_of(party: Party) -> Sheet {
-  party.pat.send(Server.printing.sheet(party.id)) else panic("there's no album")
-}
-
-// Reviews the order as it stands, and returns the call that would then send it.
-pub fn reviewed(party: Party) -> calls.ExportCall<()> {
-  seen = Seen.of(sheet_of(party).batch)
-  party.pat.send(Server.printing.review(party.id, seen))
-  Server.printing.send(party.id, seen)
-}
-
-// The album has 44 pages. Cy's copy is cleared at 238, and Di's is held, since its limit is 230.
-pub fn with_a_hold(party: Party) -> (TestClient, TestClient) {
-  (cy, di) = (party.relative("cy"), party.relative("di"))
-  order_album(party.ann, party.id, 40)
-  order_copy(cy, party.id, 238)
-  order_copy(di, party.id, 230)
-  order_album(party.ann, party.id, 44)
-  (cy, di)
-}
-
-// The same, once Di has been emailed, so that the order can be sent.
-pub fn with_an_asked_hold(party: Party) -> (TestClient, TestClient) {
-  buyers = with_a_hold(party)
-  wait(11m)
-  buyers
-}
 
 test "the album and its cleared copies are sent together, once, and a held one is left out" {
   play_wedding(party => {

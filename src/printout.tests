@@ -6,13 +6,12 @@ import server/scenarios { TestClient, anonymous, checkpoint }
 import ../share/orders { Album }
 import ../share/products { AlbumSize, Cover, ProductName }
 import ./account { mailed_code, signed_in }
-import ./albums { AlbumChoice, binding_named, order_album }
+import ./albums { AlbumChoice }
 import ./catalog
-import ./copies { order_copy }
-import ./invitations { Party, play_wedding }
+import ./helpers { Party, binding_named, order_album, order_copy, play_wedding, reviewed }
+import ./invitations
 import ./people
 import ./prices
-import ./printing { reviewed }
 import ./reset
 import ./state { CoupleNames, UserName }
 import ./weddings { Details }

@@ -5,11 +5,12 @@ import test_tabs
 import server/scenarios
 import server/scenarios { kill, start, wait }
 import ./account { joined }
-import ./albums { order_album, saving_album }
-import ./copies { placed_copy }
+import ./copies
+import ./helpers {
+  order_album, placed_copy, play_wedding, reviewed, saving_album, sheet_of, with_an_asked_hold,
+}
 import ./history
-import ./invitations { play_wedding }
-import ./printing { reviewed, sheet_of, with_an_asked_hold }
+import ./invitations
 
 with scenarios
 

@@ -3,14 +3,15 @@ import server/scenarios
 import server/scenarios { Reply, TestClient, anonymous, checkpoint, wait }
 import server/two_worlds
 import ./account { joined }
-import ./albums { order_album, withdraw_album }
+import ./albums
 import ./billing { bill_named, pay }
-import ./catalog { play_with_prices }
-import ./copies { order_copy, saving_copy }
 import ./delivery { choose, choosing }
 import ./handover { mailing }
-import ./invitations { Party, new_party, party_of, play_wedding }
-import ./printing { reviewed, sheet_of }
+import ./helpers {
+  Party, new_party, order_album, order_copy, party_of, play_wedding, play_with_prices, reviewed,
+  saving_copy, sheet_of, withdraw_album,
+}
+import ./invitations
 import ./reset { follow_a_reset_link }
 
 // In one world Cy's copy is held, Cy is emailed, and the copy is left out. In the other it's

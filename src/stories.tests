@@ -5,14 +5,14 @@ import server/scenarios { Checkpoint, TestClient, checkpoint, set_peer, wait }
 import ../share/bills { Amount, Delivery }
 import ../share/orders { Binding, Pages, Quantity }
 import ../share/products { AlbumSize, Cover, Money, Price, PriceList }
-import ./albums { AlbumChoice, binding_named, withdraw_album }
+import ./albums { AlbumChoice }
 import ./billing { totals }
 import ./catalog
 import ./copies { CopyChoice }
 import ./guest_list
 import ./handover
-import ./history { history_of }
-import ./invitations { Party, play_wedding }
+import ./helpers { Party, binding_named, history_of, play_wedding, withdraw_album }
+import ./invitations
 import ./model {
   Books, Buyer, Choice, Cloth, Destination, Format, Halves, Leaves, Model, ModelAlbum, ModelBill,
   ModelCopy, ModelOrder, Payer, Step, Sum,

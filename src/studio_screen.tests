@@ -5,15 +5,18 @@ import server/scenarios
 import server/scenarios { anonymous, becomes_true, checkpoint, set_peer, wait }
 import ../share/orders { Limit }
 import ./account { mailed_code, signed_in }
-import ./albums { order_album }
-import ./copies { order_copy }
+import ./albums
+import ./copies
 import ./guest_list
+import ./helpers {
+  Party, add_wedding, order_album, order_copy, play_wedding, reviewed, sheet_of, with_a_hold,
+  with_an_asked_hold,
+}
 import ./history
 import ./home
-import ./invitations { Party, play_wedding }
+import ./invitations
 import ./people
-import ./printing { reviewed, sheet_of, with_a_hold, with_an_asked_hold }
-import ./weddings { add_wedding }
+import ./printing
 import ./reset
 
 with scenarios, test_tabs

@@ -3,14 +3,11 @@ import test_tabs { BrowserTab, css, role }
 import server/scenarios
 import server/scenarios { wait }
 import ../share/orders { Binding }
-import ./albums { order_album }
+import ./albums
 import ./billing { Family, bill_named, play_family }
-import ./copies { order_copy, placed_copy }
 import ./delivery { choose }
-import ./history { history_of }
-import ./invitations { play_wedding }
+import ./helpers { history_of, order_album, order_copy, placed_copy, play_wedding, reviewed }
 import ./own_bill { own_bill_of }
-import ./printing { reviewed }
 
 with scenarios, test_tabs
 

@@ -1,15 +1,10 @@
 import test_tabs { css }
 import server/scenarios { TestClient }
 import ./account { joined, signed_in }
+import ./helpers { add_wedding }
 import ./main { play }
 
 with scenarios
-
-pub fn add_wedding(photographer: TestClient, names: Str) -> Text {
-  date = time.Date.parse("2026-09-12") else never
-  details = Details { names: CoupleNames.of(Text(names)) else never, date }
-  photographer.send(Server.weddings.add(details))
-}
 
 test "a photographer adds, edits and deletes a wedding" with test_tabs {
   play(() => {
