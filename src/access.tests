@@ -5,16 +5,11 @@ import server/two_worlds
 import ../share/products { AlbumSize }
 import ./account { joined, mailed_code, signed_in }
 import ./albums
-import ./billing { bill_named, pay, refund, the_couple }
+import ./billing
 import ./catalog
 import ./copies
-import ./delivery { choose }
 import ./guest_list
-import ./handover { mailing }
-import ./helpers {
-  Party, add_wedding, binding_named, guest_named, new_party, order_album, order_copy, party_of,
-  placed_copy, play_with_prices, reviewed, saving_album, sheet_of,
-}
+import ./helpers { Party, add_wedding, bill_named, binding_named, choose, guest_named, mailing, new_party, order_album, order_copy, party_of, pay, placed_copy, play_with_prices, refund, reviewed, saving_album, sheet_of, the_couple }
 import ./invitations
 import ./people { invited }
 import ./prices

@@ -5,9 +5,7 @@ import server/scenarios { TestClient, checkpoint, last_as_reply, set_peer, wait 
 import ./access { Asking }
 import ./albums { AlbumChoice }
 import ./copies
-import ./helpers {
-  Party, order_album, order_copy, play_wedding, reviewed, sheet_of, withdraw_album,
-}
+import ./helpers { Party, order_album, order_copy, play_wedding, reviewed, sheet_of, withdraw_album }
 
 with scenarios
 

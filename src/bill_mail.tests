@@ -1,10 +1,10 @@
 // The emails at printing and at mailing.
 import server/scenarios
 import server/scenarios { Checkpoint, PeerResponse, checkpoint, kill, set_peer, start, wait }
-import ./billing { pay, pay_deposits_and_grow, play_family, print_with_deposits, the_couple }
-import ./delivery { choose }
-import ./handover { collecting, mailing }
-import ./helpers { last_mail, mail_count, remove_guest, reviewed }
+import ./helpers {
+  choose, collecting, last_mail, mail_count, mailing, pay, pay_deposits_and_grow, play_family,
+  print_with_deposits, remove_guest, reviewed, the_couple,
+}
 import ./invitations
 
 with scenarios

@@ -2,11 +2,7 @@
 import test_tabs { BrowserTab, css }
 import server/scenarios
 import server/scenarios { TestClient, becomes_true, wait }
-import ./billing { bill_named, pay, play_family, print_with_deposits, the_couple }
-import ./delivery { choose }
-import ./handover { collecting }
-import ./helpers { Party, order_copy, reviewed }
-import ./own_bill { own_bill_of }
+import ./helpers { Party, bill_named, choose, collecting, order_copy, own_bill_of, pay, play_family, print_with_deposits, reviewed, the_couple }
 import ./people { invited }
 
 with scenarios, test_tabs

@@ -3,82 +3,14 @@ import server/scenarios { TestClient, kill, start, wait }
 import ./account { signed_in }
 import ./guest_list
 import ./helpers {
-  Party, cancel_copy, delete_wedding, guest_named, order_album, order_copy, party_of, placed_copy,
-  play_wedding, remove_guest, reviewed, sheet_of, withdraw_album,
+  Party, balances, bill_named, cancel_copy, delete_wedding, guest_named, order_copy, party_of, pay,
+  pay_deposits_and_grow, placed_copy, play_family, play_wedding, recording, refund, remove_guest,
+  reviewed, sheet_of, status_with, the_couple, totals, withdraw_album,
 }
 import ./invitations
 import ./people { invited }
-import ./weddings
 
 with scenarios
-
-pub const the_couple = "The couple"
-
-// Ann and Bo's album costs 760. Cy's copy and Di's cost 220, with limits of 300 and 220.
-pub data Family { party: Party, bo: TestClient, cy: TestClient, di: TestClient }
-
-pub fn play_family(scene: fn(Family)) {
-  play_wedding(party => {
-    (bo, cy, di) = (party.relative("bo"), party.relative("cy"), party.relative("di"))
-    _ = bo.send(Server.invitations.accept(party.couple_code))
-    _ = party.pat.send(Server.billing.set_how_to_pay(Edit.of("", "Checks to Pat Lee Studio")))
-    order_album(party.ann, party.id, 40)
-    order_copy(cy, party.id, 300)
-    order_copy(di, party.id, 220)
-    scene(Family { party, bo, cy, di })
-  })
-}
-
-pub fn bill_named(photographer: TestClient, id: Str, name: Str) -> OpenBill {
-  rows = photographer.send(Server.billing.list(id))
-  row = rows.first_where(row => row.name == name) else panic("they have no bill")
-  photographer.send(Server.billing.show(id, row.id))
-}
-
-// The call that a photographer's page would send, if it were opened now.
-pub fn recording(
-  photographer: TestClient,
-  id: Str,
-  name: Str,
-  kind: EntryKind,
-  amount: Amount,
-  note: Note = "",
-) -> calls.ExportCall<()> {
-  bill = bill_named(photographer, id, name)
-  Server.billing.record(id, bill.row.id, Seen.of(Int(bill.entries.size)), kind, amount, note)
-}
-
-pub fn pay(photographer: TestClient, id: Str, name: Str, amount: Amount, note: Note = "") {
-  photographer.send(recording(photographer, id, name, :payment, amount, note: note))
-}
-
-pub fn refund(photographer: TestClient, id: Str, name: Str, amount: Amount) {
-  photographer.send(recording(photographer, id, name, :refund, amount))
-}
-
-pub fn balances(party: Party) -> List<Text> {
-  party.pat.send(Server.billing.list(party.id)).map(row => row.balance.summary())
-}
-
-// What the list of weddings says is due, is to refund, and awaits handover.
-pub fn totals(party: Party) -> (Money, Money, Int) {
-  row = party.pat.send(Server.weddings.list()).first_where(row => row.id == party.id) else never
-  (row.due, row.to_refund, row.awaiting)
-}
-
-// The couple pays 200 and Cy 100. The album then grows to 44 pages, and Di is asked about her hold.
-pub fn pay_deposits_and_grow(party: Party) {
-  pay(party.pat, party.id, the_couple, 200)
-  pay(party.pat, party.id, "cy", 100)
-  order_album(party.ann, party.id, 44)
-  wait(11m)
-}
-
-// The couple then has 632 due and Cy has 138, and Di is left out.
-pub fn print_with_deposits(party: Party) {
-  pay_deposits_and_grow(party)
-  party.pat.send(reviewed(party))
-}
 
 test "what's paid is a deposit until printing, which charges those who are in the print order" {
   play_family(family => {
@@ -168,18 +100,6 @@ test "an entry is refused out of range, from a customer, or for someone with no 
     pay(pat, id, "cy", 0.01)
     expect bill_named(pat, id, "cy").row.paid == 100_077.78
   })
-}
-
-pub fn status_with<T: Owned>(
-  client: TestClient,
-  call: calls.ExportCall<T>,
-  good: Str,
-  bad: Str,
-) -> Int {
-  var request = client.new_call(call)
-  expect request.body.contains(good)
-  request.body = request.body.replace(good, bad)
-  request.send().status()
 }
 
 test "entries keep their time and who made them, across a restart, and stay in their wedding" {

@@ -3,10 +3,7 @@ import ./account { joined }
 import ./albums
 import ./catalog
 import ./guest_list
-import ./helpers {
-  ListChange, binding_named, change_list, order_album, order_copy, placed_copy, play_wedding,
-  saving_copy, set_page_prices, withdraw_album,
-}
+import ./helpers { ListChange, binding_named, change_list, order_album, order_copy, placed_copy, play_wedding, saving_copy, set_page_prices, withdraw_album }
 import ./invitations
 import ./prices
 

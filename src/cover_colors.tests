@@ -3,9 +3,8 @@ import test_tabs { BrowserTab, css }
 import server/scenarios
 import server/scenarios { wait }
 import ../share/products { Cover }
-import ./billing { bill_named, the_couple }
 import ./catalog
-import ./helpers { Party, history_of, order_album, order_copy, play_wedding, reviewed }
+import ./helpers { Party, bill_named, history_of, order_album, order_copy, play_wedding, reviewed, the_couple }
 
 with scenarios, test_tabs
 

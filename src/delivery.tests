@@ -3,20 +3,13 @@ import server/scenarios
 import server/scenarios { TestClient, stored_rows }
 import ../share/bills { Address, Delivery }
 import ./account { joined }
-import ./billing { bill_named, pay, play_family, status_with, the_couple }
-import ./helpers { delete_wedding, play_wedding, remove_guest, reviewed }
-import ./own_bill { own_bill_of }
+import ./billing
+import ./helpers {
+  bill_named, choose, choosing, delete_wedding, own_bill_of, pay, play_family, play_wedding,
+  remove_guest, reviewed, status_with,
+}
 
 with scenarios
-
-// The call that a customer's page would send, if it were opened now.
-pub fn choosing(customer: TestClient, id: Str, delivery: Delivery) -> calls.ExportCall<Delivery?> {
-  Server.own_bill.choose_delivery(id, Edit.of(own_bill_of(customer, id).delivery, some(delivery)))
-}
-
-pub fn choose(customer: TestClient, id: Str, delivery: Delivery) {
-  _ = customer.send(choosing(customer, id, delivery))
-}
 
 test "a payment and an address outdate no review, and the address can change after printing" {
   play_family(family => {

@@ -4,8 +4,7 @@ import server/scenarios
 import server/scenarios { TestClient, stored_rows, wait }
 import ./albums
 import ./copies
-import ./delivery { choose }
-import ./helpers { Party, order_album, order_copy, placed_copy, play_wedding, withdraw_album }
+import ./helpers { Party, choose, order_album, order_copy, placed_copy, play_wedding, withdraw_album }
 import ./invitations
 
 test "customers who keep changing their minds don't make the store grow" with scenarios {

@@ -1,25 +1,12 @@
 import tasks
 import server/scenarios
 import server/scenarios { wait }
-import ./billing {
-  balances, bill_named, pay, play_family, print_with_deposits, recording, refund, status_with,
-  the_couple, totals,
+import ./helpers {
+  balances, bill_named, choose, choosing, collecting, mailing, order_album, own_bill_of, pay,
+  play_family, print_with_deposits, refund, reviewed, status_with, the_couple, totals,
 }
-import ./delivery { choose, choosing }
-import ./helpers { Party, order_album, reviewed }
-import ./own_bill { own_bill_of }
 
 with scenarios
-
-// These are the calls that Pat's page would send, if it were opened now.
-pub fn collecting(party: Party, name: Str) -> calls.ExportCall<()> {
-  Server.handover.mark_collected(party.id, bill_named(party.pat, party.id, name).row.id)
-}
-
-pub fn mailing(party: Party, name: Str, tracking: Tracking = "") -> calls.ExportCall<()> {
-  row = bill_named(party.pat, party.id, name).row
-  Server.handover.mark_mailed(party.id, row.id, Seen.of(row.delivery), tracking)
-}
 
 test "books go once the last cent is paid, just once, and stay gone if a check bounces" {
   play_family(family => {

@@ -7,17 +7,21 @@
 import calls { Edit, Seen }
 import time
 import server/scenarios { Checkpoint, TestClient, last_as_reply, wait }
+import ../share/bills { Amount, Delivery, EntryKind, Note, Tracking }
 import ../share/orders { Album, Binding, CopyOrder, Limit, Pages, Quantity }
-import ../share/products { AlbumSize, Cover, Price, PriceList }
+import ../share/products { AlbumSize, Cover, Money, Price, PriceList }
 import ./access { OwnCopy }
 import ./account { joined, signed_in }
 import ./albums { AlbumChoice }
+import ./billing { OpenBill }
 import ./catalog
 import ./copies { CopyChoice, PlacedCopy }
 import ./guest_list
+import ./handover
 import ./history
 import ./invitations
 import ./main { play }
+import ./own_bill { MyBill }
 import ./prices
 import ./printing { Sheet }
 import ./state { CoupleNames }
@@ -46,6 +50,21 @@ pub fn party_of(pat: TestClient, ann: TestClient) -> Party {
 }
 
 pub fn play_wedding(scene: fn(Party)) { play_with_prices(() => scene(new_party())) }
+
+// Ann and Bo's album costs 760. Cy's copy and Di's cost 220, with limits of 300 and 220.
+pub data Family { party: Party, bo: TestClient, cy: TestClient, di: TestClient }
+
+pub fn play_family(scene: fn(Family)) {
+  play_wedding(party => {
+    (bo, cy, di) = (party.relative("bo"), party.relative("cy"), party.relative("di"))
+    _ = bo.send(Server.invitations.accept(party.couple_code))
+    _ = party.pat.send(Server.billing.set_how_to_pay(Edit.of("", "Checks to Pat Lee Studio")))
+    order_album(party.ann, party.id, 40)
+    order_copy(cy, party.id, 300)
+    order_copy(di, party.id, 220)
+    scene(Family { party, bo, cy, di })
+  })
+}
 
 // ## A wedding and its people
 
@@ -214,6 +233,86 @@ pub fn reviewed(party: Party) -> calls.ExportCall<()> {
   Server.printing.send(party.id, seen)
 }
 
+// ## Bills
+
+pub const the_couple = "The couple"
+
+pub fn bill_named(photographer: TestClient, id: Str, name: Str) -> OpenBill {
+  rows = photographer.send(Server.billing.list(id))
+  row = rows.first_where(row => row.name == name) else panic("they have no bill")
+  photographer.send(Server.billing.show(id, row.id))
+}
+
+pub fn own_bill_of(customer: TestClient, id: Str) -> MyBill {
+  customer.send(Server.own_bill.show(id))
+}
+
+// The call that a photographer's page would send, if it were opened now.
+pub fn recording(
+  photographer: TestClient,
+  id: Str,
+  name: Str,
+  kind: EntryKind,
+  amount: Amount,
+  note: Note = "",
+) -> calls.ExportCall<()> {
+  bill = bill_named(photographer, id, name)
+  Server.billing.record(id, bill.row.id, Seen.of(Int(bill.entries.size)), kind, amount, note)
+}
+
+pub fn pay(photographer: TestClient, id: Str, name: Str, amount: Amount, note: Note = "") {
+  photographer.send(recording(photographer, id, name, :payment, amount, note: note))
+}
+
+pub fn refund(photographer: TestClient, id: Str, name: Str, amount: Amount) {
+  photographer.send(recording(photographer, id, name, :refund, amount))
+}
+
+pub fn balances(party: Party) -> List<Text> {
+  party.pat.send(Server.billing.list(party.id)).map(row => row.balance.summary())
+}
+
+// What the list of weddings says is due, is to refund, and awaits handover.
+pub fn totals(party: Party) -> (Money, Money, Int) {
+  row = party.pat.send(Server.weddings.list()).first_where(row => row.id == party.id) else never
+  (row.due, row.to_refund, row.awaiting)
+}
+
+// The couple pays 200 and Cy 100. The album then grows to 44 pages, and Di is asked about her hold.
+pub fn pay_deposits_and_grow(party: Party) {
+  pay(party.pat, party.id, the_couple, 200)
+  pay(party.pat, party.id, "cy", 100)
+  order_album(party.ann, party.id, 44)
+  wait(11m)
+}
+
+// The couple then has 632 due and Cy has 138, and Di is left out.
+pub fn print_with_deposits(party: Party) {
+  pay_deposits_and_grow(party)
+  party.pat.send(reviewed(party))
+}
+
+// ## Delivery and handover
+
+// The call that a customer's page would send, if it were opened now.
+pub fn choosing(customer: TestClient, id: Str, delivery: Delivery) -> calls.ExportCall<Delivery?> {
+  Server.own_bill.choose_delivery(id, Edit.of(own_bill_of(customer, id).delivery, some(delivery)))
+}
+
+pub fn choose(customer: TestClient, id: Str, delivery: Delivery) {
+  _ = customer.send(choosing(customer, id, delivery))
+}
+
+// These are the calls that Pat's page would send, if it were opened now.
+pub fn collecting(party: Party, name: Str) -> calls.ExportCall<()> {
+  Server.handover.mark_collected(party.id, bill_named(party.pat, party.id, name).row.id)
+}
+
+pub fn mailing(party: Party, name: Str, tracking: Tracking = "") -> calls.ExportCall<()> {
+  row = bill_named(party.pat, party.id, name).row
+  Server.handover.mark_mailed(party.id, row.id, Seen.of(row.delivery), tracking)
+}
+
 // ## Emails
 
 pub fn mail_count(since: Checkpoint, name: Str) -> Int {
@@ -222,4 +321,19 @@ pub fn mail_count(since: Checkpoint, name: Str) -> Int {
 
 pub fn last_mail(since: Checkpoint, name: Str) -> Text {
   copy last_as_reply(since.outgoing_calls("MAIL {name}@example.com")).body
+}
+
+// ## Requests that the page can't make
+
+// Sends the call with `bad` written in place of `good`, and returns the status of the reply.
+pub fn status_with<T: Owned>(
+  client: TestClient,
+  call: calls.ExportCall<T>,
+  good: Str,
+  bad: Str,
+) -> Int {
+  var request = client.new_call(call)
+  expect request.body.contains(good)
+  request.body = request.body.replace(good, bad)
+  request.send().status()
 }

@@ -4,12 +4,10 @@ import server/scenarios { TestClient, checkpoint, kill, start, wait }
 import ../share/bills { Handover }
 import ../share/orders { Batch, sample_album }
 import ./account { joined, signed_in }
-import ./billing { bill_named, Family, pay, play_family, refund, the_couple }
-import ./delivery { choose }
-import ./handover { collecting, mailing }
 import ./helpers {
-  Party, cancel_copy, guest_named, history_of, order_album, order_copy, party_of, play_wedding,
-  remove_guest, reviewed, sheet_of, withdraw_album,
+  Family, Party, bill_named, cancel_copy, choose, collecting, guest_named, history_of, mailing,
+  order_album, order_copy, party_of, pay, play_family, play_wedding, refund, remove_guest, reviewed,
+  sheet_of, the_couple, withdraw_album,
 }
 import ./invitations
 import ./people

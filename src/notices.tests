@@ -3,10 +3,7 @@ import server/scenarios {
   Checkpoint, PeerResponse, checkpoint, kill, last_as_reply, set_peer, start, wait,
 }
 import ./copies
-import ./helpers {
-  last_mail, mail_count, order_album, placed_copy, play_wedding, reviewed, set_page_prices,
-  with_a_hold, with_an_asked_hold, withdraw_album,
-}
+import ./helpers { last_mail, mail_count, order_album, placed_copy, play_wedding, reviewed, set_page_prices, with_a_hold, with_an_asked_hold, withdraw_album }
 
 with scenarios
 

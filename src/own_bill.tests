@@ -2,16 +2,14 @@ import calls { Edit }
 import server/scenarios
 import server/scenarios { TestClient, checkpoint, wait }
 import ./account { joined }
-import ./billing { pay, pay_deposits_and_grow, play_family, status_with }
-import ./helpers { remove_guest, reviewed }
+import ./billing
+import ./helpers {
+  own_bill_of, pay, pay_deposits_and_grow, play_family, remove_guest, reviewed, status_with,
+}
 import ./home
 import ./invitations
 
 with scenarios
-
-pub fn own_bill_of(customer: TestClient, id: Str) -> MyBill {
-  customer.send(Server.own_bill.show(id))
-}
 
 test "the couple shares one bill, and each relative sees their own" {
   play_family(family => {

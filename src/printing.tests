@@ -2,10 +2,7 @@ import server/scenarios { TestClient, wait }
 import ./albums
 import ./copies
 import ./guest_list
-import ./helpers {
-  order_album, order_copy, party_of, placed_copy, play_wedding, reviewed, sheet_of, with_a_hold,
-  with_an_asked_hold, withdraw_album,
-}
+import ./helpers { order_album, order_copy, party_of, placed_copy, play_wedding, reviewed, sheet_of, with_a_hold, with_an_asked_hold, withdraw_album }
 import ./invitations
 import ./people { invited }
 

@@ -6,9 +6,7 @@ import server/scenarios
 import server/scenarios { kill, start, wait }
 import ./account { joined }
 import ./copies
-import ./helpers {
-  order_album, placed_copy, play_wedding, reviewed, saving_album, sheet_of, with_an_asked_hold,
-}
+import ./helpers { order_album, placed_copy, play_wedding, reviewed, saving_album, sheet_of, with_an_asked_hold }
 import ./history
 import ./invitations
 

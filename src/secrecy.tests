@@ -4,13 +4,8 @@ import server/scenarios { Reply, TestClient, anonymous, checkpoint, wait }
 import server/two_worlds
 import ./account { joined }
 import ./albums
-import ./billing { bill_named, pay }
-import ./delivery { choose, choosing }
-import ./handover { mailing }
-import ./helpers {
-  Party, new_party, order_album, order_copy, party_of, play_wedding, play_with_prices, reviewed,
-  saving_copy, sheet_of, withdraw_album,
-}
+import ./billing
+import ./helpers { Party, bill_named, choose, choosing, mailing, new_party, order_album, order_copy, party_of, pay, play_wedding, play_with_prices, reviewed, saving_copy, sheet_of, withdraw_album }
 import ./invitations
 import ./reset { follow_a_reset_link }
 

@@ -6,18 +6,15 @@ import ../share/bills { Amount, Delivery }
 import ../share/orders { Binding, Pages, Quantity }
 import ../share/products { AlbumSize, Cover, Money, Price, PriceList }
 import ./albums { AlbumChoice }
-import ./billing { totals }
+import ./billing
 import ./catalog
 import ./copies { CopyChoice }
 import ./guest_list
 import ./handover
-import ./helpers { Party, binding_named, history_of, play_wedding, withdraw_album }
+import ./helpers { Party, binding_named, history_of, own_bill_of, pay, play_wedding, refund, totals, withdraw_album }
 import ./invitations
-import ./model {
-  Books, Buyer, Choice, Cloth, Destination, Format, Halves, Leaves, Model, ModelAlbum, ModelBill,
-  ModelCopy, ModelOrder, Payer, Step, Sum,
-}
-import ./own_bill { own_bill_of }
+import ./model { Books, Buyer, Choice, Cloth, Destination, Format, Halves, Leaves, Model, ModelAlbum, ModelBill, ModelCopy, ModelOrder, Payer, Step, Sum }
+import ./own_bill
 import ./prices
 import ./printing
 import ./state { couples_bill }

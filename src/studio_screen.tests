@@ -8,10 +8,7 @@ import ./account { mailed_code, signed_in }
 import ./albums
 import ./copies
 import ./guest_list
-import ./helpers {
-  Party, add_wedding, order_album, order_copy, play_wedding, reviewed, sheet_of, with_a_hold,
-  with_an_asked_hold,
-}
+import ./helpers { Party, add_wedding, order_album, order_copy, play_wedding, reviewed, sheet_of, with_a_hold, with_an_asked_hold }
 import ./history
 import ./home
 import ./invitations

@@ -4,10 +4,7 @@ import server/scenarios
 import server/scenarios { wait }
 import ../share/orders { Binding }
 import ./albums
-import ./billing { Family, bill_named, play_family }
-import ./delivery { choose }
-import ./helpers { history_of, order_album, order_copy, placed_copy, play_wedding, reviewed }
-import ./own_bill { own_bill_of }
+import ./helpers { Family, bill_named, choose, history_of, order_album, order_copy, own_bill_of, placed_copy, play_family, play_wedding, reviewed }
 
 with scenarios, test_tabs
 
