@@ -9,7 +9,11 @@ import ./billing
 import ./catalog
 import ./copies
 import ./guest_list
-import ./helpers { Party, add_wedding, bill_named, binding_named, choose, guest_named, mailing, new_party, order_album, order_copy, party_of, pay, placed_copy, play_with_prices, refund, reviewed, saving_album, sheet_of, the_couple }
+import ./helpers {
+  Party, add_wedding, bill_named, binding_named, cancel_copy, choose, guest_named, mailing,
+  new_party, order_album, order_copy, party_of, pay, play_with_prices, refund, saving_album,
+  send_to_print, sheet_of, the_couple,
+}
 import ./invitations
 import ./people { invited }
 import ./prices
@@ -97,7 +101,7 @@ fn set_up_users(name: Str) -> Customer {
   _ = relative.send(Server.invitations.accept(guests.family_code))
   order_album(user, id, 40)
   order_copy(relative, id, 300)
-  relative.send(Server.copies.cancel(id, Seen.of(placed_copy(relative, id).choice)))
+  cancel_copy(relative, id)
   order_copy(relative, id, 220)
   for is_finished in [true, false] {
     user.send(Server.albums.set_finished(id, Seen.of(1), is_finished))
@@ -133,6 +137,6 @@ fn finish_a_wedding(admin: TestClient, user: TestClient, name: Str) {
   order_album(user, party.id, 40)
   choose(user, party.id, :mail("1 {name} Rd"))
   pay(admin, party.id, the_couple, 760)
-  admin.send(reviewed(party))
+  send_to_print(party)
   admin.send(mailing(party, the_couple))
 }

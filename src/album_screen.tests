@@ -3,7 +3,7 @@ import test_tabs { css }
 import server/scenarios
 import server/scenarios { checkpoint, wait }
 import ./albums
-import ./helpers { order_album, order_copy, placed_copy, play_wedding }
+import ./helpers { mail_count, order_album, order_copy, placed_copy, play_wedding }
 
 with scenarios, test_tabs
 
@@ -79,7 +79,7 @@ test "what the form says about holds and asking is just what saving does" {
     tab.close()
     wait(11m)
 
-    is_asked = not since.outgoing_calls("MAIL di@example.com").is_empty()
+    is_asked = mail_count(since, "di") > 0
     expect is_asked == (said.contains("will be asked") or said.contains("may be asked"))
     expect (placed_copy(cy, id).standing is :cleared) == said.contains("puts no copy on hold")
   })

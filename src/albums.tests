@@ -1,11 +1,13 @@
 import server/scenarios { TestClient }
 import ./account { joined }
 import ./catalog
-import ./helpers { ListChange, binding_named, change_list, order_album, play_wedding, saving_album, set_page_prices, withdraw_album }
+import ./helpers {
+  ListChange, binding_named, change_list, delete_wedding, order_album, play_wedding, saving_album,
+  set_page_prices, withdraw_album,
+}
 import ./home
 import ./invitations
 import ./prices
-import ./weddings
 
 with scenarios
 
@@ -86,10 +88,9 @@ test "nobody but the couple can open or change the album" {
 test "a wedding can't be deleted while it has an album" {
   play_wedding(party => {
     order_album(party.ann, party.id, 40)
-    deleting = Server.weddings.delete(Seen.of(party.pat.send(Server.weddings.heading(party.id))))
-    expect party.pat.send(deleting) fails e and e.message.contains("has an order")
+    expect delete_wedding(party) fails e and e.message.contains("has an order")
     withdraw_album(party.ann, party.id)
-    party.pat.send(deleting)
+    delete_wedding(party)
     expect party.ann.send(Server.home.my_weddings()).is_empty()
   })
 }

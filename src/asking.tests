@@ -1,11 +1,14 @@
 // A send waits until everyone on hold has been asked.
 import calls { Edit, Seen }
 import server/scenarios
-import server/scenarios { TestClient, checkpoint, last_as_reply, set_peer, wait }
+import server/scenarios { TestClient, checkpoint, set_peer, wait }
 import ./access { Asking }
 import ./albums { AlbumChoice }
 import ./copies
-import ./helpers { Party, order_album, order_copy, play_wedding, reviewed, sheet_of, withdraw_album }
+import ./helpers {
+  Party, last_mail, mail_count, order_album, order_copy, play_wedding, reviewed, send_to_print,
+  sheet_of, withdraw_album,
+}
 
 with scenarios
 
@@ -21,14 +24,14 @@ fn hold_di(party: Party) -> TestClient {
 test "a send is refused before a buyer on hold has been asked, and names her" {
   play_wedding(party => {
     _ = hold_di(party)
-    expect party.pat.send(reviewed(party)) fails e and e.message.contains("di (di@example.com)")
+    expect send_to_print(party) fails e and e.message.contains("di (di@example.com)")
   })
 }
 
 fn asking_of(party: Party) -> Asking? { sheet_of(party).held.first()?.asking }
 
 fn is_kept_waiting(party: Party) -> Bool {
-  party.pat.send(reviewed(party)) catch e {
+  send_to_print(party) catch e {
     expect e.message.contains("not asked yet")
     return true
   }
@@ -40,9 +43,9 @@ test "a refusal names each buyer who is on hold, whatever for, and nobody else" 
   play_wedding(party => {
     _ = hold_di(party)
     order_copy(party.relative("ed"), party.id, 900)
-    expect party.pat.send(reviewed(party)) fails e and not e.message.contains("ed@")
+    expect send_to_print(party) fails e and not e.message.contains("ed@")
     order_album(party.ann, party.id, 42, size: "Gallery")
-    expect party.pat.send(reviewed(party)) fails e
+    expect send_to_print(party) fails e
       and e.message.ends_with("not asked yet: di (di@example.com), ed (ed@example.com).")
   })
 }
@@ -53,7 +56,7 @@ test "once her email has gone, the send works with no new review, and leaves her
     (sending, since) = (reviewed(party), checkpoint())
     expect party.pat.send(sending) fails e and e.message.contains("not asked yet")
     wait(11m)
-    expect since.outgoing_calls("MAIL di@example.com").size == 1
+    expect mail_count(since, "di") == 1
     party.pat.send(sending)
     expect sheet_of(party).sent_at is not none and sheet_of(party).batch.copies.is_empty()
   })
@@ -64,7 +67,7 @@ test "a buyer who accepts before she's asked keeps nobody waiting" {
     di = hold_di(party)
     _ = reviewed(party)
     di.send(Server.copies.accept_price(party.id, Seen.of(229)))
-    party.pat.send(reviewed(party))
+    send_to_print(party)
     expect sheet_of(party).batch.copies.map(line => line.price) == [229]
   })
 }
@@ -99,12 +102,12 @@ test "an email doesn't count if the pages changed while the relay was taking it"
     set_peer("smtp", :slow(8s))
     since = checkpoint()
     wait(10m + 3s)
-    expect since.outgoing_calls("MAIL di@example.com").size == 1 and is_kept_waiting(party)
+    expect mail_count(since, "di") == 1 and is_kept_waiting(party)
     order_album(party.ann, party.id, 44)
     wait(5m)
     expect is_kept_waiting(party)
     wait(6m)
-    expect since.outgoing_calls("MAIL di@example.com").size == 2 and not is_kept_waiting(party)
+    expect mail_count(since, "di") == 2 and not is_kept_waiting(party)
   })
 }
 
@@ -118,18 +121,17 @@ test "a new title leaves her asked, but a change of pages or shape doesn't, even
     _ = party.ann.send(Server.albums.save(party.id, ours.album?.binding, retitled))
     expect asked is some(:asked(_)) and asking_of(party) == asked
     wait(11m)
-    expect since.outgoing_calls("MAIL di@example.com").size == 1 and asking_of(party) == asked
+    expect mail_count(since, "di") == 1 and asking_of(party) == asked
 
     order_album(party.ann, party.id, 40)
     wait(2m)
     order_album(party.ann, party.id, 42)
     expect asking_of(party) == :not_yet and is_kept_waiting(party)
     wait(11m)
-    expect since.outgoing_calls("MAIL di@example.com").size == 2
+    expect mail_count(since, "di") == 2
 
     order_album(party.ann, party.id, 42, size: "Gallery")
     wait(11m)
-    mails = since.outgoing_calls("MAIL di@example.com")
-    expect mails.size == 3 and last_as_reply(mails).contains("choose another size")
+    expect mail_count(since, "di") == 3 and last_mail(since, "di").contains("choose another size")
   })
 }

@@ -3,7 +3,7 @@ import server/scenarios
 import server/scenarios { Checkpoint, PeerResponse, checkpoint, kill, set_peer, start, wait }
 import ./helpers {
   choose, collecting, last_mail, mail_count, mailing, pay, pay_deposits_and_grow, play_family,
-  print_with_deposits, remove_guest, reviewed, the_couple,
+  print_with_deposits, remove_guest, reviewed, send_to_print, the_couple,
 }
 import ./invitations
 
@@ -26,7 +26,7 @@ test "at printing, each buyer and each of the couple is told their own balance, 
     party = family.party
     pay_deposits_and_grow(party)
     since = checkpoint()
-    party.pat.send(reviewed(party))
+    send_to_print(party)
     wait(20m)
     expect counts(since) == [1, 1, 1, 1]
     for name in ["ann", "bo"] {
@@ -101,7 +101,7 @@ test "collecting sends no email, and a late one about printing no longer asks fo
   play_family(family => {
     party = family.party
     set_peer("smtp", :down)
-    party.pat.send(reviewed(party))
+    send_to_print(party)
     pay(party.pat, party.id, "cy", 220)
     party.pat.send(collecting(party, "cy"))
     wait(5m)
@@ -121,7 +121,7 @@ test "these emails outlast an outage and a restart, but don't follow someone out
     pay(pat, id, the_couple, 760)
     choose(party.ann, id, :mail("1 Oak Rd"))
     set_peer("smtp", each(PeerResponse.down, :status(550)))
-    pat.send(reviewed(party))
+    send_to_print(party)
     pat.send(mailing(party, the_couple, tracking: "9400 1000"))
     remove_guest(party, "bo")
     if each(false, true) {

@@ -2,7 +2,10 @@
 import test_tabs { BrowserTab, css }
 import server/scenarios
 import server/scenarios { TestClient, becomes_true, wait }
-import ./helpers { Party, bill_named, choose, collecting, order_copy, own_bill_of, pay, play_family, print_with_deposits, reviewed, the_couple }
+import ./helpers {
+  Party, bill_named, choose, collecting, order_copy, own_bill_of, pay, play_family,
+  print_with_deposits, send_to_print, the_couple,
+}
 import ./people { invited }
 
 with scenarios, test_tabs
@@ -217,7 +220,7 @@ test "on a small phone, what's due shows with no scrolling" {
   play_family(family => {
     (party, id) = (family.party, family.party.id)
     order_copy(family.cy, id, 660, quantity: 3)
-    party.pat.send(reviewed(party))
+    send_to_print(party)
     for (tab, due) in [
       (party.ann.open_tab("/weddings/{id}/album"), "$760.00 due"),
       (family.cy.open_tab("/weddings/{id}/copy"), "$660.00 due"),
@@ -240,7 +243,7 @@ test "a bill says what to pack once it's printed, and what was packed once it's 
     (cys, couples) = (open_bill(pat, id, "cy"), open_bill(pat, id, the_couple))
     expect cys.count(css(".packing")) == 0 and couples.count(css(".packing")) == 0
 
-    pat.send(reviewed(party))
+    send_to_print(party)
     wait(5s)
     expect cys.texts(css(".packing")) == ["Pack 3 of Keepsake, 6 × 6 in, Oat linen."]
     expect couples.texts(css(".packing")) == ["Pack 1 of Classic, 10 × 10 in, Oat linen."]

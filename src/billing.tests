@@ -5,7 +5,7 @@ import ./guest_list
 import ./helpers {
   Party, balances, bill_named, cancel_copy, delete_wedding, guest_named, order_copy, party_of, pay,
   pay_deposits_and_grow, placed_copy, play_family, play_wedding, recording, refund, remove_guest,
-  reviewed, sheet_of, status_with, the_couple, totals, withdraw_album,
+  reviewed, send_to_print, sheet_of, status_with, the_couple, totals, withdraw_album,
 }
 import ./invitations
 import ./people { invited }
@@ -17,7 +17,7 @@ test "what's paid is a deposit until printing, which charges those who are in th
     party = family.party
     pay_deposits_and_grow(party)
     expect balances(party) == ["$200.00 deposit", "$100.00 deposit", "Nothing paid yet"]
-    party.pat.send(reviewed(party))
+    send_to_print(party)
     expect balances(party) == ["$632.00 due", "$138.00 due", "Nothing due"]
     expect totals(party) == (770, 0, 2)
   })

@@ -2,8 +2,10 @@ import server/scenarios { TestClient }
 import ./account { joined }
 import ./albums
 import ./catalog
-import ./guest_list
-import ./helpers { ListChange, binding_named, change_list, order_album, order_copy, placed_copy, play_wedding, saving_copy, set_page_prices, withdraw_album }
+import ./helpers {
+  ListChange, binding_named, cancel_copy, canceling_copy, change_list, delete_wedding, order_album,
+  order_copy, placed_copy, play_wedding, remove_guest, saving_copy, set_page_prices, withdraw_album,
+}
 import ./invitations
 import ./prices
 
@@ -102,8 +104,7 @@ test "copies wait while there's no album, and none can be ordered" {
     withdraw_album(party.ann, id)
     expect placed_copy(cy, id).standing is :no_album
     expect order_copy(di, id, 300) fails e and e.message.contains("nothing to copy")
-    deleting = Server.weddings.delete(Seen.of(party.pat.send(Server.weddings.heading(id))))
-    expect party.pat.send(deleting) fails e and e.message.contains("has an order")
+    expect delete_wedding(party) fails e and e.message.contains("has an order")
     order_album(party.ann, id, 20)
     expect placed_copy(cy, id).standing is :cleared
   })
@@ -127,8 +128,7 @@ test "removing a relative cancels their copy" {
     order_album(party.ann, party.id, 40)
     for name in ["cy", "di"] { order_copy(party.relative(name), party.id, 300) }
     expect party.ann.send(Server.albums.show(party.id)).buyers == ["cy", "di"]
-    people = party.pat.send(Server.guest_list.show(party.id)).people
-    party.pat.send(Server.guest_list.remove(party.id, Seen.of(people[1])))
+    remove_guest(party, "cy")
     expect party.ann.send(Server.albums.show(party.id)).buyers == ["di"]
   })
 }
@@ -153,7 +153,7 @@ test "a screen that's out of date can't cancel or change a copy" {
     (id, cy) = (party.id, party.relative("cy"))
     order_album(party.ann, id, 40)
     order_copy(cy, id, 900)
-    canceling = Server.copies.cancel(id, Seen.of(placed_copy(cy, id).choice))
+    canceling = canceling_copy(cy, id)
     saving = saving_copy(cy, id, 300)
     match each("limit", "size", "cover", "quantity") {
       "limit" => order_copy(cy, id, 901)
@@ -167,7 +167,7 @@ test "a screen that's out of date can't cancel or change a copy" {
     expect cy.send(saving) fails e and e.code == "changed_elsewhere"
     expect placed_copy(cy, id) == newer
 
-    cy.send(Server.copies.cancel(id, Seen.of(newer.choice)))
+    cancel_copy(cy, id)
     expect cy.send(Server.copies.show(id)).placed is none
   })
 }

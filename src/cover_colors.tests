@@ -4,7 +4,9 @@ import server/scenarios
 import server/scenarios { wait }
 import ../share/products { Cover }
 import ./catalog
-import ./helpers { Party, bill_named, history_of, order_album, order_copy, play_wedding, reviewed, the_couple }
+import ./helpers {
+  Party, bill_named, history_of, order_album, order_copy, play_wedding, send_to_print, the_couple,
+}
 
 with scenarios, test_tabs
 
@@ -34,7 +36,7 @@ test "two covers of one name are told apart when they're offered, printed and pa
       mine.close()
     }
 
-    pat.send(reviewed(party))
+    send_to_print(party)
     expect pat.open_tab("/weddings/{id}").texts(css(".to-print td:nth-child(3)"))
       == ["Linen (Ivory)", "Linen (Ivory)", "Linen (Navy)"]
     expect open_bill(party, "di").texts(css(".packing"))
@@ -56,7 +58,7 @@ test "no screen names a cover without its color, before or after printing" {
     order_album(ann, id, 44, cover: "Suede")
     wait(11m)
     for is_printed in [false, true] {
-      if is_printed { party.pat.send(reviewed(party)) }
+      if is_printed { send_to_print(party) }
       for (reader, address) in [
         (copy party.pat, "/prices"),
         (copy party.pat, "/weddings/{id}"),

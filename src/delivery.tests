@@ -1,7 +1,6 @@
 import calls { Edit }
 import server/scenarios
 import server/scenarios { TestClient, stored_rows }
-import ../share/bills { Address, Delivery }
 import ./account { joined }
 import ./billing
 import ./helpers {

@@ -4,7 +4,9 @@ import server/scenarios
 import server/scenarios { TestClient, stored_rows, wait }
 import ./albums
 import ./copies
-import ./helpers { Party, choose, order_album, order_copy, placed_copy, play_wedding, withdraw_album }
+import ./helpers {
+  Party, cancel_copy, choose, order_album, order_copy, play_wedding, withdraw_album,
+}
 import ./invitations
 
 test "customers who keep changing their minds don't make the store grow" with scenarios {
@@ -36,6 +38,6 @@ fn go_round(party: Party, cy: TestClient) {
   ann.send(Server.albums.set_finished(id, Seen.of(ann.send(Server.albums.show(id)).revision), true))
   wait(11m)
   cy.send(Server.copies.accept_price(id, Seen.of(238)))
-  cy.send(Server.copies.cancel(id, Seen.of(placed_copy(cy, id).choice)))
+  cancel_copy(cy, id)
   withdraw_album(ann, id)
 }

@@ -3,7 +3,7 @@ import server/scenarios
 import server/scenarios { wait }
 import ./helpers {
   balances, bill_named, choose, choosing, collecting, mailing, order_album, own_bill_of, pay,
-  play_family, print_with_deposits, refund, reviewed, status_with, the_couple, totals,
+  play_family, print_with_deposits, refund, send_to_print, status_with, the_couple, totals,
 }
 
 with scenarios
@@ -65,7 +65,7 @@ test "books are collected only once printed, whatever was chosen, even with mone
     expect pat.send(collecting(party, "cy")) fails e and e.message.contains("has been printed")
 
     order_album(party.ann, id, 36)
-    pat.send(reviewed(party))
+    send_to_print(party)
     row = bill_named(pat, id, "cy").row
     expect row.charge == 202 and row.balance == :to_refund(18)
     expect family.cy.send(collecting(party, "cy")) fails e and e.kind is :forbidden
@@ -92,7 +92,7 @@ test "if an address changes, or the books are collected, as they're mailed, just
     (party, id, pat, cy) = (family.party, family.party.id, family.party.pat, family.cy)
     pay(pat, id, "cy", 220)
     choose(cy, id, :mail("12 Elm St"))
-    pat.send(reviewed(party))
+    send_to_print(party)
     rival =
       each(cy.new_call(choosing(cy, id, :mail("9 Ash St"))), pat.new_call(collecting(party, "cy")))
     (post, mailer) = (pat.new_call(mailing(party, "cy")), each(0, 1))

@@ -199,9 +199,11 @@ pub fn placed_copy(relative: TestClient, id: Str) -> PlacedCopy {
   relative.send(Server.copies.show(id)).placed else panic("they have no copy")
 }
 
-pub fn cancel_copy(relative: TestClient, id: Str) {
-  relative.send(Server.copies.cancel(id, Seen.of(placed_copy(relative, id).choice)))
+pub fn canceling_copy(relative: TestClient, id: Str) -> calls.ExportCall<()> {
+  Server.copies.cancel(id, Seen.of(placed_copy(relative, id).choice))
 }
+
+pub fn cancel_copy(relative: TestClient, id: Str) { relative.send(canceling_copy(relative, id)) }
 
 // The album has 44 pages. Cy's copy is cleared at 238, and Di's is held, since its limit is 230.
 pub fn with_a_hold(party: Party) -> (TestClient, TestClient) {
@@ -232,6 +234,8 @@ pub fn reviewed(party: Party) -> calls.ExportCall<()> {
   party.pat.send(Server.printing.review(party.id, seen))
   Server.printing.send(party.id, seen)
 }
+
+pub fn send_to_print(party: Party) { party.pat.send(reviewed(party)) }
 
 // ## Bills
 
@@ -289,7 +293,7 @@ pub fn pay_deposits_and_grow(party: Party) {
 // The couple then has 632 due and Cy has 138, and Di is left out.
 pub fn print_with_deposits(party: Party) {
   pay_deposits_and_grow(party)
-  party.pat.send(reviewed(party))
+  send_to_print(party)
 }
 
 // ## Delivery and handover

@@ -6,8 +6,8 @@ import ../share/orders { Batch, sample_album }
 import ./account { joined, signed_in }
 import ./helpers {
   Family, Party, bill_named, cancel_copy, choose, collecting, guest_named, history_of, mailing,
-  order_album, order_copy, party_of, pay, play_family, play_wedding, refund, remove_guest, reviewed,
-  sheet_of, the_couple, withdraw_album,
+  order_album, order_copy, party_of, pay, play_family, play_wedding, refund, remove_guest,
+  send_to_print, sheet_of, the_couple, withdraw_album,
 }
 import ./invitations
 import ./people
@@ -74,7 +74,7 @@ test "printing gets a line with its time, but a copy, a review or a delivery cho
     order_copy(family.cy, id, 660, quantity: 3)
     choose(family.di, id, :collect)
     wait(2h)
-    party.pat.send(reviewed(party))
+    send_to_print(party)
     wait(5m)
     expect sheet_of(party).sent_at == party.ann.send(Server.history.recent(id))[0].at
     studio = party.pat.open_tab("/weddings/{id}")
@@ -103,7 +103,7 @@ fn take_deposits_and_print(party: Party) {
   wait(1m)
   order_album(party.ann, party.id, 44)
   wait(11m)
-  party.pat.send(reviewed(party))
+  send_to_print(party)
   wait(1m)
 }
 
@@ -206,7 +206,7 @@ test "a relative reads that their books were collected, and that they have money
     wait(1m)
     order_album(party.ann, id, 36)
     wait(1m)
-    pat.send(reviewed(party))
+    send_to_print(party)
     wait(1m)
     pat.send(collecting(party, "cy"))
     tab = family.cy.open_tab("/weddings/{id}/copy")

@@ -2,7 +2,7 @@ import test_tabs { css }
 import server/scenarios
 import server/scenarios { TestClient }
 import ./account { joined }
-import ./helpers { play_wedding, reviewed, with_an_asked_hold }
+import ./helpers { play_wedding, send_to_print, with_an_asked_hold }
 
 with scenarios, test_tabs
 
@@ -27,7 +27,7 @@ test "the first screen tells each person where their order stands" {
     expect badges(di) == ["On hold: needs your answer"]
     expect badges(ed) == ["Order a copy"]
 
-    party.pat.send(reviewed(party))
+    send_to_print(party)
     expect badges(party.ann) == ["Your album has gone to print", "$832.00 due"]
     expect badges(cy) == ["Your copy has gone to print", "$238.00 due"]
     expect badges(di) == ["Your copy wasn't printed"]

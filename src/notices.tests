@@ -1,9 +1,10 @@
 import calls { Seen }
-import server/scenarios {
-  Checkpoint, PeerResponse, checkpoint, kill, last_as_reply, set_peer, start, wait,
-}
+import server/scenarios { PeerResponse, checkpoint, kill, set_peer, start, wait }
 import ./copies
-import ./helpers { last_mail, mail_count, order_album, placed_copy, play_wedding, reviewed, set_page_prices, with_a_hold, with_an_asked_hold, withdraw_album }
+import ./helpers {
+  last_mail, mail_count, order_album, placed_copy, play_wedding, send_to_print, set_page_prices,
+  with_a_hold, with_an_asked_hold, withdraw_album,
+}
 
 with scenarios
 
@@ -63,7 +64,7 @@ test "each buyer is told once what became of their copy" {
   play_wedding(party => {
     _ = with_an_asked_hold(party)
     since = checkpoint()
-    party.pat.send(reviewed(party))
+    send_to_print(party)
     wait(20m)
     expect mail_count(since, "cy") == 1 and mail_count(since, "di") == 1
     expect last_mail(since, "cy").contains("Ann & Bo's album has gone to print, at $238.00.")
@@ -161,7 +162,7 @@ test "each kind of email is sent once the relay works, however it failed and for
     is_printed = each(false, true)
     _ = if is_printed { with_an_asked_hold(party) } else { with_a_hold(party) }
     set_peer("smtp", each(PeerResponse.down, :status(450), :status(550), :status(554)))
-    if is_printed { party.pat.send(reviewed(party)) }
+    if is_printed { send_to_print(party) }
     wait(each(20m, 100h))
     set_peer("smtp", :ok)
     since = checkpoint()

@@ -4,7 +4,7 @@ import server/scenarios { TestClient, checkpoint, wait }
 import ./account { joined }
 import ./billing
 import ./helpers {
-  own_bill_of, pay, pay_deposits_and_grow, play_family, remove_guest, reviewed, status_with,
+  own_bill_of, pay, pay_deposits_and_grow, play_family, remove_guest, send_to_print, status_with,
 }
 import ./home
 import ./invitations
@@ -20,7 +20,7 @@ test "the couple shares one bill, and each relative sees their own" {
       == [:deposit(200), :deposit(200), :deposit(100), :nothing_paid]
     expect people.all(it => it.send(Server.home.my_weddings())[0].due == 0)
 
-    party.pat.send(reviewed(party))
+    send_to_print(party)
     expect people.map(it => own_bill_of(it, id).balance)
       == [:due(632), :due(632), :due(138), :nothing_due]
     expect people.map(it => it.send(Server.home.my_weddings())[0].due) == [632, 632, 138, 0]
@@ -46,7 +46,7 @@ test "a customer sees an entry, and is never sent its note" {
   play_family(family => {
     (party, id, since) = (family.party, family.party.id, checkpoint())
     pay(party.pat, id, "cy", 50, note: "Check 1041")
-    party.pat.send(reviewed(party))
+    send_to_print(party)
     wait(1m)
     expect own_bill_of(family.cy, id).entries.map(it => it.amount) == [50]
     expect not family.cy.post_call(Server.own_bill.show(id)).contains("Check 1041")

@@ -5,7 +5,10 @@ import server/scenarios { TestClient, checkpoint, wait }
 import ../share/products { Cover, Money }
 import ./albums
 import ./catalog
-import ./helpers { Party, binding_named, order_album, order_copy, placed_copy, play_wedding, set_page_prices }
+import ./helpers {
+  Party, binding_named, mail_count, order_album, order_copy, placed_copy, play_wedding,
+  set_page_prices,
+}
 import ./prices
 
 with scenarios
@@ -35,7 +38,7 @@ test "a copy gets a price cut when the couple moves to its size, and keeps it" {
     order_copy(cy, id, 400, size: "Classic")
     expect prices_paid(party, cy) == (920, 160)
     wait(11m)
-    expect since.outgoing_calls("MAIL cy@example.com").is_empty()
+    expect mail_count(since, "cy") == 0
   })
 }
 

@@ -1,8 +1,10 @@
 import server/scenarios { TestClient, wait }
 import ./albums
 import ./copies
-import ./guest_list
-import ./helpers { order_album, order_copy, party_of, placed_copy, play_wedding, reviewed, sheet_of, with_a_hold, with_an_asked_hold, withdraw_album }
+import ./helpers {
+  cancel_copy, order_album, order_copy, party_of, play_wedding, remove_guest, reviewed,
+  send_to_print, sheet_of, with_a_hold, with_an_asked_hold, withdraw_album,
+}
 import ./invitations
 import ./people { invited }
 
@@ -32,7 +34,7 @@ test "a print order is refused if the page count changed after the review, even 
     order_album(party.ann, party.id, 40)
     fresh = Server.printing.send(party.id, Seen.of(sheet_of(party).batch))
     expect party.pat.send(fresh) fails e and e.message.contains("changed the album")
-    party.pat.send(reviewed(party))
+    send_to_print(party)
   })
 }
 
@@ -79,7 +81,7 @@ test "a disabled account's copy still goes to print" {
     order_album(party.ann, party.id, 40)
     order_copy(cy, party.id, 220)
     party.pat.send(Server.people.set_disabled(cy_id, true))
-    party.pat.send(reviewed(party))
+    send_to_print(party)
     expect sheet_of(party).batch.copies.map(line => (copy line.buyer_id, line.price))
       == [(cy_id, 220)]
   })
@@ -96,9 +98,9 @@ test "two weddings' copies, limits and print orders are kept apart" {
     expect cy.send(Server.copies.show(second.id)) fails e and e.kind is :not_found
     expect second.ann.send(Server.albums.show(second.id)).buyers == ["di"]
 
-    first.pat.send(reviewed(first))
+    send_to_print(first)
     order_album(second.ann, second.id, 62)
-    second.pat.send(reviewed(second))
+    send_to_print(second)
     expect sheet_of(first).batch.copies.map(line => line.price) == [238]
     expect sheet_of(second).batch.copies.map(line => line.price) == [319]
   })
@@ -112,13 +114,12 @@ fn is_too_late(attempt: fn() fails calls.CallError) -> Bool {
 test "nobody can change an order after it has gone to print" {
   play_wedding(party => {
     ((cy, di), id) = (with_an_asked_hold(party), party.id)
-    party.pat.send(reviewed(party))
-    cy_as_guest = Seen.of(party.pat.send(Server.guest_list.show(id)).people[1])
+    send_to_print(party)
     expect is_too_late(() => order_album(party.ann, id, 46))
     expect is_too_late(() => withdraw_album(party.ann, id))
-    expect is_too_late(() => cy.send(Server.copies.cancel(id, Seen.of(placed_copy(cy, id).choice))))
+    expect is_too_late(() => cancel_copy(cy, id))
     expect is_too_late(() => di.send(Server.copies.accept_price(id, Seen.of(238))))
     expect is_too_late(() => order_copy(party.relative("ed"), id, 500))
-    expect is_too_late(() => party.pat.send(Server.guest_list.remove(id, cy_as_guest)))
+    expect is_too_late(() => remove_guest(party, "cy"))
   })
 }

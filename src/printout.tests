@@ -8,7 +8,7 @@ import ../share/products { AlbumSize, Cover, ProductName }
 import ./account { mailed_code, signed_in }
 import ./albums { AlbumChoice }
 import ./catalog
-import ./helpers { Party, binding_named, order_album, order_copy, play_wedding, reviewed }
+import ./helpers { Party, binding_named, order_album, order_copy, play_wedding, send_to_print }
 import ./invitations
 import ./people
 import ./prices
@@ -32,7 +32,7 @@ fn relative_called(party: Party, name: UserName) -> TestClient {
 
 // Sends the order, and returns the printout's lines once they've been seen to fit each paper.
 fn printed_lines(party: Party) -> List<Text> {
-  party.pat.send(reviewed(party))
+  send_to_print(party)
   tab = party.pat.open_tab("/weddings/{party.id}")
   tab.set_printing(true)
   for width in paper_widths {

@@ -1,12 +1,13 @@
 // People acting at the same moment, on bad networks, and across a restart.
-import calls { Seen }
 import tasks
 import test_tabs
 import server/scenarios
 import server/scenarios { kill, start, wait }
 import ./account { joined }
-import ./copies
-import ./helpers { order_album, placed_copy, play_wedding, reviewed, saving_album, sheet_of, with_an_asked_hold }
+import ./helpers {
+  canceling_copy, order_album, placed_copy, play_wedding, reviewed, saving_album, sheet_of,
+  with_an_asked_hold,
+}
 import ./history
 import ./invitations
 
@@ -33,7 +34,7 @@ test "a copy that's canceled as the order is sent is either printed or canceled,
   play_wedding(party => {
     (cy, _) = with_an_asked_hold(party)
     sending = reviewed(party)
-    canceling = Server.copies.cancel(party.id, Seen.of(placed_copy(cy, party.id).choice))
+    canceling = canceling_copy(cy, party.id)
     sender = each(0, 1)
     replies = tasks.map_index(2, i => {
       if i == sender { party.pat.post_call(sending) } else { cy.post_call(canceling) }

@@ -5,7 +5,10 @@ import server/two_worlds
 import ./account { joined }
 import ./albums
 import ./billing
-import ./helpers { Party, bill_named, choose, choosing, mailing, new_party, order_album, order_copy, party_of, pay, play_wedding, play_with_prices, reviewed, saving_copy, sheet_of, withdraw_album }
+import ./helpers {
+  Party, bill_named, choose, choosing, mailing, new_party, order_album, order_copy, party_of, pay,
+  play_wedding, play_with_prices, reviewed, saving_copy, send_to_print, sheet_of, withdraw_album,
+}
 import ./invitations
 import ./reset { follow_a_reset_link }
 
@@ -31,7 +34,7 @@ test "neither the couple nor another relative can tell what a limit is" with sce
     order_album(party.ann, id, 60)
     party.ann.send(Server.albums.set_finished(id, Seen.of(3), true))
     wait(11m)
-    if is_printed { party.pat.send(reviewed(party)) }
+    if is_printed { send_to_print(party) }
     ask_for_cys_bill(party, outsiders)
     for i, outsider in outsiders { follow_a_reset_link(outsider, "ed{i}") }
   })
@@ -65,7 +68,7 @@ test "a photographer can't tell a limit from another that clears or holds the sa
     for party in parties { order_album(party.ann, party.id, 60) }
     wait(11m)
     _ = reviewed(parties[1])
-    printed.pat.send(reviewed(printed))
+    send_to_print(printed)
     expect sheet_of(printed).batch.copies.size == 1 and sheet_of(printed).held.size == 1
     for party in parties { ask_for_cys_bill(party, [copy party.pat]) }
     _ = printed.pat.send(Server.billing.set_how_to_pay(Edit.of("", "Cash")))
@@ -99,7 +102,7 @@ test "a limit is in no email, and not in the log" with scenarios {
     order_copy(cy, id, 231.79)
     order_album(party.ann, id, 44)
     wait(11m)
-    party.pat.send(reviewed(party))
+    send_to_print(party)
     wait(1m)
     expect since.places_reached("211.37") == [] and since.places_reached("231.79") == []
 

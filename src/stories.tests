@@ -11,9 +11,15 @@ import ./catalog
 import ./copies { CopyChoice }
 import ./guest_list
 import ./handover
-import ./helpers { Party, binding_named, history_of, own_bill_of, pay, play_wedding, refund, totals, withdraw_album }
+import ./helpers {
+  Party, binding_named, history_of, mail_count, own_bill_of, pay, play_wedding, refund, totals,
+  withdraw_album,
+}
 import ./invitations
-import ./model { Books, Buyer, Choice, Cloth, Destination, Format, Halves, Leaves, Model, ModelAlbum, ModelBill, ModelCopy, ModelOrder, Payer, Step, Sum }
+import ./model {
+  Books, Buyer, Choice, Cloth, Destination, Format, Halves, Leaves, Model, ModelAlbum, ModelBill,
+  ModelCopy, ModelOrder, Payer, Step, Sum,
+}
 import ./own_bill
 import ./prices
 import ./printing
@@ -216,9 +222,9 @@ fn Story.perform(edit self, step: Step) {
       wait(1m * minutes, jumps: 11)
       @model.minutes_waited += minutes
       @model.send_mail()
-      expect names.map(name => Int(@began.outgoing_calls("MAIL {name}@example.com").size))
+      expect names.map(name => mail_count(@began, name))
         == [0, 1].map(buyer => @model.relatives[buyer].mails + @model.bills[buyer].mails)
-      expect @began.outgoing_calls("MAIL ann@example.com").size == @model.bills[2].mails
+      expect mail_count(@began, "ann") == @model.bills[2].mails
     }
     :review | :send => {
       seen = Seen.of((pat.send(Server.printing.sheet(id)) else return).batch)

@@ -8,7 +8,10 @@ import ./account { mailed_code, signed_in }
 import ./albums
 import ./copies
 import ./guest_list
-import ./helpers { Party, add_wedding, order_album, order_copy, play_wedding, reviewed, sheet_of, with_a_hold, with_an_asked_hold }
+import ./helpers {
+  Party, add_wedding, order_album, order_copy, play_wedding, reviewed, send_to_print, sheet_of,
+  with_a_hold, with_an_asked_hold,
+}
 import ./history
 import ./home
 import ./invitations
@@ -128,7 +131,7 @@ test "the list of weddings shows each one's stage and figures" {
 test "after printing, each person is told what became of their order" {
   play_wedding(party => {
     ((cy, di), address) = (with_an_asked_hold(party), "/weddings/{party.id}/copy")
-    party.pat.send(reviewed(party))
+    send_to_print(party)
     expect cy.open_tab(address).is_visible("Your copy has gone to print, at $238.00.")
     expect di.open_tab(address).has_text(css(".banner"), "wasn't printed and you owe nothing")
     expect party.relative("ed").open_tab(address).is_visible("It's too late to order a copy.")
@@ -168,10 +171,9 @@ test "a photographer tells two Moms apart by addresses that no customer is sent"
     tab.close()
 
     since = checkpoint()
-    expect party.pat.send(reviewed(party)) fails e
-      and e.message.ends_with(": Mom (joan@example.com).")
+    expect send_to_print(party) fails e and e.message.ends_with(": Mom (joan@example.com).")
     wait(11m)
-    party.pat.send(reviewed(party))
+    send_to_print(party)
     wait(1m)
     for address in ["ruth@example.com", "joan@example.com"] {
       expect since.places_reached(address).all(place => place == :mail(address))

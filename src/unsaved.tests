@@ -4,7 +4,10 @@ import server/scenarios
 import server/scenarios { wait }
 import ../share/orders { Binding }
 import ./albums
-import ./helpers { Family, bill_named, choose, history_of, order_album, order_copy, own_bill_of, placed_copy, play_family, play_wedding, reviewed }
+import ./helpers {
+  Family, bill_named, choose, history_of, order_album, order_copy, own_bill_of, placed_copy,
+  play_family, play_wedding, send_to_print,
+}
 
 with scenarios, test_tabs
 
@@ -41,7 +44,7 @@ test "new words for the cover are marked as unsaved, and have to be saved before
     expect not says_unsaved(tab, order_form)
     tab.click("We've finished")
     expect not tab.is_visible(refusal)
-    party.pat.send(reviewed(party))
+    send_to_print(party)
     wait(5s)
     expect studio.is_visible("Each cover reads “Ann and Bo”.")
   })
