@@ -1,9 +1,9 @@
 import calls { Edit, Seen }
 import server/access_test { Customer }
-import server/scenarios { Reply, TestClient, anonymous, checkpoint }
+import server/scenarios { Reply, TestClient, anonymous }
 import server/two_worlds
 import ../share/products { AlbumSize }
-import ./account { joined, mailed_code, signed_in }
+import ./account { joined, signed_in }
 import ./albums
 import ./billing
 import ./catalog
@@ -44,8 +44,8 @@ test "only staff can tell what a member's email address is" with scenarios {
     _ = worlds.secretly_either(
       owner: admin,
       outsiders: outsiders,
-      () => add_buyer_called_cy(party, "cy"),
-      () => add_buyer_called_cy(party, "cj"),
+      () => order_from_mailbox(party, "cy"),
+      () => order_from_mailbox(party, "cj"),
     )
 
     // The test can't make up arguments for these writes.
@@ -64,12 +64,8 @@ test "only staff can tell what a member's email address is" with scenarios {
 }
 
 // Cy is invited at this mailbox, joins the wedding, and orders a copy.
-fn add_buyer_called_cy(party: Party, mailbox: Str) -> Reply {
-  since = checkpoint()
-  party.pat.send(Server.people.invite("Cy", "{mailbox}@example.com", :member))
-  anonymous().send(Server.reset.set_password(mailed_code(mailbox, since), "a-password"))
-  cy = signed_in(mailbox)
-  _ = cy.send(Server.invitations.accept(party.family_code))
+fn order_from_mailbox(party: Party, mailbox: Str) -> Reply {
+  cy = party.relative_called("Cy", mailbox: mailbox)
   order_copy(cy, party.id, 500)
 
   // Every other account has the first password, so an outsider would sign in with it.

@@ -1,10 +1,7 @@
 import server/scenarios { TestClient }
 import ./account { joined }
 import ./catalog
-import ./helpers {
-  ListChange, binding_named, change_list, delete_wedding, order_album, play_wedding, saving_album,
-  set_page_prices, withdraw_album,
-}
+import ./helpers { ListChange, binding_named, change_list, delete_wedding, order_album, play_wedding, saving_album, set_page_prices, withdraw_album }
 import ./home
 import ./invitations
 import ./prices

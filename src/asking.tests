@@ -6,33 +6,25 @@ import ./access { Asking }
 import ./albums { AlbumChoice }
 import ./copies
 import ./helpers {
-  Party, last_mail, mail_count, order_album, order_copy, play_wedding, reviewed, send_to_print,
-  sheet_of, withdraw_album,
+  Party, cancel_copy, last_mail, mail_count, order_album, play_wedding, reviewed, send_to_print,
+  sheet_of, with_a_hold, withdraw_album,
 }
 
 with scenarios
 
-// Two more pages take Di's copy to 229, and her limit is 220.
-fn hold_di(party: Party) -> TestClient {
-  di = party.relative("di")
-  order_album(party.ann, party.id, 40)
-  order_copy(di, party.id, 220)
-  order_album(party.ann, party.id, 42)
-  di
-}
-
 test "a send is refused before a buyer on hold has been asked, and names her" {
   play_wedding(party => {
-    _ = hold_di(party)
+    _ = with_a_hold(party)
     expect send_to_print(party) fails e and e.message.contains("di (di@example.com)")
   })
 }
 
 fn asking_of(party: Party) -> Asking? { sheet_of(party).held.first()?.asking }
 
+// Whether a send is refused for Di's sake, and nobody else's.
 fn is_kept_waiting(party: Party) -> Bool {
   send_to_print(party) catch e {
-    expect e.message.contains("not asked yet")
+    expect e.message.ends_with("not asked yet: di (di@example.com).")
     return true
   }
 
@@ -41,18 +33,18 @@ fn is_kept_waiting(party: Party) -> Bool {
 
 test "a refusal names each buyer who is on hold, whatever for, and nobody else" {
   play_wedding(party => {
-    _ = hold_di(party)
-    order_copy(party.relative("ed"), party.id, 900)
-    expect send_to_print(party) fails e and not e.message.contains("ed@")
-    order_album(party.ann, party.id, 42, size: "Gallery")
+    _ = with_a_hold(party)
+    expect send_to_print(party) fails e and not e.message.contains("cy@")
+    order_album(party.ann, party.id, 44, size: "Gallery")
     expect send_to_print(party) fails e
-      and e.message.ends_with("not asked yet: di (di@example.com), ed (ed@example.com).")
+      and e.message.ends_with("not asked yet: cy (cy@example.com), di (di@example.com).")
   })
 }
 
 test "once her email has gone, the send works with no new review, and leaves her out" {
   play_wedding(party => {
-    _ = hold_di(party)
+    (cy, _) = with_a_hold(party)
+    cancel_copy(cy, party.id)  // so that the album goes with no copy at all
     (sending, since) = (reviewed(party), checkpoint())
     expect party.pat.send(sending) fails e and e.message.contains("not asked yet")
     wait(11m)
@@ -64,21 +56,21 @@ test "once her email has gone, the send works with no new review, and leaves her
 
 test "a buyer who accepts before she's asked keeps nobody waiting" {
   play_wedding(party => {
-    di = hold_di(party)
+    (_, di) = with_a_hold(party)
     _ = reviewed(party)
-    di.send(Server.copies.accept_price(party.id, Seen.of(229)))
+    di.send(Server.copies.accept_price(party.id, Seen.of(238)))
     send_to_print(party)
-    expect sheet_of(party).batch.copies.map(line => line.price) == [229]
+    expect sheet_of(party).batch.copies.map(line => line.price) == [238, 238]
   })
 }
 
 test "a dead mailbox holds up a send for 24 hours, which a new cover doesn't start again" {
   play_wedding(party => {
-    _ = hold_di(party)
+    _ = with_a_hold(party)
     set_peer("smtp", :status(550))
     wait(23h)
     expect is_kept_waiting(party)
-    order_album(party.ann, party.id, 42, cover: "Navy velvet")
+    order_album(party.ann, party.id, 44, cover: "Navy velvet")
     wait(59m)
     expect is_kept_waiting(party)
     wait(each(1m, 61m))
@@ -88,22 +80,23 @@ test "a dead mailbox holds up a send for 24 hours, which a new cover doesn't sta
 
 test "the 24 hours start again when a withdrawn album is ordered again" {
   play_wedding(party => {
-    _ = hold_di(party)
+    _ = with_a_hold(party)
     withdraw_album(party.ann, party.id)
     wait(25h)
-    order_album(party.ann, party.id, 42)
+    order_album(party.ann, party.id, 44)
     expect is_kept_waiting(party)
   })
 }
 
 test "an email doesn't count if the pages changed while the relay was taking it" {
   play_wedding(party => {
-    _ = hold_di(party)
+    (cy, _) = with_a_hold(party)
+    cancel_copy(cy, party.id)  // since more pages would hold his too
     set_peer("smtp", :slow(8s))
     since = checkpoint()
     wait(10m + 3s)
     expect mail_count(since, "di") == 1 and is_kept_waiting(party)
-    order_album(party.ann, party.id, 44)
+    order_album(party.ann, party.id, 46)
     wait(5m)
     expect is_kept_waiting(party)
     wait(6m)
@@ -113,7 +106,7 @@ test "an email doesn't count if the pages changed while the relay was taking it"
 
 test "a new title leaves her asked, but a change of pages or shape doesn't, even if it's undone" {
   play_wedding(party => {
-    _ = hold_di(party)
+    _ = with_a_hold(party)
     since = checkpoint()
     wait(11m)
     (asked, ours) = (asking_of(party), party.ann.send(Server.albums.show(party.id)))
@@ -125,12 +118,12 @@ test "a new title leaves her asked, but a change of pages or shape doesn't, even
 
     order_album(party.ann, party.id, 40)
     wait(2m)
-    order_album(party.ann, party.id, 42)
+    order_album(party.ann, party.id, 44)
     expect asking_of(party) == :not_yet and is_kept_waiting(party)
     wait(11m)
     expect mail_count(since, "di") == 2
 
-    order_album(party.ann, party.id, 42, size: "Gallery")
+    order_album(party.ann, party.id, 44, size: "Gallery")
     wait(11m)
     expect mail_count(since, "di") == 3 and last_mail(since, "di").contains("choose another size")
   })

@@ -1,10 +1,7 @@
 // The emails at printing and at mailing.
 import server/scenarios
 import server/scenarios { Checkpoint, PeerResponse, checkpoint, kill, set_peer, start, wait }
-import ./helpers {
-  choose, collecting, last_mail, mail_count, mailing, pay, pay_deposits_and_grow, play_family,
-  print_with_deposits, remove_guest, reviewed, send_to_print, the_couple,
-}
+import ./helpers { choose, collecting, last_mail, mail_count, mailing, pay, pay_deposits_and_grow, play_family, print_with_deposits, remove_guest, reviewed, send_to_print, the_couple }
 import ./invitations
 
 with scenarios

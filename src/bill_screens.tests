@@ -3,16 +3,12 @@ import test_tabs { BrowserTab, css }
 import server/scenarios
 import server/scenarios { TestClient, becomes_true, wait }
 import ./helpers {
-  Party, bill_named, choose, collecting, order_copy, own_bill_of, pay, play_family,
+  Party, bill_named, choose, collecting, open_bill, order_copy, own_bill_of, pay, play_family,
   print_with_deposits, send_to_print, the_couple,
 }
 import ./people { invited }
 
 with scenarios, test_tabs
-
-fn open_bill(photographer: TestClient, id: Str, name: Str) -> BrowserTab {
-  photographer.open_tab("/weddings/{id}/bills/{bill_named(photographer, id, name).row.id}")
-}
 
 fn record(tab: BrowserTab, amount: Str) {
   tab.type("Amount ($)", amount)

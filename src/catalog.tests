@@ -4,9 +4,7 @@ import server/scenarios { TestClient }
 import ../share/orders { Binding }
 import ./account { joined, signed_in }
 import ./albums
-import ./helpers {
-  binding_named, order_album, placed_copy, play_wedding, saving_album, saving_copy,
-}
+import ./helpers { binding_named, order_album, placed_copy, play_wedding, saving_album, saving_copy }
 import ./main { play }
 import ./prices
 

@@ -2,10 +2,7 @@ import server/scenarios { TestClient }
 import ./account { joined }
 import ./albums
 import ./catalog
-import ./helpers {
-  ListChange, binding_named, cancel_copy, canceling_copy, change_list, delete_wedding, order_album,
-  order_copy, placed_copy, play_wedding, remove_guest, saving_copy, set_page_prices, withdraw_album,
-}
+import ./helpers { ListChange, binding_named, cancel_copy, canceling_copy, change_list, delete_wedding, order_album, order_copy, placed_copy, play_wedding, remove_guest, saving_copy, set_page_prices, withdraw_album }
 import ./invitations
 import ./prices
 

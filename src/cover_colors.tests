@@ -5,14 +5,10 @@ import server/scenarios { wait }
 import ../share/products { Cover }
 import ./catalog
 import ./helpers {
-  Party, bill_named, history_of, order_album, order_copy, play_wedding, send_to_print, the_couple,
+  history_of, open_bill, order_album, order_copy, play_wedding, send_to_print, the_couple,
 }
 
 with scenarios, test_tabs
-
-fn open_bill(party: Party, name: Str) -> BrowserTab {
-  party.pat.open_tab("/weddings/{party.id}/bills/{bill_named(party.pat, party.id, name).row.id}")
-}
 
 test "two covers of one name are told apart when they're offered, printed and packed" {
   set_time_limit(2m)
@@ -39,7 +35,7 @@ test "two covers of one name are told apart when they're offered, printed and pa
     send_to_print(party)
     expect pat.open_tab("/weddings/{id}").texts(css(".to-print td:nth-child(3)"))
       == ["Linen (Ivory)", "Linen (Ivory)", "Linen (Navy)"]
-    expect open_bill(party, "di").texts(css(".packing"))
+    expect open_bill(pat, id, "di").texts(css(".packing"))
       == ["Pack 1 of Keepsake, 6 × 6 in, Linen (Navy)."]
     expect history_of(pat, id)[1] == "Ordered 40 pages: Classic, 10 × 10 in, Linen (Ivory)."
   })
@@ -69,7 +65,7 @@ test "no screen names a cover without its color, before or after printing" {
       }
     }
 
-    for name in [the_couple, "cy"] { expect_colors(open_bill(party, name)) }
+    for name in [the_couple, "cy"] { expect_colors(open_bill(party.pat, id, name)) }
   })
 }
 

@@ -5,6 +5,7 @@
 // A helper such as `saving_album` only returns a call, so that a test can send it later, or as
 // someone else. One such as `order_album` makes the call at once.
 import calls { Edit, Seen }
+import test_tabs { BrowserTab }
 import time
 import server/scenarios { Checkpoint, TestClient, last_as_reply, wait }
 import ../share/bills { Amount, Delivery, EntryKind, Note, Tracking }
@@ -22,6 +23,7 @@ import ./history
 import ./invitations
 import ./main { play }
 import ./own_bill { MyBill }
+import ./people { invited }
 import ./prices
 import ./printing { Sheet }
 import ./state { CoupleNames }
@@ -81,6 +83,13 @@ pub fn delete_wedding(party: Party) {
 
 pub fn Party.relative(self, name: Str) -> TestClient {
   relative = joined(name)
+  _ = relative.send(Server.invitations.accept(@family_code))
+  relative
+}
+
+// For a name that isn't their mailbox's. The admin invites them, and they join the wedding.
+pub fn Party.relative_called(self, name: Str, mailbox: Str) -> TestClient {
+  (relative, _) = invited(mailbox, called: name)
   _ = relative.send(Server.invitations.accept(@family_code))
   relative
 }
@@ -245,6 +254,10 @@ pub fn bill_named(photographer: TestClient, id: Str, name: Str) -> OpenBill {
   rows = photographer.send(Server.billing.list(id))
   row = rows.first_where(row => row.name == name) else panic("they have no bill")
   photographer.send(Server.billing.show(id, row.id))
+}
+
+pub fn open_bill(photographer: TestClient, id: Str, name: Str) -> BrowserTab {
+  photographer.open_tab("/weddings/{id}/bills/{bill_named(photographer, id, name).row.id}")
 }
 
 pub fn own_bill_of(customer: TestClient, id: Str) -> MyBill {

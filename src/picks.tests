@@ -8,10 +8,7 @@ import ../share/products { AlbumSize, Cover, CoverColor, Inches, Money, Price, P
 import ./albums
 import ./catalog
 import ./copies
-import ./helpers {
-  Party, binding_named, edit_cover, order_album, order_copy, placed_copy, play_wedding,
-  set_page_prices,
-}
+import ./helpers { Party, binding_named, edit_cover, order_album, order_copy, placed_copy, play_wedding, set_page_prices }
 import ./prices
 
 with scenarios, test_tabs

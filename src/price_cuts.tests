@@ -5,10 +5,7 @@ import server/scenarios { TestClient, checkpoint, wait }
 import ../share/products { Cover, Money }
 import ./albums
 import ./catalog
-import ./helpers {
-  Party, binding_named, mail_count, order_album, order_copy, placed_copy, play_wedding,
-  set_page_prices,
-}
+import ./helpers { Party, binding_named, mail_count, order_album, order_copy, placed_copy, play_wedding, set_page_prices }
 import ./prices
 
 with scenarios

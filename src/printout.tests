@@ -2,17 +2,12 @@
 import calls { Edit }
 import test_tabs { BrowserTab, css }
 import server/scenarios
-import server/scenarios { TestClient, anonymous, checkpoint }
 import ../share/orders { Album }
 import ../share/products { AlbumSize, Cover, ProductName }
-import ./account { mailed_code, signed_in }
 import ./albums { AlbumChoice }
 import ./catalog
 import ./helpers { Party, binding_named, order_album, order_copy, play_wedding, send_to_print }
-import ./invitations
-import ./people
 import ./prices
-import ./reset
 import ./state { CoupleNames, UserName }
 import ./weddings { Details }
 
@@ -20,15 +15,6 @@ with scenarios, test_tabs
 
 // In pixels: Letter and A4 inside Chromium's own margins, and A4 inside margins of an inch.
 const paper_widths = [739, 717, 602]
-
-fn relative_called(party: Party, name: UserName) -> TestClient {
-  since = checkpoint()
-  party.pat.send(Server.people.invite(name, "cy@example.com", :member))
-  anonymous().send(Server.reset.set_password(mailed_code("cy", since), "a-password"))
-  relative = signed_in("cy")
-  _ = relative.send(Server.invitations.accept(party.family_code))
-  relative
-}
 
 // Sends the order, and returns the printout's lines once they've been seen to fit each paper.
 fn printed_lines(party: Party) -> List<Text> {
@@ -55,7 +41,7 @@ test "a relative's long name cuts nothing off the printout" {
   play_wedding(party => {
     name = UserName.of("x".repeat(100)) else never
     order_album(party.ann, party.id, 40)
-    order_copy(relative_called(party, name), party.id, 900, quantity: 2)
+    order_copy(party.relative_called(name, mailbox: "cy"), party.id, 900, quantity: 2)
     order_copy(party.relative("di"), party.id, 900, cover: "Navy velvet", quantity: 3)
     expect printed_lines(party) == [
       "Main album | Classic, 10 × 10 in | Oat linen | 1 | $760.00",
@@ -91,7 +77,14 @@ test "the printout fits when every name is as long, and every figure as large, a
     _ = party.ann.send(Server.albums.save(id, binding, Edit.of(none, some(choice))))
 
     buyer = UserName.of(filled_with(filler, 100)) else never
-    order_copy(relative_called(party, buyer), id, 30_000_000, size: name, cover: name, quantity: 10)
+    order_copy(
+      party.relative_called(buyer, mailbox: "cy"),
+      id,
+      30_000_000,
+      size: name,
+      cover: name,
+      quantity: 10,
+    )
     books = "{name}, 30 × 30 in | {name} (Charcoal)"
     expect printed_lines(party)
       == [

@@ -11,15 +11,9 @@ import ./catalog
 import ./copies { CopyChoice }
 import ./guest_list
 import ./handover
-import ./helpers {
-  Party, binding_named, history_of, mail_count, own_bill_of, pay, play_wedding, refund, totals,
-  withdraw_album,
-}
+import ./helpers { Party, binding_named, history_of, mail_count, open_bill, own_bill_of, pay, play_wedding, refund, totals, withdraw_album }
 import ./invitations
-import ./model {
-  Books, Buyer, Choice, Cloth, Destination, Format, Halves, Leaves, Model, ModelAlbum, ModelBill,
-  ModelCopy, ModelOrder, Payer, Step, Sum,
-}
+import ./model { Books, Buyer, Choice, Cloth, Destination, Format, Halves, Leaves, Model, ModelAlbum, ModelBill, ModelCopy, ModelOrder, Payer, Step, Sum }
 import ./own_bill
 import ./prices
 import ./printing

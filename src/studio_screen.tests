@@ -2,22 +2,17 @@
 import calls { Seen }
 import test_tabs { css }
 import server/scenarios
-import server/scenarios { anonymous, becomes_true, checkpoint, set_peer, wait }
-import ../share/orders { Limit }
-import ./account { mailed_code, signed_in }
+import server/scenarios { becomes_true, checkpoint, set_peer, wait }
 import ./albums
 import ./copies
 import ./guest_list
 import ./helpers {
-  Party, add_wedding, order_album, order_copy, play_wedding, reviewed, send_to_print, sheet_of,
+  add_wedding, order_album, order_copy, play_wedding, reviewed, send_to_print, sheet_of,
   with_a_hold, with_an_asked_hold,
 }
 import ./history
 import ./home
-import ./invitations
-import ./people
 import ./printing
-import ./reset
 
 with scenarios, test_tabs
 
@@ -142,21 +137,12 @@ test "after printing, each person is told what became of their order" {
   })
 }
 
-fn add_buyer_called_mom(party: Party, mailbox: Str, limit: Limit) {
-  since = checkpoint()
-  party.pat.send(Server.people.invite("Mom", "{mailbox}@example.com", :member))
-  anonymous().send(Server.reset.set_password(mailed_code(mailbox, since), "a-password"))
-  mom = signed_in(mailbox)
-  _ = mom.send(Server.invitations.accept(party.family_code))
-  order_copy(mom, party.id, limit)
-}
-
 test "a photographer tells two Moms apart by addresses that no customer is sent" {
   play_wedding(party => {
     (id, ann, cy) = (party.id, copy party.ann, party.relative("cy"))
     order_album(ann, id, 40)
-    add_buyer_called_mom(party, "ruth", 900)
-    add_buyer_called_mom(party, "joan", 220)
+    order_copy(party.relative_called("Mom", mailbox: "ruth"), id, 900)
+    order_copy(party.relative_called("Mom", mailbox: "joan"), id, 220)
     order_copy(cy, id, 900)
     order_album(ann, id, 42)
     tab = party.pat.open_tab("/weddings/{id}")
