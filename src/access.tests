@@ -10,9 +10,9 @@ import ./catalog
 import ./copies
 import ./guest_list
 import ./helpers {
-  Party, add_wedding, bill_named, binding_named, cancel_copy, choose, guest_named, mailing,
-  new_party, order_album, order_copy, party_of, pay, play_with_prices, refund, saving_album,
-  send_to_print, sheet_of, the_couple,
+  Party, add_wedding, bill_named, cancel_copy, choose, edit_cover, guest_named, mailing, new_party,
+  order_album, order_copy, party_of, pay, play_with_prices, refund, saving_album, send_to_print,
+  sheet_of, size_named, the_couple,
 }
 import ./invitations
 import ./people { invited }
@@ -51,7 +51,7 @@ test "only staff can tell what a member's email address is" with scenarios {
     // The test can't make up arguments for these writes.
     size = AlbumSize { name: "Mini", width: 6, height: 6, page_price: 8, copy_page_price: 3 }
     try_first(outsiders, admin, Server.catalog.add_size(size))
-    listed = binding_named(admin.send(Server.prices.list()), "Mini", "Oat linen").size
+    listed = size_named(admin.send(Server.prices.list()), "Mini")
     try_first(outsiders, admin, Server.catalog.change_size(listed.id, Edit.of(size, size)))
     try_first(outsiders, admin, Server.catalog.remove_size(Seen.of(listed)))
     try_first([anonymous()], party.ann, saving_album(party.ann, id, 42))
@@ -108,8 +108,7 @@ fn set_up_users(name: Str) -> Customer {
   gatecrasher = joined("crasher-{name}")
   _ = gatecrasher.send(Server.invitations.accept(guests.family_code))
   admin.send(Server.guest_list.remove(id, Seen.of(guest_named(admin, id, "crasher-{name}"))))
-  cover = admin.send(Server.prices.list()).covers[0]
-  _ = admin.send(Server.catalog.change_cover(cover.id, Edit.of(cover.item, cover.item)))
+  edit_cover(admin, "Oat linen", it => copy it)
   choose(user, id, :collect)
   choose(relative, id, :mail("12 {name} St"))
   pay(admin, id, "aunt-{name}", 50)

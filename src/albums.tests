@@ -1,10 +1,11 @@
 import server/scenarios { TestClient }
 import ./account { joined }
-import ./catalog
-import ./helpers { ListChange, binding_named, change_list, delete_wedding, order_album, play_wedding, saving_album, set_page_prices, withdraw_album }
+import ./helpers {
+  ListChange, change_list, delete_wedding, order_album, play_wedding, remove_size, saving_album,
+  set_page_prices, withdraw_album,
+}
 import ./home
 import ./invitations
-import ./prices
 
 with scenarios
 
@@ -15,8 +16,7 @@ test "an album keeps its prices when the list changes, or drops its size" {
     order_album(party.ann, party.id, 42)
     expect party.ann.send(Server.albums.show(party.id)).album?.price() == some(796)
 
-    size = binding_named(party.pat.send(Server.prices.list()), "Classic", "Oat linen").size
-    party.pat.send(Server.catalog.remove_size(Seen.of(size)))
+    remove_size(party.pat, "Classic")
     order_album(party.ann, party.id, 44)
     expect party.ann.send(Server.albums.show(party.id)).album?.price() == some(832)
   })
@@ -25,8 +25,7 @@ test "an album keeps its prices when the list changes, or drops its size" {
 test "an album that's saved again keeps its cover's price too" {
   play_wedding(party => {
     order_album(party.ann, party.id, 40)
-    binding = binding_named(party.pat.send(Server.prices.list()), "Classic", "Oat linen")
-    change_list(party.pat, binding, each(ListChange.raise, :lower, :drop))
+    change_list(party.pat, "Classic", "Oat linen", each(ListChange.raise, :lower, :drop))
     order_album(party.ann, party.id, 40, size: "Heirloom")
     expect party.ann.send(Server.albums.show(party.id)).album?.price() == some(920)
   })

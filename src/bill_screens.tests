@@ -2,10 +2,7 @@
 import test_tabs { BrowserTab, css }
 import server/scenarios
 import server/scenarios { TestClient, becomes_true, wait }
-import ./helpers {
-  Party, bill_named, choose, collecting, open_bill, order_copy, own_bill_of, pay, play_family,
-  print_with_deposits, send_to_print, the_couple,
-}
+import ./helpers { Party, bill_named, choose, collecting, open_bill, order_copy, own_bill_of, pay, play_family, print_with_deposits, send_to_print, the_couple }
 import ./people { invited }
 
 with scenarios, test_tabs

@@ -1,10 +1,12 @@
 import test_tabs { css }
 import server/scenarios
-import server/scenarios { TestClient }
 import ../share/orders { Binding }
 import ./account { joined, signed_in }
 import ./albums
-import ./helpers { binding_named, order_album, placed_copy, play_wedding, saving_album, saving_copy }
+import ./helpers {
+  binding_named, edit_cover, edit_size, order_album, placed_copy, play_wedding, saving_album,
+  saving_copy,
+}
 import ./main { play }
 import ./prices
 
@@ -80,7 +82,7 @@ type Detail =
   | cover_price
   | unchanged
 
-fn edit_detail(photographer: TestClient, binding: Binding, detail: Detail) {
+fn with_new_detail(binding: Binding, detail: Detail) -> (AlbumSize, Cover) {
   var size = copy binding.size.item, cover = copy binding.cover.item
   match detail {
     :size_name => size.name = "Pocket"
@@ -94,12 +96,7 @@ fn edit_detail(photographer: TestClient, binding: Binding, detail: Detail) {
     :unchanged => {}
   }
 
-  _ = photographer.send(
-    Server.catalog.change_size(binding.size.id, Edit.of(binding.size.item, size))
-  )
-  _ = photographer.send(
-    Server.catalog.change_cover(binding.cover.id, Edit.of(binding.cover.item, cover))
-  )
+  (size, cover)
 }
 
 test "an album or a copy is ordered just as its screen showed it, or else refused" {
@@ -110,7 +107,9 @@ test "an album or a copy is ordered just as its screen showed it, or else refuse
     as_album = saving_album(ann, id, 40, size: "Keepsake", cover: "Navy velvet")
     as_copy = saving_copy(cy, id, 900, cover: "Navy velvet")
     detail = Detail.all[each(0..Detail.all.size)]
-    edit_detail(party.pat, shown, detail)
+    (size, cover) = with_new_detail(shown, detail)
+    edit_size(party.pat, "Keepsake", _ => copy size)
+    edit_cover(party.pat, "Navy velvet", _ => copy cover)
 
     statuses = (cy.post_call(as_copy).status(), ann.post_call(as_album).status())
     expect statuses == (if detail is :unchanged { (200, 200) } else { (400, 400) })

@@ -1,10 +1,12 @@
 import server/scenarios { TestClient }
+import ../share/products { AlbumSize }
 import ./account { joined }
 import ./albums
-import ./catalog
-import ./helpers { ListChange, binding_named, cancel_copy, canceling_copy, change_list, delete_wedding, order_album, order_copy, placed_copy, play_wedding, remove_guest, saving_copy, set_page_prices, withdraw_album }
+import ./helpers {
+  ListChange, cancel_copy, canceling_copy, change_list, delete_wedding, edit_size, order_album,
+  order_copy, placed_copy, play_wedding, remove_guest, saving_copy, set_page_prices, withdraw_album,
+}
 import ./invitations
-import ./prices
 
 with scenarios
 
@@ -45,8 +47,7 @@ test "a copy that's saved again keeps its prices, whatever has become of the pri
     (id, cy) = (party.id, party.relative("cy"))
     order_album(party.ann, id, 40)
     order_copy(cy, id, 300, cover: "Navy velvet")
-    binding = placed_copy(cy, id).order.binding
-    change_list(party.pat, binding, each(ListChange.raise, :lower, :drop))
+    change_list(party.pat, "Keepsake", "Navy velvet", each(ListChange.raise, :lower, :drop))
     order_copy(cy, id, 9_000, cover: "Navy velvet", quantity: 2)
     expect placed_copy(cy, id).order.price(40) == 540
 
@@ -62,9 +63,7 @@ test "a size that has been given another shape is a new one, at its new price" {
     (id, cy) = (party.id, party.relative("cy"))
     order_album(party.ann, id, 40)
     order_copy(cy, id, 300)
-    size = placed_copy(cy, id).order.binding.size
-    wider = products.AlbumSize { ..size.item, width: 9, copy_page_price: 6 }
-    _ = party.pat.send(Server.catalog.change_size(size.id, Edit.of(size.item, wider)))
+    edit_size(party.pat, "Keepsake", it => AlbumSize { ..it, width: 9, copy_page_price: 6 })
     expect placed_copy(cy, id).standing is :cleared
 
     order_album(party.ann, id, 40, size: "Gallery")
@@ -187,9 +186,10 @@ test "a copy isn't ordered in a size that has been changed since its buyer saw i
     cy = party.relative("cy")
     order_album(party.ann, party.id, 40)
     saving = saving_copy(cy, party.id, 900)
-    size = binding_named(party.pat.send(Server.prices.list()), "Keepsake", "Oat linen").size
-    smaller = products.AlbumSize { ..size.item, width: 3, height: 3, copy_page_price: 11 }
-    _ = party.pat.send(Server.catalog.change_size(size.id, Edit.of(size.item, smaller)))
+    edit_size(party.pat, "Keepsake", size => {
+      AlbumSize { ..size, width: 3, height: 3, copy_page_price: 11 }
+    })
+
     expect cy.send(saving) fails e
       and e.message.contains("3 × 3 in")
       and e.message.contains("now costs $480.00")

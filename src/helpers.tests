@@ -10,7 +10,7 @@ import time
 import server/scenarios { Checkpoint, TestClient, last_as_reply, wait }
 import ../share/bills { Amount, Delivery, EntryKind, Note, Tracking }
 import ../share/orders { Album, Binding, CopyOrder, Limit, Pages, Quantity }
-import ../share/products { AlbumSize, Cover, Money, Price, PriceList }
+import ../share/products { AlbumSize, Cover, Listed, Money, Price, PriceList }
 import ./access { OwnCopy }
 import ./account { joined, signed_in }
 import ./albums { AlbumChoice }
@@ -110,42 +110,55 @@ pub fn history_of(reader: TestClient, id: Str) -> List<Text> {
 
 // ## The price list
 
-// Finds a size and a cover by their names.
+pub fn size_named(prices: PriceList, name: Str) -> Listed<AlbumSize> {
+  prices.sizes.first_where(it => it.item.name == name) else panic("no such size")
+}
+
+pub fn cover_named(prices: PriceList, name: Str) -> Listed<Cover> {
+  prices.covers.first_where(it => it.item.name == name) else panic("no such cover")
+}
+
 pub fn binding_named(prices: PriceList, size: Str, cover: Str) -> Binding {
-  Binding {
-    size: prices.sizes.first_where(it => it.item.name == size) else panic("no such size"),
-    cover: prices.covers.first_where(it => it.item.name == cover) else panic("no such cover"),
-  }
+  Binding { size: size_named(prices, size), cover: cover_named(prices, cover) }
 }
 
-pub fn edit_cover(photographer: TestClient, name: Str, changed: Cover) {
-  covers = photographer.send(Server.prices.list()).covers
-  cover = covers.first_where(it => it.item.name == name) else panic("no such cover")
-  _ = photographer.send(Server.catalog.change_cover(cover.id, Edit.of(cover.item, changed)))
+// `change` is given the entry as it's listed now, and returns what to save in its place.
+pub fn edit_size(photographer: TestClient, name: Str, change: fn(AlbumSize) -> AlbumSize) {
+  Listed { id, item } = size_named(photographer.send(Server.prices.list()), name)
+  _ = photographer.send(Server.catalog.change_size(id, Edit.of(item, change(item))))
 }
 
-pub fn set_page_prices(photographer: TestClient, size_name: Str, main: Price, copies: Price) {
-  size = binding_named(photographer.send(Server.prices.list()), size_name, "Oat linen").size
-  changed = AlbumSize { ..size.item, page_price: main, copy_page_price: copies }
-  _ = photographer.send(Server.catalog.change_size(size.id, Edit.of(size.item, changed)))
+pub fn edit_cover(photographer: TestClient, name: Str, change: fn(Cover) -> Cover) {
+  Listed { id, item } = cover_named(photographer.send(Server.prices.list()), name)
+  _ = photographer.send(Server.catalog.change_cover(id, Edit.of(item, change(item))))
+}
+
+pub fn remove_size(photographer: TestClient, name: Str) {
+  size = size_named(photographer.send(Server.prices.list()), name)
+  photographer.send(Server.catalog.remove_size(Seen.of(size)))
+}
+
+pub fn remove_cover(photographer: TestClient, name: Str) {
+  cover = cover_named(photographer.send(Server.prices.list()), name)
+  photographer.send(Server.catalog.remove_cover(Seen.of(cover)))
+}
+
+pub fn set_page_prices(photographer: TestClient, size: Str, main: Price, copies: Price) {
+  edit_size(photographer, size, it => AlbumSize { ..it, page_price: main, copy_page_price: copies })
 }
 
 // What a studio might do to a size and a cover that someone has already ordered.
 pub type ListChange = raise | lower | drop
 
-pub fn change_list(photographer: TestClient, binding: Binding, change: ListChange) {
-  Binding { size, cover } = binding
+pub fn change_list(photographer: TestClient, size: Str, cover: Str, change: ListChange) {
   if change is :drop {
-    photographer.send(Server.catalog.remove_size(Seen.of(size)))
-    photographer.send(Server.catalog.remove_cover(Seen.of(cover)))
-    return
+    remove_size(photographer, size)
+    return remove_cover(photographer, cover)
   }
 
   price: Price = if change is :raise { 99 } else { 1 }
-  new_size = AlbumSize { ..size.item, page_price: price + 1, copy_page_price: price }
-  _ = photographer.send(Server.catalog.change_size(size.id, Edit.of(size.item, new_size)))
-  new_cover = Cover { ..cover.item, price }
-  _ = photographer.send(Server.catalog.change_cover(cover.id, Edit.of(cover.item, new_cover)))
+  set_page_prices(photographer, size, price + 1, price)
+  edit_cover(photographer, cover, it => Cover { ..it, price })
 }
 
 // ## Orders

@@ -1,14 +1,15 @@
 // What a press orders after the studio has edited the price list under an open form, in a browser.
-import calls { Edit }
 import test_tabs { BrowserTab, css }
 import server/scenarios
 import server/scenarios { TestClient, wait }
 import ../share/orders { Binding }
 import ../share/products { AlbumSize, Cover, CoverColor, Inches, Money, Price, PriceList }
 import ./albums
-import ./catalog
 import ./copies
-import ./helpers { Party, binding_named, edit_cover, order_album, order_copy, placed_copy, play_wedding, set_page_prices }
+import ./helpers {
+  Party, edit_cover, edit_size, order_album, order_copy, placed_copy, play_wedding, set_page_prices,
+  size_named,
+}
 import ./prices
 
 with scenarios, test_tabs
@@ -77,7 +78,12 @@ test "a cover that's edited into another stops whoever picked it, but not someon
     (cys, dis) = (cy.open_tab("/weddings/{id}/copy"), di.open_tab("/weddings/{id}/copy"))
     cys.click("Blush silk")
     cys.type(limit_field, "400")
-    edit_cover(party.pat, "Blush silk", Cover { name: "Wine velvet", color: :wine, price: 120 })
+    edit_cover(party.pat, "Blush silk", _ => Cover {
+      name: "Wine velvet",
+      color: :wine,
+      price: 120,
+    })
+
     wait(5s)
     cys.click("Order my copy")
     expect cy.send(Server.copies.show(id)).placed is none
@@ -100,7 +106,7 @@ test "a cover that's edited into another stops whoever picked it, but not someon
 test "a preselected cover stays selected when an edit moves it down the list" {
   play_wedding(party => {
     tab = party.ann.open_tab("/weddings/{party.id}/album")
-    edit_cover(party.pat, "Blush silk", Cover { name: "Blush silk", color: :blush, price: 10 })
+    edit_cover(party.pat, "Blush silk", it => Cover { ..it, price: 10 })
     wait(5s)
     tab.click("Order this album")
     expect album_price(party) == some(700)
@@ -172,9 +178,7 @@ test "a copy's own size, once the studio gives it the album's new shape, is unsa
     order_album(party.ann, id, 40)
     order_copy(cy, id, 400)
     order_album(party.ann, id, 40, size: "Gallery")
-    size = placed_copy(cy, id).order.binding.size
-    wider = Edit.of(size.item, AlbumSize { ..size.item, width: 8 })
-    _ = party.pat.send(Server.catalog.change_size(size.id, wider))
+    edit_size(party.pat, "Keepsake", it => AlbumSize { ..it, width: 8 })
     tab = cy.open_tab("/weddings/{id}/copy")
     expect tab.is_visible("Not saved yet.")
     tab.click("Save changes")
@@ -229,7 +233,7 @@ test "a press is stopped exactly if what's selected was edited, and otherwise or
 fn Visit.new(party: Party, is_couple: Bool) -> Visit {
   list = party.pat.send(Server.prices.list())
   size_ids = [if is_couple { "Heirloom" } else { "Keepsake" }, "Classic"].map(
-    name => binding_named(list, name, "Oat linen").size.id
+    name => size_named(list, name).id
   )
   cover_ids = list.covers[..2].map(cover => copy cover.id)
   if is_couple {
@@ -303,7 +307,7 @@ fn Visit.edit_size(edit self, entry: Entry, detail: Detail) {
     :dearer | :cheaper => AlbumSize { ..was, page_price, copy_page_price }
   }
 
-  _ = @party.pat.send(Server.catalog.change_size(@size_ids[entry], Edit.of(was, changed)))
+  edit_size(@party.pat, was.name, _ => copy changed)
 }
 
 fn Visit.edit_cover(edit self, entry: Entry, detail: Detail) {
@@ -317,7 +321,7 @@ fn Visit.edit_cover(edit self, entry: Entry, detail: Detail) {
     :dearer | :cheaper => Cover { ..was, price: price_after(@edits, detail) }
   }
 
-  _ = @party.pat.send(Server.catalog.change_cover(@cover_ids[entry], Edit.of(was, changed)))
+  edit_cover(@party.pat, was.name, _ => copy changed)
 }
 
 fn price_after(edits: Int, detail: Detail) -> Price {

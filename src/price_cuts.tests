@@ -1,12 +1,13 @@
 // What a copy pays for a size or a cover that it shares with the album.
-import calls { Seen }
 import server/scenarios
 import server/scenarios { TestClient, checkpoint, wait }
 import ../share/products { Cover, Money }
 import ./albums
 import ./catalog
-import ./helpers { Party, binding_named, mail_count, order_album, order_copy, placed_copy, play_wedding, set_page_prices }
-import ./prices
+import ./helpers {
+  Party, mail_count, order_album, order_copy, placed_copy, play_wedding, remove_cover,
+  set_page_prices,
+}
 
 with scenarios
 
@@ -44,9 +45,9 @@ test "a cover that's removed and added again is the same cover" {
     (id, cy) = (party.id, party.relative("cy"))
     order_album(party.ann, id, 10)
     order_copy(cy, id, 220, size: "Classic", cover: "Cognac leather")
-    cover = binding_named(party.pat.send(Server.prices.list()), "Classic", "Cognac leather").cover
-    party.pat.send(Server.catalog.remove_cover(Seen.of(cover)))
-    party.pat.send(Server.catalog.add_cover(Cover { ..cover.item, price: 20 }))
+    remove_cover(party.pat, "Cognac leather")
+    cheaper = Cover { name: "Cognac leather", color: :cognac, price: 20 }
+    party.pat.send(Server.catalog.add_cover(cheaper))
     expect prices_paid(party, cy) == (220, 220)
     order_album(party.ann, id, 10, cover: "Cognac leather")
     expect prices_paid(party, cy) == (200, 100)

@@ -7,13 +7,19 @@ import ../share/orders { Binding, Pages, Quantity }
 import ../share/products { AlbumSize, Cover, Money, Price, PriceList }
 import ./albums { AlbumChoice }
 import ./billing
-import ./catalog
 import ./copies { CopyChoice }
 import ./guest_list
 import ./handover
-import ./helpers { Party, binding_named, history_of, mail_count, open_bill, own_bill_of, pay, play_wedding, refund, totals, withdraw_album }
+import ./helpers {
+  Party, binding_named, cover_named, edit_cover, edit_size, history_of, mail_count, open_bill,
+  own_bill_of, pay, play_wedding, refund, remove_cover, remove_size, size_named, totals,
+  withdraw_album,
+}
 import ./invitations
-import ./model { Books, Buyer, Choice, Cloth, Destination, Format, Halves, Leaves, Model, ModelAlbum, ModelBill, ModelCopy, ModelOrder, Payer, Step, Sum }
+import ./model {
+  Books, Buyer, Choice, Cloth, Destination, Format, Halves, Leaves, Model, ModelAlbum, ModelBill,
+  ModelCopy, ModelOrder, Payer, Step, Sum,
+}
 import ./own_bill
 import ./prices
 import ./printing
@@ -399,26 +405,18 @@ fn Story.compare_histories(self) {
 
 fn Story.price_size(edit self, format: Format, halves: Halves) {
   list = @party.pat.send(Server.prices.list())
-  size = list.sizes.first_where(it => it.item.name == format.title) else return
+  if not list.sizes.any(it => it.item.name == format.title) { return }
   @model.formats[Int(format)] = halves
-  if halves == 0 {
-    return @party.pat.send(Server.catalog.remove_size(Seen.of(size)))
-  }
-
-  changed = repriced(size.item, format, halves)
-  _ = @party.pat.send(Server.catalog.change_size(size.id, Edit.of(size.item, changed)))
+  if halves == 0 { return remove_size(@party.pat, format.title) }
+  edit_size(@party.pat, format.title, it => repriced(it, format, halves))
 }
 
 fn Story.price_cover(edit self, cloth: Cloth, halves: Halves) {
   list = @party.pat.send(Server.prices.list())
-  cover = list.covers.first_where(it => it.item.name == cloth.title) else return
+  if not list.covers.any(it => it.item.name == cloth.title) { return }
   @model.cloths[Int(cloth)] = halves
-  if halves == 0 {
-    return @party.pat.send(Server.catalog.remove_cover(Seen.of(cover)))
-  }
-
-  changed = Cover { ..cover.item, price: scaled(cloth.cents, halves) }
-  _ = @party.pat.send(Server.catalog.change_cover(cover.id, Edit.of(cover.item, changed)))
+  if halves == 0 { return remove_cover(@party.pat, cloth.title) }
+  edit_cover(@party.pat, cloth.title, it => Cover { ..it, price: scaled(cloth.cents, halves) })
 }
 
 fn repriced(size: AlbumSize, format: Format, halves: Int) -> AlbumSize {
@@ -431,13 +429,9 @@ fn repriced(size: AlbumSize, format: Format, halves: Int) -> AlbumSize {
 
 fn scaled(cents: Int, halves: Int) -> Price { Price.of(Money.units(cents * halves / 2)) else never }
 
-fn Story.size_id(self, format: Format) -> Text {
-  (@first_list.sizes.first_where(it => it.item.name == format.title) else never).id
-}
+fn Story.size_id(self, format: Format) -> Text { size_named(@first_list, format.title).id }
 
-fn Story.cover_id(self, cloth: Cloth) -> Text {
-  (@first_list.covers.first_where(it => it.item.name == cloth.title) else never).id
-}
+fn Story.cover_id(self, cloth: Cloth) -> Text { cover_named(@first_list, cloth.title).id }
 
 // The size and the cover as a screen would show them, if the model is right about their prices.
 fn Story.binding_of(self, choice: Choice) -> Binding {
