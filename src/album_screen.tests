@@ -2,8 +2,10 @@
 import test_tabs { css }
 import server/scenarios
 import server/scenarios { checkpoint, wait }
+import ../share/products { Cover }
 import ./albums
-import ./helpers { mail_count, order_album, order_copy, placed_copy, play_wedding }
+import ./catalog
+import ./helpers { mail_count, order_album, order_copy, placed_copy, play_family, play_wedding }
 
 with scenarios, test_tabs
 
@@ -38,6 +40,25 @@ test "the couple is told what a change will do before they save it" {
     expect tab.has_text(notice, "whose copy isn't landscape")
     tab.click("Save changes")
     expect tab.count(notice) == 0
+  })
+}
+
+test "new pages, cover and words are told of together, in the form and then in the history" {
+  play_family(family => {
+    (party, id) = (family.party, family.party.id)
+    silk = Cover { name: "Navy-blue silk", color: :navy, price: 70 }
+    party.pat.send(Server.catalog.add_cover(silk))
+    tab = party.ann.open_tab("/weddings/{id}/album")
+    tab.click("Navy-blue silk (Navy)")
+    tab.type("Pages", "42")
+    tab.type("Words on the cover", "Us")
+    expect tab.texts(css(".consequences")) == [
+      "Not saved yet. This adds $66.00 to your album. Copies will cost more too, and anyone whose limit that passes will be asked again.",
+    ]
+
+    tab.click("Save changes")
+    expect tab.texts(css(".timeline span"))[0]
+      == "Added 2 pages, making 42. Changed the cover to Navy-blue silk (Navy). Changed the title to “Us”."
   })
 }
 

@@ -5,7 +5,10 @@ import server/scenarios { TestClient, checkpoint, set_peer, wait }
 import ./access { Asking }
 import ./albums { AlbumChoice }
 import ./copies
-import ./helpers { Party, cancel_copy, last_mail, mail_count, order_album, play_wedding, reviewed, send_to_print, sheet_of, with_a_hold, withdraw_album }
+import ./helpers {
+  Party, cancel_copy, last_mail, mail_count, order_album, play_wedding, reviewed, send_to_print,
+  sheet_of, with_a_hold, withdraw_album,
+}
 
 with scenarios
 

@@ -1,7 +1,10 @@
 // The emails at printing and at mailing.
 import server/scenarios
 import server/scenarios { Checkpoint, PeerResponse, checkpoint, kill, set_peer, start, wait }
-import ./helpers { choose, collecting, last_mail, mail_count, mailing, pay, pay_deposits_and_grow, play_family, print_with_deposits, remove_guest, reviewed, send_to_print, the_couple }
+import ./helpers {
+  choose, collecting, last_mail, mail_count, mailing, order_album, pay, pay_deposits_and_grow,
+  play_family, print_with_deposits, remove_guest, reviewed, send_to_print, the_couple,
+}
 import ./invitations
 
 with scenarios
@@ -15,8 +18,38 @@ fn lines_to(since: Checkpoint, name: Str) -> List<Text> {
   last_mail(since, name).lines().filter(line => not line.is_blank()).map(line => Text(line.trim()))
 }
 
+fn subjects_to(since: Checkpoint, name: Str) -> List<Text> {
+  since.outgoing_calls("MAIL {name}@example.com").map(mail => mail.header("subject"))
+}
+
 const asks_for_delivery =
   "Please choose a delivery: collect your books, or give an address to mail them to."
+
+test "from a hold to mailing, each person gets these subjects, in order, and nobody gets more" {
+  play_family(family => {
+    (party, id, pat, since) = (family.party, family.party.id, family.party.pat, checkpoint())
+    order_album(party.ann, id, 44)
+    wait(11m)
+    send_to_print(party)
+    wait(1m)
+    choose(party.ann, id, :mail("1 Oak Rd"))
+    choose(family.cy, id, :mail("12 Elm St"))
+    pay(pat, id, the_couple, 832)
+    pay(pat, id, "cy", 238)
+    for name in [the_couple, "cy"] { pat.send(mailing(party, name)) }
+    wait(1h)
+    expect subjects_to(since, "di")
+      == ["Your album copy is on hold", "Your album copy wasn't printed"]
+    expect subjects_to(since, "cy")
+      == ["Your album copy has gone to print", "Your album copy has been mailed"]
+    for name in ["ann", "bo"] {
+      expect subjects_to(since, name)
+        == ["Your album has gone to print", "Your album has been mailed"]
+    }
+
+    expect since.outgoing_calls("MAIL").size == 8
+  })
+}
 
 test "at printing, each buyer and each of the couple is told their own balance, once" {
   play_family(family => {

@@ -2,8 +2,12 @@
 import test_tabs { BrowserTab, css }
 import server/scenarios
 import server/scenarios { TestClient, becomes_true, wait }
-import ./helpers { Party, bill_named, choose, collecting, open_bill, order_copy, own_bill_of, pay, play_family, print_with_deposits, send_to_print, the_couple }
+import ./helpers {
+  Party, bill_named, choose, collecting, open_bill, order_copy, own_bill_of, pay, play_family,
+  print_with_deposits, refund, remove_guest, send_to_print, the_couple,
+}
 import ./people { invited }
+import ./invitations
 
 with scenarios, test_tabs
 
@@ -256,5 +260,27 @@ test "a copy is packed in its own cover, and one that was left out isn't packed"
     expect open_bill(pat, id, "cy").texts(css(".packing"))
       == ["Pack 2 of Heirloom, 12 × 12 in, Navy velvet."]
     expect open_bill(pat, id, "di").count(css(".packing")) == 0
+  })
+}
+
+test "a removed relative's bill is listed only if it has a record, and is marked until they're back" {
+  set_time_limit(2m)
+  play_family(family => {
+    (party, id, pat) = (family.party, family.party.id, family.party.pat)
+    pay(pat, id, "cy", 50)
+    refund(pat, id, "cy", 50)
+    for name in ["cy", "di"] { remove_guest(party, name) }
+    (studio, bill) = (pat.open_tab("/weddings/{id}"), open_bill(pat, id, "cy"))
+    expect studio.texts(css(".bills td:first-child"))
+      == ["The couple", "cy No longer a relative cy@example.com"]
+    expect bill.has_text(css("hgroup"), "No longer a relative")
+    expect bill.is_visible("Nothing on this bill has been printed.")
+
+    _ = family.cy.send(Server.invitations.accept(party.family_code))
+    wait(5s)
+    expect studio.texts(css(".bills td:first-child")) == ["The couple", "cy cy@example.com"]
+    expect not bill.has_text(css("hgroup"), "No longer a relative")
+    expect family.cy.open_tab("/weddings/{id}/copy").texts(css(".entries strong"))
+      == ["Payment of $50.00", "Refund of $50.00"]
   })
 }

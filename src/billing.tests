@@ -2,7 +2,11 @@ import tasks
 import server/scenarios { TestClient, kill, start, wait }
 import ./account { signed_in }
 import ./guest_list
-import ./helpers { Party, balances, bill_named, cancel_copy, delete_wedding, guest_named, order_copy, party_of, pay, pay_deposits_and_grow, placed_copy, play_family, play_wedding, recording, refund, remove_guest, reviewed, send_to_print, sheet_of, status_with, the_couple, totals, withdraw_album }
+import ./helpers {
+  Party, balances, bill_named, cancel_copy, delete_wedding, guest_named, order_copy, party_of, pay,
+  pay_deposits_and_grow, placed_copy, play_family, play_wedding, recording, refund, remove_guest,
+  reviewed, send_to_print, sheet_of, status_with, the_couple, totals, withdraw_album,
+}
 import ./invitations
 import ./people { invited }
 

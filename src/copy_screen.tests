@@ -2,7 +2,11 @@
 import test_tabs { css }
 import server/scenarios
 import server/scenarios { becomes_true }
-import ./helpers { order_album, order_copy, placed_copy, play_wedding, set_page_prices }
+import ../share/products { AlbumSize }
+import ./catalog
+import ./helpers {
+  order_album, order_copy, placed_copy, play_family, play_wedding, set_page_prices, withdraw_album,
+}
 
 with scenarios, test_tabs
 
@@ -123,5 +127,54 @@ test "an open screen shows a price cut, and what the copy then saves" {
     expect tab.texts(css(".bill dd")) == ["$120.00", "$40.00", "$160.00"]
     expect tab.is_visible("Reusing their design saves you $160.00.")
     expect tab.has_text(css(".banner"), "if it passes $360.00")
+  })
+}
+
+test "a portrait album holds every square copy, and a relative has to pick the one size that fits" {
+  set_time_limit(2m)
+  play_family(family => {
+    (party, id) = (family.party, family.party.id)
+    folio = AlbumSize { name: "Folio", width: 8, height: 11, page_price: 15, copy_page_price: 6 }
+    party.pat.send(Server.catalog.add_size(folio))
+    order_album(party.ann, id, 40, size: "Folio")
+    studio = party.pat.open_tab("/weddings/{id}")
+    expect studio.texts(css(".to-print td:last-child")) == ["$640.00"]
+    expect studio.texts(css(".held .badge")) == ["Wrong shape", "Wrong shape"]
+    studio.close()
+
+    tab = family.di.open_tab("/weddings/{id}/copy")
+    expect tab.texts(css(".choice:has(.outline) strong")) == ["Folio"]
+    tab.click("Save changes")
+    expect tab.is_visible("The album is portrait. Choose one of the sizes that are shown.")
+    for button in ["Folio", "Save changes"] { tab.click(button) }
+    expect tab.is_visible("At 40 pages this costs $280.00, which is over that limit.")
+    tab.type("The most I'd pay ($)", "280")
+    tab.click("Save changes")
+    expect tab.is_visible("Your copy is cleared to print, at $280.00.")
+  })
+}
+
+test "while the album is withdrawn, a relative can cancel or choose a delivery, but not change a copy" {
+  play_family(family => {
+    withdraw_album(family.party.ann, family.party.id)
+    tab = family.cy.open_tab("/weddings/{family.party.id}/copy")
+    expect tab.texts(css(".banner p")) == [
+      "The couple has withdrawn their album for now. Your order and your limit of $300.00 will stand if they order it again.",
+    ]
+    expect tab.is_visible("Cancel my copy") and tab.is_visible("Save delivery")
+    expect tab.count(css("form.order")) == 0
+  })
+}
+
+test "a limit is put in pages, from no room at all to the longest album" {
+  play_family(family => {
+    tab = family.di.open_tab("/weddings/{family.party.id}/copy")
+    expect tab.texts(css(".covers"))
+      == ["That covers today's 40 pages. If the couple adds any, we'll ask you again."]
+    tab.type("The most I'd pay ($)", "939.99")
+    expect tab.texts(css(".covers"))
+      == ["That covers up to 198 pages, so the couple can add 158 before we ask you again."]
+    tab.type("The most I'd pay ($)", "940")
+    expect tab.texts(css(".covers")) == ["That covers the album however long it gets."]
   })
 }

@@ -4,7 +4,9 @@ import server/scenarios
 import server/scenarios { wait }
 import ../share/products { Cover }
 import ./catalog
-import ./helpers { history_of, open_bill, order_album, order_copy, play_wedding, send_to_print, the_couple }
+import ./helpers {
+  history_of, open_bill, order_album, order_copy, play_wedding, send_to_print, the_couple,
+}
 
 with scenarios, test_tabs
 

@@ -3,7 +3,10 @@ import server/scenarios
 import server/scenarios { TestClient, stored_rows }
 import ./account { joined }
 import ./billing
-import ./helpers { bill_named, choose, choosing, delete_wedding, own_bill_of, pay, play_family, play_wedding, remove_guest, reviewed, status_with }
+import ./helpers {
+  bill_named, choose, choosing, delete_wedding, own_bill_of, pay, play_family, play_wedding,
+  remove_guest, reviewed, status_with,
+}
 
 with scenarios
 

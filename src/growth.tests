@@ -4,7 +4,9 @@ import server/scenarios
 import server/scenarios { TestClient, stored_rows, wait }
 import ./albums
 import ./copies
-import ./helpers { Party, cancel_copy, choose, order_album, order_copy, play_wedding, withdraw_album }
+import ./helpers {
+  Party, cancel_copy, choose, order_album, order_copy, play_wedding, withdraw_album,
+}
 import ./invitations
 
 test "customers who keep changing their minds don't make the store grow" with scenarios {

@@ -1,7 +1,10 @@
 import tasks
 import server/scenarios
 import server/scenarios { wait }
-import ./helpers { balances, bill_named, choose, choosing, collecting, mailing, order_album, own_bill_of, pay, play_family, print_with_deposits, refund, send_to_print, status_with, the_couple, totals }
+import ./helpers {
+  balances, bill_named, choose, choosing, collecting, mailing, order_album, own_bill_of, pay,
+  play_family, print_with_deposits, refund, send_to_print, status_with, the_couple, totals,
+}
 
 with scenarios
 

@@ -4,7 +4,11 @@ import server/scenarios { TestClient, checkpoint, kill, start, wait }
 import ../share/bills { Handover }
 import ../share/orders { Batch, sample_album }
 import ./account { joined, signed_in }
-import ./helpers { Family, Party, bill_named, cancel_copy, choose, collecting, guest_named, history_of, mailing, order_album, order_copy, party_of, pay, play_family, play_wedding, refund, remove_guest, send_to_print, sheet_of, the_couple, withdraw_album }
+import ./helpers {
+  Family, Party, bill_named, cancel_copy, choose, collecting, guest_named, history_of, mailing,
+  order_album, order_copy, party_of, pay, play_family, play_wedding, refund, remove_guest,
+  send_to_print, sheet_of, the_couple, withdraw_album,
+}
 import ./invitations
 import ./people
 import ./state { PrintOrder }

@@ -1,7 +1,10 @@
 import calls { Seen }
 import server/scenarios { PeerResponse, checkpoint, kill, set_peer, start, wait }
 import ./copies
-import ./helpers { last_mail, mail_count, order_album, placed_copy, play_wedding, send_to_print, set_page_prices, with_a_hold, with_an_asked_hold, withdraw_album }
+import ./helpers {
+  last_mail, mail_count, order_album, placed_copy, play_wedding, send_to_print, set_page_prices,
+  with_a_hold, with_an_asked_hold, withdraw_album,
+}
 
 with scenarios
 

@@ -3,7 +3,9 @@ import server/scenarios
 import server/scenarios { TestClient, checkpoint, wait }
 import ./account { joined }
 import ./billing
-import ./helpers { own_bill_of, pay, pay_deposits_and_grow, play_family, remove_guest, send_to_print, status_with }
+import ./helpers {
+  own_bill_of, pay, pay_deposits_and_grow, play_family, remove_guest, send_to_print, status_with,
+}
 import ./home
 import ./invitations
 

@@ -1,14 +1,14 @@
 // What a press orders after the studio has edited the price list under an open form, in a browser.
 import test_tabs { BrowserTab, css }
 import server/scenarios
-import server/scenarios { TestClient, wait }
+import server/scenarios { TestClient, becomes_true, wait }
 import ../share/orders { Binding }
 import ../share/products { AlbumSize, Cover, CoverColor, Inches, Money, Price, PriceList }
 import ./albums
 import ./copies
 import ./helpers {
-  Party, edit_cover, edit_size, order_album, order_copy, placed_copy, play_wedding, set_page_prices,
-  size_named,
+  Party, edit_cover, edit_size, order_album, order_copy, placed_copy, play_wedding, remove_cover,
+  set_page_prices, size_named,
 }
 import ./prices
 
@@ -69,6 +69,60 @@ test "an edit to another size stops nobody" {
   })
 }
 
+test "an edit that has been undone stops nobody" {
+  play_wedding(party => {
+    tab = party.ann.open_tab("/weddings/{party.id}/album")
+    tab.click("Sage linen")
+    set_page_prices(party.pat, "Heirloom", 30, 11)
+    expect becomes_true(5s, () => tab.texts(css(".total dd")) == ["$945.00"])
+    set_page_prices(party.pat, "Heirloom", 22, 11)
+    wait(5s)
+    tab.click("Order this album")
+    expect album_price(party) == some(705)
+  })
+}
+
+test "an edit to a size's price for copies stops the couple too, though their price is the same" {
+  play_wedding(party => {
+    tab = party.ann.open_tab("/weddings/{party.id}/album")
+    tab.click("Sage linen")
+    set_page_prices(party.pat, "Heirloom", 22, 12)
+    wait(5s)
+    tab.click("Order this album")
+    expect album_price(party) is none
+    expect tab.is_visible(
+      "The price list has changed. This is Heirloom, 12 × 12 in, Sage linen, and now costs $705.00."
+    )
+
+    tab.click("Order this album")
+    expect album_price(party) == some(705)
+  })
+}
+
+test "whoever has picked a cover that's then removed has to choose another" {
+  play_wedding(party => {
+    (id, cy) = (party.id, party.relative("cy"))
+    ours = party.ann.open_tab("/weddings/{id}/album")
+    ours.click("Sage linen")
+    remove_cover(party.pat, "Sage linen")
+    wait(5s)
+    ours.click("Order this album")
+    expect album_price(party) is none
+    expect ours.is_visible("That size or cover is no longer offered. Choose another.")
+    for button in ["Blush silk", "Order this album"] { ours.click(button) }
+    expect album_price(party) == some(730)
+
+    mine = cy.open_tab("/weddings/{id}/copy")
+    mine.click("Navy velvet")
+    mine.type(limit_field, "400")
+    remove_cover(party.pat, "Navy velvet")
+    wait(5s)
+    mine.click("Order my copy")
+    expect cy.send(Server.copies.show(id)).placed is none
+    expect mine.is_visible("That cover is no longer offered. Choose another.")
+  })
+}
+
 test "a cover that's edited into another stops whoever picked it, but not someone who keeps it" {
   set_time_limit(2m)
   play_wedding(party => {
@@ -78,12 +132,8 @@ test "a cover that's edited into another stops whoever picked it, but not someon
     (cys, dis) = (cy.open_tab("/weddings/{id}/copy"), di.open_tab("/weddings/{id}/copy"))
     cys.click("Blush silk")
     cys.type(limit_field, "400")
-    edit_cover(party.pat, "Blush silk", _ => Cover {
-      name: "Wine velvet",
-      color: :wine,
-      price: 120,
-    })
-
+    wine_velvet = Cover { name: "Wine velvet", color: :wine, price: 120 }
+    edit_cover(party.pat, "Blush silk", _ => copy wine_velvet)
     wait(5s)
     cys.click("Order my copy")
     expect cy.send(Server.copies.show(id)).placed is none

@@ -1,7 +1,10 @@
 import server/scenarios { TestClient, wait }
 import ./albums
 import ./copies
-import ./helpers { cancel_copy, order_album, order_copy, party_of, play_wedding, remove_guest, reviewed, send_to_print, sheet_of, with_a_hold, with_an_asked_hold, withdraw_album }
+import ./helpers {
+  cancel_copy, order_album, order_copy, party_of, play_wedding, remove_guest, reviewed,
+  send_to_print, sheet_of, with_a_hold, with_an_asked_hold, withdraw_album,
+}
 import ./invitations
 import ./people { invited }
 

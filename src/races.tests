@@ -4,7 +4,10 @@ import test_tabs
 import server/scenarios
 import server/scenarios { kill, start, wait }
 import ./account { joined }
-import ./helpers { canceling_copy, order_album, placed_copy, play_wedding, reviewed, saving_album, sheet_of, with_an_asked_hold }
+import ./helpers {
+  canceling_copy, order_album, placed_copy, play_wedding, reviewed, saving_album, sheet_of,
+  with_an_asked_hold,
+}
 import ./history
 import ./invitations
 

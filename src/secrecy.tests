@@ -5,7 +5,10 @@ import server/two_worlds
 import ./account { joined }
 import ./albums
 import ./billing
-import ./helpers { Party, bill_named, choose, choosing, mailing, new_party, order_album, order_copy, party_of, pay, play_wedding, play_with_prices, reviewed, saving_copy, send_to_print, sheet_of, withdraw_album }
+import ./helpers {
+  Party, bill_named, choose, choosing, mailing, new_party, order_album, order_copy, party_of, pay,
+  play_wedding, play_with_prices, reviewed, saving_copy, send_to_print, sheet_of, withdraw_album,
+}
 import ./invitations
 import ./reset { follow_a_reset_link }
 

@@ -6,7 +6,10 @@ import server/scenarios { becomes_true, checkpoint, set_peer, wait }
 import ./albums
 import ./copies
 import ./guest_list
-import ./helpers { add_wedding, order_album, order_copy, play_wedding, reviewed, send_to_print, sheet_of, with_a_hold, with_an_asked_hold }
+import ./helpers {
+  add_wedding, order_album, order_copy, play_wedding, reviewed, send_to_print, sheet_of,
+  with_a_hold, with_an_asked_hold,
+}
 import ./history
 import ./home
 import ./printing

@@ -4,7 +4,10 @@ import server/scenarios
 import server/scenarios { wait }
 import ../share/orders { Binding }
 import ./albums
-import ./helpers { Family, bill_named, choose, history_of, order_album, order_copy, own_bill_of, placed_copy, play_family, play_wedding, send_to_print }
+import ./helpers {
+  Family, bill_named, choose, history_of, order_album, order_copy, own_bill_of, placed_copy,
+  play_family, play_wedding, send_to_print,
+}
 
 with scenarios, test_tabs
 
