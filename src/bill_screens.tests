@@ -6,8 +6,8 @@ import ./helpers {
   Party, bill_named, choose, collecting, open_bill, order_copy, own_bill_of, pay, play_family,
   print_with_deposits, refund, remove_guest, send_to_print, the_couple,
 }
-import ./people { invited }
 import ./invitations
+import ./people { invited }
 
 with scenarios, test_tabs
 

@@ -164,8 +164,8 @@ pub fn emails_hide_bills(db: State, notice: Notice, key: BillKey, bill: Bill) ->
     fails nothing {
   claim result
 
-  if is_theirs(db, notice.buyer_id, key) { return proof_only(true) }
+  if is_theirs(db, notice.recipient_id, key) { return proof_only(true) }
   other = with_bill(db, key, bill)
-  (first, second) = (notices.wording(db, notice), notices.wording(other, notice))
+  (first, second) = (notices.email_for(db, notice), notices.email_for(other, notice))
   proof_only(identical(first, second))
 }

@@ -49,5 +49,5 @@ export mutation mark_mailed(
   seen.check_unchanged(bill.delivery, message: "Their address has changed. Have another look.")
   handover = Handover { way: :mailed(tracking), at: tx.now }
   db.bills.put((id, bill_id), Bill { ..bill, handover })
-  notices.tell(db, edit tx, (id, bill_id), :mailing)
+  notices.tell_of_mailing(db, edit tx, (id, bill_id))
 }

@@ -1,5 +1,5 @@
 // The helpers that scenes share. Look here before you write one, and put it here as soon as a
-// second file needs it. Only those for accounts are elsewhere, where `stet doc WEB` says they are:
+// second file needs it. The starter's helpers for accounts stay where `stet doc WEB` says they are:
 // `joined` and `signed_in` in account.tests, and `invited` in people.tests.
 //
 // A helper such as `saving_album` only returns a call, so that a test can send it later, or as

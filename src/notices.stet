@@ -1,8 +1,8 @@
-// The emails that tell a relative that their copy is on hold, and every customer what became of
-// their order.
+// Who is emailed about a hold, about printing and about mailing, and when. emails.stet has the
+// words.
 //
-// A change to an album only makes a note to look at its copies later. So the couple can try a few
-// page counts without mailing anyone, and nothing that they do ever reads a limit.
+// A change queues a notice for each person, which is saved with it. A background job then makes
+// each notice into an email, if it's still true, and tries until the relay takes it.
 import error
 import json { Json }
 import logging
@@ -12,33 +12,40 @@ import server/jobs
 import server/mail
 import server/private_rows
 import server/saved_state { Tx }
-import ../share/money { dollars }
-import ../share/orders { Album, CopyOrder, Standing }
+import ../share/bills { Tracking }
+import ../share/orders { Standing }
 import ./access
+import ./emails
+import ./emails { Email, Hold, OrderName }
 import ./mail_settings
 import ./mail_settings { Mailer }
 import ./state { BillKey, couples_bill, database, GuestKey, Part, State }
 import ./statements
 import ./statements { Statement }
 
-// How long an album has to be left alone before anyone is asked about it.
-pub const quiet_time = 10m
-
 pub type Topic = hold | printing | mailing
 
-// The wording is left until it's sent, so that it's never out of date. `asked_at` is the buyer's
-// mark in `db.queued`, which tells one of their holds from the next. `part` says whose order it's
-// about: the couple's, or the buyer's own.
+// An email that's waiting to go. It has no words yet, so that it's never out of date.
 pub data Notice {
   wedding_id: Text,
-  buyer_id: Text,
+  recipient_id: Text,
   topic: Topic,
-  asked_at: Moment? = none,
-  part: Part = :relative,
+  // Only a hold's notice has this. It's the time in `db.queued`, which tells one hold from the
+  // next.
+  queued_at: Moment? = none,
+  part: Part = :relative,  // the recipient's, when it was queued
 }
 
 pub Topic is Json
-pub Notice is Json { is_saved = true }
+
+// Notices that are already waiting were saved under these older names.
+pub Notice is Json {
+  is_saved = true
+  recipient_id as "buyer_id"
+  queued_at as "asked_at"
+}
+
+fn Notice.guest_key(self) -> GuestKey { (@wedding_id, @recipient_id) }
 
 data Notices {}
 
@@ -49,46 +56,66 @@ Notices is jobs.Queue {
 
 pub fn add_jobs(edit router: backend.Router) {
   router.background(
-    () => jobs.when_due(database, db => db.notices_due.times(it => it.due), queue_notices)
+    () => jobs.when_due(database, db => db.notices_due.times(it => it.due), tell_of_holds)
   )
   router.background(() => send_notices())
 }
 
-// Queues one email for a bill's relative, or for each of the couple.
-pub fn tell(db: State, edit tx: Tx, key: BillKey, topic: Topic) {
+// ## Queuing notices of printing and mailing
+
+pub fn tell_of_printing(edit db: State, edit tx: Tx, wedding_id: Str) {
+  tell(db, edit tx, (wedding_id, couples_bill), :printing)
+  tell_buyers_of_printing(edit db, edit tx, wedding_id)
+}
+
+// Each buyer is told, even if their copy was left out. That takes the place of any look for holds
+// that was still to come.
+pub fn tell_buyers_of_printing(edit db: State, edit tx: Tx, wedding_id: Str) {
+  db.notices_due.remove(wedding_id)
+  for key in db.copies.keys_in(:under(wedding_id)) { tell(db, edit tx, key, :printing) }
+}
+
+pub fn tell_of_mailing(db: State, edit tx: Tx, key: BillKey) { tell(db, edit tx, key, :mailing) }
+
+// Queues one notice for a bill's relative, or for each of the couple.
+fn tell(db: State, edit tx: Tx, key: BillKey, topic: Topic) {
   (wedding_id, bill_id) = key
   if bill_id != couples_bill {
-    return Notices {}.add(edit tx, bill_id, Notice { wedding_id, buyer_id: bill_id, topic })
+    return queue(edit tx, Notice { wedding_id, recipient_id: bill_id, topic })
   }
 
-  for (_, buyer_id) in db.guests.all_with_key(it => it.couple, wedding_id).keys() {
-    Notices {}.add(edit tx, buyer_id, Notice { wedding_id, buyer_id, topic, part: :couple })
+  for (_, recipient_id) in db.guests.all_with_key(it => it.couple, wedding_id).keys() {
+    queue(edit tx, Notice { wedding_id, recipient_id, topic, part: :couple })
   }
 }
 
-// What this reads goes only to the buyer's own address.
-fn standing_of(db: State, key: GuestKey) -> Standing? {
-  order = try db.copies.get(key)
-  stored = try db.limits.get(key)
-  order.standing(db.design(key.0).album, try stored.read(private_rows.read_as(key.1)))
-}
+// Each recipient owns their own jobs, so that a dead mailbox holds up nobody else.
+fn queue(edit tx: Tx, notice: Notice) { Notices {}.add(edit tx, notice.recipient_id, notice) }
 
-fn queue_notices(edit db: State, edit tx: Tx, wedding_id: Str) {
+// ## Queuing notices of holds
+//
+// A change to an album only makes a note in `db.notices_due` to look at its copies later. So the
+// couple can try a few page counts without mailing anyone, and nothing that they do reads a limit.
+
+// How long an album has to be left alone before anyone is asked about it.
+pub const quiet_time = 10m
+
+fn tell_of_holds(edit db: State, edit tx: Tx, wedding_id: Str) {
   db.notices_due.remove(wedding_id)
   for key in db.copies.keys_in(:under(wedding_id)) {
     invariant queuing_is_not_asking(old db, db)
 
-    topic = topic_for(edit db, tx.now, key) else continue
-    asked_at = if topic is :hold { some(tx.now) } else { none }
-    Notices {}.add(edit tx, key.1, Notice { wedding_id, buyer_id: key.1, topic, asked_at })
+    if record_new_hold(edit db, tx.now, key) {
+      queue(edit tx, Notice { wedding_id, recipient_id: key.1, topic: :hold, queued_at: tx.now })
+    }
   }
 }
 
-// What a buyer has yet to be told. Nobody is asked twice unless the page count or shape has
-// changed.
-fn topic_for(edit db: State, now: Moment, key: GuestKey) -> Topic? {
-  claim (result == :hold) == (is_held(old db, key) and not (old db).queued.has(key))
-  claim if result == :hold { db.queued.has(key) }
+// Brings a buyer's row in `db.queued` up to date, and returns whether they have a hold that no
+// notice has been queued for. So nobody is asked twice unless the page count or shape has changed.
+fn record_new_hold(edit db: State, now: Moment, key: GuestKey) -> Bool {
+  claim result == (is_held(old db, key) and not (old db).queued.has(key))
+  claim if result { db.queued.has(key) }
   claim queuing_is_not_asking(old db, db)
 
   // Whatever has ended a hold, its buyer will be asked about the next one.
@@ -96,15 +123,23 @@ fn topic_for(edit db: State, now: Moment, key: GuestKey) -> Topic? {
     db.queued.has(key) == is_held(db, key)
   }
 
-  if db.print_orders.has(key.0) { return :printing }
-  if not (try standing_of(db, key)).needs_answer() {
+  if db.print_orders.has(key.0) { return false }
+  standing = standing_of(db, key) else return false
+  if not standing.needs_answer() {
     db.forget_asking(key)
-    return none
+    return false
   }
 
-  if db.queued.has(key) { return none }
+  if db.queued.has(key) { return false }
   db.queued.put(key, now)
-  :hold
+  true
+}
+
+// What this reads goes only to the buyer's own address.
+fn standing_of(db: State, key: GuestKey) -> Standing? {
+  order = try db.copies.get(key)
+  stored = try db.limits.get(key)
+  order.standing(db.design(key.0).album, try stored.read(private_rows.read_as(key.1)))
 }
 
 spec fn queuing_is_not_asking(before: State, after: State) -> Bool {
@@ -120,6 +155,51 @@ spec fn is_held(db: State, key: GuestKey) -> Bool {
   album = db.design(key.0).album else return false
   not db.print_orders.has(key.0) and (order.price(album.pages) > limit or not order.fits(album))
 }
+
+// ## Whether a notice is still true
+
+// Returns none if there's no longer anything to say.
+pub fn email_for(db: State, notice: Notice) -> Email? {
+  claim if notice.topic is :hold and result is not none {
+    is_held(db, (notice.wedding_id, notice.recipient_id))
+  }
+
+  name = OrderName(notice.part, (try db.weddings.get(notice.wedding_id)).names)
+  match notice.topic {
+    :hold => emails.about_hold(name, try notice.hold(db))
+    :printing => emails.about_printing(name, try notice.statement(db), db.how_to_pay)
+    :mailing => emails.about_mailing(name, try notice.tracking(db))
+  }
+}
+
+// The hold that it was queued for, as long as that lasts and can still be answered.
+fn Notice.hold(self, db: State) -> Hold? {
+  if @is_stale(db) or db.print_orders.has(@wedding_id) { return none }
+  key = @guest_key()
+  standing = try standing_of(db, key)
+  if not standing.needs_answer() { return none }
+  Hold { order: try db.copies.get(key), album: try db.design(@wedding_id).album, standing }
+}
+
+// Whether its hold has ended or changed while it waited. Any later one has a notice of its own.
+fn Notice.is_stale(self, db: State) -> Bool {
+  @queued_at is not none and db.queued.get(@guest_key()) != @queued_at
+}
+
+// The bill that it's about, as long as that's the recipient's. Someone who has been removed from
+// the couple may no longer read theirs.
+fn Notice.statement(self, db: State) -> Statement? {
+  if db.guests.get(@guest_key()) != @part { return none }
+  statements.statement(db, (@wedding_id, @part.bill_id(@recipient_id)))
+}
+
+// That bill's tracking number, which may be blank, if its books have been mailed.
+fn Notice.tracking(self, db: State) -> Tracking? {
+  :mailed(tracking) = try @statement(db)?.bill.handover?.way else return none
+  tracking
+}
+
+// ## Sending
 
 fn send_notices() {
   (mailer, site_url) = (mail_settings.mailer(), mail_settings.site_url()) catch e {
@@ -139,27 +219,12 @@ fn send_notices() {
   )
 }
 
-// Whether its hold has ended or changed while it waited. Any later one has a notice of its own.
-fn Notice.is_stale(self, db: State) -> Bool {
-  @asked_at is not none and db.queued.get((@wedding_id, @buyer_id)) != @asked_at
-}
-
-// The album may have changed while the relay was taking the email, which then doesn't count.
-fn record_asking(edit db: State, edit tx: Tx, notice: Notice, is_sent: Bool) {
-  claim if not is_sent or notice.is_stale(old db) { identical(db, old db) }
-
-  key: GuestKey = (notice.wedding_id, notice.buyer_id)
-  if is_sent and notice.asked_at is not none and not notice.is_stale(db) {
-    db.reached.put(key, tx.now)
-  }
-}
-
 // Returns whether there was an email to send. If this fails, it's called again later.
 fn send(mailer: Mailer, site_url: Href, notice: Notice) -> Bool {
   claim if succeeds and result { mail.try_send_smtp(_, _, _) returned :done(_) }
 
-  (subject, body) = wording(database.state(), notice) else return false
-  member = database.members().get(notice.buyer_id) else return false
+  Email { subject, body } = email_for(database.state(), notice) else return false
+  member = database.members().get(notice.recipient_id) else return false
   address =
     smtp.Address.parse_international(member.name) else fail jobs.give_up(error.other("bad address"))
   screen = if notice.part is :couple { "album" } else { "copy" }
@@ -175,68 +240,12 @@ fn send(mailer: Mailer, site_url: Href, notice: Notice) -> Bool {
   true
 }
 
-// Returns a subject and a body, or none if there's no longer anything to say.
-pub fn wording(db: State, notice: Notice) -> (Text, Text)? {
-  claim if notice.topic is :hold and result is not none {
-    is_held(db, (notice.wedding_id, notice.buyer_id))
+// A buyer has been asked once the relay has taken the email about their hold. The album may have
+// changed while it was doing so, and then the email doesn't count.
+fn record_asking(edit db: State, edit tx: Tx, notice: Notice, is_sent: Bool) {
+  claim if not is_sent or notice.is_stale(old db) { identical(db, old db) }
+
+  if is_sent and notice.queued_at is not none and not notice.is_stale(db) {
+    db.reached.put(notice.guest_key(), tx.now)
   }
-
-  if notice.is_stale(db) { return none }
-  key: GuestKey = (notice.wedding_id, notice.buyer_id)
-  your_books = books_of(notice.part, (try db.weddings.get(notice.wedding_id)).names)
-  if notice.topic is :hold {
-    (order, standing) = (try db.copies.get(key), try standing_of(db, key))
-    album = try db.design(notice.wedding_id).album
-    if not standing.needs_answer() or db.print_orders.has(notice.wedding_id) { return none }
-    return (
-      "Your album copy is on hold",
-      "{your_books} is on hold. {question(album, order, standing)}",
-    )
-  }
-
-  // Someone who has been removed from the couple may no longer read its bill.
-  if db.guests.get(key) != notice.part { return none }
-  statement = statements.statement(db, (notice.wedding_id, notice.part.bill_id(notice.buyer_id)))
-  subject = if notice.part is :couple { "Your album" } else { "Your album copy" }
-  if notice.topic is :mailing {
-    :mailed(tracking) = (try statement.bill.handover).way else return none
-    number = if tracking.is_blank() { "" } else { "\n\nTracking number: {tracking}" }
-    return ("{subject} has been mailed", "{your_books} has been mailed.{number}")
-  }
-
-  rest = next_steps(statement, db.how_to_pay)
-  price = statement.charge
-    else return (
-      "{subject} wasn't printed",
-      "{your_books} was still on hold when the album went to print. You owe nothing.\n\n{rest}",
-    )
-
-  ("{subject} has gone to print", "{your_books} has gone to print, at {dollars(price)}.\n\n{rest}")
-}
-
-fn books_of(part: Part, couple_names: Str) -> Text {
-  if part is :couple { "Your wedding album" } else { "Your copy of {couple_names}'s album" }
-}
-
-fn next_steps(statement: Statement, how_to_pay: Str) -> Text {
-  Statement { bill, balance, has_books, .. } = statement
-  var text: Text = "Your balance: {balance.summary()}."
-  if balance is :due(_) and not how_to_pay.is_blank() { text.add("\n\nHow to pay:\n{how_to_pay}") }
-  if has_books and bill.delivery is none and bill.handover is none {
-    text.add(
-      "\n\nPlease choose a delivery: collect your books, or give an address to mail them to."
-    )
-  }
-
-  text
-}
-
-fn question(album: Album, order: CopyOrder, standing: Standing) -> Text {
-  if standing is :wrong_shape {
-    shape = album.binding.size.item.shape()
-    return "The album is now {shape.name}. To keep your copy, choose another size."
-  }
-
-  price = dollars(order.price(album.pages))
-  "At {album.pages} pages it costs {price}, which is over your limit. To keep it, accept that or choose something cheaper."
 }

@@ -2,11 +2,14 @@ import calls { Seen }
 import server/scenarios { PeerResponse, checkpoint, kill, set_peer, start, wait }
 import ./copies
 import ./helpers {
-  last_mail, mail_count, order_album, placed_copy, play_wedding, send_to_print, set_page_prices,
-  with_a_hold, with_an_asked_hold, withdraw_album,
+  last_mail, mail_count, order_album, placed_copy, play_family, play_wedding, send_to_print,
+  set_page_prices, with_a_hold, with_an_asked_hold, withdraw_album,
 }
 
 with scenarios
+
+// How many notices a change has queued for someone. It's here since the queue is private.
+pub fn queued_for(tx: Tx, user_id: Str) -> Int { Notices {}.count_for(tx, user_id) }
 
 test "only a relative whose copy is held is asked, once, even across a restart" {
   play_wedding(party => {
@@ -72,6 +75,18 @@ test "each buyer is told once what became of their copy" {
   })
 }
 
+test "a restart repeats no email about printing, even if the album had only just changed" {
+  play_family(family => {
+    since = checkpoint()
+    send_to_print(family.party)
+    wait(1m)
+    kill()
+    start([])
+    wait(20m)
+    expect ["ann", "bo", "cy", "di"].map(name => mail_count(since, name)) == [1, 1, 1, 1]
+  })
+}
+
 test "a hold that was gone when its email could be sent is told once it's back" {
   play_wedding(party => {
     _ = with_a_hold(party)
@@ -133,15 +148,21 @@ test "an email about a hold that has been answered isn't sent as well as the nex
   })
 }
 
-// A mark that lost its microseconds would make every hold's notice stale.
-test "a queued notice keeps its mark exactly, and one from before there were marks isn't stale" {
-  asked_at = Moment.checked_from_micros(1_800_000_000_123_456)
-  notice = Notice { wedding_id: "w", buyer_id: "di", topic: :hold, asked_at }
+// A time that lost its microseconds would make every hold's notice stale.
+test "a queued notice keeps its time exactly, and one from before they had times isn't stale" {
+  queued_at = Moment.checked_from_micros(1_800_000_000_123_456)
+  notice = Notice { wedding_id: "w", recipient_id: "di", topic: :hold, queued_at }
   expect json.decode<Notice>(json.encode(notice)) == notice
 
   earlier = json.decode<Notice>(`{"wedding_id": "w", "buyer_id": "di", "topic": "hold"}`)
   expect notice.is_stale(State {}) and not earlier.is_stale(State {})
   expect earlier.part is :relative
+}
+
+test "a notice that was saved under its fields' older names still loads, with its time" {
+  saved = `{"wedding_id":"w","buyer_id":"di","topic":"hold","asked_at":"1970-01-01T00:00:00Z"}`
+  expect json.decode<Notice>(saved)
+    == Notice { wedding_id: "w", recipient_id: "di", topic: :hold, queued_at: Moment.epoch() }
 }
 
 test "a relative whose mailbox was full is still told of their hold" {

@@ -1,5 +1,6 @@
 import ../share/orders { Batch, sample_album, sample_order }
 import ../share/products { AlbumSize }
+import ./notices { queued_for }
 import ./state { Design, PrintOrder }
 
 // The album costs 320, and each of Cy's two copies of it costs 370. He's marked as emailed.
@@ -35,4 +36,17 @@ test "an older wedding that has gone to print is left as it was" {
   db.print_orders.put("w", PrintOrder { batch, sent_at: Moment.epoch() })
   catch_up(edit db, "w", Moment.epoch() + 100h)
   expect db.copies.get(("w", "cy")) == sample_order() and not db.notices_due.has("w")
+}
+
+test "buyers whom an earlier release had yet to tell of printing are told once, and not the couple" {
+  var db = saved_earlier(), tx = saved_state.fake_tx("", Moment.epoch())
+  db.guests.put(("w", "ann"), :couple)
+  db.notices_due.put("w", Moment.epoch())
+  tell_buyers(edit db, edit tx, "w")
+  expect queued_for(tx, "cy") == 0 and db.notices_due.has("w")
+
+  batch = Batch { revision: 2, album: sample_album(40), copies: [] }
+  db.print_orders.put("w", PrintOrder { batch, sent_at: Moment.epoch() })
+  for _ in 0..2 { tell_buyers(edit db, edit tx, "w") }
+  expect queued_for(tx, "cy") == 1 and queued_for(tx, "ann") == 0
 }

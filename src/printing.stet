@@ -9,7 +9,7 @@ import ./access
 import ./access { Asking, Job, JobCopy }
 import ./account { email_of, name_of }
 import ./notices
-import ./state { couples_bill, database, PrintOrder, State }
+import ./state { database, PrintOrder, State }
 
 pub type Review = missing | current | outdated(reason: Text)
 
@@ -180,10 +180,7 @@ export mutation send(staff: Staff, edit db: State, edit tx: Tx, id: Text, seen: 
   seen.check_unchanged(batch, message: "Nothing was sent. This order has changed since you saw it.")
   check_all_asked(db, tx, job)
   db.print_orders.insert(id, PrintOrder { batch, sent_at: tx.now })
-  db.notices_due.put(id, tx.now)
-
-  // This isn't left to `notices_due`, which may also list an order that an earlier release sent.
-  notices.tell(db, edit tx, (id, couples_bill), :printing)
+  notices.tell_of_printing(edit db, edit tx, id)
 }
 
 fn check_all_asked(db: State, tx: Tx, job: Job) {

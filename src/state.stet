@@ -99,7 +99,7 @@ pub type State {
   pub limits: store.Table<GuestKey, Private<Limit>> = store.Table(),
   pub reviews: store.Table<Text, Batch> = store.Table(),            // each wedding's latest
   pub print_orders: store.Table<Text, PrintOrder> = store.Table(),  // by wedding id
-  // When to see whether a wedding's relatives need an email.
+  // When to look at a wedding's copies, and email the buyers of any that are newly on hold.
   pub notices_due: store.Table<Text, Moment, store.InMemory, NoticeIndexes> = store.Table(),
   // When each album's page count or shape last changed, or it was ordered or withdrawn.
   pub asking_since: store.Table<Text, Moment> = store.Table(),
@@ -112,6 +112,8 @@ pub type State {
   pub how_to_pay: HowToPay = "",
 }
 
+// An earlier release counted a queued email as asking, and named this table for that. Its rows are
+// still saved under that name, so that a studio's data goes on loading.
 pub State is store.Tables { queued as "asked" }
 
 pub fn State.couple_size(self, wedding_id: Str) -> Int {
