@@ -62,14 +62,14 @@ pub fn check_open(db: State, id: Str) {
 // ## Photographers
 
 // A wedding that a photographer is working on. Only this module can make one.
-pub check Job { pub readonly id: Text, pub readonly wedding: Wedding }
+pub check Booking { pub readonly id: Text, pub readonly wedding: Wedding }
 
 // A photographer who is getting married mustn't see which of their relatives are on hold.
 fn may_work_on(db: State, staff_id: Str, id: Str) -> Bool {
   db.guests.get((id, staff_id)) != :couple
 }
 
-pub fn job(db: State, staff: Staff, id: Str) -> Job {
+pub fn booking(db: State, staff: Staff, id: Str) -> Booking {
   claim succeeds == (db.weddings.has(id) and db.guests.row((id, staff.id)) != :couple)
   claim if succeeds { result.id == id }
 
@@ -78,33 +78,33 @@ pub fn job(db: State, staff: Staff, id: Str) -> Job {
     fail calls.forbidden("This is your own wedding, so another photographer has to handle it.")
   }
 
-  Job { id, wedding }
+  Booking { id, wedding }
 }
 
-pub fn jobs(db: State, staff: Staff) -> List<Job> {
+pub fn bookings(db: State, staff: Staff) -> List<Booking> {
   claim if succeeds {
     result.all(it => db.guests.row((it.id, staff.id)) != :couple)
   }
 
   ids = db.weddings.all().keys().filter(id => may_work_on(db, staff.id, id))
-  ids.map(id => job(db, staff, id))
+  ids.map(id => booking(db, staff, id))
 }
 
 // Each person's id and part.
-pub fn Job.guests(self, db: State) -> List<(Text, Part)> {
+pub fn Booking.guests(self, db: State) -> List<(Text, Part)> {
   db.guests.all().under(@id).map(row => (row.key().1, row.value()))
 }
 
 // A photographer learns whether a copy is cleared, but not its limit.
-fn Job.standing(self, db: State, buyer_id: Str, order: CopyOrder) -> Standing {
+fn Booking.standing(self, db: State, buyer_id: Str, order: CopyOrder) -> Standing {
   stored = db.limits.get((@id, buyer_id)) else panic("each copy has a limit")
   limit = stored.read(private_rows.read_as(buyer_id)) else panic("a limit is its buyer's")
   order.standing(db.design(@id).album, limit)
 }
 
-pub data JobCopy { buyer_id: Text, order: CopyOrder, standing: Standing }
+pub data BookedCopy { buyer_id: Text, order: CopyOrder, standing: Standing }
 
-pub fn Job.copies(self, db: State) -> List<JobCopy> {
+pub fn Booking.copies(self, db: State) -> List<BookedCopy> {
   claim result == copies_in(db, @id)
 
   // Each of the wedding's copies is here once, and stands as its own limit says.
@@ -119,16 +119,16 @@ pub fn Job.copies(self, db: State) -> List<JobCopy> {
       and it.standing == it.order.standing(db.design(@id).album, limit)
   }
 
-  db.copies.all().under(@id).to_list().map(((key, order)) => JobCopy {
+  db.copies.all().under(@id).to_list().map(((key, order)) => BookedCopy {
     buyer_id: key.1,
     order,
     standing: @standing(db, key.1, order),
   })
 }
 
-// What `Job.copies` returns, for the proofs in secrecy.stet that compare it under two limits.
-pub spec fn copies_in(db: State, id: Text) -> [JobCopy] {
-  db.copies.all().under(id).to_list().map(((key, order)) => JobCopy {
+// What `Booking.copies` returns, for the proofs in secrecy.stet that compare it under two limits.
+pub spec fn copies_in(db: State, id: Text) -> [BookedCopy] {
+  db.copies.all().under(id).to_list().map(((key, order)) => BookedCopy {
     buyer_id: key.1,
     order,
     standing: standing_in(db, (id, key.1)) else :no_album,
@@ -146,14 +146,14 @@ pub type Asking = not_yet | asked(at: Moment) | unreachable
 const longest_wait = 24h
 
 // Whether a buyer who is on hold has been asked about it. Only a photographer may know.
-pub fn Job.asking(self, db: State, buyer_id: Str, now: Moment) -> Asking {
+pub fn Booking.asking(self, db: State, buyer_id: Str, now: Moment) -> Asking {
   if db.reached.get((@id, buyer_id)) is some(at) { return :asked(at) }
   since = db.asking_since.get(@id) else return :not_yet
   if now - since >= longest_wait { :unreachable } else { :not_yet }
 }
 
 // What would go to print if it were sent now. With no main album, that's nothing at all.
-pub fn Job.batch(self, db: State) -> Batch? {
+pub fn Booking.batch(self, db: State) -> Batch? {
   // It has only copies that their buyers agree to, and it leaves none of those out.
   claim if result is some(batch) {
     batch.copies.all(line => is_agreed(db, @id, batch.album, line))
@@ -197,7 +197,7 @@ spec fn has_if_agreed(
 }
 
 // Each bill's id and statement. Someone who is no longer a relative keeps a bill that has a record.
-pub fn Job.statements(self, db: State) -> List<(Text, Statement)> {
+pub fn Booking.statements(self, db: State) -> List<(Text, Statement)> {
   relatives = @guests(db).filter(guest => guest.1 is :relative).map(guest => copy guest.0)
   others = db.bills.keys_in(:under(@id))
     .map(key => copy key.1)
@@ -210,7 +210,7 @@ pub fn Job.statements(self, db: State) -> List<(Text, Statement)> {
   )
 }
 
-pub fn Job.statement(self, db: State, bill_id: Str) -> Statement {
+pub fn Booking.statement(self, db: State, bill_id: Str) -> Statement {
   key: GuestKey = (@id, bill_id)
   if bill_id != couples_bill and db.guests.get(key) != :relative and not db.bills.has(key) {
     fail calls.not_found("That person has no bill in this wedding.")

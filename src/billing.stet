@@ -8,7 +8,7 @@ import ../share/money { dollars }
 import ../share/orders { Binding }
 import ../share/products { Money }
 import ./access
-import ./access { Job }
+import ./access { Booking }
 import ./account { email_of, name_of }
 import ./statements { Statement }
 import ./state { Bill, couples_bill, database, Entry, State }
@@ -28,13 +28,19 @@ pub data BillRow {
 
 pub BillRow is Fields
 
-fn row_for(db: State, accounts: Members, job: Job, id: Str, statement: Statement) -> BillRow {
+fn row_for(
+  db: State,
+  accounts: Members,
+  booking: Booking,
+  id: Str,
+  statement: Statement,
+) -> BillRow {
   is_couples = id == couples_bill
   BillRow {
     id,
     name: if is_couples { "The couple" } else { name_of(db, id) },
     email: if is_couples { none } else { email_of(accounts, id) },
-    has_left: not is_couples and db.guests.get((job.id, id)) != :relative,
+    has_left: not is_couples and db.guests.get((booking.id, id)) != :relative,
     charge: statement.charge,
     paid: statement.bill.paid(),
     balance: statement.balance,
@@ -51,8 +57,8 @@ export query list(staff: Staff, request: Request, id: Text) -> List<BillRow> {
 
 // The couple's comes first.
 pub fn list_in(db: State, accounts: Members, staff: Staff, id: Str) -> List<BillRow> {
-  job = access.job(db, staff, id)
-  rows = job.statements(db).map(((bill_id, it)) => row_for(db, accounts, job, bill_id, it))
+  booking = access.booking(db, staff, id)
+  rows = booking.statements(db).map(((bill_id, it)) => row_for(db, accounts, booking, bill_id, it))
   rows.sorted_by(row => (row.id != couples_bill, row.name.lower_ascii()))
 }
 
@@ -69,8 +75,8 @@ pub fn entry_lines(db: State, bill: Bill) -> List<EntryLine> {
 pub data Books { quantity: Int, binding: Binding }
 
 // This goes by the print order, so a copy that was left out has no books.
-fn printed_books(db: State, job: Job, bill_id: Str) -> Books? {
-  batch = try db.print_orders.get(job.id)?.batch
+fn printed_books(db: State, booking: Booking, bill_id: Str) -> Books? {
+  batch = try db.print_orders.get(booking.id)?.batch
   if bill_id == couples_bill { return Books { quantity: 1, binding: batch.album.binding } }
   line = try batch.copies.first_where(line => line.buyer_id == bill_id)
   Books { quantity: line.order.quantity, binding: line.order.binding }
@@ -84,12 +90,12 @@ export query show(staff: Staff, request: Request, id: Text, bill_id: Text) -> Op
 }
 
 pub fn show_in(db: State, accounts: Members, staff: Staff, id: Str, bill_id: Str) -> OpenBill {
-  job = access.job(db, staff, id)
-  statement = job.statement(db, bill_id)
+  booking = access.booking(db, staff, id)
+  statement = booking.statement(db, bill_id)
   OpenBill {
-    row: row_for(db, accounts, job, bill_id, statement),
+    row: row_for(db, accounts, booking, bill_id, statement),
     entries: entry_lines(db, statement.bill),
-    books: printed_books(db, job, bill_id),
+    books: printed_books(db, booking, bill_id),
   }
 }
 
@@ -117,7 +123,7 @@ export mutation record(
   claim identical(db, State { ..old db, bills: db.bills })
   claim db.bills.differs_only_at(old db.bills, (id, bill_id))
 
-  var bill = copy access.job(db, staff, id).statement(db, bill_id).bill
+  var bill = copy access.booking(db, staff, id).statement(db, bill_id).bill
   entry_count.check_unchanged(
     bill.entries.size,
     message: "Nothing was recorded. This bill has an entry that you hadn't seen.",

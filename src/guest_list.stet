@@ -4,20 +4,20 @@ import server/backend { Request, Staff, Tx }
 import server/members { Members }
 import ../share/money { dollars }
 import ./access
-import ./access { Job }
+import ./access { Booking }
 import ./account
 import ./state { database, Part, State }
 
 pub data Guest { key id: Text, name: Text, email: Text, part: Part, has_copy: Bool }
 pub data GuestList { couple_code: Text, family_code: Text, people: List<Guest> }
 
-fn guests_of(db: State, accounts: Members, job: Job) -> List<Guest> {
-  job.guests(db).map(((id, part)) => Guest {
+fn guests_of(db: State, accounts: Members, booking: Booking) -> List<Guest> {
+  booking.guests(db).map(((id, part)) => Guest {
     id,
     name: account.name_of(db, id),
     email: account.email_of(accounts, id),
     part,
-    has_copy: db.copies.has((job.id, id)),
+    has_copy: db.copies.has((booking.id, id)),
   })
 }
 
@@ -28,17 +28,17 @@ export query show(staff: Staff, request: Request, id: Text) -> GuestList {
 }
 
 pub fn list_in(db: State, accounts: Members, staff: Staff, id: Str) -> GuestList {
-  job = access.job(db, staff, id)
+  booking = access.booking(db, staff, id)
   GuestList {
-    couple_code: job.wedding.couple_code,
-    family_code: job.wedding.family_code,
-    people: guests_of(db, accounts, job).sorted_by(guest => guest.name.lower_ascii()),
+    couple_code: booking.wedding.couple_code,
+    family_code: booking.wedding.family_code,
+    people: guests_of(db, accounts, booking).sorted_by(guest => guest.name.lower_ascii()),
   }
 }
 
 // For a link that has reached the wrong people. Those who have already joined stay.
 export mutation replace_link(staff: Staff, edit db: State, edit tx: Tx, id: Text, part: Part) {
-  var wedding = copy access.job(db, staff, id).wedding
+  var wedding = copy access.booking(db, staff, id).wedding
   match part {
     :couple => wedding.couple_code = tx.new_id()
     :relative => wedding.family_code = tx.new_id()
@@ -48,8 +48,9 @@ export mutation replace_link(staff: Staff, edit db: State, edit tx: Tx, id: Text
 }
 
 export mutation remove(staff: Staff, edit db: State, edit tx: Tx, id: Text, seen: Seen<Guest>) {
-  job = access.job(db, staff, id)
-  guest = guests_of(db, tx.members, job).first_where(guest => guest.id == seen.value.id) else return
+  booking = access.booking(db, staff, id)
+  guests = guests_of(db, tx.members, booking)
+  guest = guests.first_where(it => it.id == seen.value.id) else return
   seen.check_unchanged(guest)
   if db.copies.has((id, guest.id)) {
     access.check_open(db, id)

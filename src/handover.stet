@@ -23,7 +23,7 @@ fn ready_bill(statement: Statement) -> Bill {
 }
 
 export mutation mark_collected(staff: Staff, edit db: State, edit tx: Tx, id: Text, bill_id: Text) {
-  bill = ready_bill(access.job(db, staff, id).statement(db, bill_id))
+  bill = ready_bill(access.booking(db, staff, id).statement(db, bill_id))
   db.bills.put((id, bill_id), Bill { ..bill, handover: Handover { way: :collected, at: tx.now } })
 }
 
@@ -41,7 +41,7 @@ export mutation mark_mailed(
     seen.value is some(:mail(_)) and db.bill((id, bill_id)).delivery == seen.value
   }
 
-  bill = ready_bill(access.job(db, staff, id).statement(db, bill_id))
+  bill = ready_bill(access.booking(db, staff, id).statement(db, bill_id))
   if bill.delivery is not some(:mail(_)) {
     fail calls.invalid("They haven't given an address to mail their books to.")
   }

@@ -24,7 +24,7 @@ import ./state { database }
 // Only these can look inside a saved limit.
 claim never uses private_rows.read_as except [
   access.own_copy,
-  access.Job.standing,
+  access.Booking.standing,
   notices.standing_of,
   state.State.rules,
 ]

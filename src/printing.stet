@@ -6,7 +6,7 @@ import server/members { Members }
 import ../share/orders { Batch, Binding, Pages, PrintLine }
 import ../share/products { Money }
 import ./access
-import ./access { Asking, Job, JobCopy }
+import ./access { Asking, BookedCopy, Booking }
 import ./account { email_of, name_of }
 import ./notices
 import ./state { database, PrintOrder, State }
@@ -82,21 +82,21 @@ fn printed_lines(db: State, accounts: Members, batch: Batch) -> List<SheetLine> 
 // How far a wedding's order has got.
 pub data Progress {
   batch: Batch,
-  held: List<JobCopy>,
+  held: List<BookedCopy>,
   is_finished: Bool,
   review: Review,
   sent_at: Moment?,
 }
 
 // None until the couple has ordered.
-pub fn progress_of(db: State, job: Job) -> Progress? {
-  sent = db.print_orders.get(job.id)
-  batch = sent?.batch else (try job.batch(db))
+pub fn progress_of(db: State, booking: Booking) -> Progress? {
+  sent = db.print_orders.get(booking.id)
+  batch = sent?.batch else (try booking.batch(db))
   Progress {
     batch,
-    held: job.copies(db).filter(it => it.standing.needs_answer()),
-    is_finished: db.design(job.id).is_finished,
-    review: review_of(db.reviews.get(job.id), batch),
+    held: booking.copies(db).filter(it => it.standing.needs_answer()),
+    is_finished: db.design(booking.id).is_finished,
+    review: review_of(db.reviews.get(booking.id), batch),
     sent_at: sent?.sent_at,
   }
 }
@@ -104,11 +104,11 @@ pub fn progress_of(db: State, job: Job) -> Progress? {
 fn held_line(
   db: State,
   accounts: Members,
-  held: JobCopy,
+  held: BookedCopy,
   pages: Pages,
   asking: Asking,
 ) -> SheetLine {
-  JobCopy { buyer_id, order, standing } = held
+  BookedCopy { buyer_id, order, standing } = held
   line = copy_line(db, accounts, PrintLine { buyer_id, order, price: order.price(pages) })
   hold = if standing is :over_limit { "Over limit" } else { "Wrong shape" }
   SheetLine { ..line, hold, asking }
@@ -130,13 +130,13 @@ export query sheet(staff: Staff, now: Now, request: Request, id: Text) -> Sheet?
 }
 
 pub fn sheet_in(db: State, accounts: Members, staff: Staff, now: Moment, id: Str) -> Sheet? {
-  job = access.job(db, staff, id)
-  Progress { batch, held, is_finished, review, sent_at } = try progress_of(db, job)
+  booking = access.booking(db, staff, id)
+  Progress { batch, held, is_finished, review, sent_at } = try progress_of(db, booking)
   Sheet {
     batch,
     lines: printed_lines(db, accounts, batch),
     held: held.map(
-      it => held_line(db, accounts, it, batch.album.pages, job.asking(db, it.buyer_id, now))
+      it => held_line(db, accounts, it, batch.album.pages, booking.asking(db, it.buyer_id, now))
     ),
     is_finished,
     review,
@@ -144,9 +144,9 @@ pub fn sheet_in(db: State, accounts: Members, staff: Staff, now: Moment, id: Str
   }
 }
 
-fn unsent_batch(db: State, job: Job) -> Batch {
-  if db.print_orders.has(job.id) { fail calls.invalid("This order has already gone to print.") }
-  job.batch(db)
+fn unsent_batch(db: State, booking: Booking) -> Batch {
+  if db.print_orders.has(booking.id) { fail calls.invalid("This order has already gone to print.") }
+  booking.batch(db)
     else fail calls.invalid("The couple has no album on order, so nothing can be printed.")
 }
 
@@ -155,7 +155,7 @@ export mutation review(staff: Staff, edit db: State, id: Text, seen: Seen<Batch>
   // A review is of the order on the photographer's screen, and not of a newer one.
   claim if succeeds { db.reviews.row(id) == seen.value }
 
-  batch = unsent_batch(db, access.job(db, staff, id))
+  batch = unsent_batch(db, access.booking(db, staff, id))
   seen.check_unchanged(
     batch,
     message: "This order has changed since you saw it. Have another look.",
@@ -168,8 +168,8 @@ export mutation send(staff: Staff, edit db: State, edit tx: Tx, id: Text, seen: 
   // What's sent is the order on the photographer's screen.
   claim if succeeds { db.print_orders.row(id)?.batch == seen.value }
 
-  job = access.job(db, staff, id)
-  batch = unsent_batch(db, job)
+  booking = access.booking(db, staff, id)
+  batch = unsent_batch(db, booking)
   match review_of(db.reviews.get(id), batch) {
     :missing => fail calls.invalid("Review this order before you send it.")
     :outdated(reason) => fail calls.invalid("Nothing was sent. {reason} Review it again.")
@@ -178,22 +178,23 @@ export mutation send(staff: Staff, edit db: State, edit tx: Tx, id: Text, seen: 
 
   // A colleague may have reviewed a newer order than the one on this photographer's screen.
   seen.check_unchanged(batch, message: "Nothing was sent. This order has changed since you saw it.")
-  check_all_asked(db, tx, job)
+  check_all_asked(db, tx, booking)
   db.print_orders.insert(id, PrintOrder { batch, sent_at: tx.now })
   notices.tell_of_printing(edit db, edit tx, id)
 }
 
-fn check_all_asked(db: State, tx: Tx, job: Job) {
+fn check_all_asked(db: State, tx: Tx, booking: Booking) {
   claim if succeeds {
     every buyer_id: Text {
-      if db.copies.has((job.id, buyer_id)) and job.asking(db, buyer_id, tx.now) is :not_yet {
-        access.standing_in(db, (job.id, buyer_id)) is some(:cleared | :no_album)
+      if db.copies.has((booking.id, buyer_id))
+          and booking.asking(db, buyer_id, tx.now) is :not_yet {
+        access.standing_in(db, (booking.id, buyer_id)) is some(:cleared | :no_album)
       }
     }
   }
 
-  unasked = job.copies(db).filter(it => {
-    it.standing.needs_answer() and job.asking(db, it.buyer_id, tx.now) is :not_yet
+  unasked = booking.copies(db).filter(it => {
+    it.standing.needs_answer() and booking.asking(db, it.buyer_id, tx.now) is :not_yet
   })
 
   if unasked.is_empty() { return }

@@ -235,13 +235,13 @@ pub fn order_sheet_hides_limits(
   proof copies_stand_alike(db, other, key, limit)
 
   // These are steps of the proof, from the copies up to the sheet.
-  if outcome(() => access.job(db, staff, id)) is :replied(job) {
-    (one_copies, other_copies) = (job.copies(db), job.copies(other))
+  if outcome(() => access.booking(db, staff, id)) is :replied(booking) {
+    (one_copies, other_copies) = (booking.copies(db), booking.copies(other))
     prove identical(one_copies, other_copies)
-    (one_batch, other_batch) = (job.batch(db), job.batch(other))
+    (one_batch, other_batch) = (booking.batch(db), booking.batch(other))
     prove identical(one_batch, other_batch)
     (one_progress, other_progress) =
-      (printing.progress_of(db, job), printing.progress_of(other, job))
+      (printing.progress_of(db, booking), printing.progress_of(other, booking))
     prove identical(one_progress, other_progress)
   }
 
@@ -349,8 +349,8 @@ pub fn sending_hides_limits(
   if not has_same_effect(db, key, limit) { return proof_only(true) }
   var one = copy db, other = with_limit(db, key, limit)
   proof copies_stand_alike(one, other, key, limit)
-  if outcome(() => access.job(db, staff, id)) is :replied(job) {
-    (one_batch, other_batch) = (job.batch(one), job.batch(other))
+  if outcome(() => access.booking(db, staff, id)) is :replied(booking) {
+    (one_batch, other_batch) = (booking.batch(one), booking.batch(other))
     prove identical(one_batch, other_batch)
   }
 

@@ -237,7 +237,7 @@ pub State is saved_state.Stored {
       state_rules.people_name_themselves(before, after, tx),
     )
 
-    // A proof doesn't know that a `Staff` is the change's user, so `access.job` claims this
+    // A proof doesn't know that a `Staff` is the change's user, so `access.booking` claims this
     // instead.
     tx.guard_rule(
       "nobody reviews or sends their own wedding",

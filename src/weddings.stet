@@ -45,13 +45,13 @@ pub WeddingRow is Fields
 
 // The newest comes first.
 export query list(staff: Staff, db: State) -> List<WeddingRow> {
-  access.jobs(db, staff).reversed().map(job => {
-    progress = printing.progress_of(db, job)
-    bills = job.statements(db).map(it => copy it.1)
+  access.bookings(db, staff).reversed().map(booking => {
+    progress = printing.progress_of(db, booking)
+    bills = booking.statements(db).map(it => copy it.1)
     WeddingRow {
-      id: job.id,
-      names: job.wedding.names,
-      date: job.wedding.date,
+      id: booking.id,
+      names: booking.wedding.names,
+      date: booking.wedding.date,
       stage: stage_of(progress),
       pages: progress.map(it => Int(it.batch.album.pages)),
       cleared: progress.map(it => Int(it.batch.copies.size)),
@@ -65,7 +65,7 @@ export query list(staff: Staff, db: State) -> List<WeddingRow> {
 }
 
 export query heading(staff: Staff, db: State, id: Text) -> Heading {
-  Heading(id, access.job(db, staff, id).wedding)
+  Heading(id, access.booking(db, staff, id).wedding)
 }
 
 export mutation add(_: Staff, edit db: State, edit tx: Tx, details: Details) -> Text {
@@ -82,29 +82,29 @@ export mutation add(_: Staff, edit db: State, edit tx: Tx, details: Details) -> 
 }
 
 export mutation change(staff: Staff, edit db: State, id: Text, details: Edit<Details>) -> Details {
-  saved = access.job(db, staff, id).wedding
+  saved = access.booking(db, staff, id).wedding
   changed = details.over(Heading(id, saved).details)
   db.weddings.put(id, Wedding { ..saved, names: changed.names, date: changed.date })
   changed
 }
 
 export mutation delete(staff: Staff, edit db: State, seen: Seen<Heading>) {
-  job = access.job(db, staff, seen.value.id)
-  seen.check_unchanged(Heading(job.id, job.wedding))
-  access.check_open(db, job.id)
-  if db.design(job.id).album is not none or db.copies.count_under(job.id) > 0 {
+  booking = access.booking(db, staff, seen.value.id)
+  seen.check_unchanged(Heading(booking.id, booking.wedding))
+  access.check_open(db, booking.id)
+  if db.design(booking.id).album is not none or db.copies.count_under(booking.id) > 0 {
     fail calls.invalid("This wedding has an order, so it can't be deleted.")
   }
 
-  if db.bills.keys_in(:under(job.id)).any(key => db.bill(key).has_records()) {
+  if db.bills.keys_in(:under(booking.id)).any(key => db.bill(key).has_records()) {
     fail calls.invalid("This wedding has payments on record, so it can't be deleted.")
   }
 
-  _ = db.bills.remove_range(:under(job.id))
-  _ = db.guests.remove_range(:under(job.id))
-  _ = db.versions.remove_range(:under(job.id))
-  db.reviews.remove(job.id)
-  db.asking_since.remove(job.id)
-  db.designs.remove(job.id)
-  db.weddings.remove(job.id)
+  _ = db.bills.remove_range(:under(booking.id))
+  _ = db.guests.remove_range(:under(booking.id))
+  _ = db.versions.remove_range(:under(booking.id))
+  db.reviews.remove(booking.id)
+  db.asking_since.remove(booking.id)
+  db.designs.remove(booking.id)
+  db.weddings.remove(booking.id)
 }
