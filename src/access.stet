@@ -3,13 +3,12 @@
 import calls
 import server/backend { Staff, User }
 import server/private_rows
-import ../share/orders { Album, Batch, CopyOrder, Limit, PrintLine, Standing }
+import ../share/orders { CopyOrder, Limit, Standing }
 import ../share/products { Listed, PriceList }
 import ./statements
 import ./statements { Statement }
 import ./roles { Role }
 import ./state { Bill, couples_bill, Entry, GuestKey, Part, State, Wedding }
-import ./state_rules { is_agreed, is_whole }
 
 // Everyone who is signed in may see the price list. The largest size and the cheapest cover come
 // first.
@@ -138,62 +137,6 @@ pub spec fn copies_in(db: State, id: Text) -> [BookedCopy] {
 pub spec fn standing_in(db: State, key: GuestKey) -> Standing? {
   (order, limit) = (try db.copies.row(key), try db.limit(key))
   order.standing(db.design(key.0).album, limit)
-}
-
-pub type Asking = not_yet | asked(at: Moment) | unreachable
-
-// How long a send waits for an email to go, so that a dead mailbox can't block a wedding.
-const longest_wait = 24h
-
-// Whether a buyer who is on hold has been asked about it. Only a photographer may know.
-pub fn Booking.asking(self, db: State, buyer_id: Str, now: Moment) -> Asking {
-  if db.reached.get((@id, buyer_id)) is some(at) { return :asked(at) }
-  since = db.asking_since.get(@id) else return :not_yet
-  if now - since >= longest_wait { :unreachable } else { :not_yet }
-}
-
-// What would go to print if it were sent now. With no main album, that's nothing at all.
-pub fn Booking.batch(self, db: State) -> Batch? {
-  // It has only copies that their buyers agree to, and it leaves none of those out.
-  claim if result is some(batch) {
-    batch.copies.all(line => is_agreed(db, @id, batch.album, line))
-  }
-
-  claim if result is some(batch) {
-    every buyer_id: Text { has_if_agreed(db, @id, batch.album, batch.copies, buyer_id) }
-  }
-
-  claim if result is some(batch) { is_whole(db, @id, batch) }
-  claim (result is none) == (db.design(@id).album is none)
-  claim if result is some(batch) {
-    batch.revision == db.design(@id).revision and db.design(@id).album == batch.album
-  }
-
-  design = db.design(@id)
-  album = try design.album
-  copies = @copies(db).filter(it => it.standing is :cleared).map(it => PrintLine {
-    buyer_id: it.buyer_id,
-    order: it.order,
-    price: it.order.price(album.pages),
-  })
-
-  prove copies.all(line => is_agreed(db, @id, album, line))
-  prove every buyer_id: Text { has_if_agreed(db, @id, album, copies, buyer_id) }
-  prove every line in copies { copies.map(it => copy it.buyer_id).has(line.buyer_id) }
-  Batch { revision: design.revision, album, copies }
-}
-
-// Whether `lines` has this buyer's copy, if they have one that they agree to at today's price.
-spec fn has_if_agreed(
-  db: State,
-  id: Str,
-  album: Album,
-  lines: [PrintLine],
-  buyer_id: Text,
-) -> Bool {
-  order = db.copies.row((id, buyer_id)) else return true
-  line = PrintLine { buyer_id, order, price: order.price(album.pages) }
-  lines.has(line) or not is_agreed(db, id, album, line)
 }
 
 // Each bill's id and statement. Someone who is no longer a relative keeps a bill that has a record.

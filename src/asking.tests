@@ -2,7 +2,6 @@
 import calls { Edit, Seen }
 import server/scenarios
 import server/scenarios { TestClient, checkpoint, set_peer, wait }
-import ./access { Asking }
 import ./albums { AlbumChoice }
 import ./copies
 import ./helpers {
@@ -19,7 +18,7 @@ test "a send is refused before a buyer on hold has been asked, and names her" {
   })
 }
 
-fn asking_of(party: Party) -> Asking? { sheet_of(party).held.first()?.asking }
+fn dis_asking(party: Party) -> Asking? { sheet_of(party).held.first()?.asking }
 
 // Whether a send is refused for Di's sake, and nobody else's.
 fn is_kept_waiting(party: Party) -> Bool {
@@ -74,7 +73,7 @@ test "a dead mailbox holds up a send for 24 hours, which a new cover doesn't sta
     wait(59m)
     expect is_kept_waiting(party)
     wait(each(1m, 61m))
-    expect asking_of(party) == :unreachable and not is_kept_waiting(party)
+    expect dis_asking(party) == :unreachable and not is_kept_waiting(party)
   })
 }
 
@@ -109,17 +108,17 @@ test "a new title leaves her asked, but a change of pages or shape doesn't, even
     _ = with_a_hold(party)
     since = checkpoint()
     wait(11m)
-    (asked, ours) = (asking_of(party), party.ann.send(Server.albums.show(party.id)))
+    (asked, ours) = (dis_asking(party), party.ann.send(Server.albums.show(party.id)))
     retitled = Edit.of(ours.choice, ours.choice.map(it => AlbumChoice { ..it, title: "Us" }))
     _ = party.ann.send(Server.albums.save(party.id, ours.album?.binding, retitled))
-    expect asked is some(:asked(_)) and asking_of(party) == asked
+    expect asked is some(:asked(_)) and dis_asking(party) == asked
     wait(11m)
-    expect mail_count(since, "di") == 1 and asking_of(party) == asked
+    expect mail_count(since, "di") == 1 and dis_asking(party) == asked
 
     order_album(party.ann, party.id, 40)
     wait(2m)
     order_album(party.ann, party.id, 44)
-    expect asking_of(party) == :not_yet and is_kept_waiting(party)
+    expect dis_asking(party) == :not_yet and is_kept_waiting(party)
     wait(11m)
     expect mail_count(since, "di") == 2
 

@@ -3,13 +3,52 @@ import calls { Seen }
 import fields { Fields }
 import server/backend { Now, Request, Staff, Tx }
 import server/members { Members }
-import ../share/orders { Batch, Binding, Pages, PrintLine }
+import ../share/orders { Album, Batch, Binding, Pages, PrintLine }
 import ../share/products { Money }
 import ./access
-import ./access { Asking, BookedCopy, Booking }
+import ./access { BookedCopy, Booking }
 import ./account { email_of, name_of }
+import ./asking { Asking, asking_of, check_all_asked }
 import ./notices
 import ./state { database, PrintOrder, State }
+import ./state_rules { is_agreed, is_whole }
+
+// What would go to print if it were sent now. With no main album, that's nothing at all.
+pub fn batch_for(db: State, booking: Booking) -> Batch? {
+  // It has each copy that its buyer agrees to, once, and no other.
+  claim if result is some(batch) { is_whole(db, booking.id, batch) }
+  claim (result is none) == (db.design(booking.id).album is none)
+  claim if result is some(batch) {
+    batch.revision == db.design(booking.id).revision and db.design(booking.id).album == batch.album
+  }
+
+  design = db.design(booking.id)
+  album = try design.album
+  copies = booking.copies(db).filter(it => it.standing is :cleared).map(it => PrintLine {
+    buyer_id: it.buyer_id,
+    order: it.order,
+    price: it.order.price(album.pages),
+  })
+
+  // These are steps toward `is_whole`.
+  prove copies.all(line => is_agreed(db, booking.id, album, line))
+  prove every buyer_id: Text { has_if_agreed(db, booking.id, album, copies, buyer_id) }
+  prove every line in copies { copies.map(it => copy it.buyer_id).has(line.buyer_id) }
+  Batch { revision: design.revision, album, copies }
+}
+
+// Whether `lines` has this buyer's copy, if they have one that they agree to at today's price.
+spec fn has_if_agreed(
+  db: State,
+  id: Str,
+  album: Album,
+  lines: [PrintLine],
+  buyer_id: Text,
+) -> Bool {
+  order = db.copies.row((id, buyer_id)) else return true
+  line = PrintLine { buyer_id, order, price: order.price(album.pages) }
+  lines.has(line) or not is_agreed(db, id, album, line)
+}
 
 pub type Review = missing | current | outdated(reason: Text)
 
@@ -91,7 +130,7 @@ pub data Progress {
 // None until the couple has ordered.
 pub fn progress_of(db: State, booking: Booking) -> Progress? {
   sent = db.print_orders.get(booking.id)
-  batch = sent?.batch else (try booking.batch(db))
+  batch = sent?.batch else (try batch_for(db, booking))
   Progress {
     batch,
     held: booking.copies(db).filter(it => it.standing.needs_answer()),
@@ -136,7 +175,7 @@ pub fn sheet_in(db: State, accounts: Members, staff: Staff, now: Moment, id: Str
     batch,
     lines: printed_lines(db, accounts, batch),
     held: held.map(
-      it => held_line(db, accounts, it, batch.album.pages, booking.asking(db, it.buyer_id, now))
+      it => held_line(db, accounts, it, batch.album.pages, asking_of(db, booking, it.buyer_id, now))
     ),
     is_finished,
     review,
@@ -146,7 +185,7 @@ pub fn sheet_in(db: State, accounts: Members, staff: Staff, now: Moment, id: Str
 
 fn unsent_batch(db: State, booking: Booking) -> Batch {
   if db.print_orders.has(booking.id) { fail calls.invalid("This order has already gone to print.") }
-  booking.batch(db)
+  batch_for(db, booking)
     else fail calls.invalid("The couple has no album on order, so nothing can be printed.")
 }
 
@@ -181,23 +220,4 @@ export mutation send(staff: Staff, edit db: State, edit tx: Tx, id: Text, seen: 
   check_all_asked(db, tx, booking)
   db.print_orders.insert(id, PrintOrder { batch, sent_at: tx.now })
   notices.tell_of_printing(edit db, edit tx, id)
-}
-
-fn check_all_asked(db: State, tx: Tx, booking: Booking) {
-  claim if succeeds {
-    every buyer_id: Text {
-      if db.copies.has((booking.id, buyer_id))
-          and booking.asking(db, buyer_id, tx.now) is :not_yet {
-        access.standing_in(db, (booking.id, buyer_id)) is some(:cleared | :no_album)
-      }
-    }
-  }
-
-  unasked = booking.copies(db).filter(it => {
-    it.standing.needs_answer() and booking.asking(db, it.buyer_id, tx.now) is :not_yet
-  })
-
-  if unasked.is_empty() { return }
-  names = unasked.map(it => "{name_of(db, it.buyer_id)} ({email_of(tx.members, it.buyer_id)})")
-  fail calls.invalid("Nothing was sent. On hold, and not asked yet: {names.join(", ")}.")
 }

@@ -238,7 +238,7 @@ pub fn order_sheet_hides_limits(
   if outcome(() => access.booking(db, staff, id)) is :replied(booking) {
     (one_copies, other_copies) = (booking.copies(db), booking.copies(other))
     prove identical(one_copies, other_copies)
-    (one_batch, other_batch) = (booking.batch(db), booking.batch(other))
+    (one_batch, other_batch) = (printing.batch_for(db, booking), printing.batch_for(other, booking))
     prove identical(one_batch, other_batch)
     (one_progress, other_progress) =
       (printing.progress_of(db, booking), printing.progress_of(other, booking))
@@ -350,7 +350,8 @@ pub fn sending_hides_limits(
   var one = copy db, other = with_limit(db, key, limit)
   proof copies_stand_alike(one, other, key, limit)
   if outcome(() => access.booking(db, staff, id)) is :replied(booking) {
-    (one_batch, other_batch) = (booking.batch(one), booking.batch(other))
+    (one_batch, other_batch) =
+      (printing.batch_for(one, booking), printing.batch_for(other, booking))
     prove identical(one_batch, other_batch)
   }
 

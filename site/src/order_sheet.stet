@@ -5,7 +5,7 @@ import locale
 import extra/data_table
 import widgets/dialog
 import ../../share/money { dollars }
-import ../../src/access { Asking }
+import ../../src/asking { Asking }
 import ../../src/printing { Sheet, SheetLine }
 import ./book { DrawnBook, Shelf }
 
