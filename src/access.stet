@@ -8,7 +8,7 @@ import ../share/products { Listed, PriceList }
 import ./statements
 import ./statements { Statement }
 import ./roles { Role }
-import ./state { Bill, couples_bill, Entry, GuestKey, Part, State, Wedding }
+import ./state { Bill, Entry, GuestKey, Part, State, Wedding }
 
 // Everyone who is signed in may see the price list. The largest size and the cheapest cover come
 // first.
@@ -60,7 +60,8 @@ pub fn check_open(db: State, id: Str) {
 
 // ## Photographers
 
-// A wedding that a photographer is working on. Only this module can make one.
+// A wedding that a photographer is working on. Only this module can make one, so a function that
+// takes one is only for photographers.
 pub check Booking { pub readonly id: Text, pub readonly wedding: Wedding }
 
 // A photographer who is getting married mustn't see which of their relatives are on hold.
@@ -137,29 +138,6 @@ pub spec fn copies_in(db: State, id: Text) -> [BookedCopy] {
 pub spec fn standing_in(db: State, key: GuestKey) -> Standing? {
   (order, limit) = (try db.copies.row(key), try db.limit(key))
   order.standing(db.design(key.0).album, limit)
-}
-
-// Each bill's id and statement. Someone who is no longer a relative keeps a bill that has a record.
-pub fn Booking.statements(self, db: State) -> List<(Text, Statement)> {
-  relatives = @guests(db).filter(guest => guest.1 is :relative).map(guest => copy guest.0)
-  others = db.bills.keys_in(:under(@id))
-    .map(key => copy key.1)
-    .filter(id => { id != couples_bill and db.guests.get((@id, id)) != :relative })
-
-  printed = db.print_orders.get(@id)?.batch
-  ids: List<Text> = [couples_bill]
-  (ids + relatives + others).map(
-    id => (copy id, statements.statement_under(db, (@id, id), printed))
-  )
-}
-
-pub fn Booking.statement(self, db: State, bill_id: Str) -> Statement {
-  key: GuestKey = (@id, bill_id)
-  if bill_id != couples_bill and db.guests.get(key) != :relative and not db.bills.has(key) {
-    fail calls.not_found("That person has no bill in this wedding.")
-  }
-
-  statements.statement(db, key)
 }
 
 // ## Couples and relatives

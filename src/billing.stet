@@ -5,13 +5,14 @@ import server/backend { Request, Staff, Tx }
 import server/members { Members }
 import ../share/bills { Amount, Balance, Delivery, EntryKind, Handover, HowToPay, Note }
 import ../share/money { dollars }
-import ../share/orders { Binding }
 import ../share/products { Money }
 import ./access
 import ./access { Booking }
 import ./account { email_of, name_of }
+import ./payers { Books, Payer }
+import ./statements
 import ./statements { Statement }
-import ./state { Bill, couples_bill, database, Entry, State }
+import ./state { Bill, database, Entry, State }
 
 // `has_left` is for someone who has been removed from the wedding, or has joined its couple.
 pub data BillRow {
@@ -28,20 +29,14 @@ pub data BillRow {
 
 pub BillRow is Fields
 
-fn row_for(
-  db: State,
-  accounts: Members,
-  booking: Booking,
-  id: Str,
-  statement: Statement,
-) -> BillRow {
-  is_couples = id == couples_bill
+fn row_for(db: State, accounts: Members, booking: Booking, statement: Statement) -> BillRow {
+  payer = Payer.of(statement.bill_id)
   BillRow {
-    id,
-    name: if is_couples { "The couple" } else { name_of(db, id) },
-    email: if is_couples { none } else { email_of(accounts, id) },
-    has_left: not is_couples and db.guests.get((booking.id, id)) != :relative,
-    charge: statement.charge,
+    id: statement.bill_id,
+    name: payer.name(db),
+    email: if payer is :relative(user_id) { email_of(accounts, user_id) } else { none },
+    has_left: payer.has_left(db, booking.id),
+    charge: statement.charge(),
     paid: statement.bill.paid(),
     balance: statement.balance,
     delivery: statement.bill.delivery,
@@ -58,8 +53,8 @@ export query list(staff: Staff, request: Request, id: Text) -> List<BillRow> {
 // The couple's comes first.
 pub fn list_in(db: State, accounts: Members, staff: Staff, id: Str) -> List<BillRow> {
   booking = access.booking(db, staff, id)
-  rows = booking.statements(db).map(((bill_id, it)) => row_for(db, accounts, booking, bill_id, it))
-  rows.sorted_by(row => (row.id != couples_bill, row.name.lower_ascii()))
+  rows = statements.all_in(db, booking).map(it => row_for(db, accounts, booking, it))
+  rows.sorted_by(row => (Payer.of(row.id) is not :couple, row.name.lower_ascii()))
 }
 
 // An entry as it's shown, with the name of the photographer who made it.
@@ -72,16 +67,6 @@ pub fn entry_lines(db: State, bill: Bill) -> List<EntryLine> {
   })
 }
 
-pub data Books { quantity: Int, binding: Binding }
-
-// This goes by the print order, so a copy that was left out has no books.
-fn printed_books(db: State, booking: Booking, bill_id: Str) -> Books? {
-  batch = try db.print_orders.get(booking.id)?.batch
-  if bill_id == couples_bill { return Books { quantity: 1, binding: batch.album.binding } }
-  line = try batch.copies.first_where(line => line.buyer_id == bill_id)
-  Books { quantity: line.order.quantity, binding: line.order.binding }
-}
-
 pub data OpenBill { row: BillRow, entries: List<EntryLine>, books: Books? }
 
 export query show(staff: Staff, request: Request, id: Text, bill_id: Text) -> OpenBill {
@@ -91,11 +76,11 @@ export query show(staff: Staff, request: Request, id: Text, bill_id: Text) -> Op
 
 pub fn show_in(db: State, accounts: Members, staff: Staff, id: Str, bill_id: Str) -> OpenBill {
   booking = access.booking(db, staff, id)
-  statement = booking.statement(db, bill_id)
+  statement = statements.one_in(db, booking, bill_id)
   OpenBill {
-    row: row_for(db, accounts, booking, bill_id, statement),
+    row: row_for(db, accounts, booking, statement),
     entries: entry_lines(db, statement.bill),
-    books: printed_books(db, booking, bill_id),
+    books: statement.printed_books(),
   }
 }
 
@@ -123,7 +108,7 @@ export mutation record(
   claim identical(db, State { ..old db, bills: db.bills })
   claim db.bills.differs_only_at(old db.bills, (id, bill_id))
 
-  var bill = copy access.booking(db, staff, id).statement(db, bill_id).bill
+  var bill = copy statements.one_in(db, access.booking(db, staff, id), bill_id).bill
   entry_count.check_unchanged(
     bill.entries.size,
     message: "Nothing was recorded. This bill has an entry that you hadn't seen.",

@@ -9,6 +9,7 @@ import ./helpers {
 }
 import ./invitations
 import ./people { invited }
+import ./state { couples_bill }
 
 with scenarios
 

@@ -37,7 +37,7 @@ fn question(hold: Hold) -> Text {
 
 pub fn about_printing(name: OrderName, statement: Statement, how_to_pay: Str) -> Email {
   rest = next_steps(statement, how_to_pay)
-  match statement.charge {
+  match statement.charge() {
     some(price) => Email {
       subject: "{name.short} has gone to print",
       body: "{name.full} has gone to print, at {dollars(price)}.\n\n{rest}",
@@ -50,10 +50,10 @@ pub fn about_printing(name: OrderName, statement: Statement, how_to_pay: Str) ->
 }
 
 fn next_steps(statement: Statement, how_to_pay: Str) -> Text {
-  Statement { bill, balance, has_books, .. } = statement
+  Statement { bill, balance, .. } = statement
   var text: Text = "Your balance: {balance.summary()}."
   if balance is :due(_) and not how_to_pay.is_blank() { text.add("\n\nHow to pay:\n{how_to_pay}") }
-  if has_books and bill.delivery is none and bill.handover is none {
+  if statement.awaits_handover() and bill.delivery is none {
     text.add(
       "\n\nPlease choose a delivery: collect your books, or give an address to mail them to."
     )

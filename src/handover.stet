@@ -5,16 +5,17 @@ import ../share/bills { Delivery, Handover, Tracking }
 import ./access
 import ./notices
 import ./state { Bill, State }
+import ./statements
 import ./statements { Statement }
 
 // Returns the bill, if its books may go.
 fn ready_bill(statement: Statement) -> Bill {
-  Statement { bill, charge, balance, .. } = statement
+  Statement { bill, balance, .. } = statement
   if bill.handover is not none {
     fail calls.invalid("These books have already been handed over.")
   }
 
-  if charge is none { fail calls.invalid("Nothing on this bill has been printed.") }
+  if not statement.is_printed() { fail calls.invalid("Nothing on this bill has been printed.") }
   if balance is :due(_) {
     fail calls.invalid("This bill has {balance.summary()}, so its books can't be handed over.")
   }
@@ -23,7 +24,7 @@ fn ready_bill(statement: Statement) -> Bill {
 }
 
 export mutation mark_collected(staff: Staff, edit db: State, edit tx: Tx, id: Text, bill_id: Text) {
-  bill = ready_bill(access.booking(db, staff, id).statement(db, bill_id))
+  bill = ready_bill(statements.one_in(db, access.booking(db, staff, id), bill_id))
   db.bills.put((id, bill_id), Bill { ..bill, handover: Handover { way: :collected, at: tx.now } })
 }
 
@@ -41,7 +42,7 @@ export mutation mark_mailed(
     seen.value is some(:mail(_)) and db.bill((id, bill_id)).delivery == seen.value
   }
 
-  bill = ready_bill(access.booking(db, staff, id).statement(db, bill_id))
+  bill = ready_bill(statements.one_in(db, access.booking(db, staff, id), bill_id))
   if bill.delivery is not some(:mail(_)) {
     fail calls.invalid("They haven't given an address to mail their books to.")
   }

@@ -5,8 +5,8 @@ import ../share/bills { Handover, Way }
 import ../share/money { dollars }
 import ../share/orders { Album }
 import ./access
-import ./account { name_of }
-import ./state { Bill, couples_bill, Entry, State, Version }
+import ./payers { Payer }
+import ./state { Bill, Entry, State, Version }
 
 pub data Line { at: Moment, text: Text }
 
@@ -183,11 +183,11 @@ fn describe(db: State, id: Str, deed: Deed) -> Text {
     )
     :printing => "Sent to print."
     :entry(bill_id, _, entry) => {
-      who = if bill_id == couples_bill { "the couple" } else { name_of(db, bill_id) }
+      who = Payer.of(bill_id).name(db, is_first: false)
       "{entry.kind.label} of {dollars(entry.amount)} on {who}'s bill{aside(entry.note)}."
     }
     :handover(bill_id, way) => {
-      who = if bill_id == couples_bill { "The couple" } else { name_of(db, bill_id) }
+      who = Payer.of(bill_id).name(db)
       match way {
         :collected => "{who}'s books were collected."
         :mailed(tracking) => "{who}'s books were mailed{aside(tracking)}."

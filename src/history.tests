@@ -11,7 +11,7 @@ import ./helpers {
 }
 import ./invitations
 import ./people
-import ./state { PrintOrder }
+import ./state { couples_bill, PrintOrder }
 
 const ordered = "Ordered 40 pages: Classic, 10 × 10 in, Oat linen."
 

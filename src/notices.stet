@@ -19,6 +19,7 @@ import ./emails
 import ./emails { Email, Hold, OrderName }
 import ./mail_settings
 import ./mail_settings { Mailer }
+import ./payers { Payer }
 import ./state { BillKey, couples_bill, database, GuestKey, Part, State }
 import ./statements
 import ./statements { Statement }
@@ -80,12 +81,11 @@ pub fn tell_of_mailing(db: State, edit tx: Tx, key: BillKey) { tell(db, edit tx,
 // Queues one notice for a bill's relative, or for each of the couple.
 fn tell(db: State, edit tx: Tx, key: BillKey, topic: Topic) {
   (wedding_id, bill_id) = key
-  if bill_id != couples_bill {
-    return queue(edit tx, Notice { wedding_id, recipient_id: bill_id, topic })
-  }
-
-  for (_, recipient_id) in db.guests.all_with_key(it => it.couple, wedding_id).keys() {
-    queue(edit tx, Notice { wedding_id, recipient_id, topic, part: :couple })
+  match Payer.of(bill_id) {
+    :relative(recipient_id) => queue(edit tx, Notice { wedding_id, recipient_id, topic })
+    :couple => for (_, recipient_id) in db.guests.all_with_key(it => it.couple, wedding_id).keys() {
+      queue(edit tx, Notice { wedding_id, recipient_id, topic, part: :couple })
+    }
   }
 }
 

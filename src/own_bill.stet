@@ -14,7 +14,7 @@ pub data MyBill {
   balance: Balance,
   entries: List<EntryLine>,
   how_to_pay: Text,
-  has_books: Bool,
+  has_books: Bool,  // whether there are any to deliver, either on order or printed
   delivery: Delivery?,
   handover: Handover?,
 }
@@ -22,14 +22,15 @@ pub data MyBill {
 export query show(user: User, db: State, id: Text) -> MyBill {
   claim if succeeds { result.entries.all(entry => entry.note == "") }
 
-  Statement { bill, charge, balance, has_books } = access.place(db, user, id).statement(db)
+  statement = access.place(db, user, id).statement(db)
+  Statement { bill, purchase, balance, .. } = statement
   MyBill {
-    charge,
+    charge: statement.charge(),
     paid: bill.paid(),
     balance,
     entries: entry_lines(db, bill),
     how_to_pay: db.how_to_pay,
-    has_books,
+    has_books: purchase is not :nothing,
     delivery: bill.delivery,
     handover: bill.handover,
   }

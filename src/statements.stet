@@ -1,39 +1,70 @@
 // A bill beside the order that it pays for. access.stet says who may see which.
+import calls
 import ../share/bills { Balance }
 import ../share/orders { Batch }
 import ../share/products { Money }
+import ./access { Booking }
+import ./payers { Books, Payer, Printed }
 import ./state { Bill, BillKey, couples_bill, State }
 
-pub data Statement {
-  bill: Bill,
-  charge: Money?,  // their price in the print order, if they're in one
-  balance: Balance,
-  has_books: Bool,  // whether they have an order or, after printing, are in the print order
+// What a bill is for: nothing if there's no order, or if that was left out of the print order.
+pub type Purchase = nothing | on_order | printed(Printed)
+
+pub data Statement { bill_id: Text, bill: Bill, purchase: Purchase, balance: Balance }
+
+pub fn Statement.is_printed(self) -> Bool { @purchase is :printed(_) }
+
+pub fn Statement.awaits_handover(self) -> Bool { @is_printed() and @bill.handover is none }
+
+pub fn Statement.printed_books(self) -> Books? {
+  if @purchase is :printed(it) { it.books } else { none }
+}
+
+pub fn Statement.charge(self) -> Money? {
+  if @purchase is :printed(it) { it.charge } else { none }
 }
 
 pub fn statement(db: State, key: BillKey) -> Statement {
   statement_under(db, key, db.print_orders.get(key.0)?.batch)
 }
 
-// For all of a wedding's bills, so that its print order is read only once.
-pub fn statement_under(db: State, key: BillKey, printed: Batch?) -> Statement {
-  bill = db.bill(key)
-  batch = printed else {
-    has_books = has_order(db, key)
-    balance = Balance.before_printing(bill.paid(), has_books)
-    return Statement { bill, charge: none, balance, has_books }
+// This is given the wedding's print order, so that a list of its bills reads that only once.
+fn statement_under(db: State, key: BillKey, sent: Batch?) -> Statement {
+  (wedding_id, bill_id) = key
+  (payer, bill) = (Payer.of(bill_id), db.bill(key))
+  batch = sent else {
+    has_order = payer.has_order(db, wedding_id)
+    purchase: Purchase = if has_order { :on_order } else { :nothing }
+    balance = Balance.before_printing(bill.paid(), has_order)
+    return Statement { bill_id, bill, purchase, balance }
   }
 
-  charge = charge_in(batch, key.1)
-  balance = Balance.after_printing(bill.paid(), charge else 0)
-  Statement { bill, charge, balance, has_books: charge is not none }
+  printed = payer.printed_in(batch)
+  balance = Balance.after_printing(bill.paid(), printed?.charge else 0)
+  purchase: Purchase = if printed is some(it) { :printed(it) } else { :nothing }
+  Statement { bill_id, bill, purchase, balance }
 }
 
-fn has_order(db: State, key: BillKey) -> Bool {
-  if key.1 == couples_bill { db.design(key.0).album is not none } else { db.copies.has(key) }
+// ## A photographer's list
+//
+// The couple and each relative have a bill. Someone who has left keeps theirs if it has a record.
+
+pub fn all_in(db: State, booking: Booking) -> List<Statement> {
+  relatives = booking.guests(db).filter(guest => guest.1 is :relative).map(guest => copy guest.0)
+  leavers = db.bills.keys_in(:under(booking.id))
+    .map(key => copy key.1)
+    .filter(id => Payer.of(id).has_left(db, booking.id))
+
+  sent = db.print_orders.get(booking.id)?.batch
+  ids: List<Text> = [couples_bill]
+  (ids + relatives + leavers).map(id => statement_under(db, (booking.id, id), sent))
 }
 
-fn charge_in(batch: Batch, bill_id: Str) -> Money? {
-  if bill_id == couples_bill { return batch.album.price() }
-  batch.copies.first_where(line => line.buyer_id == bill_id)?.price
+pub fn one_in(db: State, booking: Booking, bill_id: Str) -> Statement {
+  key: BillKey = (booking.id, bill_id)
+  if Payer.of(bill_id).has_left(db, booking.id) and not db.bills.has(key) {
+    fail calls.not_found("That person has no bill in this wedding.")
+  }
+
+  statement(db, key)
 }

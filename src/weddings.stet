@@ -8,6 +8,7 @@ import ./access
 import ./printing
 import ./printing { Progress }
 import ./state { CoupleNames, State, Wedding }
+import ./statements
 
 pub data Details { names: CoupleNames, date: time.Date }
 pub data Heading { key id: Text, details: Details }
@@ -47,7 +48,7 @@ pub WeddingRow is Fields
 export query list(staff: Staff, db: State) -> List<WeddingRow> {
   access.bookings(db, staff).reversed().map(booking => {
     progress = printing.progress_of(db, booking)
-    bills = booking.statements(db).map(it => copy it.1)
+    bills = statements.all_in(db, booking)
     WeddingRow {
       id: booking.id,
       names: booking.wedding.names,
@@ -59,7 +60,7 @@ export query list(staff: Staff, db: State) -> List<WeddingRow> {
       total: progress?.batch.total(),
       due: bills.sum(it => it.balance.amount_due()),
       to_refund: bills.sum(it => it.balance.amount_to_refund()),
-      awaiting: bills.count(it => it.charge is not none and it.bill.handover is none),
+      awaiting: bills.count(it => it.awaits_handover()),
     }
   })
 }
