@@ -2,6 +2,7 @@
 import test_tabs { BrowserTab, css }
 import server/scenarios
 import server/scenarios { TestClient, becomes_true, wait }
+import ../share/money { dollars }
 import ../share/orders { Binding }
 import ../share/products { AlbumSize, Cover, CoverColor, Inches, Money, Price, PriceList }
 import ./albums
@@ -55,6 +56,30 @@ test "a raised price stops the couple's next press, also after a reload, and a s
 
     tab.click("Order this album")
     expect album_price(party) == some(945)
+  })
+}
+
+// The page may put back only the first of two picks, which README.md gives as a limit. So the price
+// is read from the form.
+test "whichever of two picks is edited, a press after a reload is stopped, and a second one orders" {
+  set_time_limit(2m)
+  play_wedding(party => {
+    tab = party.ann.open_tab("/weddings/{party.id}/album")
+    if each("size", "cover") == "size" {
+      for choice in ["Classic", "Sage linen"] { tab.click(choice) }
+      set_page_prices(party.pat, "Classic", 19, 8)
+    } else {
+      for choice in ["Sage linen", "Classic"] { tab.click(choice) }
+      edit_cover(party.pat, "Sage linen", it => Cover { ..it, price: 75 })
+    }
+
+    tab.reload()
+    wait(1s)
+    total = tab.texts(css(".total dd"))[0]
+    tab.click("Order this album")
+    expect tab.has_text(css(".form-error"), "now costs {total}.") and album_price(party) is none
+    tab.click("Order this album")
+    expect album_price(party).map(price => dollars(price)) == total
   })
 }
 
@@ -160,6 +185,25 @@ test "a preselected cover stays selected when an edit moves it down the list" {
     wait(5s)
     tab.click("Order this album")
     expect album_price(party) == some(700)
+  })
+}
+
+// Sizes are listed from the largest, which is preselected for the couple, to the smallest, which is
+// for a relative.
+test "a preselected size stays selected when an edit puts another in its place" {
+  set_time_limit(2m)
+  play_wedding(party => {
+    ours = party.ann.open_tab("/weddings/{party.id}/album")
+    edit_size(party.pat, "Classic", it => AlbumSize { ..it, width: 20, height: 20 })
+    wait(5s)
+    ours.click("Order this album")
+    expect album_price(party) == some(700)
+
+    mine = party.relative("cy").open_tab("/weddings/{party.id}/copy")
+    edit_size(party.pat, "Classic", it => AlbumSize { ..it, width: 4, height: 4 })
+    wait(5s)
+    expect mine.texts(css(".choice:has(.outline) strong")) == ["Heirloom", "Keepsake", "Classic"]
+    expect mine.is_checked("Keepsake")
   })
 }
 
