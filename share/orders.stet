@@ -34,7 +34,10 @@ pub fn Binding.summary(self) -> Text {
   "{@size.item.name}, {@size.item.dimensions()}, {@cover.item.label()}"
 }
 
-// What someone is told whose size or cover has been edited since they picked it.
+// What someone is told whose size or cover has been edited since they picked it. The page depends
+// on this: site/src/picks.stet lets a second press through once it finds these very words on the
+// screen. So they have to be a refusal's whole message, and to name the size, the cover and the
+// price.
 pub fn Binding.change_notice(self, price: Money) -> Text {
   "The price list has changed. This is {@summary()}, and now costs {dollars(price)}."
 }

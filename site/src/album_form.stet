@@ -4,30 +4,25 @@ import icons { Icon }
 import widgets/toasts
 import ../../share/money { dollars }
 import ../../share/orders { Album, Binding, CoverTitle, Pages, max_pages, min_pages }
-import ../../share/products { PriceList }
+import ../../share/products { Money }
 import ../../src/albums { AlbumChoice, OurAlbum }
 import ./book { DrawnBook, Shelf }
 import ./layout { Field }
 import ./order_fields { Bill, CoverPicker, SizePicker }
-import ./picks { picks }
+import ./picks { picks, preselection }
 import ./unsaved_notice { UnsavedNotice }
 
-fn suggestion(prices: PriceList, title: CoverTitle) -> AlbumChoice? {
-  AlbumChoice {
-    size_id: (try prices.sizes.first()).id,
-    cover_id: (try prices.covers.first()).id,
-    pages: 30,
-    title,
-  }
+fn suggestion(size_id: Text?, cover_id: Text?, title: CoverTitle) -> AlbumChoice? {
+  AlbumChoice { size_id: try size_id, cover_id: try cover_id, pages: 30, title }
 }
 
 // `above` is drawn over the form, and is told whether that has changes which aren't saved.
 pub view AlbumForm(ours: OurAlbum, above: view(Bool)) {
-  // An edit can reorder the list, which mustn't move what's preselected.
-  var first_prices = ours.prices
+  live largest_size = preselection(ours.prices.sizes.first()?.id)
+  live cheapest_cover = preselection(ours.prices.covers.first()?.id)
   var draft = Draft.of(ours.choice).preset((edit new) => {
     if ours.choice is none {
-      new.set(suggestion(@first_prices, ours.heading.details.names))
+      new.set(suggestion(@largest_size.id, @cheapest_cover.id, ours.heading.details.names))
     }
   })
 
@@ -123,22 +118,31 @@ view PageCount(edit pages: Draft<Pages>) {
   </div>
 }
 
-// What saving would do. It can't say whose copy would be held, since that would give limits away.
+// What saving would do.
 view Consequences(saved: Album, binding: Binding, pages: Pages) {
-  live difference = binding.main_price(pages) - saved.price()
-  live shape = binding.size.item.shape()
-
   if binding != saved.binding or pages != saved.pages {
-    " "
-    if @difference > 0 { "This adds {dollars(@difference)} to your album. " } if @difference < 0 {
-      "This takes {dollars(-@difference)} off your album. "
-    } if @shape != saved.binding.size.item.shape() {
-      "Relatives whose copy isn't {@shape.name} will be asked to choose a size again."
-    } else if pages > saved.pages {
-      "Copies will cost more too, and anyone whose limit that passes will be asked again."
-    } else {
-      "Saving puts no copy on hold."
-      if pages < saved.pages { " Anyone already on hold may be asked again." }
-    }
+    difference = binding.main_price(pages) - saved.price()
+    " {effect_on_price(difference)}{effect_on_copies(saved, binding, pages)}"
+  }
+}
+
+// This is empty if there's none, and otherwise ends in a space.
+fn effect_on_price(difference: Money) -> Text {
+  if difference > 0 { return "This adds {dollars(difference)} to your album. " }
+  if difference < 0 { return "This takes {dollars(-difference)} off your album. " }
+  ""
+}
+
+// This can't say whose copy would be held, since that would give limits away.
+fn effect_on_copies(saved: Album, binding: Binding, pages: Pages) -> Text {
+  shape = binding.size.item.shape()
+  if shape != saved.binding.size.item.shape() {
+    "Relatives whose copy isn't {shape.name} will be asked to choose a size again."
+  } else if pages > saved.pages {
+    "Copies will cost more too, and anyone whose limit that passes will be asked again."
+  } else if pages < saved.pages {
+    "Saving puts no copy on hold. Anyone already on hold may be asked again."
+  } else {
+    "Saving puts no copy on hold."
   }
 }

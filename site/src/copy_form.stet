@@ -8,26 +8,17 @@ import ../../src/copies { MyCopy }
 import ./book { DrawnBook, Shelf }
 import ./layout { Field }
 import ./order_fields { Bill, CoverPicker, SizePicker }
-import ./picks { picks }
+import ./picks { picks, preselection }
 import ./unsaved_notice { UnsavedNotice }
 
-fn smallest_size_id(mine: MyCopy, album: Album) -> Text {
-  mine.prices.sizes.last()?.id else album.binding.size.id
-}
-
 pub view CopyForm(mine: MyCopy, album: Album) {
-  // An edit can reorder the sizes, which mustn't move what's preselected. A new shape has to.
-  var suggested_size_id = smallest_size_id(mine, album)
-  task follow_shape {
-    restart on album.binding.size.item.shape()
-
-    @suggested_size_id = smallest_size_id(mine, album)
-  }
+  live smallest_size =
+    preselection(mine.prices.sizes.last()?.id, shape: album.binding.size.item.shape())
 
   // The limit starts blank, since it has to be the relative's own.
   var draft = Draft.of(mine.placed?.choice).preset((edit new) => {
     if mine.placed is none {
-      new.size_id.set(@suggested_size_id)
+      new.size_id.set(@smallest_size.id else album.binding.size.id)
       new.cover_id.set(album.binding.cover.id)
       new.quantity.set(1)
     }
