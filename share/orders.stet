@@ -187,7 +187,7 @@ pub fn Batch.book_count(self) -> Int { 1 + @copies.sum(line => line.order.quanti
 
 // Nobody is put on hold for nothing. The couple may change their cover, their title or their size,
 // or take pages out, and a cleared copy stays cleared for as long as the shape is the same.
-pub proof fn harmless_changes_ask_nobody(order: CopyOrder, limit: Limit, was: Album, now: Album) {
+pub proof fn harmless_changes_hold_nobody(order: CopyOrder, limit: Limit, was: Album, now: Album) {
   require was.binding.size.item.shape() == now.binding.size.item.shape() and now.pages <= was.pages
   claim if order.standing(was, limit) is :cleared { order.standing(now, limit) is :cleared }
 }

@@ -12,12 +12,12 @@ with scenarios, test_tabs
 test "the couple sees the price and the drawing follow their choices, and orders" {
   play_wedding(party => {
     tab = party.ann.open_tab("/weddings/{party.id}/album")
-    expect tab.texts(css(".bill dd")) == ["$660.00", "$40.00", "$700.00"]
+    expect tab.texts(css(".breakdown dd")) == ["$660.00", "$40.00", "$700.00"]
     tab.click("Gallery")
     tab.click("Navy velvet")
     tab.click("Two more pages")
-    expect tab.texts(css(".bill dt")) == ["32 pages at $21.00", "Navy velvet cover", "Total"]
-    expect tab.texts(css(".bill dd")) == ["$672.00", "$90.00", "$762.00"]
+    expect tab.texts(css(".breakdown dt")) == ["32 pages at $21.00", "Navy velvet cover", "Total"]
+    expect tab.texts(css(".breakdown dd")) == ["$672.00", "$90.00", "$762.00"]
     expect tab.name_of(css(".book")) == "Gallery, 14 × 10 in, Navy velvet, 32 pages"
 
     tab.click("Order this album")

@@ -112,8 +112,7 @@ pub fn history_hides_bills(
 
   seen = outcome(() => access.visible_bills(db, user, id))
   other_seen = outcome(() => access.visible_bills(other, user, id))
-  prove if not is_photographer(db, user, id) { identical(seen, other_seen) }
-  prove if is_photographer(db, user, id) { identical(seen, other_seen) }
+  prove identical(seen, other_seen)
   first = outcome(() => history.recent(user, db, id))
   second = outcome(() => history.recent(user, other, id))
   proof_only(identical(first, second))

@@ -21,7 +21,7 @@ test "a relative chooses among the sizes that fit, and sees what their limit cov
     tab.click("Classic")
     tab.click("Sage linen")
     tab.type("How many copies", "2")
-    expect tab.texts(css(".bill dd")) == ["$320.00", "$45.00", "× 2", "$730.00"]
+    expect tab.texts(css(".breakdown dd")) == ["$320.00", "$45.00", "× 2", "$730.00"]
     expect tab.is_visible("Reusing their design saves you $800.00.")
     expect tab.name_of(css("figure:last-child .book"))
       == "Classic, 10 × 10 in, Sage linen, 40 pages"
@@ -124,7 +124,7 @@ test "an open screen shows a price cut, and what the copy then saves" {
     set_page_prices(party.pat, "Classic", 7, 3)
     order_album(party.ann, id, 40)
     expect becomes_true(15s, () => tab.is_visible("Your copy is cleared to print, at $160.00."))
-    expect tab.texts(css(".bill dd")) == ["$120.00", "$40.00", "$160.00"]
+    expect tab.texts(css(".breakdown dd")) == ["$120.00", "$40.00", "$160.00"]
     expect tab.is_visible("Reusing their design saves you $160.00.")
     expect tab.has_text(css(".banner"), "if it passes $360.00")
   })

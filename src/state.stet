@@ -303,11 +303,11 @@ pub State is saved_state.Stored {
     )
     proved require kept_afresh
 
-    kept_records = tx.keeps_rule(
+    kept_asking_times = tx.keeps_rule(
       "only a queued email counts as asking, and neither it nor a wait is backdated",
       state_rules.asking_is_recorded_truly(before, after, tx),
     )
-    proved require kept_records
+    proved require kept_asking_times
 
     kept_reviews = tx.keeps_rule(
       "a review is a photographer's, and is of the album as it stands",
@@ -379,11 +379,11 @@ pub State is saved_state.Stored {
     )
     proved require kept_payers
 
-    kept_books = tx.keeps_rule(
+    kept_billed_weddings = tx.keeps_rule(
       "a wedding that has an entry isn't deleted",
       state_rules.entries_keep_their_wedding(before, after),
     )
-    proved require kept_books
+    proved require kept_billed_weddings
 
     kept_deliveries = tx.keeps_rule(
       "only a bill's own people choose its delivery",

@@ -8,7 +8,7 @@ import ../../share/products { Money }
 import ../../src/albums { AlbumChoice, OurAlbum }
 import ./book { DrawnBook, Shelf }
 import ./layout { Field }
-import ./order_fields { Bill, CoverPicker, SizePicker }
+import ./order_fields { PriceBreakdown, CoverPicker, SizePicker }
 import ./picks { picks, preselection }
 import ./unsaved_notice { UnsavedNotice }
 
@@ -56,7 +56,7 @@ pub view AlbumForm(ours: OurAlbum, above: view(Bool)) {
         pages={@pages else min_pages}
       />
       if @binding is some(binding) and @pages is some(pages) {
-        <Bill
+        <PriceBreakdown
           cover={binding.cover.item}
           pages={pages}
           page_price={binding.size.item.page_price}

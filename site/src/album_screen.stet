@@ -12,7 +12,7 @@ import ./album_form { AlbumForm }
 import ./bill_parts { BalanceLine }
 import ./book { DrawnBook, Shelf }
 import ./layout { Shell }
-import ./order_fields { Bill }
+import ./order_fields { PriceBreakdown }
 import ./own_bill_panel { OwnBillPanel }
 import ./share_link { ShareLink }
 import ./wedding_header { WeddingHeader }
@@ -31,7 +31,7 @@ view AlbumScreen(id: Text) at "/weddings/{id}/album" in Shell {
   } else {
     <AlbumForm ours={@ours} key={@ours.album is none}>
       view above(is_unsaved) {
-        if @ours.album is not none { <Progress ours={@ours} is_unsaved={is_unsaved}/> }
+        if @ours.album is not none { <AlbumStatus ours={@ours} is_unsaved={is_unsaved}/> }
       }
     </AlbumForm>
   }
@@ -57,7 +57,7 @@ view PrintedAlbum(album: Album, sent_at: Moment, balance: Balance) {
     </div>
     <div class="stack fields">
       <h2>{album.binding.summary()}</h2>
-      <Bill
+      <PriceBreakdown
         cover={album.binding.cover.item}
         pages={album.pages}
         page_price={album.binding.size.item.page_price}
@@ -89,7 +89,7 @@ view FamilyCopies(ours: OurAlbum) {
   </section>
 }
 
-view Progress(ours: OurAlbum, is_unsaved: Bool) {
+view AlbumStatus(ours: OurAlbum, is_unsaved: Bool) {
   live id = ours.heading.id
   live decision = calls.deciding_on(ours.revision)
 

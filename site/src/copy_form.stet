@@ -7,7 +7,7 @@ import ../../share/orders { Album, Binding, CopyOrder, Limit, Pages, max_pages }
 import ../../src/copies { MyCopy }
 import ./book { DrawnBook, Shelf }
 import ./layout { Field }
-import ./order_fields { Bill, CoverPicker, SizePicker }
+import ./order_fields { PriceBreakdown, CoverPicker, SizePicker }
 import ./picks { picks, preselection }
 import ./unsaved_notice { UnsavedNotice }
 
@@ -91,7 +91,7 @@ pub view CopyPreview(album: Album, order: CopyOrder?) {
         title={album.title}
         pages={album.pages}
       />
-      <Bill
+      <PriceBreakdown
         cover={cover.item}
         pages={album.pages}
         page_price={size.item.copy_page_price}

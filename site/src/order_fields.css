@@ -31,8 +31,8 @@ legend { padding: 0; margin-block-end: .5rem }
 .outline > span { max-height: 40px; border: 1.5px solid var(--muted-foreground); border-radius: 2px }
 .swatch { height: 28px; border-radius: 50% }
 
-.bill { display: grid; gap: .4rem; margin: 0 }
-.bill > div { display: flex; justify-content: space-between; align-items: baseline; gap: 1rem }
-.bill dt, .bill dd { margin: 0; color: inherit; font-size: inherit; font-variant-numeric: tabular-nums }
+.breakdown { display: grid; gap: .4rem; margin: 0 }
+.breakdown > div { display: flex; justify-content: space-between; align-items: baseline; gap: 1rem }
+.breakdown dt, .breakdown dd { margin: 0; color: inherit; font-size: inherit; font-variant-numeric: tabular-nums }
 .total { padding-block-start: .5rem; border-block-start: 1px solid var(--border); font-weight: 600 }
 .total dd { font: 500 1.6rem var(--font-heading) }

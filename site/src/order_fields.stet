@@ -51,8 +51,14 @@ pub view CoverPicker(covers: List<Listed<Cover>>, edit chosen: Draft<Text>) {
 }
 
 // How a price is made up.
-pub view Bill(cover: Cover, pages: Int, page_price: Money, quantity: Int = 1, total: Money) {
-  <dl class="bill">
+pub view PriceBreakdown(
+  cover: Cover,
+  pages: Int,
+  page_price: Money,
+  quantity: Int = 1,
+  total: Money,
+) {
+  <dl class="breakdown">
     <div>
       <dt>"{pages} pages at {dollars(page_price)}"</dt><dd>{dollars(page_price * pages)}</dd>
     </div>
