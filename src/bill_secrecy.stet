@@ -112,7 +112,13 @@ pub fn history_hides_bills(
 
   seen = outcome(() => access.visible_bills(db, user, id))
   other_seen = outcome(() => access.visible_bills(other, user, id))
-  prove identical(seen, other_seen)
+
+  // This fact has two reasons, and the prover needs a long search unless it's given them apart. A
+  // customer sees only their own bill, which `key` isn't.
+  prove if not is_photographer(db, user, id) { identical(seen, other_seen) }
+
+  // A photographer sees all of this wedding's bills, and `key` is then in another wedding.
+  prove if is_photographer(db, user, id) { identical(seen, other_seen) }
   first = outcome(() => history.recent(user, db, id))
   second = outcome(() => history.recent(user, other, id))
   proof_only(identical(first, second))

@@ -83,6 +83,8 @@ fn newest_of(first: [Event], second: [Event]) -> List<Event> {
   while merged.size < most_lines and (i < first.size or j < second.size) {
     invariant 0 <= i <= first.size and 0 <= j <= second.size and merged.size == i + j <= most_lines
     invariant every event in merged { first[..i].has(event) or second[..j].has(event) }
+
+    // Each event is taken once, so only one that's in both lists could be repeated.
     invariant if are_distinct(first) and are_distinct(second) and are_apart(first, second) {
       are_distinct(merged)
     }
