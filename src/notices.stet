@@ -55,24 +55,48 @@ Notices is jobs.Queue {
   Value = Notice
 }
 
+// No email is queued twice, so one that's given up is lost. A refusal may only mean that a mailbox
+// is full.
+const keep_trying = jobs.Options { give_up: :not_ever }
+
 pub fn add_jobs(edit router: backend.Router) {
   router.background(
     () => jobs.when_due(database, db => db.notices_due.times(it => it.due), tell_of_holds)
   )
+  router.background(() => run_printings())
   router.background(() => send_notices())
 }
 
 // ## Queuing notices of printing and mailing
 
+// Each job is the id of a wedding that has just gone to print. It may have hundreds of buyers, and
+// this keeps its photographer from waiting while their notices are queued.
+data Printings {}
+
+Printings is jobs.Queue { name = "printings" }
+
+// This takes the place of any look for holds that was still to come.
 pub fn tell_of_printing(edit db: State, edit tx: Tx, wedding_id: Str) {
-  tell(db, edit tx, (wedding_id, couples_bill), :printing)
-  tell_buyers_of_printing(edit db, edit tx, wedding_id)
+  db.notices_due.remove(wedding_id)
+  Printings {}.add(edit tx, wedding_id, wedding_id)
 }
 
-// Each buyer is told, even if their copy was left out. That takes the place of any look for holds
-// that was still to come.
-pub fn tell_buyers_of_printing(edit db: State, edit tx: Tx, wedding_id: Str) {
-  db.notices_due.remove(wedding_id)
+// These jobs make no call, so all of their work is in the change that ends them.
+fn run_printings() {
+  Printings {}.run(
+    database,
+    :one_peer,
+    _ => {},
+    (db, tx, wedding_id, _) => {
+      tell(db, edit tx, (wedding_id, couples_bill), :printing)
+      tell_buyers_of_printing(db, edit tx, wedding_id)
+    },
+    options: keep_trying,
+  )
+}
+
+// Each buyer is told, even if their copy was left out.
+pub fn tell_buyers_of_printing(db: State, edit tx: Tx, wedding_id: Str) {
   for key in db.copies.keys_in(:under(wedding_id)) { tell(db, edit tx, key, :printing) }
 }
 
@@ -207,15 +231,12 @@ fn send_notices() {
     return
   }
 
-  // No email is queued twice, so one that's given up is lost. A refusal may only mean that a
-  // mailbox is full.
-  options = jobs.Options { give_up: :not_ever }
   Notices {}.run(
     database,
     :one_peer,
     job => send(mailer, site_url, job.value),
     record_asking,
-    options: options,
+    options: keep_trying,
   )
 }
 

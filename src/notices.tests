@@ -75,12 +75,15 @@ test "each buyer is told once what became of their copy" {
   })
 }
 
-test "a restart repeats no email about printing, even if the album had only just changed" {
+test "a restart loses or repeats no email about printing, even if the album had only just changed" {
   play_family(family => {
-    since = checkpoint()
+    // A kill just as the relay takes an email may repeat it, so none goes until after the restart.
+    set_peer("smtp", :down, optional: true)
     send_to_print(family.party)
-    wait(1m)
+    wait(each(0s, 1m))
     kill()
+    set_peer("smtp", :ok)
+    since = checkpoint()
     start([])
     wait(20m)
     expect ["ann", "bo", "cy", "di"].map(name => mail_count(since, name)) == [1, 1, 1, 1]

@@ -43,5 +43,7 @@ fn has_buyers_to_tell(db: State, id: Str) -> Bool {
 }
 
 fn tell_buyers(edit db: State, edit tx: Tx, id: Str) {
-  if has_buyers_to_tell(db, id) { notices.tell_buyers_of_printing(edit db, edit tx, id) }
+  if not has_buyers_to_tell(db, id) { return }
+  db.notices_due.remove(id)
+  notices.tell_buyers_of_printing(db, edit tx, id)
 }
