@@ -9,9 +9,9 @@ import ../share/products { Money }
 import ./access
 import ./access { Booking }
 import ./account { email_of, name_of }
-import ./payers { Books, Payer }
+import ./payers { Payer }
 import ./statements
-import ./statements { Statement }
+import ./statements { Books, Statement }
 import ./state { Bill, database, Entry, State }
 
 // `has_left` is for someone who has been removed from the wedding, or has joined its couple.
@@ -80,7 +80,7 @@ pub fn show_in(db: State, accounts: Members, staff: Staff, id: Str, bill_id: Str
   OpenBill {
     row: row_for(db, accounts, booking, statement),
     entries: entry_lines(db, statement.bill),
-    books: statement.printed_books(),
+    books: statements.printed_books(db, booking, bill_id),
   }
 }
 

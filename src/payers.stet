@@ -31,20 +31,16 @@ pub fn Payer.has_order(self, db: State, wedding_id: Str) -> Bool {
   }
 }
 
-pub data Books { quantity: Int, binding: Binding }
-pub data Printed { books: Books, charge: Money }
+// This borrows from its print order, since a list of bills needs only the prices.
+pub data PrintedLine { quantity: Int, binding: read Binding, price: Money }
 
-// Their line of a print order. A copy that was left out has none.
-pub fn Payer.printed_in(self, batch: Batch) -> Printed? {
+// What a print order has for them. A copy that was left out has no line.
+pub fn Payer.line_in(self, batch: Batch) -> PrintedLine? {
   match self {
-    :couple => {
-      books = Books { quantity: 1, binding: batch.album.binding }
-      Printed { books, charge: batch.album.price() }
-    }
+    :couple => PrintedLine { quantity: 1, binding: batch.album.binding, price: batch.album.price() }
     :relative(user_id) => {
       line = try batch.copies.first_where(line => line.buyer_id == user_id)
-      books = Books { quantity: line.order.quantity, binding: line.order.binding }
-      Printed { books, charge: line.price }
+      PrintedLine { quantity: line.order.quantity, binding: line.order.binding, price: line.price }
     }
   }
 }

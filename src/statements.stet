@@ -1,14 +1,14 @@
 // A bill beside the order that it pays for. access.stet says who may see which.
 import calls
 import ../share/bills { Balance }
-import ../share/orders { Batch }
+import ../share/orders { Batch, Binding }
 import ../share/products { Money }
 import ./access { Booking }
-import ./payers { Books, Payer, Printed }
+import ./payers { Payer }
 import ./state { Bill, BillKey, couples_bill, State }
 
 // What a bill is for: nothing if there's no order, or if that was left out of the print order.
-pub type Purchase = nothing | on_order | printed(Printed)
+pub type Purchase = nothing | on_order | printed(charge: Money)
 
 pub data Statement { bill_id: Text, bill: Bill, purchase: Purchase, balance: Balance }
 
@@ -16,12 +16,8 @@ pub fn Statement.is_printed(self) -> Bool { @purchase is :printed(_) }
 
 pub fn Statement.awaits_handover(self) -> Bool { @is_printed() and @bill.handover is none }
 
-pub fn Statement.printed_books(self) -> Books? {
-  if @purchase is :printed(it) { it.books } else { none }
-}
-
 pub fn Statement.charge(self) -> Money? {
-  if @purchase is :printed(it) { it.charge } else { none }
+  if @purchase is :printed(charge) { charge } else { none }
 }
 
 pub fn statement(db: State, key: BillKey) -> Statement {
@@ -39,13 +35,13 @@ fn statement_under(db: State, key: BillKey, sent: Batch?) -> Statement {
     return Statement { bill_id, bill, purchase, balance }
   }
 
-  printed = payer.printed_in(batch)
-  balance = Balance.after_printing(bill.paid(), printed?.charge else 0)
-  purchase: Purchase = if printed is some(it) { :printed(it) } else { :nothing }
+  charge = payer.line_in(batch)?.price
+  purchase: Purchase = if charge is some(price) { :printed(price) } else { :nothing }
+  balance = Balance.after_printing(bill.paid(), charge else 0)
   Statement { bill_id, bill, purchase, balance }
 }
 
-// ## A photographer's list
+// ## For photographers
 //
 // The couple and each relative have a bill. Someone who has left keeps theirs if it has a record.
 
@@ -67,4 +63,13 @@ pub fn one_in(db: State, booking: Booking, bill_id: Str) -> Statement {
   }
 
   statement(db, key)
+}
+
+pub data Books { quantity: Int, binding: Binding }
+
+// What to pack for a bill.
+pub fn printed_books(db: State, booking: Booking, bill_id: Str) -> Books? {
+  batch = try db.print_orders.get(booking.id)?.batch
+  line = try Payer.of(bill_id).line_in(batch)
+  Books { quantity: line.quantity, binding: line.binding }
 }
