@@ -1,13 +1,36 @@
 # Albums & Copies
 
-Wedding album orders for one photographer's studio. The couple orders the main album, and relatives order cheaper copies of its design, each naming the most they'd pay. As pages are added, every copy is repriced, and only someone whose limit is passed, or whose size no longer fits the design, is asked again. The photographer reviews the order, and sends the album and its cleared copies to print together, once everyone on hold has been asked, or 24 hours have passed. The app also records who has paid, and where each book goes, but moves no money. NOTES.md has the rules.
+This is a web app in which one photographer's studio takes orders for wedding albums. The couple orders the main album. Their relatives order cheaper copies of its design, and each names the most that they'd pay, which is their *limit*.
 
-## Starting it
+When the couple adds pages, every copy is repriced. A copy is *cleared* while its price is within its limit and its size has the album's shape. Otherwise it's *on hold*, and its buyer is asked by email what they'd like to do. The photographer reviews the order, and sends the album and its cleared copies to print together. That closes the order, and gives them a sheet to take to their lab.
+
+The app also keeps a bill for the couple and for each relative, which says what they've paid and where their books go. It moves no money, and doesn't contact the lab. NOTES.md has its rules.
+
+## An example, from starting the server to the lab's sheet
+You need Stet, and Node 22.15 or later. You'll play four people in one browser, so press "Sign out" each time that you become someone else. Start the server from this folder:
+
     ADMIN_EMAIL=you@example.com ADMIN_PASSWORD=a-long-password stet run --watch
 
-Open http://127.0.0.1:8081 and sign in with those. Set your prices and "How to pay" on the Prices screen, add a wedding, and send its couple their link. They pass the family link on. `stet run` prints each email in place of sending it, including the code that a newcomer needs. It needs Node 22.15 or later.
+It saves its data in the folder data/, and prints each email in the terminal in place of sending it.
 
-Each wedding's screen lists its bills. Open one to record a payment or a refund, to see what to pack, or to mark its books as collected or mailed. "What has happened", at the foot of a wedding's screens, has the ten newest of its album changes, printing, entries and handovers. A customer's has only their own bill's, without your notes.
+1. **Set up the studio.** Open http://127.0.0.1:8081, and sign in with that address and password. Go to Prices, and press "Add a typical price list". Go to Weddings, press "Add a wedding", and add "Ann & Bo", on any day. The wedding's screen has one link for the couple and one for their relatives. Keep a copy of both.
+2. **Order the album as Ann.** Open the couple's link, and press "Create an account". Enter ann@example.com, the name Ann and the password a-long-password, and press "Join". Enter the code that the terminal prints under "Your code to join", press "Join" again, and then "Open our album". Pick Classic, leave the cover as Oat linen, and enter 40 pages. That's 40 pages at $18.00 and a cover at $40.00, or **$760.00**. Press "Order this album".
+3. **Order a copy as Cy.** Open the relatives' link, join in the same way as Cy, at cy@example.com, and press "See the album". A Keepsake in Oat linen is already selected, at $4.50 a page, or **$220.00** with its cover. Enter 300 as "The most I'd pay", and press "Order my copy".
+4. **Order the same copy as Di,** at di@example.com, but enter 220 as the most that she'd pay. Both copies are now cleared.
+5. **Add pages as Ann.** Sign in, open the album, change it to 44 pages, and press "Save changes". It now costs **$832.00**, and each copy costs **$238.00**. That's within Cy's limit, but it puts Di's copy on hold. Ann is shown nothing of that.
+6. **Try to send the order as the photographer.** Sign in as you@example.com, and open Ann & Bo. Di's copy is listed under "On hold", with "Not asked yet". Press "Mark as reviewed", "Send to print" and "Send". The answer is "Nothing was sent. On hold, and not asked yet: Di (di@example.com)."
+7. **Wait for Di's email.** Ten minutes after Ann's change, the terminal prints "Your album copy is on hold". Di could now sign in and press "Accept $238.00" to keep her copy, but in this example she doesn't.
+8. **Send the order.** Press "Send to print" and "Send" again, and then "Print this sheet". Di's copy has been left out, and the lab's sheet has these two books, for a total of **$1,070.00**:
+
+| For | Size | Cover | Books | Price |
+|-|-|-|-|-|
+| Main album | Classic, 10 × 10 in | Oat linen | 1 | $832.00 |
+| Cy | Keepsake, 6 × 6 in | Oat linen | 1 | $238.00 |
+
+## Running a studio
+Set your own sizes, covers and "How to pay" on the Prices screen. For each wedding, send the couple their link, and they'll pass the family's on.
+
+Each wedding's screen lists its bills. Open one to record a payment or a refund, which is called an *entry*, or to see what to pack. That's also where you mark its books as collected or mailed, which is called a *handover*. The *history*, under "What has happened" at the foot of a wedding's screens, has the ten newest of its album changes, printing, entries and handovers. A customer's has only their own bill's, without your notes.
 
 Owners give out roles on the People screen, and can demote or disable each other. Photographers can invite and disable customers.
 
