@@ -34,77 +34,161 @@ Each wedding's screen lists its bills. Open one to record a payment or a refund,
 
 Owners give out roles on the People screen, and can demote or disable each other. Photographers can invite and disable customers.
 
-## Limits
-- The studio's own mail outage counts toward the 24 hours, and "asked" only means emailed.
+## Limits of the app
+- A send waits up to 24 hours for everyone on hold to be asked. The studio's own mail outage counts toward those, and "asked" only means emailed.
 - Two people of one name read alike in the history, and a direction character in a name can reverse its line.
 - Relatives are offered the couple's cover as it was ordered, in place of an edited one.
 - Someone who is removed isn't emailed, and an address that they gave for the couple stays.
-- A reload can't always put unsaved entries back, as after one cover is picked and then another. The form then shows what's saved, and a notice quotes any text that was typed.
+- A reload can't always put unsaved entries back, as after one cover is picked and then another. The form then shows what's saved, and a notice quotes any text that was typed. After both a size and a cover are picked, only the first may come back, and the next press is then stopped once, as if the price list had changed.
 
 Photographers are trusted not to hunt for limits. They're never shown one, but they see holds and have the couple's link. So one who followed it under a second account could narrow a limit down by trying page counts.
 
-## What's proved
-The proofs are about what the server saves and answers. What a screen or the lab's printout shows is only tested, and so is that a good request is accepted. The proofs also trust Stet's store and sign-in, and say nothing of rows that another release saved.
+## What's proved and what's only tested
+Each topic below sorts its rules by how sure you can be of them.
+- **Proved of every change** means that `stet prove` shows that no request or background job can break the rule. The server also checks it before it saves anything. These rules are listed in `State.rules`, in src/state.stet.
+- **Proved of today's code** means that the rule holds for every input to the functions that exist now. A request that's added later isn't covered.
+- **Checked as it saves** means that the server refuses any change that would break the rule, but there's no proof that none tries to.
+- **Only tested** means that the rule held in the cases that were tried.
 
-`stet prove` shows these for every mutation and job, and the server also checks them as it saves (`State.rules`):
-- A print order has the couple's main album as it stands. Each copy in it is what its buyer ordered, fits the album's shape, and costs no more than their limit.
+The proofs are about what the server saves and answers. All that a screen or a printout shows is only tested, and so is that a good request is accepted. The proofs also trust Stet's store and sign-in, and say nothing of data that another release saved.
+
+Run the proofs with `stet prove` and the tests with `stet test`. Add `--scripts` to the tests to open the built server in Chromium too. Besides their written cases, the tests play generated stories against both the server and a plain model of a wedding (src/model.tests), and compare the orders, prices, emails, bills and history.
+
+### Albums and copies
+Proved of every change:
+- Only the couple changes their album, and only its buyer orders a copy or sets its limit. The studio can also cancel a copy. A change to the album can lower a copy's prices, but leaves it the same books.
+
+Proved of today's code:
+- A copy is cleared exactly when it has the album's shape and is within its limit.
+- Fewer pages, a new cover or title, or another size of the same shape never puts a copy on hold.
+- Saving an album stores the pages and title that the couple chose, and the size, cover and prices that their page says it showed.
+- Saving a copy does the same for its size, cover, prices, number and limit, and is refused unless the copy is then cleared.
+- Accepting a new price never lowers a limit, and raises it no further than the price that its buyer saw. It's refused unless that clears the copy.
+- A copy isn't changed or canceled from a screen that shows another size, cover, number or limit.
+
+Checked as it saves:
+- Each copy has a limit, and a buyer who is a relative. This is also checked of the data that a new release starts with.
+
+### Prices
+Proved of every change:
+- Only the studio changes the price list or "How to pay".
+- A copy in the album's size pays no more a page than the price for copies that was saved with the album. One in the album's cover pays no more for that cover than the couple does. With both, it costs less than the album, book for book.
+- An album or a copy that keeps its size or cover keeps its prices, unless the rule above lowers a copy's. So a lowered price stays lowered. The one exception is a copy that moves to another shape, in a size that the studio has reshaped.
+
+Proved of today's code:
+- A buyer is still offered their own cover, and their own size while it fits, whatever the price list says now.
+
+Only tested:
+- A newly chosen size or cover gets the right price, including today's if that's lower than the couple's.
+- A copy's prices are lowered no further than they have to be.
+
+### Asking a buyer whose copy is on hold
+Proved of every change:
+- No copy is left out of a print order unless its buyer is on record as asked, or 24 hours have passed, whether or not an email went.
+- A new page count or shape, or a withdrawal, erases the record of who has been asked, and starts the 24 hours again.
+- No person can put a buyer on record as asked, and neither that record nor the 24 hours can be backdated.
+
+Proved of today's code:
+- When the server looks at a copy, it finds that an email is needed exactly if the copy is on hold and none has been queued for that hold.
+- That email is only written if the copy is still on hold.
+- An email only counts as sent if the mail relay took it, and one that wasn't sent puts nobody on record as asked.
+
+Only tested:
+- An email that's needed is queued, and an email about an earlier hold doesn't count for a later one.
+- A refused send names the right people.
+- Every email, whether about a hold, printing or mailing, goes at the right time, to the right people and with the right words. That includes across a restart, and while the relay is down or refuses it. One can arrive twice if the server stops just as the relay takes it.
+
+### Reviewing and printing
+Proved of every change:
+- A print order has the couple's main album as it stands. Each copy in it is what its buyer ordered, has the album's shape, and costs no more than their limit.
 - A review and a print order list every cleared copy once, and no other.
 - Only a photographer sends an order, only as it was reviewed, and only if the album hasn't changed since, even if it was changed back. After that, no order for that wedding changes.
-- Only the couple changes their album, only its buyer orders a copy or sets its limit, and only the studio changes the price list or "How to pay". The studio can also cancel a copy. A change to the album can lower a copy's prices, but leaves it the same books.
-- A copy in the album's size pays no more a page than the price for copies that was saved with the album. One in the album's cover pays no more for that cover than the couple does. With both, it costs less than the album, book for book. A copy's prices are lowered to keep this so, but that they're lowered no further is only tested.
-- Otherwise an album or a copy that keeps its size or cover keeps its prices, so a lowered price stays lowered. The one exception is a copy that moves to another shape, in a size that the studio has reshaped.
-- No copy is left out of a print order unless its buyer is marked as asked, or 24 hours have passed, whether or not an email went. A new page count or shape, or a withdrawal, clears those marks and starts the 24 hours again. No person can set a mark, and nothing is backdated.
-- A couple is two people at most, and a wedding that has an order or an entry isn't deleted.
+
+Proved of today's code:
+- A review or a send stores just the order that the photographer's page says it showed.
+- The lines that are made for the lab from an order have its main album and each of its copies once, with their numbers and prices.
+
+Only tested:
+- The lab's sheet is made from the print order, names the right sizes, covers and colors, and leaves off what the lab shouldn't see.
+- The printout fits Letter and A4 with the longest names. That's measured in Chromium, at each paper's width.
+
+### Bills and handovers
+Proved of every change:
 - No entry is ever lost or changed. Only a photographer adds one, with the time and their own account on it, and no change takes a bill's refunds over its payments.
 - Books are handed over only by a photographer, only if they're in the print order, and only while payments less refunds cover their price there. They're mailed only if the bill has an address. After that, neither the handover nor the delivery changes.
-- Only a bill's own people choose its delivery. A relative who has money paid isn't removed, and doesn't join the couple.
+- Only a bill's own people choose its delivery.
+- A relative who has money paid isn't removed, and doesn't join the couple.
 
-It shows these of today's functions, so a new mutation or query isn't covered:
-- Saving an album stores the pages and title that the couple chose, and the size, cover and prices that their page says it showed.
-- Saving a copy does the same for its size, cover, prices, number and limit, and only if it's cleared. Their own cover, and their size while it fits, stay on offer whatever the price list says.
-- Accepting a price never lowers a limit, and raises it no further than the price that its buyer saw. It's refused unless that clears the copy.
-- A copy isn't changed or canceled from a screen that shows another size, cover, number or limit.
-- A copy is cleared exactly when it fits the album's shape and is within its limit.
-- Fewer pages, a new cover or title, or another size of the same shape never puts a copy on hold.
-- When the server checks a copy, it finds that a hold email is needed exactly if the copy is held and none is on record for that hold. The email is only written if the copy is still held. Queuing it and sending it to that buyer are only tested.
-- An email only counts as sent if the relay took it, and one that wasn't sent marks nobody as asked. That an email about an earlier hold doesn't count for a later one is only tested.
-- A review or a send stores just the order that the photographer's page says it showed.
-- The lines that are made for the lab from an order have its main album and each of its copies once, with their numbers and prices. Their sizes, covers and colors are only tested.
-- What's paid is payments less refunds. After printing, what's due or to refund is the difference between that and the charge, and before printing nothing is due. Only that arithmetic is proved. Giving it each bill's own charge and payments, and whether it has been printed, is only tested.
-- Recording adds just the entry that was typed, and only if the screen had as many entries as the bill. Neither that nor choosing a delivery changes anything but bills.
+Proved of today's code:
+- What's paid is payments less refunds. Before printing, nothing is due. After it, what's due or to refund is the difference between what's paid and the charge.
+- Recording adds just the entry that was typed, and only if the screen had as many entries as the bill.
+- Recording an entry or choosing a delivery changes nothing but bills, so it changes no limit, hold or review.
 - Books are mailed only to the address that the photographer's page says it showed.
-- The entries on a customer's bill have no notes, and no note makes a difference to their history.
-- Each line in a history comes from that wedding's saved records, with the same time, and none appears twice. Picking the ten newest, their order and their wording are only tested. The history only reads bills, so a line that drops off takes nothing from one.
-- Only the couple can open their album's screen, and only a relative a copy's. Nobody joins without one of the wedding's links, or becomes the couple by the family's. A photographer isn't given a wedding to work on if their account is one of its couple.
 
-It shows these about limits, by making each call twice with one buyer's secret changed (src/secrecy.stet). Refusals are compared too, but timing and panics aren't.
+Only tested:
+- Each balance is worked out from that bill's own charge and payments, and from whether its wedding has been printed.
+- A bill names the right books to pack, and the list of weddings has the right totals.
+
+### The history
+Proved of today's code:
+- Each line comes from that wedding's saved records, with the same time, and none appears twice.
+- The history only reads bills, so a line that drops off takes nothing from one.
+
+Only tested:
+- The lines are the ten newest, and have the right order and words, even when times are equal or the clock was set back.
+
+### Keeping limits secret
+These proofs make a call twice, with one buyer's limit changed in between, and show that both end the same way (src/secrecy.stet). They compare refusals too. Neither they nor the tests cover how long a call takes, and the proofs don't cover one that crashes.
+
+Proved of today's code:
 - Someone else's limit, whether they've been asked, and which copies were reviewed or printed make no difference to the couple's screen, to the answer when they save their album, to a relative's copy or to anyone's history. The same goes for a customer's bill and first screen, apart from their own price in the print order.
 - A photographer's order sheet, list of weddings, review and send are the same for any two limits that clear or hold a copy alike, given the same record of who has been asked. The guest list and the bills are the same for any two at all.
 
-In the same way, it shows that someone else's bill, with its entries, delivery and handover, makes no difference to a customer's order screen, bill, history or first screen, to the answer when they choose a delivery, or to the wording of an email about their order (src/bill_secrecy.stet).
+Only tested:
+- No other call gives a limit away to the couple, another relative, a visitor or a photographer. A wedding is played with two different limits, and every reply is compared.
+- A limit is in no email, and isn't in the log.
 
-## What's only checked as it saves
-- Each copy has a limit, and a buyer who is a relative. This is also checked of the rows that a new release starts with.
-- Nobody reviews or sends their own wedding, or makes its entries or handovers, and only the studio sets someone else's name.
+### Keeping bills private
+These proofs work in the same way, with one bill changed (src/bill_secrecy.stet).
 
-## What's only tested
-- That no other call gives a limit away. Scenes are played with two different limits, and every reply is compared: for the couple, another relative and a visitor, and apart from them for a photographer. Another scene looks for a limit in the log and the emails. Timing isn't covered.
-- That no other call gives away someone else's bill or delivery. A scene is played with and without one relative's payment, address and mailing, and everyone else's replies are compared. Other scenes look for a note in the log and the emails.
-- That a good request is accepted, that a newly chosen size or cover gets the right price, including today's if that's lower than the couple's, and that the sheet for the lab is made from the print order, and names the right sizes and covers. Generated stories are compared with a plain model (src/model.tests). They change the price list and the album, order, accept, cancel, remove relatives, print, pay, refund, choose deliveries, hand books over, take the mail relay down for minutes or days, count the emails, and read who the sheet says was asked, each bill's charge and balance, each person's history, and the totals in the list of weddings.
-- When emails are sent, what they say and whom they reach, also across a restart, or while the relay is down or refuses them. One can arrive twice if the server stops just as the relay takes it.
-- That a refused send names the right people, and that only the studio is sent anyone's email address.
-- That an open wedding from an earlier release gets its price cuts and is asked afresh (src/older_weddings.stet). Starting on such a release's data was tried by hand, as was starting on weddings that were printed before there were bills.
-- That customers can't make the app's tables grow by repeating their changes.
-- That a form says "Not saved yet." exactly while it differs from what's saved, and that the couple can't finish over that. The page alone refuses it, since the server doesn't know what has been typed (src/unsaved.tests).
-- That a press is stopped exactly if its size or cover was edited after it was picked. The server's comparison is proved, but not that the page sends it what was picked (src/picks.tests).
-- That the couple's form is right about who will be held or asked, that no screen names a cover without its color, and that the printout fits Letter and A4 with the longest names. The fit is measured in Chromium, at each paper's width.
-- That the history is right when times are equal or the clock was set back, and that a bill names the right books to pack.
-- Who may read a wedding's history and the studio's screens, replacing links, accounts, people acting at the same moment, and all that the page shows or leaves off the lab's printout.
+Proved of today's code:
+- Someone else's bill, with its entries, delivery and handover, makes no difference to a customer's order screen, bill, history or first screen, to the answer when they choose a delivery, or to the words of an email about their order.
+- The entries on a customer's bill have none of the photographer's notes, and no note makes a difference to their history.
 
-Run the tests with `stet test`, and add `--scripts` to open the built server in Chromium too.
+Only tested:
+- No other call gives away someone else's bill or delivery. A wedding is played with and without one relative's payment, address and mailing, and the replies to other customers and to a visitor are compared.
+- A note is in no email, and isn't in the log.
+
+### Who may do what
+Proved of every change:
+- A couple is two people at most, and a wedding that has an order or an entry isn't deleted.
+
+Proved of today's code:
+- Only the couple can open their album's screen, and only a relative can open a copy's.
+- Nobody joins without one of the wedding's links, or becomes the couple by the family's.
+- A photographer isn't given a wedding to work on if their account is one of its couple.
+
+Checked as it saves:
+- Nobody reviews or sends their own wedding, or makes its entries or handovers. Only the studio sets someone else's name.
+
+Only tested:
+- Only the right people can read a wedding's history or the studio's screens, and only the studio is sent anyone's email address.
+- Accounts work, and a link that has been replaced stops working.
+
+### The forms
+Only tested:
+- A form says "Not saved yet." exactly while it differs from what's saved, and the couple can't finish over that. The page alone refuses it, since the server doesn't know what has been typed.
+- An order is stopped once if its size or cover was edited after it was picked, and not for an edit to any other. The server's comparison is proved, but not that the page sends it what was picked.
+- The couple's form is right about who will be held or asked, and no screen names a cover without its color.
+
+### Running the server
+Only tested:
+- People who act at the same moment get consistent answers.
+- Customers can't make the saved data grow by repeating their changes.
+- A wedding from an earlier release gets its price cuts, is asked afresh, and gets any emails about printing that it was still owed (src/older_weddings.stet). Starting the server on such a release's data was only tried by hand.
 
 ## Reading the code
-Start at share/orders.stet, which has the prices and says when a copy is cleared, and share/bills.stet, which says what a bill comes to. Then read src/state.stet for the saved data and its rules, and src/access.stet for who may see what. The other files in src/ export what the screens in site/src/ call.
+Start at share/orders.stet, which has the prices and says when a copy is cleared, and share/bills.stet, which says what a bill comes to. Then read src/state.stet for the saved data and its rules, and src/access.stet for who may see what. Most other files in src/ export what the screens in site/src/ call. Of those that don't, statements.stet and payers.stet set a bill beside its order, asking.stet says who has been asked, notices.stet sends the customers' emails, and emails.stet words them. AGENTS.md says how to work on the code.
 
 The page uses Stet's look, data table, dialogs, menus, toasts, icons and avatars. Sizes and covers are picked with radio buttons, since there are few and each needs its picture. A bill's entries are a plain list, like a wedding's history. After changing a saved type, run `stet accept`.
 
