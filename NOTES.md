@@ -11,12 +11,12 @@
 ### Copies
 6. A copy in the album's size and cover costs less, book for book, than the couple pays for the album. While it has the album's size, it pays no more a page than copies were listed at when the couple chose that size. While it has the album's cover, it pays no more for that than they do.
 7. Every copy is priced at the album's page count of the moment. It's on hold, and its buyer is asked again, only if that price passes their limit, or the album changes to a shape that the copy doesn't have. It clears by itself if the price comes back down.
-8. Only its buyer can order or change a copy, or set its limit. Rule 6 may lower its prices, and changes nothing else.
+8. Only its buyer can order or change a copy, or set its limit. An album or a copy keeps the prices of its size and cover from when they were chosen, even if the price list changes or drops them. Rule 6 may lower a copy's prices, for good, and changes nothing else.
 9. A limit is its buyer's secret. Neither the couple nor another relative can see it, or work it out from anything that the app shows them. So they're shown no hold, nor whether someone has been asked, since the couple could find a limit by trying page counts until a hold appeared. A photographer is shown only whether the copy is cleared and its buyer asked.
 
 ### Bills and the history
 10. No books are handed over while anything is due on their bill, or if they weren't printed. A handover is for good, and so is the delivery choice that it found.
-11. No entry is ever lost or changed. So a wedding with any entry can't be deleted, and a line that drops off the history takes nothing from a bill.
+11. No entry is ever lost or changed. A wedding with any entry or order can't be deleted, and a line that drops off the history takes nothing from a bill.
 12. No bill is refunded more than it has paid. While a relative has money paid, they can't be removed, or become one of the couple.
 13. The couple and relatives learn nothing about anyone else's bill or delivery, and are never sent an entry's note.
 14. Each line in the history is something that really happened in that wedding, and appears once.
@@ -37,8 +37,10 @@
 A photographer whose account is one of a wedding's couple is only the couple there. One who is a relative is still a photographer there, and sees every bill. The couple and relatives see nobody's email address.
 
 ## Other rules
+These are the ones that SPEC.md and README.md don't give.
+
 ### Sizes, covers and prices
-- An order keeps the prices of its size and cover from when they were chosen, even if the price list changes or drops them, and also when it's saved again. The exception is a copy's price that rule 6 lowers. It stays lowered, whatever the couple does next, and nobody is emailed about it.
+- Nobody is emailed when rule 6 lowers their copy's price.
 - A size that the studio has given another shape counts as a new one for a copy that no longer fits. Its form then shows that as unsaved, and its first press is stopped.
 - A relative who newly picks the couple's size or cover pays the lower of today's price and the one that it had when the couple chose it. If it's listed twice, today's is the lower of those.
 - Two sizes are the same if their names and inches are, and two covers if their names and colors are. Names have to match letter for letter.
@@ -48,43 +50,40 @@ A photographer whose account is one of a wedding's couple is only the couple the
 ### Ordering
 - An album has an even number of pages, from 10 to 200.
 - A relative may order up to 10 of one copy. Their limit covers the whole order, and a price that equals it is cleared.
-- A limit below today's price is refused. Accepting a new price raises the limit to just that price, and never lowers it. It's refused if the copy no longer fits the album's shape.
-- A change or a cancel from a screen that's out of date is refused.
+- As with a copy, any other change or cancel from a screen that's out of date is refused.
 - No edit to the price list moves a form's selection. If what's selected is removed, or no longer fits the album's shape, they have to choose another.
 - If the couple withdraws the album, the copies wait for a new one, and nobody is asked anything.
 - The couple can say that they've finished. That tells the photographer, who doesn't have to wait for it. Any change to the album takes it back. While the album's form has unsaved changes, it's refused with "Save or undo your changes first."
 - Before the couple saves a new cover, a size of the same shape or fewer pages, their form says "Saving puts no copy on hold." With fewer pages it adds "Anyone already on hold may be asked again.", whether or not anyone is.
 
 ### Asking and emails
-- When the album's page count or shape changes, or it's withdrawn, earlier emails stop counting as asking, even if the change is undone. Whoever is on hold once the album has been left alone for ten minutes gets one email, with today's price or shape. A new title, cover or size of the same shape brings no new email, though it starts those ten minutes again.
-- A send that's refused under rule 4 names those who haven't been asked. The 24 hours run from when the page count or shape last changed, or the album was ordered again, even if no email was tried in that time. How long to wait for an answer is up to the photographer, and an email going out doesn't outdate a review.
+- Whoever is on hold once the album has been left alone for ten minutes gets one email, with today's price or shape. A new page count or shape, or a withdrawal, has them asked afresh, even if the change is undone. A new title, cover or size of the same shape brings no new email, though it starts those ten minutes again.
+- Rule 4's 24 hours also start again when a withdrawn album is ordered again. How long to wait for an answer is up to the photographer, and an email going out doesn't outdate a review.
 - Beside each held copy, the order sheet says when its buyer was asked, or "Not asked yet", or after those 24 hours, "Couldn't be reached".
 - Each buyer, and each of the couple, is also emailed once when the wedding goes to print. That email has their balance as it is when the email goes, and "How to pay" if money is due. If their books were printed and are still to be handed over, it asks for any missing delivery choice. A relative who canceled gets none, even if they have money to be refunded.
 - Mailing a bill's books sends each of its people one email, with any tracking number. Collecting sends none.
 - If the relay is down or refuses one of those emails, it's tried again at least every ten minutes, for as long as it's still true. One about the couple's bill isn't sent to someone who has been removed from the couple meanwhile.
 
 ### Weddings and their people
-- People join a wedding by its couple's link or its family link. Photographers can't, and they can replace either link.
+- Photographers can't join a wedding by either of its links, and they can replace both.
 - Removing a relative from a wedding cancels their copy, but disabling their account doesn't.
-- A wedding can be deleted only while it has no orders, and its delivery choices go with it.
+- When a wedding is deleted, its delivery choices go with it.
 - The lab's printout has no email addresses, bills, deliveries or history.
 
 ### Bills and delivery
-- In a wedding, each relative has a bill, and the couple shares one. What's paid is payments less refunds.
 - Before printing, what's paid is a deposit, or "$X to refund" while they have no order. A copy that's on hold, or waiting for a withdrawn album, is still an order, and an order needn't be paid for to be printed.
 - Printing charges their price in the print order, or nothing if they aren't in it. Postage is included. The bill then shows "$X due", "Nothing due" or "$X to refund", and so does the banner on a customer's order, even if they had nothing printed.
 - A photographer's screen for a bill says what to pack: the number, size and cover of its books in the print order. After handover, it says that they were packed.
-- An entry is a payment or a refund of $0.01 to $100,000, with a note of up to 100 characters. It has its time and who made it, which customers see too. It can be made before or after printing or handover, so a refund can make money due again. It's refused from a screen that has missed another entry on that bill.
+- An entry is a payment or a refund of $0.01 to $100,000, with a note of up to 100 characters. It has its time and who made it, which customers see too. It can be made before or after printing or handover, so a refund can make money due again.
 - A delivery is to collect, or a postal address of up to 300 characters. The form for it appears once they have an order. It can be changed until handover, and is kept if the order is canceled.
-- Books are handed over as collected, whatever was chosen, or as mailed, with a tracking number of up to 60 characters if there is one. Mailing is refused unless they have an address, and it's the one on the photographer's screen.
+- Books are handed over as collected, whatever was chosen, or as mailed, with a tracking number of up to 60 characters if there is one.
 - "How to pay" is one text for the studio, of up to 500 characters, which customers see beside their bill.
 - Someone who is removed, or joins the couple, stays on the photographer's list of bills if theirs has an entry or a delivery. It still takes entries, so that a mistaken refund can be corrected, and it's theirs again if they come back as a relative.
 - The list of weddings adds up what's due and what's to refund separately, counting refunds from before printing too. A bill awaits handover from printing until it's handed over, paid or not.
 
 ### The history
-- It has a line, with its time, only for each change to the album, for printing, for each entry and for each handover.
-- The lines read "Sent to print.", "Payment of $100.00 on Cy's bill.", "Refund of $18.00 on the couple's bill.", "The couple's books were collected." and "Cy's books were mailed." A note or a tracking number that isn't blank goes in parentheses, before the period.
-- A photographer's history covers every bill, including those of people who have been removed. A customer's covers only the bill that's theirs now, with its tracking number.
+- Each line has its time. They read "Sent to print.", "Payment of $100.00 on Cy's bill.", "Refund of $18.00 on the couple's bill.", "The couple's books were collected." and "Cy's books were mailed." A note or a tracking number that isn't blank goes in parentheses, before the period.
+- A photographer's history covers every bill, including those of people who have been removed. A customer's covers the bill that's theirs now, with its tracking number.
 - Each person is shown the ten newest of the lines that they may see, newest first. Album changes before the last ten aren't kept.
 - Where times are equal, handovers come first, then entries, printing and the album's changes. One bill's entries keep their order, with the latest on top, and so do the album's changes, even if the server's clock was set back between them.
 
